@@ -1,0 +1,59 @@
+// A checked pairing table, which says how long each page of the log area is in danger.
+
+import ./flash { Geometry, Pair }
+
+// A pair whose pages are out of order, or outside the block.
+pub data BadPair { pair: Pair }
+
+BadPair is Shown {
+  fn text(self) -> Text {
+    "pages {@pair.lower} and {@pair.upper} aren't an earlier and a later page of one block"
+  }
+}
+
+// `last_partners` has an entry for each position in a block: the last position whose write can ruin
+// it, or its own if there's none.
+pub type Pairing { pub readonly pairs: List<Pair>, last_partners: List<Size> }
+  where last_partners.size >= 1
+  claim every position, last in @last_partners { position <= last < @last_partners.size }
+  claim every pair in @pairs {
+    pair.lower < @last_partners.size and pair.upper <= @last_partners[pair.lower]
+  }
+
+pub fn Pairing.new(geometry: Geometry) -> Pairing {
+  claim succeeds
+    == every pair in geometry.pairs { pair.lower < pair.upper < geometry.pages_per_log_block }
+
+  claim if succeeds {
+    result.pairs == geometry.pairs and result.block_size() == geometry.pages_per_log_block
+  }
+
+  var last_partners: List<Size> = List.filled_by(geometry.pages_per_log_block, position => position)
+  for pair in geometry.pairs {
+    if not (pair.lower < pair.upper < last_partners.size) { fail BadPair { pair } }
+    last_partners[pair.lower] = max(last_partners[pair.lower], pair.upper)
+  }
+
+  Pairing { pairs: geometry.pairs, last_partners }
+}
+
+pub fn Pairing.block_size(self) -> Size { @last_partners.size }
+
+// Returns the first page of the block that `page` is in.
+pub fn Pairing.block_start(self, page: Size) -> Size { page - page % @block_size() }
+
+// Returns the later pages whose writes can ruin `page`.
+pub fn Pairing.partners(self, page: Size) -> List<Size> {
+  start = @block_start(page)
+  @pairs.filter(pair => start + pair.lower == page).map(pair => Size(start + pair.upper))
+}
+
+// Returns the last page whose write can ruin `page`, or `page` itself if there's none.
+pub fn Pairing.last_partner(self, page: Size) -> Size {
+  claim page <= result < @block_start(page) + @block_size()
+  claim every pair in @pairs {
+    if @block_start(page) + pair.lower == page { @block_start(page) + pair.upper <= result }
+  }
+
+  @block_start(page) + @last_partners[page % @block_size()]
+}

@@ -1,0 +1,52 @@
+// Finds the pages that a later write could ruin, and picks the cheaper way to protect them.
+
+import ./pairing { Pairing }
+
+// What a commit wrote to protect its pages, with the number of page writes that it took.
+pub type Protection = not_needed | padding(Size) | copies(Size)
+
+// The log's pages from `start` up to, but not including, `end`.
+pub data Span { start: Size, end: Size }
+
+// Returns the pages of `span` that have a partner at or after `next`, the next page to be written.
+pub fn exposed_pages(pairing: Pairing, span: Span, next: Size) -> List<Size> {
+  claim every page in result {
+    span.start <= page < span.end and pairing.last_partner(page) >= next
+  }
+
+  claim every page in span.start..span.end { pairing.last_partner(page) < next or result.has(page) }
+
+  var exposed = List<Size>()
+  for page in span.start..span.end {
+    if pairing.last_partner(page) >= next { exposed.push(page) }
+  }
+
+  exposed
+}
+
+// There's always room to pad, since a page's partners are in its own block. Padding wins a tie,
+// which spares the small backup area.
+pub fn choose(pairing: Pairing, exposed: [Size], next: Size, backup_room: Size) -> Protection {
+  claim match result {
+    :not_needed => padding_protects(pairing, exposed, next, 0)
+    :padding(writes) => padding_protects(pairing, exposed, next, writes)
+      and not padding_protects(pairing, exposed, next, writes - 1)
+      and (writes <= exposed.size or exposed.size > backup_room)
+    :copies(writes) => writes == exposed.size
+      and writes <= backup_room
+      and not padding_protects(pairing, exposed, next, writes)
+  }
+
+  var end = next
+  for page in exposed { end = max(end, pairing.last_partner(page) + 1) }
+
+  padding = end - next
+  if padding == 0 { return :not_needed }
+  if exposed.size < padding and exposed.size <= backup_room { return :copies(exposed.size) }
+  :padding(padding)
+}
+
+// Whether writing this many pages from `next` on gets past every partner of the exposed pages.
+pub spec fn padding_protects(pairing: Pairing, exposed: [Size], next: Int, writes: Int) -> Bool {
+  every page in exposed { pairing.last_partner(page) < next + writes }
+}

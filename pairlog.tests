@@ -1,0 +1,75 @@
+import ./chips
+import ./simulator { Chip }
+
+// Each page has room for 12 bytes. 0 is paired with 2, 1 with 4, 3 with 6, and 5 with 7.
+with Flash = Chip(chips.staggered())
+
+// A record that exactly fills this many pages.
+fn filling(page_count: Int, byte: u8 = 'a') -> List<u8> { List.filled(12 * page_count - 4, byte) }
+
+fn RecordLog.save(edit self, record: [u8]) -> Protection {
+  @append(record)
+  @commit()
+}
+
+test "each commit writes the protection that it reports" {
+  var log = RecordLog.format(Flash.geometry)
+  expect log.save(filling(2)) == :copies(2)
+  expect log.save(filling(1)) == :not_needed
+  expect log.save(filling(3)) == :padding(2)
+  expect Flash.writes(:log) == 8 and Flash.writes(:backup) == 2
+}
+
+test "with no backup area, commits pad" {
+  var log = RecordLog.format(Geometry { ..Flash.geometry, backup_blocks: 0 })
+  expect log.save("a") == :padding(2)
+  expect log.save("b") == :padding(3)
+  expect Flash.writes(:backup) == 0
+}
+
+test "a copy is released by the write that completes its partner" {
+  var log = RecordLog.format(Flash.geometry)
+  _ = log.save(filling(2))
+  log.append(filling(3))  // This writes pages 2 and 3, and keeps page 4 in memory.
+  expect not log.backup.holds(0) and log.backup.holds(1)
+  _ = log.commit()
+  expect not log.backup.holds(1)
+}
+
+test "an interrupted write releases nothing, and stops the log" {
+  var log = RecordLog.format(Flash.geometry)
+  _ = log.save(filling(2))
+  Flash.cut_power()
+  expect log.save("b") fails Fault.power_lost
+  Flash.restart()
+  expect log.backup.holds(0)
+  expect log.append("c") fails Problem.needs_recovery
+  expect log.commit() fails Problem.needs_recovery
+}
+
+test "a commit of nothing writes nothing" {
+  var log = RecordLog.format(Flash.geometry)
+  expect log.commit() == :not_needed and Flash.writes(:log) == 0
+}
+
+test "the log can be filled to its last byte, and no further" {
+  var log = RecordLog.format(Flash.geometry)
+  expect log.append(filling(32) + [0]) fails Problem.full
+  log.append(filling(32))
+  expect log.append("") fails Problem.full
+  expect log.commit() == :not_needed
+  expect log.append("") fails Problem.full
+}
+
+test "a page that went bad before it was copied isn't acknowledged" {
+  var log = RecordLog.format(Flash.geometry)
+  log.append(filling(2))
+  Flash.garble(:log, 0)
+  expect log.commit() fails Problem.damaged(0)
+  expect log.commit() fails Problem.needs_recovery
+}
+
+test "a bad pairing table is refused before anything is erased" {
+  expect RecordLog.format(chips.paired([(4, 1)])) fails BadPair { .. }
+  expect Flash.erases(:log) == 0
+}

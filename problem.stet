@@ -1,0 +1,14 @@
+// Why a log refuses a call.
+
+pub type Problem = full | record_too_large | needs_recovery | damaged(Size)
+
+Problem is Shown {
+  fn text(self) -> Text {
+    match self {
+      :full => "the log has no room for the record"
+      :record_too_large => "a record has to be smaller than 4 GiB"
+      :needs_recovery => "a write didn't finish, so the log has to be opened again"
+      :damaged(page) => "data at or before page {page} is damaged, and has no good copy"
+    }
+  }
+}

@@ -1,6 +1,7 @@
 // The backup area: which copies it holds, where the next one goes, and which blocks may be erased.
 
 import ./flash { Flash, Geometry }
+import ./pages { Header }
 
 // A copy of the log's `page`, at `position` in a `block` of the backup area. It's held until the
 // page that it `awaits` is completely written. If that's none, the copy is stranded, and is held
@@ -28,9 +29,14 @@ pub fn Backup.erased(geometry: Geometry) -> Backup {
 pub fn Backup.holds(self, page: Size) -> Bool { @copies.any(held => held.page == page) }
 
 // Returns the page of the backup area that has a copy of the log's `page`.
-pub fn Backup.find(self, page: Size) -> Size? {
+fn Backup.find(self, page: Size) -> Size? {
   held = try @copies.first_where(each => each.page == page)
   held.block * @block_size + held.position
+}
+
+// Reads the copy of the log's `page` into `bytes`, and returns its header if it's there and intact.
+pub fn Backup.load_copy(self, page: Size, edit bytes: [u8]) -> Header? {
+  pages.load(:backup, try @find(page), edit bytes)
 }
 
 // Returns how many more copies would fit, once every block that holds none was erased.

@@ -11,13 +11,11 @@ import ./pages { Header, Kind, header_size }
 import ./pairing { Pairing }
 import ./problem
 import ./protection { Span }
+import ./records { Unpacker, prefix_size }
 
 pub type BadPair = pairing.BadPair
 pub type Problem = problem.Problem
 pub type Protection = protection.Protection
-
-// A record's size is a u32 that's never split between pages.
-const prefix_size = 4
 
 // It's unique because two logs on one chip would write the same pages.
 pub unique type RecordLog {
@@ -85,6 +83,27 @@ pub fn RecordLog.commit(edit self) -> Protection fails Fault | Problem uses Flas
   @commit_number += 1
   span = Span { start: @commit_start, end: @next_page }
   @protect(protection.exposed_pages(@pairing, span, @next_page))
+}
+
+// Visits every acknowledged record, oldest first, and stops if `visit` fails.
+pub fn RecordLog.each_record<E>(self, visit: fn([u8]) fails E) fails E | Fault | Problem
+    uses Flash {
+  if @needs_recovery { fail Problem.needs_recovery }
+
+  var bytes = List.filled(@buffer.size, u8(0)), unpacker = Unpacker()
+  for page in 0..@commit_start {
+    header = pages.load(:log, page, edit bytes)
+      else @backup.load_copy(page, edit bytes)
+      else fail Problem.damaged(page)
+    unpacker.unpack(page, bytes[header_size..][..header.payload_size], visit)
+  }
+}
+
+// Returns every acknowledged record, oldest first. For a large log, use `each_record`.
+pub fn RecordLog.records(self) -> List<List<u8>> fails Fault | Problem uses Flash {
+  var found = List<List<u8>>()
+  @each_record(record => found.push(record))
+  found
 }
 
 // No room is set aside for protection, since padding only takes pages that happen to be left.

@@ -73,3 +73,37 @@ test "a bad pairing table is refused before anything is erased" {
   expect RecordLog.format(chips.paired([(4, 1)])) fails BadPair { .. }
   expect Flash.erases(:log) == 0
 }
+
+test "records read back, wherever a page's end falls in them" {
+  saved = [List.filled(each(0..26), u8(0xff)), List.filled(each(0, 1, 8, 30), u8(0)), []]
+  var log = RecordLog.format(Flash.geometry)
+  for record in saved { log.append(record) }
+  _ = log.commit()
+  expect log.records() == saved
+}
+
+test "records aren't read until they're committed" {
+  var log = RecordLog.format(Flash.geometry)
+  _ = log.save(filling(6))
+  log.append(filling(3, 'b'))
+  expect log.records() == [filling(6)]
+}
+
+test "a bad page is read from its copy, and reported if that's bad too" {
+  var log = RecordLog.format(Flash.geometry)
+  _ = log.save(filling(1))
+  Flash.garble(:log, 0)
+  expect log.records() == [filling(1)]
+  Flash.garble(:backup, 0)
+  expect log.records() fails Problem.damaged(0)
+}
+
+data Found { size: Int }
+
+test "reading stops at the visitor's first failure" {
+  var log = RecordLog.format(Flash.geometry)
+  for record in ["a", "bb", "ccc"] { _ = log.save(record) }
+  expect log.each_record(record => if record.size > 1 {
+    fail Found { size: record.size }
+  }) fails Found { size: 2 }
+}

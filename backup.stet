@@ -8,6 +8,8 @@ import ./pages { Header }
 // for good.
 pub data PageCopy { page: Size, block: Size, position: Size, awaits: Size? }
 
+pub type Fate = released | awaits(Size) | stranded
+
 // `used` counts the pages of each block that can't be written until it's erased.
 pub type Backup {
   pub readonly copies: List<PageCopy>,
@@ -23,6 +25,36 @@ pub fn Backup.erased(geometry: Geometry) -> Backup {
     block_size: geometry.pages_per_backup_block,
     used: List.filled(geometry.backup_blocks, 0),
     current_block: 0,
+  }
+}
+
+// Reads the area, and holds every intact copy in it until `settle` says which are needed.
+pub fn Backup.scan(geometry: Geometry, edit bytes: [u8]) -> Backup {
+  var area = Backup.erased(geometry)
+  for block in 0..geometry.backup_blocks {
+    for position in 0..area.block_size {
+      if pages.load(:backup, block * area.block_size + position, edit bytes) is some(header) {
+        area.copies.push(PageCopy { page: header.address, block, position, awaits: none })
+      }
+
+      if not pages.is_erased(bytes) { area.used[block] = position + 1 }
+    }
+  }
+
+  area
+}
+
+// Finishes a scan, given the fate of each log page's copy.
+pub fn Backup.settle(edit self, fate: fn(Size) -> Fate) {
+  @copies = @copies.filter_map(held => match fate(held.page) {
+    :released => none
+    :awaits(partner) => some(PageCopy { ..held, awaits: partner })
+    :stranded => some(held)
+  })
+
+  // A block whose erase was interrupted can look erased, so an idle one is erased again before use.
+  for block in 0..@used.size {
+    if @is_idle(block) { @used[block] = @block_size }
   }
 }
 

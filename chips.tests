@@ -20,3 +20,8 @@ pub fn paired(pairs: [(Size, Size)]) -> Geometry {
 
 // Pages 0, 1 and 2 share their cells, and so do 3, 5 and 7.
 pub fn in_threes() -> Geometry { paired([(0, 2), (0, 1), (1, 2), (3, 5), (3, 7), (5, 7)]) }
+
+// A record that exactly fills this many pages.
+pub fn filling(page_count: Int, byte: u8 = 'a') -> List<u8> {
+  List.filled(12 * page_count - 4, byte)
+}

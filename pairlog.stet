@@ -12,6 +12,7 @@ import ./pairing { Pairing }
 import ./problem
 import ./protection { Span }
 import ./records { Unpacker, prefix_size }
+import ./recovery
 
 pub type BadPair = pairing.BadPair
 pub type Problem = problem.Problem
@@ -23,6 +24,9 @@ pub unique type RecordLog {
   backup: Backup,
   page_count: Size,
   next_page: Size = 0,
+
+  // What interrupted commits left behind, in order.
+  abandoned: List<Span> = [],
 
   // The number and the first page of the commit that's being built.
   commit_number: Size = 0,
@@ -50,6 +54,27 @@ pub fn RecordLog.format(geometry: Geometry) -> RecordLog fails Fault | BadPair u
     page_count: geometry.pages(:log),
     buffer: List.filled(geometry.page_size, 0),
   }
+}
+
+// Recovers the log that's on the chip, which needs the geometry that it was written with. Every
+// record that it finds counts as acknowledged from then on.
+pub fn RecordLog.open(geometry: Geometry) -> RecordLog fails Fault | BadPair | Problem uses Flash {
+  table = Pairing(geometry)
+  found = recovery.scan(geometry, table)
+  var log = RecordLog {
+    pairing: table,
+    backup: found.backup,
+    page_count: geometry.pages(:log),
+    next_page: found.next_page,
+    abandoned: found.history.abandoned,
+    commit_number: found.history.commit_count,
+    buffer: List.filled(geometry.page_size, 0),
+  }
+
+  // The power may have failed after the last commit was written, but before it was protected.
+  exposed = protection.exposed_pages(log.pairing, found.history.last_commit, log.next_page)
+  _ = log.protect(exposed.filter(page => not log.backup.holds(page)))
+  log
 }
 
 // Adds a record to the next commit. One that's refused as :full changes nothing, so the records
@@ -91,11 +116,13 @@ pub fn RecordLog.each_record<E>(self, visit: fn([u8]) fails E) fails E | Fault |
   if @needs_recovery { fail Problem.needs_recovery }
 
   var bytes = List.filled(@buffer.size, u8(0)), unpacker = Unpacker()
-  for page in 0..@commit_start {
-    header = pages.load(:log, page, edit bytes)
-      else @backup.load_copy(page, edit bytes)
-      else fail Problem.damaged(page)
-    unpacker.unpack(page, bytes[header_size..][..header.payload_size], visit)
+  for span in @spans_to_read() {
+    for page in span.start..span.end {
+      header = pages.load(:log, page, edit bytes)
+        else @backup.load_copy(page, edit bytes)
+        else fail Problem.damaged(page)
+      unpacker.unpack(page, bytes[header_size..][..header.payload_size], visit)
+    }
   }
 }
 
@@ -104,6 +131,18 @@ pub fn RecordLog.records(self) -> List<List<u8>> fails Fault | Problem uses Flas
   var found = List<List<u8>>()
   @each_record(record => found.push(record))
   found
+}
+
+// Returns the runs of pages that hold only whole commits and padding.
+fn RecordLog.spans_to_read(self) -> List<Span> {
+  var spans = List<Span>(), start: Size = 0
+  for gap in @abandoned {
+    spans.push(Span { start, end: gap.start })
+    start = gap.end
+  }
+
+  spans.push(Span { start, end: @commit_start })
+  spans
 }
 
 // No room is set aside for protection, since padding only takes pages that happen to be left.

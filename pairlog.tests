@@ -1,11 +1,8 @@
-import ./chips
+import ./chips { filling }
 import ./simulator { Chip }
 
 // Each page has room for 12 bytes. 0 is paired with 2, 1 with 4, 3 with 6, and 5 with 7.
 with Flash = Chip(chips.staggered())
-
-// A record that exactly fills this many pages.
-fn filling(page_count: Int, byte: u8 = 'a') -> List<u8> { List.filled(12 * page_count - 4, byte) }
 
 fn RecordLog.save(edit self, record: [u8]) -> Protection {
   @append(record)

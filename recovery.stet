@@ -1,0 +1,103 @@
+// Works out a log's state from its pages and the backup area together. It only reads.
+
+import ./backup { Backup }
+import ./flash { Flash, Geometry }
+import ./pages { Header }
+import ./pairing { Pairing }
+import ./problem { Problem }
+import ./protection { Span }
+
+// What the log area's pages have shown, as they're read in order.
+pub type History {
+  pub readonly commit_count: Size = 0,
+  pub readonly last_commit: Span = Span { start: 0, end: 0 },
+
+  // The gaps between commits that have more in them than padding, in order. Readers skip them.
+  pub readonly abandoned: List<Span> = [],
+
+  // Every page from this one on could be read, or else its copy could.
+  readable_from: Size = 0,
+  padding_in_gap: Size = 0,
+}
+
+pub data Recovered { history: History, backup: Backup, next_page: Size }
+
+pub fn scan(geometry: Geometry, pairing: Pairing) -> Recovered {
+  claim Flash.write never called and Flash.erase never called
+
+  var bytes = List.filled(geometry.page_size, u8(0))
+  var area = Backup.scan(geometry, edit bytes)
+  next_page = end_of_log(geometry, edit bytes)
+
+  // A copy of a page that's still to be written would later be taken for that page's.
+  if area.copies.first_where(held => held.page >= next_page) is some(orphan) {
+    fail Problem.damaged(orphan.page)
+  }
+
+  var history = History {}, broken = Set<Size>()
+  for page in 0..next_page {
+    original = pages.load(:log, page, edit bytes)
+    if original is none { broken.add(page) }
+    history.add(page, original else area.load_copy(page, edit bytes))
+  }
+
+  history.close_gap(next_page)
+  area.settle(page => fate_of_copy(pairing, broken, next_page, page))
+  Recovered { history, backup: area, next_page }
+}
+
+// This searches from the back, so that a ruined page that looks erased can't hide the ones after
+// it.
+fn end_of_log(geometry: Geometry, edit bytes: [u8]) -> Size {
+  for page in reverse 0..geometry.pages(:log) {
+    Flash.read(:log, page, edit bytes)
+    if not pages.is_erased(bytes) { return page + 1 }
+  }
+
+  0
+}
+
+// A release isn't saved anywhere, so this decides again whether the copy of `page` is needed.
+// `broken` has the pages before `next_page` that aren't intact.
+fn fate_of_copy(pairing: Pairing, broken: Set<Size>, next_page: Size, page: Size) -> backup.Fate {
+  claim if result is :released {
+    not broken.has(page) and every pair in pairing.pairs {
+      start = pairing.block_start(page)
+      if start + pair.lower == page {
+        start + pair.upper < next_page and not broken.has(start + pair.upper)
+      }
+    }
+  }
+
+  if broken.has(page) or pairing.partners(page).any(each => broken.has(each)) { return :stranded }
+  partner = pairing.last_partner(page)
+  if partner >= next_page { :awaits(partner) } else { :released }
+}
+
+// Takes the next page's header, or none if neither the page nor a copy is intact.
+fn History.add(edit self, page: Size, found: Header?) {
+  header = found else {
+    @readable_from = page + 1
+    return
+  }
+
+  if header.kind is :padding {
+    @padding_in_gap += 1
+    return
+  }
+
+  // An interrupted commit's number is used again, so a jump means that an acknowledged one is gone.
+  if header.commit != @commit_count { fail Problem.damaged(page) }
+
+  if header.kind is :last_records and header.commit_start >= @readable_from {
+    @close_gap(header.commit_start)
+    @last_commit = Span { start: header.commit_start, end: page + 1 }
+    @commit_count += 1
+  }
+}
+
+fn History.close_gap(edit self, end: Size) {
+  start = @last_commit.end
+  if end - start > @padding_in_gap { @abandoned.push(Span { start, end }) }
+  @padding_in_gap = 0
+}

@@ -1,0 +1,108 @@
+import ./chips { filling }
+import ./flash { Fault }
+import ./pairlog { RecordLog }
+import ./simulator { Chip, Damage, Remains }
+
+// 0 is paired with 2, 1 with 4, 3 with 6, and 5 with 7.
+with Flash = Chip(chips.staggered())
+
+// Commits each record by itself.
+fn log_with(records: [List<u8>]) -> RecordLog {
+  var log = RecordLog.format(chips.staggered())
+  for record in records {
+    log.append(record)
+    _ = log.commit()
+  }
+
+  log
+}
+
+// Commits the `saved` records. The power then fails in the commit of `last`, `after` this many
+// writes.
+fn interrupted(
+  saved: [List<u8>],
+  last: [u8] = "cut",
+  after: Size = 0,
+  damage: Damage = Damage {},
+) -> Chip {
+  var chip = Chip(chips.staggered())
+  var log = with Flash = edit chip { log_with(saved) }
+  chip.cut_power(after, damage)
+  with Flash = edit chip {
+    log.append(last)
+    expect log.commit() fails Fault.power_lost
+  }
+
+  chip.restart()
+  chip
+}
+
+fn recovered() -> List<List<u8>> { RecordLog.open(chips.staggered()).records() }
+
+// Each page whose copy recovery holds, and the page that the copy awaits.
+fn held_copies() -> List<(Size, Size?)> {
+  scan(chips.staggered(), Pairing(chips.staggered())).backup.copies
+    .map(held => (held.page, held.awaits))
+}
+
+test "an erased chip is an empty log" { expect recovered().is_empty() }
+
+test "opening a log that was left in good order writes nothing" {
+  saved = List.filled_by(each(0..=20), at => filling(1, u8(at)))
+  _ = log_with(saved)
+  writes = Flash.write.calls.size
+  expect recovered() == saved and Flash.write.calls.size == writes
+}
+
+test "recovery holds just the copies whose partners are still to be written" {
+  _ = log_with([filling(2), filling(1)])
+  expect held_copies() == [(1, 4)]
+}
+
+test "a ruined page comes back from its copy, which is then held for good" {
+  with Flash = interrupted([filling(2)], damage: Damage { remains: each(Remains.all) }) {
+    expect recovered().first() == filling(2)
+    expect held_copies() == [(0, none), (1, 4)]
+  }
+}
+
+test "a copy is held if its partner was torn, though its own page looks fine" {
+  with Flash = interrupted([filling(2)], damage: Damage { ruins_partners: false }) {
+    expect recovered() == [filling(2)]
+    expect held_copies() == [(0, none), (1, 4)]
+  }
+}
+
+test "a commit that was written but not protected is protected before it's read" {
+  with Flash = interrupted([], filling(1), after: 1) {
+    expect held_copies().is_empty()
+    expect recovered() == [filling(1)]
+    expect held_copies() == [(0, 2)]
+  }
+}
+
+// The second commit writes pages 3 to 5, and then the padding in page 6 ruins page 3.
+test "a commit that its own padding ruined is dropped whole"
+    with Flash = interrupted([filling(3)], filling(3, 'b'), after: 3) {
+  var reopened = RecordLog.open(chips.staggered())
+  reopened.append(filling(1, 'c'))
+  _ = reopened.commit()
+  expect reopened.records() == [filling(3), filling(1, 'c')]
+  expect recovered() == reopened.records()
+}
+
+test "an earlier commit that has decayed is reported, and not skipped" {
+  _ = log_with([filling(8), filling(1)])
+  Flash.garble(:log, each(0..8))
+  expect recovered() fails Problem.damaged(8)
+}
+
+test "copies that outlived their log are refused" {
+  _ = log_with([filling(1)])
+  Flash.cut_power(after: 1, damage: Damage { remains: :untouched })
+  expect RecordLog.format(chips.staggered()) fails Fault.power_lost
+  Flash.restart()
+  expect recovered() fails Problem.damaged(0)
+  _ = log_with([])
+  expect recovered().is_empty()
+}

@@ -44,12 +44,12 @@ pub fn Backup.scan(geometry: Geometry, edit bytes: [u8]) -> Backup {
   area
 }
 
-// Finishes a scan, given the fate of each log page's copy.
+// Finishes a recovery, given the fate of each log page's copy.
 pub fn Backup.settle(edit self, fate: fn(Size) -> Fate) {
   @copies = @copies.filter_map(held => match fate(held.page) {
     :released => none
     :awaits(partner) => some(PageCopy { ..held, awaits: partner })
-    :stranded => some(held)
+    :stranded => some(PageCopy { ..held, awaits: none })
   })
 
   // A block whose erase was interrupted can look erased, so an idle one is erased again before use.

@@ -74,6 +74,9 @@ pub fn RecordLog.open(geometry: Geometry) -> RecordLog fails Fault | BadPair | P
   // The power may have failed after the last commit was written, but before it was protected.
   exposed = protection.exposed_pages(log.pairing, found.history.last_commit, log.next_page)
   _ = log.protect(exposed.filter(page => not log.backup.holds(page)))
+
+  // A page that was only just copied may have another partner that's already torn.
+  log.backup.settle(page => recovery.fate_of_copy(log.pairing, found.broken, log.next_page, page))
   log
 }
 

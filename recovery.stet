@@ -20,7 +20,8 @@ pub type History {
   padding_in_gap: Size = 0,
 }
 
-pub data Recovered { history: History, backup: Backup, next_page: Size }
+// `broken` has the pages before `next_page` that aren't intact.
+pub data Recovered { history: History, backup: Backup, next_page: Size, broken: Set<Size> }
 
 pub fn scan(geometry: Geometry, pairing: Pairing) -> Recovered {
   claim Flash.write never called and Flash.erase never called
@@ -43,7 +44,7 @@ pub fn scan(geometry: Geometry, pairing: Pairing) -> Recovered {
 
   history.close_gap(next_page)
   area.settle(page => fate_of_copy(pairing, broken, next_page, page))
-  Recovered { history, backup: area, next_page }
+  Recovered { history, backup: area, next_page, broken }
 }
 
 // This searches from the back, so that a ruined page that looks erased can't hide the ones after
@@ -58,8 +59,12 @@ fn end_of_log(geometry: Geometry, edit bytes: [u8]) -> Size {
 }
 
 // A release isn't saved anywhere, so this decides again whether the copy of `page` is needed.
-// `broken` has the pages before `next_page` that aren't intact.
-fn fate_of_copy(pairing: Pairing, broken: Set<Size>, next_page: Size, page: Size) -> backup.Fate {
+pub fn fate_of_copy(
+  pairing: Pairing,
+  broken: Set<Size>,
+  next_page: Size,
+  page: Size,
+) -> backup.Fate {
   claim if result is :released {
     not broken.has(page) and every pair in pairing.pairs {
       start = pairing.block_start(page)

@@ -51,6 +51,12 @@ pub fn Chip.restart(edit self) {
 pub fn Chip.writes(self, area: Area) -> Size { @areas[Int(area)].writes }
 pub fn Chip.erases(self, area: Area) -> Size { @areas[Int(area)].erases }
 
+// Returns a page's bytes, even if the power is off.
+pub fn Chip.peek(self, area: Area, page: Size) -> [u8] {
+  size = @geometry.page_size
+  @areas[Int(area)].bytes[page * size..(page + 1) * size]
+}
+
 // Changes a page's bytes from a random one on, so that its start may still look right.
 pub fn Chip.garble(edit self, area: Area, page: Size) {
   size = @geometry.page_size
@@ -61,8 +67,7 @@ pub fn Chip.garble(edit self, area: Area, page: Size) {
 pub Chip is Flash {
   fn read(self, area: Area, page: Size, edit into: [u8]) {
     if not @has_power { fail Fault.power_lost }
-    size = @geometry.page_size
-    into.copy_from(@areas[Int(area)].bytes[page * size..(page + 1) * size])
+    into.copy_from(@peek(area, page))
   }
 
   fn write(edit self, area: Area, page: Size, bytes: [u8]) {

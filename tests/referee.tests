@@ -1,0 +1,82 @@
+// A chip that watches the log from outside. It knows only the pairing table and the bytes that it's
+// given, and calls none of the log's code.
+
+import ../flash { Area, Fault, Flash, Geometry }
+import ../simulator { Chip }
+
+pub data Referee {
+  chip: Chip,
+  written: List<List<u8>> = [],  // What each used page of the log area was meant to hold.
+  has_erased_too_soon: Bool = false,
+}
+
+pub Referee is Flash {
+  fn read(self, area: Area, page: Size, edit into: [u8]) { into.copy_from(@chip.peek(area, page)) }
+
+  fn write(edit self, area: Area, page: Size, bytes: [u8]) {
+    with Flash = edit @chip { Flash.write(area, page, bytes) } catch fault {
+      @chip.restart()
+      if area is :log and @chip.peek(area, page).any(byte => byte != 0xff) { @written.push(bytes) }
+      fail fault
+    }
+
+    if area is :log { @written.push(bytes) }
+  }
+
+  fn erase(edit self, area: Area, block: Size) {
+    if area is :backup {
+      others = @backup_blocks().filter(other => other != block)
+      elsewhere = others.flat_map(other => @needed_copies(other))
+      if not @needed_copies(block).all(page => elsewhere.has(page)) { @has_erased_too_soon = true }
+    }
+
+    with Flash = edit @chip { Flash.erase(area, block) } catch fault {
+      @chip.restart()
+      fail fault
+    }
+  }
+}
+
+pub fn Referee.partners(self, page: Int) -> List<Int> {
+  position = page % @chip.geometry.pages_per_log_block
+  @chip.geometry.pairs
+    .filter(pair => pair.lower == position)
+    .map(pair => page - position + pair.upper)
+}
+
+// Counts the backup pages that are erased, or are in a block that could be.
+pub fn Referee.backup_room(self) -> Int {
+  var room = 0
+  for block in @backup_blocks() {
+    can_erase = @needed_copies(block).is_empty()
+    room += @backup_pages(block).count(bytes => can_erase or bytes.all(byte => byte == 0xff))
+  }
+
+  room
+}
+
+// Returns the log pages that have a copy in this block, and can't do without one.
+fn Referee.needed_copies(self, block: Int) -> List<Int> {
+  var needed = List<Int>()
+  for bytes in @backup_pages(block) {
+    page = @written.find(bytes) else continue
+    var is_safe = @is_whole(page)
+    for partner in @partners(page) { is_safe = is_safe and @is_whole(partner) }
+    if not is_safe { needed.push(page) }
+  }
+
+  needed
+}
+
+fn Referee.is_whole(self, page: Int) -> Bool {
+  page < @written.size and @chip.peek(:log, page) == @written[page]
+}
+
+fn Referee.backup_blocks(self) -> List<Int> {
+  List.filled_by(@chip.geometry.backup_blocks, block => block)
+}
+
+fn Referee.backup_pages(self, block: Int) -> List<List<u8>> {
+  size = @chip.geometry.pages_per_backup_block
+  List.filled_by(size, position => copy @chip.peek(:backup, block * size + position))
+}

@@ -37,7 +37,10 @@ pub fn Backup.scan(geometry: Geometry, edit bytes: [u8]) -> Backup {
         area.copies.push(PageCopy { page: header.address, block, position, awaits: none })
       }
 
-      if not pages.is_erased(bytes) { area.used[block] = position + 1 }
+      // A written page after an erased one shows an unfinished erase, so none of the block is free.
+      if not pages.is_erased(bytes) {
+        area.used[block] = if area.used[block] == position { position + 1 } else { area.block_size }
+      }
     }
   }
 

@@ -1,26 +1,37 @@
 import ./chips
-import ./simulator { Chip }
+import ./simulator { Chip, Damage }
 
 // Two blocks of three pages.
 with Flash = Chip(chips.staggered())
 
-// Each page's partner is 100 pages on, and its bytes are its number.
-fn Backup.add(edit self, originals: [u8]) {
+// Each page's partner is 100 pages on.
+fn Backup.add(edit self, originals: [Size]) {
   @make_room(originals.size)
-  for page in originals { @store(page, Int(page) + 100, [page; 32]) }
+  for page in originals {
+    var bytes = [u8(0); 32]
+    pages.seal(edit bytes, Header { kind: :records, address: page })
+    @store(page, page + 100, bytes)
+  }
 }
 
-fn Backup.first_byte(self, page: Size) -> u8? {
+fn Backup.can_load(self, page: Size) -> Bool {
   var bytes = [u8(0); 32]
-  Flash.read(:backup, try @find(page), edit bytes)
-  bytes[0]
+  @load_copy(page, edit bytes)?.address == page
+}
+
+// The area after a restart, where only these pages' copies are needed.
+fn rescanned(stranded: [Size], geometry: Geometry = chips.staggered()) -> Backup {
+  var bytes = [u8(0); 32]
+  var area = Backup.scan(geometry, edit bytes)
+  area.settle(page => if stranded.has(page) { :stranded } else { :released })
+  area
 }
 
 test "a copy is held until its own partner is written" {
   var area = Backup.erased(Flash.geometry)
   area.add([1, 2])
   area.release(written: 101)
-  expect area.first_byte(1) is none and area.first_byte(2) == 2
+  expect not area.can_load(1) and area.can_load(2)
 }
 
 test "a block's room comes back only when its last copy is released" {
@@ -31,7 +42,7 @@ test "a block's room comes back only when its last copy is released" {
   area.release(103)
   expect area.room() == 5
   area.add([5, 6, 7, 8, 9])
-  for page in 4..=9 { expect area.first_byte(page) == u8(page) }
+  for page in 4..=9 { expect area.can_load(page) }
 }
 
 test "all the room can be used at once, even if a block is partly written" {
@@ -51,4 +62,14 @@ test "blocks take turns, and are erased no more often than they fill" {
   }
 
   expect Flash.erases(:backup) == 4
+}
+
+test "nothing is added to a block whose erase was interrupted" {
+  var area = Backup.erased(Flash.geometry)
+  area.add([1, 2])
+  expect rescanned([2]).room() == 4
+  Flash.cut_power(damage: Damage { remains: :half_done })
+  expect Flash.erase(:backup, 0) fails :power_lost
+  Flash.restart()
+  expect rescanned([2]).room() == 3
 }

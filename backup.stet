@@ -2,6 +2,7 @@
 
 import ./flash { Flash, Geometry }
 import ./pages { Header }
+import ./problem { Problem }
 
 // A copy of the log's `page`, at `position` in a `block` of the backup area. It's held until the
 // page that it `awaits` is completely written. If that's none, the copy is stranded, and is held
@@ -55,10 +56,27 @@ pub fn Backup.settle(edit self, fate: fn(Size) -> Fate) {
     :stranded => some(PageCopy { ..held, awaits: none })
   })
 
+  @drop_duplicates()
+
   // A block whose erase was interrupted can look erased, so an idle one is erased again before use.
   for block in 0..@used.size {
     if @is_idle(block) { @used[block] = @block_size }
   }
+}
+
+// A copy that was moved stays in its old block too, until that's erased. The block that it was
+// moved to has more stranded copies, so this holds the one there.
+fn Backup.drop_duplicates(edit self) {
+  counts = @stranded_counts()
+  var seen = Set<Size>()
+  @copies.sort_by(held => -counts[held.block])
+  @copies.retain(held => seen.add(held.page))
+}
+
+fn Backup.stranded_counts(self) -> List<Int> {
+  var counts = List.filled(@used.size, 0)
+  for held in @copies { counts[held.block] += Int(held.awaits is none) }
+  counts
 }
 
 pub fn Backup.holds(self, page: Size) -> Bool { @copies.any(held => held.page == page) }
@@ -98,11 +116,19 @@ pub fn Backup.make_room(edit self, count: Size) {
 
   for turn in 1..=@used.size {
     if @used.size * @block_size - @used.sum() >= count { return }
-    block = (@current_block + turn) % @used.size
-    if @used[block] > 0 and @is_idle(block) {
-      Flash.erase(:backup, block)
-      @used[block] = 0
-    }
+    @erase_if_idle((@current_block + turn) % @used.size)
+  }
+}
+
+// Once a chip is formatted, every erase goes through here.
+fn Backup.erase_if_idle(edit self, block: Size) {
+  claim before Flash.erase(area, erased) {
+    area is :backup and every held in old @copies { held.block != erased }
+  }
+
+  if @used[block] > 0 and @is_idle(block) {
+    Flash.erase(:backup, block)
+    @used[block] = 0
   }
 }
 
@@ -118,10 +144,18 @@ pub fn Backup.store(edit self, page: Size, partner: Size, bytes: [u8]) {
 
   while @used[@current_block] == @block_size { @current_block = (@current_block + 1) % @used.size }
   block = @current_block
+  position = @write_in(block, bytes)
+  @copies.push(PageCopy { page, block, position, awaits: partner })
+}
+
+// Writes a block's next page, and returns its position.
+fn Backup.write_in(edit self, block: Size, bytes: [u8]) -> Size {
+  require @used[block] < @block_size
+
   position = @used[block]
   Flash.write(:backup, block * @block_size + position, bytes)
   @used[block] += 1
-  @copies.push(PageCopy { page, block, position, awaits: partner })
+  position
 }
 
 // Releases the copies that were waiting for a page of the log, which is now completely written.
@@ -129,4 +163,47 @@ pub fn Backup.release(edit self, written: Size) {
   claim @copies == (old @copies).filter(held => held.awaits != written)
 
   @copies.retain(held => held.awaits != written)
+}
+
+// Moves stranded copies together. Otherwise each power cut could cost the area a whole block, since
+// one such copy keeps its block from ever being erased.
+pub fn Backup.gather_stranded(edit self, edit bytes: [u8]) {
+  // Each pass leaves fewer blocks with stranded copies.
+  for _ in 0..@used.size {
+    merge = @plan_merge() else return
+    @erase_if_idle(merge.target)
+    for index in merge.moves { @move_copy(index, merge.target, edit bytes) }
+  }
+}
+
+// `moves` has indexes into the list of copies.
+data Merge { target: Size, moves: List<Size> }
+
+// Finds the cheapest way to get the two smallest groups of stranded copies into one block.
+fn Backup.plan_merge(self) -> Merge? {
+  counts = @stranded_counts()
+  blocks = List.filled_by(counts.size, block => Size(block))
+  [first, second, ..] =
+    blocks.filter(block => counts[block] > 0).sorted_by(block => counts[block]) else return none
+
+  var merges = List<Merge>()
+  for target in blocks {
+    var moves = List<Size>()
+    for index, held in @copies {
+      is_in_group = held.awaits is none and (held.block == first or held.block == second)
+      if is_in_group and held.block != target { moves.push(index) }
+    }
+
+    if moves.size <= @room_in(target) { merges.push(Merge { target, moves }) }
+  }
+
+  merges.min_by(merge => merge.moves.size)
+}
+
+// The copy is held in its old place until it's completely written in the new one.
+fn Backup.move_copy(edit self, index: Size, block: Size, edit bytes: [u8]) {
+  held = @copies[index]
+  if @load_copy(held.page, edit bytes) is none { fail Problem.damaged(held.page) }
+  position = @write_in(block, bytes)
+  @copies[index] = PageCopy { ..held, block, position }
 }

@@ -73,3 +73,40 @@ test "nothing is added to a block whose erase was interrupted" {
   Flash.restart()
   expect rescanned([2]).room() == 3
 }
+
+fn gathered(stranded: [Size], geometry: Geometry = chips.staggered()) -> Backup {
+  var bytes = [u8(0); 32]
+  var area = rescanned(stranded, geometry)
+  area.gather_stranded(edit bytes)
+  area
+}
+
+test "stranded copies are gathered in one block, and only once" {
+  var area = Backup.erased(Flash.geometry)
+  area.add([1, 2, 3, 4])
+  for _ in 0..2 {
+    area = gathered([1, 4])
+    expect area.room() == 4 and area.can_load(1) and area.can_load(4)
+    expect Flash.writes(:backup) == 5
+  }
+}
+
+fn three_blocks() -> Geometry { Geometry { ..chips.staggered(), backup_blocks: 3 } }
+
+test "stranded copies in two full blocks go to a third, even through a cut"
+    with Flash = Chip(three_blocks()) {
+  var area = Backup.erased(three_blocks())
+  area.add([1, 2, 3, 4, 5, 6])
+  Flash.cut_power(each(0..3), Damage { remains: each(simulator.Remains.all) })
+  expect gathered([1, 4], three_blocks()) fails flash.Fault.power_lost
+  Flash.restart()
+  area = gathered([1, 4], three_blocks())
+  expect area.copies.map(held => held.block) == [2, 2] and area.can_load(1) and area.can_load(4)
+}
+
+test "stranded copies stay where they are if there's no room to move them" {
+  var area = Backup.erased(Flash.geometry)
+  area.add([1, 2, 3, 4, 5, 6])
+  area = gathered([1, 4])
+  expect area.room() == 0 and area.can_load(1) and area.can_load(4)
+}

@@ -77,6 +77,7 @@ pub fn RecordLog.open(geometry: Geometry) -> RecordLog fails Fault | BadPair | P
 
   // A page that was only just copied may have another partner that's already torn.
   log.backup.settle(page => recovery.fate_of_copy(log.pairing, found.broken, log.next_page, page))
+  log.backup.gather_stranded(edit log.buffer)
   log
 }
 

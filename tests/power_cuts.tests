@@ -200,3 +200,5 @@ test "a copy that recovery makes is held if one of its page's partners was alrea
   steps: List<Step> = [:append(20), :commit, :append(40), :append(8), :commit]
   run(geometry, steps, [Cut { after: 3, damage: Damage { ruins_partners: false } }])
 }
+
+test "the rules hold when moved copies outlive an interrupted erase" { long_run(34265) }

@@ -44,12 +44,15 @@ pub fn Referee.partners(self, page: Int) -> List<Int> {
     .map(pair => page - position + pair.upper)
 }
 
-// Counts the backup pages that are erased, or are in a block that could be.
+// Counts the backup pages that come after a block's last written one, or are in a block that could
+// be erased.
 pub fn Referee.backup_room(self) -> Int {
   var room = 0
   for block in @backup_blocks() {
-    can_erase = @needed_copies(block).is_empty()
-    room += @backup_pages(block).count(bytes => can_erase or bytes.all(byte => byte == 0xff))
+    contents = @backup_pages(block)
+    room += contents.size
+    last = contents.find_last_where(bytes => bytes.any(byte => byte != 0xff)) else continue
+    if not @needed_copies(block).is_empty() { room -= last + 1 }
   }
 
   room

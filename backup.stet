@@ -14,6 +14,7 @@ pub type Fate = released | awaits(Size) | stranded
 // `used` counts the pages of each block that can't be written until it's erased.
 pub type Backup {
   pub readonly copies: List<PageCopy>,
+  pub readonly writes: Size = 0,
   block_size: Size,
   used: List<Size>,
   current_block: Size,
@@ -155,6 +156,7 @@ fn Backup.write_in(edit self, block: Size, bytes: [u8]) -> Size {
   position = @used[block]
   Flash.write(:backup, block * @block_size + position, bytes)
   @used[block] += 1
+  @writes += 1
   position
 }
 

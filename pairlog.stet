@@ -13,10 +13,12 @@ import ./problem
 import ./protection { Span }
 import ./records { Unpacker, prefix_size }
 import ./recovery
+import ./report
 
 pub type BadPair = pairing.BadPair
 pub type Problem = problem.Problem
 pub type Protection = protection.Protection
+pub type Report = report.Report
 
 // It's unique because two logs on one chip would write the same pages.
 pub unique type RecordLog {
@@ -24,6 +26,8 @@ pub unique type RecordLog {
   backup: Backup,
   page_count: Size,
   next_page: Size = 0,
+  record_pages: Size = 0,
+  padding_pages: Size = 0,
 
   // What interrupted commits left behind, in order.
   abandoned: List<Span> = [],
@@ -66,6 +70,8 @@ pub fn RecordLog.open(geometry: Geometry) -> RecordLog fails Fault | BadPair | P
     backup: found.backup,
     page_count: geometry.pages(:log),
     next_page: found.next_page,
+    record_pages: found.history.record_pages,
+    padding_pages: found.history.padding_pages,
     abandoned: found.history.abandoned,
     commit_number: found.history.commit_count,
     buffer: List.filled(geometry.page_size, 0),
@@ -111,7 +117,9 @@ pub fn RecordLog.commit(edit self) -> Protection fails Fault | Problem uses Flas
   @write_records(:last_records)
   @commit_number += 1
   span = Span { start: @commit_start, end: @next_page }
-  @protect(protection.exposed_pages(@pairing, span, @next_page))
+  chosen = @protect(protection.exposed_pages(@pairing, span, @next_page))
+  @record_pages += span.end - span.start
+  chosen
 }
 
 // Visits every acknowledged record, oldest first, and stops if `visit` fails.
@@ -135,6 +143,24 @@ pub fn RecordLog.records(self) -> List<List<u8>> fails Fault | Problem uses Flas
   var found = List<List<u8>>()
   @each_record(record => found.push(record))
   found
+}
+
+// Says how the chip's pages have been spent. It doesn't read the chip.
+pub fn RecordLog.report(self) -> Report fails Problem {
+  if @needs_recovery { fail Problem.needs_recovery }
+
+  stranded_copies = @backup.copies.count(held => held.awaits is none)
+  Report {
+    record_pages: @record_pages,
+    pending_pages: @next_page - @commit_start,
+    padding_pages: @padding_pages,
+    spoiled_pages: @commit_start - @record_pages - @padding_pages,
+    free_pages: @page_count - @next_page,
+    waiting_copies: @backup.copies.size - stranded_copies,
+    stranded_copies,
+    backup_room: @backup.room(),
+    copies_written: @backup.writes,
+  }
 }
 
 // Returns the runs of pages that hold only whole commits and padding.
@@ -163,14 +189,19 @@ fn RecordLog.protect(edit self, exposed: [Size]) -> Protection {
   chosen = protection.choose(@pairing, exposed, @next_page, @backup.room())
   match chosen {
     :not_needed => {}
-    :padding(count) => for _ in 0..count {
-      @write_page(Header { kind: :padding, address: @next_page })
-    }
+    :padding(count) => @pad(count)
     :copies(_) => @back_up(exposed)
   }
 
   @commit_start = @next_page
   chosen
+}
+
+fn RecordLog.pad(edit self, count: Size) {
+  for _ in 0..count {
+    @write_page(Header { kind: :padding, address: @next_page })
+    @padding_pages += 1
+  }
 }
 
 fn RecordLog.back_up(edit self, exposed: [Size]) {

@@ -104,3 +104,35 @@ test "reading stops at the visitor's first failure" {
     fail Found { size: record.size }
   }) fails Found { size: 2 }
 }
+
+test "the report accounts for every page, before and after a cut" {
+  var log = RecordLog.format(Flash.geometry)
+  for page_count in [6, 2] { _ = log.save(filling(page_count)) }
+  log.append(filling(3))
+  spent = Report {
+    record_pages: 8,
+    pending_pages: 2,
+    padding_pages: 2,
+    spoiled_pages: 0,
+    free_pages: 20,
+    waiting_copies: 1,
+    stranded_copies: 0,
+    backup_room: 4,
+    copies_written: 2,
+  }
+
+  expect log.report() == spent and spent.protection_pages() == 3
+
+  Flash.cut_power()
+  expect log.commit() fails Fault.power_lost
+  Flash.restart()
+  expect RecordLog.open(Flash.geometry).report() == Report {
+    ..spent,
+    pending_pages: 0,
+    spoiled_pages: 3,
+    free_pages: 19,
+    waiting_copies: 0,
+    stranded_copies: 1,
+    copies_written: 0,
+  }
+}

@@ -10,6 +10,8 @@ import ./protection { Span }
 // What the log area's pages have shown, as they're read in order.
 pub type History {
   pub readonly commit_count: Size = 0,
+  pub readonly record_pages: Size = 0,
+  pub readonly padding_pages: Size = 0,
   pub readonly last_commit: Span = Span { start: 0, end: 0 },
 
   // The gaps between commits that have more in them than padding, in order. Readers skip them.
@@ -87,6 +89,7 @@ fn History.add(edit self, page: Size, found: Header?) {
   }
 
   if header.kind is :padding {
+    @padding_pages += 1
     @padding_in_gap += 1
     return
   }
@@ -98,6 +101,7 @@ fn History.add(edit self, page: Size, found: Header?) {
     @close_gap(header.commit_start)
     @last_commit = Span { start: header.commit_start, end: page + 1 }
     @commit_count += 1
+    @record_pages += page + 1 - header.commit_start
   }
 }
 

@@ -24,6 +24,7 @@ type Trial {
   acknowledged: List<List<u8>> = [],
   pending: List<List<u8>> = [],
   pending_start: Int = 0,
+  record_pages: Int = 0,
   rng: random.Rng = random.new(0),
 }
 
@@ -75,6 +76,7 @@ fn Trial.commit(edit self) {
   }
 
   room = @referee.backup_room()
+  earlier = @log.report()
   earlier_copies = @referee.chip.writes(:backup)
   chosen = with Flash = edit @referee { @log.commit() }
   writes = (@referee.written.size - end, @referee.chip.writes(:backup) - earlier_copies)
@@ -87,7 +89,12 @@ fn Trial.commit(edit self) {
     :copies(count) => expect count == exposed and writes == (0, exposed) and exposed < padding
   }
 
-  @acknowledged.extend(@pending)
+  spent = @log.report()
+  expect (
+    spent.padding_pages - earlier.padding_pages,
+    spent.copies_written - earlier.copies_written,
+  ) == writes
+  @acknowledge()
   @start_commit()
 }
 
@@ -103,12 +110,23 @@ fn Trial.reopen(edit self, was_committing: Bool) {
   }
 
   found = with Flash = edit @referee { @log.records() }
-  if was_committing and found.size > @acknowledged.size { @acknowledged.extend(@pending) }
+  if was_committing and found.size > @acknowledged.size { @acknowledge() }
   expect found == @acknowledged
   @start_commit()
 }
 
+fn Trial.acknowledge(edit self) {
+  @acknowledged.extend(@pending)
+  @record_pages += pages_for(@pending)
+}
+
 fn Trial.start_commit(edit self) {
+  spent = @log.report()
+  expect spent.record_pages == @record_pages and spent.pending_pages == 0
+  expect spent.padding_pages == @referee.padding_pages()
+  expect spent.free_pages == @referee.chip.geometry.pages(:log) - @referee.written.size
+  expect spent.waiting_copies + spent.stranded_copies == @referee.needed_copy_count()
+
   @pending.clear()
   @pending_start = @referee.written.size
 }

@@ -58,6 +58,17 @@ pub fn Referee.backup_room(self) -> Int {
   room
 }
 
+// Counts the intact pages whose header gives a payload size of 0.
+pub fn Referee.padding_pages(self) -> Int {
+  var count = 0
+  for page, bytes in @written { count += Int(bytes.le16(16) == 0 and @is_whole(page)) }
+  count
+}
+
+pub fn Referee.needed_copy_count(self) -> Int {
+  Set.of(@backup_blocks().flat_map(block => @needed_copies(block))).size
+}
+
 // Returns the log pages that have a copy in this block, and can't do without one.
 fn Referee.needed_copies(self, block: Int) -> List<Int> {
   var needed = List<Int>()

@@ -1,0 +1,33 @@
+// How a log has spent its chip's pages.
+
+pub data Report {
+  // These add up to the log area.
+  record_pages: Size,   // Pages of acknowledged records
+  pending_pages: Size,  // Pages that were written for the next commit
+  padding_pages: Size,
+  spoiled_pages: Size,  // Pages that were torn, or left in a commit that didn't finish
+  free_pages: Size,
+
+  // The backup area as it is now.
+  waiting_copies: Size,   // Copies that will be released when their partners are written
+  stranded_copies: Size,  // Copies that are held for good, as a partner's write was interrupted
+  backup_room: Size,
+
+  // A released copy leaves no lasting trace, so this starts at 0 when a log is opened or formatted.
+  copies_written: Size,
+}
+
+pub Report is Shown {
+  fn text(self) -> Text {
+    """
+      records     {@record_pages} committed, {@pending_pages} pending
+      padding     {@padding_pages}
+      copies      {@waiting_copies} waiting, {@stranded_copies} stranded, {@copies_written} written
+      spoiled     {@spoiled_pages}
+      free        {@free_pages} in the log, {@backup_room} in the backup area
+      """
+  }
+}
+
+// Returns how many pages protection takes up now, in both areas.
+pub fn Report.protection_pages(self) -> Size { @padding_pages + @waiting_copies + @stranded_copies }

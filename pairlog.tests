@@ -136,3 +136,13 @@ test "the report accounts for every page, before and after a cut" {
     copies_written: 0,
   }
 }
+
+test "the largest pages can be filled, copied and recovered" {
+  geometry = Geometry { ..Flash.geometry, page_size: 1 << 16, log_blocks: 1 }
+  record = List.filled_by(100_000, at => u8(at % 251))
+  with Flash = Chip(geometry) {
+    var log = RecordLog.format(geometry)
+    expect log.save(record) == :copies(2)
+    expect RecordLog.open(geometry).records() == [record]
+  }
+}

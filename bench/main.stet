@@ -1,0 +1,53 @@
+// Fills a simulated chip of 1 GiB, recovers it and reads it back, with commits of several sizes.
+
+import pairlog { Problem, RecordLog }
+import pairlog/flash { Flash, Geometry }
+import pairlog/simulator { Chip }
+
+const geometry = Geometry {
+  page_size: 4096,
+  log_blocks: 1024,
+  pages_per_log_block: 256,
+  backup_blocks: 4,
+  pages_per_backup_block: 128,
+  pairs: flash.staggered_pairs(256),
+}
+
+// Returns how many records fitted.
+fn fill(edit log: RecordLog, record: [u8], records_per_commit: Int) -> Int {
+  var count = 0
+  loop {
+    log.append(record) catch Problem(:full) { break }
+    count += 1
+    if count % records_per_commit == 0 { _ = log.commit() }
+  }
+
+  _ = log.commit()
+  count
+}
+
+fn measure(record_size: Size, records_per_commit: Int) {
+  record = List.filled(record_size, u8(7))
+  var log = RecordLog.format(geometry), bytes_read = 0
+
+  start = Clock.monotonic()
+  count = fill(edit log, record, records_per_commit)
+  filled = Clock.monotonic()
+  log = RecordLog.open(geometry)
+  opened = Clock.monotonic()
+  log.each_record(found => { bytes_read += found.size })
+  finished = Clock.monotonic()
+
+  if bytes_read != count * record_size { panic("the log didn't give back what it was given") }
+  Console.print("{count} records of {record_size} bytes, {records_per_commit} in each commit")
+  Console.print("  write {filled - start}, recover {opened - filled}, read {finished - opened}")
+}
+
+fn main() {
+  with Flash = Chip(geometry) {
+    measure(32, records_per_commit: 1)
+    measure(32, records_per_commit: 1000)
+    measure(100_000, records_per_commit: 1)
+    measure(1_000_000_000, records_per_commit: 1)
+  }
+}

@@ -82,6 +82,13 @@ fn Backup.stranded_counts(self) -> List<Int> {
 
 pub fn Backup.holds(self, page: Size) -> Bool { @copies.any(held => held.page == page) }
 
+// Whether there's a copy of `page` that nothing but the write of `partner` would release.
+pub spec fn Backup.holds_until(self, page: Int, partner: Int) -> Bool {
+  any held in @copies {
+    held.page == page and (held.awaits is none or held.awaits == partner)
+  }
+}
+
 // Returns the page of the backup area that has a copy of the log's `page`.
 fn Backup.find(self, page: Size) -> Size? {
   held = try @copies.first_where(each => each.page == page)
@@ -141,7 +148,7 @@ pub fn Backup.store(edit self, page: Size, partner: Size, bytes: [u8]) {
     (old @copies).has(held) or held.page == page and held.awaits == partner
   }
 
-  claim if succeeds { @holds(page) }
+  claim if succeeds { @holds_until(page, partner) }
 
   while @used[@current_block] == @block_size { @current_block = (@current_block + 1) % @used.size }
   block = @current_block

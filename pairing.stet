@@ -50,10 +50,17 @@ pub fn Pairing.partners(self, page: Size) -> List<Size> {
 
 // Returns the last page whose write can ruin `page`, or `page` itself if there's none.
 pub fn Pairing.last_partner(self, page: Size) -> Size {
+  claim result == @exact_last_partner(page)
   claim page <= result < @block_start(page) + @block_size()
   claim every pair in @pairs {
     if @block_start(page) + pair.lower == page { @block_start(page) + pair.upper <= result }
   }
 
   @block_start(page) + @last_partners[page % @block_size()]
+}
+
+// The same for claims. It can't overflow, so a claim about every page says something about each.
+pub spec fn Pairing.exact_last_partner(self, page: Int) -> Int {
+  position = page.floor_mod(@last_partners.size)
+  page - position + @last_partners[position]
 }

@@ -90,6 +90,9 @@ pub fn RecordLog.open(geometry: Geometry) -> RecordLog fails Fault | BadPair | P
 // Adds a record to the next commit. One that's refused as :full changes nothing, so the records
 // before it can still be committed.
 pub fn RecordLog.append(edit self, record: [u8]) fails Fault | Problem uses Flash {
+  claim keeps_protection(old self, self)
+  claim before Backup.release(_, written) { Flash.write(:log, written) returned _ }
+
   if @needs_recovery { fail Problem.needs_recovery }
   size = u32.of(record.size) else fail Problem.record_too_large
   if prefix_size + record.size > @free_bytes() { fail Problem.full }
@@ -111,6 +114,12 @@ pub fn RecordLog.append(edit self, record: [u8]) fails Fault | Problem uses Flas
 // Saves the records that were appended since the last commit, which are acknowledged once this
 // returns. If it fails, recovery finds either all of them or none.
 pub fn RecordLog.commit(edit self) -> Protection fails Fault | Problem uses Flash {
+  claim keeps_protection(old self, self)
+  claim before Backup.release(_, written) { Flash.write(:log, written) returned _ }
+  claim if succeeds and old @filled != header_size {
+    every page in old @commit_start..=old @next_page { @is_protected(page) }
+  }
+
   if @needs_recovery { fail Problem.needs_recovery }
   if @filled == header_size { return :not_needed }
 
@@ -186,6 +195,11 @@ fn RecordLog.free_bytes(self) -> Int {
 // Protects a commit's exposed pages, and starts the next commit after any padding. Interrupted
 // padding can ruin the very pages that it's for, so they can't be acknowledged any sooner.
 fn RecordLog.protect(edit self, exposed: [Size]) -> Protection {
+  claim keeps_protection(old self, self)
+  claim if succeeds {
+    every page in exposed { @is_protected(page) }
+  }
+
   chosen = protection.choose(@pairing, exposed, @next_page, @backup.room())
   match chosen {
     :not_needed => {}
@@ -198,6 +212,9 @@ fn RecordLog.protect(edit self, exposed: [Size]) -> Protection {
 }
 
 fn RecordLog.pad(edit self, count: Size) {
+  claim keeps_protection(old self, self)
+  claim if succeeds { @next_page == old @next_page + count }
+
   for _ in 0..count {
     @write_page(Header { kind: :padding, address: @next_page })
     @padding_pages += 1
@@ -205,6 +222,11 @@ fn RecordLog.pad(edit self, count: Size) {
 }
 
 fn RecordLog.back_up(edit self, exposed: [Size]) {
+  claim keeps_protection(old self, self)
+  claim if succeeds {
+    every page in exposed { @is_protected(page) }
+  }
+
   @needs_recovery = true
   @backup.make_room(exposed.size)
   for page in exposed {
@@ -229,10 +251,27 @@ fn RecordLog.write_records(edit self, kind: Kind) {
 
 // Every write to the log area goes through here.
 fn RecordLog.write_page(edit self, header: Header) {
+  claim keeps_protection(old self, self)
+  claim before Flash.write(_, page) { page == old @next_page }
+  claim @next_page == old @next_page + if succeeds { 1 } else { 0 }
+
   pages.seal(edit @buffer, header)
   @needs_recovery = true
   Flash.write(:log, @next_page, @buffer)
   @needs_recovery = false
   @backup.release(written: @next_page)
   @next_page += 1
+}
+
+// Whether no write can cost the log this page: its partners are all behind it, or a copy outlasts
+// them.
+spec fn RecordLog.is_protected(self, page: Size) -> Bool {
+  partner = @pairing.exact_last_partner(page)
+  partner < @next_page or @backup.holds_until(page, partner)
+}
+
+spec fn keeps_protection(earlier: RecordLog, later: RecordLog) -> Bool {
+  every page: Size {
+    if earlier.is_protected(page) { later.is_protected(page) }
+  }
 }

@@ -11,10 +11,12 @@ pub data Span { start: Size, end: Size }
 // Returns the pages of `span` that have a partner at or after `next`, the next page to be written.
 pub fn exposed_pages(pairing: Pairing, span: Span, next: Size) -> List<Size> {
   claim every page in result {
-    span.start <= page < span.end and pairing.last_partner(page) >= next
+    span.start <= page < span.end and pairing.exact_last_partner(page) >= next
   }
 
-  claim every page in span.start..span.end { pairing.last_partner(page) < next or result.has(page) }
+  claim every page in span.start..span.end {
+    pairing.exact_last_partner(page) < next or result.has(page)
+  }
 
   var exposed = List<Size>()
   for page in span.start..span.end {
@@ -48,5 +50,5 @@ pub fn choose(pairing: Pairing, exposed: [Size], next: Size, backup_room: Size) 
 
 // Whether writing this many pages from `next` on gets past every partner of the exposed pages.
 pub spec fn padding_protects(pairing: Pairing, exposed: [Size], next: Int, writes: Int) -> Bool {
-  every page in exposed { pairing.last_partner(page) < next + writes }
+  every page in exposed { pairing.exact_last_partner(page) < next + writes }
 }

@@ -40,7 +40,12 @@ pub fn scan(geometry: Geometry, pairing: Pairing) -> Recovered {
   var history = History {}, broken = Set<Size>()
   for page in 0..next_page {
     original = pages.load(:log, page, edit bytes)
-    if original is none { broken.add(page) }
+    if original is none {
+      // A format was interrupted, so it wouldn't be safe to write what's left of this block.
+      if pages.is_erased(bytes) { fail Problem.damaged(page) }
+      broken.add(page)
+    }
+
     history.add(page, original else area.load_copy(page, edit bytes))
   }
 
@@ -49,8 +54,7 @@ pub fn scan(geometry: Geometry, pairing: Pairing) -> Recovered {
   Recovered { history, backup: area, next_page, broken }
 }
 
-// This searches from the back, so that a ruined page that looks erased can't hide the ones after
-// it.
+// This searches from the back, so that an erased page can't hide written ones after it.
 fn end_of_log(geometry: Geometry, edit bytes: [u8]) -> Size {
   for page in reverse 0..geometry.pages(:log) {
     Flash.read(:log, page, edit bytes)

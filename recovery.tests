@@ -106,3 +106,11 @@ test "copies that outlived their log are refused" {
   _ = log_with([])
   expect recovered().is_empty()
 }
+
+test "a log that was half erased is refused" {
+  _ = log_with([filling(6)])
+  Flash.cut_power(damage: Damage { remains: :half_done })
+  expect RecordLog.format(chips.staggered()) fails Fault.power_lost
+  Flash.restart()
+  expect recovered() fails Problem.damaged(0)
+}

@@ -40,7 +40,7 @@ fn main() {
   chip.restart()
   with Flash = edit chip {
     log = RecordLog.open(geometry)
-    for hour in 5..9 { save_reading(edit log, hour) }
+    for hour in 5..12 { save_reading(edit log, hour) }
 
     Console.print("\nThe log holds:")
     log.each_record(record => Console.print(record.utf8_lossy()))

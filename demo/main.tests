@@ -14,6 +14,9 @@ test "the reading of 01:00 outlives its page" {
     saved 06:00 518 kWh: nothing was exposed
     saved 07:00 521 kWh: nothing was exposed
     saved 08:00 524 kWh: copied 1 page
+    saved 09:00 527 kWh: copied 1 page
+    saved 10:00 530 kWh: nothing was exposed
+    saved 11:00 533 kWh: padded 3 pages
 
     The log holds:
     00:00 500 kWh
@@ -24,12 +27,15 @@ test "the reading of 01:00 outlives its page" {
     06:00 518 kWh
     07:00 521 kWh
     08:00 524 kWh
+    09:00 527 kWh
+    10:00 530 kWh
+    11:00 533 kWh
 
     Its pages:
-    records     8 committed, 0 pending
-    padding     0
-    copies      1 waiting, 1 stranded, 2 written
+    records     11 committed, 0 pending
+    padding     3
+    copies      0 waiting, 1 stranded, 3 written
     spoiled     1
-    free        23 in the log, 1 in the backup area
+    free        17 in the log, 2 in the backup area
     """
 }

@@ -114,3 +114,27 @@ test "a log that was half erased is refused" {
   Flash.restart()
   expect recovered() fails Problem.damaged(0)
 }
+
+// Pages 0, 1 and 3 fill the first backup block, and page 5 starts the second.
+test "cuts that strand a copy in each backup block don't use up the area" {
+  var chip = interrupted([filling(1), filling(1), filling(2)])
+  var log = with Flash = edit chip { RecordLog.open(chips.staggered()) }
+  chip.cut_power(after: 4)  // That's page 5, an erase, a copy and page 6.
+  with Flash = edit chip {
+    log.append(filling(1))
+    _ = log.commit()
+    log.append(filling(2))
+    expect log.commit() fails Fault.power_lost
+  }
+
+  chip.restart()
+  spent = with Flash = edit chip { RecordLog.open(chips.staggered()).report() }
+  expect spent.stranded_copies == 2 and spent.backup_room == 4
+}
+
+test "an intact page that's in the wrong place isn't believed" {
+  _ = log_with([filling(1)])
+  first_page = copy Flash.peek(:log, 0)
+  Flash.write(:log, 1, first_page)
+  expect recovered() == [filling(1)]
+}

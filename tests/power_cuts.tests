@@ -165,6 +165,8 @@ test "the rules hold wherever two cuts fall, and whatever they leave" {
   set_time_limit(120s)
   geometry = each(chips.staggered(), chips.in_threes())
   damage = Damage { remains: each(Remains.all), ruins_partners: each(true, false) }
+
+  // The workload has fewer than 36 writes and erases.
   for first in 0..36 {
     for second in 0..6 {
       run(geometry, workload(), [

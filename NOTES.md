@@ -12,3 +12,13 @@
 4. A backup copy is released only after its partner page is completely written.
 5. A record that was accepted can be committed, however full the log and the backup area are.
 6. The report's numbers are what was really written to the chip.
+
+## Other rules
+- A commit that failed may still be recovered, whole. Once `open` has returned it, it counts as acknowledged.
+- Each commit starts on a new page. The unused end of its last page counts as records in the report, and not as padding.
+- Erases don't count toward a protection's cost, and one commit never mixes padding with copies.
+- A page with several partners keeps its copy until all of them are completely written.
+- `open` moves stranded copies into fewer backup blocks when there's room. If they tie up every block, commits pad from then on.
+- A commit that decays with no good copy makes `open` fail with `:damaged`, and none of the log is read. If it's the newest commit, that can't be told from an interrupted one, so it's dropped and its pages count as spoiled.
+- An erased chip opens as an empty log. One that an interrupted `format` left partly erased is refused as `:damaged`, where that can be seen.
+- A record may be empty, and has to be smaller than 4 GiB. A page has 32 to 65,536 bytes, of which 20 are its header.

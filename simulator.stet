@@ -71,6 +71,7 @@ pub Chip is Flash {
   }
 
   fn write(edit self, area: Area, page: Size, bytes: [u8]) {
+    if bytes.size != @geometry.page_size { panic("a write has to be exactly one page") }
     interruption = @start_operation()
     @areas[Int(area)].writes += 1
     damage = interruption else return @program(area, page, bytes)

@@ -48,10 +48,10 @@ test "an interrupted erase can leave some pages as they were" {
   expect intact_pages(:log, 8) == [4, 5, 6, 7]
 }
 
-fn write_after_first(page: Size) {
+fn write_after_first(page: Size, size: Size = 32) {
   with Flash = Chip(chips.staggered()) {
     Flash.write(:log, 0, sevens)
-    Flash.write(:log, page, sevens)
+    Flash.write(:log, page, List.filled(size, u8(7)))
   }
 }
 
@@ -59,4 +59,10 @@ test "writing a page twice or out of order panics" {
   sim.allow_panics(1)
   page: Size = each(0, 2)
   expect tasks.isolated(() => write_after_first(page)) fails tasks.StopReport { .. }
+}
+
+test "writing more or less than a page panics" {
+  sim.allow_panics(1)
+  size: Size = each(31, 33)
+  expect tasks.isolated(() => write_after_first(1, size)) fails tasks.StopReport { .. }
 }

@@ -44,6 +44,22 @@ pub unique type RecordLog {
   // This is set while the chip is being written, so it stays set if that fails.
   needs_recovery: Bool = false,
 }
+  // A call that the chip lets down stops the log, and later ones leave the chip alone. These two
+  // only cover the methods that edit it, so each of the others claims its own refusal.
+  claim every pub method {
+    if Flash.write failed _ or Flash.erase failed _ or Flash.read failed _ {
+      fails and @needs_recovery
+    }
+  }
+
+  claim every pub method {
+    if old @needs_recovery {
+      fails Problem.needs_recovery
+        and @needs_recovery
+        and Flash.write never called
+        and Flash.erase never called
+    }
+  }
 
 // Erases the whole chip, and starts an empty log. If it's interrupted, call it again.
 pub fn RecordLog.format(geometry: Geometry) -> RecordLog fails Fault | BadPair uses Flash {
@@ -134,6 +150,8 @@ pub fn RecordLog.commit(edit self) -> Protection fails Fault | Problem uses Flas
 // Visits every acknowledged record, oldest first, and stops if `visit` fails.
 pub fn RecordLog.each_record<E>(self, visit: fn([u8]) fails E) fails E | Fault | Problem
     uses Flash {
+  claim if @needs_recovery { fails Problem.needs_recovery and Flash.read never called }
+
   if @needs_recovery { fail Problem.needs_recovery }
 
   var bytes = List.filled(@buffer.size, u8(0)), unpacker = Unpacker()
@@ -149,6 +167,8 @@ pub fn RecordLog.each_record<E>(self, visit: fn([u8]) fails E) fails E | Fault |
 
 // Returns every acknowledged record, oldest first. For a large log, use `each_record`.
 pub fn RecordLog.records(self) -> List<List<u8>> fails Fault | Problem uses Flash {
+  claim if @needs_recovery { fails Problem.needs_recovery }
+
   var found = List<List<u8>>()
   @each_record(record => found.push(record))
   found
@@ -156,6 +176,8 @@ pub fn RecordLog.records(self) -> List<List<u8>> fails Fault | Problem uses Flas
 
 // Says how the chip's pages have been spent. It doesn't read the chip.
 pub fn RecordLog.report(self) -> Report fails Problem {
+  claim if @needs_recovery { fails Problem.needs_recovery } else { succeeds }
+
   if @needs_recovery { fail Problem.needs_recovery }
 
   stranded_copies = @backup.copies.count(held => held.awaits is none)

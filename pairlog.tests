@@ -44,6 +44,37 @@ test "an interrupted write releases nothing, and stops the log" {
   expect log.commit() fails Problem.needs_recovery
 }
 
+fn RecordLog.expect_refusals(edit self) {
+  expect @append("c") fails Problem.needs_recovery
+  expect @commit() fails Problem.needs_recovery
+  expect @each_record(_ => panic("a stopped log gave out a record")) fails Problem.needs_recovery
+  expect @records() fails Problem.needs_recovery
+  expect @report() fails Problem.needs_recovery
+}
+
+// On a newly formatted chip, this takes 24 writes and an erase.
+fn RecordLog.save_several(edit self) {
+  for page_count in [2, 1, 3, 2, 2, 2, 3] { _ = @save(filling(page_count)) }
+}
+
+test "the commits that the next test interrupts pad, copy and erase" {
+  var log = RecordLog.format(Flash.geometry)
+  erases = Flash.erases(:backup)
+  log.save_several()
+  expect log.report().padding_pages == 2 and Flash.erases(:backup) == erases + 1
+  expect Flash.write.calls.size == 24
+}
+
+test "whichever write or erase fails, every call is then refused" {
+  var log = RecordLog.format(Flash.geometry)
+  Flash.cut_power(after: each(0..25))
+  expect log.save_several() fails Fault.power_lost
+  Flash.restart()
+  operations = (Flash.write.calls.size, Flash.erase.calls.size)
+  log.expect_refusals()
+  expect (Flash.write.calls.size, Flash.erase.calls.size) == operations
+}
+
 test "a commit of nothing writes nothing" {
   var log = RecordLog.format(Flash.geometry)
   expect log.commit() == :not_needed and Flash.writes(:log) == 0

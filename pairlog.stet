@@ -47,9 +47,7 @@ pub unique type RecordLog {
   // A call that the chip lets down stops the log, and later ones leave the chip alone. These two
   // only cover the methods that edit it, so each of the others claims its own refusal.
   claim every pub method {
-    if Flash.write failed _ or Flash.erase failed _ or Flash.read failed _ {
-      fails and @needs_recovery
-    }
+    if has_chip_failed() { fails and @needs_recovery }
   }
 
   claim every pub method {
@@ -63,6 +61,8 @@ pub unique type RecordLog {
 
 // Erases the whole chip, and starts an empty log. If it's interrupted, call it again.
 pub fn RecordLog.format(geometry: Geometry) -> RecordLog fails Fault | BadPair uses Flash {
+  claim if has_chip_failed() { fails }
+
   table = Pairing(geometry)
   for area in Area.all {
     for block in 0..geometry.blocks(area) { Flash.erase(area, block) }
@@ -79,6 +79,11 @@ pub fn RecordLog.format(geometry: Geometry) -> RecordLog fails Fault | BadPair u
 // Recovers the log that's on the chip, which needs the geometry that it was written with. Every
 // record that it finds counts as acknowledged from then on.
 pub fn RecordLog.open(geometry: Geometry) -> RecordLog fails Fault | BadPair | Problem uses Flash {
+  // A failed read says nothing about its page, so nothing may be decided or changed after one.
+  claim if has_chip_failed() { fails }
+  claim before Flash.write { not has_chip_failed() }
+  claim before Flash.erase { not has_chip_failed() }
+
   table = Pairing(geometry)
   found = recovery.scan(geometry, table)
   var log = RecordLog {
@@ -151,6 +156,7 @@ pub fn RecordLog.commit(edit self) -> Protection fails Fault | Problem uses Flas
 pub fn RecordLog.each_record<E>(self, visit: fn([u8]) fails E) fails E | Fault | Problem
     uses Flash {
   claim if @needs_recovery { fails Problem.needs_recovery and Flash.read never called }
+  claim if has_chip_failed() { fails }
 
   if @needs_recovery { fail Problem.needs_recovery }
 
@@ -168,6 +174,7 @@ pub fn RecordLog.each_record<E>(self, visit: fn([u8]) fails E) fails E | Fault |
 // Returns every acknowledged record, oldest first. For a large log, use `each_record`.
 pub fn RecordLog.records(self) -> List<List<u8>> fails Fault | Problem uses Flash {
   claim if @needs_recovery { fails Problem.needs_recovery }
+  claim if has_chip_failed() { fails }
 
   var found = List<List<u8>>()
   @each_record(record => found.push(record))
@@ -296,4 +303,8 @@ spec fn keeps_protection(earlier: RecordLog, later: RecordLog) -> Bool {
   every page: Size {
     if earlier.is_protected(page) { later.is_protected(page) }
   }
+}
+
+spec fn has_chip_failed() -> Bool {
+  Flash.read failed _ or Flash.write failed _ or Flash.erase failed _
 }

@@ -97,7 +97,10 @@ fn Backup.find(self, page: Size) -> Size? {
 
 // Reads the copy of the log's `page` into `bytes`, and returns its header if it's there and intact.
 pub fn Backup.load_copy(self, page: Size, edit bytes: [u8]) -> Header? {
-  pages.load(:backup, try @find(page), edit bytes)
+  claim if succeeds and result is not none { pages.is_intact(bytes, page) }
+
+  header = try pages.load(:backup, try @find(page), edit bytes)
+  if header.address == page { header } else { none }
 }
 
 // Returns how many more copies would fit, once every block that holds none was erased.
@@ -143,6 +146,7 @@ fn Backup.erase_if_idle(edit self, block: Size) {
 // Writes a copy of the log's `page`, in room that `make_room` has made.
 pub fn Backup.store(edit self, page: Size, partner: Size, bytes: [u8]) {
   require @used.any(used => used < @block_size)
+  proved require pages.is_intact(bytes, page)
   claim every held in old @copies { @copies.has(held) }
   claim every held in @copies {
     (old @copies).has(held) or held.page == page and held.awaits == partner
@@ -211,6 +215,9 @@ fn Backup.plan_merge(self) -> Merge? {
 
 // The copy is held in its old place until it's completely written in the new one.
 fn Backup.move_copy(edit self, index: Size, block: Size, edit bytes: [u8]) {
+  claim before Flash.write(_, _, moved) { pages.is_intact(moved, old @copies[index].page) }
+  claim if fails { @copies == old @copies }
+
   held = @copies[index]
   if @load_copy(held.page, edit bytes) is none { fail Problem.damaged(held.page) }
   position = @write_in(block, bytes)

@@ -110,3 +110,22 @@ test "stranded copies stay where they are if there's no room to move them" {
   area = gathered([1, 4])
   expect area.room() == 0 and area.can_load(1) and area.can_load(4)
 }
+
+test "a copy that has gone bad is reported, and isn't moved" {
+  var area = Backup.erased(Flash.geometry), bytes = [u8(0); 32]
+  area.add([1, 2, 3, 4])
+  area = rescanned([1, 4])
+  held = copy area.copies
+  Flash.garble(:backup, 0)
+  expect area.gather_stranded(edit bytes) fails Problem.damaged(1)
+  expect area.copies == held and Flash.writes(:backup) == 4
+}
+
+test "an intact copy of some other page isn't believed" {
+  var area = Backup.erased(Flash.geometry), bytes = [u8(0); 32]
+  area.add([1])
+  pages.seal(edit bytes, Header { kind: :records, address: 2 })
+  Flash.erase(:backup, 0)
+  Flash.write(:backup, 0, bytes)
+  expect area.load_copy(1, edit bytes) is none
+}

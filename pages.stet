@@ -59,6 +59,11 @@ pub fn unseal(bytes: [u8]) -> Header? {
   header
 }
 
+// Whether these bytes are the log's `page`, or a copy of it, with nothing amiss.
+pub spec fn is_intact(bytes: [u8], page: Size) -> Bool {
+  unseal(bytes) is some(header) and header.address == page
+}
+
 // Reads a page into `bytes`, and returns its header if it's intact.
 pub fn load(area: Area, page: Size, edit bytes: [u8]) -> Header? {
   Flash.read(area, page, edit bytes)

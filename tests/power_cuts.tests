@@ -3,7 +3,7 @@
 
 import random
 import ../chips
-import ../flash { Fault, Flash, Geometry }
+import ../flash { BlockPages, Fault, Flash, Geometry, PageSize, Pair }
 import ../pairlog { Problem, Protection, RecordLog }
 import ../simulator { Chip, Damage, Remains }
 import ./referee { Referee }
@@ -14,7 +14,9 @@ type Position = Int where 0 <= it <= 7
 
 // A cut comes this many writes and erases after the one before it, so it can interrupt a recovery.
 data Cut { after: u8, damage: Damage }
-type Step = append(RecordSize) | commit | reopen
+
+// A blank record looks like erased flash, so a half-done write of its page may be as good as whole.
+type Step = append(RecordSize) | append_blank(RecordSize) | commit | reopen | fail_read(after: u8)
 
 // `pending` has the records that aren't committed yet, whose pages begin at `pending_start`.
 type Trial {
@@ -50,14 +52,29 @@ fn Trial.arm_next_cut(edit self) {
 
 fn Trial.perform(edit self, step: Step) {
   match step {
-    :append(size) => @append(@rng.bytes(size))
+    :append(size) => @append(@rng.bytes(@scaled(size)))
+    :append_blank(size) => @append(List.filled(@scaled(size), u8(0xff)))
     :commit => @commit()
     :reopen => @reopen(was_committing: false)
+    :fail_read(after) => @referee.reads_until_fault = after
+  }
+}
+
+fn Trial.payload_size(self) -> Int { @referee.chip.geometry.page_size - 20 }
+
+// A step's size is for pages that hold 12 bytes. On larger ones, this ends the record at the same
+// sort of place: near a page's start, in its middle, or near its end.
+fn Trial.scaled(self, size: RecordSize) -> Int {
+  rest = size % 12
+  size / 12 * @payload_size() + match rest {
+    0..=3 => rest
+    4 | 5 => rest * @payload_size() / 12
+    else => @payload_size() - 12 + rest
   }
 }
 
 fn Trial.append(edit self, record: [u8]) {
-  fits = @pending_start + pages_for(@pending + [record]) <= @referee.chip.geometry.pages(:log)
+  fits = @pending_start + @pages_for(@pending + [record]) <= @referee.chip.geometry.pages(:log)
   with Flash = edit @referee {
     if fits { @log.append(record) } else { expect @log.append(record) fails Problem.full }
   }
@@ -66,7 +83,7 @@ fn Trial.append(edit self, record: [u8]) {
 }
 
 fn Trial.commit(edit self) {
-  end = @pending_start + pages_for(@pending)
+  end = @pending_start + @pages_for(@pending)
   var exposed = 0, padding = 0
   for page in @pending_start..end {
     if @referee.partners(page).max() is some(partner) and partner >= end {
@@ -109,7 +126,11 @@ fn Trial.reopen(edit self, was_committing: Bool) {
     break
   }
 
-  found = with Flash = edit @referee { @log.records() }
+  // A read fails only once.
+  found = with Flash = edit @referee {
+    @log.records() catch Fault(_) { @log.records() }
+  }
+
   if was_committing and found.size > @acknowledged.size { @acknowledge() }
   expect found == @acknowledged
   @start_commit()
@@ -117,7 +138,7 @@ fn Trial.reopen(edit self, was_committing: Bool) {
 
 fn Trial.acknowledge(edit self) {
   @acknowledged.extend(@pending)
-  @record_pages += pages_for(@pending)
+  @record_pages += @pages_for(@pending)
 }
 
 fn Trial.start_commit(edit self) {
@@ -131,15 +152,16 @@ fn Trial.start_commit(edit self) {
   @pending_start = @referee.written.size
 }
 
-// A page has room for 12 bytes, and the 4 that come before a record can't be split.
-fn pages_for(records: [List<u8>]) -> Int {
+// The 4 bytes that come before a record can't be split.
+fn Trial.pages_for(self, records: [List<u8>]) -> Int {
+  payload_size = @payload_size()
   var bytes = 0
   for record in records {
-    if bytes % 12 > 8 { bytes = bytes.round_up(12) }
+    if bytes % payload_size > payload_size - 4 { bytes = bytes.round_up(payload_size) }
     bytes += 4 + record.size
   }
 
-  bytes.ceil_div(12)
+  bytes.ceil_div(payload_size)
 }
 
 fn chip_with(
@@ -163,7 +185,7 @@ fn workload() -> List<Step> {
 
 test "the rules hold wherever two cuts fall, and whatever they leave" {
   set_time_limit(120s)
-  geometry = each(chips.staggered(), chips.in_threes())
+  geometry = Geometry { ..each(chips.staggered(), chips.in_threes()), page_size: each(32, 512) }
   damage = Damage { remains: each(Remains.all), ruins_partners: each(true, false) }
 
   // The workload has fewer than 36 writes and erases.
@@ -187,6 +209,11 @@ test "the rules hold for any pairing table and backup area" (
   run(chip_with(pairs, backup_blocks, extra_backup_pages), steps, cuts)
 }
 
+fn random_cut(edit rng: random.Rng) -> Cut {
+  damage = Damage { remains: Remains.all[rng.below(4)], ruins_partners: rng.chance(0.7) }
+  Cut { after: u8(rng.below(if rng.chance(0.5) { 3 } else { 20 })), damage }
+}
+
 fn long_run(seed: u64) {
   var rng = random.new(seed)
   var pairs = List<(Position, Position)>()
@@ -197,8 +224,7 @@ fn long_run(seed: u64) {
     steps.push(:append(rng.below(25)))
     if rng.chance(0.8) { steps.push(:commit) }
     if rng.chance(0.1) { steps.push(:reopen) }
-    damage = Damage { remains: Remains.all[rng.below(4)], ruins_partners: rng.chance(0.7) }
-    cuts.push(Cut { after: u8(rng.below(if rng.chance(0.5) { 3 } else { 20 })), damage })
+    cuts.push(random_cut(edit rng))
   }
 
   run(Geometry { ..chip_with(pairs, rng.below(4), rng.below(4)), log_blocks: 12 }, steps, cuts)
@@ -208,6 +234,56 @@ test "the rules hold through dozens of cuts, until the log is full" {
   set_time_limit(120s)
   for seed in 0..1500 { long_run(u64(seed)) }
 }
+
+// The pages are often too large for a half-done write to reach their headers.
+fn random_chip(edit rng: random.Rng) -> Geometry {
+  page_sizes: List<PageSize> = [33, 41, 64, 512, 2048, 4320]
+  block_sizes: List<BlockPages> = [1, 2, 5, 6, 16, 32, 64]
+  block_size = block_sizes[rng.below(block_sizes.size)]
+  var pairs = List<Pair>()
+  if block_size % 2 == 0 and rng.chance(0.5) {
+    pairs = flash.staggered_pairs(block_size)
+  } else {
+    for _ in 0..block_size {
+      a = rng.below(block_size)
+      b = rng.below(block_size)
+      if a != b { pairs.push(Pair { lower: min(a, b), upper: max(a, b) }) }
+    }
+  }
+
+  Geometry {
+    page_size: page_sizes[rng.below(page_sizes.size)],
+    log_blocks: 64.ceil_div(block_size),
+    pages_per_log_block: block_size,
+    backup_blocks: rng.below(5),
+    pages_per_backup_block: 1 + rng.below(8),
+    pairs,
+  }
+}
+
+fn run_on_random_chip(seed: u64) {
+  var rng = random.new(seed), steps = List<Step>(), cuts = List<Cut>()
+  geometry = random_chip(edit rng)
+  for _ in 0..40 {
+    steps.push(if rng.chance(0.2) { :append_blank(rng.below(41)) } else { :append(rng.below(25)) })
+    if rng.chance(0.1) {
+      steps.push(:fail_read(u8(rng.below(if rng.chance(0.5) { 3 } else { 256 }))))
+    }
+
+    if rng.chance(0.7) { steps.push(:commit) }
+    if rng.chance(0.1) { steps.push(:reopen) }
+    cuts.push(random_cut(edit rng))
+  }
+
+  run(geometry, steps, cuts)
+}
+
+test "the rules hold on pages and blocks of other sizes, and when reads fail too" {
+  set_time_limit(120s)
+  for seed in 0..400 { run_on_random_chip(u64(seed)) }
+}
+
+test "the rules hold on a chip from any seed" (seed: u64) { run_on_random_chip(seed) }
 
 // Padding tears page 3. Recovery then copies page 1, whose other partner is page 7.
 test "a copy that recovery makes is held if one of its page's partners was already torn" {

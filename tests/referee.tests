@@ -8,10 +8,18 @@ pub data Referee {
   chip: Chip,
   written: List<List<u8>> = [],  // What each used page of the log area was meant to hold.
   has_erased_too_soon: Bool = false,
+  reads_until_fault: Size? = none,
 }
 
 pub Referee is Flash {
-  fn read(self, area: Area, page: Size, edit into: [u8]) { into.copy_from(@chip.peek(area, page)) }
+  fn read(edit self, area: Area, page: Size, edit into: [u8]) {
+    if @reads_until_fault.take() is some(count) {
+      if count == 0 { fail Fault.device_error }
+      @reads_until_fault = count - 1
+    }
+
+    into.copy_from(@chip.peek(area, page))
+  }
 
   fn write(edit self, area: Area, page: Size, bytes: [u8]) {
     with Flash = edit @chip { Flash.write(area, page, bytes) } catch fault {

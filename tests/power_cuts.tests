@@ -27,6 +27,7 @@ type Trial {
   pending: List<List<u8>> = [],
   pending_start: Int = 0,
   record_pages: Int = 0,
+  earlier_backup_writes: Int = 0,  // Those from before the log was last opened.
   rng: random.Rng = random.new(0),
 }
 
@@ -80,6 +81,7 @@ fn Trial.append(edit self, record: [u8]) {
   }
 
   if fits { @pending.push(record) }
+  expect @log.report().pending_pages == @referee.written.size - @pending_start
 }
 
 fn Trial.commit(edit self) {
@@ -118,6 +120,7 @@ fn Trial.commit(edit self) {
 fn Trial.reopen(edit self, was_committing: Bool) {
   geometry = copy @referee.chip.geometry
   loop {
+    @earlier_backup_writes = @referee.chip.writes(:backup)
     @log = with Flash = edit @referee { RecordLog.open(geometry) } catch Fault(_) {
       @arm_next_cut()
       continue
@@ -146,7 +149,10 @@ fn Trial.start_commit(edit self) {
   expect spent.record_pages == @record_pages and spent.pending_pages == 0
   expect spent.padding_pages == @referee.padding_pages()
   expect spent.free_pages == @referee.chip.geometry.pages(:log) - @referee.written.size
-  expect spent.waiting_copies + spent.stranded_copies == @referee.needed_copy_count()
+  expect (spent.waiting_copies, spent.stranded_copies) == @referee.needed_copy_counts()
+  expect spent.spoiled_pages == @referee.written.size - @record_pages - @referee.padding_pages()
+  expect @referee.backup_room() <= spent.backup_room <= @referee.most_backup_room()
+  expect spent.copies_written == @referee.chip.writes(:backup) - @earlier_backup_writes
 
   @pending.clear()
   @pending_start = @referee.written.size

@@ -32,12 +32,7 @@ pub Referee is Flash {
   }
 
   fn erase(edit self, area: Area, block: Size) {
-    if area is :backup {
-      others = @backup_blocks().filter(other => other != block)
-      elsewhere = others.flat_map(other => @needed_copies(other))
-      if not @needed_copies(block).all(page => elsewhere.has(page)) { @has_erased_too_soon = true }
-    }
-
+    if area is :backup and not @can_spare(block) { @has_erased_too_soon = true }
     with Flash = edit @chip { Flash.erase(area, block) } catch fault {
       @chip.restart()
       fail fault
@@ -52,18 +47,32 @@ pub fn Referee.partners(self, page: Int) -> List<Int> {
     .map(pair => page - position + pair.upper)
 }
 
-// Counts the backup pages that come after a block's last written one, or are in a block that could
-// be erased.
+// Counts the backup pages that come after a block's last written one, or are in a block that has no
+// needed copy.
 pub fn Referee.backup_room(self) -> Int {
+  @room_after_erasing(block => @needed_copies(block).is_empty())
+}
+
+// This is the same, unless a copy was moved and is in two blocks. The log may then give up either.
+pub fn Referee.most_backup_room(self) -> Int { @room_after_erasing(block => @can_spare(block)) }
+
+fn Referee.room_after_erasing(self, is_erased: fn(Int) -> Bool) -> Int {
   var room = 0
   for block in @backup_blocks() {
     contents = @backup_pages(block)
     room += contents.size
     last = contents.find_last_where(bytes => bytes.any(byte => byte != 0xff)) else continue
-    if not @needed_copies(block).is_empty() { room -= last + 1 }
+    if not is_erased(block) { room -= last + 1 }
   }
 
   room
+}
+
+// Whether each needed copy in this block is in another one too.
+fn Referee.can_spare(self, block: Int) -> Bool {
+  others = @backup_blocks().filter(other => other != block)
+  elsewhere = others.flat_map(other => @needed_copies(other))
+  @needed_copies(block).all(page => elsewhere.has(page))
 }
 
 // Counts the intact pages whose header gives a payload size of 0.
@@ -73,8 +82,11 @@ pub fn Referee.padding_pages(self) -> Int {
   count
 }
 
-pub fn Referee.needed_copy_count(self) -> Int {
-  Set.of(@backup_blocks().flat_map(block => @needed_copies(block))).size
+// Counts the pages whose copies a later write will release, and those whose copies none will.
+pub fn Referee.needed_copy_counts(self) -> (Int, Int) {
+  needed = Set.of(@backup_blocks().flat_map(block => @needed_copies(block)))
+  stranded = needed.count(page => @is_torn(page) or @partners(page).any(each => @is_torn(each)))
+  (needed.size - stranded, stranded)
 }
 
 // Returns the log pages that have a copy in this block, and can't do without one.
@@ -93,6 +105,8 @@ fn Referee.needed_copies(self, block: Int) -> List<Int> {
 fn Referee.is_whole(self, page: Int) -> Bool {
   page < @written.size and @chip.peek(:log, page) == @written[page]
 }
+
+fn Referee.is_torn(self, page: Int) -> Bool { page < @written.size and not @is_whole(page) }
 
 fn Referee.backup_blocks(self) -> List<Int> {
   List.filled_by(@chip.geometry.backup_blocks, block => block)

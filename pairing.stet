@@ -20,6 +20,11 @@ pub type Pairing { pub readonly pairs: List<Pair>, last_partners: List<Size> }
     pair.lower < @last_partners.size and pair.upper <= @last_partners[pair.lower]
   }
 
+  // No page is thought to be in danger for longer than the table says, which would waste writes.
+  claim every position, last in @last_partners {
+    last == position or any pair in @pairs { pair.lower == position and pair.upper == last }
+  }
+
 pub fn Pairing.new(geometry: Geometry) -> Pairing {
   claim succeeds
     == every pair in geometry.pairs { pair.lower < pair.upper < geometry.pages_per_log_block }

@@ -18,6 +18,9 @@ pub fn exposed_pages(pairing: Pairing, span: Span, next: Size) -> List<Size> {
     pairing.exact_last_partner(page) < next or result.has(page)
   }
 
+  // None is listed twice, so the list's size is what copies would cost.
+  claim result == exposed_in(pairing, span.start, span.end, next)
+
   var exposed = List<Size>()
   for page in span.start..span.end {
     if pairing.last_partner(page) >= next { exposed.push(page) }
@@ -51,4 +54,8 @@ pub fn choose(pairing: Pairing, exposed: [Size], next: Size, backup_room: Size) 
 // Whether writing this many pages from `next` on gets past every partner of the exposed pages.
 pub spec fn padding_protects(pairing: Pairing, exposed: [Size], next: Int, writes: Int) -> Bool {
   every page in exposed { pairing.exact_last_partner(page) < next + writes }
+}
+
+pub spec fn exposed_in(pairing: Pairing, start: Int, end: Int, next: Int) -> [Int] {
+  range_list(start, end).filter(page => pairing.exact_last_partner(page) >= next)
 }

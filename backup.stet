@@ -1,6 +1,6 @@
 // The backup area: which copies it holds, where the next one goes, and which blocks may be erased.
 
-import ./flash { Flash, Geometry }
+import ./flash { BlockPages, Flash, Geometry, has_chip_failed }
 import ./pages { Header }
 import ./problem { Problem }
 
@@ -15,10 +15,21 @@ pub type Fate = released | awaits(Size) | stranded
 pub type Backup {
   pub readonly copies: List<PageCopy>,
   pub readonly writes: Size = 0,
-  block_size: Size,
+  block_size: BlockPages,
   used: List<Size>,
   current_block: Size,
 }
+  claim @used.size < 1 << 18 and @current_block < max(@used.size, 1)
+  claim every used in @used { used <= @block_size }
+
+  // A copy is always among its block's used pages, so no later one is written over it.
+  claim every held in @copies {
+    held.block < @used.size and held.position < @used[held.block]
+  }
+
+  claim every method {
+    if has_chip_failed() { fails }
+  }
 
 // Describes an area whose blocks have all just been erased.
 pub fn Backup.erased(geometry: Geometry) -> Backup {
@@ -35,13 +46,13 @@ pub fn Backup.scan(geometry: Geometry, edit bytes: [u8]) -> Backup {
   var area = Backup.erased(geometry)
   for block in 0..geometry.backup_blocks {
     for position in 0..area.block_size {
-      if pages.load(:backup, block * area.block_size + position, edit bytes) is some(header) {
-        area.copies.push(PageCopy { page: header.address, block, position, awaits: none })
-      }
+      found = pages.load(:backup, block * area.block_size + position, edit bytes)
+      if pages.is_erased(bytes) { continue }
 
       // A written page after an erased one shows an unfinished erase, so none of the block is free.
-      if not pages.is_erased(bytes) {
-        area.used[block] = if area.used[block] == position { position + 1 } else { area.block_size }
+      area.used[block] = if area.used[block] == position { position + 1 } else { area.block_size }
+      if found is some(header) {
+        area.copies.push(PageCopy { page: header.address, block, position, awaits: none })
       }
     }
   }
@@ -105,10 +116,26 @@ pub fn Backup.load_copy(self, page: Size, edit bytes: [u8]) -> Header? {
 
 // Returns how many more copies would fit, once every block that holds none was erased.
 pub fn Backup.room(self) -> Size {
+  claim result == @room_beside(@copies)
+
   var room: Size = 0
   for block in 0..@used.size { room += @room_in(block) }
   room
 }
+
+// The room that there would be if just these copies were held.
+pub spec fn Backup.room_beside(self, copies: [PageCopy]) -> Int {
+  range_list(0, @used.size).sum(block => {
+    if any held in copies { held.block == block } {
+      @block_size - @used[block]
+    } else {
+      @block_size
+    }
+  })
+}
+
+// Counts the pages that can be written with no erase.
+pub spec fn Backup.erased_pages(self) -> Int { @used.size * @block_size - @used.sum() }
 
 fn Backup.room_in(self, block: Size) -> Size {
   if @is_idle(block) { @block_size } else { @block_size - @used[block] }
@@ -120,15 +147,38 @@ fn Backup.is_idle(self, block: Size) -> Bool { @copies.all(held => held.block !=
 // This comes before the first copy, which could otherwise land in a block that's needed whole.
 pub fn Backup.make_room(edit self, count: Size) {
   require count <= @room()
+  claim if succeeds { count <= @erased_pages() }
   claim @copies == old @copies
   claim before Flash.erase(area, block) {
     area is :backup and every held in old @copies { held.block != block }
   }
 
-  for turn in 1..=@used.size {
+  for turn in 1..@used.size + 1 {
+    invariant @copies == old @copies and @used.size == old @used.size
+    invariant @room_beside(@copies) == (old self).room_beside(old @copies)
+    invariant every block, used in @used {
+      waits = if block > @current_block {
+        block - @current_block
+      } else {
+        block + @used.size - @current_block
+      }
+
+      if waits < turn and @is_idle(block) { used == 0 }
+    }
+
     if @used.size * @block_size - @used.sum() >= count { return }
     @erase_if_idle((@current_block + turn) % @used.size)
   }
+
+  proof all_room_is_erased(self)
+}
+
+proof fn all_room_is_erased(area: Backup) {
+  require every block, used in area.used {
+    if area.is_idle(block) { used == 0 }
+  }
+
+  claim area.room_beside(area.copies) == area.erased_pages()
 }
 
 // Once a chip is formatted, every erase goes through here.
@@ -136,6 +186,8 @@ fn Backup.erase_if_idle(edit self, block: Size) {
   claim before Flash.erase(area, erased) {
     area is :backup and every held in old @copies { held.block != erased }
   }
+
+  claim @room_beside(@copies) == (old self).room_beside(old @copies)
 
   if @used[block] > 0 and @is_idle(block) {
     Flash.erase(:backup, block)
@@ -181,11 +233,20 @@ pub fn Backup.release(edit self, written: Size) {
 // Moves stranded copies together. Otherwise each power cut could cost the area a whole block, since
 // one such copy keeps its block from ever being erased.
 pub fn Backup.gather_stranded(edit self, edit bytes: [u8]) {
+  claim before Flash.write { not has_chip_failed() }
+  claim before Flash.erase { not has_chip_failed() }
+
   // Each pass leaves fewer blocks with stranded copies.
   for _ in 0..@used.size {
+    invariant not has_chip_failed()
+
     merge = @plan_merge() else return
     @erase_if_idle(merge.target)
-    for index in merge.moves { @move_copy(index, merge.target, edit bytes) }
+    for index in merge.moves {
+      invariant not has_chip_failed()
+
+      @move_copy(index, merge.target, edit bytes)
+    }
   }
 }
 

@@ -31,6 +31,10 @@ pub port Flash {
   erase(area: Area, block: Size) keeps fails Fault
 }
 
+internal spec fn has_chip_failed() -> Bool {
+  Flash.read failed _ or Flash.write failed _ or Flash.erase failed _
+}
+
 // Two pages of a block that share their cells, by their positions in it. An interrupted write of
 // `upper` can ruin `lower`.
 pub data Pair { lower: Size, upper: Size }

@@ -6,7 +6,7 @@
 pub module
 
 import ./backup { Backup }
-import ./flash { Area, Fault, Flash, Geometry }
+import ./flash { Area, Fault, Flash, Geometry, has_chip_failed }
 import ./pages { Header, Kind, header_size }
 import ./pairing { Pairing }
 import ./problem
@@ -46,7 +46,7 @@ pub unique type RecordLog {
 }
   // A call that the chip lets down stops the log, and later ones leave the chip alone. These two
   // only cover the methods that edit it, so each of the others claims its own refusal.
-  claim every pub method {
+  claim every method {
     if has_chip_failed() { fails and @needs_recovery }
   }
 
@@ -80,9 +80,11 @@ pub fn RecordLog.format(geometry: Geometry) -> RecordLog fails Fault | BadPair u
 // record that it finds counts as acknowledged from then on.
 pub fn RecordLog.open(geometry: Geometry) -> RecordLog fails Fault | BadPair | Problem uses Flash {
   // A failed read says nothing about its page, so nothing may be decided or changed after one.
+  // The two helpers that change the chip claim the same of their own calls.
   claim if has_chip_failed() { fails }
-  claim before Flash.write { not has_chip_failed() }
-  claim before Flash.erase { not has_chip_failed() }
+  claim before RecordLog.protect { not has_chip_failed() }
+  claim before Backup.gather_stranded { not has_chip_failed() }
+  claim never uses Flash except [Flash.read, RecordLog.protect, Backup.gather_stranded]
 
   table = Pairing(geometry)
   found = recovery.scan(geometry, table)
@@ -224,6 +226,8 @@ fn RecordLog.free_bytes(self) -> Int {
 // Protects a commit's exposed pages, and starts the next commit after any padding. Interrupted
 // padding can ruin the very pages that it's for, so they can't be acknowledged any sooner.
 fn RecordLog.protect(edit self, exposed: [Size]) -> Protection {
+  claim before Flash.write { not has_chip_failed() }
+  claim before Flash.erase { not has_chip_failed() }
   claim keeps_protection(old self, self)
   claim if succeeds {
     every page in exposed { @is_protected(page) }
@@ -303,8 +307,4 @@ spec fn keeps_protection(earlier: RecordLog, later: RecordLog) -> Bool {
   every page: Size {
     if earlier.is_protected(page) { later.is_protected(page) }
   }
-}
-
-spec fn has_chip_failed() -> Bool {
-  Flash.read failed _ or Flash.write failed _ or Flash.erase failed _
 }

@@ -1,7 +1,7 @@
 // Works out a log's state from its pages and the backup area together. It only reads.
 
 import ./backup { Backup }
-import ./flash { Flash, Geometry }
+import ./flash { Flash, Geometry, has_chip_failed }
 import ./pages { Header }
 import ./pairing { Pairing }
 import ./problem { Problem }
@@ -27,6 +27,7 @@ pub data Recovered { history: History, backup: Backup, next_page: Size, broken: 
 
 pub fn scan(geometry: Geometry, pairing: Pairing) -> Recovered {
   claim Flash.write never called and Flash.erase never called
+  claim if has_chip_failed() { fails }
 
   var bytes = List.filled(geometry.page_size, u8(0))
   var area = Backup.scan(geometry, edit bytes)

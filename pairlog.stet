@@ -143,6 +143,26 @@ pub fn RecordLog.commit(edit self) -> Protection fails Fault | Problem uses Flas
     every page in old @commit_start..=old @next_page { @is_protected(page) }
   }
 
+  // The choice is made as things stand once the last page is written, which may release copies.
+  claim if succeeds and old @filled != header_size {
+    end = old @next_page + 1
+    exposed = protection.exposed_in(@pairing, old @commit_start, end, end)
+    still_held = (old @backup.copies).filter(held => held.awaits != old @next_page)
+    protection.is_cheapest(result, @pairing, exposed, end, (old @backup).room_beside(still_held))
+  }
+
+  // It writes its last page and what it chose, and nothing else. The report counts just those.
+  claim if succeeds and old @filled != header_size {
+    wrote(log_pages: 1 + result.padding_writes(), copies: result.copy_writes())
+      and @record_pages == old @record_pages + (old @next_page + 1 - old @commit_start)
+      and @padding_pages == old @padding_pages + result.padding_writes()
+      and @backup.writes == old @backup.writes + result.copy_writes()
+  }
+
+  claim if succeeds and old @filled == header_size {
+    result is :not_needed and Flash.write never called
+  }
+
   if @needs_recovery { fail Problem.needs_recovery }
   if @filled == header_size { return :not_needed }
 
@@ -233,6 +253,14 @@ fn RecordLog.protect(edit self, exposed: [Size]) -> Protection {
     every page in exposed { @is_protected(page) }
   }
 
+  claim if succeeds {
+    room = (old @backup).room_beside(old @backup.copies)
+    protection.is_cheapest(result, @pairing, exposed, old @next_page, room)
+      and wrote(log_pages: result.padding_writes(), copies: result.copy_writes())
+      and @padding_pages == old @padding_pages + result.padding_writes()
+      and @backup.writes == old @backup.writes + result.copy_writes()
+  }
+
   chosen = protection.choose(@pairing, exposed, @next_page, @backup.room())
   match chosen {
     :not_needed => {}
@@ -246,7 +274,12 @@ fn RecordLog.protect(edit self, exposed: [Size]) -> Protection {
 
 fn RecordLog.pad(edit self, count: Size) {
   claim keeps_protection(old self, self)
-  claim if succeeds { @next_page == old @next_page + count }
+  claim if succeeds {
+    @next_page == old @next_page + count
+      and wrote(log_pages: count, copies: 0)
+      and @padding_pages == old @padding_pages + count
+      and @backup.writes == old @backup.writes
+  }
 
   for _ in 0..count {
     @write_page(Header { kind: :padding, address: @next_page })
@@ -260,9 +293,16 @@ fn RecordLog.back_up(edit self, exposed: [Size]) {
     every page in exposed { @is_protected(page) }
   }
 
+  claim if succeeds {
+    wrote(log_pages: 0, copies: exposed.size)
+      and @backup.writes == old @backup.writes + exposed.size
+  }
+
   @needs_recovery = true
   @backup.make_room(exposed.size)
-  for page in exposed {
+  for done, page in exposed {
+    invariant wrote(log_pages: 0, copies: done) and @backup.writes == old @backup.writes + done
+
     if pages.load(:log, page, edit @buffer) is none { fail Problem.damaged(page) }
     @backup.store(page, @pairing.last_partner(page), @buffer)
   }
@@ -307,4 +347,9 @@ spec fn keeps_protection(earlier: RecordLog, later: RecordLog) -> Bool {
   every page: Size {
     if earlier.is_protected(page) { later.is_protected(page) }
   }
+}
+
+// Whether the call made just so many writes to each area.
+spec fn wrote(log_pages: Int, copies: Int) -> Bool {
+  Flash.write(:log).calls.size == log_pages and Flash.write(:backup).calls.size == copies
 }

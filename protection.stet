@@ -5,6 +5,14 @@ import ./pairing { Pairing }
 // What a commit wrote to protect its pages, with the number of page writes that it took.
 pub type Protection = not_needed | padding(Size) | copies(Size)
 
+pub spec fn Protection.padding_writes(self) -> Int {
+  if self is :padding(count) { count } else { 0 }
+}
+
+pub spec fn Protection.copy_writes(self) -> Int {
+  if self is :copies(count) { count } else { 0 }
+}
+
 // The log's pages from `start` up to, but not including, `end`.
 pub data Span { start: Size, end: Size }
 
@@ -32,15 +40,7 @@ pub fn exposed_pages(pairing: Pairing, span: Span, next: Size) -> List<Size> {
 // There's always room to pad, since a page's partners are in its own block. Padding wins a tie,
 // which spares the small backup area.
 pub fn choose(pairing: Pairing, exposed: [Size], next: Size, backup_room: Size) -> Protection {
-  claim match result {
-    :not_needed => padding_protects(pairing, exposed, next, 0)
-    :padding(writes) => padding_protects(pairing, exposed, next, writes)
-      and not padding_protects(pairing, exposed, next, writes - 1)
-      and (writes <= exposed.size or exposed.size > backup_room)
-    :copies(writes) => writes == exposed.size
-      and writes <= backup_room
-      and not padding_protects(pairing, exposed, next, writes)
-  }
+  claim is_cheapest(result, pairing, exposed, next, backup_room)
 
   var end = next
   for page in exposed { end = max(end, pairing.last_partner(page) + 1) }
@@ -51,8 +51,27 @@ pub fn choose(pairing: Pairing, exposed: [Size], next: Size, backup_room: Size) 
   :padding(padding)
 }
 
+// Whether `chosen` protects the exposed pages, and no way that fits takes fewer writes.
+pub spec fn is_cheapest(
+  chosen: Protection,
+  pairing: Pairing,
+  exposed: [Int],
+  next: Int,
+  backup_room: Int,
+) -> Bool {
+  match chosen {
+    :not_needed => padding_protects(pairing, exposed, next, 0)
+    :padding(writes) => padding_protects(pairing, exposed, next, writes)
+      and not padding_protects(pairing, exposed, next, writes - 1)
+      and (writes <= exposed.size or exposed.size > backup_room)
+    :copies(writes) => writes == exposed.size
+      and writes <= backup_room
+      and not padding_protects(pairing, exposed, next, writes)
+  }
+}
+
 // Whether writing this many pages from `next` on gets past every partner of the exposed pages.
-pub spec fn padding_protects(pairing: Pairing, exposed: [Size], next: Int, writes: Int) -> Bool {
+pub spec fn padding_protects(pairing: Pairing, exposed: [Int], next: Int, writes: Int) -> Bool {
   every page in exposed { pairing.exact_last_partner(page) < next + writes }
 }
 

@@ -11,6 +11,18 @@ pub data PageCopy { page: Size, block: Size, position: Size, awaits: Size? }
 
 pub type Fate = released | awaits(Size) | stranded
 
+pub spec fn PageCopy.has_fate(self, fate: Fate) -> Bool {
+  match fate {
+    :released => false
+    :awaits(partner) => @awaits == partner
+    :stranded => @awaits is none
+  }
+}
+
+spec fn PageCopy.is_at(self, other: PageCopy) -> Bool {
+  @page == other.page and @block == other.block and @position == other.position
+}
+
 // `used` counts the pages of each block that can't be written until it's erased.
 pub type Backup {
   pub readonly copies: List<PageCopy>,
@@ -62,6 +74,12 @@ pub fn Backup.scan(geometry: Geometry, edit bytes: [u8]) -> Backup {
 
 // Finishes a recovery, given the fate of each log page's copy.
 pub fn Backup.settle(edit self, fate: fn(Size) -> Fate) {
+  // A page keeps a copy unless its fate says otherwise, and none is made up.
+  claim every earlier in old @copies { fate(earlier.page) is :released or @holds(earlier.page) }
+  claim every held in @copies {
+    held.has_fate(fate(held.page)) and any earlier in old @copies { held.is_at(earlier) }
+  }
+
   @copies = @copies.filter_map(held => match fate(held.page) {
     :released => none
     :awaits(partner) => some(PageCopy { ..held, awaits: partner })
@@ -79,6 +97,9 @@ pub fn Backup.settle(edit self, fate: fn(Size) -> Fate) {
 // A copy that was moved stays in its old block too, until that's erased. The block that it was
 // moved to has more stranded copies, so this holds the one there.
 fn Backup.drop_duplicates(edit self) {
+  claim every earlier in old @copies { @holds(earlier.page) }
+  claim every held in @copies { (old @copies).has(held) }
+
   counts = @stranded_counts()
   var seen = Set<Size>()
   @copies.sort_by(held => -counts[held.block])
@@ -204,7 +225,9 @@ pub fn Backup.store(edit self, page: Size, partner: Size, bytes: [u8]) {
     (old @copies).has(held) or held.page == page and held.awaits == partner
   }
 
-  claim if succeeds { @holds_until(page, partner) }
+  claim if succeeds {
+    @holds_until(page, partner) and @was_written(@copies[@copies.size - 1])
+  }
 
   while @used[@current_block] == @block_size { @current_block = (@current_block + 1) % @used.size }
   block = @current_block
@@ -212,9 +235,22 @@ pub fn Backup.store(edit self, page: Size, partner: Size, bytes: [u8]) {
   @copies.push(PageCopy { page, block, position, awaits: partner })
 }
 
+// Whether the chip has confirmed a write of this copy, in the place where it's said to be.
+spec fn Backup.was_written(self, held: PageCopy) -> Bool {
+  any Flash.write(area, at, bytes) returned _ {
+    area is :backup
+      and at == held.block * @block_size + held.position
+      and pages.is_intact(bytes, held.page)
+  }
+}
+
 // Writes a block's next page, and returns its position.
 fn Backup.write_in(edit self, block: Size, bytes: [u8]) -> Size {
   require @used[block] < @block_size
+  claim before Flash.write(area, at) {
+    area is :backup
+      and every held in old @copies { at != held.block * old @block_size + held.position }
+  }
 
   position = @used[block]
   Flash.write(:backup, block * @block_size + position, bytes)
@@ -236,17 +272,26 @@ pub fn Backup.gather_stranded(edit self, edit bytes: [u8]) {
   claim before Flash.write { not has_chip_failed() }
   claim before Flash.erase { not has_chip_failed() }
 
+  // Even if it's interrupted, the same pages have copies, for just as long.
+  claim holds_the_same(old @copies, @copies)
+
   // Each pass leaves fewer blocks with stranded copies.
   for _ in 0..@used.size {
-    invariant not has_chip_failed()
+    invariant not has_chip_failed() and holds_the_same(old @copies, @copies)
 
     merge = @plan_merge() else return
     @erase_if_idle(merge.target)
     for index in merge.moves {
-      invariant not has_chip_failed()
+      invariant not has_chip_failed() and holds_the_same(old @copies, @copies)
 
       @move_copy(index, merge.target, edit bytes)
     }
+  }
+}
+
+pub spec fn holds_the_same(earlier: [PageCopy], later: [PageCopy]) -> Bool {
+  later.size == earlier.size and every index, held in later {
+    held.page == earlier[index].page and held.awaits == earlier[index].awaits
   }
 }
 
@@ -277,7 +322,9 @@ fn Backup.plan_merge(self) -> Merge? {
 // The copy is held in its old place until it's completely written in the new one.
 fn Backup.move_copy(edit self, index: Size, block: Size, edit bytes: [u8]) {
   claim before Flash.write(_, _, moved) { pages.is_intact(moved, old @copies[index].page) }
+  claim holds_the_same(old @copies, @copies)
   claim if fails { @copies == old @copies }
+  claim if succeeds { @was_written(@copies[index]) }
 
   held = @copies[index]
   if @load_copy(held.page, edit bytes) is none { fail Problem.damaged(held.page) }

@@ -44,6 +44,14 @@ pub unique type RecordLog {
   // This is set while the chip is being written, so it stays set if that fails.
   needs_recovery: Bool = false,
 }
+  // A copy that will ever be released awaits its page's last partner, and is held until that's
+  // written.
+  claim every held in @backup.copies {
+    held.awaits is none or held.awaits == @pairing.exact_last_partner(held.page)
+  }
+
+  claim every method except [finish_recovery] { keeps_copies(old self, self) }
+
   // A call that the chip lets down stops the log, and later ones leave the chip alone. These two
   // only cover the methods that edit it, so each of the others claims its own refusal.
   claim every method {
@@ -83,8 +91,40 @@ pub fn RecordLog.open(geometry: Geometry) -> RecordLog fails Fault | BadPair | P
   // The two helpers that change the chip claim the same of their own calls.
   claim if has_chip_failed() { fails }
   claim before RecordLog.protect { not has_chip_failed() }
-  claim before Backup.gather_stranded { not has_chip_failed() }
-  claim never uses Flash except [Flash.read, RecordLog.protect, Backup.gather_stranded]
+  claim before RecordLog.finish_recovery { not has_chip_failed() }
+  claim never uses Flash except [Flash.read, RecordLog.protect, RecordLog.finish_recovery]
+
+  // Nothing goes around the functions that are proved to spare the copies.
+  claim never uses Flash except [
+    Flash.read,
+    RecordLog.write_page,
+    Backup.write_in,
+    Backup.erase_if_idle,
+  ]
+
+  // The newest commit that it finds is protected, as if its `commit` had just returned.
+  claim if succeeds {
+    any recovery.scan returned found {
+      every page in found.history.last_commit.start..found.history.last_commit.end {
+        result.is_protected(page)
+      }
+    }
+  }
+
+  // A copy that the scan kept is still held, unless the padding has since finished its page.
+  claim if succeeds {
+    any recovery.scan returned found {
+      every held in found.backup.copies {
+        result.backup.holds(held.page)
+          or recovery.is_finished(result.pairing, found.broken, result.next_page, held.page)
+      }
+    }
+  }
+
+  // No later write will release the copy of a page that's broken, or whose partner is.
+  claim if succeeds {
+    any recovery.scan returned found { result.has_stranded(found.broken) }
+  }
 
   table = Pairing(geometry)
   found = recovery.scan(geometry, table)
@@ -103,11 +143,33 @@ pub fn RecordLog.open(geometry: Geometry) -> RecordLog fails Fault | BadPair | P
   // The power may have failed after the last commit was written, but before it was protected.
   exposed = protection.exposed_pages(log.pairing, found.history.last_commit, log.next_page)
   _ = log.protect(exposed.filter(page => not log.backup.holds(page)))
+  log.finish_recovery(found.broken)
+  log
+}
+
+// Decides again which copies are needed, now that the last commit is protected, and packs them.
+fn RecordLog.finish_recovery(edit self, broken: Set<Size>) {
+  claim before Flash.write { not has_chip_failed() }
+  claim before Flash.erase { not has_chip_failed() }
+  claim keeps_protection(old self, self)
+  claim @has_stranded(broken)
+  claim every held in old @backup.copies {
+    @backup.holds(held.page) or recovery.is_finished(@pairing, broken, @next_page, held.page)
+  }
 
   // A page that was only just copied may have another partner that's already torn.
-  log.backup.settle(page => recovery.fate_of_copy(log.pairing, found.broken, log.next_page, page))
-  log.backup.gather_stranded(edit log.buffer)
-  log
+  @backup.settle(page => recovery.fate_of_copy(@pairing, broken, @next_page, page))
+  prove every held in old @backup.copies {
+    partner = @pairing.exact_last_partner(held.page)
+    partner < @next_page or @backup.holds_until(held.page, partner)
+  }
+
+  spec settled = self
+  prove keeps_protection(old self, settled)
+
+  @needs_recovery = true
+  @backup.gather_stranded(edit @buffer)
+  @needs_recovery = false
 }
 
 // Adds a record to the next commit. One that's refused as :full changes nothing, so the records
@@ -115,6 +177,7 @@ pub fn RecordLog.open(geometry: Geometry) -> RecordLog fails Fault | BadPair | P
 pub fn RecordLog.append(edit self, record: [u8]) fails Fault | Problem uses Flash {
   claim keeps_protection(old self, self)
   claim before Backup.release(_, written) { Flash.write(:log, written) returned _ }
+  claim never uses Flash except [RecordLog.write_page]
 
   if @needs_recovery { fail Problem.needs_recovery }
   size = u32.of(record.size) else fail Problem.record_too_large
@@ -139,6 +202,12 @@ pub fn RecordLog.append(edit self, record: [u8]) fails Fault | Problem uses Flas
 pub fn RecordLog.commit(edit self) -> Protection fails Fault | Problem uses Flash {
   claim keeps_protection(old self, self)
   claim before Backup.release(_, written) { Flash.write(:log, written) returned _ }
+  claim never uses Flash except [
+    Flash.read,
+    RecordLog.write_page,
+    Backup.write_in,
+    Backup.erase_if_idle,
+  ]
   claim if succeeds and old @filled != header_size {
     every page in old @commit_start..=old @next_page { @is_protected(page) }
   }
@@ -302,6 +371,10 @@ fn RecordLog.back_up(edit self, exposed: [Size]) {
   @backup.make_room(exposed.size)
   for done, page in exposed {
     invariant wrote(log_pages: 0, copies: done) and @backup.writes == old @backup.writes + done
+    invariant every held in old @backup.copies { @backup.copies.has(held) }
+    invariant every copied in exposed[..done] {
+      @backup.holds_until(copied, @pairing.exact_last_partner(copied))
+    }
 
     if pages.load(:log, page, edit @buffer) is none { fail Problem.damaged(page) }
     @backup.store(page, @pairing.last_partner(page), @buffer)
@@ -343,6 +416,12 @@ spec fn RecordLog.is_protected(self, page: Size) -> Bool {
   partner < @next_page or @backup.holds_until(page, partner)
 }
 
+spec fn RecordLog.has_stranded(self, broken: Set<Size>) -> Bool {
+  every held in @backup.copies {
+    if recovery.is_torn(@pairing, broken, held.page) { held.awaits is none }
+  }
+}
+
 spec fn keeps_protection(earlier: RecordLog, later: RecordLog) -> Bool {
   every page: Size {
     if earlier.is_protected(page) { later.is_protected(page) }
@@ -352,4 +431,12 @@ spec fn keeps_protection(earlier: RecordLog, later: RecordLog) -> Bool {
 // Whether the call made just so many writes to each area.
 spec fn wrote(log_pages: Int, copies: Int) -> Bool {
   Flash.write(:log).calls.size == log_pages and Flash.write(:backup).calls.size == copies
+}
+
+// Whether each copy is still held, unless the log has since written the page that it awaited.
+spec fn keeps_copies(earlier: RecordLog, later: RecordLog) -> Bool {
+  every held in earlier.backup.copies {
+    later.backup.copies.has(held)
+      or held.awaits is some(partner) and earlier.next_page <= partner < later.next_page
+  }
 }

@@ -29,6 +29,24 @@ pub fn scan(geometry: Geometry, pairing: Pairing) -> Recovered {
   claim Flash.write never called and Flash.erase never called
   claim if has_chip_failed() { fails }
 
+  // Each page that has an intact copy keeps one, unless it can do without.
+  claim if succeeds {
+    any Backup.scan returned found {
+      every held in found.copies {
+        is_finished(pairing, result.broken, result.next_page, held.page)
+          or result.backup.holds(held.page)
+      }
+    }
+  }
+
+  claim if succeeds {
+    every held in result.backup.copies {
+      held.awaits is none
+        or held.awaits == pairing.exact_last_partner(held.page)
+          and not is_torn(pairing, result.broken, held.page)
+    }
+  }
+
   var bytes = List.filled(geometry.page_size, u8(0))
   var area = Backup.scan(geometry, edit bytes)
   next_page = end_of_log(geometry, edit bytes)
@@ -72,18 +90,30 @@ pub fn fate_of_copy(
   next_page: Size,
   page: Size,
 ) -> backup.Fate {
-  claim if result is :released {
-    not broken.has(page) and every pair in pairing.pairs {
-      start = pairing.block_start(page)
-      if start + pair.lower == page {
-        start + pair.upper < next_page and not broken.has(start + pair.upper)
-      }
-    }
-  }
+  claim (result is :released) == is_finished(pairing, broken, next_page, page)
+  claim if result is :released { pairing.exact_last_partner(page) < next_page }
+  claim if result is :awaits(partner) { partner == pairing.exact_last_partner(page) }
+  claim (result is :stranded) == is_torn(pairing, broken, page)
 
   if broken.has(page) or pairing.partners(page).any(each => broken.has(each)) { return :stranded }
   partner = pairing.last_partner(page)
   if partner >= next_page { :awaits(partner) } else { :released }
+}
+
+// Whether `page` and all of its partners are written and intact, so that it needs no copy.
+pub spec fn is_finished(pairing: Pairing, broken: Set<Size>, next_page: Size, page: Size) -> Bool {
+  start = page - page.floor_mod(pairing.block_size())
+  page < next_page and not is_torn(pairing, broken, page) and every pair in pairing.pairs {
+    if start + pair.lower == page { start + pair.upper < next_page }
+  }
+}
+
+// Whether `page` or one of its partners is broken.
+pub spec fn is_torn(pairing: Pairing, broken: Set<Size>, page: Size) -> Bool {
+  start = page - page.floor_mod(pairing.block_size())
+  broken.has(page) or any pair in pairing.pairs {
+    start + pair.lower == page and broken.has(start + pair.upper)
+  }
 }
 
 // Takes the next page's header, or none if neither the page nor a copy is intact.

@@ -229,7 +229,17 @@ pub fn Backup.store(edit self, page: Size, partner: Size, bytes: [u8]) {
     @holds_until(page, partner) and @was_written(@copies[@copies.size - 1])
   }
 
-  while @used[@current_block] == @block_size { @current_block = (@current_block + 1) % @used.size }
+  spec open_block = @used.find_where(used => used < @block_size) else 0
+  while @used[@current_block] == @block_size {
+    decreases if open_block >= @current_block {
+      open_block - @current_block
+    } else {
+      open_block + @used.size - @current_block
+    }
+
+    @current_block = (@current_block + 1) % @used.size
+  }
+
   block = @current_block
   position = @write_in(block, bytes)
   @copies.push(PageCopy { page, block, position, awaits: partner })

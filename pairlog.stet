@@ -44,6 +44,13 @@ pub unique type RecordLog {
   // This is set while the chip is being written, so it stays set if that fails.
   needs_recovery: Bool = false,
 }
+  claim @commit_start <= @next_page <= @page_count < 1 << 32 and @commit_number <= @next_page
+  claim header_size <= @filled <= @buffer.size and 32 <= @buffer.size <= 1 << 16
+
+  // What's been appended has a page to go in, and any page can be padded past its partners.
+  claim @filled == header_size or @next_page < @page_count
+  claim @pairing.stays_within(@page_count)
+
   // A copy that will ever be released awaits its page's last partner, and is held until that's
   // written.
   claim every held in @backup.copies {
@@ -72,6 +79,7 @@ pub fn RecordLog.format(geometry: Geometry) -> RecordLog fails Fault | BadPair u
   claim if has_chip_failed() { fails }
 
   table = Pairing(geometry)
+  proof pairing.whole_blocks_stay_within(table, geometry.log_blocks)
   for area in Area.all {
     for block in 0..geometry.blocks(area) { Flash.erase(area, block) }
   }
@@ -127,6 +135,7 @@ pub fn RecordLog.open(geometry: Geometry) -> RecordLog fails Fault | BadPair | P
   }
 
   table = Pairing(geometry)
+  proof pairing.whole_blocks_stay_within(table, geometry.log_blocks)
   found = recovery.scan(geometry, table)
   var log = RecordLog {
     pairing: table,
@@ -179,6 +188,12 @@ pub fn RecordLog.append(edit self, record: [u8]) fails Fault | Problem uses Flas
   claim before Backup.release(_, written) { Flash.write(:log, written) returned _ }
   claim never uses Flash except [RecordLog.write_page]
 
+  // A record that's refused changes nothing.
+  claim if succeeds { @filled > header_size }
+  claim if fails and not has_chip_failed() {
+    identical(self, old self) and Flash.write never called
+  }
+
   if @needs_recovery { fail Problem.needs_recovery }
   size = u32.of(record.size) else fail Problem.record_too_large
   if prefix_size + record.size > @free_bytes() { fail Problem.full }
@@ -189,6 +204,10 @@ pub fn RecordLog.append(edit self, record: [u8]) fails Fault | Problem uses Flas
 
   var rest = record
   while not rest.is_empty() {
+    invariant @filled > header_size and @page_count == old @page_count
+    invariant rest.size
+      <= (@page_count - @next_page - 1) * (@buffer.size - header_size) + @buffer.size - @filled
+
     if @filled == @buffer.size { @write_records(:records) }
     count = min(rest.size, @buffer.size - @filled)
     @buffer[@filled..@filled + count].copy_from(rest[..count])
@@ -230,6 +249,12 @@ pub fn RecordLog.commit(edit self) -> Protection fails Fault | Problem uses Flas
 
   claim if succeeds and old @filled == header_size {
     result is :not_needed and Flash.write never called
+  }
+
+  // However full the log and the backup area are, only the chip can keep it from succeeding.
+  claim terminates
+  claim if fails {
+    old @needs_recovery or has_chip_failed() or pages.load returned none
   }
 
   if @needs_recovery { fail Problem.needs_recovery }
@@ -315,8 +340,12 @@ fn RecordLog.free_bytes(self) -> Int {
 // Protects a commit's exposed pages, and starts the next commit after any padding. Interrupted
 // padding can ruin the very pages that it's for, so they can't be acknowledged any sooner.
 fn RecordLog.protect(edit self, exposed: [Size]) -> Protection {
+  proved require every page in exposed { page < @next_page }
   claim before Flash.write { not has_chip_failed() }
   claim before Flash.erase { not has_chip_failed() }
+  claim before Backup.release(_, written) { Flash.write(:log, written) returned _ }
+  claim terminates
+  claim if fails { has_chip_failed() or pages.load returned none }
   claim keeps_protection(old self, self)
   claim if succeeds {
     every page in exposed { @is_protected(page) }
@@ -342,6 +371,7 @@ fn RecordLog.protect(edit self, exposed: [Size]) -> Protection {
 }
 
 fn RecordLog.pad(edit self, count: Size) {
+  proved require @next_page + count <= @page_count
   claim keeps_protection(old self, self)
   claim if succeeds {
     @next_page == old @next_page + count
@@ -350,13 +380,17 @@ fn RecordLog.pad(edit self, count: Size) {
       and @backup.writes == old @backup.writes
   }
 
-  for _ in 0..count {
+  for done in 0..count {
+    invariant header_size <= @filled <= @buffer.size == old @buffer.size
+    invariant @next_page == old @next_page + done and @page_count == old @page_count
+
     @write_page(Header { kind: :padding, address: @next_page })
     @padding_pages += 1
   }
 }
 
 fn RecordLog.back_up(edit self, exposed: [Size]) {
+  claim if fails { has_chip_failed() or pages.load returned none }
   claim keeps_protection(old self, self)
   claim if succeeds {
     every page in exposed { @is_protected(page) }
@@ -384,6 +418,13 @@ fn RecordLog.back_up(edit self, exposed: [Size]) {
 }
 
 fn RecordLog.write_records(edit self, kind: Kind) {
+  proved require @next_page < @page_count
+  claim keeps_protection(old self, self)
+  claim if fails { has_chip_failed() }
+  claim if succeeds {
+    wrote(log_pages: 1, copies: 0) and @next_page == old @next_page + 1 and @filled == header_size
+  }
+
   @write_page(Header {
     kind,
     address: @next_page,
@@ -391,12 +432,11 @@ fn RecordLog.write_records(edit self, kind: Kind) {
     commit_start: @commit_start,
     payload_size: @filled - header_size,
   })
-
-  @filled = header_size
 }
 
 // Every write to the log area goes through here.
 fn RecordLog.write_page(edit self, header: Header) {
+  proved require @next_page < @page_count  // Nothing is written past the chip's end.
   claim keeps_protection(old self, self)
   claim before Flash.write(_, page) { page == old @next_page }
   claim @next_page == old @next_page + if succeeds { 1 } else { 0 }
@@ -407,6 +447,7 @@ fn RecordLog.write_page(edit self, header: Header) {
   @needs_recovery = false
   @backup.release(written: @next_page)
   @next_page += 1
+  @filled = header_size
 }
 
 // Whether no write can cost the log this page: its partners are all behind it, or a copy outlasts
@@ -435,7 +476,7 @@ spec fn wrote(log_pages: Int, copies: Int) -> Bool {
 
 // Whether each copy is still held, unless the log has since written the page that it awaited.
 spec fn keeps_copies(earlier: RecordLog, later: RecordLog) -> Bool {
-  every held in earlier.backup.copies {
+  earlier.next_page <= later.next_page and every held in earlier.backup.copies {
     later.backup.copies.has(held)
       or held.awaits is some(partner) and earlier.next_page <= partner < later.next_page
   }

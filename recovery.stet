@@ -28,6 +28,12 @@ pub data Recovered { history: History, backup: Backup, next_page: Size, broken: 
 pub fn scan(geometry: Geometry, pairing: Pairing) -> Recovered {
   claim Flash.write never called and Flash.erase never called
   claim if has_chip_failed() { fails }
+  claim if succeeds {
+    result.history.commit_count
+      <= result.history.last_commit.end
+      <= result.next_page
+      <= geometry.pages(:log)
+  }
 
   // Each page that has an intact copy keeps one, unless it can do without.
   claim if succeeds {
@@ -58,6 +64,8 @@ pub fn scan(geometry: Geometry, pairing: Pairing) -> Recovered {
 
   var history = History {}, broken = Set<Size>()
   for page in 0..next_page {
+    invariant history.commit_count <= history.last_commit.end <= page
+
     original = pages.load(:log, page, edit bytes)
     if original is none {
       // A format was interrupted, so it wouldn't be safe to write what's left of this block.

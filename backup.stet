@@ -101,9 +101,16 @@ fn Backup.drop_duplicates(edit self) {
   claim every held in @copies { (old @copies).has(held) }
 
   counts = @stranded_counts()
-  var seen = Set<Size>()
-  @copies.sort_by(held => -counts[held.block])
-  @copies.retain(held => seen.add(held.page))
+  ranked = @copies.sorted_by(held => -counts[held.block])
+  var kept = List<PageCopy>(), seen = Set<Size>()
+  for done, held in ranked {
+    invariant every page in seen { kept.any(each => each.page == page) }
+    invariant every earlier in ranked[..done] { seen.has(earlier.page) }
+
+    if seen.add(held.page) { kept.push(held) }
+  }
+
+  @copies = kept
 }
 
 fn Backup.stranded_counts(self) -> List<Int> {

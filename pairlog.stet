@@ -45,6 +45,7 @@ pub unique type RecordLog {
   needs_recovery: Bool = false,
 }
   claim @commit_start <= @next_page <= @page_count < 1 << 32 and @commit_number <= @next_page
+  claim @record_pages + @padding_pages <= @commit_start
   claim header_size <= @filled <= @buffer.size and 32 <= @buffer.size <= 1 << 16
 
   // What's been appended has a page to go in, and any page can be padded past its partners.
@@ -146,6 +147,7 @@ pub fn RecordLog.open(geometry: Geometry) -> RecordLog fails Fault | BadPair | P
     padding_pages: found.history.padding_pages,
     abandoned: found.history.abandoned,
     commit_number: found.history.commit_count,
+    commit_start: found.next_page,
     buffer: List.filled(geometry.page_size, 0),
   }
 
@@ -247,6 +249,9 @@ pub fn RecordLog.commit(edit self) -> Protection fails Fault | Problem uses Flas
       and @backup.writes == old @backup.writes + result.copy_writes()
   }
 
+  // Readers see those pages, and nothing is left over for the next commit.
+  claim if succeeds and old @filled != header_size { @has_nothing_pending() }
+
   claim if succeeds and old @filled == header_size {
     result is :not_needed and Flash.write never called
   }
@@ -261,11 +266,14 @@ pub fn RecordLog.commit(edit self) -> Protection fails Fault | Problem uses Flas
   if @filled == header_size { return :not_needed }
 
   @write_records(:last_records)
+  spec still_held = (old @backup.copies).filter(held => held.awaits != old @next_page)
+  prove @backup.room_beside(@backup.copies) == (old @backup).room_beside(still_held)
+
   @commit_number += 1
   span = Span { start: @commit_start, end: @next_page }
-  chosen = @protect(protection.exposed_pages(@pairing, span, @next_page))
   @record_pages += span.end - span.start
-  chosen
+  @commit_start = span.end
+  @protect(protection.exposed_pages(@pairing, span, @next_page))
 }
 
 // Visits every acknowledged record, oldest first, and stops if `visit` fails.
@@ -300,6 +308,14 @@ pub fn RecordLog.records(self) -> List<List<u8>> fails Fault | Problem uses Flas
 // Says how the chip's pages have been spent. It doesn't read the chip.
 pub fn RecordLog.report(self) -> Report fails Problem {
   claim if @needs_recovery { fails Problem.needs_recovery } else { succeeds }
+  claim if succeeds {
+    result.record_pages
+        + result.pending_pages
+        + result.padding_pages
+        + result.spoiled_pages
+        + result.free_pages
+      == @page_count
+  }
 
   if @needs_recovery { fail Problem.needs_recovery }
 
@@ -340,10 +356,11 @@ fn RecordLog.free_bytes(self) -> Int {
 // Protects a commit's exposed pages, and starts the next commit after any padding. Interrupted
 // padding can ruin the very pages that it's for, so they can't be acknowledged any sooner.
 fn RecordLog.protect(edit self, exposed: [Size]) -> Protection {
-  proved require every page in exposed { page < @next_page }
+  proved require @has_nothing_pending() and every page in exposed { page < @next_page }
   claim before Flash.write { not has_chip_failed() }
   claim before Flash.erase { not has_chip_failed() }
   claim before Backup.release(_, written) { Flash.write(:log, written) returned _ }
+  claim @has_nothing_pending()
   claim terminates
   claim if fails { has_chip_failed() or pages.load returned none }
   claim keeps_protection(old self, self)
@@ -366,12 +383,12 @@ fn RecordLog.protect(edit self, exposed: [Size]) -> Protection {
     :copies(_) => @back_up(exposed)
   }
 
-  @commit_start = @next_page
   chosen
 }
 
 fn RecordLog.pad(edit self, count: Size) {
-  proved require @next_page + count <= @page_count
+  proved require @has_nothing_pending() and @next_page + count <= @page_count
+  claim @has_nothing_pending()
   claim keeps_protection(old self, self)
   claim if succeeds {
     @next_page == old @next_page + count
@@ -381,11 +398,13 @@ fn RecordLog.pad(edit self, count: Size) {
   }
 
   for done in 0..count {
+    invariant @has_nothing_pending() and wrote(log_pages: done, copies: 0)
     invariant header_size <= @filled <= @buffer.size == old @buffer.size
     invariant @next_page == old @next_page + done and @page_count == old @page_count
 
     @write_page(Header { kind: :padding, address: @next_page })
     @padding_pages += 1
+    @commit_start = @next_page
   }
 }
 
@@ -440,6 +459,8 @@ fn RecordLog.write_page(edit self, header: Header) {
   claim keeps_protection(old self, self)
   claim before Flash.write(_, page) { page == old @next_page }
   claim @next_page == old @next_page + if succeeds { 1 } else { 0 }
+  claim @filled == if succeeds { header_size } else { old @filled }
+  claim if succeeds { wrote(log_pages: 1, copies: 0) }
 
   pages.seal(edit @buffer, header)
   @needs_recovery = true
@@ -448,6 +469,10 @@ fn RecordLog.write_page(edit self, header: Header) {
   @backup.release(written: @next_page)
   @next_page += 1
   @filled = header_size
+}
+
+spec fn RecordLog.has_nothing_pending(self) -> Bool {
+  @commit_start == @next_page and @filled == header_size
 }
 
 // Whether no write can cost the log this page: its partners are all behind it, or a copy outlasts

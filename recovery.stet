@@ -20,7 +20,13 @@ pub type History {
   // Every page from this one on could be read, or else its copy could.
   readable_from: Size = 0,
   padding_in_gap: Size = 0,
+
+  // The end of the last commit or padding.
+  pub readonly counted_until: Size = 0,
 }
+  // No page is counted twice.
+  claim @record_pages + @padding_pages <= @counted_until
+  claim @commit_count <= @last_commit.end <= @counted_until
 
 // `broken` has the pages before `next_page` that aren't intact.
 pub data Recovered { history: History, backup: Backup, next_page: Size, broken: Set<Size> }
@@ -29,10 +35,7 @@ pub fn scan(geometry: Geometry, pairing: Pairing) -> Recovered {
   claim Flash.write never called and Flash.erase never called
   claim if has_chip_failed() { fails }
   claim if succeeds {
-    result.history.commit_count
-      <= result.history.last_commit.end
-      <= result.next_page
-      <= geometry.pages(:log)
+    result.history.counted_until <= result.next_page <= geometry.pages(:log)
   }
 
   // Each page that has an intact copy keeps one, unless it can do without.
@@ -64,7 +67,7 @@ pub fn scan(geometry: Geometry, pairing: Pairing) -> Recovered {
 
   var history = History {}, broken = Set<Size>()
   for page in 0..next_page {
-    invariant history.commit_count <= history.last_commit.end <= page
+    invariant history.counted_until <= page
 
     original = pages.load(:log, page, edit bytes)
     if original is none {
@@ -126,6 +129,10 @@ pub spec fn is_torn(pairing: Pairing, broken: Set<Size>, page: Size) -> Bool {
 
 // Takes the next page's header, or none if neither the page nor a copy is intact.
 fn History.add(edit self, page: Size, found: Header?) {
+  proved require @counted_until <= page
+  proved require if found is some(header) { header.commit_start <= page }
+  claim @counted_until <= page + 1
+
   header = found else {
     @readable_from = page + 1
     return
@@ -134,6 +141,7 @@ fn History.add(edit self, page: Size, found: Header?) {
   if header.kind is :padding {
     @padding_pages += 1
     @padding_in_gap += 1
+    @counted_until = page + 1
     return
   }
 
@@ -141,7 +149,9 @@ fn History.add(edit self, page: Size, found: Header?) {
   if header.commit != @commit_count { fail Problem.damaged(page) }
 
   if header.kind is :last_records and header.commit_start >= @readable_from {
+    if header.commit_start < @counted_until { fail Problem.damaged(page) }
     @close_gap(header.commit_start)
+    @counted_until = page + 1
     @last_commit = Span { start: header.commit_start, end: page + 1 }
     @commit_count += 1
     @record_pages += page + 1 - header.commit_start

@@ -138,3 +138,13 @@ test "an intact page that's in the wrong place isn't believed" {
   Flash.write(:log, 1, first_page)
   expect recovered() == [filling(1)]
 }
+
+// No log writes such a page, but its checksum is right. Believing it once made `report` panic.
+test "a commit that claims pages of an earlier commit, or of its padding, is refused" {
+  _ = log_with([filling(6)])  // Pages 6 and 7 are padding.
+  var bytes = [u8(0); 32]
+  commit_start: Size = each(0..8)
+  pages.seal(edit bytes, Header { kind: :last_records, address: 8, commit: 1, commit_start })
+  Flash.write(:log, 8, bytes)
+  expect recovered() fails Problem.damaged(8)
+}

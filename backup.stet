@@ -1,13 +1,13 @@
 // The backup area: which copies it holds, where the next one goes, and which blocks may be erased.
 
 import ./flash { BlockPages, Flash, Geometry, has_chip_failed }
-import ./pages { Header }
+import ./pages { Header, PageNumber, header_size }
 import ./problem { Problem }
 
 // A copy of the log's `page`, at `position` in a `block` of the backup area. It's held until the
 // page that it `awaits` is completely written. If that's none, the copy is stranded, and is held
 // for good.
-pub data PageCopy { page: Size, block: Size, position: Size, awaits: Size? }
+pub data PageCopy { page: PageNumber, block: Size, position: Size, awaits: Size? }
 
 pub type Fate = released | awaits(Size) | stranded
 
@@ -73,7 +73,7 @@ pub fn Backup.scan(geometry: Geometry, edit bytes: [u8]) -> Backup {
 }
 
 // Finishes a recovery, given the fate of each log page's copy.
-pub fn Backup.settle(edit self, fate: fn(Size) -> Fate) {
+pub fn Backup.settle(edit self, fate: fn(PageNumber) -> Fate) {
   // A page keeps a copy unless its fate says otherwise, and none is made up.
   claim every earlier in old @copies { fate(earlier.page) is :released or @holds(earlier.page) }
   claim every held in @copies {
@@ -114,6 +114,8 @@ fn Backup.drop_duplicates(edit self) {
 }
 
 fn Backup.stranded_counts(self) -> List<Int> {
+  claim result.size == @used.size
+
   var counts = List.filled(@used.size, 0)
   for held in @copies { counts[held.block] += Int(held.awaits is none) }
   counts
@@ -136,6 +138,7 @@ fn Backup.find(self, page: Size) -> Size? {
 
 // Reads the copy of the log's `page` into `bytes`, and returns its header if it's there and intact.
 pub fn Backup.load_copy(self, page: Size, edit bytes: [u8]) -> Header? {
+  claim if succeeds and result is some(header) { header_size + header.payload_size <= bytes.size }
   claim if succeeds and result is not none { pages.is_intact(bytes, page) }
 
   header = try pages.load(:backup, try @find(page), edit bytes)
@@ -174,7 +177,7 @@ fn Backup.is_idle(self, block: Size) -> Bool { @copies.all(held => held.block !=
 // Erases blocks until `count` copies can be stored. Blocks take turns, so that they wear evenly.
 // This comes before the first copy, which could otherwise land in a block that's needed whole.
 pub fn Backup.make_room(edit self, count: Size) {
-  require count <= @room()
+  proved require count <= @room_beside(@copies)
   claim if succeeds { count <= @erased_pages() }
   claim @copies == old @copies
   claim before Flash.erase(area, block) {
@@ -194,6 +197,7 @@ pub fn Backup.make_room(edit self, count: Size) {
       if waits < turn and @is_idle(block) { used == 0 }
     }
 
+    proof sum_bounds(@used, used => used, 0, 1 << 14)
     if @used.size * @block_size - @used.sum() >= count { return }
     @erase_if_idle((@current_block + turn) % @used.size)
   }
@@ -211,10 +215,12 @@ proof fn all_room_is_erased(area: Backup) {
 
 // Once a chip is formatted, every erase goes through here.
 fn Backup.erase_if_idle(edit self, block: Size) {
+  require block < @used.size
   claim before Flash.erase(area, erased) {
     area is :backup and every held in old @copies { held.block != erased }
   }
 
+  claim if succeeds { @block_size - @used[block] == (old self).room_in(block) }
   claim @room_beside(@copies) == (old self).room_beside(old @copies)
 
   if @used[block] > 0 and @is_idle(block) {
@@ -224,9 +230,10 @@ fn Backup.erase_if_idle(edit self, block: Size) {
 }
 
 // Writes a copy of the log's `page`, in room that `make_room` has made.
-pub fn Backup.store(edit self, page: Size, partner: Size, bytes: [u8]) {
-  require @used.any(used => used < @block_size)
+pub fn Backup.store(edit self, page: PageNumber, partner: Size, bytes: [u8]) {
+  proved require @erased_pages() > 0
   proved require pages.is_intact(bytes, page)
+  claim if succeeds { @erased_pages() == (old self).erased_pages() - 1 }
   claim every held in old @copies { @copies.has(held) }
   claim every held in @copies {
     (old @copies).has(held) or held.page == page and held.awaits == partner
@@ -236,6 +243,7 @@ pub fn Backup.store(edit self, page: Size, partner: Size, bytes: [u8]) {
     @holds_until(page, partner) and @was_written(@copies[@copies.size - 1])
   }
 
+  prove any used in @used { used < @block_size }
   spec open_block = @used.find_where(used => used < @block_size) else 0
   while @used[@current_block] == @block_size {
     decreases if open_block >= @current_block {
@@ -298,7 +306,8 @@ pub fn Backup.gather_stranded(edit self, edit bytes: [u8]) {
 
     merge = @plan_merge() else return
     @erase_if_idle(merge.target)
-    for index in merge.moves {
+    for done, index in merge.moves {
+      invariant merge.moves.size - done <= @block_size - @used[merge.target]
       invariant not has_chip_failed() and holds_the_same(old @copies, @copies)
 
       @move_copy(index, merge.target, edit bytes)
@@ -315,8 +324,16 @@ pub spec fn holds_the_same(earlier: [PageCopy], later: [PageCopy]) -> Bool {
 // `moves` has indexes into the list of copies.
 data Merge { target: Size, moves: List<Size> }
 
+spec fn Backup.can_do(self, merge: Merge) -> Bool {
+  merge.target < @used.size
+    and merge.moves.size <= @room_in(merge.target)
+    and every index in merge.moves { index < @copies.size }
+}
+
 // Finds the cheapest way to get the two smallest groups of stranded copies into one block.
 fn Backup.plan_merge(self) -> Merge? {
+  claim if result is some(merge) { @can_do(merge) }
+
   counts = @stranded_counts()
   blocks = List.filled_by(counts.size, block => Size(block))
   [first, second, ..] =
@@ -324,6 +341,8 @@ fn Backup.plan_merge(self) -> Merge? {
 
   var merges = List<Merge>()
   for target in blocks {
+    invariant every merge in merges { @can_do(merge) }
+
     var moves = List<Size>()
     for index, held in @copies {
       is_in_group = held.awaits is none and (held.block == first or held.block == second)
@@ -338,6 +357,7 @@ fn Backup.plan_merge(self) -> Merge? {
 
 // The copy is held in its old place until it's completely written in the new one.
 fn Backup.move_copy(edit self, index: Size, block: Size, edit bytes: [u8]) {
+  require index < @copies.size and block < @used.size and @used[block] < @block_size
   claim before Flash.write(_, _, moved) { pages.is_intact(moved, old @copies[index].page) }
   claim holds_the_same(old @copies, @copies)
   claim if fails { @copies == old @copies }

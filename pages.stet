@@ -12,6 +12,9 @@ const payload_size_at = 16  // u16
 const kind_at = 18          // u16
 pub const header_size = 20
 
+// A header has 32 bits for a page of the log area, and the limits on a `Geometry` keep to that.
+pub type PageNumber = Int where 0 <= it < 1 << 32
+
 // A commit is a run of `records` pages and then a `last_records` page, which makes it count.
 pub table Kind | code: u16 {
   padding      | 1
@@ -21,19 +24,21 @@ pub table Kind | code: u16 {
 
 pub data Header {
   kind: Kind,
-  address: Size,  // The page's number in the log area, which says what a copy is a copy of.
-  commit: Size = 0,  // How many commits came before this page's, so that a lost one is noticed.
-  commit_start: Size = 0,  // The first page of its commit.
-  payload_size: Size = 0,
+  address: PageNumber,  // The page's number in the log area, which says what a copy is a copy of.
+  commit: u32 = 0,  // How many commits came before this page's, so that a lost one is noticed.
+  commit_start: PageNumber = 0,  // The first page of its commit.
+  payload_size: u16 = 0,
 }
 
 // Finishes a page whose payload is already in place.
 pub fn seal(edit bytes: [u8], header: Header) {
-  bytes[header_size + header.payload_size..].fill(0)
+  require header.payload_size <= bytes.size - header_size
+
+  bytes[header_size..][header.payload_size..].fill(0)
   bytes.store_le32(address_at, u32(header.address))
-  bytes.store_le32(commit_at, u32(header.commit))
+  bytes.store_le32(commit_at, header.commit)
   bytes.store_le32(commit_start_at, u32(header.commit_start))
-  bytes.store_le16(payload_size_at, u16(header.payload_size))
+  bytes.store_le16(payload_size_at, header.payload_size)
   bytes.store_le16(kind_at, header.kind.code)
   bytes.store_le32(checksum_at, crc.crc32c(0, bytes[address_at..]))
 }
@@ -66,6 +71,8 @@ pub spec fn is_intact(bytes: [u8], page: Size) -> Bool {
 
 // Reads a page into `bytes`, and returns its header if it's intact.
 pub fn load(area: Area, page: Size, edit bytes: [u8]) -> Header? {
+  claim if succeeds and result is some(header) { header_size + header.payload_size <= bytes.size }
+
   Flash.read(area, page, edit bytes)
   header = try unseal(bytes)
   if area is :log and header.address != page { none } else { header }

@@ -1,6 +1,7 @@
 // A checked pairing table, which says how long each page of the log area is in danger.
 
 import ./flash { Geometry, Pair }
+import ./pages { PageNumber }
 
 // A pair whose pages are out of order, or outside the block.
 pub data BadPair { pair: Pair }
@@ -14,10 +15,11 @@ BadPair is Shown {
 // `last_partners` has an entry for each position in a block: the last position whose write can ruin
 // it, or its own if there's none.
 pub type Pairing { pub readonly pairs: List<Pair>, last_partners: List<Size> }
-  where last_partners.size >= 1
+  where 1 <= last_partners.size <= 1 << 14
   claim every position, last in @last_partners { position <= last < @last_partners.size }
   claim every pair in @pairs {
-    pair.lower < @last_partners.size and pair.upper <= @last_partners[pair.lower]
+    pair.lower < @last_partners.size
+      and pair.upper <= @last_partners[pair.lower] < @last_partners.size
   }
 
   // No page is thought to be in danger for longer than the table says, which would waste writes.
@@ -48,13 +50,13 @@ pub fn Pairing.block_size(self) -> Size { @last_partners.size }
 pub fn Pairing.block_start(self, page: Size) -> Size { page - page % @block_size() }
 
 // Returns the later pages whose writes can ruin `page`.
-pub fn Pairing.partners(self, page: Size) -> List<Size> {
+pub fn Pairing.partners(self, page: PageNumber) -> List<Size> {
   start = @block_start(page)
   @pairs.filter(pair => start + pair.lower == page).map(pair => Size(start + pair.upper))
 }
 
 // Returns the last page whose write can ruin `page`, or `page` itself if there's none.
-pub fn Pairing.last_partner(self, page: Size) -> Size {
+pub fn Pairing.last_partner(self, page: PageNumber) -> Size {
   claim result == @exact_last_partner(page)
   claim page <= result < @block_start(page) + @block_size()
   claim every pair in @pairs {

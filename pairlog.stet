@@ -5,9 +5,12 @@
 
 pub module
 
+// Neither a full log nor anything that a chip holds may crash a device.
+must only panic explicitly
+
 import ./backup { Backup }
 import ./flash { Area, Fault, Flash, Geometry, has_chip_failed }
-import ./pages { Header, Kind, header_size }
+import ./pages { Header, Kind, PageNumber, header_size }
 import ./pairing { Pairing }
 import ./problem
 import ./protection { Span }
@@ -335,7 +338,7 @@ pub fn RecordLog.report(self) -> Report fails Problem {
 
 // Returns the runs of pages that hold only whole commits and padding.
 fn RecordLog.spans_to_read(self) -> List<Span> {
-  var spans = List<Span>(), start: Size = 0
+  var spans = List<Span>(), start: PageNumber = 0
   for gap in @abandoned {
     spans.push(Span { start, end: gap.start })
     start = gap.end
@@ -355,7 +358,7 @@ fn RecordLog.free_bytes(self) -> Int {
 
 // Protects a commit's exposed pages, and starts the next commit after any padding. Interrupted
 // padding can ruin the very pages that it's for, so they can't be acknowledged any sooner.
-fn RecordLog.protect(edit self, exposed: [Size]) -> Protection {
+fn RecordLog.protect(edit self, exposed: [PageNumber]) -> Protection {
   proved require @has_nothing_pending() and every page in exposed { page < @next_page }
   claim before Flash.write { not has_chip_failed() }
   claim before Flash.erase { not has_chip_failed() }
@@ -408,7 +411,8 @@ fn RecordLog.pad(edit self, count: Size) {
   }
 }
 
-fn RecordLog.back_up(edit self, exposed: [Size]) {
+fn RecordLog.back_up(edit self, exposed: [PageNumber]) {
+  proved require exposed.size <= @backup.room_beside(@backup.copies)
   claim if fails { has_chip_failed() or pages.load returned none }
   claim keeps_protection(old self, self)
   claim if succeeds {
@@ -423,6 +427,7 @@ fn RecordLog.back_up(edit self, exposed: [Size]) {
   @needs_recovery = true
   @backup.make_room(exposed.size)
   for done, page in exposed {
+    invariant exposed.size - done <= @backup.erased_pages()
     invariant wrote(log_pages: 0, copies: done) and @backup.writes == old @backup.writes + done
     invariant every held in old @backup.copies { @backup.copies.has(held) }
     invariant every copied in exposed[..done] {
@@ -447,14 +452,15 @@ fn RecordLog.write_records(edit self, kind: Kind) {
   @write_page(Header {
     kind,
     address: @next_page,
-    commit: @commit_number,
+    commit: u32(@commit_number),
     commit_start: @commit_start,
-    payload_size: @filled - header_size,
+    payload_size: u16(@filled - header_size),
   })
 }
 
 // Every write to the log area goes through here.
 fn RecordLog.write_page(edit self, header: Header) {
+  proved require header.payload_size <= @buffer.size - header_size
   proved require @next_page < @page_count  // Nothing is written past the chip's end.
   claim keeps_protection(old self, self)
   claim before Flash.write(_, page) { page == old @next_page }

@@ -1,5 +1,6 @@
 // Finds the pages that a later write could ruin, and picks the cheaper way to protect them.
 
+import ./pages { PageNumber }
 import ./pairing { Pairing }
 
 // What a commit wrote to protect its pages, with the number of page writes that it took.
@@ -14,10 +15,10 @@ pub spec fn Protection.copy_writes(self) -> Int {
 }
 
 // The log's pages from `start` up to, but not including, `end`.
-pub data Span { start: Size, end: Size }
+pub data Span { start: PageNumber, end: PageNumber }
 
 // Returns the pages of `span` that have a partner at or after `next`, the next page to be written.
-pub fn exposed_pages(pairing: Pairing, span: Span, next: Size) -> List<Size> {
+pub fn exposed_pages(pairing: Pairing, span: Span, next: Size) -> List<PageNumber> {
   claim every page in result {
     span.start <= page < span.end and pairing.exact_last_partner(page) >= next
   }
@@ -29,7 +30,7 @@ pub fn exposed_pages(pairing: Pairing, span: Span, next: Size) -> List<Size> {
   // None is listed twice, so the list's size is what copies would cost.
   claim result == exposed_in(pairing, span.start, span.end, next)
 
-  var exposed = List<Size>()
+  var exposed = List<PageNumber>()
   for page in span.start..span.end {
     if pairing.last_partner(page) >= next { exposed.push(page) }
   }
@@ -39,10 +40,15 @@ pub fn exposed_pages(pairing: Pairing, span: Span, next: Size) -> List<Size> {
 
 // There's always room to pad, since a page's partners are in its own block. Padding wins a tie,
 // which spares the small backup area.
-pub fn choose(pairing: Pairing, exposed: [Size], next: Size, backup_room: Size) -> Protection {
+pub fn choose(
+  pairing: Pairing,
+  exposed: [PageNumber],
+  next: PageNumber,
+  backup_room: Size,
+) -> Protection {
   claim is_cheapest(result, pairing, exposed, next, backup_room)
 
-  var end = next
+  var end: Size = next
   for page in exposed { end = max(end, pairing.last_partner(page) + 1) }
 
   padding = end - next

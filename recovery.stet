@@ -2,7 +2,7 @@
 
 import ./backup { Backup }
 import ./flash { Flash, Geometry, has_chip_failed }
-import ./pages { Header }
+import ./pages { Header, PageNumber }
 import ./pairing { Pairing }
 import ./problem { Problem }
 import ./protection { Span }
@@ -99,7 +99,7 @@ pub fn fate_of_copy(
   pairing: Pairing,
   broken: Set<Size>,
   next_page: Size,
-  page: Size,
+  page: PageNumber,
 ) -> backup.Fate {
   claim (result is :released) == is_finished(pairing, broken, next_page, page)
   claim if result is :released { pairing.exact_last_partner(page) < next_page }
@@ -129,7 +129,7 @@ pub spec fn is_torn(pairing: Pairing, broken: Set<Size>, page: Size) -> Bool {
 
 // Takes the next page's header, or none if neither the page nor a copy is intact.
 fn History.add(edit self, page: Size, found: Header?) {
-  proved require @counted_until <= page
+  proved require @counted_until <= page and page + 1 < 1 << 32
   proved require if found is some(header) { header.commit_start <= page }
   claim @counted_until <= page + 1
 
@@ -158,7 +158,7 @@ fn History.add(edit self, page: Size, found: Header?) {
   }
 }
 
-fn History.close_gap(edit self, end: Size) {
+fn History.close_gap(edit self, end: PageNumber) {
   start = @last_commit.end
   if end - start > @padding_in_gap { @abandoned.push(Span { start, end }) }
   @padding_in_gap = 0

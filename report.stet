@@ -30,4 +30,4 @@ pub Report is Shown {
 }
 
 // Returns how many pages protection takes up now, in both areas.
-pub fn Report.protection_pages(self) -> Size { @padding_pages + @waiting_copies + @stranded_copies }
+pub fn Report.protection_pages(self) -> Int { @padding_pages + @waiting_copies + @stranded_copies }

@@ -193,7 +193,17 @@ pub fn RecordLog.append(edit self, record: [u8]) fails Fault | Problem uses Flas
   claim before Backup.release(_, written) { Flash.write(:log, written) returned _ }
   claim never uses Flash except [RecordLog.write_page]
 
-  // A record that's refused changes nothing.
+  // A record is refused only for the reasons given, and then nothing changes.
+  claim if not old @needs_recovery and not has_chip_failed() {
+    if record.size >= 1 << 32 {
+      fails Problem.record_too_large
+    } else if prefix_size + record.size > (old self).bytes_left() {
+      fails Problem.full
+    } else {
+      succeeds
+    }
+  }
+
   claim if succeeds { @filled > header_size }
   claim if fails and not has_chip_failed() {
     identical(self, old self) and Flash.write never called
@@ -475,6 +485,13 @@ fn RecordLog.write_page(edit self, header: Header) {
   @backup.release(written: @next_page)
   @next_page += 1
   @filled = header_size
+}
+
+// What the pages that aren't written yet could hold, less what's in the buffer, and less any end of
+// it that's too short for a record's size.
+spec fn RecordLog.bytes_left(self) -> Int {
+  used = if @buffer.size - @filled < prefix_size { @buffer.size } else { @filled }
+  (@page_count - @next_page) * (@buffer.size - header_size) - (used - header_size)
 }
 
 spec fn RecordLog.has_nothing_pending(self) -> Bool {

@@ -148,3 +148,10 @@ test "a commit that claims pages of an earlier commit, or of its padding, is ref
   Flash.write(:log, 8, bytes)
   expect recovered() fails Problem.damaged(8)
 }
+
+test "an intact page that ends inside a record's size is reported" {
+  var bytes = [u8(0); 32]
+  pages.seal(edit bytes, Header { kind: :last_records, address: 0, payload_size: each(1, 2, 3) })
+  Flash.write(:log, 0, bytes)
+  expect recovered() fails Problem.damaged(0)
+}

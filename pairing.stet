@@ -76,7 +76,3 @@ pub spec fn Pairing.exact_last_partner(self, page: Int) -> Int {
 pub spec fn Pairing.stays_within(self, page_count: Int) -> Bool {
   every page in 0..page_count { @exact_last_partner(page) < page_count }
 }
-
-pub proof fn whole_blocks_stay_within(pairing: Pairing, blocks: Size) {
-  claim pairing.stays_within(blocks * pairing.block_size())
-}

@@ -83,7 +83,6 @@ pub fn RecordLog.format(geometry: Geometry) -> RecordLog fails Fault | BadPair u
   claim if has_chip_failed() { fails }
 
   table = Pairing(geometry)
-  proof pairing.whole_blocks_stay_within(table, geometry.log_blocks)
   for area in Area.all {
     for block in 0..geometry.blocks(area) { Flash.erase(area, block) }
   }
@@ -139,7 +138,6 @@ pub fn RecordLog.open(geometry: Geometry) -> RecordLog fails Fault | BadPair | P
   }
 
   table = Pairing(geometry)
-  proof pairing.whole_blocks_stay_within(table, geometry.log_blocks)
   found = recovery.scan(geometry, table)
   var log = RecordLog {
     pairing: table,

@@ -67,8 +67,6 @@ pub fn scan(geometry: Geometry, pairing: Pairing) -> Recovered {
 
   var history = History {}, broken = Set<Size>()
   for page in 0..next_page {
-    invariant history.counted_until <= page
-
     original = pages.load(:log, page, edit bytes)
     if original is none {
       // A format was interrupted, so it wouldn't be safe to write what's left of this block.

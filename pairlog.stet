@@ -61,6 +61,9 @@ pub unique type RecordLog {
     held.awaits is none or held.awaits == @pairing.exact_last_partner(held.page)
   }
 
+  claim every method {
+    identical(@pairing, old @pairing) and @page_count == old @page_count
+  }
   claim every method except [finish_recovery] { keeps_copies(old self, self) }
 
   // A call that the chip lets down stops the log, and later ones leave the chip alone. These two
@@ -81,6 +84,7 @@ pub unique type RecordLog {
 // Erases the whole chip, and starts an empty log. If it's interrupted, call it again.
 pub fn RecordLog.format(geometry: Geometry) -> RecordLog fails Fault | BadPair uses Flash {
   claim if has_chip_failed() { fails }
+  claim if succeeds { result.is_for(geometry) }
 
   table = Pairing(geometry)
   for area in Area.all {
@@ -98,6 +102,8 @@ pub fn RecordLog.format(geometry: Geometry) -> RecordLog fails Fault | BadPair u
 // Recovers the log that's on the chip, which needs the geometry that it was written with. Every
 // record that it finds counts as acknowledged from then on.
 pub fn RecordLog.open(geometry: Geometry) -> RecordLog fails Fault | BadPair | Problem uses Flash {
+  claim if succeeds { result.is_for(geometry) }
+
   // A failed read says nothing about its page, so nothing may be decided or changed after one.
   // The two helpers that change the chip claim the same of their own calls.
   claim if has_chip_failed() { fails }
@@ -483,6 +489,14 @@ fn RecordLog.write_page(edit self, header: Header) {
   @backup.release(written: @next_page)
   @next_page += 1
   @filled = header_size
+}
+
+// Whether the other claims speak of this chip's own table and size.
+spec fn RecordLog.is_for(self, geometry: Geometry) -> Bool {
+  @pairing.pairs == geometry.pairs
+    and @pairing.block_size() == geometry.pages_per_log_block
+    and @page_count == geometry.log_blocks * geometry.pages_per_log_block
+    and @buffer.size == geometry.page_size
 }
 
 // What the pages that aren't written yet could hold, less what's in the buffer, and less any end of

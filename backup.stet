@@ -239,6 +239,7 @@ pub fn Backup.store(edit self, page: PageNumber, partner: Size, bytes: [u8]) {
     (old @copies).has(held) or held.page == page and held.awaits == partner
   }
 
+  claim if fails { @copies == old @copies }
   claim if succeeds {
     @holds_until(page, partner) and @was_written(@copies[@copies.size - 1])
   }

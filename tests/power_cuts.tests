@@ -18,6 +18,9 @@ data Cut { after: u8, damage: Damage }
 // A blank record looks like erased flash, so a half-done write of its page may be as good as whole.
 type Step = append(RecordSize) | append_blank(RecordSize) | commit | reopen | fail_read(after: u8)
 
+// A commit that failed after its last page was at least partly written.
+data Attempt { records: List<List<u8>>, start: Int, end: Int }
+
 // `pending` has the records that aren't committed yet, whose pages begin at `pending_start`.
 type Trial {
   referee: Referee,
@@ -26,6 +29,7 @@ type Trial {
   acknowledged: List<List<u8>> = [],
   pending: List<List<u8>> = [],
   pending_start: Int = 0,
+  attempts: List<Attempt> = [],  // Those since the last acknowledged commit.
   record_pages: Int = 0,
   earlier_backup_writes: Int = 0,  // Those from before the log was last opened.
   rng: random.Rng = random.new(0),
@@ -38,12 +42,13 @@ fn run(geometry: Geometry, steps: [Step], cuts: [Cut]) {
   trial.arm_next_cut()
   for step in steps {
     trial.perform(step) catch Fault(_) {
+      if step is :commit { trial.note_attempt() }
       trial.arm_next_cut()
-      trial.reopen(was_committing: step is :commit)
+      trial.reopen()
     }
   }
 
-  trial.reopen(was_committing: false)
+  trial.reopen()
   expect not trial.referee.has_erased_too_soon
 }
 
@@ -56,7 +61,7 @@ fn Trial.perform(edit self, step: Step) {
     :append(size) => @append(@rng.bytes(@scaled(size)))
     :append_blank(size) => @append(List.filled(@scaled(size), u8(0xff)))
     :commit => @commit()
-    :reopen => @reopen(was_committing: false)
+    :reopen => @reopen()
     :fail_read(after) => @referee.reads_until_fault = after
   }
 }
@@ -113,11 +118,18 @@ fn Trial.commit(edit self) {
     spent.padding_pages - earlier.padding_pages,
     spent.copies_written - earlier.copies_written,
   ) == writes
-  @acknowledge()
+  if not @pending.is_empty() { @acknowledge(@pending) }
   @start_commit()
 }
 
-fn Trial.reopen(edit self, was_committing: Bool) {
+fn Trial.note_attempt(edit self) {
+  end = @pending_start + @pages_for(@pending)
+  if end <= @referee.written.size {
+    @attempts.push(Attempt { records: @pending, start: @pending_start, end })
+  }
+}
+
+fn Trial.reopen(edit self) {
   geometry = copy @referee.chip.geometry
   loop {
     @earlier_backup_writes = @referee.chip.writes(:backup)
@@ -134,14 +146,16 @@ fn Trial.reopen(edit self, was_committing: Bool) {
     @log.records() catch Fault(_) { @log.records() }
   }
 
-  if was_committing and found.size > @acknowledged.size { @acknowledge() }
+  whole = @attempts.find_last_where(attempt => @referee.can_read(attempt.start, attempt.end))
+  if whole is some(index) { @acknowledge(@attempts[index].records) }
   expect found == @acknowledged
   @start_commit()
 }
 
-fn Trial.acknowledge(edit self) {
-  @acknowledged.extend(@pending)
-  @record_pages += @pages_for(@pending)
+fn Trial.acknowledge(edit self, records: [List<u8>]) {
+  @acknowledged.extend(records)
+  @record_pages += @pages_for(records)
+  @attempts.clear()
 }
 
 fn Trial.start_commit(edit self) {
@@ -304,3 +318,7 @@ test "a copy that recovery makes is held if one of its page's partners was alrea
 }
 
 test "the rules hold when moved copies outlive an interrupted erase" { long_run(34265) }
+
+test "the rules hold when one cut garbles a page that another tore, and so completes it" {
+  run_on_random_chip(1699899209812367092)
+}

@@ -102,6 +102,12 @@ fn Referee.needed_copies(self, block: Int) -> List<Int> {
   needed
 }
 
+// Whether each of these pages is whole, or has a copy that is.
+pub fn Referee.can_read(self, start: Int, end: Int) -> Bool {
+  copies = @backup_blocks().flat_map(block => @backup_pages(block))
+  every page in start..end { @is_whole(page) or copies.has(@written[page]) }
+}
+
 fn Referee.is_whole(self, page: Int) -> Bool {
   page < @written.size and @chip.peek(:log, page) == @written[page]
 }

@@ -91,6 +91,22 @@ test "a commit that its own padding ruined is dropped whole"
   expect recovered() == reopened.records()
 }
 
+// The cut comes as page 1 is nearly written, so error correction mends it only on a later day.
+test "a dropped commit that turns out to be whole doesn't cost the log its later ones"
+    with Flash = interrupted(["a"], damage: Damage { remains: :done }) {
+  weak_page = copy Flash.peek(:log, 1)
+  Flash.garble(:log, 1)
+  var log = RecordLog.open(chips.staggered())
+  for record in ["b", "c"] {
+    log.append(record)
+    _ = log.commit()
+  }
+
+  Flash.poke(:log, 1, weak_page)
+  expect recovered() == ["a", "b", "c"]
+  expect RecordLog.open(chips.staggered()).report().spoiled_pages == 1
+}
+
 test "an earlier commit that has decayed is reported, and not skipped" {
   _ = log_with([filling(8), filling(1)])
   Flash.garble(:log, each(0..8))

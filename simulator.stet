@@ -57,6 +57,12 @@ pub fn Chip.peek(self, area: Area, page: Size) -> [u8] {
   @areas[Int(area)].bytes[page * size..(page + 1) * size]
 }
 
+// Sets a page's bytes without writing it, as when a weak page starts to read differently.
+pub fn Chip.poke(edit self, area: Area, page: Size, bytes: [u8]) {
+  size = @geometry.page_size
+  @areas[Int(area)].bytes[page * size..(page + 1) * size].copy_from(bytes)
+}
+
 // Changes a page's bytes from a random one on, so that its start may still look right.
 pub fn Chip.garble(edit self, area: Area, page: Size) {
   size = @geometry.page_size

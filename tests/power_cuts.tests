@@ -16,7 +16,14 @@ type Position = Int where 0 <= it <= 7
 data Cut { after: u8, damage: Damage }
 
 // A blank record looks like erased flash, so a half-done write of its page may be as good as whole.
-type Step = append(RecordSize) | append_blank(RecordSize) | commit | reopen | fail_read(after: u8)
+// `heal` is a restart after which the pages that cuts have harmed read whole.
+type Step =
+  | append(RecordSize)
+  | append_blank(RecordSize)
+  | commit
+  | reopen
+  | heal
+  | fail_read(after: u8)
 
 // A commit that failed after its last page was at least partly written.
 data Attempt { records: List<List<u8>>, start: Int, end: Int }
@@ -30,6 +37,7 @@ type Trial {
   pending: List<List<u8>> = [],
   pending_start: Int = 0,
   attempts: List<Attempt> = [],  // Those since the last acknowledged commit.
+  first_healing_page: Int = 0,
   record_pages: Int = 0,
   earlier_backup_writes: Int = 0,  // Those from before the log was last opened.
   rng: random.Rng = random.new(0),
@@ -62,6 +70,10 @@ fn Trial.perform(edit self, step: Step) {
     :append_blank(size) => @append(List.filled(@scaled(size), u8(0xff)))
     :commit => @commit()
     :reopen => @reopen()
+    :heal => {
+      @referee.heal(from: @first_healing_page)
+      @reopen()
+    }
     :fail_read(after) => @referee.reads_until_fault = after
   }
 }
@@ -147,7 +159,12 @@ fn Trial.reopen(edit self) {
   }
 
   whole = @attempts.find_last_where(attempt => @referee.can_read(attempt.start, attempt.end))
-  if whole is some(index) { @acknowledge(@attempts[index].records) }
+  if whole is some(index) {
+    // If a newer attempt healed too, no page would say which was acknowledged. See NOTES.md.
+    if index < @attempts.size - 1 { @first_healing_page = @attempts[@attempts.size - 1].end }
+    @acknowledge(@attempts[index].records)
+  }
+
   expect found == @acknowledged
   @start_commit()
 }
@@ -281,7 +298,7 @@ fn random_chip(edit rng: random.Rng) -> Geometry {
   }
 }
 
-fn run_on_random_chip(seed: u64) {
+fn run_on_random_chip(seed: u64, heals: Bool = false) {
   var rng = random.new(seed), steps = List<Step>(), cuts = List<Cut>()
   geometry = random_chip(edit rng)
   for _ in 0..40 {
@@ -292,6 +309,7 @@ fn run_on_random_chip(seed: u64) {
 
     if rng.chance(0.7) { steps.push(:commit) }
     if rng.chance(0.1) { steps.push(:reopen) }
+    if heals and rng.chance(0.2) { steps.push(:heal) }
     cuts.push(random_cut(edit rng))
   }
 
@@ -303,7 +321,14 @@ test "the rules hold on pages and blocks of other sizes, and when reads fail too
   for seed in 0..400 { run_on_random_chip(u64(seed)) }
 }
 
-test "the rules hold on a chip from any seed" (seed: u64) { run_on_random_chip(seed) }
+test "the rules hold when pages that were torn or ruined later read whole" {
+  set_time_limit(120s)
+  for seed in 0..400 { run_on_random_chip(u64(seed), heals: true) }
+}
+
+test "the rules hold on a chip from any seed" (seed: u64, heals: Bool) {
+  run_on_random_chip(seed, heals)
+}
 
 // Padding tears page 3. Recovery then copies page 1, whose other partner is page 7.
 test "a copy that recovery makes is held if one of its page's partners was already torn" {

@@ -4,6 +4,7 @@
 - **Should padding win a tie?** A copy costs one page write, and where pages come strictly in twos, a page of padding protects one page at most. So on such a chip padding is never the cheaper, only equal. Here it wins ties, since that spares the backup area's room and wear. It can be strictly cheaper where three pages share their cells.
 - **May a copy ever be released if its partner's write was interrupted?** That partner will never be completely written, and the copy may be the only one left. Here the rule is taken literally, so the copy is *stranded*: it's held until the chip is formatted.
 - **Should old records be reclaimed?** SPEC.md only speaks of appending. Here a full log refuses records until it's formatted.
+- **May the page layout change, so that each commit names the one before it?** Now it only has a number, which a dropped commit shares with the next. If two whole commits have one number, `open` takes the later. That's wrong, with no warning, in one case: two commits in a row were torn, the first came to read whole and `open` returned it, and then the second came to read whole too. A name would settle it, but older code couldn't read such a chip.
 
 ## Rules that must always hold
 1. No acknowledged record is lost when a later write is interrupted, even one that recovery makes.
@@ -14,7 +15,7 @@
 6. The report's numbers are what was really written to the chip.
 
 ## Other rules
-- A commit that failed may still be recovered, whole. Once `open` has returned it, it counts as acknowledged.
+- A commit that failed may still be recovered, whole, by any `open` until a later commit is acknowledged. After that it stays dropped, even if its torn pages come to read whole. Once `open` has returned it, it counts as acknowledged.
 - Each commit starts on a new page. The unused end of its last page counts as records in the report, and not as padding.
 - Erases don't count toward a protection's cost, and one commit never mixes padding with copies.
 - A page with several partners keeps its copy until all of them are completely written.

@@ -28,6 +28,10 @@ pub type History {
   claim @record_pages + @padding_pages <= @counted_until
   claim @commit_count <= @last_commit.end <= @counted_until
 
+  // The last commit can be taken out of the counts again.
+  claim 0 <= @last_commit.end - @last_commit.start <= @record_pages
+  claim @commit_count <= @last_commit.start + 1
+
 // `broken` has the pages before `next_page` that aren't intact.
 pub data Recovered { history: History, backup: Backup, next_page: Size, broken: Set<Size> }
 
@@ -144,16 +148,29 @@ fn History.add(edit self, page: Size, found: Header?) {
   }
 
   // An interrupted commit's number is used again, so a jump means that an acknowledged one is gone.
-  if header.commit != @commit_count { fail Problem.damaged(page) }
+  is_repeat = header.commit == @commit_count - 1
+  if header.commit != @commit_count and not is_repeat { fail Problem.damaged(page) }
 
   if header.kind is :last_records and header.commit_start >= @readable_from {
     if header.commit_start < @counted_until { fail Problem.damaged(page) }
+    if is_repeat { @drop_last_commit() }
     @close_gap(header.commit_start)
     @counted_until = page + 1
     @last_commit = Span { start: header.commit_start, end: page + 1 }
     @commit_count += 1
     @record_pages += page + 1 - header.commit_start
   }
+}
+
+// A torn page can fail one read and pass a later one. So a commit may be whole now, though an
+// earlier recovery dropped it and gave its number to the next. It stays dropped, as part of the
+// gap.
+fn History.drop_last_commit(edit self) {
+  proved require @commit_count > 0
+
+  @commit_count -= 1
+  @record_pages -= @last_commit.end - @last_commit.start
+  @last_commit.end = @last_commit.start
 }
 
 fn History.close_gap(edit self, end: PageNumber) {

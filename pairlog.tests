@@ -126,6 +126,14 @@ test "a bad page is read from its copy, and reported if that's bad too" {
   expect log.records() fails Problem.damaged(0)
 }
 
+test "padding that has gone bad doesn't keep the records from being read" {
+  var log = RecordLog.format(Flash.geometry)
+  expect log.save(filling(6)) == :padding(2)
+  _ = log.save("b")
+  Flash.garble(:log, 6)
+  expect log.records() == [filling(6), "b"]
+}
+
 data Found { size: Int }
 
 test "reading stops at the visitor's first failure" {

@@ -21,6 +21,7 @@
 - A page with several partners keeps its copy until all of them are completely written.
 - `open` moves stranded copies into fewer backup blocks when there's room. If they tie up every block, commits pad from then on.
 - A commit that decays with no good copy makes `open` fail with `:damaged`, and none of the log is read. If it's the newest commit, that can't be told from an interrupted one, so it's dropped and its pages count as spoiled.
+- If a page decays while the log is open, and has no good copy, reading gives the records before it and then fails with `:damaged`. Padding that decays does no harm.
 - A commit whose header claims pages of an earlier commit, or of padding, also makes `open` fail with `:damaged`.
 - An erased chip opens as an empty log. One that an interrupted `format` left partly erased is refused as `:damaged`, where that can be seen.
 - A record may be empty, and has to be smaller than 4 GiB. A page has 32 to 65,536 bytes, of which 20 are its header.

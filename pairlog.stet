@@ -302,14 +302,26 @@ pub fn RecordLog.each_record<E>(self, visit: fn([u8]) fails E) fails E | Fault |
   if @needs_recovery { fail Problem.needs_recovery }
 
   var bytes = List.filled(@buffer.size, u8(0)), unpacker = Unpacker()
+  var commits_read = 0, unreadable: Size? = none
   for span in @spans_to_read() {
     for page in span.start..span.end {
-      header = pages.load(:log, page, edit bytes)
-        else @backup.load_copy(page, edit bytes)
-        else fail Problem.damaged(page)
+      header = pages.load(:log, page, edit bytes) else @backup.load_copy(page, edit bytes) else {
+        unreadable = page
+        continue
+      }
+
+      if header.kind is :padding { continue }
+
+      // What couldn't be read was only padding if the very next commit starts here.
+      starts_next_commit = header.commit == commits_read and header.commit_start == page
+      if unreadable.take() is some(lost) and not starts_next_commit { fail Problem.damaged(lost) }
+
       unpacker.unpack(page, bytes[header_size..][..header.payload_size], visit)
+      if header.kind is :last_records { commits_read += 1 }
     }
   }
+
+  if unreadable is some(lost) and commits_read != @commit_number { fail Problem.damaged(lost) }
 }
 
 // Returns every acknowledged record, oldest first. For a large log, use `each_record`.

@@ -1,0 +1,31 @@
+// The backup area is small and is erased often, so its blocks have to share the wear.
+
+import ../chips { filling }
+import ../flash { Flash, Geometry }
+import ../pairlog { RecordLog }
+import ../simulator { Chip }
+
+const geometry = Geometry { ..chips.staggered(), log_blocks: 40, backup_blocks: 5 }
+
+with Flash = Chip(geometry)
+
+fn expect_even_wear() {
+  var erases = List.filled(geometry.backup_blocks, 0)
+  for call in Flash.erase.calls {
+    if call.args.area is :backup { erases[call.args.block] += 1 }
+  }
+
+  expect erases.all(a => erases.all(b => a <= b + 1))
+}
+
+test "a device that restarts for each record wears its backup blocks evenly" {
+  _ = RecordLog.format(geometry)
+  for _ in 0..200 {
+    var log = RecordLog.open(geometry)
+    log.append(filling(1))
+    _ = log.commit()
+  }
+
+  expect Flash.erases(:backup) > 4 * geometry.backup_blocks
+  expect_even_wear()
+}

@@ -29,3 +29,21 @@ test "a device that restarts for each record wears its backup blocks evenly" {
   expect Flash.erases(:backup) > 4 * geometry.backup_blocks
   expect_even_wear()
 }
+
+type PageCount = Int where 1 <= it <= 3
+data Commit { page_count: PageCount, restarts_first: Bool }
+
+test "the wear stays even whatever the commits are, and wherever restarts fall among them" (
+  first: Commit,
+  rest: List<Commit>,
+) {
+  pattern = [first] + rest
+  var log = RecordLog.format(geometry)
+  for index in 0..60 {
+    commit = pattern[index % pattern.size]
+    if commit.restarts_first { log = RecordLog.open(geometry) }
+    log.append(filling(commit.page_count))
+    _ = log.commit()
+    expect_even_wear()
+  }
+}

@@ -19,6 +19,7 @@
 - Each commit starts on a new page. The unused end of its last page counts as records in the report, and not as padding.
 - Erases don't count toward a protection's cost, and one commit never mixes padding with copies.
 - A page with several partners keeps its copy until all of them are completely written.
+- Backup blocks take turns to be erased, across restarts too, so that they wear evenly.
 - `open` moves stranded copies into fewer backup blocks when there's room. If they tie up every block, commits pad from then on.
 - A commit that decays with no good copy makes `open` fail with `:damaged`, and none of the log is read. If it's the newest commit, that can't be told from an interrupted one, so it's dropped and its pages count as spoiled.
 - If a page decays while the log is open, and has no good copy, reading gives the records before it and then fails with `:damaged`. Padding that decays does no harm.

@@ -69,6 +69,8 @@ pub fn Backup.scan(geometry: Geometry, edit bytes: [u8]) -> Backup {
     }
   }
 
+  // The blocks' turns carry on from the newest copy, or each restart would wear the same block.
+  if area.copies.max_by(held => held.page) is some(newest) { area.current_block = newest.block }
   area
 }
 

@@ -218,6 +218,7 @@ proof fn all_room_is_erased(area: Backup) {
 // Once a chip is formatted, every erase goes through here.
 fn Backup.erase_if_idle(edit self, block: Size) {
   require block < @used.size
+  claim Flash.write never called
   claim before Flash.erase(area, erased) {
     area is :backup and every held in old @copies { held.block != erased }
   }
@@ -275,6 +276,7 @@ spec fn Backup.was_written(self, held: PageCopy) -> Bool {
 // Writes a block's next page, and returns its position.
 fn Backup.write_in(edit self, block: Size, bytes: [u8]) -> Size {
   require @used[block] < @block_size
+  claim Flash.erase never called
   claim before Flash.write(area, at) {
     area is :backup
       and every held in old @copies { at != held.block * old @block_size + held.position }

@@ -296,6 +296,7 @@ pub fn RecordLog.commit(edit self) -> Protection fails Fault | Problem uses Flas
 // Visits every acknowledged record, oldest first, and stops if `visit` fails.
 pub fn RecordLog.each_record<E>(self, visit: fn([u8]) fails E) fails E | Fault | Problem
     uses Flash {
+  claim never uses Flash except [Flash.read, visit]
   claim if @needs_recovery { fails Problem.needs_recovery and Flash.read never called }
   claim if has_chip_failed() { fails }
 
@@ -326,6 +327,7 @@ pub fn RecordLog.each_record<E>(self, visit: fn([u8]) fails E) fails E | Fault |
 
 // Returns every acknowledged record, oldest first. For a large log, use `each_record`.
 pub fn RecordLog.records(self) -> List<List<u8>> fails Fault | Problem uses Flash {
+  claim never uses Flash except [Flash.read]
   claim if @needs_recovery { fails Problem.needs_recovery }
   claim if has_chip_failed() { fails }
 
@@ -489,7 +491,8 @@ fn RecordLog.write_page(edit self, header: Header) {
   proved require header.payload_size <= @buffer.size - header_size
   proved require @next_page < @page_count  // Nothing is written past the chip's end.
   claim keeps_protection(old self, self)
-  claim before Flash.write(_, page) { page == old @next_page }
+  claim before Flash.write(area, page) { area is :log and page == old @next_page }
+  claim Flash.erase never called
   claim @next_page == old @next_page + if succeeds { 1 } else { 0 }
   claim @filled == if succeeds { header_size } else { old @filled }
   claim if succeeds { wrote(log_pages: 1, copies: 0) }

@@ -197,6 +197,9 @@ pub fn RecordLog.append(edit self, record: [u8]) fails Fault | Problem uses Flas
   claim before Backup.release(_, written) { Flash.write(:log, written) returned _ }
   claim never uses Flash except [RecordLog.write_page]
 
+  // Nothing is acknowledged yet, so the pages that it writes are left for `commit` to protect.
+  claim @commit_start == old @commit_start and @record_pages == old @record_pages
+
   // A record is refused only for the reasons given, and then nothing changes.
   claim if not old @needs_recovery and not has_chip_failed() {
     if record.size >= 1 << 32 {
@@ -278,6 +281,9 @@ pub fn RecordLog.commit(edit self) -> Protection fails Fault | Problem uses Flas
   claim if fails {
     old @needs_recovery or has_chip_failed() or pages.load returned none
   }
+
+  // Pages that it couldn't protect are never read as if they were acknowledged.
+  claim if fails { @needs_recovery }
 
   if @needs_recovery { fail Problem.needs_recovery }
   if @filled == header_size { return :not_needed }
@@ -393,7 +399,10 @@ fn RecordLog.protect(edit self, exposed: [PageNumber]) -> Protection {
   claim before Backup.release(_, written) { Flash.write(:log, written) returned _ }
   claim @has_nothing_pending()
   claim terminates
-  claim if fails { has_chip_failed() or pages.load returned none }
+  claim if fails {
+    @needs_recovery and (has_chip_failed() or pages.load returned none)
+  }
+
   claim keeps_protection(old self, self)
   claim if succeeds {
     every page in exposed { @is_protected(page) }
@@ -441,7 +450,10 @@ fn RecordLog.pad(edit self, count: Size) {
 
 fn RecordLog.back_up(edit self, exposed: [PageNumber]) {
   proved require exposed.size <= @backup.room_beside(@backup.copies)
-  claim if fails { has_chip_failed() or pages.load returned none }
+  claim if fails {
+    @needs_recovery and (has_chip_failed() or pages.load returned none)
+  }
+
   claim keeps_protection(old self, self)
   claim if succeeds {
     every page in exposed { @is_protected(page) }

@@ -5,6 +5,7 @@
 - **May a copy ever be released if its partner's write was interrupted?** That partner will never be completely written, and the copy may be the only one left. Here the rule is taken literally, so the copy is *stranded*: it's held until the chip is formatted.
 - **Should old records be reclaimed?** SPEC.md only speaks of appending. Here a full log refuses records until it's formatted.
 - **May the page layout change, so that each commit names the one before it?** Now it only has a number, which a dropped commit shares with the next. If two whole commits have one number, `open` takes the later. That's wrong, with no warning, in one case: two commits in a row were torn, the first came to read whole and `open` returned it, and then the second came to read whole too. A name would settle it, but older code couldn't read such a chip.
+- **Should the log itself notice every interrupted `format`?** A block whose erase was cut short can look erased. `open` then gives an empty log, and a later commit writes that block: the simulated chip panics, and a real one may lose acknowledged records. Here the caller has to format again, as README.md says. The log could instead write a mark when `format` finishes, which takes a page and refuses chips that have none, or erase an empty log again before its first write, which takes time and wear.
 
 ## Rules that must always hold
 1. No acknowledged record is lost when a later write is interrupted, even one that recovery makes.

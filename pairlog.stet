@@ -85,6 +85,12 @@ pub unique type RecordLog {
 pub fn RecordLog.format(geometry: Geometry) -> RecordLog fails Fault | BadPair uses Flash {
   claim if has_chip_failed() { fails }
   claim if succeeds { result.is_for(geometry) }
+  claim Flash.write never called
+  claim if succeeds {
+    every area: Area {
+      every block in 0..geometry.blocks(area) { Flash.erase(area, block) returned _ }
+    }
+  }
 
   table = Pairing(geometry)
   for area in Area.all {

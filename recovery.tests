@@ -131,6 +131,32 @@ test "a log that was half erased is refused" {
   expect recovered() fails Problem.damaged(0)
 }
 
+// A block whose erase was cut short can look erased, and `open` can't tell. README.md gives this
+// way to start a device.
+fn open_or_format() -> RecordLog {
+  log = RecordLog.open(chips.staggered()) catch Problem(:damaged(_)) {
+    return RecordLog.format(chips.staggered())
+  }
+
+  if log.report().record_pages == 0 { RecordLog.format(chips.staggered()) } else { log }
+}
+
+test "wherever a format is cut, formatting again if open finds no records gives a log that fills" {
+  _ = log_with(List.filled(each(0, 1, 2, 10, 32), filling(1)))
+  Flash.cut_power(after: each(0..6), damage: Damage { remains: each(Remains.all) })
+  expect RecordLog.format(chips.staggered()) fails Fault.power_lost
+  Flash.restart()
+
+  var log = open_or_format(), saved = log.records()
+  while log.report().free_pages > 0 {
+    log.append("new")
+    _ = log.commit()
+    saved.push("new")
+  }
+
+  expect recovered() == saved
+}
+
 // Pages 0, 1 and 3 fill the first backup block, and page 5 starts the second.
 test "cuts that strand a copy in each backup block don't use up the area" {
   var chip = interrupted([filling(1), filling(1), filling(2)])

@@ -59,6 +59,8 @@ pub fn Chip.peek(self, area: Area, page: Size) -> [u8] {
 
 // Sets a page's bytes without writing it, as when a weak page starts to read differently.
 pub fn Chip.poke(edit self, area: Area, page: Size, bytes: [u8]) {
+  require bytes.size == @geometry.page_size
+
   size = @geometry.page_size
   @areas[Int(area)].bytes[page * size..(page + 1) * size].copy_from(bytes)
 }

@@ -1,12 +1,8 @@
 # Notes
 
 ## Open questions
-- **Should padding win a tie?** A copy costs one page write, and where pages come strictly in twos, a page of padding protects one page at most. So on such a chip padding is never the cheaper, only equal. Here it wins ties, since that spares the backup area's room and wear. It can be strictly cheaper where three pages share their cells.
-- **May a copy ever be released if its partner's write was interrupted?** That partner will never be completely written, and the copy may be the only one left. Here the rule is taken literally, so the copy is *stranded*: it's held until the chip is formatted. On README.md's chip, 45 such copies tied up all 96 backup pages after about 180 cuts, and every later commit padded. Keeping a block spare for moving them would put that off, but leave commits less room.
-- **Should old records be reclaimed?** SPEC.md only speaks of appending. Here a full log refuses records until it's formatted.
 - **May the page layout change, so that each commit names the one before it?** Now it only has a number, which a dropped commit shares with the next. If two whole commits have one number, `open` takes the later. That's wrong, with no warning, in one case: two commits in a row were torn, the first came to read whole and `open` returned it, and then the second came to read whole too. A name would settle it, but older code couldn't read such a chip.
 - **Should the log itself notice every interrupted `format`?** A block whose erase was cut short can look erased. `open` then gives an empty log, and a later commit writes that block: the simulated chip panics, and a real one may lose acknowledged records. Here the caller has to format again, as README.md says. The log could instead write a mark when `format` finishes, which takes a page and refuses chips that have none, or erase an empty log again before its first write, which takes time and wear.
-- **Should `open` fail if the newest commit has decayed?** Here it's dropped with no warning, though it was acknowledged. Often that can't be told from a cut, but sometimes it can, as when the bad page has no later partner and the commit's last page is intact. Failing then would be honest, but would put all the older records out of reach too.
 - **Should a damaged log give up the records that are still good?** Here one bad page makes `open` fail, and nothing is read. That includes a page that was never written but doesn't read as erased, and a ruined page that does, even if it has a good copy. A separate call that only reads could rescue the rest.
 
 ## Rules that must always hold
@@ -20,11 +16,14 @@
 ## Other rules
 - A commit that failed may still be recovered, whole, by any `open` until a later commit is acknowledged. After that it stays dropped, even if its torn pages come to read whole. Once `open` has returned it, it counts as acknowledged.
 - Each commit starts on a new page. The unused end of its last page counts as records in the report, and not as padding.
-- Erases don't count toward a protection's cost, and one commit never mixes padding with copies.
+- Padding wins a tie. Erases don't count toward a protection's cost, and one commit never mixes padding with copies.
 - A page with several partners keeps its copy until all of them are completely written.
 - Backup blocks take turns to be erased, across restarts too, so that they wear evenly.
-- `open` moves stranded copies into fewer backup blocks when there's room. If they tie up every block, commits pad from then on.
+- A copy whose partner's write was interrupted is *stranded*, and is held as long as its record is.
+- `open` moves stranded copies into fewer backup blocks when there's room. No block is kept spare for that, so if they tie up every block, commits pad from then on.
+- A full log refuses records until it's formatted. Nothing is reclaimed.
 - A commit that decays with no good copy makes `open` fail with `:damaged`, and none of the log is read. That takes a later commit's page to show it. So if the newest commit decays, or the newest several do, they're taken for interrupted ones: they're dropped, and their pages count as spoiled.
+- Stray bits far beyond the log's end make `open` fail with `:damaged`.
 - If a page decays while the log is open, and has no good copy, reading gives the records before it and then fails with `:damaged`. Padding that decays does no harm.
 - A commit whose header claims pages of an earlier commit, or of padding, also makes `open` fail with `:damaged`.
 - An erased chip opens as an empty log. One that an interrupted `format` left partly erased is refused as `:damaged`, where that can be seen.

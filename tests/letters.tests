@@ -1,0 +1,65 @@
+// A small chip, and helpers for tests in which each record is one letter.
+
+import ../flash { Fault, Flash, Geometry }
+import ../pairlog { RecordLog }
+import ../simulator { Chip, Damage }
+
+// 0 is paired with 2, 1 with 4, 3 with 6, and 5 with 7.
+pub const geometry = Geometry {
+  page_size: 64,
+  log_blocks: 4,
+  pages_per_log_block: 8,
+  backup_blocks: 2,
+  pages_per_backup_block: 4,
+  pairs: flash.staggered_pairs(8),
+}
+
+// A chip, and the log that's open on it.
+pub data Device { chip: Chip, log: RecordLog }
+
+// A page that doesn't read whole, and the bytes that it was meant to hold.
+pub data TornPage { page: Size, bytes: List<u8> }
+
+pub fn Device.formatted(shape: Geometry = geometry) -> Device {
+  var chip = Chip(shape)
+  log = with Flash = edit chip { RecordLog.format(shape) }
+  Device { chip, log }
+}
+
+pub fn Device.commit(edit self, records: [List<u8>]) {
+  with Flash = edit @chip {
+    for record in records { @log.append(record) }
+    _ = @log.commit()
+  }
+}
+
+pub fn Device.commit_each(edit self, letters: [u8]) {
+  for letter in letters { @commit([[letter]]) }
+}
+
+// Cuts the power in a commit, `after` this many writes and erases.
+pub fn Device.cut_commit(edit self, record: [u8], damage: Damage, after: Size = 0) {
+  @chip.cut_power(after, damage)
+  expect @commit([record]) fails Fault.power_lost
+  @chip.restart()
+}
+
+// Cuts a commit's first write when it's nearly done, so that the page may read whole one day.
+pub fn Device.tear(edit self, record: [u8]) -> TornPage {
+  page: Size = @chip.geometry.pages(:log) - @log.report().free_pages
+  @cut_commit(record, Damage { remains: :done, ruins_partners: false })
+  torn = TornPage { page, bytes: @chip.peek(:log, page) }
+  @chip.garble(:log, page)
+  torn
+}
+
+pub fn Device.heal(edit self, torn: TornPage) { @chip.poke(:log, torn.page, torn.bytes) }
+
+// Opens the log again, and returns its records.
+pub fn Device.open(edit self) -> List<List<u8>> {
+  shape = copy @chip.geometry
+  with Flash = edit @chip {
+    @log = RecordLog.open(shape)
+    @log.records()
+  }
+}

@@ -16,29 +16,33 @@ type Position = Int where 0 <= it <= 7
 data Cut { after: u8, damage: Damage }
 
 // A blank record looks like erased flash, so a half-done write of its page may be as good as whole.
-// `heal` is a restart after which the pages that cuts have harmed read whole.
+// `heal` is a restart after which the pages that cuts have harmed read whole. After
+// `heal_some`, only some of them do.
 type Step =
   | append(RecordSize)
   | append_blank(RecordSize)
   | commit
   | reopen
   | heal
+  | heal_some
   | fail_read(after: u8)
 
-// A commit that failed after its last page was at least partly written.
-data Attempt { records: List<List<u8>>, start: Int, end: Int }
+// All of a log's records, and how many pages they take.
+data Contents { records: List<List<u8>> = [], pages: Int = 0 }
+
+// A commit that failed after its last page was at least partly written, and what the log would have
+// held if it hadn't.
+data Attempt { contents: Contents, start: Int, end: Int }
 
 // `pending` has the records that aren't committed yet, whose pages begin at `pending_start`.
 type Trial {
   referee: Referee,
   log: RecordLog,
   cuts: List<Cut>,
-  acknowledged: List<List<u8>> = [],
+  acknowledged: Contents = Contents {},
   pending: List<List<u8>> = [],
   pending_start: Int = 0,
-  attempts: List<Attempt> = [],  // Those since the last acknowledged commit.
-  first_healing_page: Int = 0,
-  record_pages: Int = 0,
+  attempts: List<Attempt> = [],    // Those after the last acknowledged commit.
   earlier_backup_writes: Int = 0,  // Those from before the log was last opened.
   rng: random.Rng = random.new(0),
 }
@@ -70,8 +74,11 @@ fn Trial.perform(edit self, step: Step) {
     :append_blank(size) => @append(List.filled(@scaled(size), u8(0xff)))
     :commit => @commit()
     :reopen => @reopen()
-    :heal => {
-      @referee.heal(from: @first_healing_page)
+    :heal | :heal_some => {
+      for page in 0..@referee.written.size {
+        if step is :heal or @rng.chance(0.4) { @referee.heal(page) }
+      }
+
       @reopen()
     }
     :fail_read(after) => @referee.reads_until_fault = after
@@ -130,14 +137,18 @@ fn Trial.commit(edit self) {
     spent.padding_pages - earlier.padding_pages,
     spent.copies_written - earlier.copies_written,
   ) == writes
-  if not @pending.is_empty() { @acknowledge(@pending) }
+  if not @pending.is_empty() {
+    @acknowledged = @with_pending()
+    @attempts.clear()
+  }
+
   @start_commit()
 }
 
 fn Trial.note_attempt(edit self) {
   end = @pending_start + @pages_for(@pending)
   if end <= @referee.written.size {
-    @attempts.push(Attempt { records: @pending, start: @pending_start, end })
+    @attempts.push(Attempt { contents: @with_pending(), start: @pending_start, end })
   }
 }
 
@@ -160,28 +171,29 @@ fn Trial.reopen(edit self) {
 
   whole = @attempts.find_last_where(attempt => @referee.can_read(attempt.start, attempt.end))
   if whole is some(index) {
-    // If a newer attempt healed too, no page would say which was acknowledged. See NOTES.md.
-    if index < @attempts.size - 1 { @first_healing_page = @attempts[@attempts.size - 1].end }
-    @acknowledge(@attempts[index].records)
+    @acknowledged = @attempts[index].contents
+    @attempts.remove_range(0, index + 1)
   }
 
-  expect found == @acknowledged
+  expect found == @acknowledged.records
   @start_commit()
 }
 
-fn Trial.acknowledge(edit self, records: [List<u8>]) {
-  @acknowledged.extend(records)
-  @record_pages += @pages_for(records)
-  @attempts.clear()
+fn Trial.with_pending(self) -> Contents {
+  Contents {
+    records: @acknowledged.records + @pending,
+    pages: @acknowledged.pages + @pages_for(@pending),
+  }
 }
 
 fn Trial.start_commit(edit self) {
   spent = @log.report()
-  expect spent.record_pages == @record_pages and spent.pending_pages == 0
+  expect spent.record_pages == @acknowledged.pages and spent.pending_pages == 0
   expect spent.padding_pages == @referee.padding_pages()
   expect spent.free_pages == @referee.chip.geometry.pages(:log) - @referee.written.size
   expect (spent.waiting_copies, spent.stranded_copies) == @referee.needed_copy_counts()
-  expect spent.spoiled_pages == @referee.written.size - @record_pages - @referee.padding_pages()
+  expect spent.spoiled_pages
+    == @referee.written.size - @acknowledged.pages - @referee.padding_pages()
   expect @referee.backup_room() <= spent.backup_room <= @referee.most_backup_room()
   expect spent.copies_written == @referee.chip.writes(:backup) - @earlier_backup_writes
 
@@ -329,6 +341,27 @@ test "the rules hold when pages that were torn or ruined later read whole" {
 test "the rules hold on a chip from any seed" (seed: u64, heals: Bool) {
   run_on_random_chip(seed, heals)
 }
+
+// Most commits are torn, so they have rivals, and some follow a rival that loses.
+fn run_with_rivals(seed: u64) {
+  var rng = random.new(seed), steps = List<Step>(), cuts = List<Cut>()
+  geometry = random_chip(edit rng)
+  for _ in 0..40 {
+    steps.extend([:append(rng.below(12)), :commit])
+    if rng.chance(0.5) { steps.push(:heal_some) }
+    after = u8(if rng.chance(0.7) { 0 } else { rng.below(6) })
+    cuts.push(Cut { after, damage: Damage { ruins_partners: rng.chance(0.3) } })
+  }
+
+  run(geometry, steps, cuts)
+}
+
+test "the rules hold when many commits in a row are torn, and heal in any order" {
+  set_time_limit(120s)
+  for seed in 0..200 { run_with_rivals(u64(seed)) }
+}
+
+test "that holds from any seed" (seed: u64) { run_with_rivals(seed) }
 
 // Padding tears page 3. Recovery then copies page 1, whose other partner is page 7.
 test "a copy that recovery makes is held if one of its page's partners was already torn" {

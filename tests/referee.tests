@@ -40,10 +40,8 @@ pub Referee is Flash {
   }
 }
 
-// Makes each used page of the log area, from this one on, read as it was meant to.
-pub fn Referee.heal(edit self, from: Int) {
-  for page in from..@written.size { @chip.poke(:log, page, @written[page]) }
-}
+// Makes a used page of the log area read as it was meant to.
+pub fn Referee.heal(edit self, page: Int) { @chip.poke(:log, page, @written[page]) }
 
 pub fn Referee.partners(self, page: Int) -> List<Int> {
   position = page % @chip.geometry.pages_per_log_block

@@ -1,7 +1,6 @@
 # Notes
 
 ## Open questions
-- **May the page layout change, so that each commit names the one before it?** Now it only has a number, which a dropped commit shares with the next. If two whole commits have one number, `open` takes the later. That's wrong, with no warning, in one case: two commits in a row were torn, the first came to read whole and `open` returned it, and then the second came to read whole too. A name would settle it, but older code couldn't read such a chip.
 - **Should the log itself notice every interrupted `format`?** A block whose erase was cut short can look erased. `open` then gives an empty log, and a later commit writes that block: the simulated chip panics, and a real one may lose acknowledged records. Here the caller has to format again, as README.md says. The log could instead write a mark when `format` finishes, which takes a page and refuses chips that have none, or erase an empty log again before its first write, which takes time and wear.
 - **Should a damaged log give up the records that are still good?** Here one bad page makes `open` fail, and nothing is read. That includes a page that was never written but doesn't read as erased, and a ruined page that does, even if it has a good copy. A separate call that only reads could rescue the rest.
 
@@ -12,9 +11,10 @@
 4. A backup copy is released only after its partner page is completely written.
 5. A record that was accepted can be committed, however full the log and the backup area are.
 6. The report's numbers are what was really written to the chip.
+7. A `commit` that succeeds settles for good which commits came before it.
 
 ## Other rules
-- A commit that failed may still be recovered, whole, by any `open` until a later commit is acknowledged. After that it stays dropped, even if its torn pages come to read whole. Once `open` has returned it, it counts as acknowledged.
+- A commit that failed may still be recovered, whole, by any `open` until a later `commit` succeeds. Once `open` has returned it, it counts as acknowledged, except that a later failed commit that comes to read whole takes its place. An unfinished commit settles nothing.
 - Each commit starts on a new page. The unused end of its last page counts as records in the report, and not as padding.
 - Padding wins a tie. Erases don't count toward a protection's cost, and one commit never mixes padding with copies.
 - A page with several partners keeps its copy until all of them are completely written.

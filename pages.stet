@@ -4,13 +4,16 @@
 import crc
 import ./flash { Area, Flash, erased_byte }
 
-const checksum_at = 0       // u32: the CRC-32C of all the rest of the page
-const address_at = 4        // u32
-const commit_at = 8         // u32
-const commit_start_at = 12  // u32
-const payload_size_at = 16  // u16
-const kind_at = 18          // u16
+const checksum_at = 0        // u32: the CRC-32C of all the rest of the page
+const address_at = 4         // u32
+const previous_start_at = 8  // u32
+const commit_start_at = 12   // u32
+const payload_size_at = 16   // u16
+const kind_at = 18           // u16
 pub const header_size = 20
+
+// This is stored for a `previous_start` of none. No chip has so many pages.
+const no_page: u32 = 0xffff_ffff
 
 // A header has 32 bits for a page of the log area, and the limits on a `Geometry` keep to that.
 pub type PageNumber = Int where 0 <= it < 1 << 32
@@ -25,8 +28,8 @@ pub table Kind | code: u16 {
 pub data Header {
   kind: Kind,
   address: PageNumber,  // The page's number in the log area, which says what a copy is a copy of.
-  commit: u32 = 0,  // How many commits came before this page's, so that a lost one is noticed.
   commit_start: PageNumber = 0,  // The first page of its commit.
+  previous_start: PageNumber? = none,  // The first page of the commit that its commit follows.
   payload_size: u16 = 0,
 }
 
@@ -36,7 +39,7 @@ pub fn seal(edit bytes: [u8], header: Header) {
 
   bytes[header_size..][header.payload_size..].fill(0)
   bytes.store_le32(address_at, u32(header.address))
-  bytes.store_le32(commit_at, header.commit)
+  bytes.store_le32(previous_start_at, u32(header.previous_start else no_page))
   bytes.store_le32(commit_start_at, u32(header.commit_start))
   bytes.store_le16(payload_size_at, header.payload_size)
   bytes.store_le16(kind_at, header.kind.code)
@@ -50,11 +53,12 @@ pub fn unseal(bytes: [u8]) -> Header? {
 
   if bytes.size < header_size { return none }
   code = bytes.load_le16(kind_at)
+  previous_start = bytes.load_le32(previous_start_at)
   header = Header {
     kind: try Kind.all.first_where(kind => kind.code == code),
     address: bytes.load_le32(address_at),
-    commit: bytes.load_le32(commit_at),
     commit_start: bytes.load_le32(commit_start_at),
+    previous_start: if previous_start == no_page { none } else { previous_start },
     payload_size: bytes.load_le16(payload_size_at),
   }
 

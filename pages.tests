@@ -3,8 +3,8 @@ import codec
 const sample_header = Header {
   kind: :last_records,
   address: 5,
-  commit: 2,
   commit_start: 4,
+  previous_start: 2,
   payload_size: 3,
 }
 
@@ -17,6 +17,13 @@ fn sample() -> List<u8> {
 test "a sealed page reads back, and has the layout that chips in the field hold" {
   expect unseal(sample()) == sample_header
   expect codec.hex(sample()) == "ad217a4505000000020000000400000003000300616161000000000000000000"
+}
+
+test "a first commit names no page as the start of the one before it" {
+  var bytes = sample()
+  seal(edit bytes, Header { ..sample_header, previous_start: none })
+  expect codec.hex(bytes[8..12]) == "ffffffff"
+  expect unseal(bytes) == Header { ..sample_header, previous_start: none }
 }
 
 test "a change to any bit is noticed, even past the payload" {

@@ -35,9 +35,9 @@ pub unique type RecordLog {
   // What interrupted commits left behind, in order.
   abandoned: List<Span> = [],
 
-  // The number and the first page of the commit that's being built.
-  commit_number: Size = 0,
+  // The first pages of the commit that's being built, and of the last one that was acknowledged.
   commit_start: Size = 0,
+  previous_start: PageNumber? = none,
 
   // The page that's being filled. It isn't written until it overflows, so that a commit always has
   // a last page to mark.
@@ -47,7 +47,7 @@ pub unique type RecordLog {
   // This is set while the chip is being written, so it stays set if that fails.
   needs_recovery: Bool = false,
 }
-  claim @commit_start <= @next_page <= @page_count < 1 << 32 and @commit_number <= @next_page
+  claim @commit_start <= @next_page <= @page_count < 1 << 32
   claim @record_pages + @padding_pages <= @commit_start
   claim header_size <= @filled <= @buffer.size and 32 <= @buffer.size <= 1 << 16
 
@@ -158,9 +158,9 @@ pub fn RecordLog.open(geometry: Geometry) -> RecordLog fails Fault | BadPair | P
     next_page: found.next_page,
     record_pages: found.history.record_pages,
     padding_pages: found.history.padding_pages,
-    abandoned: found.history.abandoned,
-    commit_number: found.history.commit_count,
+    abandoned: found.history.abandoned.reversed(),
     commit_start: found.next_page,
+    previous_start: found.history.last_start(),
     buffer: List.filled(geometry.page_size, 0),
   }
 
@@ -298,9 +298,9 @@ pub fn RecordLog.commit(edit self) -> Protection fails Fault | Problem uses Flas
   spec still_held = (old @backup.copies).filter(held => held.awaits != old @next_page)
   prove @backup.room_beside(@backup.copies) == (old @backup).room_beside(still_held)
 
-  @commit_number += 1
   span = Span { start: @commit_start, end: @next_page }
   @record_pages += span.end - span.start
+  @previous_start = span.start
   @commit_start = span.end
   @protect(protection.exposed_pages(@pairing, span, @next_page))
 }
@@ -315,7 +315,7 @@ pub fn RecordLog.each_record<E>(self, visit: fn([u8]) fails E) fails E | Fault |
   if @needs_recovery { fail Problem.needs_recovery }
 
   var bytes = List.filled(@buffer.size, u8(0)), unpacker = Unpacker()
-  var commits_read = 0, unreadable: Size? = none
+  var last_start: PageNumber? = none, unreadable: Size? = none
   for span in @spans_to_read() {
     for page in span.start..span.end {
       header = pages.load(:log, page, edit bytes) else @backup.load_copy(page, edit bytes) else {
@@ -326,15 +326,15 @@ pub fn RecordLog.each_record<E>(self, visit: fn([u8]) fails E) fails E | Fault |
       if header.kind is :padding { continue }
 
       // What couldn't be read was only padding if the very next commit starts here.
-      starts_next_commit = header.commit == commits_read and header.commit_start == page
+      starts_next_commit = header.previous_start == last_start and header.commit_start == page
       if unreadable.take() is some(lost) and not starts_next_commit { fail Problem.damaged(lost) }
 
       unpacker.unpack(page, bytes[header_size..][..header.payload_size], visit)
-      if header.kind is :last_records { commits_read += 1 }
+      if header.kind is :last_records { last_start = header.commit_start }
     }
   }
 
-  if unreadable is some(lost) and commits_read != @commit_number { fail Problem.damaged(lost) }
+  if unreadable is some(lost) and last_start != @previous_start { fail Problem.damaged(lost) }
 }
 
 // Returns every acknowledged record, oldest first. For a large log, use `each_record`.
@@ -498,8 +498,8 @@ fn RecordLog.write_records(edit self, kind: Kind) {
   @write_page(Header {
     kind,
     address: @next_page,
-    commit: u32(@commit_number),
     commit_start: @commit_start,
+    previous_start: @previous_start,
     payload_size: u16(@filled - header_size),
   })
 }

@@ -186,14 +186,50 @@ test "a commit that claims pages of an earlier commit, or of its padding, is ref
   _ = log_with([filling(6)])  // Pages 6 and 7 are padding.
   var bytes = [u8(0); 32]
   commit_start: Size = each(0..8)
-  pages.seal(edit bytes, Header { kind: :last_records, address: 8, commit: 1, commit_start })
+  pages.seal(edit bytes, pages.Header {
+    kind: :last_records,
+    address: 8,
+    commit_start,
+    previous_start: 0,
+  })
+
   Flash.write(:log, 8, bytes)
   expect recovered() fails Problem.damaged(8)
 }
 
 test "an intact page that ends inside a record's size is reported" {
   var bytes = [u8(0); 32]
-  pages.seal(edit bytes, Header { kind: :last_records, address: 0, payload_size: each(1, 2, 3) })
+  pages.seal(edit bytes, pages.Header {
+    kind: :last_records,
+    address: 0,
+    payload_size: each(1, 2, 3),
+  })
+
   Flash.write(:log, 0, bytes)
   expect recovered() fails Problem.damaged(0)
+}
+
+// That layout had a commit's number where `previous_start` is now.
+test "a chip in the earlier layout is refused, and not misread" {
+  var bytes = [u8(0); 32]
+  for page in 0..each(1..4) {
+    header = pages.Header {
+      kind: :last_records,
+      address: page,
+      commit_start: page,
+      previous_start: page,
+    }
+
+    pages.seal(edit bytes, header)
+    Flash.write(:log, page, bytes)
+  }
+
+  expect recovered() fails Problem.damaged(0)
+}
+
+test "an unfinished commit's page is enough to show that the one before it has decayed" {
+  var log = log_with([filling(2), filling(1)])
+  log.append(filling(2))
+  Flash.garble(:log, 2)
+  expect recovered() fails Problem.damaged(3)
 }

@@ -1,0 +1,152 @@
+// Works out which of a chip's commits make up its log.
+//
+// A torn page can fail one read and pass a later one, so a commit that an earlier recovery dropped
+// may be whole now. But each commit names the one that it follows. The log is the latest whole
+// commit and those that it leads back to, so the pages are taken from the last to the first.
+
+import ./pages { Header, PageNumber }
+import ./protection { Span }
+
+// What the pages that can be read show of one commit.
+data Commit { start: PageNumber, end: PageNumber, previous_start: PageNumber?, is_whole: Bool }
+
+pub type History {
+  pub readonly end: PageNumber,
+  pub readonly record_pages: Size = 0,
+  pub readonly padding_pages: Size = 0,
+  pub readonly last_commit: Span = Span { start: 0, end: 0 },
+
+  // The gaps between commits that have more in them than padding, latest first. Readers skip them.
+  pub readonly abandoned: List<Span> = [],
+
+  // The earliest page to show that a commit is lost.
+  pub readonly damage: Size? = none,
+
+  // The start of the earliest commit or padding that's been counted.
+  pub readonly counted_from: Size,
+
+  // The commit whose first page is still to come.
+  reading: Commit? = none,
+
+  // The commit whose previous one is being looked for. If it's settled, then it was once part of
+  // the log, so all that lies between the two was dropped.
+  follower: Commit? = none,
+  is_settled: Bool = false,
+
+  gap_end: PageNumber,
+  padding_in_gap: Size = 0,
+}
+  // No page is counted twice.
+  claim @record_pages + @padding_pages <= @end - @counted_from
+  claim if @reading is some(commit) { commit.start < commit.end <= @counted_from }
+  claim @last_commit.end <= @end
+
+// Starts on a log whose pages are all before `end`.
+pub fn History.new(end: PageNumber) -> History { History { end, counted_from: end, gap_end: end } }
+
+// Takes the next page back, with its header, or none if neither the page nor a copy is intact.
+pub fn History.add(edit self, page: Size, found: Header?) {
+  proved require page < @counted_from
+  proved require if found is some(header) { header.commit_start <= page }
+  claim page <= @counted_from
+
+  if found is some(header) {
+    @add_intact(page, header)
+  } else if edit @reading is some(commit) {
+    commit.is_whole = false
+  }
+
+  if @reading is some(commit) and commit.start == page {
+    @reading = none
+    @judge(commit)
+  }
+}
+
+// Call this once the first page has been added.
+pub fn History.finish(edit self) {
+  if @wanted_start() is not none { @damage = @follower?.start }
+  @close_gap(0)
+}
+
+// Returns the first page of the log's last commit, if it has one.
+pub fn History.last_start(self) -> PageNumber? {
+  if @record_pages == 0 { none } else { @last_commit.start }
+}
+
+fn History.add_intact(edit self, page: Size, header: Header) {
+  proved require header.commit_start <= page < @counted_from
+
+  if @reading is some(commit) {
+    if header.kind is :records and header.commit_start == commit.start { return }
+
+    // That commit claims a page that isn't its own.
+    @damage = commit.end - 1
+    @reading = none
+  }
+
+  if header.kind is :padding {
+    @padding_pages += 1
+    @padding_in_gap += 1
+    @counted_from = page
+    return
+  }
+
+  @reading = Commit {
+    start: header.commit_start,
+    end: page + 1,
+    previous_start: header.previous_start,
+    is_whole: header.kind is :last_records,
+  }
+}
+
+// Decides whether a commit is part of the log, now that all the later ones are known.
+fn History.judge(edit self, commit: Commit) {
+  proved require @reading is none and commit.start < commit.end <= @counted_from
+
+  if is_later(@wanted_start(), than: commit.start) {
+    // No page is left of the commit that's wanted.
+    @damage = @follower?.start
+    @follower = none
+    @is_settled = false
+  }
+
+  is_wanted = @wanted_start() == commit.start
+  if @is_settled and not is_wanted { return }
+
+  if commit.is_whole {
+    @keep(Span { start: commit.start, end: commit.end })
+  } else if is_wanted {
+    @damage = @follower?.start
+  }
+
+  // A commit that didn't finish settles nothing. It only shows that the log got as far as the one
+  // that it names.
+  @is_settled = commit.is_whole or is_wanted
+  if @is_settled or not is_later(@wanted_start(), than: commit.previous_start) {
+    @follower = commit
+  }
+}
+
+fn History.wanted_start(self) -> PageNumber? { (try @follower).previous_start }
+
+// None comes before every page.
+fn is_later(start: PageNumber?, than: PageNumber?) -> Bool {
+  page = start else return false
+  other = than else return true
+  page > other
+}
+
+fn History.keep(edit self, span: Span) {
+  proved require @reading is none and span.start < span.end <= @counted_from
+
+  if @record_pages == 0 { @last_commit = span }
+  @close_gap(span.end)
+  @gap_end = span.start
+  @counted_from = span.start
+  @record_pages += span.end - span.start
+}
+
+fn History.close_gap(edit self, start: PageNumber) {
+  if @gap_end - start > @padding_in_gap { @abandoned.push(Span { start, end: @gap_end }) }
+  @padding_in_gap = 0
+}

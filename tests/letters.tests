@@ -63,3 +63,8 @@ pub fn Device.open(edit self) -> List<List<u8>> {
     @log.records()
   }
 }
+
+// Makes a page of the log area read as erased, though it can't be written again.
+pub fn Device.blank(edit self, page: Size) {
+  @chip.poke(:log, page, List.filled(@chip.geometry.page_size, u8(0xff)))
+}

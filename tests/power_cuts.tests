@@ -13,7 +13,7 @@ type Few = Int where 0 <= it <= 3
 type Position = Int where 0 <= it <= 7
 
 // A cut comes this many writes and erases after the one before it, so it can interrupt a recovery.
-data Cut { after: u8, damage: Damage }
+data Cut { after: u8, damage: Damage, blanks_partners: Bool = false }
 
 // A blank record looks like erased flash, so a half-done write of its page may be as good as whole.
 // `heal` is a restart after which the pages that cuts have harmed read whole. After
@@ -65,7 +65,9 @@ fn run(geometry: Geometry, steps: [Step], cuts: [Cut]) {
 }
 
 fn Trial.arm_next_cut(edit self) {
-  if @cuts.pop() is some(cut) { @referee.chip.cut_power(cut.after, cut.damage) }
+  cut = @cuts.pop() else return
+  @referee.chip.cut_power(cut.after, cut.damage)
+  @referee.blanks_partners = cut.blanks_partners
 }
 
 fn Trial.perform(edit self, step: Step) {
@@ -75,10 +77,7 @@ fn Trial.perform(edit self, step: Step) {
     :commit => @commit()
     :reopen => @reopen()
     :heal | :heal_some => {
-      for page in 0..@referee.written.size {
-        if step is :heal or @rng.chance(0.4) { @referee.heal(page) }
-      }
-
+      @referee.heal(() => step is :heal or @rng.chance(0.4))
       @reopen()
     }
     :fail_read(after) => @referee.reads_until_fault = after
@@ -105,7 +104,7 @@ fn Trial.append(edit self, record: [u8]) {
   }
 
   if fits { @pending.push(record) }
-  expect @log.report().pending_pages == @referee.written.size - @pending_start
+  expect @log.report().pending_pages == @referee.next_page() - @pending_start
 }
 
 fn Trial.commit(edit self) {
@@ -122,7 +121,7 @@ fn Trial.commit(edit self) {
   earlier = @log.report()
   earlier_copies = @referee.chip.writes(:backup)
   chosen = with Flash = edit @referee { @log.commit() }
-  writes = (@referee.written.size - end, @referee.chip.writes(:backup) - earlier_copies)
+  writes = (@referee.next_page() - end, @referee.chip.writes(:backup) - earlier_copies)
   match chosen {
     :not_needed => expect exposed == 0 and writes == (0, 0)
     :padding(count) => {
@@ -190,15 +189,15 @@ fn Trial.start_commit(edit self) {
   spent = @log.report()
   expect spent.record_pages == @acknowledged.pages and spent.pending_pages == 0
   expect spent.padding_pages == @referee.padding_pages()
-  expect spent.free_pages == @referee.chip.geometry.pages(:log) - @referee.written.size
+  expect spent.free_pages == @referee.chip.geometry.pages(:log) - @referee.next_page()
   expect (spent.waiting_copies, spent.stranded_copies) == @referee.needed_copy_counts()
   expect spent.spoiled_pages
-    == @referee.written.size - @acknowledged.pages - @referee.padding_pages()
+    == @referee.next_page() - @acknowledged.pages - @referee.padding_pages()
   expect @referee.backup_room() <= spent.backup_room <= @referee.most_backup_room()
   expect spent.copies_written == @referee.chip.writes(:backup) - @earlier_backup_writes
 
   @pending.clear()
-  @pending_start = @referee.written.size
+  @pending_start = @referee.next_page()
 }
 
 // The 4 bytes that come before a record can't be split.
@@ -310,7 +309,7 @@ fn random_chip(edit rng: random.Rng) -> Geometry {
   }
 }
 
-fn run_on_random_chip(seed: u64, heals: Bool = false) {
+fn run_on_random_chip(seed: u64, heals: Bool = false, blanks: Bool = false) {
   var rng = random.new(seed), steps = List<Step>(), cuts = List<Cut>()
   geometry = random_chip(edit rng)
   for _ in 0..40 {
@@ -322,7 +321,8 @@ fn run_on_random_chip(seed: u64, heals: Bool = false) {
     if rng.chance(0.7) { steps.push(:commit) }
     if rng.chance(0.1) { steps.push(:reopen) }
     if heals and rng.chance(0.2) { steps.push(:heal) }
-    cuts.push(random_cut(edit rng))
+    cut = random_cut(edit rng)
+    cuts.push(Cut { ..cut, blanks_partners: blanks and rng.chance(0.4) })
   }
 
   run(geometry, steps, cuts)
@@ -338,8 +338,30 @@ test "the rules hold when pages that were torn or ruined later read whole" {
   for seed in 0..400 { run_on_random_chip(u64(seed), heals: true) }
 }
 
-test "the rules hold on a chip from any seed" (seed: u64, heals: Bool) {
-  run_on_random_chip(seed, heals)
+test "the rules hold wherever a cut leaves pages reading as erased, and another follows it" {
+  set_time_limit(120s)
+  geometry =
+    each(chips.staggered(), chips.in_threes(), chips.paired([(0, 3), (2, 3), (4, 7), (6, 7)]))
+  damage = Damage { remains: each(Remains.all) }
+  for first in 0..36 {
+    for second in 0..4 {
+      run(geometry, workload(), [
+        Cut { after: u8(first), damage, blanks_partners: true },
+        Cut { after: u8(second), damage, blanks_partners: true },
+      ])
+    }
+  }
+}
+
+test "the rules hold on other chips when ruined pages read as erased, even if they later heal" {
+  set_time_limit(120s)
+  for seed in 0..400 {
+    run_on_random_chip(u64(seed), heals: seed % 2 == 0, blanks: true)
+  }
+}
+
+test "the rules hold on a chip from any seed" (seed: u64, heals: Bool, blanks: Bool) {
+  run_on_random_chip(seed, heals, blanks)
 }
 
 // Most commits are torn, so they have rivals, and some follow a rival that loses.

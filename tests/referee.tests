@@ -6,7 +6,10 @@ import ../simulator { Chip }
 
 pub data Referee {
   chip: Chip,
-  written: List<List<u8>> = [],  // What each used page of the log area was meant to hold.
+
+  // What each used page of the log area was meant to hold, which is nothing if it was skipped.
+  written: List<List<u8>> = [],
+  blanks_partners: Bool = false,  // Whether a cut leaves its page's partners reading as erased.
   has_erased_too_soon: Bool = false,
   reads_until_fault: Size? = none,
 }
@@ -22,13 +25,15 @@ pub Referee is Flash {
   }
 
   fn write(edit self, area: Area, page: Size, bytes: [u8]) {
+    if area is :log { expect page == @next_page() }
     with Flash = edit @chip { Flash.write(area, page, bytes) } catch fault {
       @chip.restart()
-      if area is :log and @chip.peek(area, page).any(byte => byte != 0xff) { @written.push(bytes) }
+      if area is :log and not @is_blank(page) { @note_write(page, bytes) }
+      if area is :log and @blanks_partners { @blank_partners(page) }
       fail fault
     }
 
-    if area is :log { @written.push(bytes) }
+    if area is :log { @note_write(page, bytes) }
   }
 
   fn erase(edit self, area: Area, block: Size) {
@@ -40,8 +45,51 @@ pub Referee is Flash {
   }
 }
 
-// Makes a used page of the log area read as it was meant to.
-pub fn Referee.heal(edit self, page: Int) { @chip.poke(:log, page, @written[page]) }
+fn Referee.note_write(edit self, page: Size, bytes: [u8]) {
+  @written.grow_to(page, [])
+  @written.push(bytes)
+}
+
+// A block with a written page that reads as erased may be half erased, so the log has to leave it.
+pub fn Referee.next_page(self) -> Int {
+  if @blank_pages().is_empty() { return @written.size }
+  @written.size.round_up(@chip.geometry.pages_per_log_block)
+}
+
+// Returns the written pages of the last used block that read as erased.
+fn Referee.blank_pages(self) -> List<Int> {
+  count = @written.size % @chip.geometry.pages_per_log_block
+  List.filled_by(count, back => @written.size - 1 - back).filter(page => @is_blank(page))
+}
+
+fn Referee.is_blank(self, page: Int) -> Bool { @chip.peek(:log, page).all(byte => byte == 0xff) }
+
+fn Referee.blank_partners(edit self, cut_page: Int) {
+  blank = List.filled(@chip.geometry.page_size, u8(0xff))
+  for page in 0..cut_page {
+    if @partners(page).has(cut_page) { @chip.poke(:log, page, blank) }
+  }
+
+  @garble_if_unseen()
+}
+
+// If no copy and no later page shows that a blank page was written, no log could tell that it was.
+fn Referee.garble_if_unseen(edit self) {
+  blanks = @blank_pages()
+  is_seen = blanks.any(page => page < @written.size - blanks.size or @can_read(page, page + 1))
+  if not is_seen {
+    for page in blanks { @chip.garble(:log, page) }
+  }
+}
+
+// Makes the chosen pages of the log area read as they were meant to.
+pub fn Referee.heal(edit self, is_chosen: fn() -> Bool) {
+  for page, bytes in @written {
+    if not bytes.is_empty() and is_chosen() { @chip.poke(:log, page, bytes) }
+  }
+
+  @garble_if_unseen()
+}
 
 pub fn Referee.partners(self, page: Int) -> List<Int> {
   position = page % @chip.geometry.pages_per_log_block
@@ -115,7 +163,7 @@ fn Referee.is_whole(self, page: Int) -> Bool {
   page < @written.size and @chip.peek(:log, page) == @written[page]
 }
 
-fn Referee.is_torn(self, page: Int) -> Bool { page < @written.size and not @is_whole(page) }
+fn Referee.is_torn(self, page: Int) -> Bool { page < @next_page() and not @is_whole(page) }
 
 fn Referee.backup_blocks(self) -> List<Int> {
   List.filled_by(@chip.geometry.backup_blocks, block => block)

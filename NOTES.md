@@ -1,11 +1,12 @@
 # Notes
 
 ## Open questions
+- **May `open` give up the log's last block rather than pad in it?** Rule 1 has one exception, for a failed commit that `open` has returned. It takes all of these: the commit is in the last block, whose end was given up; the backup area has no room to copy it; the page that read as erased comes to read whole; and the next `open`, which then pads, is cut and ruins the commit. Never padding there would cure it, but would cost the block's end after ordinary cuts too. A `commit` that succeeded is never at risk.
 - **Should the log itself notice every interrupted `format`?** A block whose erase was cut short can look erased. `open` then gives an empty log, and a later commit writes that block: the simulated chip panics, and a real one may lose acknowledged records. Here the caller has to format again, as README.md says. The log could instead write a mark when `format` finishes, which takes a page and refuses chips that have none, or erase an empty log again before its first write, which takes time and wear.
-- **Should a damaged log give up the records that are still good?** Here one bad page makes `open` fail, and nothing is read. That includes a page that was never written but doesn't read as erased, and a ruined page that does, even if it has a good copy. A separate call that only reads could rescue the rest.
+- **Should a damaged log give up the records that are still good?** Here one bad page makes `open` fail, and nothing is read. That includes a page that was never written but doesn't read as erased. A separate call that only reads could rescue the rest.
 
 ## Rules that must always hold
-1. No acknowledged record is lost when a later write is interrupted, even one that recovery makes.
+1. No acknowledged record is lost when a later write is interrupted, even one that recovery makes, and even if a ruined page reads as erased.
 2. I read back only what I appended, in order, and each commit is all there or not there at all.
 3. Each commit picks the protection that costs fewer page writes, if there's room for it.
 4. A backup copy is released only after its partner page is completely written.
@@ -23,7 +24,8 @@
 - `open` moves stranded copies into fewer backup blocks when there's room. No block is kept spare for that, so if they tie up every block, commits pad from then on.
 - A full log refuses records until it's formatted. Nothing is reclaimed.
 - A commit that decays with no good copy makes `open` fail with `:damaged`, and none of the log is read. That takes a later commit's page to show it. So if the newest commit decays, or the newest several do, they're taken for interrupted ones: they're dropped, and their pages count as spoiled.
-- Stray bits far beyond the log's end make `open` fail with `:damaged`.
+- Stray bits far beyond the log's end make `open` fail with `:damaged`. They're far if no cut explains the erased pages before them, so those at the very start of the next block pass for a torn page.
+- If a written page reads as erased, `open` gives up the rest of its block, and the copies that awaited those pages are stranded. If the newest commit has no other protection, it also writes one page of padding in the next block, or in the last block makes copies if they fit.
 - If a page decays while the log is open, and has no good copy, reading gives the records before it and then fails with `:damaged`. Padding that decays does no harm.
 - A commit whose header claims pages of an earlier commit, or of padding, also makes `open` fail with `:damaged`.
 - An erased chip opens as an empty log. One that an interrupted `format` left partly erased is refused as `:damaged`, where that can be seen.

@@ -55,6 +55,12 @@ pub fn Pairing.partners(self, page: PageNumber) -> List<Size> {
   @pairs.filter(pair => start + pair.lower == page).map(pair => Size(start + pair.upper))
 }
 
+// Whether the write of `upper` can ruin `page`.
+pub fn Pairing.can_ruin(self, upper: Size, page: Size) -> Bool {
+  start = @block_start(page)
+  @pairs.any(pair => start + pair.lower == page and start + pair.upper == upper)
+}
+
 // Returns the last page whose write can ruin `page`, or `page` itself if there's none.
 pub fn Pairing.last_partner(self, page: PageNumber) -> Size {
   claim result == @exact_last_partner(page)

@@ -113,9 +113,9 @@ pub fn RecordLog.open(geometry: Geometry) -> RecordLog fails Fault | BadPair | P
   // A failed read says nothing about its page, so nothing may be decided or changed after one.
   // The two helpers that change the chip claim the same of their own calls.
   claim if has_chip_failed() { fails }
-  claim before RecordLog.protect { not has_chip_failed() }
+  claim before RecordLog.protect_recovered { not has_chip_failed() }
   claim before RecordLog.finish_recovery { not has_chip_failed() }
-  claim never uses Flash except [Flash.read, RecordLog.protect, RecordLog.finish_recovery]
+  claim never uses Flash except [Flash.read, RecordLog.protect_recovered, RecordLog.finish_recovery]
 
   // Nothing goes around the functions that are proved to spare the copies.
   claim never uses Flash except [
@@ -165,10 +165,31 @@ pub fn RecordLog.open(geometry: Geometry) -> RecordLog fails Fault | BadPair | P
   }
 
   // The power may have failed after the last commit was written, but before it was protected.
-  exposed = protection.exposed_pages(log.pairing, found.history.last_commit, log.next_page)
-  _ = log.protect(exposed.filter(page => not log.backup.holds(page)))
+  exposed = protection.exposed_pages(log.pairing, found.history.last_commit, found.written_end)
+  log.protect_recovered(exposed.filter(page => not log.backup.holds(page)))
   log.finish_recovery(found.broken)
   log
+}
+
+// Protects pages that recovery found with no copy, and with partners that aren't written.
+fn RecordLog.protect_recovered(edit self, exposed: [PageNumber]) {
+  proved require @has_nothing_pending() and every page in exposed { page < @next_page }
+  claim before Flash.write { not has_chip_failed() }
+  claim before Flash.erase { not has_chip_failed() }
+  claim keeps_protection(old self, self)
+  claim if succeeds {
+    every page in exposed { @is_protected(page) }
+  }
+
+  if exposed.is_empty() or @protect(exposed) is not :not_needed { return }
+
+  // Their partners have been given up, but only a blank page shows that. If it came to read whole,
+  // a later recovery could write them after all. One page in the next block rules that out.
+  if @next_page < @page_count {
+    @pad(1)
+  } else if exposed.size <= @backup.room() {
+    @back_up(exposed)
+  }
 }
 
 // Decides again which copies are needed, now that the last commit is protected, and packs them.

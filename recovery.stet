@@ -1,20 +1,29 @@
 // Works out a log's state from its pages and the backup area together. It only reads.
 
 import ./backup { Backup }
+import ./blanks
 import ./flash { Flash, Geometry, has_chip_failed }
 import ./history { History }
 import ./pages { PageNumber }
 import ./pairing { Pairing }
 import ./problem { Problem }
 
-// `broken` has the pages before `next_page` that aren't intact.
-pub data Recovered { history: History, backup: Backup, next_page: Size, broken: Set<Size> }
+// The pages from `written_end` to `next_page` are the end of a block that's been given up. `broken`
+// has the pages before `next_page` that aren't intact, including those.
+pub data Recovered {
+  history: History,
+  backup: Backup,
+  written_end: Size,
+  next_page: Size,
+  broken: Set<Size>,
+}
 
 pub fn scan(geometry: Geometry, pairing: Pairing) -> Recovered {
   claim Flash.write never called and Flash.erase never called
   claim if has_chip_failed() { fails }
   claim if succeeds {
-    result.history.end == result.next_page and result.next_page <= geometry.pages(:log)
+    result.history.end == result.next_page
+      and result.written_end <= result.next_page <= geometry.pages(:log)
   }
 
   // Each page that has an intact copy keeps one, unless it can do without.
@@ -37,41 +46,58 @@ pub fn scan(geometry: Geometry, pairing: Pairing) -> Recovered {
 
   var bytes = List.filled(geometry.page_size, u8(0))
   var area = Backup.scan(geometry, edit bytes)
-  next_page = end_of_log(geometry, edit bytes)
-
-  // A copy of a page that's still to be written would later be taken for that page's.
-  if area.copies.first_where(held => held.page >= next_page) is some(orphan) {
+  if area.copies.first_where(held => held.page >= geometry.pages(:log)) is some(orphan) {
     fail Problem.damaged(orphan.page)
   }
 
-  var history = History(next_page), broken = Set<Size>(), first_erased: Size? = none
+  written_end = end_of_log(geometry, area, edit bytes)
+  next_page = next_safe_page(geometry, written_end, edit bytes)
+
+  var history = History(next_page), broken = Set<Size>(), blank_pages = Set<Size>()
   for page in reverse 0..next_page {
     original = pages.load(:log, page, edit bytes)
     if original is none {
-      if pages.is_erased(bytes) { first_erased = page }
       broken.add(page)
+      if pages.is_erased(bytes) { blank_pages.add(page) }
     }
 
     history.add(page, original else area.load_copy(page, edit bytes))
   }
 
   history.finish()
-
-  // After an interrupted format, it wouldn't be safe to write what's left of a block.
-  if (first_erased else history.damage) is some(page) { fail Problem.damaged(page) }
+  damage = blanks.first_unexplained(pairing, area, blank_pages, next_page) else history.damage
+  if damage is some(page) { fail Problem.damaged(page) }
 
   area.settle(page => fate_of_copy(pairing, broken, next_page, page))
-  Recovered { history, backup: area, next_page, broken }
+  Recovered { history, backup: area, written_end, next_page, broken }
 }
 
-// This searches from the back, so that an erased page can't hide written ones after it.
-fn end_of_log(geometry: Geometry, edit bytes: [u8]) -> Size {
+// This searches from the back, so that an erased page can't hide written ones after it. A page that
+// has a copy was written, however it reads.
+fn end_of_log(geometry: Geometry, area: Backup, edit bytes: [u8]) -> Size {
+  last_copied = area.copies.max_by(held => held.page)?.page else -1
   for page in reverse 0..geometry.pages(:log) {
     Flash.read(:log, page, edit bytes)
-    if not pages.is_erased(bytes) { return page + 1 }
+    if page <= last_copied or not pages.is_erased(bytes) { return page + 1 }
   }
 
   0
+}
+
+// A written page that reads as erased may have been ruined by a cut. But its block may instead be
+// half erased, and then it wouldn't be safe to write the rest of it.
+fn next_safe_page(geometry: Geometry, written_end: Size, edit bytes: [u8]) -> Size {
+  proved require written_end <= geometry.pages(:log)
+  claim if succeeds { written_end <= result <= geometry.pages(:log) }
+
+  block_size = geometry.pages_per_log_block
+  block = written_end / block_size
+  for page in block * block_size..written_end {
+    Flash.read(:log, page, edit bytes)
+    if pages.is_erased(bytes) { return (block + 1) * block_size }
+  }
+
+  written_end
 }
 
 // A release isn't saved anywhere, so this decides again whether the copy of `page` is needed.

@@ -128,7 +128,7 @@ test "a log that was half erased is refused" {
   Flash.cut_power(damage: Damage { remains: :half_done })
   expect RecordLog.format(chips.staggered()) fails Fault.power_lost
   Flash.restart()
-  expect recovered() fails Problem.damaged(0)
+  expect recovered() fails Problem.damaged(2)  // Cuts could have ruined pages 0 and 1.
 }
 
 // A block whose erase was cut short can look erased, and `open` can't tell. README.md gives this

@@ -1,7 +1,10 @@
 // A page that a cut has ruined may read as erased.
 
+import ../chips
+import ../flash { Geometry }
+import ../pairlog { Problem }
 import ../simulator { Damage }
-import ./letters { Device }
+import ./letters { Device, TornPage }
 
 test "a ruined page that reads as erased comes back from its copy" {
   var device = Device.formatted()
@@ -11,4 +14,60 @@ test "a ruined page that reads as erased comes back from its copy" {
   expect device.open() == ["a", "b"]
   device.commit_each("d")
   expect device.open() == ["a", "b", "d"]
+}
+
+// Commits two letters at the start of a block. The write of x's page then finishes just as a cut
+// ruins the first of them.
+fn Device.blank_first_of_two(edit self) -> TornPage {
+  page: Size = 32 - @log.report().free_pages
+  @commit_each("ab")
+  ruined = TornPage { page, bytes: @chip.peek(:log, page) }
+  @cut_commit("x", Damage { remains: :done })
+  @blank(page)
+  ruined
+}
+
+test "the rest of its block is spoiled, and stays so if the page heals after a later commit" {
+  var device = Device.formatted()
+  ruined = device.blank_first_of_two()
+  expect device.open() == ["a", "b", "x"]
+  spent = device.log.report()
+  expect (spent.spoiled_pages, spent.free_pages, spent.stranded_copies) == (5, 24, 2)
+
+  device.commit_each("d")
+  device.heal(ruined)
+  expect device.open() == ["a", "b", "x", "d"] and device.log.report().spoiled_pages == 5
+}
+
+// Page 3 is the partner of x's, and padding it would be the cheaper protection.
+test "a commit that open returns from such a block stays safe if the page heals first" {
+  shape = Geometry { ..letters.geometry, pairs: chips.paired([(0, 2), (2, 3)]).pairs }
+  var device = Device.formatted(shape)
+  blocks_before = each(1, 3)
+  device.commit([List.filled(blocks_before * 8 * 44 - 4, u8('z'))])
+  ruined = device.blank_first_of_two()
+  returned = device.open()
+  expect returned.last() == "x"
+
+  device.heal(ruined)
+  device.chip.cut_power()
+  expect device.open() == returned
+}
+
+test "a copy alone is enough to show that a page was written" {
+  var device = Device.formatted(chips.in_threes())
+  device.commit_each("a")
+  device.cut_commit("b", Damage { remains: :untouched })
+  device.blank(0)
+  expect device.open() == ["a"]
+  device.commit_each("c")
+  expect device.open() == ["a", "c"]
+}
+
+// A nearer one could be the work of cuts, in this block or at the start of the next.
+test "a stray bit far beyond the log's end is refused" {
+  var device = Device.formatted()
+  device.commit_each("abc")
+  device.chip.poke(:log, each(11..32), List.filled(63, u8(0xff)) + [0xfe])
+  expect device.open() fails Problem.damaged(_)
 }

@@ -43,6 +43,7 @@ type Trial {
   pending: List<List<u8>> = [],
   pending_start: Int = 0,
   attempts: List<Attempt> = [],    // Those after the last acknowledged commit.
+  can_heal: Bool = true,           // This rules out the one case in NOTES.md's open questions.
   earlier_backup_writes: Int = 0,  // Those from before the log was last opened.
   rng: random.Rng = random.new(0),
 }
@@ -77,7 +78,7 @@ fn Trial.perform(edit self, step: Step) {
     :commit => @commit()
     :reopen => @reopen()
     :heal | :heal_some => {
-      @referee.heal(() => step is :heal or @rng.chance(0.4))
+      if @can_heal { @referee.heal(() => step is :heal or @rng.chance(0.4)) }
       @reopen()
     }
     :fail_read(after) => @referee.reads_until_fault = after
@@ -170,7 +171,9 @@ fn Trial.reopen(edit self) {
 
   whole = @attempts.find_last_where(attempt => @referee.can_read(attempt.start, attempt.end))
   if whole is some(index) {
-    @acknowledged = @attempts[index].contents
+    attempt = @attempts[index]
+    if @referee.is_cornered(attempt.start, attempt.end) { @can_heal = false }
+    @acknowledged = attempt.contents
     @attempts.remove_range(0, index + 1)
   }
 

@@ -91,6 +91,21 @@ pub fn Referee.heal(edit self, is_chosen: fn() -> Bool) {
   @garble_if_unseen()
 }
 
+// Whether the log has given up the end of its last block, where these pages have partners, and has
+// no room to copy them. It then has nowhere to note that those partners mustn't be written.
+pub fn Referee.is_cornered(self, start: Int, end: Int) -> Bool {
+  if @blank_pages().is_empty() or @next_page() < @chip.geometry.pages(:log) { return false }
+
+  copies = @backup_blocks().flat_map(block => @backup_pages(block))
+  var exposed = 0
+  for page in start..end {
+    is_exposed = @partners(page).any(partner => partner >= @written.size)
+    exposed += Int(is_exposed and not copies.has(@written[page]))
+  }
+
+  exposed > @backup_room()
+}
+
 pub fn Referee.partners(self, page: Int) -> List<Int> {
   position = page % @chip.geometry.pages_per_log_block
   @chip.geometry.pairs

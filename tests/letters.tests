@@ -2,7 +2,7 @@
 
 import ../flash { Fault, Flash, Geometry }
 import ../pairlog { RecordLog }
-import ../simulator { Chip, Damage }
+import ../simulator { Chip, Damage, Remains }
 
 // 0 is paired with 2, 1 with 4, 3 with 6, and 5 with 7.
 pub const geometry = Geometry {
@@ -67,4 +67,12 @@ pub fn Device.open(edit self) -> List<List<u8>> {
 // Makes a page of the log area read as erased, though it can't be written again.
 pub fn Device.blank(edit self, page: Size) {
   @chip.poke(:log, page, List.filled(@chip.geometry.page_size, u8(0xff)))
+}
+
+// Cuts the power in a format, `after` this many erases.
+pub fn Device.cut_format(edit self, after: Size, remains: Remains) {
+  shape = copy @chip.geometry
+  @chip.cut_power(after, Damage { remains })
+  with Flash = edit @chip { expect RecordLog.format(shape) fails Fault.power_lost }
+  @chip.restart()
 }

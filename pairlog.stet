@@ -86,11 +86,7 @@ pub fn RecordLog.format(geometry: Geometry) -> RecordLog fails Fault | BadPair u
   claim if has_chip_failed() { fails }
   claim if succeeds { result.is_for(geometry) }
   claim Flash.write never called
-  claim if succeeds {
-    every area: Area {
-      every block in 0..geometry.blocks(area) { Flash.erase(area, block) returned _ }
-    }
-  }
+  claim if succeeds { has_erased_chip(geometry) }
 
   table = Pairing(geometry)
   for area in Area.all {
@@ -109,6 +105,11 @@ pub fn RecordLog.format(geometry: Geometry) -> RecordLog fails Fault | BadPair u
 // record that it finds counts as acknowledged from then on.
 pub fn RecordLog.open(geometry: Geometry) -> RecordLog fails Fault | BadPair | Problem uses Flash {
   claim if succeeds { result.is_for(geometry) }
+
+  // A block can look erased when it isn't, so an empty log never relies on how the chip looks.
+  claim if succeeds and result.record_pages == 0 {
+    has_erased_chip(geometry) and result.next_page == 0
+  }
 
   // A failed read says nothing about its page, so nothing may be decided or changed after one.
   // The two helpers that change the chip claim the same of their own calls.
@@ -580,6 +581,13 @@ spec fn RecordLog.has_stranded(self, broken: Set<Size>) -> Bool {
 spec fn keeps_protection(earlier: RecordLog, later: RecordLog) -> Bool {
   every page: Size {
     if earlier.is_protected(page) { later.is_protected(page) }
+  }
+}
+
+// Whether the chip has confirmed an erase of every block.
+spec fn has_erased_chip(geometry: Geometry) -> Bool {
+  every area: Area {
+    every block in 0..geometry.blocks(area) { Flash.erase(area, block) returned _ }
   }
 }
 

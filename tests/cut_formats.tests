@@ -1,5 +1,10 @@
 // After an interrupted format, `open` has to refuse the chip or give a log that keeps every rule.
 
+import random
+import ../chips
+import ../flash { Fault, Flash, Geometry }
+import ../pairlog { Problem, RecordLog }
+import ../simulator { Chip, Damage, Remains }
 import ./letters { Device }
 
 test "whichever erase of a new chip is half done, it opens as an empty log that can be filled" {
@@ -10,4 +15,116 @@ test "whichever erase of a new chip is half done, it opens as an empty log that 
   alphabet = List.filled_by(32, index => u8('A' + index))
   device.commit_each(alphabet)
   expect device.open() == alphabet.map(letter => List.filled(1, letter))
+}
+
+// The chip has six blocks to erase.
+type Erases = Int where 0 <= it < 6
+data Cut { after: Erases, remains: Remains }
+
+fn all_cuts() -> List<Cut> {
+  List.filled_by(24, index => Cut { after: index / 4, remains: Remains.all[index % 4] })
+}
+
+// Returns a device with a copy of this chip. Its log has to be opened before it's used.
+fn device_with(chip: Chip) -> Device {
+  var device = Device.formatted(chip.geometry)
+  device.chip = chip
+  device
+}
+
+fn Device.cut_open(edit self, cut: Cut) {
+  @chip.cut_power(cut.after, Damage { remains: cut.remains })
+  _ = @open() catch Fault(_) {}
+  @chip.restart()
+}
+
+// The chip panics if this writes to a block that's only partly erased.
+fn Device.expect_refusal_or_sound_log(edit self) {
+  var saved = @open() catch Problem(:damaged(_)) { return }
+  if saved.is_empty() { expect @log.report().free_pages == 32 }
+
+  // Within a block of the old records, a cut mustn't cost any of them.
+  cuts_until = if saved.is_empty() { 0 } else { saved.size + 8 }
+  while @log.report().free_pages > 0 {
+    if saved.size < cuts_until {
+      var other = device_with(@chip)
+      expect other.open() == saved
+      other.cut_commit("cut", Damage {})
+      expect other.open() == saved
+    }
+
+    @commit(["new"])
+    saved.push("new")
+  }
+
+  expect @open() == saved
+}
+
+// Commits each letter, but at a ! cuts a commit and opens the log again.
+fn chip_after(story: Str, shape: Geometry = letters.geometry) -> Chip {
+  var device = Device.formatted(shape)
+  for letter in story.bytes {
+    if device.log.report().free_pages == 0 { break }
+    if letter == '!' {
+      device.cut_commit("!", Damage {})
+      _ = device.open()
+    } else {
+      device.commit_each([letter])
+    }
+  }
+
+  device.chip
+}
+
+// In the last two stories every record of the first block has a copy, so the log outlives it.
+test "wherever two formats are cut, open refuses the chip or gives a sound log" {
+  set_time_limit(120s)
+  chip = chip_after(each("", "!", "a", "ab", "abcdefghij", "a!!!!!!!bc", "a!!!!!!!bcdefghijk"))
+  for first in all_cuts() {
+    for second in all_cuts() {
+      var device = device_with(chip)
+      for cut in [first, second] { device.cut_format(cut.after, cut.remains) }
+      device.expect_refusal_or_sound_log()
+    }
+  }
+}
+
+fn cut_formats_at_random(seed: u64) {
+  var rng = random.new(seed), story = ""
+  for _ in 0..rng.below(24) {
+    story.push(if rng.chance(0.6) { '!' } else { 'a' })
+  }
+
+  shape = if rng.chance(0.5) { chips.in_threes() } else { letters.geometry }
+  var device = device_with(chip_after(story, shape))
+  for _ in 0..=rng.below(4) {
+    cut = all_cuts()[rng.below(if rng.chance(0.4) { 4 } else { 24 })]
+    device.cut_format(cut.after, cut.remains)
+  }
+
+  device.expect_refusal_or_sound_log()
+}
+
+test "that holds after other commits and cuts, and up to four formats" {
+  set_time_limit(120s)
+  for seed in 0..1000 { cut_formats_at_random(u64(seed)) }
+}
+
+test "that holds from any seed" (seed: u64) { cut_formats_at_random(seed) }
+
+// The unfinished commit has no pages, or a few, or some in each block.
+test "wherever opening a log with no records is cut, twice, it still opens" {
+  set_time_limit(120s)
+  var original = Device.formatted()
+  pages_written: Size = each(0, 6, 29)
+  original.cut_commit(List.filled(1400, u8('x')), Damage { remains: :untouched }, pages_written)
+  for first in all_cuts() {
+    for second in all_cuts() {
+      var device = device_with(original.chip)
+      for cut in [first, second] { device.cut_open(cut) }
+      expect device.open().is_empty()
+      device.commit([List.filled(1400, u8('y'))])
+      expect device.open() == [List.filled(1400, u8('y'))]
+    }
+  }
 }

@@ -14,7 +14,10 @@ pub type History {
   pub readonly end: PageNumber,
   pub readonly record_pages: Size = 0,
   pub readonly padding_pages: Size = 0,
-  pub readonly last_commit: Span = Span { start: 0, end: 0 },
+
+  // The last commit, and then each earlier one that reaches the page `recent_from`.
+  pub readonly recent: List<Span> = [],
+  recent_from: Size,
 
   // The gaps between commits that have more in them than padding, latest first. Readers skip them.
   pub readonly abandoned: List<Span> = [],
@@ -39,10 +42,13 @@ pub type History {
   // No page is counted twice.
   claim @record_pages + @padding_pages <= @end - @counted_from
   claim if @reading is some(commit) { commit.start < commit.end <= @counted_from }
-  claim @last_commit.end <= @end
+  claim every span in @recent { span.end <= @end }
+  claim @recent.is_empty() == (@record_pages == 0)
 
 // Starts on a log whose pages are all before `end`.
-pub fn History.new(end: PageNumber) -> History { History { end, counted_from: end, gap_end: end } }
+pub fn History.new(end: PageNumber, recent_from: Size = 0) -> History {
+  History { end, recent_from, counted_from: end, gap_end: end }
+}
 
 // Takes the next page back, with its header, or none if neither the page nor a copy is intact.
 pub fn History.add(edit self, page: Size, found: Header?) {
@@ -69,9 +75,7 @@ pub fn History.finish(edit self) {
 }
 
 // Returns the first page of the log's last commit, if it has one.
-pub fn History.last_start(self) -> PageNumber? {
-  if @record_pages == 0 { none } else { @last_commit.start }
-}
+pub fn History.last_start(self) -> PageNumber? { @recent.first()?.start }
 
 fn History.add_intact(edit self, page: Size, header: Header) {
   proved require header.commit_start <= page < @counted_from
@@ -139,8 +143,8 @@ fn is_later(start: PageNumber?, than: PageNumber?) -> Bool {
 fn History.keep(edit self, span: Span) {
   proved require @reading is none and span.start < span.end <= @counted_from
 
-  if @record_pages == 0 { @last_commit = span }
   @close_gap(span.end)
+  if @recent.is_empty() or span.end > @recent_from { @recent.push(span) }
   @gap_end = span.start
   @counted_from = span.start
   @record_pages += span.end - span.start

@@ -89,10 +89,7 @@ pub fn RecordLog.format(geometry: Geometry) -> RecordLog fails Fault | BadPair u
   claim if succeeds { has_erased_chip(geometry) }
 
   table = Pairing(geometry)
-  for area in Area.all {
-    for block in 0..geometry.blocks(area) { Flash.erase(area, block) }
-  }
-
+  erase_chip(geometry)
   RecordLog {
     pairing: table,
     backup: Backup.erased(geometry),
@@ -101,8 +98,31 @@ pub fn RecordLog.format(geometry: Geometry) -> RecordLog fails Fault | BadPair u
   }
 }
 
+// The order matters, since a cut can leave a block that only looks erased. A log's first commit is
+// always in page 0, so no log with records can be opened once that page and its copies are gone.
+// The blocks that such a log would go on to write are left alone until then.
+fn erase_chip(geometry: Geometry) {
+  claim before Flash.erase { not has_chip_failed() }
+  claim Flash.write never called
+  claim if has_chip_failed() { fails }
+  claim if succeeds { has_erased_chip(geometry) }
+
+  if geometry.log_blocks > 0 { Flash.erase(:log, 0) }
+  for block in 0..geometry.backup_blocks { Flash.erase(:backup, block) }
+  for block in 1..geometry.log_blocks {
+    invariant every earlier in 0..min(block, geometry.log_blocks) {
+      Flash.erase(:log, earlier) returned _
+    }
+
+    Flash.erase(:log, block)
+  }
+
+  prove every block in 0..geometry.backup_blocks { Flash.erase(:backup, block) returned _ }
+}
+
 // Recovers the log that's on the chip, which needs the geometry that it was written with. Every
-// record that it finds counts as acknowledged from then on.
+// record that it finds counts as acknowledged from then on, within the limits in README.md. If it
+// finds none, and no sign that any were lost, it erases the chip.
 pub fn RecordLog.open(geometry: Geometry) -> RecordLog fails Fault | BadPair | Problem uses Flash {
   claim if succeeds { result.is_for(geometry) }
 
@@ -112,25 +132,39 @@ pub fn RecordLog.open(geometry: Geometry) -> RecordLog fails Fault | BadPair | P
   }
 
   // A failed read says nothing about its page, so nothing may be decided or changed after one.
-  // The two helpers that change the chip claim the same of their own calls.
+  // The three helpers that change the chip claim the same of their own calls.
   claim if has_chip_failed() { fails }
+  claim before erase_chip { not has_chip_failed() }
   claim before RecordLog.protect_recovered { not has_chip_failed() }
   claim before RecordLog.finish_recovery { not has_chip_failed() }
-  claim never uses Flash except [Flash.read, RecordLog.protect_recovered, RecordLog.finish_recovery]
-
-  // Nothing goes around the functions that are proved to spare the copies.
   claim never uses Flash except [
     Flash.read,
+    erase_chip,
+    RecordLog.protect_recovered,
+    RecordLog.finish_recovery,
+  ]
+
+  // It never erases a log that has records, or that's known to have lost some.
+  claim before erase_chip {
+    any recovery.scan returned found {
+      found.history.record_pages == 0 and found.history.damage is none
+    }
+  }
+
+  // Nothing else goes around the functions that are proved to spare the copies.
+  claim never uses Flash except [
+    Flash.read,
+    erase_chip,
     RecordLog.write_page,
     Backup.write_in,
     Backup.erase_if_idle,
   ]
 
-  // The newest commit that it finds is protected, as if its `commit` had just returned.
+  // The newest commits that it finds are protected, as if `commit` had just returned.
   claim if succeeds {
     any recovery.scan returned found {
-      every page in found.history.last_commit.start..found.history.last_commit.end {
-        result.is_protected(page)
+      every span in found.history.recent {
+        every page in span.start..span.end { result.is_protected(page) }
       }
     }
   }
@@ -152,6 +186,8 @@ pub fn RecordLog.open(geometry: Geometry) -> RecordLog fails Fault | BadPair | P
 
   table = Pairing(geometry)
   found = recovery.scan(geometry, table)
+  if found.history.record_pages == 0 { erase_chip(geometry) }
+
   var log = RecordLog {
     pairing: table,
     backup: found.backup,
@@ -165,9 +201,9 @@ pub fn RecordLog.open(geometry: Geometry) -> RecordLog fails Fault | BadPair | P
     buffer: List.filled(geometry.page_size, 0),
   }
 
-  // The power may have failed after the last commit was written, but before it was protected.
-  exposed = protection.exposed_pages(log.pairing, found.history.last_commit, found.written_end)
-  log.protect_recovered(exposed.filter(page => not log.backup.holds(page)))
+  // The power may have failed before the last commit was protected, or an interrupted format may
+  // have erased the copies of any of them.
+  log.protect_recovered(found.exposed)
   log.finish_recovery(found.broken)
   log
 }
@@ -181,6 +217,8 @@ fn RecordLog.protect_recovered(edit self, exposed: [PageNumber]) {
   claim if succeeds {
     every page in exposed { @is_protected(page) }
   }
+
+  claim if exposed.is_empty() { @next_page == old @next_page }
 
   if exposed.is_empty() or @protect(exposed) is not :not_needed { return }
 

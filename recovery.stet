@@ -7,27 +7,38 @@ import ./history { History }
 import ./pages { PageNumber }
 import ./pairing { Pairing }
 import ./problem { Problem }
+import ./protection { Span }
 
-// The pages from `written_end` to `next_page` are the end of a block that's been given up. `broken`
-// has the pages before `next_page` that aren't intact, including those.
 pub data Recovered {
   history: History,
   backup: Backup,
-  written_end: Size,
-  next_page: Size,
-  broken: Set<Size>,
+  next_page: Size = 0,
+  broken: Set<Size> = Set(),  // The pages before `next_page` that aren't intact.
+
+  // The pages of the log's commits that have no copy, and have a partner that isn't written.
+  exposed: List<PageNumber> = [],
 }
 
+// A log with no records is described as it will be once the chip is erased, which the caller has to
+// do. Whatever is on it may be the work of an interrupted erase, so none of it is refused.
 pub fn scan(geometry: Geometry, pairing: Pairing) -> Recovered {
   claim Flash.write never called and Flash.erase never called
   claim if has_chip_failed() { fails }
   claim if succeeds {
-    result.history.end == result.next_page
-      and result.written_end <= result.next_page <= geometry.pages(:log)
+    result.history.end == result.next_page <= geometry.pages(:log) and result.history.damage is none
+  }
+
+  claim if succeeds and result.history.record_pages == 0 {
+    result.next_page == 0 and result.exposed.is_empty()
+  }
+
+  claim if succeeds {
+    covers(pairing, result.backup, result.history.recent, result.next_page, result.exposed)
+      and every page in result.exposed { page < result.next_page }
   }
 
   // Each page that has an intact copy keeps one, unless it can do without.
-  claim if succeeds {
+  claim if succeeds and result.history.record_pages > 0 {
     any Backup.scan returned found {
       every held in found.copies {
         is_finished(pairing, result.broken, result.next_page, held.page)
@@ -53,7 +64,8 @@ pub fn scan(geometry: Geometry, pairing: Pairing) -> Recovered {
   written_end = end_of_log(geometry, area, edit bytes)
   next_page = next_safe_page(geometry, written_end, edit bytes)
 
-  var history = History(next_page), broken = Set<Size>(), blank_pages = Set<Size>()
+  var history = History(next_page, recent_from: pairing.block_start(written_end))
+  var broken = Set<Size>(), blank_pages = Set<Size>()
   for page in reverse 0..next_page {
     original = pages.load(:log, page, edit bytes)
     if original is none {
@@ -65,11 +77,56 @@ pub fn scan(geometry: Geometry, pairing: Pairing) -> Recovered {
   }
 
   history.finish()
+  if history.record_pages == 0 and history.damage is none {
+    area.settle(_ => :released)
+    return Recovered { history: History(0), backup: area }
+  }
+
   damage = blanks.first_unexplained(pairing, area, blank_pages, next_page) else history.damage
   if damage is some(page) { fail Problem.damaged(page) }
 
   area.settle(page => fate_of_copy(pairing, broken, next_page, page))
-  Recovered { history, backup: area, written_end, next_page, broken }
+  exposed = exposed_pages(pairing, area, history.recent, written_end)
+  Recovered { history, backup: area, next_page, broken, exposed }
+}
+
+fn exposed_pages(
+  pairing: Pairing,
+  area: Backup,
+  spans: [Span],
+  written_end: Size,
+) -> List<PageNumber> {
+  claim every page in result {
+    any span in spans { page < span.end }
+  }
+
+  claim covers(pairing, area, spans, written_end, result)
+
+  var exposed = List<PageNumber>()
+  for done, span in spans {
+    invariant covers(pairing, area, spans[..done], written_end, exposed)
+
+    exposed += protection.exposed_pages(pairing, span, written_end)
+      .filter(page => not area.holds(page))
+  }
+
+  exposed
+}
+
+// Whether `exposed` has each page of these spans that has no copy, and has a partner from `next`
+// on.
+spec fn covers(
+  pairing: Pairing,
+  area: Backup,
+  spans: [Span],
+  next: Size,
+  exposed: [PageNumber],
+) -> Bool {
+  every span in spans {
+    every page in span.start..span.end {
+      pairing.exact_last_partner(page) < next or area.holds(page) or exposed.has(page)
+    }
+  }
 }
 
 // This searches from the back, so that an erased page can't hide written ones after it. A page that

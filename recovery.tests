@@ -113,6 +113,15 @@ test "an earlier commit that has decayed is reported, and not skipped" {
   expect recovered() fails Problem.damaged(8)
 }
 
+test "a log whose first commit has decayed is refused, and not erased, if any page shows that" {
+  var log = log_with([filling(8)])
+  log.append(filling(2))
+  Flash.garble(:log, 0)
+  erases = Flash.erase.calls.size
+  expect recovered() fails Problem.damaged(8)
+  expect Flash.erase.calls.size == erases
+}
+
 test "copies that outlived their log are refused" {
   _ = log_with([filling(1)])
   Flash.cut_power(after: 1, damage: Damage { remains: :untouched })
@@ -124,30 +133,24 @@ test "copies that outlived their log are refused" {
 }
 
 test "a log that was half erased is refused" {
-  _ = log_with([filling(6)])
+  _ = log_with([filling(6), filling(1)])
   Flash.cut_power(damage: Damage { remains: :half_done })
   expect RecordLog.format(chips.staggered()) fails Fault.power_lost
   Flash.restart()
   expect recovered() fails Problem.damaged(2)  // Cuts could have ruined pages 0 and 1.
 }
 
-// A block whose erase was cut short can look erased, and `open` can't tell. README.md gives this
-// way to start a device.
-fn open_or_format() -> RecordLog {
-  log = RecordLog.open(chips.staggered()) catch Problem(:damaged(_)) {
-    return RecordLog.format(chips.staggered())
-  }
-
-  if log.report().record_pages == 0 { RecordLog.format(chips.staggered()) } else { log }
-}
-
-test "wherever a format is cut, formatting again if open finds no records gives a log that fills" {
+test "wherever a format is cut, formatting again if open refuses the chip gives a log that fills" {
   _ = log_with(List.filled(each(0, 1, 2, 10, 32), filling(1)))
   Flash.cut_power(after: each(0..6), damage: Damage { remains: each(Remains.all) })
   expect RecordLog.format(chips.staggered()) fails Fault.power_lost
   Flash.restart()
 
-  var log = open_or_format(), saved = log.records()
+  var log = RecordLog.open(chips.staggered()) catch Problem(:damaged(_)) {
+    RecordLog.format(chips.staggered())
+  }
+
+  var saved = log.records()
   while log.report().free_pages > 0 {
     log.append("new")
     _ = log.commit()

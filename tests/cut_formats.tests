@@ -79,7 +79,7 @@ fn chip_after(story: Str, shape: Geometry = letters.geometry) -> Chip {
 // In the last two stories every record of the first block has a copy, so the log outlives it.
 test "wherever two formats are cut, open refuses the chip or gives a sound log" {
   set_time_limit(120s)
-  chip = chip_after(each("", "!", "a", "ab", "abcdefghij", "a!!!!!!!bc", "a!!!!!!!bcdefghijk"))
+  chip = chip_after(each("", "!", "a", "ab", "abcdefghij", "a!!!!!!!bc", "!a!!!!!!!bcdefghijk"))
   for first in all_cuts() {
     for second in all_cuts() {
       var device = device_with(chip)

@@ -154,22 +154,28 @@ fn Trial.note_attempt(edit self) {
 
 fn Trial.reopen(edit self) {
   geometry = copy @referee.chip.geometry
+  var tries = 0, is_cut_held_back = false, whole: Size? = none
   loop {
+    tries += 1
+    whole = @attempts.find_last_where(attempt => @referee.can_read(attempt.start, attempt.end))
     @earlier_backup_writes = @referee.chip.writes(:backup)
     @log = with Flash = edit @referee { RecordLog.open(geometry) } catch Fault(_) {
-      @arm_next_cut()
+      // Erasing an empty log takes so long that it could use up all the cuts.
+      is_cut_held_back = tries >= 3 and whole is none and @acknowledged.pages == 0
+      if not is_cut_held_back { @arm_next_cut() }
       continue
     }
 
     break
   }
 
+  if is_cut_held_back { @arm_next_cut() }
+
   // A read fails only once.
   found = with Flash = edit @referee {
     @log.records() catch Fault(_) { @log.records() }
   }
 
-  whole = @attempts.find_last_where(attempt => @referee.can_read(attempt.start, attempt.end))
   if whole is some(index) {
     attempt = @attempts[index]
     if @referee.is_cornered(attempt.start, attempt.end) { @can_heal = false }
@@ -178,6 +184,7 @@ fn Trial.reopen(edit self) {
   }
 
   expect found == @acknowledged.records
+  if found.is_empty() { @attempts.clear() }  // They've been erased.
   @start_commit()
 }
 
@@ -402,6 +409,27 @@ test "a copy that recovery makes is held if one of its page's partners was alrea
 
 test "the rules hold when moved copies outlive an interrupted erase" { long_run(34265) }
 
+// Commits empty records. Each fills half of a page of 48 bytes, and zeros fill the rest. The chip's
+// 145th garbling starts just there, and so completes a page whose write was half done.
+fn run_half_pages(geometry: Geometry, cuts: [Cut]) {
+  var steps = List<Step>(), all_cuts = List<Cut>()
+  for _ in 0..450 {
+    steps.extend([:append(0), :commit])
+    all_cuts.extend(cuts)
+  }
+
+  run(Geometry { ..geometry, page_size: 48, backup_blocks: 0 }, steps, all_cuts)
+}
+
+const half_done = Cut { after: 0, damage: Damage { remains: :half_done } }
+
 test "the rules hold when one cut garbles a page that another tore, and so completes it" {
-  run_on_random_chip(1699899209812367092)
+  set_time_limit(120s)
+  geometry = Geometry { ..chips.paired([(1, 2)]), log_blocks: 150, pages_per_log_block: 3 }
+  run_half_pages(geometry, [Cut { ..half_done, after: 1 }, half_done])
+}
+
+test "the rules hold when it's an erase of an empty log that completes the page" {
+  geometry = Geometry { ..chips.paired([]), pages_per_log_block: 1 }
+  run_half_pages(geometry, [half_done, Cut { after: 0, damage: Damage {} }, half_done, half_done])
 }

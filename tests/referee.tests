@@ -40,8 +40,15 @@ pub Referee is Flash {
     if area is :backup and not @can_spare(block) { @has_erased_too_soon = true }
     with Flash = edit @chip { Flash.erase(area, block) } catch fault {
       @chip.restart()
+
+      // Garbling uses up the block, and can happen to complete a first commit that was half
+      // written.
+      end = (block + 1) * @chip.geometry.pages_per_log_block
+      if area is :log and not @is_blank(end - 1) { @written.grow_to(end, []) }
       fail fault
     }
+
+    if area is :log { @written.clear() }
   }
 }
 
@@ -171,7 +178,8 @@ fn Referee.needed_copies(self, block: Int) -> List<Int> {
 // Whether each of these pages is whole, or has a copy that is.
 pub fn Referee.can_read(self, start: Int, end: Int) -> Bool {
   copies = @backup_blocks().flat_map(block => @backup_pages(block))
-  every page in start..end { @is_whole(page) or copies.has(@written[page]) }
+  end <= @written.size
+    and every page in start..end { @is_whole(page) or copies.has(@written[page]) }
 }
 
 fn Referee.is_whole(self, page: Int) -> Bool {

@@ -2,7 +2,6 @@
 
 ## Open questions
 - **May `open` give up the log's last block rather than pad in it?** Rule 1 has one exception, for a failed commit that `open` has returned. It takes all of these: the commit is in the last block, whose end was given up; the backup area has no room to copy it; the page that read as erased comes to read whole; and the next `open`, which then pads, is cut and ruins the commit. Never padding there would cure it, but would cost the block's end after ordinary cuts too. A `commit` that succeeded is never at risk.
-- **Should a damaged log give up the records that are still good?** Here one bad page makes `open` fail, and nothing is read. That includes a page that was never written but doesn't read as erased. A separate call that only reads could rescue the rest.
 
 ## Rules that must always hold
 1. No acknowledged record is lost when a later write is interrupted, even one that recovery makes, and even if a ruined page reads as erased.
@@ -13,6 +12,7 @@
 6. The report's numbers are what was really written to the chip.
 7. A `commit` that succeeds settles for good which commits came before it.
 8. A log that `open` gives me never writes to a block that's only partly erased.
+9. A rescue changes nothing, and gives only what I appended, in order and in whole commits.
 
 ## Other rules
 - A commit that failed may still be recovered, whole, by any `open` until a later `commit` succeeds. Once `open` has returned it, it counts as acknowledged, except that a later failed commit that comes to read whole takes its place. An unfinished commit settles nothing.

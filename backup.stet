@@ -147,6 +147,13 @@ pub fn Backup.load_copy(self, page: Size, edit bytes: [u8]) -> Header? {
   if header.address == page { header } else { none }
 }
 
+// Reads the log's `page` into `bytes`, or its copy if it isn't intact, and returns the header.
+pub fn Backup.load_page_or_copy(self, page: Size, edit bytes: [u8]) -> Header? {
+  claim if succeeds and result is some(header) { header_size + header.payload_size <= bytes.size }
+
+  pages.load(:log, page, edit bytes) else @load_copy(page, edit bytes)
+}
+
 // Returns how many more copies would fit, once every block that holds none was erased.
 pub fn Backup.room(self) -> Size {
   claim result == @room_beside(@copies)

@@ -19,7 +19,8 @@ pub type History {
   pub readonly recent: List<Span> = [],
   recent_from: Size,
 
-  // The gaps between commits that have more in them than padding, latest first. Readers skip them.
+  // The gaps between commits that have more in them than padding. Readers skip them. They're in
+  // order once the history is finished.
   pub readonly abandoned: List<Span> = [],
 
   // The earliest page to show that a commit is lost.
@@ -72,6 +73,7 @@ pub fn History.add(edit self, page: Size, found: Header?) {
 pub fn History.finish(edit self) {
   if @wanted_start() is not none { @damage = @follower?.start }
   @close_gap(0)
+  @abandoned.reverse()
 }
 
 // Returns the first page of the log's last commit, if it has one.
@@ -153,4 +155,16 @@ fn History.keep(edit self, span: Span) {
 fn History.close_gap(edit self, start: PageNumber) {
   if @gap_end - start > @padding_in_gap { @abandoned.push(Span { start, end: @gap_end }) }
   @padding_in_gap = 0
+}
+
+// Returns the runs of pages before `end` that hold only whole commits and padding.
+pub fn spans_around(abandoned: [Span], end: PageNumber) -> List<Span> {
+  var spans = List<Span>(), start: PageNumber = 0
+  for gap in abandoned {
+    spans.push(Span { start, end: gap.start })
+    start = gap.end
+  }
+
+  spans.push(Span { start, end })
+  spans
 }

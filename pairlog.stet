@@ -10,6 +10,7 @@ must only panic explicitly
 
 import ./backup { Backup }
 import ./flash { Area, Fault, Flash, Geometry, has_chip_failed }
+import ./history
 import ./pages { Header, Kind, PageNumber, header_size }
 import ./pairing { Pairing }
 import ./problem
@@ -17,6 +18,7 @@ import ./protection { Span }
 import ./records { Unpacker, prefix_size }
 import ./recovery
 import ./report
+import ./rescue
 
 pub type BadPair = pairing.BadPair
 pub type Problem = problem.Problem
@@ -36,7 +38,7 @@ pub unique type RecordLog {
   abandoned: List<Span> = [],
 
   // The first pages of the commit that's being built, and of the last one that was acknowledged.
-  commit_start: Size = 0,
+  commit_start: PageNumber = 0,
   previous_start: PageNumber? = none,
 
   // The page that's being filled. It isn't written until it overflows, so that a commit always has
@@ -195,7 +197,7 @@ pub fn RecordLog.open(geometry: Geometry) -> RecordLog fails Fault | BadPair | P
     next_page: found.next_page,
     record_pages: found.history.record_pages,
     padding_pages: found.history.padding_pages,
-    abandoned: found.history.abandoned.reversed(),
+    abandoned: found.history.abandoned,
     commit_start: found.next_page,
     previous_start: found.history.last_start(),
     buffer: List.filled(geometry.page_size, 0),
@@ -376,9 +378,9 @@ pub fn RecordLog.each_record<E>(self, visit: fn([u8]) fails E) fails E | Fault |
 
   var bytes = List.filled(@buffer.size, u8(0)), unpacker = Unpacker()
   var last_start: PageNumber? = none, unreadable: Size? = none
-  for span in @spans_to_read() {
+  for span in history.spans_around(@abandoned, @commit_start) {
     for page in span.start..span.end {
-      header = pages.load(:log, page, edit bytes) else @backup.load_copy(page, edit bytes) else {
+      header = @backup.load_page_or_copy(page, edit bytes) else {
         unreadable = page
         continue
       }
@@ -408,6 +410,18 @@ pub fn RecordLog.records(self) -> List<List<u8>> fails Fault | Problem uses Flas
   found
 }
 
+// Visits what's left of a log, even one that `open` refuses: the records of each commit that can be
+// read whole, oldest first, unless the chip shows that it was dropped. Returns the number of gaps,
+// which are the runs of lost commits that a visited one shows to be missing.
+pub fn RecordLog.rescue<E>(geometry: Geometry, visit: fn([u8]) fails E) -> Size
+    fails E | Fault | BadPair uses Flash {
+  claim never uses Flash except [Flash.read, visit]
+  claim if has_chip_failed() { fails }
+
+  _ = Pairing(geometry)  // Reading needs no table, but a bad one is refused by every call.
+  rescue.each_record(geometry, visit)
+}
+
 // Says how the chip's pages have been spent. It doesn't read the chip.
 pub fn RecordLog.report(self) -> Report fails Problem {
   claim if @needs_recovery { fails Problem.needs_recovery } else { succeeds }
@@ -434,18 +448,6 @@ pub fn RecordLog.report(self) -> Report fails Problem {
     backup_room: @backup.room(),
     copies_written: @backup.writes,
   }
-}
-
-// Returns the runs of pages that hold only whole commits and padding.
-fn RecordLog.spans_to_read(self) -> List<Span> {
-  var spans = List<Span>(), start: PageNumber = 0
-  for gap in @abandoned {
-    spans.push(Span { start, end: gap.start })
-    start = gap.end
-  }
-
-  spans.push(Span { start, end: @commit_start })
-  spans
 }
 
 // No room is set aside for protection, since padding only takes pages that happen to be left.

@@ -37,3 +37,18 @@ pub fn Unpacker.unpack<E>(edit self, page: Size, payload: [u8], visit: fn([u8]) 
     rest = rest[size..]
   }
 }
+
+// Returns the records in all of a commit's payloads, or none if the last is cut short.
+pub fn split(payloads: [u8]) -> List<[u8]>? {
+  var found = List<[u8]>(), rest = payloads
+  while not rest.is_empty() {
+    size = try rest.le32(0)
+    rest = rest[prefix_size..]
+    if size > rest.size { return none }
+
+    found.push(rest[..size])
+    rest = rest[size..]
+  }
+
+  found
+}

@@ -131,7 +131,7 @@ spec fn covers(
 
 // This searches from the back, so that an erased page can't hide written ones after it. A page that
 // has a copy was written, however it reads.
-fn end_of_log(geometry: Geometry, area: Backup, edit bytes: [u8]) -> Size {
+pub fn end_of_log(geometry: Geometry, area: Backup, edit bytes: [u8]) -> PageNumber {
   last_copied = area.copies.max_by(held => held.page)?.page else -1
   for page in reverse 0..geometry.pages(:log) {
     Flash.read(:log, page, edit bytes)

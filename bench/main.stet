@@ -28,7 +28,7 @@ fn fill(edit log: RecordLog, record: [u8], records_per_commit: Int) -> Int {
 
 fn measure(record_size: Size, records_per_commit: Int) {
   record = List.filled(record_size, u8(7))
-  var log = RecordLog.format(geometry), bytes_read = 0
+  var log = RecordLog.format(geometry), bytes_read = 0, bytes_rescued = 0
 
   start = Clock.monotonic()
   count = fill(edit log, record, records_per_commit)
@@ -37,10 +37,14 @@ fn measure(record_size: Size, records_per_commit: Int) {
   opened = Clock.monotonic()
   log.each_record(found => { bytes_read += found.size })
   finished = Clock.monotonic()
+  gaps = RecordLog.rescue(geometry, found => { bytes_rescued += found.size })
+  rescued = Clock.monotonic()
 
   if bytes_read != count * record_size { panic("the log didn't give back what it was given") }
+  if bytes_rescued != bytes_read or gaps > 0 { panic("the rescue didn't give the same records") }
   Console.print("{count} records of {record_size} bytes, {records_per_commit} in each commit")
   Console.print("  write {filled - start}, recover {opened - filled}, read {finished - opened}")
+  Console.print("  rescue {rescued - finished}")
 }
 
 fn main() {

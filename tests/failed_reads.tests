@@ -96,6 +96,24 @@ test "whichever read fails, reading the records reports it, and can be tried aga
   }
 }
 
+test "whichever read fails, a rescue reports it, having given only the first records" {
+  var flaky = Flaky { chip: battered(), failing_read: -1, junk: each(0, erased_byte) }
+  _ = with Flash = edit flaky {
+    RecordLog.rescue(chips.staggered(), _ => {})
+  }
+
+  for failing_read in 0..flaky.reads {
+    with Flash = Flaky { ..flaky, failing_read, reads: 0 } {
+      var found = List<List<u8>>()
+      expect RecordLog.rescue(
+        chips.staggered(),
+        record => found.push(record),
+      ) fails Fault.device_error
+      expect found == battered_records[..found.size]
+    }
+  }
+}
+
 test "a commit that can't read a page to copy it isn't acknowledged, and stops the log"
     with Flash = Flaky { chip: Chip(chips.staggered()), failing_read: each(0, 1), junk: 0 } {
   var log = RecordLog.format(chips.staggered())

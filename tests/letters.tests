@@ -1,6 +1,6 @@
 // A small chip, and helpers for tests in which each record is one letter.
 
-import ../flash { Fault, Flash, Geometry }
+import ../flash { Area, Fault, Flash, Geometry }
 import ../pairlog { RecordLog }
 import ../simulator { Chip, Damage, Remains }
 
@@ -75,4 +75,18 @@ pub fn Device.cut_format(edit self, after: Size, remains: Remains) {
   @chip.cut_power(after, Damage { remains })
   with Flash = edit @chip { expect RecordLog.format(shape) fails Fault.power_lost }
   @chip.restart()
+}
+
+// Returns the records that a rescue gives, and the number of gaps.
+pub fn Device.rescue(edit self) -> (List<List<u8>>, Int) {
+  shape = copy @chip.geometry
+  earlier = @changes()
+  var found = List<List<u8>>()
+  gaps = with Flash = edit @chip { RecordLog.rescue(shape, record => found.push(record)) }
+  expect @changes() == earlier
+  (found, gaps)
+}
+
+fn Device.changes(self) -> Int {
+  Area.all.sum(area => @chip.writes(area) + @chip.erases(area))
 }

@@ -158,6 +158,7 @@ fn Trial.reopen(edit self) {
   loop {
     tries += 1
     whole = @attempts.find_last_where(attempt => @referee.can_read(attempt.start, attempt.end))
+    @expect_rescue_of(if whole is some(index) { @attempts[index].contents } else { @acknowledged })
     @earlier_backup_writes = @referee.chip.writes(:backup)
     @log = with Flash = edit @referee { RecordLog.open(geometry) } catch Fault(_) {
       // Erasing an empty log takes so long that it could use up all the cuts.
@@ -186,6 +187,17 @@ fn Trial.reopen(edit self) {
   expect found == @acknowledged.records
   if found.is_empty() { @attempts.clear() }  // They've been erased.
   @start_commit()
+}
+
+// This goes around the referee, so that it's still `open` whose reads fail.
+fn Trial.expect_rescue_of(edit self, contents: Contents) {
+  geometry = copy @referee.chip.geometry
+  var found = List<List<u8>>()
+  gaps = with Flash = edit @referee.chip {
+    RecordLog.rescue(geometry, record => found.push(record))
+  }
+
+  expect found == contents.records and gaps == 0
 }
 
 fn Trial.with_pending(self) -> Contents {

@@ -18,6 +18,7 @@ test "a commit that follows the earlier rival settles it" {
   device.commit_each("b")
   device.heal(y)
   expect device.open() == ["a", "x", "b"]
+  expect device.rescue() == (["a", "x", "b"], 0)
 }
 
 test "a commit that follows the later rival settles it" {

@@ -1,0 +1,148 @@
+// A rescue gives what's left of a damaged log. `Device.rescue` checks that it changes nothing.
+
+import random
+import ../chips
+import ../flash { Area, Flash, Geometry }
+import ../pages { Header }
+import ../pairlog { BadPair, Problem, RecordLog }
+import ../simulator { Chip }
+import ./letters { Device }
+
+test "the commits on both sides of a bad page are rescued" {
+  var device = Device.formatted()
+  device.commit_each("abcde")
+  device.chip.garble(:log, 2)
+  expect device.open() fails Problem.damaged(3)
+  expect device.rescue() == (["a", "b", "d", "e"], 1)
+}
+
+test "a commit that has lost a page is left out whole" {
+  var device = Device.formatted()
+  device.commit_each("a")
+  device.commit(["x", List.filled(100, u8('y'))])
+  device.commit_each("b")
+  device.chip.garble(:log, 2)
+  expect device.rescue() == (["a", "b"], 1)
+}
+
+test "a stray bit beyond the log's end costs nothing" {
+  var device = Device.formatted()
+  device.commit_each("abc")
+  device.chip.poke(:log, 20, List.filled(63, u8(0xff)) + [0xfe])
+  expect device.open() fails Problem.damaged(_)
+  expect device.rescue() == (["a", "b", "c"], 0)
+}
+
+test "a failure of the visitor is passed on, even one that the log has too" {
+  var device = Device.formatted(), visits = 0
+  device.commit_each("ab")
+  with Flash = edit device.chip {
+    expect RecordLog.rescue(letters.geometry, _ => {
+      visits += 1
+      fail Problem.damaged(99)
+    }) fails Problem.damaged(99)
+  }
+
+  expect visits == 1
+}
+
+test "a bad pairing table is refused" with Flash = Chip(chips.staggered()) {
+  expect RecordLog.rescue(chips.paired([(4, 1)]), _ => {}) fails BadPair { .. }
+}
+
+// No log writes such a page, but its checksum is right.
+test "a commit that ends inside a record, or its size, is a gap" {
+  var device = Device.formatted()
+  device.commit_each("abcd")
+  var bytes = copy device.chip.peek(:log, 2)
+  header = pages.unseal(bytes) else panic("the page is intact")
+  pages.seal(edit bytes, Header { ..header, payload_size: each(3, 4, 6) })
+  device.chip.poke(:log, 2, bytes)
+  expect device.rescue() == (["a", "b", "d"], 1)
+}
+
+// A chip on which one page of the log goes bad after it's been read.
+data Fading { chip: Chip, weak_page: Size }
+
+Fading is Flash {
+  fn read(edit self, area: Area, page: Size, edit into: [u8]) {
+    into.copy_from(@chip.peek(area, page))
+    if area is :log and page == @weak_page { @chip.garble(:log, page) }
+  }
+
+  fn write(self, _area: Area, _page: Size, _bytes: [u8]) { panic("a rescue wrote") }
+  fn erase(self, _area: Area, _block: Size) { panic("a rescue erased") }
+}
+
+test "a commit whose page goes bad during the rescue is left out whole" {
+  shape = Geometry { ..letters.geometry, pairs: [] }
+  var device = Device.formatted(shape), found = List<List<u8>>()
+  device.commit_each("a")
+  device.commit(["x", List.filled(100, u8(0)), "z"])
+  device.commit_each("b")
+  with Flash = Fading { chip: device.chip, weak_page: each(1, 2, 3) } {
+    expect RecordLog.rescue(shape, record => found.push(record)) == 1
+  }
+
+  expect found == ["a", "b"]
+}
+
+// An acknowledged commit, and the bytes of its pages from `start` on.
+data Saved { records: List<List<u8>>, start: Int, pages: List<List<u8>> }
+
+// Commits two records, which together take this many pages.
+fn Device.save(edit self, page_count: Int, edit rng: random.Rng) -> Saved {
+  start = 32 - @log.report().free_pages
+  records: List<List<u8>> = [rng.bytes(8), rng.bytes(44 * page_count - 20)]
+  @commit(records)
+  Saved {
+    records,
+    start,
+    pages: List.filled_by(page_count, at => copy @chip.peek(:log, start + at)),
+  }
+}
+
+fn Device.can_read(self, page: Int, bytes: [u8]) -> Bool {
+  @chip.peek(:log, page) == bytes
+    or any at in 0..@chip.geometry.pages(:backup) { @chip.peek(:backup, at) == bytes }
+}
+
+// Garbles pages of both areas, written or not, and makes others read as erased.
+fn Device.decay(edit self, edit rng: random.Rng) {
+  rate = rng.float() * rng.float()
+  for area in Area.all {
+    for page in 0..@chip.geometry.pages(area) {
+      if rng.chance(rate / 2.0) { @chip.garble(area, page) }
+      if rng.chance(rate / 4.0) { @chip.poke(area, page, List.filled(64, u8(0xff))) }
+    }
+  }
+}
+
+fn rescue_after_random_decay(seed: u64) {
+  var rng = random.new(seed), commits = List<Saved>()
+  var device = Device.formatted(Geometry { ..letters.geometry, backup_blocks: rng.below(3) })
+  pages_to_leave = 3 + rng.below(24)
+  while device.log.report().free_pages >= pages_to_leave {
+    commits.push(device.save(1 + rng.below(3), edit rng))
+  }
+
+  device.decay(edit rng)
+
+  var expected = List<List<u8>>(), gaps = 0, follows_loss = false
+  for commit in commits {
+    is_whole = every at, bytes in commit.pages { device.can_read(commit.start + at, bytes) }
+    if is_whole { expected.extend(commit.records) }
+    gaps += Int(is_whole and follows_loss)
+    follows_loss = not is_whole
+  }
+
+  expect device.rescue() == (expected, gaps)
+  opened = device.open() catch Problem(:damaged(_)) { return }
+  expect opened == expected and gaps == 0
+}
+
+test "whatever decays, a rescue gives each whole commit, and counts the runs of lost ones" {
+  for seed in 0..1000 { rescue_after_random_decay(u64(seed)) }
+}
+
+test "that holds from any seed" (seed: u64) { rescue_after_random_decay(seed) }

@@ -8,12 +8,22 @@ import ./pages { Header, PageNumber }
 import ./protection { Span }
 
 // What the pages that can be read show of one commit.
-data Commit { start: PageNumber, end: PageNumber, previous_start: PageNumber?, is_whole: Bool }
+data Commit {
+  start: PageNumber,
+  end: PageNumber,
+  previous_start: PageNumber?,
+  number: u8,
+  is_whole: Bool,
+}
+
+// A commit that a later one names, though none of its own pages can be read.
+data LostCommit { start: PageNumber, number: u8 }
 
 pub type History {
   pub readonly end: PageNumber,
   pub readonly record_pages: Size = 0,
   pub readonly padding_pages: Size = 0,
+  pub readonly next_number: u8 = 0,
 
   // The last commit, and then each earlier one that reaches the page `recent_from`.
   pub readonly recent: List<Span> = [],
@@ -36,6 +46,7 @@ pub type History {
   // the log, so all that lies between the two was dropped.
   follower: Commit? = none,
   is_settled: Bool = false,
+  lost: LostCommit? = none,
 
   gap_end: PageNumber,
   padding_in_gap: Size = 0,
@@ -101,6 +112,7 @@ fn History.add_intact(edit self, page: Size, header: Header) {
     start: header.commit_start,
     end: page + 1,
     previous_start: header.previous_start,
+    number: header.number,
     is_whole: header.kind is :last_records,
   }
 }
@@ -109,17 +121,21 @@ fn History.add_intact(edit self, page: Size, header: Header) {
 fn History.judge(edit self, commit: Commit) {
   proved require @reading is none and commit.start < commit.end <= @counted_from
 
-  if is_later(@wanted_start(), than: commit.start) {
-    // No page is left of the commit that's wanted.
-    @damage = @follower?.start
+  if @follower is some(follower)
+      and follower.previous_start is some(start)
+      and start > commit.start {
+    @lost = LostCommit { start, number: follower.number -% 1 }
+    @damage = follower.start
     @follower = none
     @is_settled = false
   }
 
   is_wanted = @wanted_start() == commit.start
   if @is_settled and not is_wanted { return }
+  if @lost is some(lost) and not commit.may_lead_to(lost) { return }
 
   if commit.is_whole {
+    if @recent.is_empty() { @next_number = commit.number +% 1 }
     @keep(Span { start: commit.start, end: commit.end })
   } else if is_wanted {
     @damage = @follower?.start
@@ -131,6 +147,13 @@ fn History.judge(edit self, commit: Commit) {
   if @is_settled or not is_later(@wanted_start(), than: commit.previous_start) {
     @follower = commit
   }
+}
+
+// Whether there are pages enough for the commits that their numbers put between the two. If there
+// aren't, as when they have the same number, then this one was dropped.
+fn Commit.may_lead_to(self, lost: LostCommit) -> Bool {
+  commits_between = lost.number -% @number -% 1
+  commits_between <= lost.start - @end
 }
 
 fn History.wanted_start(self) -> PageNumber? { (try @follower).previous_start }

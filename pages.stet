@@ -9,7 +9,8 @@ const address_at = 4         // u32
 const previous_start_at = 8  // u32
 const commit_start_at = 12   // u32
 const payload_size_at = 16   // u16
-const kind_at = 18           // u16
+const kind_at = 18           // u8
+const number_at = 19         // u8
 pub const header_size = 20
 
 // This is stored for a `previous_start` of none. No chip has so many pages.
@@ -19,7 +20,7 @@ const no_page: u32 = 0xffff_ffff
 pub type PageNumber = Int where 0 <= it < 1 << 32
 
 // A commit is a run of `records` pages and then a `last_records` page, which makes it count.
-pub table Kind | code: u16 {
+pub table Kind | code: u8 {
   padding      | 1
   records      | 2
   last_records | 3
@@ -30,6 +31,7 @@ pub data Header {
   address: PageNumber,  // The page's number in the log area, which says what a copy is a copy of.
   commit_start: PageNumber = 0,  // The first page of its commit.
   previous_start: PageNumber? = none,  // The first page of the commit that its commit follows.
+  number: u8 = 0,  // How many commits its commit follows, modulo 256.
   payload_size: u16 = 0,
 }
 
@@ -42,7 +44,8 @@ pub fn seal(edit bytes: [u8], header: Header) {
   bytes.store_le32(previous_start_at, u32(header.previous_start else no_page))
   bytes.store_le32(commit_start_at, u32(header.commit_start))
   bytes.store_le16(payload_size_at, header.payload_size)
-  bytes.store_le16(kind_at, header.kind.code)
+  bytes[kind_at] = header.kind.code
+  bytes[number_at] = header.number
   bytes.store_le32(checksum_at, crc.crc32c(0, bytes[address_at..]))
 }
 
@@ -52,13 +55,14 @@ pub fn unseal(bytes: [u8]) -> Header? {
   claim if result is some(header) { header_size + header.payload_size <= bytes.size }
 
   if bytes.size < header_size { return none }
-  code = bytes.load_le16(kind_at)
+  code = bytes[kind_at]
   previous_start = bytes.load_le32(previous_start_at)
   header = Header {
     kind: try Kind.all.first_where(kind => kind.code == code),
     address: bytes.load_le32(address_at),
     commit_start: bytes.load_le32(commit_start_at),
     previous_start: if previous_start == no_page { none } else { previous_start },
+    number: bytes[number_at],
     payload_size: bytes.load_le16(payload_size_at),
   }
 

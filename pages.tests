@@ -5,6 +5,7 @@ const sample_header = Header {
   address: 5,
   commit_start: 4,
   previous_start: 2,
+  number: 1,
   payload_size: 3,
 }
 
@@ -16,7 +17,7 @@ fn sample() -> List<u8> {
 
 test "a sealed page reads back, and has the layout that chips in the field hold" {
   expect unseal(sample()) == sample_header
-  expect codec.hex(sample()) == "ad217a4505000000020000000400000003000300616161000000000000000000"
+  expect codec.hex(sample()) == "c819a87505000000020000000400000003000301616161000000000000000000"
 }
 
 test "a first commit names no page as the start of the one before it" {

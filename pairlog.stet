@@ -40,6 +40,7 @@ pub unique type RecordLog {
   // The first pages of the commit that's being built, and of the last one that was acknowledged.
   commit_start: PageNumber = 0,
   previous_start: PageNumber? = none,
+  commit_number: u8 = 0,
 
   // The page that's being filled. It isn't written until it overflows, so that a commit always has
   // a last page to mark.
@@ -200,6 +201,7 @@ pub fn RecordLog.open(geometry: Geometry) -> RecordLog fails Fault | BadPair | P
     abandoned: found.history.abandoned,
     commit_start: found.next_page,
     previous_start: found.history.last_start(),
+    commit_number: found.history.next_number,
     buffer: List.filled(geometry.page_size, 0),
   }
 
@@ -362,6 +364,7 @@ pub fn RecordLog.commit(edit self) -> Protection fails Fault | Problem uses Flas
 
   span = Span { start: @commit_start, end: @next_page }
   @record_pages += span.end - span.start
+  @commit_number = @commit_number +% 1
   @previous_start = span.start
   @commit_start = span.end
   @protect(protection.exposed_pages(@pairing, span, @next_page))
@@ -562,6 +565,7 @@ fn RecordLog.write_records(edit self, kind: Kind) {
     address: @next_page,
     commit_start: @commit_start,
     previous_start: @previous_start,
+    number: @commit_number,
     payload_size: u16(@filled - header_size),
   })
 }

@@ -215,7 +215,8 @@ test "an intact page that ends inside a record's size is reported" {
 // That layout had a commit's number where `previous_start` is now.
 test "a chip in the earlier layout is refused, and not misread" {
   var bytes = [u8(0); 32]
-  for page in 0..each(1..4) {
+  last: Size = each(0..3)
+  for page in 0..=last {
     header = pages.Header {
       kind: :last_records,
       address: page,
@@ -227,7 +228,7 @@ test "a chip in the earlier layout is refused, and not misread" {
     Flash.write(:log, page, bytes)
   }
 
-  expect recovered() fails Problem.damaged(0)
+  expect recovered() fails Problem.damaged(last)
 }
 
 test "an unfinished commit's page is enough to show that the one before it has decayed" {

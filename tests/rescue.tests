@@ -6,7 +6,7 @@ import ../flash { Area, Flash, Geometry }
 import ../pages { Header }
 import ../pairlog { BadPair, Problem, RecordLog }
 import ../simulator { Chip }
-import ./letters { Device }
+import ./letters { Device, TornPage }
 
 test "the commits on both sides of a bad page are rescued" {
   var device = Device.formatted()
@@ -102,9 +102,15 @@ fn Device.save(edit self, page_count: Int, edit rng: random.Rng) -> Saved {
   }
 }
 
-fn Device.can_read(self, page: Int, bytes: [u8]) -> Bool {
-  @chip.peek(:log, page) == bytes
-    or any at in 0..@chip.geometry.pages(:backup) { @chip.peek(:backup, at) == bytes }
+// Counts a commit's pages that are intact, or have a copy that is.
+fn Device.readable_pages(self, commit: Saved) -> Int {
+  var count = 0
+  for index, bytes in commit.pages {
+    has_copy = any at in 0..@chip.geometry.pages(:backup) { @chip.peek(:backup, at) == bytes }
+    count += Int(has_copy or @chip.peek(:log, commit.start + index) == bytes)
+  }
+
+  count
 }
 
 // Garbles pages of both areas, written or not, and makes others read as erased.
@@ -130,7 +136,7 @@ fn rescue_after_random_decay(seed: u64) {
 
   var expected = List<List<u8>>(), gaps = 0, follows_loss = false
   for commit in commits {
-    is_whole = every at, bytes in commit.pages { device.can_read(commit.start + at, bytes) }
+    is_whole = device.readable_pages(commit) == commit.pages.size
     if is_whole { expected.extend(commit.records) }
     gaps += Int(is_whole and follows_loss)
     follows_loss = not is_whole
@@ -146,3 +152,68 @@ test "whatever decays, a rescue gives each whole commit, and counts the runs of 
 }
 
 test "that holds from any seed" (seed: u64) { rescue_after_random_decay(seed) }
+
+// The commits' numbers wrap around at 256.
+test "a dropped commit is left out though the one that replaced it is lost, however long the log" {
+  var device = Device.formatted(Geometry { ..letters.geometry, log_blocks: 40, pairs: [] })
+  count: Size = each(1, 254, 255, 256)
+  device.commit_each(List.filled(count, u8('a')))
+  x = device.tear("x")
+  _ = device.open()
+  device.commit_each("bc")
+  device.heal(x)
+  device.chip.garble(:log, count + 1)
+  expect device.rescue() == (List<List<u8>>.filled(count, "a") + ["c"], 1)
+}
+
+test "a run of lost commits is one gap, however long it is" {
+  var device = Device.formatted(Geometry { ..letters.geometry, log_blocks: 70, pairs: [] })
+  count: Size = each(128, 255, 256, 257, 512)
+  device.commit_each(concat(["ab", "x".repeat(count), "c"]))
+  for page in 2..2 + count { device.chip.garble(:log, page) }
+  expect device.rescue() == (["a", "b", "c"], 1)
+}
+
+// A torn commit of one record, which `open` dropped after this many acknowledged ones.
+data Dropped { record: List<u8>, torn: TornPage, commits_before: Size }
+
+fn rescue_among_dropped_commits(seed: u64) {
+  var rng = random.new(seed), commits = List<Saved>(), dropped = List<Dropped>()
+  var device = Device.formatted()
+  while device.log.report().free_pages >= 3 {
+    if commits.is_empty() or rng.chance(0.6) {
+      commits.push(device.save(1 + rng.below(3), edit rng))
+    } else {
+      record = rng.bytes(8)
+      dropped.push(Dropped { record, torn: device.tear(record), commits_before: commits.size })
+      _ = device.open()
+    }
+  }
+
+  for commit in dropped { device.heal(commit.torn) }
+  device.decay(edit rng)
+  (found, _) = device.rescue()
+
+  // The chip shows that a commit was dropped if the one that replaced it is whole, or if any page
+  // of the next can be read. Otherwise a rescue may give it, in its place.
+  var expected = List<List<u8>>()
+  for index in 0..=commits.size {
+    is_whole =
+      commits.get(index) is some(commit) and device.readable_pages(commit) == commit.pages.size
+    is_named = commits.get(index + 1) is some(next) and device.readable_pages(next) > 0
+    if is_whole {
+      expected.extend(commits[index].records)
+    } else if not is_named {
+      rival = dropped.last_where(each => each.commits_before == index and found.has(each.record))
+      if rival is some(given) { expected.push(given.record) }
+    }
+  }
+
+  expect found == expected
+}
+
+test "whatever decays, a rescue leaves out the commits that the chip shows were dropped" {
+  for seed in 0..1000 { rescue_among_dropped_commits(u64(seed)) }
+}
+
+test "that too holds from any seed" (seed: u64) { rescue_among_dropped_commits(seed) }

@@ -121,6 +121,7 @@ fn History.add_intact(edit self, page: Size, header: Header) {
 fn History.judge(edit self, commit: Commit) {
   proved require @reading is none and commit.start < commit.end <= @counted_from
 
+  // If the walk has passed the commit that's wanted, none of its pages could be read.
   if @follower is some(follower)
       and follower.previous_start is some(start)
       and start > commit.start {

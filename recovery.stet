@@ -28,6 +28,13 @@ pub fn scan(geometry: Geometry, pairing: Pairing) -> Recovered {
     result.history.end == result.next_page <= geometry.pages(:log) and result.history.damage is none
   }
 
+  // A log is only called empty if its pages showed no records, and no sign of lost ones.
+  claim if succeeds {
+    any read_history returned found {
+      found.damage is none and found.record_pages == result.history.record_pages
+    }
+  }
+
   claim if succeeds and result.history.record_pages == 0 {
     result.next_page == 0 and result.exposed.is_empty()
   }
@@ -64,19 +71,13 @@ pub fn scan(geometry: Geometry, pairing: Pairing) -> Recovered {
   written_end = end_of_log(geometry, area, edit bytes)
   next_page = next_safe_page(geometry, written_end, edit bytes)
 
-  var history = History(next_page, recent_from: pairing.block_start(written_end))
   var broken = Set<Size>(), blank_pages = Set<Size>()
-  for page in reverse 0..next_page {
-    original = pages.load(:log, page, edit bytes)
-    if original is none {
-      broken.add(page)
-      if pages.is_erased(bytes) { blank_pages.add(page) }
-    }
+  last_block_start = pairing.block_start(written_end)
+  history = read_history(area, next_page, last_block_start, edit bytes, (page, is_blank) => {
+    broken.add(page)
+    if is_blank { blank_pages.add(page) }
+  })
 
-    history.add(page, original else area.load_copy(page, edit bytes))
-  }
-
-  history.finish()
   if history.record_pages == 0 and history.damage is none {
     area.settle(_ => :released)
     return Recovered { history: History(0), backup: area }
@@ -88,6 +89,29 @@ pub fn scan(geometry: Geometry, pairing: Pairing) -> Recovered {
   area.settle(page => fate_of_copy(pairing, broken, next_page, page))
   exposed = exposed_pages(pairing, area, history.recent, written_end)
   Recovered { history, backup: area, next_page, broken, exposed }
+}
+
+// Reads each page before `end`, or its copy. `on_broken` gets each one that isn't intact itself,
+// and whether it reads as erased.
+pub fn read_history(
+  area: Backup,
+  end: PageNumber,
+  recent_from: Size,
+  edit bytes: [u8],
+  on_broken: fn(Size, Bool),
+) -> History {
+  claim if has_chip_failed() { fails }
+  claim if succeeds { result.end == end }
+
+  var history = History(end, recent_from)
+  for page in reverse 0..end {
+    original = pages.load(:log, page, edit bytes)
+    if original is none { on_broken(page, pages.is_erased(bytes)) }
+    history.add(page, original else area.load_copy(page, edit bytes))
+  }
+
+  history.finish()
+  history
 }
 
 fn exposed_pages(

@@ -2,9 +2,8 @@
 
 import ./backup { Backup }
 import ./flash { Fault, Geometry }
-import ./history { History, spans_around }
+import ./history { spans_around }
 import ./pages { PageNumber, header_size }
-import ./protection { Span }
 import ./records
 import ./recovery
 
@@ -13,11 +12,13 @@ import ./recovery
 pub fn each_record<E>(geometry: Geometry, visit: fn([u8]) fails E) -> Size fails E | Fault {
   var bytes = List.filled(geometry.page_size, u8(0))
   area = Backup.scan(geometry, edit bytes)
+  end = recovery.end_of_log(geometry, area, edit bytes)
+  abandoned = recovery.read_history(area, end, end, edit bytes, (_, _) => {}).abandoned
 
   // A weak page may fail its second read, so all of a commit is read before any of it is visited.
   var payloads = List<u8>(), read_until: Size = 0
   var last_visited: PageNumber? = none, gaps: Size = 0
-  for span in spans_to_read(geometry, area, edit bytes) {
+  for span in spans_around(abandoned, end) {
     for page in span.start..span.end {
       header = area.load_page_or_copy(page, edit bytes) else continue
       if header.kind is :padding { continue }
@@ -34,12 +35,4 @@ pub fn each_record<E>(geometry: Geometry, visit: fn([u8]) fails E) -> Size fails
   }
 
   gaps
-}
-
-fn spans_to_read(geometry: Geometry, area: Backup, edit bytes: [u8]) -> List<Span> {
-  end = recovery.end_of_log(geometry, area, edit bytes)
-  var found = History(end)
-  for page in reverse 0..end { found.add(page, area.load_page_or_copy(page, edit bytes)) }
-  found.finish()
-  spans_around(found.abandoned, end)
 }

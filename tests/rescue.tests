@@ -143,6 +143,13 @@ fn rescue_after_random_decay(seed: u64) {
   }
 
   expect device.rescue() == (expected, gaps)
+
+  // If the last written page looks free, `open` can't know better, and may pad it again.
+  last_page: Size = 31 - device.log.report().free_pages
+  if device.chip.peek(:log, last_page).all(byte => byte == 0xff) {
+    device.chip.garble(:log, last_page)
+  }
+
   opened = device.open() catch Problem(:damaged(_)) { return }
   expect opened == expected and gaps == 0
 }
@@ -152,6 +159,10 @@ test "whatever decays, a rescue gives each whole commit, and counts the runs of 
 }
 
 test "that holds from any seed" (seed: u64) { rescue_after_random_decay(seed) }
+
+test "that holds when the last page of padding reads as erased" {
+  rescue_after_random_decay(14593946721381648158)
+}
 
 // The commits' numbers wrap around at 256.
 test "a dropped commit is left out though the one that replaced it is lost, however long the log" {

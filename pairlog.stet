@@ -359,9 +359,9 @@ pub fn RecordLog.commit(edit self) -> Protection fails Fault | Problem uses Flas
   if @filled == header_size { return :not_needed }
 
   @write_records(:last_records)
-
-  // That write released the copies that awaited it, which is the room that the choice is judged by.
   spec still_held = (old @backup.copies).filter(held => held.awaits != old @next_page)
+
+  // That write released the copies that awaited it, which leaves the room that the claim speaks of.
   prove @backup.room_beside(@backup.copies) == (old @backup).room_beside(still_held)
 
   span = Span { start: @commit_start, end: @next_page }

@@ -124,6 +124,19 @@ fn Device.decay(edit self, edit rng: random.Rng) {
   }
 }
 
+// Decay can make the last written page look free, or the first free one look torn. No log could
+// tell, so this chip lets `open` pad from wherever the log seems to end.
+data Rewritable { chip: Chip }
+
+Rewritable is Flash {
+  fn read(self, area: Area, page: Size, edit into: [u8]) { into.copy_from(@chip.peek(area, page)) }
+  fn write(edit self, area: Area, page: Size, bytes: [u8]) { @chip.poke(area, page, bytes) }
+
+  fn erase(edit self, area: Area, block: Size) {
+    with Flash = edit @chip { Flash.erase(area, block) }
+  }
+}
+
 fn rescue_after_random_decay(seed: u64) {
   var rng = random.new(seed), commits = List<Saved>()
   var device = Device.formatted(Geometry { ..letters.geometry, backup_blocks: rng.below(3) })
@@ -143,15 +156,10 @@ fn rescue_after_random_decay(seed: u64) {
   }
 
   expect device.rescue() == (expected, gaps)
-
-  // If the last written page looks free, `open` can't know better, and may pad it again.
-  last_page: Size = 31 - device.log.report().free_pages
-  if device.chip.peek(:log, last_page).all(byte => byte == 0xff) {
-    device.chip.garble(:log, last_page)
+  with Flash = Rewritable { chip: device.chip } {
+    log = RecordLog.open(device.chip.geometry) catch Problem(:damaged(_)) { return }
+    expect log.records() == expected and gaps == 0
   }
-
-  opened = device.open() catch Problem(:damaged(_)) { return }
-  expect opened == expected and gaps == 0
 }
 
 test "whatever decays, a rescue gives each whole commit, and counts the runs of lost ones" {
@@ -160,8 +168,9 @@ test "whatever decays, a rescue gives each whole commit, and counts the runs of 
 
 test "that holds from any seed" (seed: u64) { rescue_after_random_decay(seed) }
 
-test "that holds when the last page of padding reads as erased" {
-  rescue_after_random_decay(14593946721381648158)
+test "that holds when the last page of padding looks free, or the first free page looks torn" {
+  seed: u64 = each(14593946721381648158, 1844665146192312639)
+  rescue_after_random_decay(seed)
 }
 
 // The commits' numbers wrap around at 256.

@@ -4,6 +4,7 @@
 // may be whole now. But each commit names the one that it follows. The log is the latest whole
 // commit and those that it leads back to, so the pages are taken from the last to the first.
 
+import ./ledger { Ledger }
 import ./pages { Header, PageNumber }
 import ./protection { Span }
 
@@ -20,18 +21,12 @@ data Commit {
 data LostCommit { start: PageNumber, number: u8 }
 
 pub type History {
-  pub readonly end: PageNumber,
-  pub readonly record_pages: Size = 0,
-  pub readonly padding_pages: Size = 0,
+  pub readonly ledger: Ledger,
   pub readonly next_number: u8 = 0,
 
   // The last commit, and then each earlier one that reaches the page `recent_from`.
   pub readonly recent: List<Span> = [],
   recent_from: Size,
-
-  // The gaps between commits that have more in them than padding. Readers skip them. They're in
-  // order once the history is finished.
-  pub readonly abandoned: List<Span> = [],
 
   // The earliest page to show that a commit is lost.
   pub readonly damage: Size? = none,
@@ -48,18 +43,18 @@ pub type History {
   is_settled: Bool = false,
   lost: LostCommit? = none,
 
-  gap_end: PageNumber,
+  // The padding that's been passed since the last commit was kept.
   padding_in_gap: Size = 0,
 }
   // No page is counted twice.
-  claim @record_pages + @padding_pages <= @end - @counted_from
+  claim @counted_from + @padding_in_gap <= @ledger.beginning.page
   claim if @reading is some(commit) { commit.start < commit.end <= @counted_from }
-  claim every span in @recent { span.end <= @end }
-  claim @recent.is_empty() == (@record_pages == 0)
+  claim every span in @recent { span.end <= @ledger.end.page }
+  claim @recent.is_empty() == (@ledger.record_pages() == 0)
 
 // Starts on a log whose pages are all before `end`.
 pub fn History.new(end: PageNumber, recent_from: Size = 0) -> History {
-  History { end, recent_from, counted_from: end, gap_end: end }
+  History { ledger: Ledger.empty_at(end), recent_from, counted_from: end }
 }
 
 // Takes the next page back, with its header, or none if neither the page nor a copy is intact.
@@ -83,12 +78,7 @@ pub fn History.add(edit self, page: Size, found: Header?) {
 // Call this once the first page has been added.
 pub fn History.finish(edit self) {
   if @wanted_start() is not none { @damage = @follower?.start }
-  @close_gap(0)
-  @abandoned.reverse()
 }
-
-// Returns the first page of the log's last commit, if it has one.
-pub fn History.last_start(self) -> PageNumber? { @recent.first()?.start }
 
 fn History.add_intact(edit self, page: Size, header: Header) {
   proved require header.commit_start <= page < @counted_from
@@ -102,7 +92,6 @@ fn History.add_intact(edit self, page: Size, header: Header) {
   }
 
   if header.kind is :padding {
-    @padding_pages += 1
     @padding_in_gap += 1
     @counted_from = page
     return
@@ -169,26 +158,8 @@ fn is_later(start: PageNumber?, than: PageNumber?) -> Bool {
 fn History.keep(edit self, span: Span) {
   proved require @reading is none and span.start < span.end <= @counted_from
 
-  @close_gap(span.end)
   if @recent.is_empty() or span.end > @recent_from { @recent.push(span) }
-  @gap_end = span.start
-  @counted_from = span.start
-  @record_pages += span.end - span.start
-}
-
-fn History.close_gap(edit self, start: PageNumber) {
-  if @gap_end - start > @padding_in_gap { @abandoned.push(Span { start, end: @gap_end }) }
+  @ledger.add_earlier(span, @padding_in_gap)
   @padding_in_gap = 0
-}
-
-// Returns the runs of pages before `end` that hold only whole commits and padding.
-pub fn spans_around(abandoned: [Span], end: PageNumber) -> List<Span> {
-  var spans = List<Span>(), start: PageNumber = 0
-  for gap in abandoned {
-    spans.push(Span { start, end: gap.start })
-    start = gap.end
-  }
-
-  spans.push(Span { start, end })
-  spans
+  @counted_from = span.start
 }

@@ -10,7 +10,7 @@ must only panic explicitly
 
 import ./backup { Backup }
 import ./flash { Area, Fault, Flash, Geometry, has_chip_failed }
-import ./history
+import ./ledger { Ledger }
 import ./pages { Header, Kind, PageNumber, header_size }
 import ./pairing { Pairing }
 import ./problem
@@ -31,15 +31,7 @@ pub unique type RecordLog {
   backup: Backup,
   page_count: Size,
   next_page: Size = 0,
-  record_pages: Size = 0,
-  padding_pages: Size = 0,
-
-  // What interrupted commits left behind, in order.
-  abandoned: List<Span> = [],
-
-  // The first pages of the commit that's being built, and of the last one that was acknowledged.
-  commit_start: PageNumber = 0,
-  previous_start: PageNumber? = none,
+  ledger: Ledger = Ledger.empty_at(0),
   commit_number: u8 = 0,
 
   // The page that's being filled. It isn't written until it overflows, so that a commit always has
@@ -50,8 +42,7 @@ pub unique type RecordLog {
   // This is set while the chip is being written, so it stays set if that fails.
   needs_recovery: Bool = false,
 }
-  claim @commit_start <= @next_page <= @page_count < 1 << 32
-  claim @record_pages + @padding_pages <= @commit_start
+  claim @ledger.end.page <= @next_page <= @page_count < 1 << 32
   claim header_size <= @filled <= @buffer.size and 32 <= @buffer.size <= 1 << 16
 
   // What's been appended has a page to go in, and any page can be padded past its partners.
@@ -130,7 +121,7 @@ pub fn RecordLog.open(geometry: Geometry) -> RecordLog fails Fault | BadPair | P
   claim if succeeds { result.is_for(geometry) }
 
   // A block can look erased when it isn't, so an empty log never relies on how the chip looks.
-  claim if succeeds and result.record_pages == 0 {
+  claim if succeeds and result.ledger.record_pages() == 0 {
     has_erased_chip(geometry) and result.next_page == 0
   }
 
@@ -150,7 +141,7 @@ pub fn RecordLog.open(geometry: Geometry) -> RecordLog fails Fault | BadPair | P
   // It never erases a log that has records, or that's known to have lost some.
   claim before erase_chip {
     any recovery.scan returned found {
-      found.history.record_pages == 0 and found.history.damage is none
+      found.history.ledger.record_pages() == 0 and found.history.damage is none
     }
   }
 
@@ -189,18 +180,14 @@ pub fn RecordLog.open(geometry: Geometry) -> RecordLog fails Fault | BadPair | P
 
   table = Pairing(geometry)
   found = recovery.scan(geometry, table)
-  if found.history.record_pages == 0 { erase_chip(geometry) }
+  if found.history.ledger.record_pages() == 0 { erase_chip(geometry) }
 
   var log = RecordLog {
     pairing: table,
     backup: found.backup,
     page_count: geometry.pages(:log),
     next_page: found.next_page,
-    record_pages: found.history.record_pages,
-    padding_pages: found.history.padding_pages,
-    abandoned: found.history.abandoned,
-    commit_start: found.next_page,
-    previous_start: found.history.last_start(),
+    ledger: found.history.ledger,
     commit_number: found.history.next_number,
     buffer: List.filled(geometry.page_size, 0),
   }
@@ -268,7 +255,7 @@ pub fn RecordLog.append(edit self, record: [u8]) fails Fault | Problem uses Flas
   claim never uses Flash except [RecordLog.write_page]
 
   // Nothing is acknowledged yet, so the pages that it writes are left for `commit` to protect.
-  claim @commit_start == old @commit_start and @record_pages == old @record_pages
+  claim identical(@ledger, old @ledger)
 
   // A record is refused only for the reasons given, and then nothing changes.
   claim if not old @needs_recovery and not has_chip_failed() {
@@ -320,13 +307,13 @@ pub fn RecordLog.commit(edit self) -> Protection fails Fault | Problem uses Flas
     Backup.erase_if_idle,
   ]
   claim if succeeds and old @filled != header_size {
-    every page in old @commit_start..=old @next_page { @is_protected(page) }
+    every page in old @ledger.end.page..=old @next_page { @is_protected(page) }
   }
 
   // The choice is made as things stand once the last page is written, which may release copies.
   claim if succeeds and old @filled != header_size {
     end = old @next_page + 1
-    exposed = protection.exposed_in(@pairing, old @commit_start, end, end)
+    exposed = protection.exposed_in(@pairing, old @ledger.end.page, end, end)
     still_held = (old @backup.copies).filter(held => held.awaits != old @next_page)
     protection.is_cheapest(result, @pairing, exposed, end, (old @backup).room_beside(still_held))
   }
@@ -334,8 +321,9 @@ pub fn RecordLog.commit(edit self) -> Protection fails Fault | Problem uses Flas
   // It writes its last page and what it chose, and nothing else. The report counts just those.
   claim if succeeds and old @filled != header_size {
     wrote(log_pages: 1 + result.padding_writes(), copies: result.copy_writes())
-      and @record_pages == old @record_pages + (old @next_page + 1 - old @commit_start)
-      and @padding_pages == old @padding_pages + result.padding_writes()
+      and @ledger.record_pages()
+        == (old @ledger).record_pages() + (old @next_page + 1 - old @ledger.end.page)
+      and @ledger.padding_pages() == (old @ledger).padding_pages() + result.padding_writes()
       and @backup.writes == old @backup.writes + result.copy_writes()
   }
 
@@ -364,11 +352,9 @@ pub fn RecordLog.commit(edit self) -> Protection fails Fault | Problem uses Flas
   // That write released the copies that awaited it, which leaves the room that the claim speaks of.
   prove @backup.room_beside(@backup.copies) == (old @backup).room_beside(still_held)
 
-  span = Span { start: @commit_start, end: @next_page }
-  @record_pages += span.end - span.start
+  span = Span { start: @ledger.end.page, end: @next_page }
+  @ledger.add_commit(span.end)
   @commit_number = @commit_number +% 1
-  @previous_start = span.start
-  @commit_start = span.end
   @protect(protection.exposed_pages(@pairing, span, @next_page))
 }
 
@@ -382,26 +368,12 @@ pub fn RecordLog.each_record<E>(self, visit: fn([u8]) fails E) fails E | Fault |
   if @needs_recovery { fail Problem.needs_recovery }
 
   var bytes = List.filled(@buffer.size, u8(0)), unpacker = Unpacker()
-  var last_start: PageNumber? = none, unreadable: Size? = none
-  for span in history.spans_around(@abandoned, @commit_start) {
-    for page in span.start..span.end {
-      header = @backup.load_page_or_copy(page, edit bytes) else {
-        unreadable = page
-        continue
-      }
-
-      if header.kind is :padding { continue }
-
-      // What couldn't be read was only padding if the very next commit starts here.
-      starts_next_commit = header.previous_start == last_start and header.commit_start == page
-      if unreadable.take() is some(lost) and not starts_next_commit { fail Problem.damaged(lost) }
-
+  for commit in @ledger.commits {
+    for page in commit.start.page..commit.end {
+      header = @backup.load_page_or_copy(page, edit bytes) else fail Problem.damaged(page)
       unpacker.unpack(page, bytes[header_size..][..header.payload_size], visit)
-      if header.kind is :last_records { last_start = header.commit_start }
     }
   }
-
-  if unreadable is some(lost) and last_start != @previous_start { fail Problem.damaged(lost) }
 }
 
 // Returns every acknowledged record, oldest first. For a large log, use `each_record`.
@@ -443,10 +415,10 @@ pub fn RecordLog.report(self) -> Report fails Problem {
 
   stranded_copies = @backup.copies.count(held => held.awaits is none)
   Report {
-    record_pages: @record_pages,
-    pending_pages: @next_page - @commit_start,
-    padding_pages: @padding_pages,
-    spoiled_pages: @commit_start - @record_pages - @padding_pages,
+    record_pages: @ledger.record_pages(),
+    pending_pages: @next_page - @ledger.end.page,
+    padding_pages: @ledger.padding_pages(),
+    spoiled_pages: @ledger.spoiled_pages(),
     free_pages: @page_count - @next_page,
     waiting_copies: @backup.copies.size - stranded_copies,
     stranded_copies,
@@ -485,7 +457,7 @@ fn RecordLog.protect(edit self, exposed: [PageNumber]) -> Protection {
     room = (old @backup).room_beside(old @backup.copies)
     protection.is_cheapest(result, @pairing, exposed, old @next_page, room)
       and wrote(log_pages: result.padding_writes(), copies: result.copy_writes())
-      and @padding_pages == old @padding_pages + result.padding_writes()
+      and @ledger.padding_pages() == (old @ledger).padding_pages() + result.padding_writes()
       and @backup.writes == old @backup.writes + result.copy_writes()
   }
 
@@ -506,7 +478,7 @@ fn RecordLog.pad(edit self, count: Size) {
   claim if succeeds {
     @next_page == old @next_page + count
       and wrote(log_pages: count, copies: 0)
-      and @padding_pages == old @padding_pages + count
+      and @ledger.padding_pages() == (old @ledger).padding_pages() + count
       and @backup.writes == old @backup.writes
   }
 
@@ -516,8 +488,7 @@ fn RecordLog.pad(edit self, count: Size) {
     invariant @next_page == old @next_page + done and @page_count == old @page_count
 
     @write_page(Header { kind: :padding, address: @next_page })
-    @padding_pages += 1
-    @commit_start = @next_page
+    @ledger.add_padding()
   }
 }
 
@@ -565,8 +536,8 @@ fn RecordLog.write_records(edit self, kind: Kind) {
   @write_page(Header {
     kind,
     address: @next_page,
-    commit_start: @commit_start,
-    previous_start: @previous_start,
+    commit_start: @ledger.end.page,
+    previous_start: @ledger.last_start(),
     number: @commit_number,
     payload_size: u16(@filled - header_size),
   })
@@ -608,7 +579,7 @@ spec fn RecordLog.bytes_left(self) -> Int {
 }
 
 spec fn RecordLog.has_nothing_pending(self) -> Bool {
-  @commit_start == @next_page and @filled == header_size
+  @ledger.end.page == @next_page and @filled == header_size
 }
 
 // Whether no write can cost the log this page: its partners are all behind it, or a copy outlasts

@@ -25,17 +25,18 @@ pub fn scan(geometry: Geometry, pairing: Pairing) -> Recovered {
   claim Flash.write never called and Flash.erase never called
   claim if has_chip_failed() { fails }
   claim if succeeds {
-    result.history.end == result.next_page <= geometry.pages(:log) and result.history.damage is none
+    result.history.ledger.end.page == result.next_page <= geometry.pages(:log)
+      and result.history.damage is none
   }
 
   // A log is only called empty if its pages showed no records, and no sign of lost ones.
   claim if succeeds {
     any read_history returned found {
-      found.damage is none and found.record_pages == result.history.record_pages
+      found.damage is none and found.ledger.record_pages() == result.history.ledger.record_pages()
     }
   }
 
-  claim if succeeds and result.history.record_pages == 0 {
+  claim if succeeds and result.history.ledger.record_pages() == 0 {
     result.next_page == 0 and result.exposed.is_empty()
   }
 
@@ -45,7 +46,7 @@ pub fn scan(geometry: Geometry, pairing: Pairing) -> Recovered {
   }
 
   // Each page that has an intact copy keeps one, unless it can do without.
-  claim if succeeds and result.history.record_pages > 0 {
+  claim if succeeds and result.history.ledger.record_pages() > 0 {
     any Backup.scan returned found {
       every held in found.copies {
         is_finished(pairing, result.broken, result.next_page, held.page)
@@ -78,7 +79,7 @@ pub fn scan(geometry: Geometry, pairing: Pairing) -> Recovered {
     if is_blank { blank_pages.add(page) }
   })
 
-  if history.record_pages == 0 and history.damage is none {
+  if history.ledger.record_pages() == 0 and history.damage is none {
     area.settle(_ => :released)
     return Recovered { history: History(0), backup: area }
   }
@@ -101,7 +102,7 @@ pub fn read_history(
   on_broken: fn(Size, Bool),
 ) -> History {
   claim if has_chip_failed() { fails }
-  claim if succeeds { result.end == end }
+  claim if succeeds { result.ledger.end.page == end }
 
   var history = History(end, recent_from)
   for page in reverse 0..end {

@@ -2,8 +2,8 @@
 
 import ./backup { Backup }
 import ./flash { Fault, Geometry }
-import ./history { spans_around }
-import ./pages { PageNumber, header_size }
+import ./ledger { Commit }
+import ./pages { Header, PageNumber, header_size }
 import ./records
 import ./recovery
 
@@ -13,26 +13,30 @@ pub fn each_record<E>(geometry: Geometry, visit: fn([u8]) fails E) -> Size fails
   var bytes = List.filled(geometry.page_size, u8(0))
   area = Backup.scan(geometry, edit bytes)
   end = recovery.end_of_log(geometry, area, edit bytes)
-  abandoned = recovery.read_history(area, end, end, edit bytes, (_, _) => {}).abandoned
+  history = recovery.read_history(area, end, end, edit bytes, (_, _) => {})
 
   // A weak page may fail its second read, so all of a commit is read before any of it is visited.
-  var payloads = List<u8>(), read_until: Size = 0
-  var last_visited: PageNumber? = none, gaps: Size = 0
-  for span in spans_around(abandoned, end) {
-    for page in span.start..span.end {
-      header = area.load_page_or_copy(page, edit bytes) else continue
-      if header.kind is :padding { continue }
-      if page == header.commit_start { payloads.clear() } else if page != read_until { continue }
-
-      payloads.extend(bytes[header_size..][..header.payload_size])
-      read_until = page + 1
-      if header.kind is :last_records and records.split(payloads) is some(found) {
-        if header.previous_start != last_visited { gaps += 1 }
-        last_visited = header.commit_start
-        for record in found { visit(record) }
-      }
-    }
+  var payloads = List<u8>(), last_visited: PageNumber? = none, gaps: Size = 0
+  for commit in history.ledger.commits {
+    header = read_commit(area, commit, edit bytes, edit payloads) else continue
+    found = records.split(payloads) else continue
+    if header.previous_start != last_visited { gaps += 1 }
+    last_visited = commit.start.page
+    for record in found { visit(record) }
   }
 
   gaps
+}
+
+// Reads all of a commit's `payloads`, and returns its last header, or none if a page is lost.
+fn read_commit(area: Backup, commit: Commit, edit bytes: [u8], edit payloads: List<u8>) -> Header? {
+  var last: Header? = none
+  payloads.clear()
+  for page in commit.start.page..commit.end {
+    header = try area.load_page_or_copy(page, edit bytes)
+    payloads.extend(bytes[header_size..][..header.payload_size])
+    last = header
+  }
+
+  last
 }

@@ -1,0 +1,68 @@
+// The log's account of its acknowledged commits: where each one is, and what its pages went on.
+
+import ./pages { PageNumber }
+import ./protection { Span }
+
+// A page, with running counts of the pages before it. They needn't start at 0, so only the
+// difference between two marks means anything.
+pub data Mark { page: PageNumber, record_pages: Int = 0, padding_pages: Int = 0 }
+
+// Whether the counts between two marks are possible, with no page counted twice.
+spec fn Mark.leads_to(self, later: Mark) -> Bool {
+  records = later.record_pages - @record_pages
+  padding = later.padding_pages - @padding_pages
+  records >= 0 and padding >= 0 and records + padding <= later.page - @page
+}
+
+pub data Commit { start: Mark, end: PageNumber }
+
+pub type Ledger {
+  pub readonly beginning: Mark,
+  pub readonly end: Mark,  // The next commit starts here.
+  pub readonly commits: Deque<Commit> = Deque(),
+}
+  claim @beginning.leads_to(@end) and Mark { page: 0 }.leads_to(@end)
+  claim every index in 0..@commits.size {
+    start = @commits[index].start
+    @beginning.leads_to(start) and start.leads_to(@end) and start.page < @end.page
+  }
+
+pub fn Ledger.empty_at(page: PageNumber) -> Ledger {
+  Ledger { beginning: Mark { page }, end: Mark { page } }
+}
+
+pub fn Ledger.record_pages(self) -> Size { @end.record_pages - @beginning.record_pages }
+pub fn Ledger.padding_pages(self) -> Size { @end.padding_pages - @beginning.padding_pages }
+
+pub fn Ledger.spoiled_pages(self) -> Size {
+  @end.page - @beginning.page - @record_pages() - @padding_pages()
+}
+
+// Returns the first page of the newest commit, if there is one.
+pub fn Ledger.last_start(self) -> PageNumber? { @commits.last()?.start.page }
+
+// Adds a commit, which has the pages from the ledger's end up to `end`.
+pub fn Ledger.add_commit(edit self, end: PageNumber) {
+  proved require @end.page < end
+
+  @commits.push_back(Commit { start: @end, end })
+  @end = Mark { ..@end, page: end, record_pages: @end.record_pages + (end - @end.page) }
+}
+
+pub fn Ledger.add_padding(edit self) {
+  @end = Mark { ..@end, page: @end.page + 1, padding_pages: @end.padding_pages + 1 }
+}
+
+// Adds a commit before all the others, since recovery finds the newest first. Of the pages between
+// it and the next, those that aren't `padding` are spoiled.
+pub fn Ledger.add_earlier(edit self, span: Span, padding: Size) {
+  proved require span.start < span.end and span.end + padding <= @beginning.page
+
+  @beginning = Mark {
+    page: span.start,
+    record_pages: @beginning.record_pages - (span.end - span.start),
+    padding_pages: @beginning.padding_pages - padding,
+  }
+
+  @commits.push_front(Commit { start: @beginning, end: span.end })
+}

@@ -8,20 +8,20 @@ with Flash = Chip(chips.staggered())
 fn Backup.add(edit self, originals: [Size]) {
   @make_room(originals.size)
   for page in originals {
-    var bytes = [u8(0); 32]
+    var bytes = [u8(0); 52]
     pages.seal(edit bytes, Header { kind: :records, address: page })
     @store(page, page + 100, bytes)
   }
 }
 
 fn Backup.can_load(self, page: Size) -> Bool {
-  var bytes = [u8(0); 32]
+  var bytes = [u8(0); 52]
   @load_copy(page, edit bytes)?.address == page
 }
 
 // The area after a restart, where only these pages' copies are needed.
 fn rescanned(stranded: [Size], geometry: Geometry = chips.staggered()) -> Backup {
-  var bytes = [u8(0); 32]
+  var bytes = [u8(0); 52]
   var area = Backup.scan(geometry, edit bytes)
   area.settle(page => if stranded.has(page) { :stranded } else { :released })
   area
@@ -75,7 +75,7 @@ test "nothing is added to a block whose erase was interrupted" {
 }
 
 fn gathered(stranded: [Size], geometry: Geometry = chips.staggered()) -> Backup {
-  var bytes = [u8(0); 32]
+  var bytes = [u8(0); 52]
   var area = rescanned(stranded, geometry)
   area.gather_stranded(edit bytes)
   area
@@ -112,7 +112,7 @@ test "stranded copies stay where they are if there's no room to move them" {
 }
 
 test "a copy that has gone bad is reported, and isn't moved" {
-  var area = Backup.erased(Flash.geometry), bytes = [u8(0); 32]
+  var area = Backup.erased(Flash.geometry), bytes = [u8(0); 52]
   area.add([1, 2, 3, 4])
   area = rescanned([1, 4])
   held = copy area.copies
@@ -122,7 +122,7 @@ test "a copy that has gone bad is reported, and isn't moved" {
 }
 
 test "an intact copy of some other page isn't believed" {
-  var area = Backup.erased(Flash.geometry), bytes = [u8(0); 32]
+  var area = Backup.erased(Flash.geometry), bytes = [u8(0); 52]
   area.add([1])
   pages.seal(edit bytes, Header { kind: :records, address: 2 })
   Flash.erase(:backup, 0)

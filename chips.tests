@@ -5,7 +5,7 @@ import ./flash { Geometry, Pair }
 // 0 is paired with 2, 1 with 4, 3 with 6, and 5 with 7.
 pub fn staggered() -> Geometry {
   Geometry {
-    page_size: 32,
+    page_size: 52,
     log_blocks: 4,
     pages_per_log_block: 8,
     backup_blocks: 2,

@@ -40,7 +40,7 @@ internal spec fn has_chip_failed() -> Bool {
 pub data Pair { lower: Size, upper: Size }
 
 // A page's header counts bytes in 16 bits and pages in 32, which sets these limits.
-pub type PageSize = Int where 32 <= it <= 1 << 16
+pub type PageSize = Int where 52 <= it <= 1 << 16
 pub type BlockPages = Int where 1 <= it <= 1 << 14
 pub type BlockCount = Int where 0 <= it < 1 << 18
 

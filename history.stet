@@ -5,7 +5,7 @@
 // commit and those that it leads back to, so the pages are taken from the last to the first.
 
 import ./ledger { Ledger }
-import ./pages { Header, PageNumber }
+import ./pages { Header, Numbers, PageNumber }
 import ./protection { Span }
 
 // What the pages that can be read show of one commit.
@@ -14,6 +14,7 @@ data Commit {
   end: PageNumber,
   previous_start: PageNumber?,
   number: u8,
+  records: Numbers,
   is_whole: Bool,
 }
 
@@ -102,6 +103,7 @@ fn History.add_intact(edit self, page: Size, header: Header) {
     end: page + 1,
     previous_start: header.previous_start,
     number: header.number,
+    records: header.records,
     is_whole: header.kind is :last_records,
   }
 }
@@ -126,7 +128,7 @@ fn History.judge(edit self, commit: Commit) {
 
   if commit.is_whole {
     if @recent.is_empty() { @next_number = commit.number +% 1 }
-    @keep(Span { start: commit.start, end: commit.end })
+    @keep(commit)
   } else if is_wanted {
     @damage = @follower?.start
   }
@@ -155,11 +157,12 @@ fn is_later(start: PageNumber?, than: PageNumber?) -> Bool {
   page > other
 }
 
-fn History.keep(edit self, span: Span) {
-  proved require @reading is none and span.start < span.end <= @counted_from
+fn History.keep(edit self, commit: Commit) {
+  proved require @reading is none and commit.start < commit.end <= @counted_from
 
+  span = Span { start: commit.start, end: commit.end }
   if @recent.is_empty() or span.end > @recent_from { @recent.push(span) }
-  @ledger.add_earlier(span, @padding_in_gap)
+  @ledger.add_earlier(span, commit.records, @padding_in_gap)
   @padding_in_gap = 0
   @counted_from = span.start
 }

@@ -1,6 +1,6 @@
 // The log's account of its acknowledged commits: where each one is, and what its pages went on.
 
-import ./pages { PageNumber }
+import ./pages { Numbers, PageNumber }
 import ./protection { Span }
 
 // A page, with running counts of the pages before it. They needn't start at 0, so only the
@@ -14,12 +14,13 @@ spec fn Mark.leads_to(self, later: Mark) -> Bool {
   records >= 0 and padding >= 0 and records + padding <= later.page - @page
 }
 
-pub data Commit { start: Mark, end: PageNumber }
+pub data Commit { start: Mark, end: PageNumber, records: Numbers }
 
 pub type Ledger {
   pub readonly beginning: Mark,
   pub readonly end: Mark,  // The next commit starts here.
   pub readonly commits: Deque<Commit> = Deque(),
+  pub readonly kept: Numbers = Numbers {},
 }
   claim @beginning.leads_to(@end) and Mark { page: 0 }.leads_to(@end)
   claim every index in 0..@commits.size {
@@ -41,11 +42,28 @@ pub fn Ledger.spoiled_pages(self) -> Size {
 // Returns the first page of the newest commit, if there is one.
 pub fn Ledger.last_start(self) -> PageNumber? { @commits.last()?.start.page }
 
-// Adds a commit, which has the pages from the ledger's end up to `end`.
-pub fn Ledger.add_commit(edit self, end: PageNumber) {
+// Counts the commits that have no record numbered `number` or more, and no such record before them.
+pub fn Ledger.commits_below(self, number: Int) -> Size {
+  claim result <= @commits.size
+
+  var low: Size = 0, high: Size = @commits.size
+  while low < high {
+    decreases high - low
+
+    middle = (low + high) / 2
+    if @commits[middle].records.next <= number { low = middle + 1 } else { high = middle }
+  }
+
+  low
+}
+
+// Adds a commit, which has the pages up to `end` and the records up to `next_record`.
+pub fn Ledger.add_commit(edit self, end: PageNumber, next_record: Size) {
   proved require @end.page < end
 
-  @commits.push_back(Commit { start: @end, end })
+  records = Numbers { first: @kept.next, next: next_record }
+  @commits.push_back(Commit { start: @end, end, records })
+  @kept.next = next_record
   @end = Mark { ..@end, page: end, record_pages: @end.record_pages + (end - @end.page) }
 }
 
@@ -55,7 +73,7 @@ pub fn Ledger.add_padding(edit self) {
 
 // Adds a commit before all the others, since recovery finds the newest first. Of the pages between
 // it and the next, those that aren't `padding` are spoiled.
-pub fn Ledger.add_earlier(edit self, span: Span, padding: Size) {
+pub fn Ledger.add_earlier(edit self, span: Span, records: Numbers, padding: Size) {
   proved require span.start < span.end and span.end + padding <= @beginning.page
 
   @beginning = Mark {
@@ -64,5 +82,7 @@ pub fn Ledger.add_earlier(edit self, span: Span, padding: Size) {
     padding_pages: @beginning.padding_pages - padding,
   }
 
-  @commits.push_front(Commit { start: @beginning, end: span.end })
+  if @commits.is_empty() { @kept.next = records.next }
+  @kept.first = records.first
+  @commits.push_front(Commit { start: @beginning, end: span.end, records })
 }

@@ -4,27 +4,32 @@
 import crc
 import ./flash { Area, Flash, erased_byte }
 
-const checksum_at = 0        // u32: the CRC-32C of all the rest of the page
-const address_at = 4         // u32
-const previous_start_at = 8  // u32
-const commit_start_at = 12   // u32
-const payload_size_at = 16   // u16
-const kind_at = 18           // u8
-const number_at = 19         // u8
-pub const header_size = 20
+const checksum_at = 0         // u32: the CRC-32C of all the rest of the page
+const address_at = 4          // u64
+const commit_start_at = 12    // u32: how many pages back it is
+const payload_size_at = 16    // u16
+const kind_at = 18            // u8
+const number_at = 19          // u8
+const previous_start_at = 20  // u32: how many pages back it is, or 0 for none
+const first_record_at = 24    // u64
+const next_record_at = 32     // u64
+pub const header_size = 40
 
-// This is stored for a `previous_start` of none. No chip has so many pages.
-const no_page: u32 = 0xffff_ffff
+// In the earlier layouts, a commit's last page had this at `kind_at`.
+const earlier_last_code = 3
 
 // A header has 32 bits for a page of the log area, and the limits on a `Geometry` keep to that.
 pub type PageNumber = Int where 0 <= it < 1 << 32
 
 // A commit is a run of `records` pages and then a `last_records` page, which makes it count.
 pub table Kind | code: u8 {
-  padding      | 1
-  records      | 2
-  last_records | 3
+  padding      | 4
+  records      | 5
+  last_records | 6
 }
+
+// The records numbered from `first` up to, but not including, `next`.
+pub data Numbers { first: Size = 0, next: Size = 0 }
 
 pub data Header {
   kind: Kind,
@@ -32,17 +37,26 @@ pub data Header {
   commit_start: PageNumber = 0,  // The first page of its commit.
   previous_start: PageNumber? = none,  // The first page of the commit that its commit follows.
   number: u8 = 0,  // How many commits its commit follows, modulo 256.
+  records: Numbers = Numbers {},  // Those of its commit, which only the last page has in full.
   payload_size: u16 = 0,
 }
+
+// Whether `page` is near enough for this header to say how far back it is.
+pub fn Header.can_name(self, page: PageNumber) -> Bool { 0 <= @address - page < 1 << 32 }
 
 // Finishes a page whose payload is already in place.
 pub fn seal(edit bytes: [u8], header: Header) {
   require header.payload_size <= bytes.size - header_size
+  require header.can_name(header.commit_start)
+  require if header.previous_start is some(start) { header.can_name(start) }
 
+  previous_start = header.previous_start else header.address
   bytes[header_size..][header.payload_size..].fill(0)
-  bytes.store_le32(address_at, u32(header.address))
-  bytes.store_le32(previous_start_at, u32(header.previous_start else no_page))
-  bytes.store_le32(commit_start_at, u32(header.commit_start))
+  bytes.store_le64(address_at, u64(header.address))
+  bytes.store_le32(commit_start_at, u32(header.address - header.commit_start))
+  bytes.store_le32(previous_start_at, u32(header.address - previous_start))
+  bytes.store_le64(first_record_at, u64(header.records.first))
+  bytes.store_le64(next_record_at, u64(header.records.next))
   bytes.store_le16(payload_size_at, header.payload_size)
   bytes[kind_at] = header.kind.code
   bytes[number_at] = header.number
@@ -56,20 +70,34 @@ pub fn unseal(bytes: [u8]) -> Header? {
 
   if bytes.size < header_size { return none }
   code = bytes[kind_at]
-  previous_start = bytes.load_le32(previous_start_at)
+  address = try PageNumber.of(bytes.load_le64(address_at))
+  previous_start = try PageNumber.of(address - bytes.load_le32(previous_start_at))
   header = Header {
     kind: try Kind.all.first_where(kind => kind.code == code),
-    address: bytes.load_le32(address_at),
-    commit_start: bytes.load_le32(commit_start_at),
-    previous_start: if previous_start == no_page { none } else { previous_start },
+    address,
+    commit_start: try PageNumber.of(address - bytes.load_le32(commit_start_at)),
+    previous_start: if previous_start == address { none } else { previous_start },
     number: bytes[number_at],
+    records: Numbers {
+      first: try Size.of(bytes.load_le64(first_record_at)),
+      next: try Size.of(bytes.load_le64(next_record_at)),
+    },
     payload_size: bytes.load_le16(payload_size_at),
   }
 
-  if header.payload_size > bytes.size - header_size { return none }
-  if header.commit_start > header.address { return none }
-  if bytes.load_le32(checksum_at) != crc.crc32c(0, bytes[address_at..]) { return none }
+  if header.payload_size > bytes.size - header_size or not has_checksum(bytes) { return none }
   header
+}
+
+fn has_checksum(bytes: [u8]) -> Bool {
+  require bytes.size >= header_size
+
+  bytes.load_le32(checksum_at) == crc.crc32c(0, bytes[address_at..])
+}
+
+// Whether this page ends a commit that an earlier version of this package wrote.
+pub fn is_in_earlier_layout(bytes: [u8]) -> Bool {
+  bytes.size >= header_size and bytes[kind_at] == earlier_last_code and has_checksum(bytes)
 }
 
 // Whether these bytes are the log's `page`, or a copy of it, with nothing amiss.

@@ -11,7 +11,7 @@ must only panic explicitly
 import ./backup { Backup }
 import ./flash { Area, Fault, Flash, Geometry, has_chip_failed }
 import ./ledger { Ledger }
-import ./pages { Header, Kind, PageNumber, header_size }
+import ./pages { Header, Kind, Numbers, PageNumber, header_size }
 import ./pairing { Pairing }
 import ./problem
 import ./protection { Span }
@@ -33,6 +33,7 @@ pub unique type RecordLog {
   next_page: Size = 0,
   ledger: Ledger = Ledger.empty_at(0),
   commit_number: u8 = 0,
+  next_record: Size = 0,  // The number of the next record to be appended.
 
   // The page that's being filled. It isn't written until it overflows, so that a commit always has
   // a last page to mark.
@@ -43,7 +44,7 @@ pub unique type RecordLog {
   needs_recovery: Bool = false,
 }
   claim @ledger.end.page <= @next_page <= @page_count < 1 << 32
-  claim header_size <= @filled <= @buffer.size and 32 <= @buffer.size <= 1 << 16
+  claim header_size <= @filled <= @buffer.size and 52 <= @buffer.size <= 1 << 16
 
   // What's been appended has a page to go in, and any page can be padded past its partners.
   claim @filled == header_size or @next_page < @page_count
@@ -189,6 +190,7 @@ pub fn RecordLog.open(geometry: Geometry) -> RecordLog fails Fault | BadPair | P
     next_page: found.next_page,
     ledger: found.history.ledger,
     commit_number: found.history.next_number,
+    next_record: found.history.ledger.kept.next,
     buffer: List.filled(geometry.page_size, 0),
   }
 
@@ -280,6 +282,7 @@ pub fn RecordLog.append(edit self, record: [u8]) fails Fault | Problem uses Flas
   if @buffer.size - @filled < prefix_size { @write_records(:records) }
   @buffer.store_le32(@filled, size)
   @filled += prefix_size
+  @next_record += 1
 
   var rest = record
   while not rest.is_empty() {
@@ -353,7 +356,7 @@ pub fn RecordLog.commit(edit self) -> Protection fails Fault | Problem uses Flas
   prove @backup.room_beside(@backup.copies) == (old @backup).room_beside(still_held)
 
   span = Span { start: @ledger.end.page, end: @next_page }
-  @ledger.add_commit(span.end)
+  @ledger.add_commit(span.end, @next_record)
   @commit_number = @commit_number +% 1
   @protect(protection.exposed_pages(@pairing, span, @next_page))
 }
@@ -365,15 +368,56 @@ pub fn RecordLog.each_record<E>(self, visit: fn([u8]) fails E) fails E | Fault |
   claim if @needs_recovery { fails Problem.needs_recovery and Flash.read never called }
   claim if has_chip_failed() { fails }
 
+  @each_from(0, (_, record) => visit(record))
+}
+
+// Visits each kept record numbered `from` or more, with its number, and stops if `visit` fails. It
+// starts to read at the commit that holds the first of them.
+pub fn RecordLog.each_from<E>(self, from: Int, visit: fn(Size, [u8]) fails E)
+    fails E | Fault | Problem uses Flash {
+  claim never uses Flash except [Flash.read, visit]
+  claim if @needs_recovery { fails Problem.needs_recovery and Flash.read never called }
+  claim if has_chip_failed() { fails }
+
   if @needs_recovery { fail Problem.needs_recovery }
 
+  first = max(from, @ledger.kept.first)
   var bytes = List.filled(@buffer.size, u8(0)), unpacker = Unpacker()
-  for commit in @ledger.commits {
+  for index in @ledger.commits_below(first)..@ledger.commits.size {
+    commit = @ledger.commits[index]
+    var number: Size = commit.records.first
     for page in commit.start.page..commit.end {
       header = @backup.load_page_or_copy(page, edit bytes) else fail Problem.damaged(page)
-      unpacker.unpack(page, bytes[header_size..][..header.payload_size], visit)
+      unpacker.unpack(page, bytes[header_size..][..header.payload_size], record => {
+        if number >= first { visit(number, record) }
+        number += 1
+      })
     }
   }
+}
+
+// Returns the oldest kept record's number, or `next_number` if none is kept.
+pub fn RecordLog.first_number(self) -> Size fails Problem {
+  claim if @needs_recovery {
+    fails Problem.needs_recovery
+  } else {
+    succeeds and result == @ledger.kept.first
+  }
+
+  if @needs_recovery { fail Problem.needs_recovery }
+  @ledger.kept.first
+}
+
+// Returns the number after that of the newest acknowledged record.
+pub fn RecordLog.next_number(self) -> Size fails Problem {
+  claim if @needs_recovery {
+    fails Problem.needs_recovery
+  } else {
+    succeeds and result == @ledger.kept.next
+  }
+
+  if @needs_recovery { fail Problem.needs_recovery }
+  @ledger.kept.next
 }
 
 // Returns every acknowledged record, oldest first. For a large log, use `each_record`.
@@ -539,6 +583,7 @@ fn RecordLog.write_records(edit self, kind: Kind) {
     commit_start: @ledger.end.page,
     previous_start: @ledger.last_start(),
     number: @commit_number,
+    records: Numbers { first: @ledger.kept.next, next: @next_record },
     payload_size: u16(@filled - header_size),
   })
 }

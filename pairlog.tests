@@ -49,6 +49,12 @@ fn RecordLog.expect_refusals(edit self) {
   expect @commit() fails Problem.needs_recovery
   expect @each_record(_ => panic("a stopped log gave out a record")) fails Problem.needs_recovery
   expect @records() fails Problem.needs_recovery
+  expect @each_from(
+    0,
+    (_, _) => panic("a stopped log gave out a record"),
+  ) fails Problem.needs_recovery
+  expect @first_number() fails Problem.needs_recovery
+  expect @next_number() fails Problem.needs_recovery
   expect @report() fails Problem.needs_recovery
 }
 

@@ -80,6 +80,7 @@ pub fn scan(geometry: Geometry, pairing: Pairing) -> Recovered {
   })
 
   if history.ledger.record_pages() == 0 and history.damage is none {
+    refuse_earlier_layout(geometry, edit bytes)
     area.settle(_ => :released)
     return Recovered { history: History(0), backup: area }
   }
@@ -90,6 +91,15 @@ pub fn scan(geometry: Geometry, pairing: Pairing) -> Recovered {
   area.settle(page => fate_of_copy(pairing, broken, next_page, page))
   exposed = exposed_pages(pairing, area, history.recent, written_end)
   Recovered { history, backup: area, next_page, broken, exposed }
+}
+
+// Records that an earlier version wrote can't be read, but they mustn't be erased as if they were
+// none.
+fn refuse_earlier_layout(geometry: Geometry, edit bytes: [u8]) {
+  for page in 0..geometry.pages(:log) {
+    Flash.read(:log, page, edit bytes)
+    if pages.is_in_earlier_layout(bytes) { fail Problem.damaged(page) }
+  }
 }
 
 // Reads each page before `end`, or its copy. `on_broken` gets each one that isn't intact itself,

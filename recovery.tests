@@ -1,3 +1,4 @@
+import crc
 import ./chips { filling }
 import ./flash { Fault }
 import ./pairlog { RecordLog }
@@ -187,7 +188,7 @@ test "an intact page that's in the wrong place isn't believed" {
 // No log writes such a page, but its checksum is right. Believing it once made `report` panic.
 test "a commit that claims pages of an earlier commit, or of its padding, is refused" {
   _ = log_with([filling(6)])  // Pages 6 and 7 are padding.
-  var bytes = [u8(0); 32]
+  var bytes = [u8(0); 52]
   commit_start: Size = each(0..8)
   pages.seal(edit bytes, pages.Header {
     kind: :last_records,
@@ -201,10 +202,11 @@ test "a commit that claims pages of an earlier commit, or of its padding, is ref
 }
 
 test "an intact page that ends inside a record's size is reported" {
-  var bytes = [u8(0); 32]
+  var bytes = [u8(0); 52]
   pages.seal(edit bytes, pages.Header {
     kind: :last_records,
     address: 0,
+    records: pages.Numbers { next: 1 },
     payload_size: each(1, 2, 3),
   })
 
@@ -212,23 +214,19 @@ test "an intact page that ends inside a record's size is reported" {
   expect recovered() fails Problem.damaged(0)
 }
 
-// That layout had a commit's number where `previous_start` is now.
-test "a chip in the earlier layout is refused, and not misread" {
-  var bytes = [u8(0); 32]
-  last: Size = each(0..3)
-  for page in 0..=last {
-    header = pages.Header {
-      kind: :last_records,
-      address: page,
-      commit_start: page,
-      previous_start: page,
-    }
-
-    pages.seal(edit bytes, header)
-    Flash.write(:log, page, bytes)
+test "a chip in the earlier layout is refused, and neither misread nor erased" {
+  first: Size = each(0..3)
+  for page in 0..3 {
+    // That's the page's address, the previous commit, its own, and one empty record.
+    var rest = List<u8>()
+    for field in [u32(page), u32(page) -% 1, u32(page), 0x03_0004] { rest.put_le32(field) }
+    rest.grow_to(48, 0)
+    Flash.write(:log, page, concat([crc.crc32c(0, rest).le_bytes(), rest]))
+    if page < first { Flash.garble(:log, page) }
   }
 
-  expect recovered() fails Problem.damaged(last)
+  expect recovered() fails Problem.damaged(_)
+  expect Flash.erase never called
 }
 
 test "an unfinished commit's page is enough to show that the one before it has decayed" {

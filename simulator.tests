@@ -4,10 +4,10 @@ import ./chips
 
 with Flash = Chip(chips.staggered())
 
-const sevens: [u8; 32] = [7; 32]
+const sevens: [u8; 52] = [7; 52]
 
 fn holds(area: Area, page: Size, expected: [u8]) -> Bool {
-  var bytes = [u8(0); 32]
+  var bytes = [u8(0); 52]
   Flash.read(area, page, edit bytes)
   bytes[..] == expected
 }
@@ -37,7 +37,7 @@ test "an erase clears one block, which can then be written again" {
   for page in 0..10 { Flash.write(:log, page, sevens) }
   Flash.erase(:log, 0)
   Flash.write(:log, 0, sevens)
-  expect intact_pages(:log, 10) == [0, 8, 9] and holds(:log, 7, [erased_byte; 32])
+  expect intact_pages(:log, 10) == [0, 8, 9] and holds(:log, 7, [erased_byte; 52])
 }
 
 test "an interrupted erase can leave some pages as they were" {
@@ -48,7 +48,7 @@ test "an interrupted erase can leave some pages as they were" {
   expect intact_pages(:log, 8) == [4, 5, 6, 7]
 }
 
-fn write_after_first(page: Size, size: Size = 32) {
+fn write_after_first(page: Size, size: Size = 52) {
   with Flash = Chip(chips.staggered()) {
     Flash.write(:log, 0, sevens)
     Flash.write(:log, page, List.filled(size, u8(7)))
@@ -63,6 +63,6 @@ test "writing a page twice or out of order panics" {
 
 test "writing more or less than a page panics" {
   sim.allow_panics(1)
-  size: Size = each(31, 33)
+  size: Size = each(51, 53)
   expect tasks.isolated(() => write_after_first(1, size)) fails tasks.StopReport { .. }
 }

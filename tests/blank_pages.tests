@@ -44,7 +44,7 @@ test "a commit that open returns from such a block stays safe if the page heals 
   shape = Geometry { ..letters.geometry, pairs: chips.paired([(0, 2), (2, 3)]).pairs }
   var device = Device.formatted(shape)
   blocks_before = each(1, 3)
-  device.commit([List.filled(blocks_before * 8 * 44 - 4, u8('z'))])
+  device.commit([List.filled(blocks_before * 8 * 24 - 4, u8('z'))])
   ruined = device.blank_first_of_two()
   returned = device.open()
   expect returned.last() == "x"

@@ -117,14 +117,14 @@ test "wherever opening a log with no records is cut, twice, it still opens" {
   set_time_limit(120s)
   var original = Device.formatted()
   pages_written: Size = each(0, 6, 29)
-  original.cut_commit(List.filled(1400, u8('x')), Damage { remains: :untouched }, pages_written)
+  original.cut_commit(List.filled(760, u8('x')), Damage { remains: :untouched }, pages_written)
   for first in all_cuts() {
     for second in all_cuts() {
       var device = device_with(original.chip)
       for cut in [first, second] { device.cut_open(cut) }
       expect device.open().is_empty()
-      device.commit([List.filled(1400, u8('y'))])
-      expect device.open() == [List.filled(1400, u8('y'))]
+      device.commit([List.filled(760, u8('y'))])
+      expect device.open() == [List.filled(760, u8('y'))]
     }
   }
 }

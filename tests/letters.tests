@@ -90,3 +90,16 @@ pub fn Device.rescue(edit self) -> (List<List<u8>>, Int) {
 fn Device.changes(self) -> Int {
   Area.all.sum(area => @chip.writes(area) + @chip.erases(area))
 }
+
+// Returns the first number and the next.
+pub fn Device.numbers(self) -> (Int, Int) { (@log.first_number(), @log.next_number()) }
+
+// Returns what `each_from` gives, such as "3d 4e".
+pub fn Device.read_from(edit self, from: Int) -> Text {
+  var found = List<Text>()
+  with Flash = edit @chip {
+    @log.each_from(from, (number, record) => found.push("{number}{record.utf8_lossy()}"))
+  }
+
+  found.join(" ")
+}

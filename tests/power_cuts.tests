@@ -85,7 +85,7 @@ fn Trial.perform(edit self, step: Step) {
   }
 }
 
-fn Trial.payload_size(self) -> Int { @referee.chip.geometry.page_size - 20 }
+fn Trial.payload_size(self) -> Int { @referee.chip.geometry.page_size - 40 }
 
 // A step's size is for pages that hold 12 bytes. On larger ones, this ends the record at the same
 // sort of place: near a page's start, in its middle, or near its end.
@@ -255,7 +255,7 @@ fn workload() -> List<Step> {
 
 test "the rules hold wherever two cuts fall, and whatever they leave" {
   set_time_limit(120s)
-  geometry = Geometry { ..each(chips.staggered(), chips.in_threes()), page_size: each(32, 512) }
+  geometry = Geometry { ..each(chips.staggered(), chips.in_threes()), page_size: each(52, 512) }
   damage = Damage { remains: each(Remains.all), ruins_partners: each(true, false) }
 
   // The workload has fewer than 36 writes and erases.
@@ -307,7 +307,7 @@ test "the rules hold through dozens of cuts, until the log is full" {
 
 // The pages are often too large for a half-done write to reach their headers.
 fn random_chip(edit rng: random.Rng) -> Geometry {
-  page_sizes: List<PageSize> = [33, 41, 64, 512, 2048, 4320]
+  page_sizes: List<PageSize> = [53, 61, 64, 512, 2048, 4320]
   block_sizes: List<BlockPages> = [1, 2, 5, 6, 16, 32, 64]
   block_size = block_sizes[rng.below(block_sizes.size)]
   var pairs = List<Pair>()
@@ -421,7 +421,7 @@ test "a copy that recovery makes is held if one of its page's partners was alrea
 
 test "the rules hold when moved copies outlive an interrupted erase" { long_run(34265) }
 
-// Commits empty records. Each fills half of a page of 48 bytes, and zeros fill the rest. The chip's
+// Commits empty records. Each fills half of a page of 88 bytes, and zeros fill the rest. The chip's
 // 145th garbling starts just there, and so completes a page whose write was half done.
 fn run_half_pages(geometry: Geometry, cuts: [Cut]) {
   var steps = List<Step>(), all_cuts = List<Cut>()
@@ -430,7 +430,7 @@ fn run_half_pages(geometry: Geometry, cuts: [Cut]) {
     all_cuts.extend(cuts)
   }
 
-  run(Geometry { ..geometry, page_size: 48, backup_blocks: 0 }, steps, all_cuts)
+  run(Geometry { ..geometry, page_size: 88, backup_blocks: 0 }, steps, all_cuts)
 }
 
 const half_done = Cut { after: 0, damage: Damage { remains: :half_done } }

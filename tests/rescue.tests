@@ -78,7 +78,7 @@ test "a commit whose page goes bad during the rescue is left out whole" {
   shape = Geometry { ..letters.geometry, pairs: [] }
   var device = Device.formatted(shape), found = List<List<u8>>()
   device.commit_each("a")
-  device.commit(["x", List.filled(100, u8(0)), "z"])
+  device.commit(["x", List.filled(50, u8(0)), "z"])
   device.commit_each("b")
   with Flash = Fading { chip: device.chip, weak_page: each(1, 2, 3) } {
     expect RecordLog.rescue(shape, record => found.push(record)) == 1
@@ -93,7 +93,7 @@ data Saved { records: List<List<u8>>, start: Int, pages: List<List<u8>> }
 // Commits two records, which together take this many pages.
 fn Device.save(edit self, page_count: Int, edit rng: random.Rng) -> Saved {
   start = 32 - @log.report().free_pages
-  records: List<List<u8>> = [rng.bytes(8), rng.bytes(44 * page_count - 20)]
+  records: List<List<u8>> = [rng.bytes(8), rng.bytes(24 * page_count - 20)]
   @commit(records)
   Saved {
     records,

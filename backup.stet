@@ -3,6 +3,7 @@
 import ./flash { BlockPages, Flash, Geometry, has_chip_failed }
 import ./pages { Header, PageNumber, header_size }
 import ./problem { Problem }
+import ./ring { Ring }
 
 // A copy of the log's `page`, at `position` in a `block` of the backup area. It's held until the
 // page that it `awaits` is completely written. If that's none, the copy is stranded, and is held
@@ -27,6 +28,7 @@ spec fn PageCopy.is_at(self, other: PageCopy) -> Bool {
 pub type Backup {
   pub readonly copies: List<PageCopy>,
   pub readonly writes: Size = 0,
+  pub readonly ring: Ring,  // Where the originals are.
   block_size: BlockPages,
   used: List<Size>,
   current_block: Size,
@@ -47,6 +49,7 @@ pub type Backup {
 pub fn Backup.erased(geometry: Geometry) -> Backup {
   Backup {
     copies: [],
+    ring: Ring(geometry),
     block_size: geometry.pages_per_backup_block,
     used: List.filled(geometry.backup_blocks, 0),
     current_block: 0,
@@ -58,7 +61,7 @@ pub fn Backup.scan(geometry: Geometry, edit bytes: [u8]) -> Backup {
   var area = Backup.erased(geometry)
   for block in 0..geometry.backup_blocks {
     for position in 0..area.block_size {
-      found = pages.load(:backup, block * area.block_size + position, edit bytes)
+      found = pages.load_at(:backup, block * area.block_size + position, edit bytes)
       if pages.is_erased(bytes) { continue }
 
       // A written page after an erased one shows an unfinished erase, so none of the block is free.
@@ -143,7 +146,7 @@ pub fn Backup.load_copy(self, page: Size, edit bytes: [u8]) -> Header? {
   claim if succeeds and result is some(header) { header_size + header.payload_size <= bytes.size }
   claim if succeeds and result is not none { pages.is_intact(bytes, page) }
 
-  header = try pages.load(:backup, try @find(page), edit bytes)
+  header = try pages.load_at(:backup, try @find(page), edit bytes)
   if header.address == page { header } else { none }
 }
 
@@ -151,7 +154,7 @@ pub fn Backup.load_copy(self, page: Size, edit bytes: [u8]) -> Header? {
 pub fn Backup.load_page_or_copy(self, page: Size, edit bytes: [u8]) -> Header? {
   claim if succeeds and result is some(header) { header_size + header.payload_size <= bytes.size }
 
-  pages.load(:log, page, edit bytes) else @load_copy(page, edit bytes)
+  pages.load(@ring, page, edit bytes) else @load_copy(page, edit bytes)
 }
 
 // Returns how many more copies would fit, once every block that holds none was erased.
@@ -376,7 +379,7 @@ fn Backup.move_copy(edit self, index: Size, block: Size, edit bytes: [u8]) {
   claim if succeeds { @was_written(@copies[index]) }
 
   held = @copies[index]
-  if @load_copy(held.page, edit bytes) is none { fail Problem.damaged(held.page) }
+  if @load_copy(held.page, edit bytes) is none { fail Problem.damaged(@ring.place(held.page)) }
   position = @write_in(block, bytes)
   @copies[index] = PageCopy { ..held, block, position }
 }

@@ -3,6 +3,7 @@
 
 import crc
 import ./flash { Area, Flash, erased_byte }
+import ./ring { Ring }
 
 const checksum_at = 0         // u32: the CRC-32C of all the rest of the page
 const address_at = 4          // u64
@@ -18,8 +19,11 @@ pub const header_size = 40
 // In the earlier layouts, a commit's last page had this at `kind_at`.
 const earlier_last_code = 3
 
-// A header has 32 bits for a page of the log area, and the limits on a `Geometry` keep to that.
-pub type PageNumber = Int where 0 <= it < 1 << 32
+// The log's number for a page, which counts on through every lap of the chip.
+pub type PageNumber = Int where 0 <= it < 1 << 55
+
+// No chip lasts for this many writes, so a page with a higher number isn't believed.
+pub const max_address = 1 << 53
 
 // A commit is a run of `records` pages and then a `last_records` page, which makes it count.
 pub table Kind | code: u8 {
@@ -33,7 +37,7 @@ pub data Numbers { first: Size = 0, next: Size = 0 }
 
 pub data Header {
   kind: Kind,
-  address: PageNumber,  // The page's number in the log area, which says what a copy is a copy of.
+  address: PageNumber,  // The page's own number, which says what a copy is a copy of.
   commit_start: PageNumber = 0,  // The first page of its commit.
   previous_start: PageNumber? = none,  // The first page of the commit that its commit follows.
   number: u8 = 0,  // How many commits its commit follows, modulo 256.
@@ -85,7 +89,8 @@ pub fn unseal(bytes: [u8]) -> Header? {
     payload_size: bytes.load_le16(payload_size_at),
   }
 
-  if header.payload_size > bytes.size - header_size or not has_checksum(bytes) { return none }
+  if header.payload_size > bytes.size - header_size or address > max_address { return none }
+  if not has_checksum(bytes) { return none }
   header
 }
 
@@ -105,13 +110,20 @@ pub spec fn is_intact(bytes: [u8], page: Size) -> Bool {
   unseal(bytes) is some(header) and header.address == page
 }
 
-// Reads a page into `bytes`, and returns its header if it's intact.
-pub fn load(area: Area, page: Size, edit bytes: [u8]) -> Header? {
+// Reads the log's `page` into `bytes`, and returns its header if it's intact.
+pub fn load(ring: Ring, page: Size, edit bytes: [u8]) -> Header? {
   claim if succeeds and result is some(header) { header_size + header.payload_size <= bytes.size }
 
-  Flash.read(area, page, edit bytes)
-  header = try unseal(bytes)
-  if area is :log and header.address != page { none } else { header }
+  header = try load_at(:log, ring.place(page), edit bytes)
+  if header.address == page { header } else { none }
+}
+
+// Reads whichever page is at a place on the chip, and returns its header if it's intact.
+pub fn load_at(area: Area, place: Size, edit bytes: [u8]) -> Header? {
+  claim if succeeds and result is some(header) { header_size + header.payload_size <= bytes.size }
+
+  Flash.read(area, place, edit bytes)
+  unseal(bytes)
 }
 
 pub fn is_erased(bytes: [u8]) -> Bool {

@@ -19,6 +19,7 @@ import ./records { Unpacker, prefix_size }
 import ./recovery
 import ./report
 import ./rescue
+import ./ring { Ring }
 
 pub type BadPair = pairing.BadPair
 pub type Problem = problem.Problem
@@ -29,7 +30,7 @@ pub type Report = report.Report
 pub unique type RecordLog {
   pairing: Pairing,
   backup: Backup,
-  page_count: Size,
+  ring: Ring,
   next_page: Size = 0,
   ledger: Ledger = Ledger.empty_at(0),
   commit_number: u8 = 0,
@@ -43,12 +44,12 @@ pub unique type RecordLog {
   // This is set while the chip is being written, so it stays set if that fails.
   needs_recovery: Bool = false,
 }
-  claim @ledger.end.page <= @next_page <= @page_count < 1 << 32
+  claim @ledger.end.page <= @next_page <= @reserve_start()
   claim header_size <= @filled <= @buffer.size and 52 <= @buffer.size <= 1 << 16
 
   // What's been appended has a page to go in, and any page can be padded past its partners.
-  claim @filled == header_size or @next_page < @page_count
-  claim @pairing.stays_within(@page_count)
+  claim @filled == header_size or @next_page < @reserve_start()
+  claim @pairing.stays_within(@reserve_start())
 
   // A copy that will ever be released awaits its page's last partner, and is held until that's
   // written.
@@ -56,9 +57,7 @@ pub unique type RecordLog {
     held.awaits is none or held.awaits == @pairing.exact_last_partner(held.page)
   }
 
-  claim every method {
-    identical(@pairing, old @pairing) and @page_count == old @page_count
-  }
+  claim every method { identical(@pairing, old @pairing) and @ring == old @ring }
   claim every method except [finish_recovery] { keeps_copies(old self, self) }
 
   // A call that the chip lets down stops the log, and later ones leave the chip alone. These two
@@ -88,7 +87,7 @@ pub fn RecordLog.format(geometry: Geometry) -> RecordLog fails Fault | BadPair u
   RecordLog {
     pairing: table,
     backup: Backup.erased(geometry),
-    page_count: geometry.pages(:log),
+    ring: Ring(geometry),
     buffer: List.filled(geometry.page_size, 0),
   }
 }
@@ -186,7 +185,7 @@ pub fn RecordLog.open(geometry: Geometry) -> RecordLog fails Fault | BadPair | P
   var log = RecordLog {
     pairing: table,
     backup: found.backup,
-    page_count: geometry.pages(:log),
+    ring: Ring(geometry),
     next_page: found.next_page,
     ledger: found.history.ledger,
     commit_number: found.history.next_number,
@@ -217,7 +216,7 @@ fn RecordLog.protect_recovered(edit self, exposed: [PageNumber]) {
 
   // Their partners have been given up, but only a blank page shows that. If it came to read whole,
   // a later recovery could write them after all. One page in the next block rules that out.
-  if @next_page < @page_count {
+  if @next_page < @reserve_start() {
     @pad(1)
   } else if exposed.size <= @backup.room() {
     @back_up(exposed)
@@ -253,7 +252,10 @@ fn RecordLog.finish_recovery(edit self, broken: Set<Size>) {
 // before it can still be committed.
 pub fn RecordLog.append(edit self, record: [u8]) fails Fault | Problem uses Flash {
   claim keeps_protection(old self, self)
-  claim before Backup.release(_, written) { Flash.write(:log, written) returned _ }
+  claim before Backup.release(_, written) {
+    Flash.write(:log, (old @ring).place(written)) returned _
+  }
+
   claim never uses Flash except [RecordLog.write_page]
 
   // Nothing is acknowledged yet, so the pages that it writes are left for `commit` to protect.
@@ -286,9 +288,9 @@ pub fn RecordLog.append(edit self, record: [u8]) fails Fault | Problem uses Flas
 
   var rest = record
   while not rest.is_empty() {
-    invariant @filled > header_size and @page_count == old @page_count
+    invariant @filled > header_size and @reserve_start() == (old self).reserve_start()
     invariant rest.size
-      <= (@page_count - @next_page - 1) * (@buffer.size - header_size) + @buffer.size - @filled
+      <= (@reserve_start() - @next_page - 1) * (@buffer.size - header_size) + @buffer.size - @filled
 
     if @filled == @buffer.size { @write_records(:records) }
     count = min(rest.size, @buffer.size - @filled)
@@ -302,7 +304,10 @@ pub fn RecordLog.append(edit self, record: [u8]) fails Fault | Problem uses Flas
 // returns. If it fails, recovery finds either all of them or none.
 pub fn RecordLog.commit(edit self) -> Protection fails Fault | Problem uses Flash {
   claim keeps_protection(old self, self)
-  claim before Backup.release(_, written) { Flash.write(:log, written) returned _ }
+  claim before Backup.release(_, written) {
+    Flash.write(:log, (old @ring).place(written)) returned _
+  }
+
   claim never uses Flash except [
     Flash.read,
     RecordLog.write_page,
@@ -387,8 +392,9 @@ pub fn RecordLog.each_from<E>(self, from: Int, visit: fn(Size, [u8]) fails E)
     commit = @ledger.commits[index]
     var number: Size = commit.records.first
     for page in commit.start.page..commit.end {
-      header = @backup.load_page_or_copy(page, edit bytes) else fail Problem.damaged(page)
-      unpacker.unpack(page, bytes[header_size..][..header.payload_size], record => {
+      header =
+        @backup.load_page_or_copy(page, edit bytes) else fail Problem.damaged(@ring.place(page))
+      unpacker.unpack(@ring.place(page), bytes[header_size..][..header.payload_size], record => {
         if number >= first { visit(number, record) }
         number += 1
       })
@@ -452,7 +458,8 @@ pub fn RecordLog.report(self) -> Report fails Problem {
         + result.padding_pages
         + result.spoiled_pages
         + result.free_pages
-      == @page_count
+        + result.reserved_pages
+      == @ring.page_count
   }
 
   if @needs_recovery { fail Problem.needs_recovery }
@@ -463,7 +470,8 @@ pub fn RecordLog.report(self) -> Report fails Problem {
     pending_pages: @next_page - @ledger.end.page,
     padding_pages: @ledger.padding_pages(),
     spoiled_pages: @ledger.spoiled_pages(),
-    free_pages: @page_count - @next_page,
+    free_pages: @reserve_start() - @next_page,
+    reserved_pages: @ring.reserve_size(),
     waiting_copies: @backup.copies.size - stranded_copies,
     stranded_copies,
     backup_room: @backup.room(),
@@ -471,10 +479,12 @@ pub fn RecordLog.report(self) -> Report fails Problem {
   }
 }
 
+fn RecordLog.reserve_start(self) -> Int { @ring.reserve_start(@ledger.beginning.page) }
+
 // No room is set aside for protection, since padding only takes pages that happen to be left.
 fn RecordLog.free_bytes(self) -> Int {
-  if @next_page == @page_count { return 0 }
-  in_later_pages = (@page_count - @next_page - 1) * (@buffer.size - header_size)
+  if @next_page == @reserve_start() { return 0 }
+  in_later_pages = (@reserve_start() - @next_page - 1) * (@buffer.size - header_size)
   in_buffer = @buffer.size - @filled
   if in_buffer < prefix_size { in_later_pages } else { in_later_pages + in_buffer }
 }
@@ -485,7 +495,10 @@ fn RecordLog.protect(edit self, exposed: [PageNumber]) -> Protection {
   proved require @has_nothing_pending() and every page in exposed { page < @next_page }
   claim before Flash.write { not has_chip_failed() }
   claim before Flash.erase { not has_chip_failed() }
-  claim before Backup.release(_, written) { Flash.write(:log, written) returned _ }
+  claim before Backup.release(_, written) {
+    Flash.write(:log, (old @ring).place(written)) returned _
+  }
+
   claim @has_nothing_pending()
   claim terminates
   claim if fails {
@@ -516,7 +529,7 @@ fn RecordLog.protect(edit self, exposed: [PageNumber]) -> Protection {
 }
 
 fn RecordLog.pad(edit self, count: Size) {
-  proved require @has_nothing_pending() and @next_page + count <= @page_count
+  proved require @has_nothing_pending() and @next_page + count <= @reserve_start()
   claim @has_nothing_pending()
   claim keeps_protection(old self, self)
   claim if succeeds {
@@ -529,7 +542,7 @@ fn RecordLog.pad(edit self, count: Size) {
   for done in 0..count {
     invariant @has_nothing_pending() and wrote(log_pages: done, copies: 0)
     invariant header_size <= @filled <= @buffer.size == old @buffer.size
-    invariant @next_page == old @next_page + done and @page_count == old @page_count
+    invariant @next_page == old @next_page + done and @reserve_start() == (old self).reserve_start()
 
     @write_page(Header { kind: :padding, address: @next_page })
     @ledger.add_padding()
@@ -562,7 +575,7 @@ fn RecordLog.back_up(edit self, exposed: [PageNumber]) {
       @backup.holds_until(copied, @pairing.exact_last_partner(copied))
     }
 
-    if pages.load(:log, page, edit @buffer) is none { fail Problem.damaged(page) }
+    if pages.load(@ring, page, edit @buffer) is none { fail Problem.damaged(@ring.place(page)) }
     @backup.store(page, @pairing.last_partner(page), @buffer)
   }
 
@@ -570,7 +583,7 @@ fn RecordLog.back_up(edit self, exposed: [PageNumber]) {
 }
 
 fn RecordLog.write_records(edit self, kind: Kind) {
-  proved require @next_page < @page_count
+  proved require @next_page < @reserve_start()
   claim keeps_protection(old self, self)
   claim if fails { has_chip_failed() }
   claim if succeeds {
@@ -591,9 +604,12 @@ fn RecordLog.write_records(edit self, kind: Kind) {
 // Every write to the log area goes through here.
 fn RecordLog.write_page(edit self, header: Header) {
   proved require header.payload_size <= @buffer.size - header_size
-  proved require @next_page < @page_count  // Nothing is written past the chip's end.
+  proved require @next_page < @reserve_start()  // Nothing is written past the chip's end.
   claim keeps_protection(old self, self)
-  claim before Flash.write(area, page) { area is :log and page == old @next_page }
+  claim before Flash.write(area, page) {
+    area is :log and page == (old @ring).place(old @next_page)
+  }
+
   claim Flash.erase never called
   claim @next_page == old @next_page + if succeeds { 1 } else { 0 }
   claim @filled == if succeeds { header_size } else { old @filled }
@@ -601,7 +617,7 @@ fn RecordLog.write_page(edit self, header: Header) {
 
   pages.seal(edit @buffer, header)
   @needs_recovery = true
-  Flash.write(:log, @next_page, @buffer)
+  Flash.write(:log, @ring.place(@next_page), @buffer)
   @needs_recovery = false
   @backup.release(written: @next_page)
   @next_page += 1
@@ -612,7 +628,8 @@ fn RecordLog.write_page(edit self, header: Header) {
 spec fn RecordLog.is_for(self, geometry: Geometry) -> Bool {
   @pairing.pairs == geometry.pairs
     and @pairing.block_size() == geometry.pages_per_log_block
-    and @page_count == geometry.log_blocks * geometry.pages_per_log_block
+    and @ring.blocks == geometry.log_blocks
+    and @ring.page_count == geometry.log_blocks * geometry.pages_per_log_block
     and @buffer.size == geometry.page_size
 }
 
@@ -620,7 +637,7 @@ spec fn RecordLog.is_for(self, geometry: Geometry) -> Bool {
 // it that's too short for a record's size.
 spec fn RecordLog.bytes_left(self) -> Int {
   used = if @buffer.size - @filled < prefix_size { @buffer.size } else { @filled }
-  (@page_count - @next_page) * (@buffer.size - header_size) - (used - header_size)
+  (@reserve_start() - @next_page) * (@buffer.size - header_size) - (used - header_size)
 }
 
 spec fn RecordLog.has_nothing_pending(self) -> Bool {

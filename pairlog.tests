@@ -86,10 +86,12 @@ test "a commit of nothing writes nothing" {
   expect log.commit() == :not_needed and Flash.writes(:log) == 0
 }
 
-test "the log can be filled to its last byte, and no further" {
-  var log = RecordLog.format(Flash.geometry)
-  expect log.append(filling(32) + [0]) fails Problem.full
-  log.append(filling(32))
+test "the log can be filled to its last byte before the reserve, if it has one, and no further" {
+  (log_blocks, room) = each((4, 24), (2, 8), (1, 8))
+  var log = RecordLog.format(Geometry { ..Flash.geometry, log_blocks })
+  expect log.report().reserved_pages == 8 * log_blocks - room
+  expect log.append(filling(room) + [0]) fails Problem.full
+  log.append(filling(room))
   expect log.append("") fails Problem.full
   expect log.commit() == :not_needed
   expect log.append("") fails Problem.full
@@ -159,7 +161,8 @@ test "the report accounts for every page, before and after a cut" {
     pending_pages: 2,
     padding_pages: 2,
     spoiled_pages: 0,
-    free_pages: 20,
+    free_pages: 12,
+    reserved_pages: 8,
     waiting_copies: 1,
     stranded_copies: 0,
     backup_room: 4,
@@ -175,7 +178,7 @@ test "the report accounts for every page, before and after a cut" {
     ..spent,
     pending_pages: 0,
     spoiled_pages: 3,
-    free_pages: 19,
+    free_pages: 11,
     waiting_copies: 0,
     stranded_copies: 1,
     copies_written: 0,

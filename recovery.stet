@@ -116,7 +116,7 @@ pub fn read_history(
 
   var history = History(end, recent_from)
   for page in reverse 0..end {
-    original = pages.load(:log, page, edit bytes)
+    original = pages.load(area.ring, page, edit bytes)
     if original is none { on_broken(page, pages.is_erased(bytes)) }
     history.add(page, original else area.load_copy(page, edit bytes))
   }

@@ -142,7 +142,7 @@ test "a log that was half erased is refused" {
 }
 
 test "wherever a format is cut, formatting again if open refuses the chip gives a log that fills" {
-  _ = log_with(List.filled(each(0, 1, 2, 10, 32), filling(1)))
+  _ = log_with(List.filled(each(0, 1, 2, 10, 24), filling(1)))
   Flash.cut_power(after: each(0..6), damage: Damage { remains: each(Remains.all) })
   expect RecordLog.format(chips.staggered()) fails Fault.power_lost
   Flash.restart()

@@ -5,8 +5,9 @@ pub data Report {
   record_pages: Size,   // Pages of acknowledged records
   pending_pages: Size,  // Pages that were written for the next commit
   padding_pages: Size,
-  spoiled_pages: Size,  // Pages that were torn, or left in a commit that didn't finish
-  free_pages: Size,
+  spoiled_pages: Size,   // Pages that were torn, or left in a commit that didn't finish
+  free_pages: Size,      // Pages that `append` can use
+  reserved_pages: Size,  // The unused pages of the block that only a trim may use
 
   // The backup area as it is now.
   waiting_copies: Size,   // Copies that will be released when their partners are written
@@ -24,6 +25,7 @@ pub Report is Shown {
       padding     {@padding_pages}
       copies      {@waiting_copies} waiting, {@stranded_copies} stranded, {@copies_written} written
       spoiled     {@spoiled_pages}
+      reserved    {@reserved_pages}
       free        {@free_pages} in the log, {@backup_room} in the backup area
       """
   }

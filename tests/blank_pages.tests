@@ -19,7 +19,7 @@ test "a ruined page that reads as erased comes back from its copy" {
 // Commits two letters at the start of a block. The write of x's page then finishes just as a cut
 // ruins the first of them.
 fn Device.blank_first_of_two(edit self) -> TornPage {
-  page: Size = 32 - @log.report().free_pages
+  page = @next_page()
   @commit_each("ab")
   ruined = TornPage { page, bytes: @chip.peek(:log, page) }
   @cut_commit("x", Damage { remains: :done })
@@ -32,7 +32,7 @@ test "the rest of its block is spoiled, and stays so if the page heals after a l
   ruined = device.blank_first_of_two()
   expect device.open() == ["a", "b", "x"]
   spent = device.log.report()
-  expect (spent.spoiled_pages, spent.free_pages, spent.stranded_copies) == (5, 24, 2)
+  expect (spent.spoiled_pages, spent.free_pages, spent.stranded_copies) == (5, 16, 2)
 
   device.commit_each("d")
   device.heal(ruined)
@@ -43,7 +43,7 @@ test "the rest of its block is spoiled, and stays so if the page heals after a l
 test "a commit that open returns from such a block stays safe if the page heals first" {
   shape = Geometry { ..letters.geometry, pairs: chips.paired([(0, 2), (2, 3)]).pairs }
   var device = Device.formatted(shape)
-  blocks_before = each(1, 3)
+  blocks_before = each(1, 2)
   device.commit([List.filled(blocks_before * 8 * 24 - 4, u8('z'))])
   ruined = device.blank_first_of_two()
   returned = device.open()

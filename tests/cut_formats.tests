@@ -12,7 +12,7 @@ test "whichever erase of a new chip is half done, it opens as an empty log that 
   device.cut_format(after: each(0..6), remains: :half_done)
   expect device.open().is_empty()
 
-  alphabet = List.filled_by(32, index => u8('A' + index))
+  alphabet = List.filled_by(24, index => u8('A' + index))
   device.commit_each(alphabet)
   expect device.open() == alphabet.map(letter => List.filled(1, letter))
 }
@@ -41,7 +41,7 @@ fn Device.cut_open(edit self, cut: Cut) {
 // The chip panics if this writes to a block that's only partly erased.
 fn Device.expect_refusal_or_sound_log(edit self) {
   var saved = @open() catch Problem(:damaged(_)) { return }
-  if saved.is_empty() { expect @log.report().free_pages == 32 }
+  if saved.is_empty() { expect @log.report().free_pages == 24 }
 
   // Within a block of the old records, a cut mustn't cost any of them.
   cuts_until = if saved.is_empty() { 0 } else { saved.size + 8 }
@@ -112,19 +112,19 @@ test "that holds after other commits and cuts, and up to four formats" {
 
 test "that holds from any seed" (seed: u64) { cut_formats_at_random(seed) }
 
-// The unfinished commit has no pages, or a few, or some in each block.
+// The unfinished commit has no pages, or a few, or some in each block that it can reach.
 test "wherever opening a log with no records is cut, twice, it still opens" {
   set_time_limit(120s)
   var original = Device.formatted()
-  pages_written: Size = each(0, 6, 29)
-  original.cut_commit(List.filled(760, u8('x')), Damage { remains: :untouched }, pages_written)
+  pages_written: Size = each(0, 6, 21)
+  original.cut_commit(List.filled(570, u8('x')), Damage { remains: :untouched }, pages_written)
   for first in all_cuts() {
     for second in all_cuts() {
       var device = device_with(original.chip)
       for cut in [first, second] { device.cut_open(cut) }
       expect device.open().is_empty()
-      device.commit([List.filled(760, u8('y'))])
-      expect device.open() == [List.filled(760, u8('y'))]
+      device.commit([List.filled(570, u8('y'))])
+      expect device.open() == [List.filled(570, u8('y'))]
     }
   }
 }

@@ -11,7 +11,7 @@ type Page = Int where 0 <= it < 32
 
 // Each commit is one record, of this many pages. With no backup area, the commits pad.
 fn check_decay(page_counts: [PageCount], decayed: Set<Page>) {
-  geometry = Geometry { ..chips.staggered(), backup_blocks: 0 }
+  geometry = Geometry { ..chips.staggered(), log_blocks: 5, backup_blocks: 0 }
   with Flash = Chip(geometry) {
     var log = RecordLog.format(geometry), readable = List<List<u8>>(), first_lost: Page? = none
     for index, page_count in page_counts {

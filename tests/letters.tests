@@ -44,9 +44,15 @@ pub fn Device.cut_commit(edit self, record: [u8], damage: Damage, after: Size = 
   @chip.restart()
 }
 
+// Returns the next page to be written, in a log that has freed no blocks.
+pub fn Device.next_page(self) -> Size {
+  spent = @log.report()
+  @chip.geometry.pages(:log) - spent.free_pages - spent.reserved_pages
+}
+
 // Cuts a commit's first write when it's nearly done, so that the page may read whole one day.
 pub fn Device.tear(edit self, record: [u8]) -> TornPage {
-  page: Size = @chip.geometry.pages(:log) - @log.report().free_pages
+  page = @next_page()
   @cut_commit(record, Damage { remains: :done, ruins_partners: false })
   torn = TornPage { page, bytes: @chip.peek(:log, page) }
   @chip.garble(:log, page)

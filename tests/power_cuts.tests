@@ -48,7 +48,9 @@ type Trial {
   rng: random.Rng = random.new(0),
 }
 
-fn run(geometry: Geometry, steps: [Step], cuts: [Cut]) {
+// The chip gets one more block than `shape` has, for the reserve.
+fn run(shape: Geometry, steps: [Step], cuts: [Cut]) {
+  geometry = Geometry { ..shape, log_blocks: shape.log_blocks + 1 }
   var judge = Referee { chip: Chip(geometry) }
   log = with Flash = edit judge { RecordLog.format(geometry) }
   var trial = Trial { referee: judge, log, cuts: cuts.reversed() }
@@ -99,7 +101,7 @@ fn Trial.scaled(self, size: RecordSize) -> Int {
 }
 
 fn Trial.append(edit self, record: [u8]) {
-  fits = @pending_start + @pages_for(@pending + [record]) <= @referee.chip.geometry.pages(:log)
+  fits = @pending_start + @pages_for(@pending + [record]) <= @referee.reserve_start()
   with Flash = edit @referee {
     if fits { @log.append(record) } else { expect @log.append(record) fails Problem.full }
   }
@@ -211,7 +213,7 @@ fn Trial.start_commit(edit self) {
   spent = @log.report()
   expect spent.record_pages == @acknowledged.pages and spent.pending_pages == 0
   expect spent.padding_pages == @referee.padding_pages()
-  expect spent.free_pages == @referee.chip.geometry.pages(:log) - @referee.next_page()
+  expect spent.free_pages == @referee.reserve_start() - @referee.next_page()
   expect (spent.waiting_copies, spent.stranded_copies) == @referee.needed_copy_counts()
   expect spent.spoiled_pages
     == @referee.next_page() - @acknowledged.pages - @referee.padding_pages()

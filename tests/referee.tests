@@ -63,6 +63,10 @@ pub fn Referee.next_page(self) -> Int {
   @written.size.round_up(@chip.geometry.pages_per_log_block)
 }
 
+pub fn Referee.reserve_start(self) -> Int {
+  max(@chip.geometry.log_blocks - 1, 1) * @chip.geometry.pages_per_log_block
+}
+
 // Returns the written pages of the last used block that read as erased.
 fn Referee.blank_pages(self) -> List<Int> {
   count = @written.size % @chip.geometry.pages_per_log_block
@@ -101,7 +105,7 @@ pub fn Referee.heal(edit self, is_chosen: fn() -> Bool) {
 // Whether the log has given up the end of its last block, where these pages have partners, and has
 // no room to copy them. It then has nowhere to note that those partners mustn't be written.
 pub fn Referee.is_cornered(self, start: Int, end: Int) -> Bool {
-  if @blank_pages().is_empty() or @next_page() < @chip.geometry.pages(:log) { return false }
+  if @blank_pages().is_empty() or @next_page() < @reserve_start() { return false }
 
   copies = @backup_blocks().flat_map(block => @backup_pages(block))
   var exposed = 0

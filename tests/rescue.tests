@@ -92,7 +92,7 @@ data Saved { records: List<List<u8>>, start: Int, pages: List<List<u8>> }
 
 // Commits two records, which together take this many pages.
 fn Device.save(edit self, page_count: Int, edit rng: random.Rng) -> Saved {
-  start = 32 - @log.report().free_pages
+  start = @next_page()
   records: List<List<u8>> = [rng.bytes(8), rng.bytes(24 * page_count - 20)]
   @commit(records)
   Saved {
@@ -139,7 +139,8 @@ Rewritable is Flash {
 
 fn rescue_after_random_decay(seed: u64) {
   var rng = random.new(seed), commits = List<Saved>()
-  var device = Device.formatted(Geometry { ..letters.geometry, backup_blocks: rng.below(3) })
+  var device =
+    Device.formatted(Geometry { ..letters.geometry, log_blocks: 5, backup_blocks: rng.below(3) })
   pages_to_leave = 3 + rng.below(24)
   while device.log.report().free_pages >= pages_to_leave {
     commits.push(device.save(1 + rng.below(3), edit rng))

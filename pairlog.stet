@@ -32,6 +32,7 @@ pub unique type RecordLog {
   backup: Backup,
   ring: Ring,
   next_page: Size = 0,
+  erased_until: Size,  // The pages from `next_page` up to this one can be written with no erase.
   ledger: Ledger = Ledger.empty_at(0),
   commit_number: u8 = 0,
   next_record: Size = 0,  // The number of the next record to be appended.
@@ -88,30 +89,20 @@ pub fn RecordLog.format(geometry: Geometry) -> RecordLog fails Fault | BadPair u
     pairing: table,
     backup: Backup.erased(geometry),
     ring: Ring(geometry),
+    erased_until: geometry.pages(:log),
     buffer: List.filled(geometry.page_size, 0),
   }
 }
 
-// The order matters, since a cut can leave a block that only looks erased. A log's first commit is
-// always in page 0, so no log with records can be opened once that page and its copies are gone.
-// The blocks that such a log would go on to write are left alone until then.
+// The copies go last, since one may be all that shows a page of the log to have been written.
 fn erase_chip(geometry: Geometry) {
   claim before Flash.erase { not has_chip_failed() }
   claim Flash.write never called
   claim if has_chip_failed() { fails }
   claim if succeeds { has_erased_chip(geometry) }
 
-  if geometry.log_blocks > 0 { Flash.erase(:log, 0) }
+  for block in 0..geometry.log_blocks { Flash.erase(:log, block) }
   for block in 0..geometry.backup_blocks { Flash.erase(:backup, block) }
-  for block in 1..geometry.log_blocks {
-    invariant every earlier in 0..min(block, geometry.log_blocks) {
-      Flash.erase(:log, earlier) returned _
-    }
-
-    Flash.erase(:log, block)
-  }
-
-  prove every block in 0..geometry.backup_blocks { Flash.erase(:backup, block) returned _ }
 }
 
 // Recovers the log that's on the chip, which needs the geometry that it was written with. Every
@@ -126,14 +117,16 @@ pub fn RecordLog.open(geometry: Geometry) -> RecordLog fails Fault | BadPair | P
   }
 
   // A failed read says nothing about its page, so nothing may be decided or changed after one.
-  // The three helpers that change the chip claim the same of their own calls.
+  // The four helpers that change the chip claim the same of their own calls.
   claim if has_chip_failed() { fails }
   claim before erase_chip { not has_chip_failed() }
+  claim before RecordLog.erase_next_block { not has_chip_failed() }
   claim before RecordLog.protect_recovered { not has_chip_failed() }
   claim before RecordLog.finish_recovery { not has_chip_failed() }
   claim never uses Flash except [
     Flash.read,
     erase_chip,
+    RecordLog.erase_next_block,
     RecordLog.protect_recovered,
     RecordLog.finish_recovery,
   ]
@@ -149,6 +142,7 @@ pub fn RecordLog.open(geometry: Geometry) -> RecordLog fails Fault | BadPair | P
   claim never uses Flash except [
     Flash.read,
     erase_chip,
+    RecordLog.erase_next_block,
     RecordLog.write_page,
     Backup.write_in,
     Backup.erase_if_idle,
@@ -180,21 +174,27 @@ pub fn RecordLog.open(geometry: Geometry) -> RecordLog fails Fault | BadPair | P
 
   table = Pairing(geometry)
   found = recovery.scan(geometry, table)
-  if found.history.ledger.record_pages() == 0 { erase_chip(geometry) }
+  ring = Ring(geometry)
+  is_empty = found.history.ledger.record_pages() == 0
+  if is_empty { erase_chip(geometry) }
 
   var log = RecordLog {
     pairing: table,
     backup: found.backup,
-    ring: Ring(geometry),
+    ring,
     next_page: found.next_page,
+    erased_until: if is_empty { ring.page_count } else { ring.next_block(found.next_page) },
     ledger: found.history.ledger,
     commit_number: found.history.next_number,
     next_record: found.history.ledger.kept.next,
     buffer: List.filled(geometry.page_size, 0),
   }
 
-  // The power may have failed before the last commit was protected, or an interrupted format may
-  // have erased the copies of any of them.
+  // The rest of this block was once given up. A commit that was then torn in the next would outrank
+  // those that are written here, if it came to read whole.
+  if found.torn_ahead > 0 and log.next_page < log.erased_until { log.erase_next_block() }
+
+  // The power may have failed before the last commit was protected, or a copy may have decayed.
   log.protect_recovered(found.exposed)
   log.finish_recovery(found.broken)
   log
@@ -610,10 +610,12 @@ fn RecordLog.write_page(edit self, header: Header) {
     area is :log and page == (old @ring).place(old @next_page)
   }
 
-  claim Flash.erase never called
+  claim never uses Flash except [Flash.write, RecordLog.erase_next_block]
   claim @next_page == old @next_page + if succeeds { 1 } else { 0 }
   claim @filled == if succeeds { header_size } else { old @filled }
   claim if succeeds { wrote(log_pages: 1, copies: 0) }
+
+  if @next_page == @erased_until { @erase_next_block() }
 
   pages.seal(edit @buffer, header)
   @needs_recovery = true
@@ -622,6 +624,14 @@ fn RecordLog.write_page(edit self, header: Header) {
   @backup.release(written: @next_page)
   @next_page += 1
   @filled = header_size
+}
+
+// A block is erased only as it's needed, since no restart could tell that its erase had finished.
+fn RecordLog.erase_next_block(edit self) {
+  @needs_recovery = true
+  Flash.erase(:log, @ring.block_of(@erased_until))
+  @needs_recovery = false
+  @erased_until += @ring.block_size
 }
 
 // Whether the other claims speak of this chip's own table and size.

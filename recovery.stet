@@ -2,6 +2,7 @@
 
 import ./backup { Backup }
 import ./blanks
+import ./extent { Extent }
 import ./flash { Flash, Geometry, has_chip_failed }
 import ./history { History }
 import ./pages { PageNumber }
@@ -17,6 +18,7 @@ pub data Recovered {
 
   // The pages of the log's commits that have no copy, and have a partner that isn't written.
   exposed: List<PageNumber> = [],
+  torn_ahead: Size = 0,  // The pages that failed writes have left in the next block.
 }
 
 // A log with no records is described as it will be once the chip is erased, which the caller has to
@@ -65,16 +67,11 @@ pub fn scan(geometry: Geometry, pairing: Pairing) -> Recovered {
 
   var bytes = List.filled(geometry.page_size, u8(0))
   var area = Backup.scan(geometry, edit bytes)
-  if area.copies.first_where(held => held.page >= geometry.pages(:log)) is some(orphan) {
-    fail Problem.damaged(orphan.page)
-  }
-
-  written_end = end_of_log(geometry, area, edit bytes)
-  next_page = next_safe_page(geometry, written_end, edit bytes)
+  reach = extent.find(area, edit bytes)
+  next_page = reach.end
 
   var broken = Set<Size>(), blank_pages = Set<Size>()
-  last_block_start = pairing.block_start(written_end)
-  history = read_history(area, next_page, last_block_start, edit bytes, (page, is_blank) => {
+  history = read_history(area, reach, edit bytes, (page, is_blank) => {
     broken.add(page)
     if is_blank { blank_pages.add(page) }
   })
@@ -86,11 +83,11 @@ pub fn scan(geometry: Geometry, pairing: Pairing) -> Recovered {
   }
 
   damage = blanks.first_unexplained(pairing, area, blank_pages, next_page) else history.damage
-  if damage is some(page) { fail Problem.damaged(page) }
+  if damage is some(page) { fail Problem.damaged(area.ring.place(page)) }
 
   area.settle(page => fate_of_copy(pairing, broken, next_page, page))
-  exposed = exposed_pages(pairing, area, history.recent, written_end)
-  Recovered { history, backup: area, next_page, broken, exposed }
+  exposed = exposed_pages(pairing, area, history.recent, reach.written_end)
+  Recovered { history, backup: area, next_page, broken, exposed, torn_ahead: reach.torn_ahead }
 }
 
 // Records that an earlier version wrote can't be read, but they mustn't be erased as if they were
@@ -102,20 +99,19 @@ fn refuse_earlier_layout(geometry: Geometry, edit bytes: [u8]) {
   }
 }
 
-// Reads each page before `end`, or its copy. `on_broken` gets each one that isn't intact itself,
+// Reads each page within reach, or its copy. `on_broken` gets each one that isn't intact itself,
 // and whether it reads as erased.
 pub fn read_history(
   area: Backup,
-  end: PageNumber,
-  recent_from: Size,
+  reach: Extent,
   edit bytes: [u8],
   on_broken: fn(Size, Bool),
 ) -> History {
   claim if has_chip_failed() { fails }
-  claim if succeeds { result.ledger.end.page == end }
+  claim if succeeds { result.ledger.end.page == reach.end }
 
-  var history = History(end, recent_from)
-  for page in reverse 0..end {
+  var history = History(reach.end, area.ring.block_start(reach.written_end))
+  for page in reverse reach.start..reach.end {
     original = pages.load(area.ring, page, edit bytes)
     if original is none { on_broken(page, pages.is_erased(bytes)) }
     history.add(page, original else area.load_copy(page, edit bytes))
@@ -162,34 +158,6 @@ spec fn covers(
       pairing.exact_last_partner(page) < next or area.holds(page) or exposed.has(page)
     }
   }
-}
-
-// This searches from the back, so that an erased page can't hide written ones after it. A page that
-// has a copy was written, however it reads.
-pub fn end_of_log(geometry: Geometry, area: Backup, edit bytes: [u8]) -> PageNumber {
-  last_copied = area.copies.max_by(held => held.page)?.page else -1
-  for page in reverse 0..geometry.pages(:log) {
-    Flash.read(:log, page, edit bytes)
-    if page <= last_copied or not pages.is_erased(bytes) { return page + 1 }
-  }
-
-  0
-}
-
-// A written page that reads as erased may have been ruined by a cut. But its block may instead be
-// half erased, and then it wouldn't be safe to write the rest of it.
-fn next_safe_page(geometry: Geometry, written_end: Size, edit bytes: [u8]) -> Size {
-  proved require written_end <= geometry.pages(:log)
-  claim if succeeds { written_end <= result <= geometry.pages(:log) }
-
-  block_size = geometry.pages_per_log_block
-  block = written_end / block_size
-  for page in block * block_size..written_end {
-    Flash.read(:log, page, edit bytes)
-    if pages.is_erased(bytes) { return (block + 1) * block_size }
-  }
-
-  written_end
 }
 
 // A release isn't saved anywhere, so this decides again whether the copy of `page` is needed.

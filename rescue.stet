@@ -1,6 +1,7 @@
 // Reads what's left of a damaged log.
 
 import ./backup { Backup }
+import ./extent
 import ./flash { Fault, Geometry }
 import ./ledger { Commit }
 import ./pages { Header, PageNumber, header_size }
@@ -12,8 +13,8 @@ import ./recovery
 pub fn each_record<E>(geometry: Geometry, visit: fn([u8]) fails E) -> Size fails E | Fault {
   var bytes = List.filled(geometry.page_size, u8(0))
   area = Backup.scan(geometry, edit bytes)
-  end = recovery.end_of_log(geometry, area, edit bytes)
-  history = recovery.read_history(area, end, end, edit bytes, (_, _) => {})
+  reach = extent.find(area, edit bytes)
+  history = recovery.read_history(area, reach, edit bytes, (_, _) => {})
 
   // A weak page may fail its second read, so all of a commit is read before any of it is visited.
   var payloads = List<u8>(), last_visited: PageNumber? = none, gaps: Size = 0

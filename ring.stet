@@ -4,6 +4,7 @@
 // a page or a copy that's left from an earlier lap can't pass for one of this lap's.
 
 import ./flash { BlockCount, BlockPages, Geometry }
+import ./pages { PageNumber }
 
 pub type Ring {
   pub readonly blocks: BlockCount,
@@ -36,3 +37,12 @@ pub fn Ring.reserve_size(self) -> Size {
 pub fn Ring.reserve_start(self, beginning: Size) -> Int {
   @block_start(beginning) + @page_count - @reserve_size()
 }
+
+// Returns the start of the first block that has no page before this one.
+pub fn Ring.next_block(self, page: PageNumber) -> Size {
+  start = @block_start(page)
+  if start == page { page } else { start + @block_size }
+}
+
+// Returns the chip's own number for the block that the log's `page` is in.
+pub fn Ring.block_of(self, page: Size) -> Size { @place(page) / @block_size }

@@ -64,10 +64,34 @@ test "a copy alone is enough to show that a page was written" {
   expect device.open() == ["a", "c"]
 }
 
-// A nearer one could be the work of cuts, in this block or at the start of the next.
-test "a stray bit far beyond the log's end is refused" {
+const stray_bit = List.filled(63, u8(0xff)) + [0xfe]
+
+// A nearer one could be the work of cuts.
+test "a stray bit far beyond the log's end, in the same block, is refused" {
   var device = Device.formatted()
   device.commit_each("abc")
-  device.chip.poke(:log, each(11..32), List.filled(63, u8(0xff)) + [0xfe])
+  device.chip.poke(:log, each(5..8), stray_bit)
   expect device.open() fails Problem.damaged(_)
+}
+
+test "a stray bit in a block that isn't in use costs nothing" {
+  var device = Device.formatted()
+  device.commit_each(each("abc", "abcdefgh"))
+  saved = device.open()
+  spent = device.log.report()
+  device.chip.poke(:log, each(8..32), stray_bit)
+  expect device.open() == saved and device.log.report() == spent
+
+  device.commit_each("z".repeat(spent.free_pages))
+  expect device.open().size == 24 and device.chip.erases(:log) == 4 + 2
+}
+
+test "a commit that was torn after a block was given up can't replace those that then fill it" {
+  var device = Device.formatted()
+  ruined = device.blank_first_of_two()
+  _ = device.open()
+  torn = device.tear("y")
+  device.heal(ruined)
+  expect device.open() == ["a", "b", "x"] and device.next_page() == 3
+  expect device.chip.peek(:log, torn.page).all(byte => byte == 0xff)
 }

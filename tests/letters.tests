@@ -20,6 +20,27 @@ pub data Device { chip: Chip, log: RecordLog }
 // A page that doesn't read whole, and the bytes that it was meant to hold.
 pub data TornPage { page: Size, bytes: List<u8> }
 
+const nearly_done = Damage { remains: :done, ruins_partners: false }
+
+// A chip whose power fails in its next write, whether or not an erase comes first.
+data WriteCutter { chip: Chip, damage: Damage }
+
+WriteCutter is Flash {
+  fn read(self, area: Area, page: Size, edit into: [u8]) { into.copy_from(@chip.peek(area, page)) }
+
+  fn write(edit self, area: Area, page: Size, bytes: [u8]) {
+    @chip.cut_power(0, @damage)
+    with Flash = edit @chip { Flash.write(area, page, bytes) } catch fault {
+      @chip.restart()
+      fail fault
+    }
+  }
+
+  fn erase(edit self, area: Area, block: Size) {
+    with Flash = edit @chip { Flash.erase(area, block) }
+  }
+}
+
 pub fn Device.formatted(shape: Geometry = geometry) -> Device {
   var chip = Chip(shape)
   log = with Flash = edit chip { RecordLog.format(shape) }
@@ -53,7 +74,17 @@ pub fn Device.next_page(self) -> Size {
 // Cuts a commit's first write when it's nearly done, so that the page may read whole one day.
 pub fn Device.tear(edit self, record: [u8]) -> TornPage {
   page = @next_page()
-  @cut_commit(record, Damage { remains: :done, ruins_partners: false })
+  var cutter = WriteCutter { chip: @chip, damage: nearly_done }
+  with Flash = edit cutter {
+    @log.append(record)
+    expect @log.commit() fails Fault.power_lost
+  }
+
+  @chip = cutter.chip
+  @weaken(page)
+}
+
+fn Device.weaken(edit self, page: Size) -> TornPage {
   torn = TornPage { page, bytes: @chip.peek(:log, page) }
   @chip.garble(:log, page)
   torn

@@ -32,7 +32,7 @@ data Contents { records: List<List<u8>> = [], pages: Int = 0 }
 
 // A commit that failed after its last page was at least partly written, and what the log would have
 // held if it hadn't.
-data Attempt { contents: Contents, start: Int, end: Int }
+data Attempt { contents: Contents, start: Int, end: Int, last_page: List<u8> }
 
 // `pending` has the records that aren't committed yet, whose pages begin at `pending_start`.
 type Trial {
@@ -107,7 +107,7 @@ fn Trial.append(edit self, record: [u8]) {
   }
 
   if fits { @pending.push(record) }
-  expect @log.report().pending_pages == @referee.next_page() - @pending_start
+  expect @log.report().pending_pages == @referee.next_page - @pending_start
 }
 
 fn Trial.commit(edit self) {
@@ -124,7 +124,7 @@ fn Trial.commit(edit self) {
   earlier = @log.report()
   earlier_copies = @referee.chip.writes(:backup)
   chosen = with Flash = edit @referee { @log.commit() }
-  writes = (@referee.next_page() - end, @referee.chip.writes(:backup) - earlier_copies)
+  writes = (@referee.next_page - end, @referee.chip.writes(:backup) - earlier_copies)
   match chosen {
     :not_needed => expect exposed == 0 and writes == (0, 0)
     :padding(count) => {
@@ -150,8 +150,15 @@ fn Trial.commit(edit self) {
 fn Trial.note_attempt(edit self) {
   end = @pending_start + @pages_for(@pending)
   if end <= @referee.written.size {
-    @attempts.push(Attempt { contents: @with_pending(), start: @pending_start, end })
+    last_page = @referee.written[end - 1]
+    @attempts.push(Attempt { contents: @with_pending(), start: @pending_start, end, last_page })
   }
+}
+
+// Its block may have been erased since, and used for another commit.
+fn Trial.is_whole(self, attempt: Attempt) -> Bool {
+  @referee.can_read(attempt.start, attempt.end)
+    and @referee.written[attempt.end - 1] == attempt.last_page
 }
 
 fn Trial.reopen(edit self) {
@@ -159,8 +166,9 @@ fn Trial.reopen(edit self) {
   var tries = 0, is_cut_held_back = false, whole: Size? = none
   loop {
     tries += 1
-    whole = @attempts.find_last_where(attempt => @referee.can_read(attempt.start, attempt.end))
+    whole = @attempts.find_last_where(attempt => @is_whole(attempt))
     @expect_rescue_of(if whole is some(index) { @attempts[index].contents } else { @acknowledged })
+    @referee.restart()
     @earlier_backup_writes = @referee.chip.writes(:backup)
     @log = with Flash = edit @referee { RecordLog.open(geometry) } catch Fault(_) {
       // Erasing an empty log takes so long that it could use up all the cuts.
@@ -187,7 +195,12 @@ fn Trial.reopen(edit self) {
   }
 
   expect found == @acknowledged.records
-  if found.is_empty() { @attempts.clear() }  // They've been erased.
+  if @acknowledged.pages == 0 {
+    // The chip has been erased.
+    @attempts.clear()
+    @referee.restart()
+  }
+
   @start_commit()
 }
 
@@ -213,15 +226,14 @@ fn Trial.start_commit(edit self) {
   spent = @log.report()
   expect spent.record_pages == @acknowledged.pages and spent.pending_pages == 0
   expect spent.padding_pages == @referee.padding_pages()
-  expect spent.free_pages == @referee.reserve_start() - @referee.next_page()
+  expect spent.free_pages == @referee.reserve_start() - @referee.next_page
   expect (spent.waiting_copies, spent.stranded_copies) == @referee.needed_copy_counts()
-  expect spent.spoiled_pages
-    == @referee.next_page() - @acknowledged.pages - @referee.padding_pages()
+  expect spent.spoiled_pages == @referee.next_page - @acknowledged.pages - @referee.padding_pages()
   expect @referee.backup_room() <= spent.backup_room <= @referee.most_backup_room()
   expect spent.copies_written == @referee.chip.writes(:backup) - @earlier_backup_writes
 
   @pending.clear()
-  @pending_start = @referee.next_page()
+  @pending_start = @referee.next_page
 }
 
 // The 4 bytes that come before a record can't be split.

@@ -9,6 +9,8 @@ pub data Referee {
 
   // What each used page of the log area was meant to hold, which is nothing if it was skipped.
   written: List<List<u8>> = [],
+  next_page: Int = 0,
+  wiped: Set<Int> = Set(),        // Pages that an interrupted erase has left past healing.
   blanks_partners: Bool = false,  // Whether a cut leaves its page's partners reading as erased.
   has_erased_too_soon: Bool = false,
   reads_until_fault: Size? = none,
@@ -25,7 +27,7 @@ pub Referee is Flash {
   }
 
   fn write(edit self, area: Area, page: Size, bytes: [u8]) {
-    if area is :log { expect page == @next_page() }
+    if area is :log { expect page == @next_page }
     with Flash = edit @chip { Flash.write(area, page, bytes) } catch fault {
       @chip.restart()
       if area is :log and not @is_blank(page) { @note_write(page, bytes) }
@@ -33,44 +35,67 @@ pub Referee is Flash {
       fail fault
     }
 
-    if area is :log { @note_write(page, bytes) }
+    if area is :log {
+      @note_write(page, bytes)
+      @next_page += 1
+    }
   }
 
   fn erase(edit self, area: Area, block: Size) {
     if area is :backup and not @can_spare(block) { @has_erased_too_soon = true }
     with Flash = edit @chip { Flash.erase(area, block) } catch fault {
       @chip.restart()
-
-      // Garbling uses up the block, and can happen to complete a first commit that was half
-      // written.
-      end = (block + 1) * @chip.geometry.pages_per_log_block
-      if area is :log and not @is_blank(end - 1) { @written.grow_to(end, []) }
+      if area is :log { @note_partial_erase(block) }
       fail fault
     }
 
-    if area is :log { @written.clear() }
+    if area is :log {
+      start = block * @block_size()
+      @written.truncate(start)
+      @wiped.retain(page => page < start)
+    }
   }
 }
 
+// Garbling uses up the block, and can happen to complete a page that was half written.
+fn Referee.note_partial_erase(edit self, block: Int) {
+  end = (block + 1) * @block_size()
+  for page in end - @block_size()..end { @wiped.add(page) }
+  if not @is_blank(end - 1) { @written.grow_to(end, []) }
+}
+
+fn Referee.block_size(self) -> Int { @chip.geometry.pages_per_log_block }
+
 fn Referee.note_write(edit self, page: Size, bytes: [u8]) {
+  @written.truncate(page)
   @written.grow_to(page, [])
   @written.push(bytes)
 }
 
-// A block with a written page that reads as erased may be half erased, so the log has to leave it.
-pub fn Referee.next_page(self) -> Int {
-  if @blank_pages().is_empty() { return @written.size }
-  @written.size.round_up(@chip.geometry.pages_per_log_block)
+// Works out where a log that's opened now has to go on from. A block with a written page that reads
+// as erased may be half erased, so the log has to leave it.
+pub fn Referee.restart(edit self) {
+  @next_page = @written_end()
+  if not @blank_pages(@next_page).is_empty() { @next_page = @next_page.round_up(@block_size()) }
+}
+
+// A block in which nothing can be read is used again from its start.
+fn Referee.written_end(self) -> Int {
+  var readable_end = @written.size
+  while readable_end > 0 and not @can_read(readable_end - 1, readable_end) { readable_end -= 1 }
+
+  var end = min(@written.size, readable_end.round_up(@block_size()))
+  while end > 0 and @written[end - 1].is_empty() and @is_blank(end - 1) { end -= 1 }
+  end
 }
 
 pub fn Referee.reserve_start(self) -> Int {
   max(@chip.geometry.log_blocks - 1, 1) * @chip.geometry.pages_per_log_block
 }
 
-// Returns the written pages of the last used block that read as erased.
-fn Referee.blank_pages(self) -> List<Int> {
-  count = @written.size % @chip.geometry.pages_per_log_block
-  List.filled_by(count, back => @written.size - 1 - back).filter(page => @is_blank(page))
+// Returns the pages before `end` in its block that read as erased.
+fn Referee.blank_pages(self, end: Int) -> List<Int> {
+  List.filled_by(end % @block_size(), back => end - 1 - back).filter(page => @is_blank(page))
 }
 
 fn Referee.is_blank(self, page: Int) -> Bool { @chip.peek(:log, page).all(byte => byte == 0xff) }
@@ -86,8 +111,9 @@ fn Referee.blank_partners(edit self, cut_page: Int) {
 
 // If no copy and no later page shows that a blank page was written, no log could tell that it was.
 fn Referee.garble_if_unseen(edit self) {
-  blanks = @blank_pages()
-  is_seen = blanks.any(page => page < @written.size - blanks.size or @can_read(page, page + 1))
+  end = @written_end()
+  blanks = @blank_pages(end)
+  is_seen = blanks.any(page => page < end - blanks.size or @can_read(page, page + 1))
   if not is_seen {
     for page in blanks { @chip.garble(:log, page) }
   }
@@ -96,7 +122,9 @@ fn Referee.garble_if_unseen(edit self) {
 // Makes the chosen pages of the log area read as they were meant to.
 pub fn Referee.heal(edit self, is_chosen: fn() -> Bool) {
   for page, bytes in @written {
-    if not bytes.is_empty() and is_chosen() { @chip.poke(:log, page, bytes) }
+    if not bytes.is_empty() and not @wiped.has(page) and is_chosen() {
+      @chip.poke(:log, page, bytes)
+    }
   }
 
   @garble_if_unseen()
@@ -105,12 +133,12 @@ pub fn Referee.heal(edit self, is_chosen: fn() -> Bool) {
 // Whether the log has given up the end of its last block, where these pages have partners, and has
 // no room to copy them. It then has nowhere to note that those partners mustn't be written.
 pub fn Referee.is_cornered(self, start: Int, end: Int) -> Bool {
-  if @blank_pages().is_empty() or @next_page() < @reserve_start() { return false }
+  if @written_end() == @next_page or @next_page < @reserve_start() { return false }
 
   copies = @backup_blocks().flat_map(block => @backup_pages(block))
   var exposed = 0
   for page in start..end {
-    is_exposed = @partners(page).any(partner => partner >= @written.size)
+    is_exposed = @partners(page).any(partner => partner >= @written_end())
     exposed += Int(is_exposed and not copies.has(@written[page]))
   }
 
@@ -190,7 +218,7 @@ fn Referee.is_whole(self, page: Int) -> Bool {
   page < @written.size and @chip.peek(:log, page) == @written[page]
 }
 
-fn Referee.is_torn(self, page: Int) -> Bool { page < @next_page() and not @is_whole(page) }
+fn Referee.is_torn(self, page: Int) -> Bool { page < @next_page and not @is_whole(page) }
 
 fn Referee.backup_blocks(self) -> List<Int> {
   List.filled_by(@chip.geometry.backup_blocks, block => block)

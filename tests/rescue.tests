@@ -28,8 +28,7 @@ test "a commit that has lost a page is left out whole" {
 test "a stray bit beyond the log's end costs nothing" {
   var device = Device.formatted()
   device.commit_each("abc")
-  device.chip.poke(:log, 20, List.filled(63, u8(0xff)) + [0xfe])
-  expect device.open() fails Problem.damaged(_)
+  device.chip.poke(:log, each(6, 20), List.filled(63, u8(0xff)) + [0xfe])
   expect device.rescue() == (["a", "b", "c"], 0)
 }
 
@@ -176,7 +175,9 @@ test "that holds when the last page of padding looks free, or the first free pag
 
 // The commits' numbers wrap around at 256.
 test "a dropped commit is left out though the one that replaced it is lost, however long the log" {
-  var device = Device.formatted(Geometry { ..letters.geometry, log_blocks: 40, pairs: [] })
+  // With blocks of this size x is never a block's first page, which would be erased and used again.
+  shape = Geometry { ..letters.geometry, log_blocks: 40, pages_per_log_block: 7, pairs: [] }
+  var device = Device.formatted(shape)
   count: Size = each(1, 254, 255, 256)
   device.commit_each(List.filled(count, u8('a')))
   x = device.tear("x")
@@ -206,8 +207,13 @@ fn rescue_among_dropped_commits(seed: u64) {
       commits.push(device.save(1 + rng.below(3), edit rng))
     } else {
       record = rng.bytes(8)
-      dropped.push(Dropped { record, torn: device.tear(record), commits_before: commits.size })
+      torn = device.tear(record)
       _ = device.open()
+
+      // A block with nothing in it but a torn page is erased, so that page can't heal.
+      if torn.page % 8 != 0 {
+        dropped.push(Dropped { record, torn, commits_before: commits.size })
+      }
     }
   }
 

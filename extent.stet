@@ -1,0 +1,80 @@
+// Finds how far round the chip the log has got.
+//
+// A block only counts as reached if one of its pages is intact, or has a copy. Anything else in it
+// may be decay, or what's left of an erase, so the log erases it before it writes there.
+
+import ./backup { Backup }
+import ./flash { Flash }
+import ./pages { PageNumber, header_size }
+import ./ring { Ring }
+
+pub data Extent {
+  start: PageNumber = 0,  // The pages before this one have been erased for later ones.
+  written_end: PageNumber = 0,
+  end: PageNumber = 0,   // This is past `written_end` if the rest of its block is given up.
+  torn_ahead: Size = 0,  // How many pages of the next block may be torn ones of this lap.
+}
+
+pub fn find(area: Backup, edit bytes: [u8]) -> Extent {
+  ring = area.ring
+  reached = page_of_last_block(area, edit bytes) else return Extent {}
+  block_start = ring.block_start(reached)
+  block_end = block_start + ring.block_size
+
+  // A page that has a copy was written, however it reads, and so was any before a written one.
+  var written_end = reached + 1, first_blank = block_end
+  for page in block_start..block_end {
+    Flash.read(:log, ring.place(page), edit bytes)
+    if pages.is_erased(bytes) {
+      first_blank = min(first_blank, page)
+    } else {
+      written_end = max(written_end, page + 1)
+    }
+  }
+
+  // A written page that reads as erased may have been ruined by a cut. But its block may instead be
+  // half erased, and then it wouldn't be safe to write the rest of it.
+  is_given_up = first_blank < written_end
+  Extent {
+    start: max(block_end - ring.page_count, 0),
+    written_end,
+    end: if is_given_up { block_end } else { written_end },
+    torn_ahead: torn_pages(ring, block_end, edit bytes),
+  }
+}
+
+// Returns a written page of the last block that the log reached, with no copied page after it.
+fn page_of_last_block(area: Backup, edit bytes: [u8]) -> PageNumber? {
+  var found = area.copies.map(held => held.page)
+  for block in 0..area.ring.blocks {
+    if first_intact(area.ring, block * area.ring.block_size, edit bytes) is some(page) {
+      found.push(page)
+    }
+  }
+
+  found.max()
+}
+
+// Returns the first intact page, of any lap, in the chip's block where the log's `start` goes.
+fn first_intact(ring: Ring, start: PageNumber, edit bytes: [u8]) -> PageNumber? {
+  for page in start..start + ring.block_size {
+    header = pages.load_at(:log, ring.place(page), edit bytes) else continue
+    if ring.place(header.address) == ring.place(page) { return header.address }
+  }
+
+  none
+}
+
+// Counts the pages that may yet read whole, in a block that the log doesn't seem to have reached.
+// It has none if it still holds an earlier lap, and stray bits with no header aren't one.
+fn torn_pages(ring: Ring, start: PageNumber, edit bytes: [u8]) -> Size {
+  if ring.blocks < 2 or first_intact(ring, start, edit bytes) is not none { return 0 }
+
+  var count: Size = 0
+  for page in start..start + ring.block_size {
+    Flash.read(:log, ring.place(page), edit bytes)
+    if not pages.is_erased(bytes.first_items(header_size)) { count += 1 }
+  }
+
+  count
+}

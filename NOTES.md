@@ -28,7 +28,8 @@
 - Acknowledged records are numbered from 0 after a format, with no holes. A log that's trimmed of all its records keeps its numbering.
 - A trim is a commit of one page, and every rule about commits covers it. The log then *begins* at the commit that holds its first record, or at the trim's own page if it has none. The blocks before that are freed, and the log goes round the chip through them.
 - The block just before the one where the log begins is the *reserve*. `append` never reaches it, and a trim may use it only if it frees a block. A chip with one log block has no reserve, and frees nothing.
-- A block in which no page of this lap is intact, or has a copy, isn't in use. So a commit that's torn in a block's first page spoils nothing: the block is erased again before it's written.
+- A trim that uses the reserve always starts at its first page, and erases what failed trims left there. Until then the report counts those pages as spoiled, even their padding.
+- A block in which no page of this lap is intact, or has a copy, isn't in use. So outside the reserve, a commit that's torn in a block's first page spoils nothing: the block is erased again before it's written.
 - Without cuts, a log block is erased at most once a lap, however often the device restarts.
 - A commit that decays with no good copy makes `open` fail with `:damaged`, and only `rescue` reads the rest. That takes a later commit's page to show it. So if the newest commit decays, or the newest several do, they're taken for interrupted ones: they're dropped, and their pages count as spoiled.
 - Damage to trimmed pages, or to blocks that aren't in use, never makes `open` fail. Stray bits beyond the log's end in its last used block make it fail with `:damaged`, unless cuts explain the erased pages before them.

@@ -7,7 +7,7 @@ import ./ring { Ring }
 
 // A copy of the log's `page`, at `position` in a `block` of the backup area. It's held until the
 // page that it `awaits` is completely written. If that's none, the copy is stranded, and is held
-// for good.
+// until its page's block is freed.
 pub data PageCopy { page: PageNumber, block: Size, position: Size, awaits: Size? }
 
 pub type Fate = released | awaits(Size) | stranded
@@ -304,6 +304,13 @@ pub fn Backup.release(edit self, written: Size) {
   claim @copies == (old @copies).filter(held => held.awaits != written)
 
   @copies.retain(held => held.awaits != written)
+}
+
+// Releases the copies of the pages before `oldest`, whose blocks have been freed.
+pub fn Backup.release_before(edit self, oldest: Size) {
+  claim @copies == (old @copies).filter(held => held.page >= oldest)
+
+  @copies.retain(held => held.page >= oldest)
 }
 
 // Moves stranded copies together. Otherwise each power cut could cost the area a whole block, since

@@ -6,17 +6,13 @@
 import ./backup { Backup }
 import ./pages { PageNumber }
 import ./pairing { Pairing }
+import ./protection { Span }
 
-// Returns the first of the `blanks` that no cut explains. They're all the blank pages before `end`.
-pub fn first_unexplained(
-  pairing: Pairing,
-  area: Backup,
-  blanks: Set<Size>,
-  end: PageNumber,
-) -> Size? {
-  for start in 0..end by pairing.block_size() {
+// Returns the first of the `blanks` in the log's `span` that no cut explains.
+pub fn first_unexplained(pairing: Pairing, area: Backup, blanks: Set<Size>, span: Span) -> Size? {
+  for start in pairing.block_start(span.start)..span.end by pairing.block_size() {
     // The block was written as far as the last page that isn't blank, or that has a copy.
-    var written_end: PageNumber = min(start + pairing.block_size(), end)
+    var written_end: PageNumber = min(start + pairing.block_size(), span.end)
     while written_end > start and blanks.has(written_end - 1) and not area.holds(written_end - 1) {
       written_end -= 1
     }
@@ -25,7 +21,7 @@ pub fn first_unexplained(
     // ruined page may have come to read whole.
     if written_end == start { return start }
 
-    for page in start..written_end {
+    for page in max(start, span.start)..written_end {
       if blanks.has(page) and not may_be_ruined(pairing, page, written_end) { return page }
     }
   }

@@ -2,10 +2,11 @@
 //
 // A torn page can fail one read and pass a later one, so a commit that an earlier recovery dropped
 // may be whole now. But each commit names the one that it follows. The log is the latest whole
-// commit and those that it leads back to, so the pages are taken from the last to the first.
+// commit and those that it leads back to, as far as its latest trim says, so the pages are taken
+// from the last to the first.
 
 import ./ledger { Ledger }
-import ./pages { Header, Numbers, PageNumber }
+import ./pages { Header, Numbers, PageNumber, Trim }
 import ./protection { Span }
 
 // What the pages that can be read show of one commit.
@@ -15,6 +16,7 @@ data Commit {
   previous_start: PageNumber?,
   number: u8,
   records: Numbers,
+  trim: Trim?,
   is_whole: Bool,
 }
 
@@ -24,6 +26,7 @@ data LostCommit { start: PageNumber, number: u8 }
 pub type History {
   pub readonly ledger: Ledger,
   pub readonly next_number: u8 = 0,
+  pub readonly trim: Trim? = none,  // The latest one that's part of the log.
 
   // The last commit, and then each earlier one that reaches the page `recent_from`.
   pub readonly recent: List<Span> = [],
@@ -51,6 +54,7 @@ pub type History {
   claim @counted_from + @padding_in_gap <= @ledger.beginning.page
   claim if @reading is some(commit) { commit.start < commit.end <= @counted_from }
   claim every span in @recent { span.end <= @ledger.end.page }
+  claim @trim is none or @ledger.commits.size > 0
   claim @recent.is_empty() == (@ledger.record_pages() == 0)
 
 // Starts on a log whose pages are all before `end`.
@@ -63,6 +67,8 @@ pub fn History.add(edit self, page: Size, found: Header?) {
   proved require page < @counted_from
   proved require if found is some(header) { header.commit_start <= page }
   claim page <= @counted_from
+
+  if @trim is some(trim) and page < trim.beginning { return }
 
   if found is some(header) {
     @add_intact(page, header)
@@ -78,7 +84,14 @@ pub fn History.add(edit self, page: Size, found: Header?) {
 
 // Call this once the first page has been added.
 pub fn History.finish(edit self) {
-  if @wanted_start() is not none { @damage = @follower?.start }
+  is_complete = if @trim is some(trim) {
+    @ledger.trim(0, trim.first_record)
+    @ledger.beginning.page == trim.beginning
+  } else {
+    @wanted_start() is none
+  }
+
+  if not is_complete and @follower is some(follower) { @damage = follower.start }
 }
 
 fn History.add_intact(edit self, page: Size, header: Header) {
@@ -104,7 +117,8 @@ fn History.add_intact(edit self, page: Size, header: Header) {
     previous_start: header.previous_start,
     number: header.number,
     records: header.records,
-    is_whole: header.kind is :last_records,
+    trim: if header.kind is :trim(trim) { trim } else { none },
+    is_whole: header.kind is not :records,
   }
 }
 
@@ -163,6 +177,7 @@ fn History.keep(edit self, commit: Commit) {
   span = Span { start: commit.start, end: commit.end }
   if @recent.is_empty() or span.end > @recent_from { @recent.push(span) }
   @ledger.add_earlier(span, commit.records, @padding_in_gap)
+  @trim = @trim else commit.trim
   @padding_in_gap = 0
   @counted_from = span.start
 }

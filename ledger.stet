@@ -86,3 +86,17 @@ pub fn Ledger.add_earlier(edit self, span: Span, records: Numbers, padding: Size
   @kept.first = records.first
   @commits.push_front(Commit { start: @beginning, end: span.end, records })
 }
+
+// Drops the first `count` commits, and the records numbered below `first_record`.
+pub fn Ledger.trim(edit self, count: Size, first_record: Size) {
+  proved require count < @commits.size
+
+  @beginning = @commits[count].start
+  for _ in 0..count { @commits.pop_front() }
+  @kept.first = max(@kept.first, first_record)
+}
+
+// Only a trim is a commit with no records.
+pub fn Ledger.ends_with_trim(self) -> Bool {
+  @commits.last() is some(commit) and commit.records.first == commit.records.next
+}

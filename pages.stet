@@ -16,6 +16,11 @@ const first_record_at = 24    // u64
 const next_record_at = 32     // u64
 pub const header_size = 40
 
+// A trim has these in place of a payload.
+const trim_first_record_at = 40  // u64
+const trim_beginning_at = 48     // u32: how many pages back it is
+const trim_size = 52
+
 // In the earlier layouts, a commit's last page had this at `kind_at`.
 const earlier_last_code = 3
 
@@ -25,11 +30,18 @@ pub type PageNumber = Int where 0 <= it < 1 << 55
 // No chip lasts for this many writes, so a page with a higher number isn't believed.
 pub const max_address = 1 << 53
 
-// A commit is a run of `records` pages and then a `last_records` page, which makes it count.
-pub table Kind | code: u8 {
-  padding      | 4
-  records      | 5
-  last_records | 6
+// What a trim leaves: the oldest record's number, and the page where the log begins.
+pub data Trim { first_record: Size, beginning: PageNumber }
+
+// A commit is a run of `records` pages and then a `last_records` page, which makes it count. A trim
+// is a commit of one page.
+pub type Kind = padding | records | last_records | trim(Trim)
+
+table code_of(kind: Kind) -> u8 {
+  :padding      => 4
+  :records      => 5
+  :last_records => 6
+  :trim(_)      => 7
 }
 
 // The records numbered from `first` up to, but not including, `next`.
@@ -51,6 +63,10 @@ pub fn Header.can_name(self, page: PageNumber) -> Bool { 0 <= @address - page < 
 // Finishes a page whose payload is already in place.
 pub fn seal(edit bytes: [u8], header: Header) {
   require header.payload_size <= bytes.size - header_size
+  require if header.kind is :trim(trim) {
+    bytes.size >= trim_size and header.can_name(trim.beginning)
+  }
+
   require header.can_name(header.commit_start)
   require if header.previous_start is some(start) { header.can_name(start) }
 
@@ -62,8 +78,13 @@ pub fn seal(edit bytes: [u8], header: Header) {
   bytes.store_le64(first_record_at, u64(header.records.first))
   bytes.store_le64(next_record_at, u64(header.records.next))
   bytes.store_le16(payload_size_at, header.payload_size)
-  bytes[kind_at] = header.kind.code
+  bytes[kind_at] = code_of(header.kind)
   bytes[number_at] = header.number
+  if header.kind is :trim(trim) {
+    bytes.store_le64(trim_first_record_at, u64(trim.first_record))
+    bytes.store_le32(trim_beginning_at, u32(header.address - trim.beginning))
+  }
+
   bytes.store_le32(checksum_at, crc.crc32c(0, bytes[address_at..]))
 }
 
@@ -73,11 +94,10 @@ pub fn unseal(bytes: [u8]) -> Header? {
   claim if result is some(header) { header_size + header.payload_size <= bytes.size }
 
   if bytes.size < header_size { return none }
-  code = bytes[kind_at]
   address = try PageNumber.of(bytes.load_le64(address_at))
   previous_start = try PageNumber.of(address - bytes.load_le32(previous_start_at))
   header = Header {
-    kind: try Kind.all.first_where(kind => kind.code == code),
+    kind: try read_kind(bytes, address),
     address,
     commit_start: try PageNumber.of(address - bytes.load_le32(commit_start_at)),
     previous_start: if previous_start == address { none } else { previous_start },
@@ -92,6 +112,19 @@ pub fn unseal(bytes: [u8]) -> Header? {
   if header.payload_size > bytes.size - header_size or address > max_address { return none }
   if not has_checksum(bytes) { return none }
   header
+}
+
+fn read_kind(bytes: [u8], address: PageNumber) -> Kind? {
+  match try bytes.get(kind_at) {
+    4 => Kind.padding
+    5 => Kind.records
+    6 => Kind.last_records
+    7 => Kind.trim(Trim {
+      first_record: try Size.of(try bytes.le64(trim_first_record_at)),
+      beginning: try PageNumber.of(address - try bytes.le32(trim_beginning_at)),
+    })
+    else => none
+  }
 }
 
 fn has_checksum(bytes: [u8]) -> Bool {

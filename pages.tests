@@ -29,6 +29,15 @@ test "a first commit names no page as the start of the one before it" {
   expect unseal(bytes) == Header { ..sample_header, previous_start: none }
 }
 
+test "a trim fits the smallest page, and reads back on a lap past page 2^32" {
+  address = (1 << 32) + 1
+  kind = Kind.trim(Trim { first_record: (1 << 32) + 7, beginning: address - 3 })
+  header = Header { kind, address, commit_start: address, previous_start: address - 2 }
+  var bytes = sample()
+  seal(edit bytes, header)
+  expect unseal(bytes) == header and codec.hex(bytes[40..]) == "070000000100000003000000"
+}
+
 test "a change to any bit is noticed, even past the payload" {
   var bytes = sample()
   bytes[each(0..52)] ^= u8(1 << each(0..8))

@@ -1,7 +1,8 @@
 // A record log for flash where an interrupted write can ruin an earlier page.
 //
 // Records are packed into consecutive pages, each after its size. Before a commit returns, it pads
-// past the partners of its exposed pages, or copies those pages to the backup area.
+// past the partners of its exposed pages, or copies those pages to the backup area. A trim frees
+// the oldest blocks, and the log goes round the chip through them.
 
 pub module
 
@@ -11,7 +12,7 @@ must only panic explicitly
 import ./backup { Backup }
 import ./flash { Area, Fault, Flash, Geometry, has_chip_failed }
 import ./ledger { Ledger }
-import ./pages { Header, Kind, Numbers, PageNumber, header_size }
+import ./pages { Header, Kind, Numbers, PageNumber, Trim, header_size }
 import ./pairing { Pairing }
 import ./problem
 import ./protection { Span }
@@ -34,6 +35,7 @@ pub unique type RecordLog {
   next_page: Size = 0,
   erased_until: Size,  // The pages from `next_page` up to this one can be written with no erase.
   ledger: Ledger = Ledger.empty_at(0),
+  spoiled_reserve: Size = 0,  // The pages of the reserve that failed trims have used.
   commit_number: u8 = 0,
   next_record: Size = 0,  // The number of the next record to be appended.
 
@@ -178,6 +180,7 @@ pub fn RecordLog.open(geometry: Geometry) -> RecordLog fails Fault | BadPair | P
   is_empty = found.history.ledger.record_pages() == 0
   if is_empty { erase_chip(geometry) }
 
+  is_full = found.next_page == ring.reserve_start(found.history.ledger.beginning.page)
   var log = RecordLog {
     pairing: table,
     backup: found.backup,
@@ -185,6 +188,7 @@ pub fn RecordLog.open(geometry: Geometry) -> RecordLog fails Fault | BadPair | P
     next_page: found.next_page,
     erased_until: if is_empty { ring.page_count } else { ring.next_block(found.next_page) },
     ledger: found.history.ledger,
+    spoiled_reserve: if is_full { found.torn_ahead } else { 0 },
     commit_number: found.history.next_number,
     next_record: found.history.ledger.kept.next,
     buffer: List.filled(geometry.page_size, 0),
@@ -232,6 +236,8 @@ fn RecordLog.finish_recovery(edit self, broken: Set<Size>) {
   claim every held in old @backup.copies {
     @backup.holds(held.page) or recovery.is_finished(@pairing, broken, @next_page, held.page)
   }
+
+  @backup.release_before(@oldest_page())
 
   // A page that was only just copied may have another partner that's already torn.
   @backup.settle(page => recovery.fate_of_copy(@pairing, broken, @next_page, page))
@@ -354,7 +360,35 @@ pub fn RecordLog.commit(edit self) -> Protection fails Fault | Problem uses Flas
   if @needs_recovery { fail Problem.needs_recovery }
   if @filled == header_size { return :not_needed }
 
-  @write_records(:last_records)
+  @finish_commit(:last_records)
+}
+
+// Drops the records numbered below `number`, and frees the blocks before the first that's kept.
+// It's saved as a commit of one page, so if it fails, recovery finds either all of it or none.
+pub fn RecordLog.trim(edit self, number: Int) -> Protection fails Fault | Problem uses Flash {
+  if @needs_recovery { fail Problem.needs_recovery }
+  if @filled != header_size { fail Problem.uncommitted }
+  if number > @ledger.kept.next { fail Problem.no_such_record }
+
+  first_record = max(number, @ledger.kept.first)
+  dropped = @ledger.commits_below(first_record)
+  beginning = @ledger.commits.get(dropped)?.start.page else @ledger.end.page
+  if not @ring.frees_block(@ledger.beginning.page, beginning) {
+    if first_record == @ledger.kept.first { return :not_needed }
+    if @next_page == @reserve_start() { fail Problem.full }
+  }
+
+  // Until its page is protected, a cut could undo the trim, so nothing is freed before that.
+  chosen = @finish_commit(:trim(Trim { first_record, beginning }))
+  @ledger.trim(dropped, first_record)
+  @backup.release_before(@oldest_page())
+  @spoiled_reserve = 0
+  chosen
+}
+
+// Writes the last page of a commit or a trim, and protects all of its pages.
+fn RecordLog.finish_commit(edit self, kind: Kind) -> Protection {
+  @write_records(kind)
   spec still_held = (old @backup.copies).filter(held => held.awaits != old @next_page)
 
   // That write released the copies that awaited it, which leaves the room that the claim speaks of.
@@ -366,7 +400,7 @@ pub fn RecordLog.commit(edit self) -> Protection fails Fault | Problem uses Flas
   @protect(protection.exposed_pages(@pairing, span, @next_page))
 }
 
-// Visits every acknowledged record, oldest first, and stops if `visit` fails.
+// Visits every kept record, oldest first, and stops if `visit` fails.
 pub fn RecordLog.each_record<E>(self, visit: fn([u8]) fails E) fails E | Fault | Problem
     uses Flash {
   claim never uses Flash except [Flash.read, visit]
@@ -426,7 +460,7 @@ pub fn RecordLog.next_number(self) -> Size fails Problem {
   @ledger.kept.next
 }
 
-// Returns every acknowledged record, oldest first. For a large log, use `each_record`.
+// Returns every kept record, oldest first. For a large log, use `each_record`.
 pub fn RecordLog.records(self) -> List<List<u8>> fails Fault | Problem uses Flash {
   claim never uses Flash except [Flash.read]
   claim if @needs_recovery { fails Problem.needs_recovery }
@@ -453,7 +487,8 @@ pub fn RecordLog.rescue<E>(geometry: Geometry, visit: fn([u8]) fails E) -> Size
 pub fn RecordLog.report(self) -> Report fails Problem {
   claim if @needs_recovery { fails Problem.needs_recovery } else { succeeds }
   claim if succeeds {
-    result.record_pages
+    result.trimmed_pages
+        + result.record_pages
         + result.pending_pages
         + result.padding_pages
         + result.spoiled_pages
@@ -466,18 +501,22 @@ pub fn RecordLog.report(self) -> Report fails Problem {
 
   stranded_copies = @backup.copies.count(held => held.awaits is none)
   Report {
+    trimmed_pages: @ledger.beginning.page - @oldest_page(),
     record_pages: @ledger.record_pages(),
     pending_pages: @next_page - @ledger.end.page,
     padding_pages: @ledger.padding_pages(),
-    spoiled_pages: @ledger.spoiled_pages(),
+    spoiled_pages: @ledger.spoiled_pages() + @spoiled_reserve,
     free_pages: @reserve_start() - @next_page,
-    reserved_pages: @ring.reserve_size(),
+    reserved_pages: @ring.reserve_size() - @spoiled_reserve,
     waiting_copies: @backup.copies.size - stranded_copies,
     stranded_copies,
     backup_room: @backup.room(),
     copies_written: @backup.writes,
   }
 }
+
+// Returns the first page of the block where the log begins. All earlier ones have been freed.
+fn RecordLog.oldest_page(self) -> Size { @ring.block_start(@ledger.beginning.page) }
 
 fn RecordLog.reserve_start(self) -> Int { @ring.reserve_start(@ledger.beginning.page) }
 

@@ -53,6 +53,7 @@ fn RecordLog.expect_refusals(edit self) {
     0,
     (_, _) => panic("a stopped log gave out a record"),
   ) fails Problem.needs_recovery
+  expect @trim(0) fails Problem.needs_recovery
   expect @first_number() fails Problem.needs_recovery
   expect @next_number() fails Problem.needs_recovery
   expect @report() fails Problem.needs_recovery
@@ -157,6 +158,7 @@ test "the report accounts for every page, before and after a cut" {
   for page_count in [6, 2] { _ = log.save(filling(page_count)) }
   log.append(filling(3))
   spent = Report {
+    trimmed_pages: 0,
     record_pages: 8,
     pending_pages: 2,
     padding_pages: 2,

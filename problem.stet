@@ -1,12 +1,20 @@
 // Why a log refuses a call.
 
-pub type Problem = full | record_too_large | needs_recovery | damaged(Size)
+pub type Problem =
+  | full
+  | record_too_large
+  | uncommitted
+  | no_such_record
+  | needs_recovery
+  | damaged(Size)
 
 Problem is Shown {
   fn text(self) -> Text {
     match self {
-      :full => "the log has no room for the record"
+      :full => "the log has no room for the record or the trim"
       :record_too_large => "a record has to be smaller than 4 GiB"
+      :uncommitted => "the records that were appended have to be committed before a trim"
+      :no_such_record => "a trim can't go past the next record's number"
       :needs_recovery => "a write didn't finish, so the log has to be opened again"
       :damaged(page) => "data at or before page {page} is damaged, and has no good copy"
     }

@@ -68,10 +68,9 @@ pub fn scan(geometry: Geometry, pairing: Pairing) -> Recovered {
   var bytes = List.filled(geometry.page_size, u8(0))
   var area = Backup.scan(geometry, edit bytes)
   reach = extent.find(area, edit bytes)
-  next_page = reach.end
 
   var broken = Set<Size>(), blank_pages = Set<Size>()
-  history = read_history(area, reach, edit bytes, (page, is_blank) => {
+  var history = read_history(area, reach, edit bytes, (page, is_blank) => {
     broken.add(page)
     if is_blank { blank_pages.add(page) }
   })
@@ -82,12 +81,50 @@ pub fn scan(geometry: Geometry, pairing: Pairing) -> Recovered {
     return Recovered { history: History(0), backup: area }
   }
 
-  damage = blanks.first_unexplained(pairing, area, blank_pages, next_page) else history.damage
-  if damage is some(page) { fail Problem.damaged(area.ring.place(page)) }
+  ring = area.ring
+  if history.damage is some(page) { fail Problem.damaged(ring.place(page)) }
 
+  // What failed trims have left in the reserve isn't part of the log, and the next one erases it.
+  beginning = history.ledger.beginning.page
+  reserve_start = ring.reserve_start(beginning)
+  if reach.end > reserve_start { history = leave_reserve(area, reach, history, edit bytes) }
+
+  next_page = history.ledger.end.page
+  span = Span { start: beginning, end: next_page }
+  if blanks.first_unexplained(pairing, area, blank_pages, span) is some(page) {
+    fail Problem.damaged(ring.place(page))
+  }
+
+  // A trim may not be protected yet. If a cut ruined it, the blocks that it freed would be needed.
+  area.release_before(
+    if history.ledger.ends_with_trim() { reach.start } else { ring.block_start(beginning) }
+  )
   area.settle(page => fate_of_copy(pairing, broken, next_page, page))
   exposed = exposed_pages(pairing, area, history.recent, reach.written_end)
-  Recovered { history, backup: area, next_page, broken, exposed, torn_ahead: reach.torn_ahead }
+  Recovered {
+    history,
+    backup: area,
+    next_page,
+    broken,
+    exposed,
+    torn_ahead: if reach.end > reserve_start {
+      reach.end - reserve_start
+    } else {
+      reach.torn_ahead
+    },
+  }
+}
+
+// Returns the same history, ending where its reserve starts.
+fn leave_reserve(area: Backup, reach: Extent, history: History, edit bytes: [u8]) -> History {
+  beginning = history.ledger.beginning.page
+  end: PageNumber = area.ring.reserve_start(beginning)
+  shorter = read_history(area, Extent { ..reach, written_end: end, end }, edit bytes, (_, _) => {})
+  is_same = shorter.damage is none
+    and shorter.ledger.beginning.page == beginning
+    and shorter.ledger.record_pages() == history.ledger.record_pages()
+  if not is_same { fail Problem.damaged(area.ring.place(end)) }
+  shorter
 }
 
 // Records that an earlier version wrote can't be read, but they mustn't be erased as if they were

@@ -138,7 +138,7 @@ test "a log that was half erased is refused" {
   Flash.cut_power(damage: Damage { remains: :half_done })
   expect RecordLog.format(chips.staggered()) fails Fault.power_lost
   Flash.restart()
-  expect recovered() fails Problem.damaged(2)  // Cuts could have ruined pages 0 and 1.
+  expect recovered() fails Problem.damaged(8)
 }
 
 test "wherever a format is cut, formatting again if open refuses the chip gives a log that fills" {

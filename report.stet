@@ -1,7 +1,9 @@
 // How a log has spent its chip's pages.
 
 pub data Report {
-  // These add up to the log area.
+  // These add up to the log area. Records, padding and spoiled pages count from the log's
+  // beginning.
+  trimmed_pages: Size,  // Pages before the beginning, in the same block
   record_pages: Size,   // Pages of acknowledged records
   pending_pages: Size,  // Pages that were written for the next commit
   padding_pages: Size,
@@ -11,7 +13,7 @@ pub data Report {
 
   // The backup area as it is now.
   waiting_copies: Size,   // Copies that will be released when their partners are written
-  stranded_copies: Size,  // Copies that are held for good, as a partner's write was interrupted
+  stranded_copies: Size,  // Copies that await a trim, as a partner's write was interrupted
   backup_room: Size,
 
   // A released copy leaves no lasting trace, so this starts at 0 when a log is opened or formatted.
@@ -25,6 +27,7 @@ pub Report is Shown {
       padding     {@padding_pages}
       copies      {@waiting_copies} waiting, {@stranded_copies} stranded, {@copies_written} written
       spoiled     {@spoiled_pages}
+      trimmed     {@trimmed_pages}
       reserved    {@reserved_pages}
       free        {@free_pages} in the log, {@backup_room} in the backup area
       """

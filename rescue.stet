@@ -8,8 +8,8 @@ import ./pages { Header, PageNumber, header_size }
 import ./records
 import ./recovery
 
-// Visits the records of each commit that's whole and wasn't dropped, and returns the number of
-// gaps.
+// Visits the records of each commit that's whole and wasn't dropped, unless they were trimmed, and
+// returns the number of gaps.
 pub fn each_record<E>(geometry: Geometry, visit: fn([u8]) fails E) -> Size fails E | Fault {
   var bytes = List.filled(geometry.page_size, u8(0))
   area = Backup.scan(geometry, edit bytes)
@@ -21,9 +21,12 @@ pub fn each_record<E>(geometry: Geometry, visit: fn([u8]) fails E) -> Size fails
   for commit in history.ledger.commits {
     header = read_commit(area, commit, edit bytes, edit payloads) else continue
     found = records.split(payloads) else continue
-    if header.previous_start != last_visited { gaps += 1 }
+    begins_log = commit.start.page == history.trim?.beginning
+    if header.previous_start != last_visited and not begins_log { gaps += 1 }
     last_visited = commit.start.page
-    for record in found { visit(record) }
+    for index, record in found {
+      if commit.records.first + index >= history.ledger.kept.first { visit(record) }
+    }
   }
 
   gaps

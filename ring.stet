@@ -46,3 +46,8 @@ pub fn Ring.next_block(self, page: PageNumber) -> Size {
 
 // Returns the chip's own number for the block that the log's `page` is in.
 pub fn Ring.block_of(self, page: Size) -> Size { @place(page) / @block_size }
+
+// Whether a block is freed when the log's beginning moves from one page to another.
+pub fn Ring.frees_block(self, from: Size, to: Size) -> Bool {
+  @blocks > 1 and @block_start(to) > @block_start(from)
+}

@@ -36,6 +36,7 @@ test "the reading of 01:00 outlives its page" {
     padding     3
     copies      0 waiting, 1 stranded, 3 written
     spoiled     1
+    trimmed     0
     reserved    8
     free        9 in the log, 2 in the backup area
     """

@@ -4,7 +4,7 @@ import ../chips
 import ../flash { Geometry }
 import ../pairlog { Problem }
 import ../simulator { Damage }
-import ./letters { Device, TornPage }
+import ./letters { Device, TornPage, stray_bit }
 
 test "a ruined page that reads as erased comes back from its copy" {
   var device = Device.formatted()
@@ -63,8 +63,6 @@ test "a copy alone is enough to show that a page was written" {
   device.commit_each("c")
   expect device.open() == ["a", "c"]
 }
-
-const stray_bit = List.filled(63, u8(0xff)) + [0xfe]
 
 // A nearer one could be the work of cuts.
 test "a stray bit far beyond the log's end, in the same block, is refused" {

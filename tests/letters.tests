@@ -1,7 +1,7 @@
 // A small chip, and helpers for tests in which each record is one letter.
 
 import ../flash { Area, Fault, Flash, Geometry }
-import ../pairlog { RecordLog }
+import ../pairlog { Protection, RecordLog }
 import ../simulator { Chip, Damage, Remains }
 
 // 0 is paired with 2, 1 with 4, 3 with 6, and 5 with 7.
@@ -40,6 +40,14 @@ WriteCutter is Flash {
     with Flash = edit @chip { Flash.erase(area, block) }
   }
 }
+
+// Returns a record for each letter.
+pub fn one_each(letters: [u8]) -> List<List<u8>> { letters.map(letter => List.filled(1, letter)) }
+
+// These fill the log, as far as its reserve.
+pub const a_to_x = "abcdefghijklmnopqrstuvwx"
+
+pub const stray_bit = List.filled(63, u8(0xff)) + [0xfe]
 
 pub fn Device.formatted(shape: Geometry = geometry) -> Device {
   var chip = Chip(shape)
@@ -84,6 +92,23 @@ pub fn Device.tear(edit self, record: [u8]) -> TornPage {
   @weaken(page)
 }
 
+pub fn Device.trim(edit self, number: Int) -> ignorable Protection {
+  with Flash = edit @chip { @log.trim(number) }
+}
+
+// Cuts the power in the write of a trim's page.
+pub fn Device.cut_trim(edit self, number: Int, damage: Damage) {
+  var cutter = WriteCutter { chip: @chip, damage }
+  with Flash = edit cutter { expect @log.trim(number) fails Fault.power_lost }
+  @chip = cutter.chip
+}
+
+pub fn Device.tear_trim(edit self, number: Int) -> TornPage {
+  page = @next_page()
+  @cut_trim(number, nearly_done)
+  @weaken(page)
+}
+
 fn Device.weaken(edit self, page: Size) -> TornPage {
   torn = TornPage { page, bytes: @chip.peek(:log, page) }
   @chip.garble(:log, page)
@@ -124,7 +149,7 @@ pub fn Device.rescue(edit self) -> (List<List<u8>>, Int) {
   (found, gaps)
 }
 
-fn Device.changes(self) -> Int {
+pub fn Device.changes(self) -> Int {
   Area.all.sum(area => @chip.writes(area) + @chip.erases(area))
 }
 

@@ -28,7 +28,7 @@ test "a commit that has lost a page is left out whole" {
 test "a stray bit beyond the log's end costs nothing" {
   var device = Device.formatted()
   device.commit_each("abc")
-  device.chip.poke(:log, each(6, 20), List.filled(63, u8(0xff)) + [0xfe])
+  device.chip.poke(:log, each(6, 20), letters.stray_bit)
   expect device.rescue() == (["a", "b", "c"], 0)
 }
 

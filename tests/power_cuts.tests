@@ -1,5 +1,5 @@
-// Runs the log through appends, commits and power cuts, and checks the rules in NOTES.md as it
-// goes.
+// Runs the log through appends, commits, trims and power cuts, and checks the rules in NOTES.md as
+// it goes.
 
 import random
 import ../chips
@@ -22,13 +22,23 @@ type Step =
   | append(RecordSize)
   | append_blank(RecordSize)
   | commit
+  | trim_oldest(RecordSize)
+  | trim_all_but(Few)
   | reopen
   | heal
   | heal_some
   | fail_read(after: u8)
 
-// All of a log's records, and how many pages they take.
-data Contents { records: List<List<u8>> = [], pages: Int = 0 }
+// A commit's pages, and the number after that of its last record.
+data Saved { start: Int, end: Int, next_number: Int }
+
+// Every record since the format, the number of the first that's kept, and the commits from the
+// log's beginning on.
+data Contents { records: List<List<u8>> = [], first: Int = 0, commits: List<Saved> = [] }
+
+fn Contents.kept(self) -> [List<u8>] { @records[@first..] }
+fn Contents.beginning(self) -> Int? { @commits.first()?.start }
+fn Contents.pages(self) -> Int { @commits.sum(commit => commit.end - commit.start) }
 
 // A commit that failed after its last page was at least partly written, and what the log would have
 // held if it hadn't.
@@ -57,7 +67,6 @@ fn run(shape: Geometry, steps: [Step], cuts: [Cut]) {
   trial.arm_next_cut()
   for step in steps {
     trial.perform(step) catch Fault(_) {
-      if step is :commit { trial.note_attempt() }
       trial.arm_next_cut()
       trial.reopen()
     }
@@ -78,6 +87,8 @@ fn Trial.perform(edit self, step: Step) {
     :append(size) => @append(@rng.bytes(@scaled(size)))
     :append_blank(size) => @append(List.filled(@scaled(size), u8(0xff)))
     :commit => @commit()
+    :trim_oldest(count) => @trim(@acknowledged.first + count - 1)
+    :trim_all_but(count) => @trim(@acknowledged.records.size - count)
     :reopen => @reopen()
     :heal | :heal_some => {
       if @can_heal { @referee.heal(() => step is :heal or @rng.chance(0.4)) }
@@ -111,7 +122,51 @@ fn Trial.append(edit self, record: [u8]) {
 }
 
 fn Trial.commit(edit self) {
-  end = @pending_start + @pages_for(@pending)
+  if not @pending.is_empty() { return @save(@with_pending(), none) }
+
+  writes = @referee.chip.writes(:log)
+  with Flash = edit @referee { expect @log.commit() == :not_needed }
+  expect @referee.chip.writes(:log) == writes
+  @start_commit()
+}
+
+fn Trial.trim(edit self, number: Int) {
+  next_number = @acknowledged.records.size
+  if not @pending.is_empty() { return @expect_refusal(number, :uncommitted) }
+  if number > next_number { return @expect_refusal(number, :no_such_record) }
+
+  first = max(number, @acknowledged.first)
+  earlier = @acknowledged.commits
+  holder = earlier.find_where(commit => commit.next_number > first) else earlier.size
+  own = Saved { start: @pending_start, end: @pending_start + 1, next_number }
+  trimmed = Contents { ..@acknowledged, first, commits: earlier[holder..] + [own] }
+
+  geometry = @referee.chip.geometry
+  frees_block = geometry.log_blocks > 1
+    and trimmed.commits[0].start >= @referee.oldest_page() + geometry.pages_per_log_block
+  if not frees_block and first == @acknowledged.first {
+    with Flash = edit @referee { expect @log.trim(number) == :not_needed }
+    @start_commit()
+  } else if not frees_block and @pending_start == @referee.reserve_start() {
+    @expect_refusal(number, :full)
+  } else {
+    @save(trimmed, number)
+  }
+}
+
+fn Trial.expect_refusal(edit self, number: Int, expected: Problem) {
+  earlier = @log.report()
+  _ = with Flash = edit @referee { @log.trim(number) } catch Problem(problem) {
+    expect problem == expected and @log.report() == earlier
+    return
+  }
+
+  panic("a trim wasn't refused")
+}
+
+// Commits, or trims below a number, which should leave the log with these `contents`.
+fn Trial.save(edit self, take contents: Contents, trim_number: Int?) {
+  end = contents.commits[contents.commits.size - 1].end
   var exposed = 0, padding = 0
   for page in @pending_start..end {
     if @referee.partners(page).max() is some(partner) and partner >= end {
@@ -123,7 +178,14 @@ fn Trial.commit(edit self) {
   room = @referee.backup_room()
   earlier = @log.report()
   earlier_copies = @referee.chip.writes(:backup)
-  chosen = with Flash = edit @referee { @log.commit() }
+  earlier_page = copy @referee.written.get(end - 1)
+  chosen = with Flash = edit @referee {
+    if trim_number is some(number) { @log.trim(number) } else { @log.commit() }
+  } catch Fault(fault) {
+    if @referee.written.get(end - 1) != earlier_page { @note_attempt(contents, end) }
+    fail fault
+  }
+
   writes = (@referee.next_page - end, @referee.chip.writes(:backup) - earlier_copies)
   match chosen {
     :not_needed => expect exposed == 0 and writes == (0, 0)
@@ -135,24 +197,23 @@ fn Trial.commit(edit self) {
   }
 
   spent = @log.report()
-  expect (
-    spent.padding_pages - earlier.padding_pages,
-    spent.copies_written - earlier.copies_written,
-  ) == writes
-  if not @pending.is_empty() {
-    @acknowledged = @with_pending()
-    @attempts.clear()
+  expect spent.copies_written - earlier.copies_written == writes.1
+
+  // A trim may drop earlier padding too, so only the total that `start_commit` checks applies to
+  // it.
+  if trim_number is none {
+    expect spent.padding_pages - earlier.padding_pages == writes.0
   }
 
+  @acknowledged = contents
+  @attempts.clear()
+  @referee.beginning = @acknowledged.beginning()
   @start_commit()
 }
 
-fn Trial.note_attempt(edit self) {
-  end = @pending_start + @pages_for(@pending)
-  if end <= @referee.written.size {
-    last_page = @referee.written[end - 1]
-    @attempts.push(Attempt { contents: @with_pending(), start: @pending_start, end, last_page })
-  }
+fn Trial.note_attempt(edit self, take contents: Contents, end: Int) {
+  last_page = @referee.written.get(end - 1) else return
+  @attempts.push(Attempt { contents, start: @pending_start, end, last_page })
 }
 
 // Its block may have been erased since, and used for another commit.
@@ -167,12 +228,13 @@ fn Trial.reopen(edit self) {
   loop {
     tries += 1
     whole = @attempts.find_last_where(attempt => @is_whole(attempt))
-    @expect_rescue_of(if whole is some(index) { @attempts[index].contents } else { @acknowledged })
-    @referee.restart()
+    expected = if whole is some(index) { @attempts[index].contents } else { @acknowledged }
+    @expect_rescue_of(expected)
+    @referee.restart(expected.beginning())
     @earlier_backup_writes = @referee.chip.writes(:backup)
     @log = with Flash = edit @referee { RecordLog.open(geometry) } catch Fault(_) {
       // Erasing an empty log takes so long that it could use up all the cuts.
-      is_cut_held_back = tries >= 3 and whole is none and @acknowledged.pages == 0
+      is_cut_held_back = tries >= 3 and whole is none and @acknowledged.commits.is_empty()
       if not is_cut_held_back { @arm_next_cut() }
       continue
     }
@@ -194,11 +256,11 @@ fn Trial.reopen(edit self) {
     @attempts.remove_range(0, index + 1)
   }
 
-  expect found == @acknowledged.records
-  if @acknowledged.pages == 0 {
+  expect found == @acknowledged.kept()
+  if @acknowledged.commits.is_empty() {
     // The chip has been erased.
     @attempts.clear()
-    @referee.restart()
+    @referee.restart(none)
   }
 
   @start_commit()
@@ -212,23 +274,46 @@ fn Trial.expect_rescue_of(edit self, contents: Contents) {
     RecordLog.rescue(geometry, record => found.push(record))
   }
 
-  expect found == contents.records and gaps == 0
+  expect found == contents.kept() and gaps == 0
 }
 
 fn Trial.with_pending(self) -> Contents {
-  Contents {
-    records: @acknowledged.records + @pending,
-    pages: @acknowledged.pages + @pages_for(@pending),
+  records = @acknowledged.records + @pending
+  end = @pending_start + @pages_for(@pending)
+  commit = Saved { start: @pending_start, end, next_number: records.size }
+  Contents { records, first: @acknowledged.first, commits: @acknowledged.commits + [commit] }
+}
+
+// This too goes around the referee.
+fn Trial.expect_numbered_records(edit self) {
+  from = @rng.between(@acknowledged.first - 1, @acknowledged.records.size + 1)
+  var expected = max(from, @acknowledged.first)
+  with Flash = edit @referee.chip {
+    @log.each_from(from, (number, record) => {
+      expect number == expected and record == @acknowledged.records[number]
+      expected += 1
+    })
   }
+
+  expect expected == max(from, @acknowledged.records.size)
 }
 
 fn Trial.start_commit(edit self) {
+  expect @log.first_number() == @acknowledged.first
+  expect @log.next_number() == @acknowledged.records.size
+  @expect_numbered_records()
+
   spent = @log.report()
-  expect spent.record_pages == @acknowledged.pages and spent.pending_pages == 0
+  beginning = @acknowledged.beginning() else 0
+  expect spent.trimmed_pages == beginning - @referee.oldest_page()
+  expect spent.record_pages == @acknowledged.pages() and spent.pending_pages == 0
   expect spent.padding_pages == @referee.padding_pages()
   expect spent.free_pages == @referee.reserve_start() - @referee.next_page
   expect (spent.waiting_copies, spent.stranded_copies) == @referee.needed_copy_counts()
-  expect spent.spoiled_pages == @referee.next_page - @acknowledged.pages - @referee.padding_pages()
+  expect spent.spoiled_pages - @referee.spoiled_reserve
+    == @referee.next_page - beginning - @acknowledged.pages() - spent.padding_pages
+  expect spent.reserved_pages + @referee.spoiled_reserve
+    == @referee.oldest_page() + @referee.chip.geometry.pages(:log) - @referee.reserve_start()
   expect @referee.backup_room() <= spent.backup_room <= @referee.most_backup_room()
   expect spent.copies_written == @referee.chip.writes(:backup) - @earlier_backup_writes
 
@@ -420,6 +505,60 @@ test "the rules hold when many commits in a row are torn, and heal in any order"
 }
 
 test "that holds from any seed" (seed: u64) { run_with_rivals(seed) }
+
+// This takes a chip of three blocks round more than twice, and some of its trims use the reserve.
+fn trimming_workload() -> List<Step> {
+  var steps = List<Step>()
+  for trim in [Step.trim_all_but(1), :trim_all_but(0), :trim_all_but(2), :trim_all_but(0)] {
+    steps.extend(workload()[..6] + [:trim_oldest(2)] + workload()[6..] + [trim])
+  }
+
+  steps
+}
+
+test "the rules hold on every lap, wherever two cuts fall" {
+  set_time_limit(120s)
+  shape = Geometry { ..each(chips.staggered(), chips.in_threes()), log_blocks: 2 }
+  damage = Damage { remains: each(Remains.all) }
+  blanks_partners = each(false, true)
+  for first in 0..100 {
+    for second in 0..3 {
+      run(shape, trimming_workload(), [
+        Cut { after: u8(first), damage, blanks_partners },
+        Cut { after: u8(second), damage, blanks_partners },
+      ])
+    }
+  }
+}
+
+fn run_laps(seed: u64) {
+  var rng = random.new(seed), steps = List<Step>(), cuts = List<Cut>()
+  var shape = random_chip(edit rng)
+  while shape.pages_per_log_block > 16 or shape.page_size > 512 { shape = random_chip(edit rng) }
+  shape.log_blocks = rng.below(4)
+  heal_rate = 0.2 * F64(rng.below(3))
+  blank_rate = 0.3 * F64(rng.below(2))
+  for _ in 0..60 {
+    steps.push(:append(rng.below(if rng.chance(0.5) { 4 } else { 41 })))
+    if rng.chance(0.8) { steps.push(:commit) }
+    if rng.chance(heal_rate) { steps.push(:heal_some) }
+    if rng.chance(0.03) { steps.push(:fail_read(u8(rng.below(3)))) }
+    if rng.chance(0.3) { steps.push(:trim_all_but(rng.below(4))) }
+    if rng.chance(0.2) { steps.push(:trim_oldest(rng.below(6))) }
+    if rng.chance(0.1) { steps.push(:reopen) }
+    cut = random_cut(edit rng)
+    cuts.push(Cut { ..cut, blanks_partners: rng.chance(blank_rate) })
+  }
+
+  run(shape, steps, cuts)
+}
+
+test "the rules hold through many laps of trims, cuts and pages that heal" {
+  set_time_limit(120s)
+  run_laps(u64(each(0..500)))
+}
+
+test "they hold through laps from any seed" (seed: u64) { run_laps(seed) }
 
 // Padding tears page 3. Recovery then copies page 1, whose other partner is page 7.
 test "a copy that recovery makes is held if one of its page's partners was already torn" {

@@ -7,10 +7,13 @@ import ../simulator { Chip }
 pub data Referee {
   chip: Chip,
 
-  // What each used page of the log area was meant to hold, which is nothing if it was skipped.
+  // What each used page of the log was meant to hold, which is nothing if it was skipped. Pages
+  // count on from lap to lap.
   written: List<List<u8>> = [],
+  beginning: Int? = none,  // This is none while the log has no commits.
   next_page: Int = 0,
-  wiped: Set<Int> = Set(),        // Pages that an interrupted erase has left past healing.
+  spoiled_reserve: Int = 0,
+  wiped: Set<Int> = Set(),        // Pages that an erase, finished or not, has left past healing.
   blanks_partners: Bool = false,  // Whether a cut leaves its page's partners reading as erased.
   has_erased_too_soon: Bool = false,
   reads_until_fault: Size? = none,
@@ -26,9 +29,10 @@ pub Referee is Flash {
     into.copy_from(@chip.peek(area, page))
   }
 
-  fn write(edit self, area: Area, page: Size, bytes: [u8]) {
-    if area is :log { expect page == @next_page }
-    with Flash = edit @chip { Flash.write(area, page, bytes) } catch fault {
+  fn write(edit self, area: Area, place: Size, bytes: [u8]) {
+    page = @next_page
+    if area is :log { expect place == @place(page) }
+    with Flash = edit @chip { Flash.write(area, place, bytes) } catch fault {
       @chip.restart()
       if area is :log and not @is_blank(page) { @note_write(page, bytes) }
       if area is :log and @blanks_partners { @blank_partners(page) }
@@ -38,6 +42,7 @@ pub Referee is Flash {
     if area is :log {
       @note_write(page, bytes)
       @next_page += 1
+      @spoiled_reserve = 0
     }
   }
 
@@ -45,24 +50,38 @@ pub Referee is Flash {
     if area is :backup and not @can_spare(block) { @has_erased_too_soon = true }
     with Flash = edit @chip { Flash.erase(area, block) } catch fault {
       @chip.restart()
-      if area is :log { @note_partial_erase(block) }
+      if area is :log { @note_erase(block, is_finished: false) }
       fail fault
     }
 
-    if area is :log {
-      start = block * @block_size()
-      @written.truncate(start)
-      @wiped.retain(page => page < start)
-    }
+    if area is :log { @note_erase(block, is_finished: true) }
   }
 }
 
-// Garbling uses up the block, and can happen to complete a page that was half written.
-fn Referee.note_partial_erase(edit self, block: Int) {
-  end = (block + 1) * @block_size()
-  for page in end - @block_size()..end { @wiped.add(page) }
-  if not @is_blank(end - 1) { @written.grow_to(end, []) }
+// A log with commits may only erase the block that it comes to next, and only if that's been freed.
+fn Referee.note_erase(edit self, block: Int, is_finished: Bool) {
+  var start = block * @block_size()
+  lap = @chip.geometry.pages(:log)
+  if @beginning is not none {
+    start = @next_page.round_up(@block_size())
+    expect @place(start) == block * @block_size() and start - lap < @oldest_page()
+  }
+
+  end = start + @block_size()
+  for page in start..end { @wiped.extend([page, page - lap]) }
+  if is_finished {
+    @written.truncate(start)
+  } else if not @is_blank(end - 1) {
+    // Garbling uses up the block, and can happen to complete a page that was half written.
+    @written.grow_to(end, [])
+  }
 }
+
+fn Referee.place(self, page: Int) -> Int { page % @chip.geometry.pages(:log) }
+fn Referee.peek(self, page: Int) -> [u8] { @chip.peek(:log, @place(page)) }
+
+// Returns the first page of the block where the log begins.
+pub fn Referee.oldest_page(self) -> Int { (@beginning else 0) / @block_size() * @block_size() }
 
 fn Referee.block_size(self) -> Int { @chip.geometry.pages_per_log_block }
 
@@ -70,13 +89,32 @@ fn Referee.note_write(edit self, page: Size, bytes: [u8]) {
   @written.truncate(page)
   @written.grow_to(page, [])
   @written.push(bytes)
+  @wiped.swap_remove(page)
 }
 
-// Works out where a log that's opened now has to go on from. A block with a written page that reads
-// as erased may be half erased, so the log has to leave it.
-pub fn Referee.restart(edit self) {
-  @next_page = @written_end()
-  if not @blank_pages(@next_page).is_empty() { @next_page = @next_page.round_up(@block_size()) }
+// Works out where a log that's opened now has to go on from.
+pub fn Referee.restart(edit self, beginning: Int?) {
+  @beginning = beginning
+  @next_page = min(@used_end(), @reserve_start())
+  @spoiled_reserve = @used_reserve()
+}
+
+// A block with a written page that reads as erased may be half erased, so the log has to leave it.
+fn Referee.used_end(self) -> Int {
+  end = @written_end()
+  if @blank_pages(end).is_empty() { end } else { end.round_up(@block_size()) }
+}
+
+// Counts the pages that failed trims have used in a full log's reserve.
+fn Referee.used_reserve(self) -> Int {
+  start = @reserve_start()
+  if @next_page < start or @chip.geometry.log_blocks == 1 { return 0 }
+  if @used_end() > start { return @used_end() - start }
+
+  reserve = List.filled_by(@block_size(), position => start + position)
+  lap = @chip.geometry.pages(:log)
+  if reserve.any(page => page >= lap and @is_whole(page - lap)) { return 0 }
+  reserve.count(page => @peek(page)[..40].any(byte => byte != 0xff))
 }
 
 // A block in which nothing can be read is used again from its start.
@@ -90,7 +128,7 @@ fn Referee.written_end(self) -> Int {
 }
 
 pub fn Referee.reserve_start(self) -> Int {
-  max(@chip.geometry.log_blocks - 1, 1) * @chip.geometry.pages_per_log_block
+  @oldest_page() + max(@chip.geometry.log_blocks - 1, 1) * @chip.geometry.pages_per_log_block
 }
 
 // Returns the pages before `end` in its block that read as erased.
@@ -98,12 +136,12 @@ fn Referee.blank_pages(self, end: Int) -> List<Int> {
   List.filled_by(end % @block_size(), back => end - 1 - back).filter(page => @is_blank(page))
 }
 
-fn Referee.is_blank(self, page: Int) -> Bool { @chip.peek(:log, page).all(byte => byte == 0xff) }
+fn Referee.is_blank(self, page: Int) -> Bool { @peek(page).all(byte => byte == 0xff) }
 
 fn Referee.blank_partners(edit self, cut_page: Int) {
   blank = List.filled(@chip.geometry.page_size, u8(0xff))
-  for page in 0..cut_page {
-    if @partners(page).has(cut_page) { @chip.poke(:log, page, blank) }
+  for page in cut_page - cut_page % @block_size()..cut_page {
+    if @partners(page).has(cut_page) { @chip.poke(:log, @place(page), blank) }
   }
 
   @garble_if_unseen()
@@ -115,7 +153,7 @@ fn Referee.garble_if_unseen(edit self) {
   blanks = @blank_pages(end)
   is_seen = blanks.any(page => page < end - blanks.size or @can_read(page, page + 1))
   if not is_seen {
-    for page in blanks { @chip.garble(:log, page) }
+    for page in blanks { @chip.garble(:log, @place(page)) }
   }
 }
 
@@ -123,7 +161,7 @@ fn Referee.garble_if_unseen(edit self) {
 pub fn Referee.heal(edit self, is_chosen: fn() -> Bool) {
   for page, bytes in @written {
     if not bytes.is_empty() and not @wiped.has(page) and is_chosen() {
-      @chip.poke(:log, page, bytes)
+      @chip.poke(:log, @place(page), bytes)
     }
   }
 
@@ -180,10 +218,13 @@ fn Referee.can_spare(self, block: Int) -> Bool {
   @needed_copies(block).all(page => elsewhere.has(page))
 }
 
-// Counts the intact pages whose header gives a payload size of 0.
+// Counts the intact pages from the log's beginning on whose header says that they're padding.
 pub fn Referee.padding_pages(self) -> Int {
   var count = 0
-  for page, bytes in @written { count += Int(bytes.le16(16) == 0 and @is_whole(page)) }
+  for page in (@beginning else 0)..@next_page {
+    count += Int(@is_whole(page) and @peek(page)[18] == 4)
+  }
+
   count
 }
 
@@ -198,7 +239,9 @@ pub fn Referee.needed_copy_counts(self) -> (Int, Int) {
 fn Referee.needed_copies(self, block: Int) -> List<Int> {
   var needed = List<Int>()
   for bytes in @backup_pages(block) {
-    page = @written.find(bytes) else continue
+    page = Size.of(bytes.load_le64(4)) else continue
+    if page < @oldest_page() or @written.get(page) != bytes { continue }
+
     var is_safe = @is_whole(page)
     for partner in @partners(page) { is_safe = is_safe and @is_whole(partner) }
     if not is_safe { needed.push(page) }
@@ -215,7 +258,7 @@ pub fn Referee.can_read(self, start: Int, end: Int) -> Bool {
 }
 
 fn Referee.is_whole(self, page: Int) -> Bool {
-  page < @written.size and @chip.peek(:log, page) == @written[page]
+  page < @written.size and @peek(page) == @written[page]
 }
 
 fn Referee.is_torn(self, page: Int) -> Bool { page < @next_page and not @is_whole(page) }

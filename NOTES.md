@@ -19,12 +19,13 @@
 
 ## Other rules
 - A commit that failed may still be recovered, whole, by any `open` until a later `commit` succeeds. Once `open` has returned it, it counts as acknowledged, except that a later failed commit that comes to read whole takes its place. An unfinished commit settles nothing.
+- A failed trim that `open` has returned keeps its place once the log has reused what its rival needs. So if the newest commit replaced a trim that reads whole, has spoiled pages after it, and needs a page that's lost but that the trim doesn't need, the trim wins.
 - Each commit starts on a new page. The unused end of its last page counts as records in the report, and not as padding.
 - Padding wins a tie. Erases don't count toward a protection's cost, and one commit never mixes padding with copies.
 - A page with several partners keeps its copy until all of them are completely written.
 - Backup blocks take turns to be erased, across restarts too, so that they wear evenly.
 - A copy whose partner's write was interrupted is *stranded*, and is held until its block is freed.
-- `open` moves stranded copies into fewer backup blocks when there's room. No block is kept spare for that, so if they tie up every block, commits pad from then on.
+- `open` moves stranded copies into fewer backup blocks when there's room. No block is kept spare for that, so if they tie up every block, commits pad until a trim frees some. It leaves them for a later `open` if the newest commit is a trim that released some, and has a torn page after it.
 - Acknowledged records are numbered from 0 after a format, with no holes. A log that's trimmed of all its records keeps its numbering.
 - A trim is a commit of one page, and every rule about commits covers it. The log then *begins* at the commit that holds its first record, or at the trim's own page if it has none. The blocks before that are freed, and the log goes round the chip through them.
 - The block just before the one where the log begins is the *reserve*. `append` never reaches it, and a trim may use it only if it frees a block. A chip with one log block has no reserve, and frees nothing.

@@ -32,6 +32,12 @@ pub type History {
   pub readonly recent: List<Span> = [],
   recent_from: Size,
 
+  // The whole trims that the last commit passes over, latest first.
+  pub readonly passed_trims: List<PageNumber> = [],
+
+  // A commit that starts after this page is taken to be unfinished.
+  latest_start: PageNumber,
+
   // The earliest page to show that a commit is lost.
   pub readonly damage: Size? = none,
 
@@ -58,8 +64,12 @@ pub type History {
   claim @recent.is_empty() == (@ledger.record_pages() == 0)
 
 // Starts on a log whose pages are all before `end`.
-pub fn History.new(end: PageNumber, recent_from: Size = 0) -> History {
-  History { ledger: Ledger.empty_at(end), recent_from, counted_from: end }
+pub fn History.new(
+  end: PageNumber,
+  recent_from: Size = 0,
+  latest_start: PageNumber = 0,
+) -> History {
+  History { ledger: Ledger.empty_at(end), recent_from, latest_start, counted_from: end }
 }
 
 // Takes the next page back, with its header, or none if neither the page nor a copy is intact.
@@ -118,7 +128,7 @@ fn History.add_intact(edit self, page: Size, header: Header) {
     number: header.number,
     records: header.records,
     trim: if header.kind is :trim(trim) { trim } else { none },
-    is_whole: header.kind is not :records,
+    is_whole: header.kind is not :records and header.commit_start <= @latest_start,
   }
 }
 
@@ -137,7 +147,11 @@ fn History.judge(edit self, commit: Commit) {
   }
 
   is_wanted = @wanted_start() == commit.start
-  if @is_settled and not is_wanted { return }
+  if @is_settled and not is_wanted {
+    if commit.trim is not none and @ledger.commits.size == 1 { @passed_trims.push(commit.start) }
+    return
+  }
+
   if @lost is some(lost) and not commit.may_lead_to(lost) { return }
 
   if commit.is_whole {

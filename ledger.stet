@@ -100,3 +100,9 @@ pub fn Ledger.trim(edit self, count: Size, first_record: Size) {
 pub fn Ledger.ends_with_trim(self) -> Bool {
   @commits.last() is some(commit) and commit.records.first == commit.records.next
 }
+
+// Whether anything but padding has been written, or given up, since the newest commit.
+pub fn Ledger.ends_spoiled(self) -> Bool {
+  last = @commits.last() else return false
+  @end.page - last.end > @end.padding_pages - last.start.padding_pages
+}

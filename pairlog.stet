@@ -200,7 +200,7 @@ pub fn RecordLog.open(geometry: Geometry) -> RecordLog fails Fault | BadPair | P
 
   // The power may have failed before the last commit was protected, or a copy may have decayed.
   log.protect_recovered(found.exposed)
-  log.finish_recovery(found.broken)
+  log.finish_recovery(found.broken, is_contested: log.ledger.ends_spoiled() or found.torn_ahead > 0)
   log
 }
 
@@ -228,7 +228,7 @@ fn RecordLog.protect_recovered(edit self, exposed: [PageNumber]) {
 }
 
 // Decides again which copies are needed, now that the last commit is protected, and packs them.
-fn RecordLog.finish_recovery(edit self, broken: Set<Size>) {
+fn RecordLog.finish_recovery(edit self, broken: Set<Size>, is_contested: Bool) {
   claim before Flash.write { not has_chip_failed() }
   claim before Flash.erase { not has_chip_failed() }
   claim keeps_protection(old self, self)
@@ -237,7 +237,9 @@ fn RecordLog.finish_recovery(edit self, broken: Set<Size>) {
     @backup.holds(held.page) or recovery.is_finished(@pairing, broken, @next_page, held.page)
   }
 
-  @backup.release_before(@oldest_page())
+  oldest = @oldest_page()
+  frees_copies = @backup.copies.any(held => held.page < oldest)
+  @backup.release_before(oldest)
 
   // A page that was only just copied may have another partner that's already torn.
   @backup.settle(page => recovery.fate_of_copy(@pairing, broken, @next_page, page))
@@ -248,6 +250,9 @@ fn RecordLog.finish_recovery(edit self, broken: Set<Size>) {
 
   spec settled = self
   prove keeps_protection(old self, settled)
+
+  // A torn commit may yet take the place of the trim that freed them, and packing could erase them.
+  if frees_copies and is_contested { return }
 
   @needs_recovery = true
   @backup.gather_stranded(edit @buffer)
@@ -479,8 +484,7 @@ pub fn RecordLog.rescue<E>(geometry: Geometry, visit: fn([u8]) fails E) -> Size
   claim never uses Flash except [Flash.read, visit]
   claim if has_chip_failed() { fails }
 
-  _ = Pairing(geometry)  // Reading needs no table, but a bad one is refused by every call.
-  rescue.each_record(geometry, visit)
+  rescue.each_record(geometry, Pairing(geometry), visit)
 }
 
 // Says how the chip's pages have been spent. It doesn't read the chip.

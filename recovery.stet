@@ -1,14 +1,15 @@
 // Works out a log's state from its pages and the backup area together. It only reads.
 
 import ./backup { Backup }
-import ./blanks
 import ./extent { Extent }
 import ./flash { Flash, Geometry, has_chip_failed }
 import ./history { History }
+import ./ledger { Ledger }
 import ./pages { PageNumber }
 import ./pairing { Pairing }
 import ./problem { Problem }
 import ./protection { Span }
+import ./survey { Survey }
 
 pub data Recovered {
   history: History,
@@ -33,8 +34,9 @@ pub fn scan(geometry: Geometry, pairing: Pairing) -> Recovered {
 
   // A log is only called empty if its pages showed no records, and no sign of lost ones.
   claim if succeeds {
-    any read_history returned found {
-      found.damage is none and found.ledger.record_pages() == result.history.ledger.record_pages()
+    any survey.read_log returned found {
+      found.history.damage is none
+        and found.history.ledger.record_pages() == result.history.ledger.record_pages()
     }
   }
 
@@ -68,63 +70,50 @@ pub fn scan(geometry: Geometry, pairing: Pairing) -> Recovered {
   var bytes = List.filled(geometry.page_size, u8(0))
   var area = Backup.scan(geometry, edit bytes)
   reach = extent.find(area, edit bytes)
-
-  var broken = Set<Size>(), blank_pages = Set<Size>()
-  var history = read_history(area, reach, edit bytes, (page, is_blank) => {
-    broken.add(page)
-    if is_blank { blank_pages.add(page) }
-  })
-
-  if history.ledger.record_pages() == 0 and history.damage is none {
+  var found = survey.read_log(area, pairing, reach, edit bytes)
+  if found.history.ledger.record_pages() == 0 and found.history.damage is none {
     refuse_earlier_layout(geometry, edit bytes)
     area.settle(_ => :released)
     return Recovered { history: History(0), backup: area }
   }
 
   ring = area.ring
-  if history.damage is some(page) { fail Problem.damaged(ring.place(page)) }
+  if found.damage is some(page) { fail Problem.damaged(ring.place(page)) }
 
   // What failed trims have left in the reserve isn't part of the log, and the next one erases it.
-  beginning = history.ledger.beginning.page
-  reserve_start = ring.reserve_start(beginning)
-  if reach.end > reserve_start { history = leave_reserve(area, reach, history, edit bytes) }
-
-  next_page = history.ledger.end.page
-  span = Span { start: beginning, end: next_page }
-  if blanks.first_unexplained(pairing, area, blank_pages, span) is some(page) {
-    fail Problem.damaged(ring.place(page))
+  beginning = found.history.ledger.beginning.page
+  overrun = reach.end - ring.reserve_start(beginning)
+  if overrun > 0 {
+    found = leave_reserve(found.history.ledger, area, pairing, reach, edit bytes)
   }
+
+  Survey { history, broken, .. } = take found
+  next_page = history.ledger.end.page
 
   // A trim may not be protected yet. If a cut ruined it, the blocks that it freed would be needed.
-  area.release_before(
-    if history.ledger.ends_with_trim() { reach.start } else { ring.block_start(beginning) }
-  )
+  if not history.ledger.ends_with_trim() { area.release_before(ring.block_start(beginning)) }
   area.settle(page => fate_of_copy(pairing, broken, next_page, page))
   exposed = exposed_pages(pairing, area, history.recent, reach.written_end)
-  Recovered {
-    history,
-    backup: area,
-    next_page,
-    broken,
-    exposed,
-    torn_ahead: if reach.end > reserve_start {
-      reach.end - reserve_start
-    } else {
-      reach.torn_ahead
-    },
-  }
+  torn_ahead = if overrun > 0 { overrun } else { reach.torn_ahead }
+  Recovered { history, backup: area, next_page, broken, exposed, torn_ahead }
 }
 
-// Returns the same history, ending where its reserve starts.
-fn leave_reserve(area: Backup, reach: Extent, history: History, edit bytes: [u8]) -> History {
-  beginning = history.ledger.beginning.page
-  end: PageNumber = area.ring.reserve_start(beginning)
-  shorter = read_history(area, Extent { ..reach, written_end: end, end }, edit bytes, (_, _) => {})
-  is_same = shorter.damage is none
-    and shorter.ledger.beginning.page == beginning
-    and shorter.ledger.record_pages() == history.ledger.record_pages()
+// Reads the same log again, as far as the start of its reserve.
+fn leave_reserve(
+  ledger: Ledger,
+  area: Backup,
+  pairing: Pairing,
+  reach: Extent,
+  edit bytes: [u8],
+) -> Survey {
+  end: PageNumber = area.ring.reserve_start(ledger.beginning.page)
+  shorter = Extent { ..reach, written_end: end, end }
+  found = survey.read_up_to(ledger.last_start() else end, area, pairing, shorter, edit bytes)
+  is_same = found.damage is none
+    and found.history.ledger.beginning.page == ledger.beginning.page
+    and found.history.ledger.record_pages() == ledger.record_pages()
   if not is_same { fail Problem.damaged(area.ring.place(end)) }
-  shorter
+  found
 }
 
 // Records that an earlier version wrote can't be read, but they mustn't be erased as if they were
@@ -134,28 +123,6 @@ fn refuse_earlier_layout(geometry: Geometry, edit bytes: [u8]) {
     Flash.read(:log, page, edit bytes)
     if pages.is_in_earlier_layout(bytes) { fail Problem.damaged(page) }
   }
-}
-
-// Reads each page within reach, or its copy. `on_broken` gets each one that isn't intact itself,
-// and whether it reads as erased.
-pub fn read_history(
-  area: Backup,
-  reach: Extent,
-  edit bytes: [u8],
-  on_broken: fn(Size, Bool),
-) -> History {
-  claim if has_chip_failed() { fails }
-  claim if succeeds { result.ledger.end.page == reach.end }
-
-  var history = History(reach.end, area.ring.block_start(reach.written_end))
-  for page in reverse reach.start..reach.end {
-    original = pages.load(area.ring, page, edit bytes)
-    if original is none { on_broken(page, pages.is_erased(bytes)) }
-    history.add(page, original else area.load_copy(page, edit bytes))
-  }
-
-  history.finish()
-  history
 }
 
 fn exposed_pages(

@@ -5,16 +5,18 @@ import ./extent
 import ./flash { Fault, Geometry }
 import ./ledger { Commit }
 import ./pages { Header, PageNumber, header_size }
+import ./pairing { Pairing }
 import ./records
-import ./recovery
+import ./survey
 
 // Visits the records of each commit that's whole and wasn't dropped, unless they were trimmed, and
 // returns the number of gaps.
-pub fn each_record<E>(geometry: Geometry, visit: fn([u8]) fails E) -> Size fails E | Fault {
+pub fn each_record<E>(geometry: Geometry, pairing: Pairing, visit: fn([u8]) fails E) -> Size
+    fails E | Fault {
   var bytes = List.filled(geometry.page_size, u8(0))
   area = Backup.scan(geometry, edit bytes)
   reach = extent.find(area, edit bytes)
-  history = recovery.read_history(area, reach, edit bytes, (_, _) => {})
+  history = survey.read_log(area, pairing, reach, edit bytes).history
 
   // A weak page may fail its second read, so all of a commit is read before any of it is visited.
   var payloads = List<u8>(), last_visited: PageNumber? = none, gaps: Size = 0

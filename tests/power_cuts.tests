@@ -216,10 +216,12 @@ fn Trial.note_attempt(edit self, take contents: Contents, end: Int) {
   @attempts.push(Attempt { contents, start: @pending_start, end, last_page })
 }
 
-// Its block may have been erased since, and used for another commit.
+// Its block may have been erased since, and used for another commit. So may the blocks before it,
+// if a rival trim freed them, and then its reserve may have been used too.
 fn Trial.is_whole(self, attempt: Attempt) -> Bool {
-  @referee.can_read(attempt.start, attempt.end)
+  attempt.contents.commits.all(commit => @referee.can_read(commit.start, commit.end))
     and @referee.written[attempt.end - 1] == attempt.last_page
+    and not @referee.has_overrun(attempt.contents.commits[0].start)
 }
 
 fn Trial.reopen(edit self) {
@@ -531,11 +533,15 @@ test "the rules hold on every lap, wherever two cuts fall" {
   }
 }
 
-fn run_laps(seed: u64) {
-  var rng = random.new(seed), steps = List<Step>(), cuts = List<Cut>()
+fn small_chip(edit rng: random.Rng) -> Geometry {
   var shape = random_chip(edit rng)
   while shape.pages_per_log_block > 16 or shape.page_size > 512 { shape = random_chip(edit rng) }
-  shape.log_blocks = rng.below(4)
+  Geometry { ..shape, log_blocks: rng.below(4) }
+}
+
+fn run_laps(seed: u64) {
+  var rng = random.new(seed), steps = List<Step>(), cuts = List<Cut>()
+  shape = small_chip(edit rng)
   heal_rate = 0.2 * F64(rng.below(3))
   blank_rate = 0.3 * F64(rng.below(2))
   for _ in 0..60 {
@@ -559,6 +565,32 @@ test "the rules hold through many laps of trims, cuts and pages that heal" {
 }
 
 test "they hold through laps from any seed" (seed: u64) { run_laps(seed) }
+
+// Trims are torn too, and long commits that don't finish reuse the blocks that they free.
+fn run_with_rival_trims(seed: u64) {
+  var rng = random.new(seed), steps = List<Step>(), cuts = List<Cut>()
+  shape = small_chip(edit rng)
+  for _ in 0..30 {
+    steps.extend([:trim_all_but(rng.below(3)), :append(0), :commit, :heal_some])
+    if rng.chance(0.3) {
+      steps.extend(List.filled(rng.below(12), Step.append(40)) + [:heal_some])
+    }
+
+    for _ in 0..2 {
+      after = u8(if rng.chance(0.7) { 0 } else { rng.below(40) })
+      cuts.push(Cut { after, damage: Damage { ruins_partners: rng.chance(0.3) } })
+    }
+  }
+
+  run(shape, steps, cuts)
+}
+
+test "the rules hold when trims have rivals, and they heal in any order" {
+  set_time_limit(120s)
+  run_with_rival_trims(u64(each(0..500)))
+}
+
+test "they hold among rival trims from any seed" (seed: u64) { run_with_rival_trims(seed) }
 
 // Padding tears page 3. Recovery then copies page 1, whose other partner is page 7.
 test "a copy that recovery makes is held if one of its page's partners was already torn" {

@@ -257,6 +257,14 @@ pub fn Referee.can_read(self, start: Int, end: Int) -> Bool {
     and every page in start..end { @is_whole(page) or copies.has(@written[page]) }
 }
 
+// Whether a log with this beginning has been overwritten, or has a page of its reserve copied.
+pub fn Referee.has_overrun(self, beginning: Int) -> Bool {
+  start = @reserve_start() - @oldest_page() + beginning / @block_size() * @block_size()
+  copies = @backup_blocks().flat_map(block => @backup_pages(block))
+  @written_end() > start + @block_size()
+    or any page in start..@written.size { copies.has(@written[page]) }
+}
+
 fn Referee.is_whole(self, page: Int) -> Bool {
   page < @written.size and @peek(page) == @written[page]
 }

@@ -34,7 +34,7 @@
 - Without cuts, a log block is erased at most once a lap, however often the device restarts.
 - A commit that decays with no good copy makes `open` fail with `:damaged`, and only `rescue` reads the rest. That takes a later commit's page to show it. So if the newest commit decays, or the newest several do, they're taken for interrupted ones: they're dropped, and their pages count as spoiled.
 - Damage to trimmed pages, or to blocks that aren't in use, never makes `open` fail. Stray bits beyond the log's end in its last used block make it fail with `:damaged`, unless cuts explain the erased pages before them.
-- If a written page reads as erased, `open` gives up the rest of its block, and the copies that awaited those pages are stranded. If the newest commit has no other protection, it also writes one page of padding in the next block, or in the last block before the reserve makes copies if they fit.
+- If a written page reads as erased, `open` gives up the rest of its block, and the copies that awaited those pages are stranded. If the newest commit has no other protection, it also writes one page of padding in the next block and protects it, or in the last block before the reserve makes copies if they fit.
 - Rule 1 has a stated limit, for a failed commit that `open` has returned. It takes all of these: the commit is in the last block before the reserve, whose end was given up; the backup area has no room to copy it; the page that read as erased comes to read whole; and the next `open`, which then pads, is cut and ruins the commit.
 - A ruined page that reads as erased, with no copy or later page to show that it was written, is taken to be free. That's a stated limit too.
 - If a page decays while the log is open, and has no good copy, reading gives the records before it and then fails with `:damaged`. Padding that decays does no harm.

@@ -219,9 +219,12 @@ fn RecordLog.protect_recovered(edit self, exposed: [PageNumber]) {
   if exposed.is_empty() or @protect(exposed) is not :not_needed { return }
 
   // Their partners have been given up, but only a blank page shows that. If it came to read whole,
-  // a later recovery could write them after all. One page in the next block rules that out.
+  // a later recovery could write them after all. One page in the next block rules that out, so
+  // long as it can be read.
   if @next_page < @reserve_start() {
+    marker = Span { start: @next_page, end: @next_page + 1 }
     @pad(1)
+    _ = @protect(protection.exposed_pages(@pairing, marker, @next_page))
   } else if exposed.size <= @backup.room() {
     @back_up(exposed)
   }

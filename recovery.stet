@@ -93,7 +93,8 @@ pub fn scan(geometry: Geometry, pairing: Pairing) -> Recovered {
   // A trim may not be protected yet. If a cut ruined it, the blocks that it freed would be needed.
   if not history.ledger.ends_with_trim() { area.release_before(ring.block_start(beginning)) }
   area.settle(page => fate_of_copy(pairing, broken, next_page, page))
-  exposed = exposed_pages(pairing, area, history.recent, reach.written_end)
+  spans = history.recent + markers(area, reach.written_end, next_page, edit bytes)
+  exposed = exposed_pages(pairing, area, spans, reach.written_end)
   torn_ahead = if overrun > 0 { overrun } else { reach.torn_ahead }
   Recovered { history, backup: area, next_page, broken, exposed, torn_ahead }
 }
@@ -123,6 +124,20 @@ fn refuse_earlier_layout(geometry: Geometry, edit bytes: [u8]) {
     Flash.read(:log, page, edit bytes)
     if pages.is_in_earlier_layout(bytes) { fail Problem.damaged(page) }
   }
+}
+
+// Padding only starts a block where `open` wrote it to mark the one before as given up. Returns
+// that page if it starts the last block, since a cut may have come before it was protected.
+fn markers(
+  area: Backup,
+  written_end: PageNumber,
+  next_page: PageNumber,
+  edit bytes: [u8],
+) -> List<Span> {
+  start = area.ring.block_start(written_end)
+  is_marker =
+    start < next_page and area.load_page_or_copy(start, edit bytes)?.kind is some(:padding)
+  if is_marker { [Span { start, end: start + 1 }] } else { [] }
 }
 
 fn exposed_pages(

@@ -1,7 +1,7 @@
 // A page that a cut has ruined may read as erased.
 
 import ../chips
-import ../flash { Geometry }
+import ../flash { Fault, Geometry }
 import ../pairlog { Problem }
 import ../simulator { Damage }
 import ./letters { Device, TornPage, stray_bit }
@@ -52,6 +52,22 @@ test "a commit that open returns from such a block stays safe if the page heals 
   device.heal(ruined)
   device.chip.cut_power()
   expect device.open() == returned
+}
+
+// Only the padding in page 8 shows that the next block was reached, and the second cut ruins it.
+test "it stays safe if cuts also ruin every page in the next block" {
+  var device = Device.formatted(Geometry { ..chips.paired([(0, 2), (2, 3)]), page_size: 64 })
+  ruined = device.blank_first_of_two()
+  for _ in 0..2 {
+    expect device.open() == ["a", "b", "x"]
+    device.cut_commit("y", Damage {})
+  }
+
+  device.heal(ruined)
+  device.chip.cut_power(after: each(0..3))
+  _ = device.open() catch Fault(_) {}
+  device.chip.restart()
+  expect device.open() == ["a", "b", "x"]
 }
 
 test "a copy alone is enough to show that a page was written" {

@@ -218,11 +218,11 @@ fn Referee.can_spare(self, block: Int) -> Bool {
   @needed_copies(block).all(page => elsewhere.has(page))
 }
 
-// Counts the intact pages from the log's beginning on whose header says that they're padding.
+// Counts the readable pages from the log's beginning on whose header says that they're padding.
 pub fn Referee.padding_pages(self) -> Int {
   var count = 0
   for page in (@beginning else 0)..@next_page {
-    count += Int(@is_whole(page) and @peek(page)[18] == 4)
+    count += Int(@written.get(page)?.get(18) == 4 and @can_read(page, page + 1))
   }
 
   count

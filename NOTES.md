@@ -1,7 +1,7 @@
 # Notes
 
 ## Open questions
-- **On a chip of two log blocks, may the log begin just after a trim that fills its block?** With blocks of one page, or where a block's first and last pages are paired and the trim always pads, the trim takes one block and the other is reserved. By the letter of the rules, that log could never take a record again. Rule 12 is kept instead, so it begins at the next block.
+- **On a chip of two log blocks, may the log begin just after a trim that fills its block?** With blocks of one page, or where a block's first and last pages are paired and the trim always pads, the trim takes one block and the other is reserved. By the letter of the rules, that log could never take a record again. Rule 12 is kept instead, so it begins at the next block. If the trim only padded because the backup area was full, a second trim makes room.
 
 ## Rules that must always hold
 1. No acknowledged record that I haven't trimmed is lost when a later write or erase is interrupted, outside a format. That covers those that recovery makes, and a ruined page that reads as erased.
@@ -40,5 +40,5 @@
 - If a page decays while the log is open, and has no good copy, reading gives the records before it and then fails with `:damaged`. Padding that decays does no harm.
 - A commit whose header claims pages of an earlier commit, or of padding, also makes `open` fail with `:damaged`.
 - If `open` finds no whole commit, and no page that shows one to be lost, it erases the chip and gives an empty log with all its pages free, whatever else the chip holds. So a first commit that's torn or has decayed can't come back after that.
-- Any other chip that an interrupted `format` left is refused as `:damaged`, or opens with some of the old records.
+- Any other chip that an interrupted `format` left is refused as `:damaged`, or opens with some of the old records, which may be ones that were trimmed. If the log ends in the chip's last block, nothing in its first is intact, and one cut could have left the next page looking free, `open` gives up the rest of that last block.
 - A record may be empty, and has to be smaller than 4 GiB. A page has 32 to 65,536 bytes, of which 20 are its header.

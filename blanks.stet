@@ -31,7 +31,7 @@ pub fn first_unexplained(pairing: Pairing, area: Backup, blanks: Set<Size>, span
 
 // Whether the write of one of this page's partners may have begun. It needn't have left a mark, but
 // any pages between `written_end` and it are blank too, so it has to have ruined them as well.
-fn may_be_ruined(pairing: Pairing, page: PageNumber, written_end: PageNumber) -> Bool {
+pub fn may_be_ruined(pairing: Pairing, page: PageNumber, written_end: PageNumber) -> Bool {
   pairing.partners(page).any(partner => {
     every other in written_end..partner { pairing.can_ruin(partner, other) }
   })

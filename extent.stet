@@ -4,8 +4,10 @@
 // may be decay, or what's left of an erase, so the log erases it before it writes there.
 
 import ./backup { Backup }
+import ./blanks
 import ./flash { Flash }
 import ./pages { PageNumber, header_size }
+import ./pairing { Pairing }
 import ./ring { Ring }
 
 pub data Extent {
@@ -15,7 +17,7 @@ pub data Extent {
   torn_ahead: Size = 0,  // How many pages of the next block may be torn ones of this lap.
 }
 
-pub fn find(area: Backup, edit bytes: [u8]) -> Extent {
+pub fn find(area: Backup, pairing: Pairing, edit bytes: [u8]) -> Extent {
   ring = area.ring
   reached = page_of_last_block(area, edit bytes) else return Extent {}
   block_start = ring.block_start(reached)
@@ -32,14 +34,21 @@ pub fn find(area: Backup, edit bytes: [u8]) -> Extent {
     }
   }
 
+  // A format starts at the chip's first block. If that has been erased, the log may have gone on
+  // into it, and released the copy that was all that showed the next page here to be written.
+  is_next_wiped = ring.blocks > 1 and first_intact(ring, block_end, edit bytes) is none
+  may_hide_page = is_next_wiped
+    and ring.place(block_end) == 0
+    and blanks.may_be_ruined(pairing, written_end, written_end + 1)
+
   // A written page that reads as erased may have been ruined by a cut. But its block may instead be
   // half erased, and then it wouldn't be safe to write the rest of it.
-  is_given_up = first_blank < written_end
+  is_given_up = first_blank < written_end or may_hide_page
   Extent {
     start: max(block_end - ring.page_count, 0),
     written_end,
     end: if is_given_up { block_end } else { written_end },
-    torn_ahead: torn_pages(ring, block_end, edit bytes),
+    torn_ahead: if is_next_wiped { torn_pages(ring, block_end, edit bytes) } else { 0 },
   }
 }
 
@@ -65,11 +74,9 @@ fn first_intact(ring: Ring, start: PageNumber, edit bytes: [u8]) -> PageNumber? 
   none
 }
 
-// Counts the pages that may yet read whole, in a block that the log doesn't seem to have reached.
-// It has none if it still holds an earlier lap, and stray bits with no header aren't one.
+// Counts the pages that may yet read whole, in a block that has no intact one. Stray bits with no
+// header never will.
 fn torn_pages(ring: Ring, start: PageNumber, edit bytes: [u8]) -> Size {
-  if ring.blocks < 2 or first_intact(ring, start, edit bytes) is not none { return 0 }
-
   var count: Size = 0
   for page in start..start + ring.block_size {
     Flash.read(:log, ring.place(page), edit bytes)

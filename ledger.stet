@@ -28,8 +28,8 @@ pub type Ledger {
     @beginning.leads_to(start) and start.leads_to(@end) and start.page < @end.page
   }
 
-pub fn Ledger.empty_at(page: PageNumber) -> Ledger {
-  Ledger { beginning: Mark { page }, end: Mark { page } }
+pub fn Ledger.empty_at(page: PageNumber, kept: Numbers = Numbers {}) -> Ledger {
+  Ledger { beginning: Mark { page }, end: Mark { page }, kept }
 }
 
 pub fn Ledger.record_pages(self) -> Size { @end.record_pages - @beginning.record_pages }

@@ -201,6 +201,7 @@ pub fn RecordLog.open(geometry: Geometry) -> RecordLog fails Fault | BadPair | P
   // The power may have failed before the last commit was protected, or a copy may have decayed.
   log.protect_recovered(found.exposed)
   log.finish_recovery(found.broken, is_contested: log.ledger.ends_spoiled() or found.torn_ahead > 0)
+  log.pass_lone_trim()
   log
 }
 
@@ -391,7 +392,23 @@ pub fn RecordLog.trim(edit self, number: Int) -> Protection fails Fault | Proble
   @ledger.trim(dropped, first_record)
   @backup.release_before(@oldest_page())
   @spoiled_reserve = 0
+  @pass_lone_trim()
   chosen
+}
+
+// If there are two blocks, and every trim's page and padding fill one, the reserve would leave no
+// room for a record ever again. Such a log begins after its trim, and its next commit follows none.
+fn RecordLog.pass_lone_trim(edit self) {
+  is_lone = @ledger.ends_with_trim()
+    and @ledger.kept.first == @ledger.kept.next
+    and @ledger.padding_pages() == @ring.block_size - 1
+
+  // No copy is ever made either, so none can be left of a commit that fails in the next block.
+  always_pads = @backup.copies.is_empty() and (@ring.block_size <= 2 or @backup.room() == 0)
+  if @ring.blocks == 2 and is_lone and always_pads {
+    @ledger = Ledger.empty_at(@ledger.end.page, @ledger.kept)
+    @spoiled_reserve = 0
+  }
 }
 
 // Writes the last page of a commit or a trim, and protects all of its pages.

@@ -69,7 +69,7 @@ pub fn scan(geometry: Geometry, pairing: Pairing) -> Recovered {
 
   var bytes = List.filled(geometry.page_size, u8(0))
   var area = Backup.scan(geometry, edit bytes)
-  reach = extent.find(area, edit bytes)
+  reach = extent.find(area, pairing, edit bytes)
   var found = survey.read_log(area, pairing, reach, edit bytes)
   if found.history.ledger.record_pages() == 0 and found.history.damage is none {
     refuse_earlier_layout(geometry, edit bytes)

@@ -15,7 +15,7 @@ pub fn each_record<E>(geometry: Geometry, pairing: Pairing, visit: fn([u8]) fail
     fails E | Fault {
   var bytes = List.filled(geometry.page_size, u8(0))
   area = Backup.scan(geometry, edit bytes)
-  reach = extent.find(area, edit bytes)
+  reach = extent.find(area, pairing, edit bytes)
   history = survey.read_log(area, pairing, reach, edit bytes).history
 
   // A weak page may fail its second read, so all of a commit is read before any of it is visited.

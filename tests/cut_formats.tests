@@ -41,15 +41,17 @@ fn Device.cut_open(edit self, cut: Cut) {
 // The chip panics if this writes to a block that's only partly erased.
 fn Device.expect_refusal_or_sound_log(edit self) {
   var saved = @open() catch Problem(:damaged(_)) { return }
-  if saved.is_empty() { expect @log.report().free_pages == 24 }
+  if @log.next_number() == 0 { expect @log.report().free_pages == 24 }
 
   // Within a block of the old records, a cut mustn't cost any of them.
-  cuts_until = if saved.is_empty() { 0 } else { saved.size + 8 }
+  cuts_until = if @log.next_number() == 0 { 0 } else { saved.size + 8 }
   while @log.report().free_pages > 0 {
     if saved.size < cuts_until {
       var other = device_with(@chip)
       expect other.open() == saved
-      other.cut_commit("cut", Damage {})
+
+      // That may have given up the end of the chip's last block, and so filled the log.
+      if other.log.report().free_pages > 0 { other.cut_commit("cut", Damage {}) }
       expect other.open() == saved
     }
 
@@ -58,14 +60,30 @@ fn Device.expect_refusal_or_sound_log(edit self) {
   }
 
   expect @open() == saved
+
+  // The next lap reaches the blocks that the format had begun on.
+  for _ in 0..2 {
+    @trim(@log.next_number())
+    saved.clear()
+    while @log.report().free_pages > 0 {
+      @commit(["next"])
+      saved.push("next")
+    }
+
+    expect @open() == saved
+  }
 }
 
-// Commits each letter, but at a ! cuts a commit and opens the log again.
+// Commits each letter, but at a ! cuts a commit and opens the log again. At a - it trims all but
+// one record, if there's room to.
 fn chip_after(story: Str, shape: Geometry = letters.geometry) -> Chip {
   var device = Device.formatted(shape)
   for letter in story.bytes {
-    if device.log.report().free_pages == 0 { break }
-    if letter == '!' {
+    if letter == '-' {
+      _ = device.trim(device.log.next_number() - 1) catch Problem(:full) {}
+    } else if device.log.report().free_pages == 0 {
+      continue
+    } else if letter == '!' {
       device.cut_commit("!", Damage {})
       _ = device.open()
     } else {
@@ -89,9 +107,38 @@ test "wherever two formats are cut, open refuses the chip or gives a sound log" 
   }
 }
 
-fn cut_formats_at_random(seed: u64) {
+test "that holds wherever on a later lap the log begins and ends" {
+  set_time_limit(120s)
+  chip = chip_after("abcd-".repeat(each(5..13)) + "e".repeat(each(0, 6, 17)))
+  for cut in all_cuts() {
+    var device = device_with(chip)
+    device.cut_format(cut.after, cut.remains)
+    device.expect_refusal_or_sound_log()
+  }
+}
+
+// Only its copy shows that page 25 was written, and that's erased for a copy that's never made.
+test "it holds when the log seems to end in a freed block, at a page that only looks free" {
+  pairs = chips.paired([(1, 2), (1, 5)]).pairs
+  shape = Geometry { ..letters.geometry, pairs, backup_blocks: 1, pages_per_backup_block: 1 }
+  var device = Device.formatted(shape)
+  device.commit_each(letters.a_to_x)
+  device.trim(24)
+  device.commit_each("y")
+  device.cut_commit("!", Damage { remains: :untouched })
+  device.blank(25)
+  expect device.open() == ["y"]
+  device.trim(25)
+  device.cut_commit("z", Damage { remains: :untouched }, after: 2)
+
+  device.cut_format(after: 0, remains: each(Remains.all))
+  device.expect_refusal_or_sound_log()
+}
+
+fn cut_formats_at_random(seed: u64, trims: Bool) {
   var rng = random.new(seed), story = ""
-  for _ in 0..rng.below(24) {
+  for _ in 0..rng.below(if trims { 120 } else { 24 }) {
+    if trims and rng.chance(0.15) { story.push('-') }
     story.push(if rng.chance(0.6) { '!' } else { 'a' })
   }
 
@@ -105,12 +152,13 @@ fn cut_formats_at_random(seed: u64) {
   device.expect_refusal_or_sound_log()
 }
 
-test "that holds after other commits and cuts, and up to four formats" {
+test "that holds after other commits, trims and cuts, and up to four formats" {
   set_time_limit(120s)
-  for seed in 0..1000 { cut_formats_at_random(u64(seed)) }
+  trims = each(false, true)
+  for seed in 0..1000 { cut_formats_at_random(u64(seed), trims) }
 }
 
-test "that holds from any seed" (seed: u64) { cut_formats_at_random(seed) }
+test "that holds from any seed" (seed: u64, trims: Bool) { cut_formats_at_random(seed, trims) }
 
 // The unfinished commit has no pages, or a few, or some in each block that it can reach.
 test "wherever opening a log with no records is cut, twice, it still opens" {

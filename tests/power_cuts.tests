@@ -34,7 +34,12 @@ data Saved { start: Int, end: Int, next_number: Int }
 
 // Every record since the format, the number of the first that's kept, and the commits from the
 // log's beginning on.
-data Contents { records: List<List<u8>> = [], first: Int = 0, commits: List<Saved> = [] }
+data Contents {
+  records: List<List<u8>> = [],
+  first: Int = 0,
+  commits: List<Saved> = [],
+  lone_trim: Saved? = none,
+}
 
 fn Contents.kept(self) -> [List<u8>] { @records[@first..] }
 fn Contents.beginning(self) -> Int? { @commits.first()?.start }
@@ -226,6 +231,8 @@ fn Trial.is_whole(self, attempt: Attempt) -> Bool {
 
 fn Trial.reopen(edit self) {
   geometry = copy @referee.chip.geometry
+  if @acknowledged.lone_trim.take() is some(trim) { @acknowledged.commits = [trim] }
+
   var tries = 0, is_cut_held_back = false, whole: Size? = none
   loop {
     tries += 1
@@ -300,7 +307,24 @@ fn Trial.expect_numbered_records(edit self) {
   expect expected == max(from, @acknowledged.records.size)
 }
 
+// With two blocks, and no copies, a log begins after a trim that fills a block. Until its next
+// commit is saved, it needs that trim just as much.
+fn Trial.pass_lone_trim(edit self) {
+  geometry = @referee.chip.geometry
+  block_size = geometry.pages_per_log_block
+  if geometry.log_blocks != 2 or (block_size > 2 and geometry.backup_blocks > 0) { return }
+  if not @acknowledged.kept().is_empty() or @acknowledged.pages() == 0 { return }
+  if @referee.padding_pages() != block_size - 1 { return }
+
+  end = @referee.next_page
+  @acknowledged.lone_trim = @acknowledged.commits[0]
+  @acknowledged.commits[0] = Saved { ..@acknowledged.commits[0], start: end, end }
+  @referee.beginning = end
+  @referee.spoiled_reserve = 0
+}
+
 fn Trial.start_commit(edit self) {
+  @pass_lone_trim()
   expect @log.first_number() == @acknowledged.first
   expect @log.next_number() == @acknowledged.records.size
   @expect_numbered_records()

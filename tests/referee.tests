@@ -102,7 +102,19 @@ pub fn Referee.restart(edit self, beginning: Int?) {
 // A block with a written page that reads as erased may be half erased, so the log has to leave it.
 fn Referee.used_end(self) -> Int {
   end = @written_end()
-  if @blank_pages(end).is_empty() { end } else { end.round_up(@block_size()) }
+  is_safe = @blank_pages(end).is_empty() and not @could_format_hide(end)
+  if is_safe { end } else { end.round_up(@block_size()) }
+}
+
+// Whether the chip looks as it would if a cut had blanked this page of its last block, and a format
+// had then erased the first block, where the log had gone on.
+fn Referee.could_format_hide(self, page: Int) -> Bool {
+  lap = @chip.geometry.pages(:log)
+  first = page.round_up(@block_size()) - lap
+  if @chip.geometry.log_blocks == 1 or first < 0 or first % lap != 0 { return false }
+  if any other in first..first + @block_size() { @is_whole(other) } { return false }
+
+  @partners(page).any(partner => every other in page..partner { @partners(other).has(partner) })
 }
 
 // Counts the pages that failed trims have used in a full log's reserve.

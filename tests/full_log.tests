@@ -1,0 +1,67 @@
+// With two or more blocks, a full log can always be trimmed of everything and take records again.
+
+import random
+import ../flash { BlockPages, Fault, Geometry, Pair }
+import ../simulator { Damage, Remains }
+import ./letters { Device }
+
+// Tries to trim everything, with the power failing early in the trim, and perhaps in the recovery.
+fn Device.try_trim(edit self, edit rng: random.Rng) {
+  damage = Damage { remains: Remains.all[rng.below(4)], ruins_partners: rng.chance(0.8) }
+  @chip.cut_power(rng.below(5), damage)
+  _ = @trim(@log.next_number()) catch Fault(_) {}
+  @chip.restart()
+
+  @chip.cut_power(rng.below(3), damage)
+  _ = @open() catch Fault(_) {}
+  @chip.restart()
+  _ = @open()
+}
+
+fn fill_and_trim(seed: u64) {
+  var rng = random.new(seed), pairs = List<Pair>(), count = 0
+  block_size: BlockPages = 1 + rng.below(6)
+  for upper in 1..block_size {
+    if rng.chance(0.7) { pairs.push(Pair { lower: rng.below(upper), upper }) }
+  }
+
+  var device = Device.formatted(Geometry {
+    page_size: 64,
+    log_blocks: 2 + rng.below(2),
+    pages_per_log_block: block_size,
+    backup_blocks: rng.below(3),
+    pages_per_backup_block: 1 + rng.below(2),
+    pairs,
+  })
+
+  for _ in 0..6 {
+    // The first of these fails the test if the log is still full.
+    loop {
+      device.commit_each("a")
+      count += 1
+      if rng.chance(0.3) and device.log.report().free_pages > 0 {
+        device.cut_commit("!", Damage {})
+        _ = device.open()
+      }
+
+      if device.log.report().free_pages == 0 { break }
+    }
+
+    for _ in 0..rng.below(12) { device.try_trim(edit rng) }
+
+    // With two blocks, a trim that had no room for its copy can pad to the end of the only one that
+    // records could use. It frees that room, so the next doesn't.
+    device.trim(count)
+    shape = device.chip.geometry
+    if shape.log_blocks == 2 and shape.backup_blocks > 0 and block_size > 2 { device.trim(count) }
+    if rng.chance(0.5) { expect device.open().is_empty() }
+    expect device.numbers() == (count, count)
+  }
+}
+
+test "a full log takes records again, whatever its chip, and however many trims were cut" {
+  set_time_limit(120s)
+  fill_and_trim(u64(each(0..1000)))
+}
+
+test "that holds from any seed" (seed: u64) { fill_and_trim(seed) }

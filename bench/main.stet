@@ -1,4 +1,5 @@
 // Fills a simulated chip of 1 GiB, recovers it and reads it back, with commits of several sizes.
+// Then it trims the log round the chip.
 
 import pairlog { Problem, RecordLog }
 import pairlog/flash { Flash, Geometry }
@@ -47,11 +48,36 @@ fn measure(record_size: Size, records_per_commit: Int) {
   Console.print("  rescue {rescued - finished}")
 }
 
+// Keeps the log nearly full for three laps, with a trim after each commit.
+fn measure_laps() {
+  var log = RecordLog.format(geometry)
+  count = 3 * geometry.pages(:log) / 2
+  kept = geometry.pages(:log) / 2 - 1000
+
+  start = Clock.monotonic()
+  for number in 1..=count {
+    log.append("reading")
+    _ = log.commit()
+    _ = log.trim(number - kept)
+  }
+
+  written = Clock.monotonic()
+  log = RecordLog.open(geometry)
+  opened = Clock.monotonic()
+
+  var found = 0
+  log.each_from(0, (_, _) => { found += 1 })
+  if found != kept or log.next_number() != count { panic("the trims kept the wrong records") }
+  Console.print("{count} commits, each with a trim")
+  Console.print("  write {written - start}, recover {opened - written}")
+}
+
 fn main() {
   with Flash = Chip(geometry) {
     measure(32, records_per_commit: 1)
     measure(32, records_per_commit: 1000)
     measure(100_000, records_per_commit: 1)
     measure(1_000_000_000, records_per_commit: 1)
+    measure_laps()
   }
 }

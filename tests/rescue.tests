@@ -90,23 +90,21 @@ test "a commit whose page goes bad during the rescue is left out whole" {
 data Saved { records: List<List<u8>>, start: Int, pages: List<List<u8>> }
 
 // Commits two records, which together take this many pages.
-fn Device.save(edit self, page_count: Int, edit rng: random.Rng) -> Saved {
-  start = @next_page()
+fn Device.save(edit self, page_count: Int, edit rng: random.Rng, oldest_page: Int = 0) -> Saved {
+  start = oldest_page + @next_page()
   records: List<List<u8>> = [rng.bytes(8), rng.bytes(24 * page_count - 20)]
   @commit(records)
-  Saved {
-    records,
-    start,
-    pages: List.filled_by(page_count, at => copy @chip.peek(:log, start + at)),
-  }
+  Saved { records, start, pages: List.filled_by(page_count, at => copy @peek(start + at)) }
 }
+
+fn Device.peek(self, page: Int) -> [u8] { @chip.peek(:log, page % @chip.geometry.pages(:log)) }
 
 // Counts a commit's pages that are intact, or have a copy that is.
 fn Device.readable_pages(self, commit: Saved) -> Int {
   var count = 0
   for index, bytes in commit.pages {
     has_copy = any at in 0..@chip.geometry.pages(:backup) { @chip.peek(:backup, at) == bytes }
-    count += Int(has_copy or @chip.peek(:log, commit.start + index) == bytes)
+    count += Int(has_copy or @peek(commit.start + index) == bytes)
   }
 
   count
@@ -146,18 +144,21 @@ fn rescue_after_random_decay(seed: u64) {
   }
 
   device.decay(edit rng)
+  device.expect_rescue_of(commits)
+}
 
+fn Device.expect_rescue_of(edit self, commits: [Saved]) {
   var expected = List<List<u8>>(), gaps = 0, follows_loss = false
   for commit in commits {
-    is_whole = device.readable_pages(commit) == commit.pages.size
+    is_whole = @readable_pages(commit) == commit.pages.size
     if is_whole { expected.extend(commit.records) }
     gaps += Int(is_whole and follows_loss)
     follows_loss = not is_whole
   }
 
-  expect device.rescue() == (expected, gaps)
-  with Flash = Rewritable { chip: device.chip } {
-    log = RecordLog.open(device.chip.geometry) catch Problem(:damaged(_)) { return }
+  expect @rescue() == (expected, gaps)
+  with Flash = Rewritable { chip: @chip } {
+    log = RecordLog.open(@chip.geometry) catch Problem(:damaged(_)) { return }
     expect log.records() == expected and gaps == 0
   }
 }
@@ -172,6 +173,46 @@ test "that holds when the last page of padding looks free, or the first free pag
   seed: u64 = each(14593946721381648158, 1844665146192312639)
   rescue_after_random_decay(seed)
 }
+
+// Takes the log round the chip, and trims it in the middle of a commit. That trim stays readable.
+fn rescue_on_later_lap(seed: u64) {
+  var rng = random.new(seed), commits = List<Saved>()
+  var device =
+    Device.formatted(Geometry { ..letters.geometry, log_blocks: 6, backup_blocks: rng.below(3) })
+  for _ in 0..rng.below(40) {
+    _ = device.save(1 + rng.below(3), edit rng)
+    device.trim(device.log.next_number())
+  }
+
+  // With no cuts, every page has been written once.
+  for _ in 0..3 {
+    commits.push(
+      device.save(1 + rng.below(3), edit rng, device.chip.writes(:log) - device.next_page())
+    )
+  }
+
+  trim_page = device.chip.writes(:log) % 48
+  device.trim(device.log.next_number() - 3)
+  trim = TornPage { page: trim_page, bytes: device.peek(trim_page) }
+  commits.remove(0)
+  commits[0].records.remove(0)
+  commits.push(Saved { records: [], start: trim.page, pages: [trim.bytes] })
+  while device.log.report().free_pages >= 3 and rng.chance(0.9) {
+    commits.push(
+      device.save(1 + rng.below(3), edit rng, device.chip.writes(:log) - device.next_page())
+    )
+  }
+
+  device.decay(edit rng)
+  device.heal(trim)
+  device.expect_rescue_of(commits)
+}
+
+test "on any lap, a rescue gives the whole commits that weren't trimmed, and counts the gaps" {
+  for seed in 0..1000 { rescue_on_later_lap(u64(seed)) }
+}
+
+test "it does so from any seed" (seed: u64) { rescue_on_later_lap(seed) }
 
 // The commits' numbers wrap around at 256.
 test "a dropped commit is left out though the one that replaced it is lost, however long the log" {

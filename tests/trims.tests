@@ -121,6 +121,8 @@ test "the log goes round the chip, and erases each block once a lap"
   }
 }
 
+type Harm = garbled | blank | stray_bit
+
 test "damage only matters from the log's beginning on" {
   var device = Device.formatted()
   device.commit_each("abcdefghij")
@@ -133,6 +135,34 @@ test "damage only matters from the log's beginning on" {
   device.chip.garble(:log, 4)
   expect device.open() fails Problem.damaged(_)
   expect device.rescue() == (one_each("dfghijk"), 1)
+}
+
+test "on any lap, the log outlives damage to every page that's trimmed or in an unused block" {
+  var device = Device.formatted()
+  count = each(3..40)
+  for number in 1..=count {
+    device.commit_each("a")
+    device.trim(number - 2)
+  }
+
+  spent = device.log.report()
+  end = device.chip.writes(:log)
+  harm = each(Harm.all)
+  for page in end.round_up(8)..end - spent.record_pages + 32 {
+    match harm {
+      :garbled => device.chip.garble(:log, page % 32)
+      :blank => device.blank(page % 32)
+      :stray_bit => device.chip.poke(:log, page % 32, letters.stray_bit)
+    }
+  }
+
+  expect device.rescue() == (["a", "a"], 0) and device.open() == ["a", "a"]
+  for number in count..count + 20 {
+    device.commit_each("b")
+    device.trim(number)
+  }
+
+  expect device.open() == ["b"] and device.numbers() == (count + 19, count + 20)
 }
 
 test "a log whose first commit is lost is damaged, and a rescue counts the gap" {

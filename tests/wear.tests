@@ -30,6 +30,18 @@ test "a device that restarts for each record wears its backup blocks evenly" {
   expect_even_wear()
 }
 
+test "they wear evenly on every lap" {
+  _ = RecordLog.format(geometry)
+  for number in 0..500 {
+    var log = RecordLog.open(geometry)
+    log.append(filling(1))
+    _ = log.commit()
+    _ = log.trim(number)
+  }
+
+  expect_even_wear()
+}
+
 type PageCount = Int where 1 <= it <= 3
 data Commit { page_count: PageCount, restarts_first: Bool }
 

@@ -607,7 +607,7 @@ fn RecordLog.pad(edit self, count: Size) {
     invariant header_size <= @filled <= @buffer.size == old @buffer.size
     invariant @next_page == old @next_page + done and @reserve_start() == (old self).reserve_start()
 
-    @write_page(Header { kind: :padding, address: @next_page })
+    @write_page(Header { kind: :padding, address: @next_page, commit_start: @next_page })
     @ledger.add_padding()
   }
 }

@@ -49,6 +49,26 @@ test "numbers go past 2^32" {
   expect device.read_from((1 << 32) + 1) == "4294967297c"
 }
 
+test "the log goes on, and pads, past its 2^32nd page" {
+  var device = Device.formatted(Geometry { ..letters.geometry, backup_blocks: each(0, 2) })
+  var bytes = [u8(0); 64]
+  address = (1 << 32) - 32
+  pages.seal(edit bytes, Header {
+    kind: :trim(pages.Trim { first_record: 7, beginning: address }),
+    address,
+    commit_start: address,
+    records: Numbers { first: 7, next: 7 },
+  })
+
+  with Flash = edit device.chip { Flash.write(:log, 0, bytes) }
+  expect device.open().is_empty()
+  for number in 7..60 {
+    device.commit_each("a")
+    device.trim(number)
+    expect device.open() == ["a"] and device.numbers() == (number, number + 1)
+  }
+}
+
 const meter = Geometry {
   page_size: 2048,
   log_blocks: 16,

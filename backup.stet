@@ -58,6 +58,10 @@ pub fn Backup.erased(geometry: Geometry) -> Backup {
 
 // Reads the area, and holds every intact copy in it until `settle` says which are needed.
 pub fn Backup.scan(geometry: Geometry, edit bytes: [u8]) -> Backup {
+  claim if succeeds {
+    result.ring == Ring(geometry) and every held in result.copies { held.page <= pages.max_address }
+  }
+
   var area = Backup.erased(geometry)
   for block in 0..geometry.backup_blocks {
     for position in 0..area.block_size {

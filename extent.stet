@@ -5,7 +5,7 @@
 
 import ./backup { Backup }
 import ./blanks
-import ./flash { Flash }
+import ./flash { Flash, has_chip_failed }
 import ./pages { PageNumber, header_size }
 import ./pairing { Pairing }
 import ./ring { Ring }
@@ -17,7 +17,18 @@ pub data Extent {
   torn_ahead: Size = 0,  // How many pages of the next block may be torn ones of this lap.
 }
 
+pub spec fn Extent.is_on(self, ring: Ring) -> Bool {
+  @written_end <= @end <= 1 << 54
+    and @end <= @start + ring.page_count
+    and ring.starts_block(@start)
+    and @torn_ahead <= ring.reserve_size()
+}
+
 pub fn find(area: Backup, pairing: Pairing, edit bytes: [u8]) -> Extent {
+  proved require every held in area.copies { held.page <= pages.max_address }
+  claim if has_chip_failed() { fails }
+  claim if succeeds { result.is_on(area.ring) }
+
   ring = area.ring
   reached = page_of_last_block(area, edit bytes) else return Extent {}
   block_start = ring.block_start(reached)
@@ -54,6 +65,9 @@ pub fn find(area: Backup, pairing: Pairing, edit bytes: [u8]) -> Extent {
 
 // Returns a written page of the last block that the log reached, with no copied page after it.
 fn page_of_last_block(area: Backup, edit bytes: [u8]) -> PageNumber? {
+  proved require every held in area.copies { held.page <= pages.max_address }
+  claim if succeeds and result is some(page) { page <= pages.max_address }
+
   var found = area.copies.map(held => held.page)
   for block in 0..area.ring.blocks {
     if first_intact(area.ring, block * area.ring.block_size, edit bytes) is some(page) {
@@ -66,6 +80,8 @@ fn page_of_last_block(area: Backup, edit bytes: [u8]) -> PageNumber? {
 
 // Returns the first intact page, of any lap, in the chip's block where the log's `start` goes.
 fn first_intact(ring: Ring, start: PageNumber, edit bytes: [u8]) -> PageNumber? {
+  claim if succeeds and result is some(page) { page <= pages.max_address }
+
   for page in start..start + ring.block_size {
     header = pages.load_at(:log, ring.place(page), edit bytes) else continue
     if ring.place(header.address) == ring.place(page) { return header.address }
@@ -77,6 +93,8 @@ fn first_intact(ring: Ring, start: PageNumber, edit bytes: [u8]) -> PageNumber? 
 // Counts the pages that may yet read whole, in a block that has no intact one. Stray bits with no
 // header never will.
 fn torn_pages(ring: Ring, start: PageNumber, edit bytes: [u8]) -> Size {
+  claim if succeeds { result <= ring.block_size }
+
   var count: Size = 0
   for page in start..start + ring.block_size {
     Flash.read(:log, ring.place(page), edit bytes)

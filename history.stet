@@ -60,7 +60,6 @@ pub type History {
   claim @counted_from + @padding_in_gap <= @ledger.beginning.page
   claim if @reading is some(commit) { commit.start < commit.end <= @counted_from }
   claim every span in @recent { span.end <= @ledger.end.page }
-  claim @trim is none or @ledger.commits.size > 0
   claim @recent.is_empty() == (@ledger.record_pages() == 0)
 
 // Starts on a log whose pages are all before `end`.
@@ -95,7 +94,7 @@ pub fn History.add(edit self, page: Size, found: Header?) {
 // Call this once the first page has been added.
 pub fn History.finish(edit self) {
   is_complete = if @trim is some(trim) {
-    @ledger.trim(0, trim.first_record)
+    @ledger.drop_records(below: trim.first_record)
     @ledger.beginning.page == trim.beginning
   } else {
     @wanted_start() is none

@@ -23,6 +23,12 @@ pub type Ledger {
   pub readonly kept: Numbers = Numbers {},
 }
   claim @beginning.leads_to(@end) and Mark { page: 0 }.leads_to(@end)
+  claim every earlier in 0..@commits.size {
+    every later in earlier..@commits.size {
+      @commits[earlier].start.leads_to(@commits[later].start)
+    }
+  }
+
   claim every index in 0..@commits.size {
     start = @commits[index].start
     @beginning.leads_to(start) and start.leads_to(@end) and start.page < @end.page
@@ -45,6 +51,9 @@ pub fn Ledger.last_start(self) -> PageNumber? { @commits.last()?.start.page }
 // Counts the commits that have no record numbered `number` or more, and no such record before them.
 pub fn Ledger.commits_below(self, number: Int) -> Size {
   claim result <= @commits.size
+  claim if number >= @kept.next { result == @commits.size }
+
+  if number >= @kept.next { return @commits.size }
 
   var low: Size = 0, high: Size = @commits.size
   while low < high {
@@ -60,6 +69,7 @@ pub fn Ledger.commits_below(self, number: Int) -> Size {
 // Adds a commit, which has the pages up to `end` and the records up to `next_record`.
 pub fn Ledger.add_commit(edit self, end: PageNumber, next_record: Size) {
   proved require @end.page < end
+  claim @has_one_more(old self)
 
   records = Numbers { first: @kept.next, next: next_record }
   @commits.push_back(Commit { start: @end, end, records })
@@ -67,7 +77,17 @@ pub fn Ledger.add_commit(edit self, end: PageNumber, next_record: Size) {
   @end = Mark { ..@end, page: end, record_pages: @end.record_pages + (end - @end.page) }
 }
 
+// Whether this has the same commits, and then one that starts where they ended.
+pub spec fn Ledger.has_one_more(self, earlier: Ledger) -> Bool {
+  count = earlier.commits.size
+  @commits.size == count + 1
+    and @commits[count].start == earlier.end
+    and every index in 0..count { @commits[index] == earlier.commits[index] }
+}
+
 pub fn Ledger.add_padding(edit self) {
+  proved require @end.page + 1 < 1 << 55
+
   @end = Mark { ..@end, page: @end.page + 1, padding_pages: @end.padding_pages + 1 }
 }
 
@@ -85,16 +105,24 @@ pub fn Ledger.add_earlier(edit self, span: Span, records: Numbers, padding: Size
   if @commits.is_empty() { @kept.next = records.next }
   @kept.first = records.first
   @commits.push_front(Commit { start: @beginning, end: span.end, records })
+  prove every index in 1..@commits.size { @commits[index] == (old @commits)[index - 1] }
 }
 
-// Drops the first `count` commits, and the records numbered below `first_record`.
-pub fn Ledger.trim(edit self, count: Size, first_record: Size) {
+// Moves the beginning past the first `count` commits.
+pub fn Ledger.drop_commits(edit self, count: Size) {
   proved require count < @commits.size
+  claim @beginning == old @commits[count].start and @commits.size == old @commits.size - count
 
   @beginning = @commits[count].start
-  for _ in 0..count { @commits.pop_front() }
-  @kept.first = max(@kept.first, first_record)
+  for done in 0..count {
+    invariant @commits.size == old @commits.size - done
+    invariant every index in 0..@commits.size { @commits[index] == (old @commits)[index + done] }
+
+    @commits.pop_front()
+  }
 }
+
+pub fn Ledger.drop_records(edit self, below: Size) { @kept.first = max(@kept.first, below) }
 
 // Only a trim is a commit with no records.
 pub fn Ledger.ends_with_trim(self) -> Bool {

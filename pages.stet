@@ -57,18 +57,20 @@ pub data Header {
   payload_size: u16 = 0,
 }
 
-// Whether `page` is near enough for this header to say how far back it is.
-pub fn Header.can_name(self, page: PageNumber) -> Bool { 0 <= @address - page < 1 << 32 }
+// Whether a page of this size has room for the header, and for how far back each page that it names
+// is.
+pub spec fn Header.fits(self, page_size: Int) -> Bool {
+  @payload_size <= page_size - header_size
+    and @can_name(@commit_start)
+    and (if @previous_start is some(start) { @can_name(start) })
+    and (if @kind is :trim(trim) { page_size >= trim_size and @can_name(trim.beginning) })
+}
+
+spec fn Header.can_name(self, page: Int) -> Bool { 0 <= @address - page < 1 << 32 }
 
 // Finishes a page whose payload is already in place.
 pub fn seal(edit bytes: [u8], header: Header) {
-  require header.payload_size <= bytes.size - header_size
-  require if header.kind is :trim(trim) {
-    bytes.size >= trim_size and header.can_name(trim.beginning)
-  }
-
-  require header.can_name(header.commit_start)
-  require if header.previous_start is some(start) { header.can_name(start) }
+  proved require header.fits(bytes.size)
 
   previous_start = header.previous_start else header.address
   bytes[header_size..][header.payload_size..].fill(0)
@@ -91,6 +93,7 @@ pub fn seal(edit bytes: [u8], header: Header) {
 // Returns the header of a page, if the page is intact.
 pub fn unseal(bytes: [u8]) -> Header? {
   claim never panics
+  claim if result is some(header) { header.commit_start <= header.address <= max_address }
   claim if result is some(header) { header_size + header.payload_size <= bytes.size }
 
   if bytes.size < header_size { return none }
@@ -146,6 +149,9 @@ pub spec fn is_intact(bytes: [u8], page: Size) -> Bool {
 // Reads the log's `page` into `bytes`, and returns its header if it's intact.
 pub fn load(ring: Ring, page: Size, edit bytes: [u8]) -> Header? {
   claim if succeeds and result is some(header) { header_size + header.payload_size <= bytes.size }
+  claim if succeeds and result is some(header) {
+    is_intact(bytes, page) and header.commit_start <= page
+  }
 
   header = try load_at(:log, ring.place(page), edit bytes)
   if header.address == page { header } else { none }
@@ -154,6 +160,7 @@ pub fn load(ring: Ring, page: Size, edit bytes: [u8]) -> Header? {
 // Reads whichever page is at a place on the chip, and returns its header if it's intact.
 pub fn load_at(area: Area, place: Size, edit bytes: [u8]) -> Header? {
   claim if succeeds and result is some(header) { header_size + header.payload_size <= bytes.size }
+  claim if succeeds { result == unseal(bytes) }
 
   Flash.read(area, place, edit bytes)
   unseal(bytes)

@@ -20,7 +20,7 @@ import ./records { Unpacker, prefix_size }
 import ./recovery
 import ./report
 import ./rescue
-import ./ring { Ring }
+import ./ring { Ring, block_starts_are_apart, blocks_of_a_lap_differ }
 
 pub type BadPair = pairing.BadPair
 pub type Problem = problem.Problem
@@ -33,6 +33,7 @@ pub unique type RecordLog {
   backup: Backup,
   ring: Ring,
   next_page: Size = 0,
+  limit: PageNumber,   // Writes stop here, at the reserve, or after it while a trim frees a block.
   erased_until: Size,  // The pages from `next_page` up to this one can be written with no erase.
   ledger: Ledger = Ledger.empty_at(0),
   spoiled_reserve: Size = 0,  // The pages of the reserve that failed trims have used.
@@ -47,12 +48,18 @@ pub unique type RecordLog {
   // This is set while the chip is being written, so it stays set if that fails.
   needs_recovery: Bool = false,
 }
-  claim @ledger.end.page <= @next_page <= @reserve_start()
+  claim @ledger.end.page <= @next_page <= @limit
   claim header_size <= @filled <= @buffer.size and 52 <= @buffer.size <= 1 << 16
 
+  // No write or erase can come round to the block where the log begins.
+  claim @limit + @spoiled_reserve <= @oldest_page() + @ring.page_count
+  claim @next_page <= @erased_until <= @oldest_page() + @ring.page_count
+  claim @ring.starts_block(@erased_until) and @ring.starts_block(@limit)
+  claim @ring.block_size == @pairing.block_size()
+
   // What's been appended has a page to go in, and any page can be padded past its partners.
-  claim @filled == header_size or @next_page < @reserve_start()
-  claim @pairing.stays_within(@reserve_start())
+  claim @filled == header_size or @next_page < @limit
+  claim @pairing.stays_within(@limit)
 
   // A copy that will ever be released awaits its page's last partner, and is held until that's
   // written.
@@ -61,7 +68,20 @@ pub unique type RecordLog {
   }
 
   claim every method { identical(@pairing, old @pairing) and @ring == old @ring }
-  claim every method except [finish_recovery] { keeps_copies(old self, self) }
+  claim every method except [finish_recovery, trim, free_blocks] {
+    keeps_copies(old self, self, from: 0)
+  }
+
+  // Only a trim moves the log's beginning or its limit, and it leaves a whole block in reserve.
+  claim every method except [trim, free_blocks, raise_limit, pass_lone_trim] {
+    @ledger.beginning == old @ledger.beginning
+      and @limit == old @limit
+      and @ledger.kept.first == old @ledger.kept.first
+  }
+
+  claim every pub method {
+    if (old self).is_at_rest() and not @needs_recovery { @is_at_rest() }
+  }
 
   // A call that the chip lets down stops the log, and later ones leave the chip alone. These two
   // only cover the methods that edit it, so each of the others claims its own refusal.
@@ -86,12 +106,14 @@ pub fn RecordLog.format(geometry: Geometry) -> RecordLog fails Fault | BadPair u
   claim if succeeds { has_erased_chip(geometry) }
 
   table = Pairing(geometry)
+  ring = Ring(geometry)
   erase_chip(geometry)
   RecordLog {
     pairing: table,
     backup: Backup.erased(geometry),
-    ring: Ring(geometry),
-    erased_until: geometry.pages(:log),
+    ring,
+    limit: ring.reserve_start(0),
+    erased_until: ring.page_count,
     buffer: List.filled(geometry.page_size, 0),
   }
 }
@@ -114,7 +136,7 @@ pub fn RecordLog.open(geometry: Geometry) -> RecordLog fails Fault | BadPair | P
   claim if succeeds { result.is_for(geometry) }
 
   // A block can look erased when it isn't, so an empty log never relies on how the chip looks.
-  claim if succeeds and result.ledger.record_pages() == 0 {
+  claim if succeeds and result.ledger.record_pages() == 0 and result.ledger.end.page == 0 {
     has_erased_chip(geometry) and result.next_page == 0
   }
 
@@ -159,11 +181,13 @@ pub fn RecordLog.open(geometry: Geometry) -> RecordLog fails Fault | BadPair | P
     }
   }
 
-  // A copy that the scan kept is still held, unless the padding has since finished its page.
+  // A copy that the scan kept is still held, unless the padding has since finished its page, or its
+  // block has been freed.
   claim if succeeds {
     any recovery.scan returned found {
       every held in found.backup.copies {
         result.backup.holds(held.page)
+          or held.page < result.oldest_page()
           or recovery.is_finished(result.pairing, found.broken, result.next_page, held.page)
       }
     }
@@ -180,19 +204,22 @@ pub fn RecordLog.open(geometry: Geometry) -> RecordLog fails Fault | BadPair | P
   is_empty = found.history.ledger.record_pages() == 0
   if is_empty { erase_chip(geometry) }
 
-  is_full = found.next_page == ring.reserve_start(found.history.ledger.beginning.page)
+  limit = ring.reserve_start(found.history.ledger.beginning.page)
   var log = RecordLog {
     pairing: table,
     backup: found.backup,
     ring,
     next_page: found.next_page,
+    limit,
     erased_until: if is_empty { ring.page_count } else { ring.next_block(found.next_page) },
     ledger: found.history.ledger,
-    spoiled_reserve: if is_full { found.torn_ahead } else { 0 },
+    spoiled_reserve: if found.next_page == limit { found.torn_ahead } else { 0 },
     commit_number: found.history.next_number,
     next_record: found.history.ledger.kept.next,
     buffer: List.filled(geometry.page_size, 0),
   }
+
+  proof block_starts_are_apart(ring, limit, log.erased_until)
 
   // The rest of this block was once given up. A commit that was then torn in the next would outrank
   // those that are written here, if it came to read whole.
@@ -215,6 +242,7 @@ fn RecordLog.protect_recovered(edit self, exposed: [PageNumber]) {
     every page in exposed { @is_protected(page) }
   }
 
+  claim @has_nothing_pending() and keeps_commits(old @ledger, @ledger)
   claim if exposed.is_empty() { @next_page == old @next_page }
 
   if exposed.is_empty() or @protect(exposed) is not :not_needed { return }
@@ -222,7 +250,7 @@ fn RecordLog.protect_recovered(edit self, exposed: [PageNumber]) {
   // Their partners have been given up, but only a blank page shows that. If it came to read whole,
   // a later recovery could write them after all. One page in the next block rules that out, so
   // long as it can be read.
-  if @next_page < @reserve_start() {
+  if @next_page < @limit {
     marker = Span { start: @next_page, end: @next_page + 1 }
     @pad(1)
     _ = @protect(protection.exposed_pages(@pairing, marker, @next_page))
@@ -238,7 +266,9 @@ fn RecordLog.finish_recovery(edit self, broken: Set<Size>, is_contested: Bool) {
   claim keeps_protection(old self, self)
   claim @has_stranded(broken)
   claim every held in old @backup.copies {
-    @backup.holds(held.page) or recovery.is_finished(@pairing, broken, @next_page, held.page)
+    @backup.holds(held.page)
+      or held.page < @oldest_page()
+      or recovery.is_finished(@pairing, broken, @next_page, held.page)
   }
 
   oldest = @oldest_page()
@@ -287,7 +317,10 @@ pub fn RecordLog.append(edit self, record: [u8]) fails Fault | Problem uses Flas
     }
   }
 
-  claim if succeeds { @filled > header_size }
+  claim if succeeds {
+    @filled > header_size and @next_record == old @next_record + 1
+  }
+
   claim if fails and not has_chip_failed() {
     identical(self, old self) and Flash.write never called
   }
@@ -303,9 +336,9 @@ pub fn RecordLog.append(edit self, record: [u8]) fails Fault | Problem uses Flas
 
   var rest = record
   while not rest.is_empty() {
-    invariant @filled > header_size and @reserve_start() == (old self).reserve_start()
+    invariant @filled > header_size and @limit == old @limit
     invariant rest.size
-      <= (@reserve_start() - @next_page - 1) * (@buffer.size - header_size) + @buffer.size - @filled
+      <= (@limit - @next_page - 1) * (@buffer.size - header_size) + @buffer.size - @filled
 
     if @filled == @buffer.size { @write_records(:records) }
     count = min(rest.size, @buffer.size - @filled)
@@ -329,29 +362,19 @@ pub fn RecordLog.commit(edit self) -> Protection fails Fault | Problem uses Flas
     Backup.write_in,
     Backup.erase_if_idle,
   ]
+
   claim if succeeds and old @filled != header_size {
-    every page in old @ledger.end.page..=old @next_page { @is_protected(page) }
+    has_protected(old self, self, result) and has_counted(old self, self, result)
   }
 
-  // The choice is made as things stand once the last page is written, which may release copies.
-  claim if succeeds and old @filled != header_size {
-    end = old @next_page + 1
-    exposed = protection.exposed_in(@pairing, old @ledger.end.page, end, end)
-    still_held = (old @backup.copies).filter(held => held.awaits != old @next_page)
-    protection.is_cheapest(result, @pairing, exposed, end, (old @backup).room_beside(still_held))
-  }
-
-  // It writes its last page and what it chose, and nothing else. The report counts just those.
+  // It writes its last page and what it chose, and nothing else.
   claim if succeeds and old @filled != header_size {
     wrote(log_pages: 1 + result.padding_writes(), copies: result.copy_writes())
-      and @ledger.record_pages()
-        == (old @ledger).record_pages() + (old @next_page + 1 - old @ledger.end.page)
-      and @ledger.padding_pages() == (old @ledger).padding_pages() + result.padding_writes()
-      and @backup.writes == old @backup.writes + result.copy_writes()
   }
 
-  // Readers see those pages, and nothing is left over for the next commit.
-  claim if succeeds and old @filled != header_size { @has_nothing_pending() }
+  // Its records take the next numbers, and the earlier ones keep theirs.
+  claim @ledger.kept.first == old @ledger.kept.first and @next_record == old @next_record
+  claim if succeeds and old @filled != header_size { @ledger.kept.next == @next_record }
 
   claim if succeeds and old @filled == header_size {
     result is :not_needed and Flash.write never called
@@ -375,6 +398,49 @@ pub fn RecordLog.commit(edit self) -> Protection fails Fault | Problem uses Flas
 // Drops the records numbered below `number`, and frees the blocks before the first that's kept.
 // It's saved as a commit of one page, so if it fails, recovery finds either all of it or none.
 pub fn RecordLog.trim(edit self, number: Int) -> Protection fails Fault | Problem uses Flash {
+  spec is_allowed =
+    not old @needs_recovery and old @filled == header_size and number <= old @ledger.kept.next
+
+  spec drops_all = (old self).is_at_rest() and number == old @ledger.kept.next
+
+  claim if not old @needs_recovery and not is_allowed {
+    if old @filled != header_size {
+      fails Problem.uncommitted
+    } else {
+      fails Problem.no_such_record
+    }
+  }
+
+  // It's either refused, and changes nothing, or it's saved just as a commit is.
+  claim if fails and not @needs_recovery {
+    identical(self, old self) and RecordLog.finish_commit never called
+  }
+
+  claim never uses Flash except [RecordLog.finish_commit]
+  claim if succeeds and number > old @ledger.kept.first {
+    any RecordLog.finish_commit(_, kind) returned _ {
+      kind is :trim(saved) and saved.first_record == number
+    }
+  }
+
+  // It drops just the records below `number`, and no number is given out again.
+  claim if succeeds { @ledger.kept.first == max(number, old @ledger.kept.first) }
+  claim if (old self).is_at_rest() { @ledger.kept.next == old @ledger.kept.next }
+
+  // Nothing is freed until the trim is protected, and the blocks that are left lose no protection.
+  claim before Ledger.drop_commits { RecordLog.finish_commit returned _ }
+  claim before Backup.release_before { RecordLog.finish_commit returned _ }
+  claim keeps_protection(old self, self)
+  claim keeps_copies(old self, self, from: @oldest_page())
+
+  // However full the log is, only the chip can keep it from being trimmed of everything.
+  claim terminates
+  claim if is_allowed and drops_all and @ring.blocks > 1 and fails {
+    has_chip_failed() or pages.load returned none
+  }
+
+  claim if succeeds and drops_all and @ring.blocks > 2 { @next_page < @limit }
+
   if @needs_recovery { fail Problem.needs_recovery }
   if @filled != header_size { fail Problem.uncommitted }
   if number > @ledger.kept.next { fail Problem.no_such_record }
@@ -382,37 +448,121 @@ pub fn RecordLog.trim(edit self, number: Int) -> Protection fails Fault | Proble
   first_record = max(number, @ledger.kept.first)
   dropped = @ledger.commits_below(first_record)
   beginning = @ledger.commits.get(dropped)?.start.page else @ledger.end.page
-  if not @ring.frees_block(@ledger.beginning.page, beginning) {
-    if first_record == @ledger.kept.first { return :not_needed }
-    if @next_page == @reserve_start() { fail Problem.full }
-  }
+  frees_block = @ring.frees_block(@ledger.beginning.page, beginning)
+  if first_record == @ledger.kept.first and not frees_block { return :not_needed }
+
+  limit = if frees_block { @oldest_page() + @ring.page_count } else { @limit }
+  if @next_page == limit { fail Problem.full }
+  @raise_limit(limit)
 
   // Until its page is protected, a cut could undo the trim, so nothing is freed before that.
   chosen = @finish_commit(:trim(Trim { first_record, beginning }))
-  @ledger.trim(dropped, first_record)
-  @backup.release_before(@oldest_page())
-  @spoiled_reserve = 0
+  @free_blocks(dropped, first_record)
+  prove @ledger.beginning.page == beginning
+  proof block_starts_are_apart(@ring, (old self).oldest_page(), @oldest_page())
+  proof block_starts_are_apart(@ring, @oldest_page(), (old self).oldest_page())
+  prove if @ring.blocks <= 1 { @ring.page_count <= @ring.block_size }
+  prove frees_block or @oldest_page() == (old self).oldest_page()
+  prove if (old self).is_at_rest() { @is_at_rest() }
+
+  // The trim's padding ends in its own block.
+  spec partner = @pairing.exact_last_partner(old @next_page)
+  prove partner < @ring.block_start(old @next_page) + @ring.block_size
+  prove if drops_all { @next_page <= partner + 1 }
+  prove if @ring.blocks > 2 { @ring.page_count >= 3 * @ring.block_size }
+
   @pass_lone_trim()
   chosen
+}
+
+// Carries out a trim that's been saved, which drops this many whole commits.
+fn RecordLog.free_blocks(edit self, dropped: Size, first_record: Size) {
+  proved require dropped < @ledger.commits.size
+  claim keeps_protection(old self, self)
+  claim keeps_copies(old self, self, from: @oldest_page())
+  claim every held in @backup.copies { held.page >= @oldest_page() }
+  claim @ledger.beginning == old @ledger.commits[dropped].start and @ledger.end == old @ledger.end
+  claim @ledger.kept
+    == Numbers { ..old @ledger.kept, first: max(old @ledger.kept.first, first_record) }
+  claim @limit
+    == if @ring.frees_block(old @ledger.beginning.page, @ledger.beginning.page) {
+      @ring.reserve_start(@ledger.beginning.page)
+    } else {
+      old @limit
+    }
+
+  earlier = @ledger.beginning.page
+  @ledger.drop_commits(dropped)
+  @ledger.drop_records(below: first_record)
+  beginning = @ledger.beginning.page
+  @backup.release_before(@ring.block_start(beginning))
+  if @ring.frees_block(earlier, beginning) { @raise_limit(@ring.reserve_start(beginning)) }
+}
+
+// What was spoiled in the reserve is then within the limit, and is erased as the log reaches it.
+fn RecordLog.raise_limit(edit self, limit: Int) {
+  proved require @limit <= limit <= @oldest_page() + @ring.page_count
+  proved require @ring.starts_block(limit)
+
+  if limit > pages.max_address { panic("no chip lasts for 2^53 writes") }
+  @limit = limit
+  @spoiled_reserve = 0
 }
 
 // If there are two blocks, and every trim's page and padding fill one, the reserve would leave no
 // room for a record ever again. Such a log begins after its trim, and its next commit follows none.
 fn RecordLog.pass_lone_trim(edit self) {
+  claim @ledger.kept == old @ledger.kept and @ledger.end.page == old @ledger.end.page
+  claim if (old self).is_at_rest() { @is_at_rest() }
+  claim keeps_protection(old self, self)
+  claim identical(self, old self)
+    or @ring.blocks == 2
+      and @ledger.kept.first == @ledger.kept.next
+      and @oldest_page() > (old self).oldest_page()
+
   is_lone = @ledger.ends_with_trim()
     and @ledger.kept.first == @ledger.kept.next
     and @ledger.padding_pages() == @ring.block_size - 1
+    and @ring.frees_block(@ledger.beginning.page, @ledger.end.page)
 
   // No copy is ever made either, so none can be left of a commit that fails in the next block.
   always_pads = @backup.copies.is_empty() and (@ring.block_size <= 2 or @backup.room() == 0)
   if @ring.blocks == 2 and is_lone and always_pads {
     @ledger = Ledger.empty_at(@ledger.end.page, @ledger.kept)
-    @spoiled_reserve = 0
+    @raise_limit(@ring.reserve_start(@ledger.end.page))
   }
 }
 
 // Writes the last page of a commit or a trim, and protects all of its pages.
 fn RecordLog.finish_commit(edit self, kind: Kind) -> Protection {
+  proved require @next_page < @limit and @can_write(kind)
+  claim @ledger.kept.next == @next_record or fails and @ledger.kept.next == old @ledger.kept.next
+  claim never uses Flash except [
+    Flash.read,
+    RecordLog.write_page,
+    Backup.write_in,
+    Backup.erase_if_idle,
+  ]
+  claim if succeeds { @ledger.has_one_more(old @ledger) }
+  claim if succeeds { @next_page == old @next_page + 1 + result.padding_writes() }
+  claim keeps_protection(old self, self)
+  claim before Backup.release(_, written) {
+    Flash.write(:log, (old @ring).place(written)) returned _
+  }
+
+  claim if succeeds {
+    has_protected(old self, self, result) and has_counted(old self, self, result)
+  }
+
+  claim if succeeds {
+    wrote(log_pages: 1 + result.padding_writes(), copies: result.copy_writes())
+  }
+
+  claim terminates
+  claim if fails {
+    @needs_recovery and (has_chip_failed() or pages.load returned none)
+  }
+
   @write_records(kind)
   spec still_held = (old @backup.copies).filter(held => held.awaits != old @next_page)
 
@@ -530,8 +680,8 @@ pub fn RecordLog.report(self) -> Report fails Problem {
     pending_pages: @next_page - @ledger.end.page,
     padding_pages: @ledger.padding_pages(),
     spoiled_pages: @ledger.spoiled_pages() + @spoiled_reserve,
-    free_pages: @reserve_start() - @next_page,
-    reserved_pages: @ring.reserve_size() - @spoiled_reserve,
+    free_pages: @limit - @next_page,
+    reserved_pages: @oldest_page() + @ring.page_count - @limit - @spoiled_reserve,
     waiting_copies: @backup.copies.size - stranded_copies,
     stranded_copies,
     backup_room: @backup.room(),
@@ -542,12 +692,10 @@ pub fn RecordLog.report(self) -> Report fails Problem {
 // Returns the first page of the block where the log begins. All earlier ones have been freed.
 fn RecordLog.oldest_page(self) -> Size { @ring.block_start(@ledger.beginning.page) }
 
-fn RecordLog.reserve_start(self) -> Int { @ring.reserve_start(@ledger.beginning.page) }
-
 // No room is set aside for protection, since padding only takes pages that happen to be left.
 fn RecordLog.free_bytes(self) -> Int {
-  if @next_page == @reserve_start() { return 0 }
-  in_later_pages = (@reserve_start() - @next_page - 1) * (@buffer.size - header_size)
+  if @next_page == @limit { return 0 }
+  in_later_pages = (@limit - @next_page - 1) * (@buffer.size - header_size)
   in_buffer = @buffer.size - @filled
   if in_buffer < prefix_size { in_later_pages } else { in_later_pages + in_buffer }
 }
@@ -562,7 +710,7 @@ fn RecordLog.protect(edit self, exposed: [PageNumber]) -> Protection {
     Flash.write(:log, (old @ring).place(written)) returned _
   }
 
-  claim @has_nothing_pending()
+  claim @has_nothing_pending() and keeps_commits(old @ledger, @ledger)
   claim terminates
   claim if fails {
     @needs_recovery and (has_chip_failed() or pages.load returned none)
@@ -577,6 +725,7 @@ fn RecordLog.protect(edit self, exposed: [PageNumber]) -> Protection {
     room = (old @backup).room_beside(old @backup.copies)
     protection.is_cheapest(result, @pairing, exposed, old @next_page, room)
       and wrote(log_pages: result.padding_writes(), copies: result.copy_writes())
+      and @next_page == old @next_page + result.padding_writes()
       and @ledger.padding_pages() == (old @ledger).padding_pages() + result.padding_writes()
       and @backup.writes == old @backup.writes + result.copy_writes()
   }
@@ -592,7 +741,10 @@ fn RecordLog.protect(edit self, exposed: [PageNumber]) -> Protection {
 }
 
 fn RecordLog.pad(edit self, count: Size) {
-  proved require @has_nothing_pending() and @next_page + count <= @reserve_start()
+  proved require @has_nothing_pending() and @next_page + count <= @limit
+  claim before Flash.write { not has_chip_failed() }
+  claim before Flash.erase { not has_chip_failed() }
+  claim keeps_commits(old @ledger, @ledger)
   claim @has_nothing_pending()
   claim keeps_protection(old self, self)
   claim if succeeds {
@@ -605,7 +757,7 @@ fn RecordLog.pad(edit self, count: Size) {
   for done in 0..count {
     invariant @has_nothing_pending() and wrote(log_pages: done, copies: 0)
     invariant header_size <= @filled <= @buffer.size == old @buffer.size
-    invariant @next_page == old @next_page + done and @reserve_start() == (old self).reserve_start()
+    invariant @next_page == old @next_page + done and @limit == old @limit
 
     @write_page(Header { kind: :padding, address: @next_page, commit_start: @next_page })
     @ledger.add_padding()
@@ -614,6 +766,8 @@ fn RecordLog.pad(edit self, count: Size) {
 
 fn RecordLog.back_up(edit self, exposed: [PageNumber]) {
   proved require exposed.size <= @backup.room_beside(@backup.copies)
+  claim before Flash.write { not has_chip_failed() }
+  claim before Flash.erase { not has_chip_failed() }
   claim if fails {
     @needs_recovery and (has_chip_failed() or pages.load returned none)
   }
@@ -646,7 +800,7 @@ fn RecordLog.back_up(edit self, exposed: [PageNumber]) {
 }
 
 fn RecordLog.write_records(edit self, kind: Kind) {
-  proved require @next_page < @reserve_start()
+  proved require @next_page < @limit and @can_write(kind)
   claim keeps_protection(old self, self)
   claim if fails { has_chip_failed() }
   claim if succeeds {
@@ -666,13 +820,15 @@ fn RecordLog.write_records(edit self, kind: Kind) {
 
 // Every write to the log area goes through here.
 fn RecordLog.write_page(edit self, header: Header) {
-  proved require header.payload_size <= @buffer.size - header_size
-  proved require @next_page < @reserve_start()  // Nothing is written past the chip's end.
+  proved require header.fits(@buffer.size)
+  proved require @next_page < @limit
   claim keeps_protection(old self, self)
   claim before Flash.write(area, page) {
     area is :log and page == (old @ring).place(old @next_page)
   }
 
+  claim before Flash.write { not has_chip_failed() }
+  claim before Flash.erase { not has_chip_failed() }
   claim never uses Flash except [Flash.write, RecordLog.erase_next_block]
   claim @next_page == old @next_page + if succeeds { 1 } else { 0 }
   claim @filled == if succeeds { header_size } else { old @filled }
@@ -691,6 +847,28 @@ fn RecordLog.write_page(edit self, header: Header) {
 
 // A block is erased only as it's needed, since no restart could tell that its erase had finished.
 fn RecordLog.erase_next_block(edit self) {
+  proved require @erased_until < @oldest_page() + @ring.page_count
+
+  // No page of the log is in the block that it erases.
+  claim before Flash.erase(area, block) {
+    area is :log and every page in (old self).oldest_page()..old @next_page {
+      page % old @ring.page_count / old @ring.block_size != block
+    }
+  }
+
+  claim if succeeds {
+    Flash.erase(:log, (old @ring).block_of(old @erased_until)) returned _
+  }
+
+  claim @erased_until == old @erased_until + if succeeds { @ring.block_size } else { 0 }
+
+  prove every page in @oldest_page()..@next_page {
+    page % @ring.page_count / @ring.block_size
+      != @erased_until % @ring.page_count / @ring.block_size
+  } by {
+    blocks_of_a_lap_differ(@ring, @oldest_page(), page, @erased_until)
+  }
+
   @needs_recovery = true
   Flash.erase(:log, @ring.block_of(@erased_until))
   @needs_recovery = false
@@ -704,13 +882,52 @@ spec fn RecordLog.is_for(self, geometry: Geometry) -> Bool {
     and @ring.blocks == geometry.log_blocks
     and @ring.page_count == geometry.log_blocks * geometry.pages_per_log_block
     and @buffer.size == geometry.page_size
+    and @is_at_rest()
+}
+
+// What holds between calls. Records stop just one block short of the log's beginning, or at a lone
+// block's end, and no number is used up except by a record that awaits a commit.
+spec fn RecordLog.is_at_rest(self) -> Bool {
+  reserved = if @ring.blocks > 1 { @ring.block_size } else { 0 }
+  @limit + reserved == @oldest_page() + @ring.page_count
+    and (@filled > header_size or @has_nothing_pending() and @next_record == @ledger.kept.next)
+}
+
+spec fn RecordLog.can_write(self, kind: Kind) -> Bool {
+  if kind is :trim(trim) { @ledger.beginning.page <= trim.beginning <= @next_page }
+}
+
+// Whether each page of the commit that was pending is protected, by the cheapest way. That's judged
+// as things stand once its last page is written, which may release copies.
+spec fn has_protected(earlier: RecordLog, later: RecordLog, chosen: Protection) -> Bool {
+  start = earlier.ledger.end.page
+  end = earlier.next_page + 1
+  exposed = protection.exposed_in(later.pairing, start, end, end)
+  still_held = earlier.backup.copies.filter(held => held.awaits != earlier.next_page)
+  protection.is_cheapest(
+    chosen,
+    later.pairing,
+    exposed,
+    end,
+    earlier.backup.room_beside(still_held),
+  ) and every page in start..end { later.is_protected(page) }
+}
+
+// Whether the report has gained just that commit's pages and its protection. Readers then see those
+// pages, and nothing is left over for the next commit.
+spec fn has_counted(earlier: RecordLog, later: RecordLog, chosen: Protection) -> Bool {
+  own_pages = earlier.next_page + 1 - earlier.ledger.end.page
+  later.ledger.record_pages() == earlier.ledger.record_pages() + own_pages
+    and later.ledger.padding_pages() == earlier.ledger.padding_pages() + chosen.padding_writes()
+    and later.backup.writes == earlier.backup.writes + chosen.copy_writes()
+    and later.has_nothing_pending()
 }
 
 // What the pages that aren't written yet could hold, less what's in the buffer, and less any end of
 // it that's too short for a record's size.
 spec fn RecordLog.bytes_left(self) -> Int {
   used = if @buffer.size - @filled < prefix_size { @buffer.size } else { @filled }
-  (@reserve_start() - @next_page) * (@buffer.size - header_size) - (used - header_size)
+  (@limit - @next_page) * (@buffer.size - header_size) - (used - header_size)
 }
 
 spec fn RecordLog.has_nothing_pending(self) -> Bool {
@@ -736,6 +953,12 @@ spec fn keeps_protection(earlier: RecordLog, later: RecordLog) -> Bool {
   }
 }
 
+spec fn keeps_commits(earlier: Ledger, later: Ledger) -> Bool {
+  identical(later.commits, earlier.commits)
+    and later.kept == earlier.kept
+    and later.end.record_pages == earlier.end.record_pages
+}
+
 // Whether the chip has confirmed an erase of every block.
 spec fn has_erased_chip(geometry: Geometry) -> Bool {
   every area: Area {
@@ -748,10 +971,12 @@ spec fn wrote(log_pages: Int, copies: Int) -> Bool {
   Flash.write(:log).calls.size == log_pages and Flash.write(:backup).calls.size == copies
 }
 
-// Whether each copy is still held, unless the log has since written the page that it awaited.
-spec fn keeps_copies(earlier: RecordLog, later: RecordLog) -> Bool {
+// Whether each copy of a page `from` on is still held, unless the log has since written the page
+// that it awaited.
+spec fn keeps_copies(earlier: RecordLog, later: RecordLog, from: Int) -> Bool {
   earlier.next_page <= later.next_page and every held in earlier.backup.copies {
-    later.backup.copies.has(held)
+    held.page < from
+      or later.backup.copies.has(held)
       or held.awaits is some(partner) and earlier.next_page <= partner < later.next_page
   }
 }

@@ -9,6 +9,7 @@ import ./pages { PageNumber }
 import ./pairing { Pairing }
 import ./problem { Problem }
 import ./protection { Span }
+import ./ring { Ring }
 import ./survey { Survey }
 
 pub data Recovered {
@@ -28,8 +29,14 @@ pub fn scan(geometry: Geometry, pairing: Pairing) -> Recovered {
   claim Flash.write never called and Flash.erase never called
   claim if has_chip_failed() { fails }
   claim if succeeds {
-    result.history.ledger.end.page == result.next_page <= geometry.pages(:log)
+    result.history.ledger.end.page
+        == result.next_page
+        <= Ring(geometry).reserve_start(result.history.ledger.beginning.page)
       and result.history.damage is none
+  }
+
+  claim if succeeds {
+    result.next_page <= 1 << 54 and result.torn_ahead <= Ring(geometry).reserve_size()
   }
 
   // A log is only called empty if its pages showed no records, and no sign of lost ones.
@@ -41,7 +48,7 @@ pub fn scan(geometry: Geometry, pairing: Pairing) -> Recovered {
   }
 
   claim if succeeds and result.history.ledger.record_pages() == 0 {
-    result.next_page == 0 and result.exposed.is_empty()
+    result.next_page == 0 and result.exposed.is_empty() and result.torn_ahead == 0
   }
 
   claim if succeeds {
@@ -49,12 +56,13 @@ pub fn scan(geometry: Geometry, pairing: Pairing) -> Recovered {
       and every page in result.exposed { page < result.next_page }
   }
 
-  // Each page that has an intact copy keeps one, unless it can do without.
+  // Each page that has an intact copy keeps one, unless it can do without, or has been freed.
   claim if succeeds and result.history.ledger.record_pages() > 0 {
     any Backup.scan returned found {
       every held in found.copies {
         is_finished(pairing, result.broken, result.next_page, held.page)
           or result.backup.holds(held.page)
+          or held.page < found.ring.block_start(result.history.ledger.beginning.page)
       }
     }
   }
@@ -93,8 +101,13 @@ pub fn scan(geometry: Geometry, pairing: Pairing) -> Recovered {
   // A trim may not be protected yet. If a cut ruined it, the blocks that it freed would be needed.
   if not history.ledger.ends_with_trim() { area.release_before(ring.block_start(beginning)) }
   area.settle(page => fate_of_copy(pairing, broken, next_page, page))
-  spans = history.recent + markers(area, reach.written_end, next_page, edit bytes)
-  exposed = exposed_pages(pairing, area, spans, reach.written_end)
+  written_end = min(reach.written_end, next_page)
+  spans = history.recent + markers(area, written_end, next_page, edit bytes)
+  exposed = exposed_pages(pairing, area, spans, written_end)
+  prove every span in history.recent { spans.has(span) }
+  prove every span in spans { span.end <= next_page }
+  prove covers(pairing, area, history.recent, written_end, exposed)
+
   torn_ahead = if overrun > 0 { overrun } else { reach.torn_ahead }
   Recovered { history, backup: area, next_page, broken, exposed, torn_ahead }
 }
@@ -107,6 +120,16 @@ fn leave_reserve(
   reach: Extent,
   edit bytes: [u8],
 ) -> Survey {
+  proved require area.ring.reserve_start(ledger.beginning.page) < reach.end
+  claim if has_chip_failed() { fails }
+  claim if succeeds {
+    shorter = result.history.ledger
+    result.history.damage is none
+      and shorter.beginning.page == ledger.beginning.page
+      and shorter.end.page == area.ring.reserve_start(ledger.beginning.page)
+      and shorter.record_pages() == ledger.record_pages()
+  }
+
   end: PageNumber = area.ring.reserve_start(ledger.beginning.page)
   shorter = Extent { ..reach, written_end: end, end }
   found = survey.read_up_to(ledger.last_start() else end, area, pairing, shorter, edit bytes)
@@ -120,6 +143,8 @@ fn leave_reserve(
 // Records that an earlier version wrote can't be read, but they mustn't be erased as if they were
 // none.
 fn refuse_earlier_layout(geometry: Geometry, edit bytes: [u8]) {
+  claim if has_chip_failed() { fails }
+
   for page in 0..geometry.pages(:log) {
     Flash.read(:log, page, edit bytes)
     if pages.is_in_earlier_layout(bytes) { fail Problem.damaged(page) }
@@ -134,6 +159,11 @@ fn markers(
   next_page: PageNumber,
   edit bytes: [u8],
 ) -> List<Span> {
+  claim if has_chip_failed() { fails }
+  claim if succeeds {
+    every span in result { span.end <= next_page }
+  }
+
   start = area.ring.block_start(written_end)
   is_marker =
     start < next_page and area.load_page_or_copy(start, edit bytes)?.kind is some(:padding)

@@ -70,5 +70,7 @@ pub fn read_up_to(
 }
 
 pub spec fn Survey.is_of(self, reach: Extent) -> Bool {
-  @history.ledger.end.page == reach.end and (@damage is not none or @history.damage is none)
+  @history.ledger.end.page == reach.end
+    and @history.ledger.beginning.page >= min(reach.start, reach.end)
+    and (@damage is not none or @history.damage is none)
 }

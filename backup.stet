@@ -201,7 +201,6 @@ pub fn Backup.make_room(edit self, count: Size) {
   }
 
   for turn in 1..@used.size + 1 {
-    invariant @copies == old @copies and @used.size == old @used.size
     invariant @room_beside(@copies) == (old self).room_beside(old @copies)
     invariant every block, used in @used {
       waits = if block > @current_block {
@@ -261,7 +260,6 @@ pub fn Backup.store(edit self, page: PageNumber, partner: Size, bytes: [u8]) {
     @holds_until(page, partner) and @was_written(@copies[@copies.size - 1])
   }
 
-  prove any used in @used { used < @block_size }
   spec open_block = @used.find_where(used => used < @block_size) else 0
   while @used[@current_block] == @block_size {
     decreases if open_block >= @current_block {

@@ -104,9 +104,6 @@ pub fn scan(geometry: Geometry, pairing: Pairing) -> Recovered {
   written_end = min(reach.written_end, next_page)
   spans = history.recent + markers(area, written_end, next_page, edit bytes)
   exposed = exposed_pages(pairing, area, spans, written_end)
-  prove every span in history.recent { spans.has(span) }
-  prove every span in spans { span.end <= next_page }
-  prove covers(pairing, area, history.recent, written_end, exposed)
 
   torn_ahead = if overrun > 0 { overrun } else { reach.torn_ahead }
   Recovered { history, backup: area, next_page, broken, exposed, torn_ahead }

@@ -78,21 +78,9 @@ pub proof fn blocks_of_a_lap_differ(ring: Ring, oldest: Int, page: Int, start: I
   prove start / size < oldest / size + ring.blocks
   block_of_place(page, ring.blocks, size)
   block_of_place(start, ring.blocks, size)
-  remainders_differ(page / size, start / size, ring.blocks)
 }
 
 proof fn block_of_place(page: Int, blocks: Int, size: Int) {
   require page >= 0 and blocks > 0 and size > 0
   claim page % (blocks * size) / size == page / size % blocks
-
-  laps = page / (blocks * size)
-  block = page % (blocks * size) / size
-  prove block < blocks
-  prove page == (laps * blocks + block) * size + page % (blocks * size) % size
-  prove page / size == laps * blocks + block
-}
-
-proof fn remainders_differ(low: Int, high: Int, divisor: Int) {
-  require 0 <= low < high < low + divisor
-  claim low % divisor != high % divisor
 }

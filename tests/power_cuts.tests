@@ -630,11 +630,11 @@ test "a copy that recovery makes is held if one of its page's partners was alrea
 
 test "the rules hold when moved copies outlive an interrupted erase" { long_run(34265) }
 
-// Commits empty records. Each fills half of a page of 88 bytes, and zeros fill the rest. Now and
-// then a garbling starts just there, and so completes a page whose write was half done.
+// Commits empty records. Each fills half of a page of 88 bytes, and zeros fill the rest. The chip's
+// 218th garbling starts just there, and so completes a page whose write was half done.
 fn run_half_pages(geometry: Geometry, cuts: [Cut]) {
   var steps = List<Step>(), all_cuts = List<Cut>()
-  for _ in 0..450 {
+  for _ in 0..690 {
     steps.extend([:append(0), :commit])
     all_cuts.extend(cuts)
   }
@@ -646,7 +646,7 @@ const half_done = Cut { after: 0, damage: Damage { remains: :half_done } }
 
 test "the rules hold when one cut garbles a page that another tore, and so completes it" {
   set_time_limit(120s)
-  geometry = Geometry { ..chips.paired([(1, 2)]), log_blocks: 150, pages_per_log_block: 3 }
+  geometry = Geometry { ..chips.paired([(1, 2)]), log_blocks: 230, pages_per_log_block: 3 }
 
   // Each block is erased, and its first page is written, before the cuts.
   run_half_pages(geometry, [Cut { ..half_done, after: 2 }, half_done])

@@ -148,7 +148,9 @@ fn Backup.find(self, page: Size) -> Size? {
 // Reads the copy of the log's `page` into `bytes`, and returns its header if it's there and intact.
 pub fn Backup.load_copy(self, page: Size, edit bytes: [u8]) -> Header? {
   claim if succeeds and result is some(header) { header_size + header.payload_size <= bytes.size }
-  claim if succeeds and result is not none { pages.is_intact(bytes, page) }
+  claim if succeeds and result is some(header) {
+    pages.is_intact(bytes, page) and header.commit_start <= page
+  }
 
   header = try pages.load_at(:backup, try @find(page), edit bytes)
   if header.address == page { header } else { none }

@@ -39,7 +39,8 @@ internal spec fn has_chip_failed() -> Bool {
 // `upper` can ruin `lower`.
 pub data Pair { lower: Size, upper: Size }
 
-// A page's header counts bytes in 16 bits and pages in 32, which sets these limits.
+// A page's header counts bytes in 16 bits and a lap's pages in 32, and a trim takes 52 bytes, which
+// sets these limits.
 pub type PageSize = Int where 52 <= it <= 1 << 16
 pub type BlockPages = Int where 1 <= it <= 1 << 14
 pub type BlockCount = Int where 0 <= it < 1 << 18

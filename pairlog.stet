@@ -131,13 +131,17 @@ fn erase_chip(geometry: Geometry) {
 
 // Recovers the log that's on the chip, which needs the geometry that it was written with. Every
 // record that it finds counts as acknowledged from then on, within the limits in README.md. If it
-// finds none, and no sign that any were lost, it erases the chip.
+// finds no commit or trim, and no sign that any were lost, it erases the chip.
 pub fn RecordLog.open(geometry: Geometry) -> RecordLog fails Fault | BadPair | Problem uses Flash {
   claim if succeeds { result.is_for(geometry) }
 
   // A block can look erased when it isn't, so an empty log never relies on how the chip looks.
-  claim if succeeds and result.ledger.record_pages() == 0 and result.ledger.end.page == 0 {
-    has_erased_chip(geometry) and result.next_page == 0
+  claim if succeeds {
+    any recovery.scan returned found {
+      if found.history.ledger.record_pages() == 0 {
+        has_erased_chip(geometry) and result.next_page == 0
+      }
+    }
   }
 
   // A failed read says nothing about its page, so nothing may be decided or changed after one.

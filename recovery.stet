@@ -23,7 +23,7 @@ pub data Recovered {
   torn_ahead: Size = 0,  // The pages that failed writes have left in the next block.
 }
 
-// A log with no records is described as it will be once the chip is erased, which the caller has to
+// A log with no commits is described as it will be once the chip is erased, which the caller has to
 // do. Whatever is on it may be the work of an interrupted erase, so none of it is refused.
 pub fn scan(geometry: Geometry, pairing: Pairing) -> Recovered {
   claim Flash.write never called and Flash.erase never called
@@ -104,7 +104,6 @@ pub fn scan(geometry: Geometry, pairing: Pairing) -> Recovered {
   written_end = min(reach.written_end, next_page)
   spans = history.recent + markers(area, written_end, next_page, edit bytes)
   exposed = exposed_pages(pairing, area, spans, written_end)
-
   torn_ahead = if overrun > 0 { overrun } else { reach.torn_ahead }
   Recovered { history, backup: area, next_page, broken, exposed, torn_ahead }
 }

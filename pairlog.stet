@@ -68,7 +68,7 @@ pub unique type RecordLog {
   }
 
   claim every method { identical(@pairing, old @pairing) and @ring == old @ring }
-  claim every method except [finish_recovery, trim, free_blocks] {
+  claim every method except [protect_recovered, finish_recovery, trim, free_blocks] {
     keeps_copies(old self, self, from: 0)
   }
 
@@ -247,6 +247,7 @@ fn RecordLog.protect_recovered(edit self, exposed: [PageNumber]) {
   }
 
   claim @has_nothing_pending() and keeps_commits(old @ledger, @ledger)
+  claim keeps_copies(old self, self, from: @oldest_page())
   claim if exposed.is_empty() { @next_page == old @next_page }
 
   if exposed.is_empty() or @protect(exposed) is not :not_needed { return }
@@ -258,8 +259,10 @@ fn RecordLog.protect_recovered(edit self, exposed: [PageNumber]) {
     marker = Span { start: @next_page, end: @next_page + 1 }
     @pad(1)
     _ = @protect(protection.exposed_pages(@pairing, marker, @next_page))
-  } else if exposed.size <= @backup.room() {
-    @back_up(exposed)
+  } else {
+    // No more is written beside them, so a trim's copy can take the room that the trim frees.
+    @backup.release_before(@oldest_page())
+    if exposed.size <= @backup.room() { @back_up(exposed) }
   }
 }
 

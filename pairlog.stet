@@ -223,14 +223,18 @@ pub fn RecordLog.open(geometry: Geometry) -> RecordLog fails Fault | BadPair | P
     buffer: List.filled(geometry.page_size, 0),
   }
 
-  proof block_starts_are_apart(ring, limit, log.erased_until)
-
-  // The rest of this block was once given up. A commit that was then torn in the next would outrank
-  // those that are written here, if it came to read whole.
-  if found.torn_ahead > 0 and log.next_page < log.erased_until { log.erase_next_block() }
-
   // The power may have failed before the last commit was protected, or a copy may have decayed.
+  block_end = log.erased_until
   log.protect_recovered(found.exposed)
+
+  // The rest of this block may once have been given up. A commit that was then torn in the next
+  // would outrank those that are written here, if it came to read whole. This can't come sooner,
+  // since the next block may be one that an unprotected trim freed.
+  if found.torn_ahead > 0 and log.next_page < block_end and block_end == log.erased_until {
+    proof block_starts_are_apart(ring, limit, block_end)
+    log.erase_next_block()
+  }
+
   log.finish_recovery(found.broken, is_contested: log.ledger.ends_spoiled() or found.torn_ahead > 0)
   log.pass_lone_trim()
   log

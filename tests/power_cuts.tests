@@ -592,6 +592,8 @@ test "they hold through laps from any seed" (seed: u64) { run_laps(seed) }
 
 test "a trim that open can't pad after is copied to the room that it frees" { run_laps(5147) }
 
+test "open protects a trim before it erases a freed block that looks torn" { run_laps(122889) }
+
 // Trims are torn too, and long commits that don't finish reuse the blocks that they free.
 fn run_with_rival_trims(seed: u64) {
   var rng = random.new(seed), steps = List<Step>(), cuts = List<Cut>()

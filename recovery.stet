@@ -90,9 +90,9 @@ pub fn scan(geometry: Geometry, pairing: Pairing) -> Recovered {
 
   // What failed trims have left in the reserve isn't part of the log, and the next one erases it.
   beginning = found.history.ledger.beginning.page
-  overrun = reach.end - ring.reserve_start(beginning)
+  overrun = reach.end - found.end
   if overrun > 0 {
-    found = leave_reserve(found.history.ledger, area, pairing, reach, edit bytes)
+    found = leave_reserve(found.history.ledger, found.end, area, pairing, reach, edit bytes)
   }
 
   Survey { history, broken, .. } = take found
@@ -108,25 +108,24 @@ pub fn scan(geometry: Geometry, pairing: Pairing) -> Recovered {
   Recovered { history, backup: area, next_page, broken, exposed, torn_ahead }
 }
 
-// Reads the same log again, as far as the start of its reserve.
+// Reads the same log again, as far as `end`, where the failed trims start.
 fn leave_reserve(
   ledger: Ledger,
+  end: PageNumber,
   area: Backup,
   pairing: Pairing,
   reach: Extent,
   edit bytes: [u8],
 ) -> Survey {
-  proved require area.ring.reserve_start(ledger.beginning.page) < reach.end
   claim if has_chip_failed() { fails }
   claim if succeeds {
     shorter = result.history.ledger
     result.history.damage is none
       and shorter.beginning.page == ledger.beginning.page
-      and shorter.end.page == area.ring.reserve_start(ledger.beginning.page)
+      and shorter.end.page == end
       and shorter.record_pages() == ledger.record_pages()
   }
 
-  end: PageNumber = area.ring.reserve_start(ledger.beginning.page)
   shorter = Extent { ..reach, written_end: end, end }
   found = survey.read_up_to(ledger.last_start() else end, area, pairing, shorter, edit bytes)
   is_same = found.damage is none

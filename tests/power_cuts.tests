@@ -594,6 +594,8 @@ test "a trim that open can't pad after is copied to the room that it frees" { ru
 
 test "open protects a trim before it erases a freed block that looks torn" { run_laps(122889) }
 
+test "a failed trim that heals beside a half-erased reserve leaves a sound log" { run_laps(187813) }
+
 // Trims are torn too, and long commits that don't finish reuse the blocks that they free.
 fn run_with_rival_trims(seed: u64) {
   var rng = random.new(seed), steps = List<Step>(), cuts = List<Cut>()

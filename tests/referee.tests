@@ -97,6 +97,18 @@ pub fn Referee.restart(edit self, beginning: Int?) {
   @beginning = beginning
   @next_page = min(@used_end(), @reserve_start())
   @spoiled_reserve = @used_reserve()
+
+  // A block that was left half erased while it was the reserve is used again from its start.
+  end = @written_end()
+  start = max(end - 1, 0) / @block_size() * @block_size()
+  if any page in start..end { @is_blank(page) and not @could_cut_blank(page, end) } {
+    @next_page = min(@next_page, start)
+  }
+}
+
+// Whether one cut could have blanked this page, and left no mark from the page `end` on.
+fn Referee.could_cut_blank(self, page: Int, end: Int) -> Bool {
+  @partners(page).any(partner => every other in end..partner { @partners(other).has(partner) })
 }
 
 // A block with a written page that reads as erased may be half erased, so the log has to leave it.
@@ -114,7 +126,7 @@ fn Referee.could_format_hide(self, page: Int) -> Bool {
   if @chip.geometry.log_blocks == 1 or first < 0 or first % lap != 0 { return false }
   if any other in first..first + @block_size() { @is_whole(other) } { return false }
 
-  @partners(page).any(partner => every other in page..partner { @partners(other).has(partner) })
+  @could_cut_blank(page, page)
 }
 
 // Counts the pages that failed trims have used in a full log's reserve.

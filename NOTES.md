@@ -3,6 +3,7 @@
 ## Open questions
 - **On a chip of two log blocks, may the log begin just after a trim that fills its block?** With blocks of one page, or where a block's first and last pages are paired and the trim always pads, the trim takes one block and the other is reserved. By the letter of the rules, that log could never take a record again. Rule 12 is kept instead, so it begins at the next block. If the trim only padded because the backup area was full, a second trim makes room.
 - **May `open` spend a page to settle a trim that has a torn page after it?** It spends none, and judges from the chip whether a later failed commit can still take a failed trim's place (see below). That can go wrong in two rare ways, which both take a failed trim that heals. Decay in the pages that it would have dropped can pass for their reuse, and cost the newest commit. Or further cuts can wipe out every sign that a copy it released was erased, and leave the log `:damaged` if its rival heals too.
+- **Is the stated limit on the last block acceptable in one more place?** A block with nothing readable is now erased and used again. So the limit below also covers a failed commit, in any given-up block, that only comes to read whole once the log has gone on to the next, if cuts then ruin every page there. No test has reached this.
 
 ## Rules that must always hold
 1. No acknowledged record that I haven't trimmed is lost when a later write or erase is interrupted, outside a format. That covers those that recovery makes, and a ruined page that reads as erased.
@@ -32,13 +33,13 @@
 - The block just before the one where the log begins is the *reserve*. `append` never reaches it, and a trim may use it only if it frees a block. A chip with one log block has no reserve, and frees nothing.
 - A trim that uses the reserve always starts at its first page, and erases what failed trims left there. Until then the report counts those pages as spoiled, even their padding.
 - A block in which no page of this lap is intact, or has a copy, isn't in use. So outside the reserve, a commit that's torn in a block's first page spoils nothing: the block is erased again before it's written.
-- If the log ends partway through a block, and the next holds only pages that look torn, `open` erases that one at once.
+- If the log ends partway through a block, and the next holds only pages that look torn, `open` erases that one.
 - Without cuts, a log block is erased at most once a lap, however often the device restarts.
 - A commit that decays with no good copy makes `open` fail with `:damaged`, and only `rescue` reads the rest. That takes a later commit's page to show it. So if the newest commit decays, or the newest several do, they're taken for interrupted ones: they're dropped, and their pages count as spoiled.
 - Damage to trimmed pages, or to blocks that aren't in use, never makes `open` fail. Stray bits beyond the log's end in its last used block make it fail with `:damaged`, unless cuts explain the erased pages before them.
 - If a written page reads as erased, `open` gives up the rest of its block, and the copies that awaited those pages are stranded. If the newest commit has no other protection, it also writes one page of padding in the next block and protects it, or in the last block before the reserve makes copies if they fit.
 - Rule 1 has a stated limit, for a failed commit that `open` has returned. It takes all of these: the commit is in the last block before the reserve, whose end was given up; the backup area has no room to copy it; the page that read as erased comes to read whole; and the next `open`, which then pads, is cut and ruins the commit. A failed trim in the reserve can be lost the same way. If a block that a lost trim freed has been erased by then, `open` fails with `:damaged`, and `rescue` gives the records that the trim kept.
-- A ruined page that reads as erased, with no copy or later page to show that it was written, is taken to be free. That's a stated limit too.
+- A ruined page that reads as erased, with no copy or later page of its block to show that it was written, is taken to be free. That's a stated limit too.
 - If a page decays while the log is open, and has no good copy, reading gives the records before it and then fails with `:damaged`. Padding that decays does no harm.
 - A commit whose header claims pages of an earlier commit, or of padding, also makes `open` fail with `:damaged`.
 - If `open` finds no whole commit, and no page that shows one to be lost, it erases the chip and gives an empty log with all its pages free, whatever else the chip holds. So a first commit that's torn or has decayed can't come back after that.

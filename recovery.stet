@@ -95,13 +95,19 @@ pub fn scan(geometry: Geometry, pairing: Pairing) -> Recovered {
     found = leave_reserve(found.history.ledger, found.end, area, pairing, reach, edit bytes)
   }
 
-  Survey { history, broken, .. } = take found
+  Survey { history, broken, blank_pages, .. } = take found
   next_page = history.ledger.end.page
 
   // A trim may not be protected yet. If a cut ruined it, the blocks that it freed would be needed.
   if not history.ledger.ends_with_trim() { area.release_before(ring.block_start(beginning)) }
   area.settle(page => fate_of_copy(pairing, broken, next_page, page))
-  written_end = min(reach.written_end, next_page)
+
+  // The reserve will be erased, so its pages don't show that the block before it was given up.
+  var written_end: PageNumber = min(reach.written_end, next_page)
+  while overrun > 0 and written_end > beginning and blank_pages.has(written_end - 1) {
+    written_end -= 1
+  }
+
   spans = history.recent + markers(area, written_end, next_page, edit bytes)
   exposed = exposed_pages(pairing, area, spans, written_end)
   torn_ahead = if overrun > 0 { overrun } else { reach.torn_ahead }

@@ -14,9 +14,10 @@ import ./ring { Ring }
 
 pub data Survey {
   history: History,
-  broken: Set<Size>,  // The pages that aren't intact themselves.
-  end: PageNumber,    // Any pages from here on are what failed trims have left in a reserve.
-  damage: Size?,      // A page that shows more harm than cuts could have done.
+  broken: Set<Size>,       // The pages that aren't intact themselves.
+  blank_pages: Set<Size>,  // Those of them that read as erased.
+  end: PageNumber,         // Any pages from here on are what failed trims have left in a reserve.
+  damage: Size?,           // A page that shows more harm than cuts could have done.
 }
 
 pub fn read_log(area: Backup, pairing: Pairing, reach: Extent, edit bytes: [u8]) -> Survey {
@@ -72,10 +73,10 @@ pub fn read_up_to(
   if span.end == reach.end
       and blank is some(page)
       and former_reserve(history.ledger, area, page, reach.end) is some(end) {
-    return Survey { history, broken, end, damage: history.damage }
+    return Survey { history, broken, blank_pages, end, damage: history.damage }
   }
 
-  Survey { history, broken, end: span.end, damage: history.damage else blank }
+  Survey { history, broken, blank_pages, end: span.end, damage: history.damage else blank }
 }
 
 // A failed trim that comes to read whole moves the reserve on, though a later try may have left it

@@ -58,7 +58,7 @@ type Trial {
   pending: List<List<u8>> = [],
   pending_start: Int = 0,
   attempts: List<Attempt> = [],    // Those after the last acknowledged commit.
-  can_heal: Bool = true,           // This rules out the one case in NOTES.md's open questions.
+  can_heal: Bool = true,           // This rules out a limit that NOTES.md states.
   earlier_backup_writes: Int = 0,  // Those from before the log was last opened.
   rng: random.Rng = random.new(0),
 }
@@ -260,7 +260,7 @@ fn Trial.reopen(edit self) {
 
   if whole is some(index) {
     attempt = @attempts[index]
-    if @referee.is_cornered(attempt.start, attempt.end) { @can_heal = false }
+    if @referee.is_cornered(attempt.start, attempt.end) { @stay_within_limit() }
     @acknowledged = attempt.contents
     @attempts.remove_range(0, index + 1)
   }
@@ -273,6 +273,16 @@ fn Trial.reopen(edit self) {
   }
 
   @start_commit()
+}
+
+// It takes a blank page that heals, and then a cut, to lose a cornered commit. The page may have
+// healed already, if failed trims in the reserve were all that kept its block given up.
+fn Trial.stay_within_limit(edit self) {
+  @can_heal = false
+  if not @referee.shows_given_up() {
+    @cuts.clear()
+    @referee.chip.restart()
+  }
 }
 
 // This goes around the referee, so that it's still `open` whose reads fail.
@@ -595,6 +605,10 @@ test "a trim that open can't pad after is copied to the room that it frees" { ru
 test "open protects a trim before it erases a freed block that looks torn" { run_laps(122889) }
 
 test "a failed trim that heals beside a half-erased reserve leaves a sound log" { run_laps(187813) }
+
+test "erasing the reserve can uncover the stated limits, and nothing worse" {
+  run_laps(u64(each(215650, 581871)))
+}
 
 // Trims are torn too, and long commits that don't finish reuse the blocks that they free.
 fn run_with_rival_trims(seed: u64) {

@@ -94,6 +94,7 @@ fn Referee.note_write(edit self, page: Size, bytes: [u8]) {
 
 // Works out where a log that's opened now has to go on from.
 pub fn Referee.restart(edit self, beginning: Int?) {
+  @garble_if_unseen()  // Erasing the reserve may have taken the only later pages.
   @beginning = beginning
   @next_page = min(@used_end(), @reserve_start())
   @spoiled_reserve = @used_reserve()
@@ -146,7 +147,11 @@ fn Referee.written_end(self) -> Int {
   var readable_end = @written.size
   while readable_end > 0 and not @can_read(readable_end - 1, readable_end) { readable_end -= 1 }
 
-  var end = min(@written.size, readable_end.round_up(@block_size()))
+  @before_skipped(min(@written.size, readable_end.round_up(@block_size())))
+}
+
+fn Referee.before_skipped(self, page: Int) -> Int {
+  var end = page
   while end > 0 and @written[end - 1].is_empty() and @is_blank(end - 1) { end -= 1 }
   end
 }
@@ -195,16 +200,22 @@ pub fn Referee.heal(edit self, is_chosen: fn() -> Bool) {
 // Whether the log has given up the end of its last block, where these pages have partners, and has
 // no room to copy them. It then has nowhere to note that those partners mustn't be written.
 pub fn Referee.is_cornered(self, start: Int, end: Int) -> Bool {
-  if @written_end() == @next_page or @next_page < @reserve_start() { return false }
+  written_end = @before_skipped(min(@written_end(), @next_page))
+  if written_end == @next_page or @next_page < @reserve_start() { return false }
 
   copies = @backup_blocks().flat_map(block => @backup_pages(block))
   var exposed = 0
   for page in start..end {
-    is_exposed = @partners(page).any(partner => partner >= @written_end())
+    is_exposed = @partners(page).any(partner => partner >= written_end)
     exposed += Int(is_exposed and not copies.has(@written[page]))
   }
 
   exposed > @backup_room()
+}
+
+// Whether a blank page shows why the block that the log has just left was given up.
+pub fn Referee.shows_given_up(self) -> Bool {
+  not @blank_pages(@before_skipped(min(@written_end(), @next_page))).is_empty()
 }
 
 pub fn Referee.partners(self, page: Int) -> List<Int> {

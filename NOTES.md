@@ -1,9 +1,8 @@
 # Notes
 
 ## Open questions
-- **On a chip of two log blocks, may the log begin just after a trim that fills its block?** With blocks of one page, or where a block's first and last pages are paired and the trim always pads, the trim takes one block and the other is reserved. By the letter of the rules, that log could never take a record again. Rule 12 is kept instead, so it begins at the next block. If the trim only padded because the backup area was full, a second trim makes room.
-- **May `open` spend a page to settle a trim that has a torn page after it?** It spends none, and judges from the chip whether a later failed commit can still take a failed trim's place (see below). That can go wrong in two rare ways, which both take a failed trim that heals. Decay in the pages that it would have dropped can pass for their reuse, and cost the newest commit. Or further cuts can wipe out every sign that a copy it released was erased, and leave the log `:damaged` if its rival heals too.
-- **Is the stated limit on the last block acceptable in one more place?** A block with nothing readable is now erased and used again. So the limit below also covers a failed commit, in any given-up block, that only comes to read whole once the log has gone on to the next, if cuts then ruin every page there. No test has reached this.
+- **What should `vacate` do while a copy is stranded?** The ticket doesn't say. No padding can release such a copy, and it may be all that's left of an acknowledged record, so rules 1 and 4 forbid the erase. `vacate` fails with `:stranded` until a trim frees that page's block. So one cut can hold up an update until the log has moved on to another block and been trimmed, and on a chip with one log block until a format.
+- **Can the boot loader's rubbish hold a page in this log's own layout, with a good checksum?** I assume not. `vacate` may write no page, so it can leave no mark, and `open` can't tell such a page from a real copy.
 
 ## Rules that must always hold
 1. No acknowledged record that I haven't trimmed is lost when a later write or erase is interrupted, outside a format. That covers those that recovery makes, and a ruined page that reads as erased.
@@ -18,6 +17,8 @@
 10. No power cut outside a format brings back a record whose trim succeeded.
 11. A record whose commit succeeded keeps its number, and no other takes it until a format.
 12. With two or more log blocks, a full log can always be trimmed of everything and take records again, however many earlier tries were cut.
+13. When `vacate` succeeds, the whole backup area is erased.
+14. `vacate` never pads a page more than it has to.
 
 ## Other rules
 - A commit that failed may still be recovered, whole, by any `open` until a later `commit` succeeds. Once `open` has returned it, it counts as acknowledged, except that a later failed commit that comes to read whole takes its place. An unfinished commit settles nothing.
@@ -31,6 +32,7 @@
 - Acknowledged records are numbered from 0 after a format, with no holes. A log that's trimmed of all its records keeps its numbering.
 - A trim is a commit of one page, and every rule about commits covers it. The log then *begins* at the commit that holds its first record, or at the trim's own page if it has none. The blocks before that are freed, and the log goes round the chip through them.
 - The block just before the one where the log begins is the *reserve*. `append` never reaches it, and a trim may use it only if it frees a block. A chip with one log block has no reserve, and frees nothing.
+- On a chip of two log blocks, where a trim and its padding always fill one, a log with no records begins just after its trim. Other two-block logs can need a second trim before they have room.
 - A trim that uses the reserve always starts at its first page, and erases what failed trims left there. Until then the report counts those pages as spoiled, even their padding.
 - A block in which no page of this lap is intact, or has a copy, isn't in use. So outside the reserve, a commit that's torn in a block's first page spoils nothing: the block is erased again before it's written.
 - If the log ends partway through a block, and the next holds only pages that look torn, `open` erases that one.
@@ -38,10 +40,13 @@
 - A commit that decays with no good copy makes `open` fail with `:damaged`, and only `rescue` reads the rest. That takes a later commit's page to show it. So if the newest commit decays, or the newest several do, they're taken for interrupted ones: they're dropped, and their pages count as spoiled.
 - Damage to trimmed pages, or to blocks that aren't in use, never makes `open` fail. Stray bits beyond the log's end in its last used block make it fail with `:damaged`, unless cuts explain the erased pages before them.
 - If a written page reads as erased, `open` gives up the rest of its block, and the copies that awaited those pages are stranded. If the newest commit has no other protection, it also writes one page of padding in the next block and protects it, or in the last block before the reserve makes copies if they fit.
-- Rule 1 has a stated limit, for a failed commit that `open` has returned. It takes all of these: the commit is in the last block before the reserve, whose end was given up; the backup area has no room to copy it; the page that read as erased comes to read whole; and the next `open`, which then pads, is cut and ruins the commit. A failed trim in the reserve can be lost the same way. If a block that a lost trim freed has been erased by then, `open` fails with `:damaged`, and `rescue` gives the records that the trim kept.
+- Rule 1 has a stated limit, for a failed commit that `open` has returned. It takes all of these: the commit is in the last block before the reserve, whose end was given up; the backup area has no room to copy it; the page that read as erased comes to read whole; and the next `open`, which then pads, is cut and ruins the commit. A failed trim in the reserve can be lost the same way. So can a failed commit in any given-up block, if it only comes to read whole once the log has gone on to the next, and cuts then ruin every page there. If a block that a lost trim freed has been erased by then, `open` fails with `:damaged`, and `rescue` gives the records that the trim kept.
 - A ruined page that reads as erased, with no copy or later page of its block to show that it was written, is taken to be free. That's a stated limit too.
 - If a page decays while the log is open, and has no good copy, reading gives the records before it and then fails with `:damaged`. Padding that decays does no harm.
 - A commit whose header claims pages of an earlier commit, or of padding, also makes `open` fail with `:damaged`.
 - If `open` finds no whole commit, and no page that shows one to be lost, it erases the chip and gives an empty log with all its pages free, whatever else the chip holds. So a first commit that's torn or has decayed can't come back after that.
 - Any other chip that an interrupted `format` left is refused as `:damaged`, or opens with some of the old records, which may be ones that were trimmed. If the log ends in the chip's last block, nothing in its first is intact, and one cut could have left the next page looking free, `open` gives up the rest of that last block.
+- `vacate` pads as far as the last partner that a copy waits for, and then erases every backup block, even one that looks erased. It isn't a commit, so it takes no number and settles no failed commit. It works on a full log.
+- `vacate` is refused if the log has stopped, else if records await a commit, else if a copy is stranded. A refusal changes nothing, and a fault stops the log.
+- After `vacate`, I can go on with the same log, or `open` it with any rubbish in the backup area. Later commits use the area as usual.
 - A record may be empty, and has to be smaller than 4 GiB.

@@ -230,7 +230,17 @@ proof fn all_room_is_erased(area: Backup) {
   claim area.room_beside(area.copies) == area.erased_pages()
 }
 
-// Once a chip is formatted, every erase goes through here.
+// Erases every block, even one that's thought to be erased already.
+pub fn Backup.erase_all(edit self) {
+  proved require @copies.is_empty()
+
+  for block in 0..@used.size {
+    Flash.erase(:backup, block)
+    @used[block] = 0
+  }
+}
+
+// Every erase that makes room for copies goes through here.
 fn Backup.erase_if_idle(edit self, block: Size) {
   require block < @used.size
   claim Flash.write never called

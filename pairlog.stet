@@ -544,6 +544,35 @@ fn RecordLog.pass_lone_trim(edit self) {
   }
 }
 
+// Pads until no copy is waiting, and erases the whole backup area, so that something else can use
+// it. Returns the number of pages padded. If anything then writes there, open the log again.
+pub fn RecordLog.vacate(edit self) -> Size fails Fault | Problem uses Flash {
+  if @needs_recovery { fail Problem.needs_recovery }
+  if @filled != header_size { fail Problem.uncommitted }
+
+  // A stranded copy may be all that's left of an acknowledged record.
+  padding = @padding_to_release_copies() else fail Problem.stranded
+  @pad(padding)
+
+  @needs_recovery = true
+  @backup.erase_all()
+  @needs_recovery = false
+  padding
+}
+
+// Returns how many pages it takes to write every partner that a copy awaits, or none if there's a
+// copy that no padding would release.
+fn RecordLog.padding_to_release_copies(self) -> Size? {
+  var end = @next_page
+  for held in @backup.copies {
+    partner = try held.awaits
+    if not (held.page < @next_page <= partner) { return none }
+    end = max(end, partner + 1)
+  }
+
+  end - @next_page
+}
+
 // Writes the last page of a commit or a trim, and protects all of its pages.
 fn RecordLog.finish_commit(edit self, kind: Kind) -> Protection {
   proved require @next_page < @limit and @can_write(kind)

@@ -54,6 +54,7 @@ fn RecordLog.expect_refusals(edit self) {
     (_, _) => panic("a stopped log gave out a record"),
   ) fails Problem.needs_recovery
   expect @trim(0) fails Problem.needs_recovery
+  expect @vacate() fails Problem.needs_recovery
   expect @first_number() fails Problem.needs_recovery
   expect @next_number() fails Problem.needs_recovery
   expect @report() fails Problem.needs_recovery

@@ -5,6 +5,7 @@ pub type Problem =
   | record_too_large
   | uncommitted
   | no_such_record
+  | stranded
   | needs_recovery
   | damaged(Size)
 
@@ -13,8 +14,9 @@ Problem is Shown {
     match self {
       :full => "the log has no room for the record or the trim"
       :record_too_large => "a record has to be smaller than 4 GiB"
-      :uncommitted => "the records that were appended have to be committed before a trim"
+      :uncommitted => "the records that were appended have to be committed first"
       :no_such_record => "a trim can't go past the next record's number"
+      :stranded => "the backup area has a copy that's needed until a trim frees its page's block"
       :needs_recovery => "a write didn't finish, so the log has to be opened again"
       :damaged(page) => "data at or before page {page} is damaged, and has no good copy"
     }

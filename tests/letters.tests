@@ -109,6 +109,10 @@ pub fn Device.tear_trim(edit self, number: Int) -> TornPage {
   @weaken(page)
 }
 
+pub fn Device.vacate(edit self) -> Size {
+  with Flash = edit @chip { @log.vacate() }
+}
+
 fn Device.weaken(edit self, page: Size) -> TornPage {
   torn = TornPage { page, bytes: @chip.peek(:log, page) }
   @chip.garble(:log, page)

@@ -1,5 +1,5 @@
-// Runs the log through appends, commits, trims and power cuts, and checks the rules in NOTES.md as
-// it goes.
+// Runs the log through appends, commits, trims, firmware updates and power cuts, and checks the
+// rules in NOTES.md as it goes.
 
 import random
 import ../chips
@@ -17,13 +17,16 @@ data Cut { after: u8, damage: Damage, blanks_partners: Bool = false }
 
 // A blank record looks like erased flash, so a half-done write of its page may be as good as whole.
 // `heal` is a restart after which the pages that cuts have harmed read whole. After
-// `heal_some`, only some of them do.
+// `heal_some`, only some of them do. An `update` vacates the backup area, and fills it with
+// rubbish.
 type Step =
   | append(RecordSize)
   | append_blank(RecordSize)
   | commit
   | trim_oldest(RecordSize)
   | trim_all_but(Few)
+  | vacate
+  | update
   | reopen
   | heal
   | heal_some
@@ -94,6 +97,8 @@ fn Trial.perform(edit self, step: Step) {
     :commit => @commit()
     :trim_oldest(count) => @trim(@acknowledged.first + count - 1)
     :trim_all_but(count) => @trim(@acknowledged.records.size - count)
+    :vacate => _ = @vacate()
+    :update => if @vacate() { @run_boot_loader() }
     :reopen => @reopen()
     :heal | :heal_some => {
       if @can_heal { @referee.heal(() => step is :heal or @rng.chance(0.4)) }
@@ -167,6 +172,57 @@ fn Trial.expect_refusal(edit self, number: Int, expected: Problem) {
   }
 
   panic("a trim wasn't refused")
+}
+
+// Returns false if it's refused.
+fn Trial.vacate(edit self) -> Bool {
+  refusal = @reason_not_to_vacate()
+  start = @referee.next_page
+  end = @referee.end_of_awaited()
+  earlier = @log.report()
+  (log_writes, log_erases, backup_writes, backup_erases) = @operations()
+  padded = with Flash = edit @referee { @log.vacate() } catch Problem(problem) {
+    expect problem == refusal and @log.report() == earlier
+    expect @operations() == (log_writes, log_erases, backup_writes, backup_erases)
+    return false
+  }
+
+  geometry = copy @referee.chip.geometry
+  expect refusal is none and padded == end - start
+  expect @operations()
+    == (log_writes + padded, log_erases, backup_writes, backup_erases + geometry.backup_blocks)
+  for page in 0..geometry.pages(:backup) {
+    expect @referee.chip.peek(:backup, page).all(byte => byte == 0xff)
+  }
+
+  @start_commit()
+  true
+}
+
+fn Trial.reason_not_to_vacate(self) -> Problem? {
+  if not @pending.is_empty() { return :uncommitted }
+  if @referee.needed_copy_counts().1 > 0 { return :stranded }
+  none
+}
+
+fn Trial.operations(self) -> (Int, Int, Int, Int) {
+  chip = @referee.chip
+  (chip.writes(:log), chip.erases(:log), chip.writes(:backup), chip.erases(:backup))
+}
+
+// It writes some of each backup block's pages, which may still look erased. Cuts fall on it too.
+fn Trial.run_boot_loader(edit self) {
+  geometry = copy @referee.chip.geometry
+  size = geometry.pages_per_backup_block
+  for block in 0..geometry.backup_blocks {
+    for position in 0..@rng.below(size + 1) {
+      var bytes = List.filled(geometry.page_size, u8(0xff))
+      if @rng.chance(0.7) { bytes = @rng.bytes(geometry.page_size) }
+      with Flash = edit @referee { Flash.write(:backup, block * size + position, bytes) }
+    }
+  }
+
+  @reopen()
 }
 
 // Commits, or trims below a number, which should leave the log with these `contents`.
@@ -567,13 +623,26 @@ test "the rules hold on every lap, wherever two cuts fall" {
   }
 }
 
+fn with_vacates(steps: [Step], edit rng: random.Rng) -> List<Step> {
+  rate = if rng.chance(0.5) { 0.1 } else { 0.5 }
+  var mixed = List<Step>()
+  for step in steps {
+    mixed.push(step)
+    if rng.chance(rate) {
+      mixed.push(if rng.chance(0.3) { :update } else { :vacate })
+    }
+  }
+
+  mixed
+}
+
 fn small_chip(edit rng: random.Rng) -> Geometry {
   var shape = random_chip(edit rng)
   while shape.pages_per_log_block > 16 or shape.page_size > 512 { shape = random_chip(edit rng) }
   Geometry { ..shape, log_blocks: rng.below(4) }
 }
 
-fn run_laps(seed: u64) {
+fn run_laps(seed: u64, vacates: Bool = false) {
   var rng = random.new(seed), steps = List<Step>(), cuts = List<Cut>()
   shape = small_chip(edit rng)
   heal_rate = 0.2 * F64(rng.below(3))
@@ -590,7 +659,7 @@ fn run_laps(seed: u64) {
     cuts.push(Cut { ..cut, blanks_partners: rng.chance(blank_rate) })
   }
 
-  run(shape, steps, cuts)
+  run(shape, if vacates { with_vacates(steps, edit rng) } else { steps }, cuts)
 }
 
 test "the rules hold through many laps of trims, cuts and pages that heal" {
@@ -611,7 +680,7 @@ test "erasing the reserve can uncover the stated limits, and nothing worse" {
 }
 
 // Trims are torn too, and long commits that don't finish reuse the blocks that they free.
-fn run_with_rival_trims(seed: u64) {
+fn run_with_rival_trims(seed: u64, vacates: Bool = false) {
   var rng = random.new(seed), steps = List<Step>(), cuts = List<Cut>()
   shape = small_chip(edit rng)
   for _ in 0..30 {
@@ -626,7 +695,7 @@ fn run_with_rival_trims(seed: u64) {
     }
   }
 
-  run(shape, steps, cuts)
+  run(shape, if vacates { with_vacates(steps, edit rng) } else { steps }, cuts)
 }
 
 test "the rules hold when trims have rivals, and they heal in any order" {
@@ -635,6 +704,35 @@ test "the rules hold when trims have rivals, and they heal in any order" {
 }
 
 test "they hold among rival trims from any seed" (seed: u64) { run_with_rival_trims(seed) }
+
+test "the rules hold wherever two cuts fall in a workload with firmware updates" {
+  set_time_limit(120s)
+  shape = Geometry { ..each(chips.staggered(), chips.in_threes()), log_blocks: 2 }
+  damage = Damage { remains: each(Remains.all) }
+  blanks_partners = each(false, true)
+  start = workload()[..4]
+  steps = start + [:vacate] + start + [:update] + start + [:trim_all_but(1), :vacate]
+  for first in 0..60 {
+    for second in 0..3 {
+      run(shape, steps + steps, [
+        Cut { after: u8(first), damage, blanks_partners },
+        Cut { after: u8(second), damage, blanks_partners },
+      ])
+    }
+  }
+}
+
+test "the rules hold when the backup area is vacated among laps, cuts and rivals" {
+  set_time_limit(120s)
+  seed = u64(each(0..300))
+  run_laps(seed, vacates: true)
+  run_with_rival_trims(seed, vacates: true)
+}
+
+test "they hold with vacates from any seed" (seed: u64) {
+  run_laps(seed, vacates: true)
+  run_with_rival_trims(seed, vacates: true)
+}
 
 // Padding tears page 3. Recovery then copies page 1, whose other partner is page 7.
 test "a copy that recovery makes is held if one of its page's partners was already torn" {

@@ -270,6 +270,13 @@ pub fn Referee.needed_copy_counts(self) -> (Int, Int) {
   (needed.size - stranded, stranded)
 }
 
+// Returns the page after the last partner of any page whose copy is needed.
+pub fn Referee.end_of_awaited(self) -> Int {
+  needed = @backup_blocks().flat_map(block => @needed_copies(block))
+  last = needed.flat_map(page => @partners(page)).max() else return @next_page
+  last + 1
+}
+
 // Returns the log pages that have a copy in this block, and can't do without one.
 fn Referee.needed_copies(self, block: Int) -> List<Int> {
   var needed = List<Int>()

@@ -2,6 +2,7 @@
 
 ## Open questions
 - **What should `vacate` do while a copy is stranded?** The ticket doesn't say. No padding can release such a copy, and it may be all that's left of an acknowledged record, so rules 1 and 4 forbid the erase. `vacate` fails with `:stranded` until a trim frees that page's block. So one cut can hold up an update until the log has moved on to another block and been trimmed, and on a chip with one log block until a format.
+- **May `vacate` wait for a trim to be settled?** If a trim freed the copy of a ruined page, and a torn commit after it could yet take its place, erasing that copy would leave the log `:damaged`. So `vacate` fails with `:unsettled_trim` until a commit or a trim is saved, which may take one dummy record. The chip doesn't show whether a trim succeeded, so this can also follow one that did, after a later cut. Letting `open` spend a page to settle a trim would end it.
 - **Can the boot loader's rubbish hold a page in this log's own layout, with a good checksum?** I assume not. `vacate` may write no page, so it can leave no mark, and `open` can't tell such a page from a real copy.
 
 ## Rules that must always hold
@@ -47,6 +48,6 @@
 - If `open` finds no whole commit, and no page that shows one to be lost, it erases the chip and gives an empty log with all its pages free, whatever else the chip holds. So a first commit that's torn or has decayed can't come back after that.
 - Any other chip that an interrupted `format` left is refused as `:damaged`, or opens with some of the old records, which may be ones that were trimmed. If the log ends in the chip's last block, nothing in its first is intact, and one cut could have left the next page looking free, `open` gives up the rest of that last block.
 - `vacate` pads as far as the last partner that a copy waits for, and then erases every backup block, even one that looks erased. It isn't a commit, so it takes no number and settles no failed commit. It works on a full log.
-- `vacate` is refused if the log has stopped, else if records await a commit, else if a copy is stranded. A refusal changes nothing, and a fault stops the log.
+- `vacate` is refused if the log has stopped, else if records await a commit, else if a copy is stranded, else if an unsettled trim's rival may need a freed copy. A refusal changes nothing, and a fault stops the log.
 - After `vacate`, I can go on with the same log, or `open` it with any rubbish in the backup area. Later commits use the area as usual.
 - A record may be empty, and has to be smaller than 4 GiB.

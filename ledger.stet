@@ -16,6 +16,16 @@ spec fn Mark.leads_to(self, later: Mark) -> Bool {
 
 pub data Commit { start: Mark, end: PageNumber, records: Numbers }
 
+// Only a trim is a commit with no records.
+fn Commit.is_trim(self) -> Bool { @records.first == @records.next }
+
+// `next` is where the following commit starts.
+fn Commit.has_spoiled_pages_until(self, next: Mark) -> Bool {
+  proved require @start.leads_to(next)
+
+  next.page - @end > next.padding_pages - @start.padding_pages
+}
+
 pub type Ledger {
   pub readonly beginning: Mark,
   pub readonly end: Mark,  // The next commit starts here.
@@ -124,13 +134,22 @@ pub fn Ledger.drop_commits(edit self, count: Size) {
 
 pub fn Ledger.drop_records(edit self, below: Size) { @kept.first = max(@kept.first, below) }
 
-// Only a trim is a commit with no records.
-pub fn Ledger.ends_with_trim(self) -> Bool {
-  @commits.last() is some(commit) and commit.records.first == commit.records.next
-}
+pub fn Ledger.ends_with_trim(self) -> Bool { @commits.last() is some(commit) and commit.is_trim() }
 
 // Whether anything but padding has been written, or given up, since the newest commit.
 pub fn Ledger.ends_spoiled(self) -> Bool {
   last = @commits.last() else return false
-  @end.page - last.end > @end.padding_pages - last.start.padding_pages
+  last.has_spoiled_pages_until(@end)
+}
+
+// Whether the same is so between the latest trim and the commit that follows it.
+pub fn Ledger.has_spoiled_pages_after_trim(self) -> Bool {
+  var next = @end
+  for index in reverse 0..@commits.size {
+    commit = @commits[index]
+    if commit.is_trim() { return commit.has_spoiled_pages_until(next) }
+    next = commit.start
+  }
+
+  false
 }

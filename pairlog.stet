@@ -40,6 +40,10 @@ pub unique type RecordLog {
   commit_number: u8 = 0,
   next_record: Size = 0,  // The number of the next record to be appended.
 
+  // This is set if `open` found that a torn commit could yet undo a trim, and then need a copy that
+  // the trim freed. The next commit rules that out.
+  may_need_freed_copy: Bool = false,
+
   // The page that's being filled. It isn't written until it overflows, so that a commit always has
   // a last page to mark.
   buffer: List<u8>,
@@ -220,6 +224,7 @@ pub fn RecordLog.open(geometry: Geometry) -> RecordLog fails Fault | BadPair | P
     spoiled_reserve: if found.next_page == limit { found.torn_ahead } else { 0 },
     commit_number: found.history.next_number,
     next_record: found.history.ledger.kept.next,
+    may_need_freed_copy: found.may_need_freed_copy,
     buffer: List.filled(geometry.page_size, 0),
   }
 
@@ -550,8 +555,10 @@ pub fn RecordLog.vacate(edit self) -> Size fails Fault | Problem uses Flash {
   if @needs_recovery { fail Problem.needs_recovery }
   if @filled != header_size { fail Problem.uncommitted }
 
-  // A stranded copy may be all that's left of an acknowledged record.
+  // Either kind of copy may be all that's left of an acknowledged record.
   padding = @padding_to_release_copies() else fail Problem.stranded
+  if @may_need_freed_copy { fail Problem.unsettled_trim }
+
   @pad(padding)
 
   @needs_recovery = true
@@ -612,6 +619,7 @@ fn RecordLog.finish_commit(edit self, kind: Kind) -> Protection {
   span = Span { start: @ledger.end.page, end: @next_page }
   @ledger.add_commit(span.end, @next_record)
   @commit_number = @commit_number +% 1
+  @may_need_freed_copy = false
   @protect(protection.exposed_pages(@pairing, span, @next_page))
 }
 

@@ -6,6 +6,7 @@ pub type Problem =
   | uncommitted
   | no_such_record
   | stranded
+  | unsettled_trim
   | needs_recovery
   | damaged(Size)
 
@@ -17,6 +18,7 @@ Problem is Shown {
       :uncommitted => "the records that were appended have to be committed first"
       :no_such_record => "a trim can't go past the next record's number"
       :stranded => "the backup area has a copy that's needed until a trim frees its page's block"
+      :unsettled_trim => "the backup area has a copy that's needed until a commit settles a trim"
       :needs_recovery => "a write didn't finish, so the log has to be opened again"
       :damaged(page) => "data at or before page {page} is damaged, and has no good copy"
     }

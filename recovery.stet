@@ -21,6 +21,9 @@ pub data Recovered {
   // The pages of the log's commits that have no copy, and have a partner that isn't written.
   exposed: List<PageNumber> = [],
   torn_ahead: Size = 0,  // The pages that failed writes have left in the next block.
+
+  // Whether a torn commit could yet undo a trim, and then need a copy that the trim freed.
+  may_need_freed_copy: Bool = false,
 }
 
 // A log with no commits is described as it will be once the chip is erased, which the caller has to
@@ -98,8 +101,13 @@ pub fn scan(geometry: Geometry, pairing: Pairing) -> Recovered {
   Survey { history, broken, blank_pages, .. } = take found
   next_page = history.ledger.end.page
 
+  torn_ahead = if overrun > 0 { overrun } else { reach.torn_ahead }
+  oldest = ring.block_start(beginning)
+  may_need_freed_copy = area.copies.any(held => held.page < oldest and broken.has(held.page))
+    and may_undo_trim(history.ledger, torn_ahead)
+
   // A trim may not be protected yet. If a cut ruined it, the blocks that it freed would be needed.
-  if not history.ledger.ends_with_trim() { area.release_before(ring.block_start(beginning)) }
+  if not history.ledger.ends_with_trim() { area.release_before(oldest) }
   area.settle(page => fate_of_copy(pairing, broken, next_page, page))
 
   // The reserve will be erased, so its pages don't show that the block before it was given up.
@@ -110,8 +118,14 @@ pub fn scan(geometry: Geometry, pairing: Pairing) -> Recovered {
 
   spans = history.recent + markers(area, written_end, next_page, edit bytes)
   exposed = exposed_pages(pairing, area, spans, written_end)
-  torn_ahead = if overrun > 0 { overrun } else { reach.torn_ahead }
-  Recovered { history, backup: area, next_page, broken, exposed, torn_ahead }
+  Recovered { history, backup: area, next_page, broken, exposed, torn_ahead, may_need_freed_copy }
+}
+
+// The chip doesn't show whether a trim succeeded. If it failed, a torn page just after it may be a
+// rival, and one after the newest commit may be that rival, or follow it.
+fn may_undo_trim(ledger: Ledger, torn_ahead: Size) -> Bool {
+  (ledger.ends_spoiled() or torn_ahead > 0)
+    and (ledger.ends_with_trim() or ledger.has_spoiled_pages_after_trim())
 }
 
 // Reads the same log again, as far as `end`, where the failed trims start.

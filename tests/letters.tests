@@ -23,12 +23,13 @@ pub data TornPage { page: Size, bytes: List<u8> }
 const nearly_done = Damage { remains: :done, ruins_partners: false }
 
 // A chip whose power fails in its next write, whether or not an erase comes first.
-data WriteCutter { chip: Chip, damage: Damage }
+data WriteCutter { chip: Chip, damage: Damage, cut_page: Size = 0 }
 
 WriteCutter is Flash {
   fn read(self, area: Area, page: Size, edit into: [u8]) { into.copy_from(@chip.peek(area, page)) }
 
   fn write(edit self, area: Area, page: Size, bytes: [u8]) {
+    @cut_page = page
     @chip.cut_power(0, @damage)
     with Flash = edit @chip { Flash.write(area, page, bytes) } catch fault {
       @chip.restart()
@@ -81,7 +82,6 @@ pub fn Device.next_page(self) -> Size {
 
 // Cuts a commit's first write when it's nearly done, so that the page may read whole one day.
 pub fn Device.tear(edit self, record: [u8]) -> TornPage {
-  page = @next_page()
   var cutter = WriteCutter { chip: @chip, damage: nearly_done }
   with Flash = edit cutter {
     @log.append(record)
@@ -89,7 +89,7 @@ pub fn Device.tear(edit self, record: [u8]) -> TornPage {
   }
 
   @chip = cutter.chip
-  @weaken(page)
+  @weaken(cutter.cut_page)
 }
 
 pub fn Device.trim(edit self, number: Int) -> ignorable Protection {

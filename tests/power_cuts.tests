@@ -62,6 +62,7 @@ type Trial {
   pending_start: Int = 0,
   attempts: List<Attempt> = [],    // Those after the last acknowledged commit.
   can_heal: Bool = true,           // This rules out a limit that NOTES.md states.
+  may_be_unsettled: Bool = false,  // Whether `vacate` may wait for the next commit.
   earlier_backup_writes: Int = 0,  // Those from before the log was last opened.
   rng: random.Rng = random.new(0),
 }
@@ -180,9 +181,11 @@ fn Trial.vacate(edit self) -> Bool {
   start = @referee.next_page
   end = @referee.end_of_awaited()
   earlier = @log.report()
+  rivals = @attempts.filter(attempt => @could_heal(attempt))
   (log_writes, log_erases, backup_writes, backup_erases) = @operations()
   padded = with Flash = edit @referee { @log.vacate() } catch Problem(problem) {
-    expect problem == refusal and @log.report() == earlier
+    expect problem == (refusal else :unsettled_trim) and (refusal is not none or @may_be_unsettled)
+    expect @log.report() == earlier
     expect @operations() == (log_writes, log_erases, backup_writes, backup_erases)
     return false
   }
@@ -195,8 +198,18 @@ fn Trial.vacate(edit self) -> Bool {
     expect @referee.chip.peek(:backup, page).all(byte => byte == 0xff)
   }
 
+  expect rivals.all(attempt => @could_heal(attempt))
   @start_commit()
   true
+}
+
+// Whether all that a failed commit needs is still there, apart from its own pages.
+fn Trial.could_heal(self, attempt: Attempt) -> Bool {
+  earlier = attempt.contents.commits.filter(commit => commit.start < attempt.start)
+  @referee.written.get(attempt.end - 1) == attempt.last_page
+    and not @referee.wiped.has(attempt.end - 1)
+    and not @referee.has_overrun(attempt.contents.commits[0].start)
+    and earlier.all(commit => @referee.can_read(commit.start, commit.end))
 }
 
 fn Trial.reason_not_to_vacate(self) -> Problem? {
@@ -268,6 +281,7 @@ fn Trial.save(edit self, take contents: Contents, trim_number: Int?) {
 
   @acknowledged = contents
   @attempts.clear()
+  @may_be_unsettled = false
   @referee.beginning = @acknowledged.beginning()
   @start_commit()
 }
@@ -296,6 +310,8 @@ fn Trial.reopen(edit self) {
     expected = if whole is some(index) { @attempts[index].contents } else { @acknowledged }
     @expect_rescue_of(expected)
     @referee.restart(expected.beginning())
+    @may_be_unsettled = @referee.has_sole_copy_of_freed_page()
+      and @referee.has_torn_page_from(expected.commits.last()?.end else 0)
     @earlier_backup_writes = @referee.chip.writes(:backup)
     @log = with Flash = edit @referee { RecordLog.open(geometry) } catch Fault(_) {
       // Erasing an empty log takes so long that it could use up all the cuts.
@@ -732,6 +748,10 @@ test "the rules hold when the backup area is vacated among laps, cuts and rivals
 test "they hold with vacates from any seed" (seed: u64) {
   run_laps(seed, vacates: true)
   run_with_rival_trims(seed, vacates: true)
+}
+
+test "vacate may erase a copy for a rival whose blocks have been reused" {
+  run_with_rival_trims(44757, vacates: true)
 }
 
 // Padding tears page 3. Recovery then copies page 1, whose other partner is page 7.

@@ -270,6 +270,28 @@ pub fn Referee.needed_copy_counts(self) -> (Int, Int) {
   (needed.size - stranded, stranded)
 }
 
+// Whether anything but whole padding has been written, or given up, from this page on.
+pub fn Referee.has_torn_page_from(self, start: Int) -> Bool {
+  next_block = @next_page.round_up(@block_size())
+  any page in start..@next_page { not @is_whole(page) or @written[page][18] != 4 }
+    or any page in next_block..next_block + @block_size() {
+      not @is_blank(page) and not @is_whole_from_last_lap(page)
+    }
+}
+
+fn Referee.is_whole_from_last_lap(self, page: Int) -> Bool {
+  earlier = page - @chip.geometry.pages(:log)
+  earlier >= 0 and @is_whole(earlier)
+}
+
+// Whether the backup area has the only good copy of a page whose block has been freed.
+pub fn Referee.has_sole_copy_of_freed_page(self) -> Bool {
+  @backup_blocks().flat_map(block => @backup_pages(block)).any(bytes => {
+    page = Size.of(bytes.load_le64(4)) else return false
+    page < @oldest_page() and @written.get(page) == bytes and not @is_whole(page)
+  })
+}
+
 // Returns the page after the last partner of any page whose copy is needed.
 pub fn Referee.end_of_awaited(self) -> Int {
   needed = @backup_blocks().flat_map(block => @needed_copies(block))

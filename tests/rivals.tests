@@ -95,6 +95,75 @@ test "open doesn't erase a copy that a failed trim's rival would need" {
   expect device.open() == saved + one_each("x")
 }
 
+// Strands a's only good copy. The first seven letters fill its block.
+fn with_stranded_copy() -> Device {
+  var device = Device.formatted()
+  device.commit_each("ab")
+  device.cut_commit("!", Damage {})
+  _ = device.open()
+  device.commit_each("cdefghi")
+  device
+}
+
+test "nor does vacate" {
+  var device = with_stranded_copy()
+  x = device.tear_trim_and_rival(7)
+  if each(false, true) { _ = device.open() }
+  changes = device.changes()
+  expect device.vacate() fails Problem.unsettled_trim
+  expect device.changes() == changes
+  device.heal(x)
+  expect device.open() == one_each("abcdefghix")
+}
+
+test "nor one that's needed by a torn commit that follows the rival" {
+  var device = with_stranded_copy()
+  x = device.tear_trim_and_rival(7)
+  y = device.tear("y")
+  device.heal(x)
+  _ = device.open()
+  z = device.tear("z")
+  device.heal(y)
+  expect device.open() == one_each("hiy")
+  expect device.vacate() fails Problem.unsettled_trim
+  device.heal(z)
+  expect device.open() == one_each("abcdefghixz")
+}
+
+test "vacate works once a commit or a trim has settled the failed trim" {
+  var device = with_stranded_copy()
+  x = device.tear_trim_and_rival(7)
+  is_trim = each(false, true)
+  if is_trim { device.trim(8) } else { device.commit_each("j") }
+  if each(false, true) { _ = device.open() }
+  _ = device.vacate()
+  device.heal(x)
+  expect device.open() == one_each(if is_trim { "i" } else { "hij" })
+}
+
+test "it needn't wait if the rival can do without the freed copies" {
+  var device = Device.formatted()
+  device.commit_each("ab")
+  device.cut_commit("!", Damage { ruins_partners: false })
+  _ = device.open()
+  device.commit_each("cdefghi")
+  x = device.tear_trim_and_rival(7)
+  expect device.vacate() == 1
+  device.heal(x)
+  expect device.open() == one_each("abcdefghix")
+}
+
+test "nor if the commit that follows the trim shows that it had no rival" {
+  var device = with_stranded_copy()
+  device.trim(7)
+  device.commit_each("jk")
+  x = device.tear("x")
+  _ = device.open()
+  expect device.vacate() == 1
+  device.heal(x)
+  expect device.open() == one_each("hijkx")
+}
+
 test "a dropped trim doesn't hide decay, or the commit that replaced it" {
   var device = Device.formatted()
   device.commit_each("abcdefghij")

@@ -754,6 +754,10 @@ test "vacate may erase a copy for a rival whose blocks have been reused" {
   run_with_rival_trims(44757, vacates: true)
 }
 
+test "a copy that outlives a cut in vacate's erase is used, but the rest of its block isn't" {
+  run_laps(u64(each(53323, 94286)), vacates: true)
+}
+
 // Padding tears page 3. Recovery then copies page 1, whose other partner is page 7.
 test "a copy that recovery makes is held if one of its page's partners was already torn" {
   geometry = Geometry {

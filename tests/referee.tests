@@ -226,7 +226,7 @@ pub fn Referee.partners(self, page: Int) -> List<Int> {
 }
 
 // Counts the backup pages that come after a block's last written one, or are in a block that has no
-// needed copy.
+// needed copy. A half-erased block has no room until it's erased again.
 pub fn Referee.backup_room(self) -> Int {
   @room_after_erasing(block => @needed_copies(block).is_empty())
 }
@@ -240,7 +240,10 @@ fn Referee.room_after_erasing(self, is_erased: fn(Int) -> Bool) -> Int {
     contents = @backup_pages(block)
     room += contents.size
     last = contents.find_last_where(bytes => bytes.any(byte => byte != 0xff)) else continue
-    if not is_erased(block) { room -= last + 1 }
+    is_half_erased = contents[..last].any(bytes => bytes.all(byte => byte == 0xff))
+    if not is_erased(block) {
+      room -= if is_half_erased { contents.size } else { last + 1 }
+    }
   }
 
   room

@@ -62,6 +62,8 @@ pub fn Backup.scan(geometry: Geometry, edit bytes: [u8]) -> Backup {
     result.ring == Ring(geometry) and every held in result.copies { held.page <= pages.max_address }
   }
 
+  claim if succeeds { result.block_count() == geometry.backup_blocks }
+
   var area = Backup.erased(geometry)
   for block in 0..geometry.backup_blocks {
     for position in 0..area.block_size {
@@ -233,12 +235,23 @@ proof fn all_room_is_erased(area: Backup) {
 // Erases every block, even one that's thought to be erased already.
 pub fn Backup.erase_all(edit self) {
   proved require @copies.is_empty()
+  claim Flash.write never called
+  claim before Flash.erase(area, _) { area is :backup }
+  claim if fails { has_chip_failed() }
+  claim if succeeds { @was_erased() }
 
   for block in 0..@used.size {
     Flash.erase(:backup, block)
     @used[block] = 0
   }
 }
+
+// Whether the chip has confirmed an erase of every block.
+pub spec fn Backup.was_erased(self) -> Bool {
+  every block in 0..@block_count() { Flash.erase(:backup, block) returned _ }
+}
+
+pub spec fn Backup.block_count(self) -> Int { @used.size }
 
 // Every erase that makes room for copies goes through here.
 fn Backup.erase_if_idle(edit self, block: Size) {

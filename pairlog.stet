@@ -72,6 +72,7 @@ pub unique type RecordLog {
   }
 
   claim every method { identical(@pairing, old @pairing) and @ring == old @ring }
+  claim every method { @backup.block_count() == (old @backup).block_count() }
   claim every method except [protect_recovered, finish_recovery, trim, free_blocks] {
     keeps_copies(old self, self, from: 0)
   }
@@ -552,8 +553,58 @@ fn RecordLog.pass_lone_trim(edit self) {
 // Pads until no copy is waiting, and erases the whole backup area, so that something else can use
 // it. Returns the number of pages padded. If anything then writes there, open the log again.
 pub fn RecordLog.vacate(edit self) -> Size fails Fault | Problem uses Flash {
+  // It's refused only for the reasons given, and then nothing changes.
+  claim terminates
+  claim if not old @needs_recovery and not has_chip_failed() {
+    if not (old self).has_nothing_pending() {
+      fails Problem.uncommitted
+    } else if not (old self).can_pad_past_copies() {
+      fails Problem.stranded
+    } else if old @may_need_freed_copy {
+      fails Problem.unsettled_trim
+    } else {
+      succeeds
+    }
+  }
+
+  claim if fails and not has_chip_failed() {
+    identical(self, old self) and Flash.write never called and Flash.erase never called
+  }
+
+  // Each backup block is erased, and it writes nothing but its padding.
+  claim if succeeds { @backup.was_erased() and wrote(log_pages: result, copies: 0) }
+
+  // With one page fewer, a partner of a copied page would still be unwritten.
+  claim if succeeds and result > 0 {
+    any held in old @backup.copies {
+      @pairing.exact_last_partner(held.page) == old @next_page + result - 1
+    }
+  }
+
+  // No erase can cost a page its copy while a write could still ruin that page, or already may
+  // have.
+  claim keeps_protection(old self, self)
+  claim before Flash.erase(area, _) { area is :backup }
+  claim before Flash.erase { not old @may_need_freed_copy }
+  claim never uses Flash except [RecordLog.pad, Backup.erase_all]
+  claim before Backup.erase_all {
+    not has_chip_failed() and every held in old @backup.copies {
+      held.awaits is some(partner) and partner < old @next_page + Flash.write(:log).calls.size
+    }
+  }
+
+  claim before Backup.release(_, written) {
+    Flash.write(:log, (old @ring).place(written)) returned _
+  }
+
+  // It isn't a commit, and its pages count as padding.
+  claim keeps_commits(old @ledger, @ledger) and @next_record == old @next_record
+  claim if succeeds {
+    @ledger.padding_pages() == (old @ledger).padding_pages() + result
+  }
+
   if @needs_recovery { fail Problem.needs_recovery }
-  if @filled != header_size { fail Problem.uncommitted }
+  if @filled != header_size or @ledger.end.page != @next_page { fail Problem.uncommitted }
 
   // Either kind of copy may be all that's left of an acknowledged record.
   padding = @padding_to_release_copies() else fail Problem.stranded
@@ -570,6 +621,15 @@ pub fn RecordLog.vacate(edit self) -> Size fails Fault | Problem uses Flash {
 // Returns how many pages it takes to write every partner that a copy awaits, or none if there's a
 // copy that no padding would release.
 fn RecordLog.padding_to_release_copies(self) -> Size? {
+  claim (result is not none) == @can_pad_past_copies()
+  claim if result is some(count) {
+    @next_page + count <= min(@limit, @erased_until)
+      and every held in @backup.copies {
+        @pairing.exact_last_partner(held.page) < @next_page + count
+      }
+      and (count == 0 or any held in @backup.copies { held.awaits == @next_page + count - 1 })
+  }
+
   var end = @next_page
   for held in @backup.copies {
     partner = try held.awaits
@@ -792,6 +852,8 @@ fn RecordLog.pad(edit self, count: Size) {
   proved require @has_nothing_pending() and @next_page + count <= @limit
   claim before Flash.write { not has_chip_failed() }
   claim before Flash.erase { not has_chip_failed() }
+  claim if old @next_page + count <= old @erased_until { Flash.erase never called }
+  claim @has_released_since(old self)
   claim keeps_commits(old @ledger, @ledger)
   claim @has_nothing_pending()
   claim keeps_protection(old self, self)
@@ -806,6 +868,7 @@ fn RecordLog.pad(edit self, count: Size) {
     invariant @has_nothing_pending() and wrote(log_pages: done, copies: 0)
     invariant header_size <= @filled <= @buffer.size == old @buffer.size
     invariant @next_page == old @next_page + done and @limit == old @limit
+    invariant @has_released_since(old self)
 
     @write_page(Header { kind: :padding, address: @next_page, commit_start: @next_page })
     @ledger.add_padding()
@@ -929,6 +992,7 @@ spec fn RecordLog.is_for(self, geometry: Geometry) -> Bool {
     and @pairing.block_size() == geometry.pages_per_log_block
     and @ring.blocks == geometry.log_blocks
     and @ring.page_count == geometry.log_blocks * geometry.pages_per_log_block
+    and @backup.block_count() == geometry.backup_blocks
     and @buffer.size == geometry.page_size
     and @is_at_rest()
 }
@@ -987,6 +1051,21 @@ spec fn RecordLog.has_nothing_pending(self) -> Bool {
 spec fn RecordLog.is_protected(self, page: Size) -> Bool {
   partner = @pairing.exact_last_partner(page)
   partner < @next_page or @backup.holds_until(page, partner)
+}
+
+// Whether each copy is of a page that's written, and awaits one that isn't.
+spec fn RecordLog.can_pad_past_copies(self) -> Bool {
+  every held in @backup.copies {
+    held.awaits is some(partner) and held.page < @next_page <= partner
+  }
+}
+
+// Whether it holds no new copy, and none that awaits a page that it has written since.
+spec fn RecordLog.has_released_since(self, earlier: RecordLog) -> Bool {
+  every held in @backup.copies {
+    earlier.backup.copies.has(held)
+      and not (held.awaits is some(partner) and earlier.next_page <= partner < @next_page)
+  }
 }
 
 spec fn RecordLog.has_stranded(self, broken: Set<Size>) -> Bool {

@@ -38,6 +38,7 @@ pub fn scan(geometry: Geometry, pairing: Pairing) -> Recovered {
       and result.history.damage is none
   }
 
+  claim if succeeds { result.backup.block_count() == geometry.backup_blocks }
   claim if succeeds {
     result.next_page <= 1 << 54 and result.torn_ahead <= Ring(geometry).reserve_size()
   }

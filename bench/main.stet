@@ -1,5 +1,5 @@
 // Fills a simulated chip of 1 GiB, recovers it and reads it back, with commits of several sizes.
-// Then it trims the log round the chip.
+// Then it trims the log round the chip, and vacates the backup area.
 
 import pairlog { Problem, RecordLog }
 import pairlog/flash { Flash, Geometry }
@@ -72,6 +72,26 @@ fn measure_laps() {
   Console.print("  write {written - start}, recover {opened - written}")
 }
 
+// Fills the log with long commits, and vacates the backup area after each.
+fn measure_vacates() {
+  record = List.filled(100_000, u8(7))
+  var log = RecordLog.format(geometry), count = 0, padded = 0, spent = 0s
+  loop {
+    log.append(record) catch Problem(:full) { break }
+    _ = log.commit()
+    count += 1
+
+    start = Clock.monotonic()
+    padded += log.vacate()
+    spent += Clock.monotonic() - start
+  }
+
+  log = RecordLog.open(geometry)
+  if log.next_number() != count { panic("vacating the backup area lost records") }
+  Console.print("{count} commits, each with a vacate")
+  Console.print("  vacate {spent}, padding {padded} pages")
+}
+
 fn main() {
   with Flash = Chip(geometry) {
     measure(32, records_per_commit: 1)
@@ -79,5 +99,6 @@ fn main() {
     measure(100_000, records_per_commit: 1)
     measure(1_000_000_000, records_per_commit: 1)
     measure_laps()
+    measure_vacates()
   }
 }

@@ -27,7 +27,7 @@
 - Each commit starts on a new page. The unused end of its last page counts as records in the report, and not as padding.
 - Padding wins a tie. Erases don't count toward a protection's cost, and one commit never mixes padding with copies.
 - A page with several partners keeps its copy until all of them are completely written.
-- Backup blocks take turns to be erased, across restarts too, so that they wear evenly.
+- Backup blocks take turns to be erased, across restarts too, so that they wear evenly. A restart after `vacate` starts the turns afresh.
 - A copy whose partner's write was interrupted is *stranded*, and is held until its block is freed.
 - `open` moves stranded copies into fewer backup blocks when there's room. No block is kept spare for that, so if they tie up every block, commits pad until a trim frees some. It leaves them for a later `open` if the newest commit is a trim that released some, and has a torn page after it.
 - Acknowledged records are numbered from 0 after a format, with no holes. A log that's trimmed of all its records keeps its numbering.

@@ -44,3 +44,44 @@ I saw each of these. The first five are in README.md or NOTES.md already.
 - **A stray bit in the next free page makes the log skip that page,** and the simulated chip panics too. Commit a, set the last byte of page 1 to 0xfe, `open`, and commit. Must a driver allow a skipped page?
 - **Padding that decays to all 0xff makes `open` refuse a log whose records are all intact.** Commit a, vacate, commit b, and blank page 2. `rescue` gives both. NOTES.md's "Padding that decays does no harm" holds only until a restart.
 - **`open` with the wrong geometry can erase good records with no warning,** as after firmware that shrinks the log area. Nineteen times, commit a to g and trim all but three. Vacate, and `open` with 3 log blocks. It gives an empty log, and records 130 to 132 are gone. Only a comment on `open` says that the geometry has to be the same.
+
+## 2027-01-08, second review, of ba83c94
+The code hasn't changed since the review above, so its findings stand. I looked where it didn't:
+- **Going on for ever with larger records,** on 2, 3, 4 and 16 log blocks, and calls that succeed without writing.
+- **Upgrades,** with chips that the code of c3103b6 really wrote.
+- **Long runs.** I made over 3 million random runs of up to 150 or 300 steps, on a chip model of my own. They added cut formats, decay of records and copies, and reads that go wrong just once, and kept using the log afterwards. No run failed until torn pages were also allowed to heal. With healing and cuts alone, each of 61 failures was a cut in `open`'s padding on a full log, as in NOTES.md's stated limit. Of the failures with decay or bad reads I read only a few.
+- **The limits.** A record of 4 GiB less a byte, on pages of 65,536 bytes, comes back from `open` and `rescue`. Chips with no log block or no backup area behave. With four pages to a cell, or 16,384 pages to a block, no `open` took over 1.2 s. With both, commits slowed to 0.6 ms each.
+
+Each case below was seen on the package's own `Chip`. The default chip and the words are those of the review above.
+
+### Bugs, worst first
+The first takes no cut or fault at all. The others take rare events.
+
+**1. An empty log refuses a record as `:full` for ever, and no trim helps.** Take README.md's chip, with 2 log blocks. Commit 12 records of 10,000 bytes, one at a time. The 13th is refused as `:full`, so call `trim(12)`, and try it again.
+- Right: it's accepted, at worst after a second trim. Rule 12 says that a full log can always be trimmed of everything and take records again, and README.md says "If the log is still full, trim again". The log holds nothing, and the record needs 5 of a block's 64 pages.
+- Seen: `:full` every time, with 3 free pages. Each further `trim(12)` returns `:not_needed` and writes nothing, and `open` changes nothing. A device that uploads, trims and retries never saves another record. Committing a small dummy record, and trimming that, got it out.
+- On that chip it happened for 53 of the 64 record sizes from 1 to 64 pages, always within 15 records. With more blocks it takes a record that needs more than all but two of them: on the default chip, commit 500 bytes, call `trim(1)`, and append 500 bytes again.
+
+**2. A trim that failed earlier silently drops later, acknowledged commits, once a whole block has decayed.**
+1. Commit a to p, and vacate. Tear `trim(16)`, which is page 16. `open` gives a to p.
+2. Garble pages 8 to 15. `open` gives a to h, as README.md allows.
+3. Commit Y and Z, which succeed as numbers 8 and 9. Heal the trim, and `open`.
+
+- Right: a to h, Y and Z, by rules 1 and 7. Y and Z were committed after the trim failed, and after the decay, and their pages are intact.
+- Seen: no records, and the numbers 16 and 16. `rescue` gives nothing, and 0 gaps. Neither known fault applies, since commits succeeded after the trim.
+- Tear a commit x in place of the trim, and commit A to H in step 3. `open` then gives a to h, A to H, and x, which is out of order (rule 2).
+
+**3. `open` erases a chip in the earlier layout, if its only finished commit survives as a copy.** With the code of c3103b6, commit a, b and c together. Append 100 bytes, and cut the second write, which ruins page 0. That code's `open` gives a, b and c. Now `open` the chip with today's code.
+- Right: `:damaged`, with nothing erased. README.md says so of any chip with records in that layout.
+- Seen: it erases all six blocks, and gives an empty log.
+
+**4. A `trim` or a `commit` that succeeds with nothing to write settles nothing, so trimmed records come back.** Commit a, b and c. Tear `trim(2)`, `open`, tear x, and heal the trim. `open` gives c. Call `trim(2)` again, as a device does after a failure, and it succeeds with `:not_needed`. Heal x, and `open`.
+- Right: c, by rule 10, since that trim succeeded.
+- Seen: a, b, c and x, with the first number back at 0.
+- Likewise, commit a, tear x, `open`, call `commit` with nothing appended, and heal x. `open` gives a and x, against rule 7. If the owner wants both as they are, README.md and those rules have to say that only a call that writes counts.
+
+### Gaps for the owner to decide
+- **README.md's `start()` wipes a healthy log in the earlier layout, and reports 0 gaps.** Commit a, b and c with the code of c3103b6, and run `start()` with today's. `open` fails with `:damaged`, `rescue` gives no records, and the chip is formatted. README.md says elsewhere to read such a chip with the old code, but a caller can't tell this `:damaged` from any other. A firmware update would do this to every device that copied the example.
+- **One bad read of a good page can make `open` erase the chip.** Commit a to t together, and vacate. Have only the second read of page 1 give zeros, as flash.stet lets a driver do. `open` erases all 20 records with no warning. README.md allows that for decay, but this page was sound, and had just read whole in the same call.
+- **Padding that decays can hold up a firmware update.** With a backup area of one page, commit a and b, garble page 2, which is padding, and `open`. `vacate` fails with `:stranded`, though there was no cut and both records are intact.
+- **Memory can peak at nearly three times README.md's 48 bytes for each commit.** The process grew by 129 bytes for each of 530,000 commits, and by 68 for each of a million.

@@ -2,6 +2,7 @@
 
 import random
 import ../flash { BlockPages, Fault, Geometry, Pair }
+import ../pairlog { Problem }
 import ../simulator { Damage, Remains }
 import ./letters { Device }
 
@@ -65,3 +66,64 @@ test "a full log takes records again, whatever its chip, and however many trims 
 }
 
 test "that holds from any seed" (seed: u64) { fill_and_trim(seed) }
+
+fn record_of(size: Size) -> List<u8> { List.filled(size, u8('r')) }
+
+test "a device with two blocks that trims everything when it's full can go on saving records" {
+  set_time_limit(120s)
+  var device = Device.formatted(Geometry {
+    page_size: 2048,
+    log_blocks: 2,
+    pages_per_log_block: 64,
+    backup_blocks: 3,
+    pages_per_backup_block: 32,
+    pairs: flash.staggered_pairs(64),
+  })
+
+  (size, first_refused) = each((10_000, 12), (122_484, 1))
+  restarts = each(false, true)
+  for number in 0..200 {
+    record = List.filled(size, u8(number))
+    if number == first_refused { expect device.commit([record]) fails Problem.full }
+    device.commit([record]) catch Problem(:full) {
+      device.trim(number)
+      changes = device.changes()
+      expect device.trim(number) == :not_needed and device.changes() == changes
+      if restarts { expect device.open().is_empty() }
+
+      device.commit([record])
+      if number == first_refused { expect device.open() == [record] }
+      expect number >= first_refused and device.numbers() == (number, number + 1)
+    }
+  }
+}
+
+// The log is empty, and has only two pages free.
+fn emptied() -> Device {
+  var device = Device.formatted()
+  device.commit([record_of(500)])
+  device.trim(1)
+  device
+}
+
+test "an empty log makes room for a record, but not for one that it would still refuse" {
+  var device = emptied()
+  changes = device.changes()
+  expect device.commit([record_of(600)]) fails Problem.full
+  expect device.changes() == changes
+  device.commit([record_of(500)])
+  expect device.open() == [record_of(500)] and device.numbers() == (1, 2)
+}
+
+test "wherever that's cut, the numbers hold, and the log takes such a record again" {
+  var uncut = emptied(), device = emptied()
+  uncut.commit([record_of(500)])
+  damage = Damage { remains: each(Remains.all), ruins_partners: each(true, false) }
+  device.cut_commit(record_of(500), damage, after: each(0..uncut.changes() - device.changes()))
+  found = device.open()
+  expect (found.is_empty() or found == [record_of(500)]) and device.numbers() == (1, 1 + found.size)
+
+  device.trim(1 + found.size)
+  device.commit([record_of(500)])
+  expect device.open() == [record_of(500)]
+}

@@ -334,6 +334,11 @@ pub fn RecordLog.append(edit self, record: [u8]) fails Fault | Problem uses Flas
     }
   }
 
+  // Wherever an empty log ends, only the chip can keep it from taking the promised size.
+  claim if not old @needs_recovery and (old self).has_promised(record.size) and fails {
+    has_chip_failed() or pages.load returned none
+  }
+
   claim if succeeds {
     @filled > header_size and @next_record == old @next_record + 1
   }
@@ -1040,6 +1045,17 @@ spec fn has_counted(earlier: RecordLog, later: RecordLog, chosen: Protection) ->
 spec fn RecordLog.bytes_left(self) -> Int {
   used = if @buffer.size - @filled < prefix_size { @buffer.size } else { @filled }
   (@limit - @next_page) * (@buffer.size - header_size) - (used - header_size)
+}
+
+// Whether the log holds no record, and one of this size fits in all its blocks but one, less a trim
+// in a block's first page and the most padding that page could need.
+spec fn RecordLog.has_promised(self, record_size: Int) -> Bool {
+  page_count = @ring.page_count - @ring.block_size - 1 - @pairing.exact_last_partner(0)
+  @is_at_rest()
+    and @has_nothing_pending()
+    and @ledger.kept.first == @ledger.kept.next
+    and record_size < 1 << 32
+    and prefix_size + record_size <= page_count * (@buffer.size - header_size)
 }
 
 spec fn RecordLog.has_nothing_pending(self) -> Bool {

@@ -19,22 +19,26 @@ fn Device.try_trim(edit self, edit rng: random.Rng) {
   _ = @open()
 }
 
-fn fill_and_trim(seed: u64) {
-  var rng = random.new(seed), pairs = List<Pair>(), count = 0
+fn random_chip(edit rng: random.Rng) -> Geometry {
+  var pairs = List<Pair>()
   block_size: BlockPages = 1 + rng.below(6)
   for upper in 1..block_size {
     if rng.chance(0.7) { pairs.push(Pair { lower: rng.below(upper), upper }) }
   }
 
-  var device = Device.formatted(Geometry {
+  Geometry {
     page_size: 64,
     log_blocks: 2 + rng.below(2),
     pages_per_log_block: block_size,
     backup_blocks: rng.below(3),
     pages_per_backup_block: 1 + rng.below(2),
     pairs,
-  })
+  }
+}
 
+fn fill_and_trim(seed: u64) {
+  var rng = random.new(seed), count = 0
+  var device = Device.formatted(random_chip(edit rng))
   for _ in 0..6 {
     // The first of these fails the test if the log is still full.
     loop {
@@ -54,7 +58,10 @@ fn fill_and_trim(seed: u64) {
     // records could use. It frees that room, so the next doesn't.
     device.trim(count)
     shape = device.chip.geometry
-    if shape.log_blocks == 2 and shape.backup_blocks > 0 and block_size > 2 { device.trim(count) }
+    if shape.log_blocks == 2 and shape.backup_blocks > 0 and shape.pages_per_log_block > 2 {
+      device.trim(count)
+    }
+
     if rng.chance(0.5) { expect device.open().is_empty() }
     expect device.numbers() == (count, count)
   }
@@ -127,3 +134,50 @@ test "wherever that's cut, the numbers hold, and the log takes such a record aga
   device.commit([record_of(500)])
   expect device.open() == [record_of(500)]
 }
+
+// The size that README.md says an empty log always accepts.
+fn promised_size(shape: Geometry) -> Int {
+  padding = shape.pairs.filter(pair => pair.lower == 0).map(pair => pair.upper).max() else 0
+  page_count = (shape.log_blocks - 1) * shape.pages_per_log_block - 1 - padding
+  page_count * (shape.page_size - 40) - 4
+}
+
+// Commits a record as a device would. A second refusal fails the test.
+fn Device.commit_or_trim_and_retry(edit self, record: [u8]) {
+  earlier = (@changes(), @log.report())
+  @commit([record]) catch Problem(:full) {
+    expect (@changes(), @log.report()) == earlier
+    @trim(@log.next_number())
+    @commit([record])
+  }
+}
+
+fn save_for_ever(seed: u64) {
+  var rng = random.new(seed)
+  shape = Geometry { ..random_chip(edit rng), log_blocks: 2 + rng.below(4) }
+  largest = Size.of(promised_size(shape)) else return
+  var device = Device.formatted(shape)
+  for _ in 0..40 {
+    record = rng.bytes(if rng.chance(0.4) { largest } else { rng.below(largest + 1) })
+    number = device.log.next_number()
+    damage = Damage { remains: Remains.all[rng.below(4)], ruins_partners: rng.chance(0.8) }
+    if rng.chance(0.5) { device.chip.cut_power(rng.below(12), damage) }
+    device.commit_or_trim_and_retry(record) catch Fault(_) {
+      device.chip.restart()
+      is_saved = device.open().last() == record and device.log.next_number() == number + 1
+      expect is_saved or device.log.next_number() == number
+      continue
+    }
+
+    device.chip.restart()
+    if rng.chance(0.3) { expect device.open().last() == record }
+    expect device.log.next_number() == number + 1
+  }
+}
+
+test "on any chip, through any cuts, trimming everything makes room for the promised size" {
+  set_time_limit(120s)
+  save_for_ever(u64(each(0..1000)))
+}
+
+test "it does so from any seed" (seed: u64) { save_for_ever(seed) }

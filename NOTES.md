@@ -17,7 +17,7 @@
 9. A rescue changes nothing, and gives only what I appended, in order and in whole commits, apart from what I trimmed.
 10. No power cut outside a format brings back a record whose trim succeeded.
 11. A record whose commit succeeded keeps its number, and no other takes it until a format.
-12. With two or more log blocks, a full log can always be trimmed of everything and take records again, however many earlier tries were cut.
+12. With two or more log blocks, a full log can always be trimmed of everything and take records again, of up to the size that README.md promises, however many earlier tries were cut.
 13. When `vacate` succeeds, the whole backup area is erased.
 14. `vacate` never pads a page more than it has to.
 
@@ -32,8 +32,8 @@
 - `open` moves stranded copies into fewer backup blocks when there's room. No block is kept spare for that, so if they tie up every block, commits pad until a trim frees some. It leaves them for a later `open` if the newest commit is a trim that released some, and has a torn page after it.
 - Acknowledged records are numbered from 0 after a format, with no holes. A log that's trimmed of all its records keeps its numbering.
 - A trim is a commit of one page, and every rule about commits covers it. The log then *begins* at the commit that holds its first record, or at the trim's own page if it has none. The blocks before that are freed, and the log goes round the chip through them.
-- The block just before the one where the log begins is the *reserve*. `append` never reaches it, and a trim may use it only if it frees a block. A chip with one log block has no reserve, and frees nothing.
-- On a chip of two log blocks, where a trim and its padding always fill one, a log with no records begins just after its trim. Other two-block logs can need a second trim before they have room.
+- The block just before the one where the log begins is the *reserve*. No record reaches it, and a trim may use it only if it frees a block. A chip with one log block has no reserve, and frees nothing.
+- On a chip of two log blocks, where a trim and its padding always fill one, a log with no records begins just after its trim. Other two-block logs with no promised size can need a second trim before they have room.
 - A trim that uses the reserve always starts at its first page, and erases what failed trims left there. Until then the report counts those pages as spoiled, even their padding.
 - A block in which no page of this lap is intact, or has a copy, isn't in use. So outside the reserve, a commit that's torn in a block's first page spoils nothing: the block is erased again before it's written.
 - If the log ends partway through a block, and the next holds only pages that look torn, `open` erases that one.

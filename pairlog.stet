@@ -73,12 +73,17 @@ pub unique type RecordLog {
 
   claim every method { identical(@pairing, old @pairing) and @ring == old @ring }
   claim every method { @backup.block_count() == (old @backup).block_count() }
-  claim every method except [protect_recovered, finish_recovery, trim, free_blocks] {
-    keeps_copies(old self, self, from: 0)
-  }
+  claim every method except [
+    protect_recovered,
+    finish_recovery,
+    append,
+    start_afresh,
+    trim,
+    free_blocks,
+  ] { keeps_copies(old self, self, from: 0) }
 
   // Only a trim moves the log's beginning or its limit, and it leaves a whole block in reserve.
-  claim every method except [trim, free_blocks, raise_limit, pass_lone_trim] {
+  claim every method except [append, start_afresh, trim, free_blocks, raise_limit, pass_lone_trim] {
     @ledger.beginning == old @ledger.beginning
       and @limit == old @limit
       and @ledger.kept.first == old @ledger.kept.first
@@ -311,31 +316,41 @@ fn RecordLog.finish_recovery(edit self, broken: Set<Size>, is_contested: Bool) {
 }
 
 // Adds a record to the next commit. One that's refused as :full changes nothing, so the records
-// before it can still be committed.
+// before it can still be committed. An empty log may pad and save a trim to make room for it.
 pub fn RecordLog.append(edit self, record: [u8]) fails Fault | Problem uses Flash {
+  spec fits = prefix_size + record.size <= (old self).bytes_left()
+  spec makes_room = not fits and (old self).has_promised(record.size)
+
   claim keeps_protection(old self, self)
+  claim keeps_copies(old self, self, from: if makes_room { @oldest_page() } else { 0 })
   claim before Backup.release(_, written) {
     Flash.write(:log, (old @ring).place(written)) returned _
   }
 
-  claim never uses Flash except [RecordLog.write_page]
+  claim never uses Flash except [RecordLog.write_page, RecordLog.trim]
+  claim before RecordLog.trim(_, number) { makes_room and number == old @ledger.kept.first }
 
   // Nothing is acknowledged yet, so the pages that it writes are left for `commit` to protect.
-  claim identical(@ledger, old @ledger)
+  claim @ledger.kept.first == old @ledger.kept.first
+  claim if (old self).is_at_rest() { @ledger.kept.next == old @ledger.kept.next }
+  claim makes_room or identical(@ledger, old @ledger) and @limit == old @limit
 
   // A record is refused only for the reasons given, and then nothing changes.
   claim if not old @needs_recovery and not has_chip_failed() {
     if record.size >= 1 << 32 {
       fails Problem.record_too_large
-    } else if prefix_size + record.size > (old self).bytes_left() {
-      fails Problem.full
-    } else {
+    } else if fits {
       succeeds
+    } else if not makes_room {
+      fails Problem.full
     }
   }
 
   // Wherever an empty log ends, only the chip can keep it from taking the promised size.
-  claim if not old @needs_recovery and (old self).has_promised(record.size) and fails {
+  claim if not old @needs_recovery
+      and (old self).is_at_rest()
+      and (old self).has_promised(record.size)
+      and fails {
     has_chip_failed() or pages.load returned none
   }
 
@@ -343,16 +358,32 @@ pub fn RecordLog.append(edit self, record: [u8]) fails Fault | Problem uses Flas
     @filled > header_size and @next_record == old @next_record + 1
   }
 
-  claim if fails and not has_chip_failed() {
-    identical(self, old self) and Flash.write never called
+  claim if fails and not has_chip_failed() and not makes_room {
+    identical(self, old self) and Flash.write never called and Flash.erase never called
   }
 
   if @needs_recovery { fail Problem.needs_recovery }
-  size = u32.of(record.size) else fail Problem.record_too_large
-  if prefix_size + record.size > @free_bytes() { fail Problem.full }
+  if record.size >= 1 << 32 { fail Problem.record_too_large }
+
+  needed = prefix_size + record.size
+  if needed > @free_bytes() and needed <= @promised_bytes() { @start_afresh() }
+  if needed > @free_bytes() { fail Problem.full }
+
+  @pack(record)
+}
+
+// Puts a record in the buffer after its size, and writes each page that overflows.
+fn RecordLog.pack(edit self, record: [u8]) {
+  proved require record.size < 1 << 32 and prefix_size + record.size <= @bytes_left()
+  claim keeps_protection(old self, self)
+  claim if fails {
+    has_chip_failed()
+  } else {
+    @filled > header_size and @next_record == old @next_record + 1
+  }
 
   if @buffer.size - @filled < prefix_size { @write_records(:records) }
-  @buffer.store_le32(@filled, size)
+  @buffer.store_le32(@filled, u32(record.size))
   @filled += prefix_size
   @next_record += 1
 
@@ -368,6 +399,30 @@ pub fn RecordLog.append(edit self, record: [u8]) fails Fault | Problem uses Flas
     @filled += count
     rest = rest[count..]
   }
+}
+
+// Makes an empty log begin at the start of a block, so that its trimmed pages take up no room.
+fn RecordLog.start_afresh(edit self) {
+  proved require @has_nothing_pending() and not @needs_recovery
+  proved require @ledger.kept.first == @ledger.kept.next and @ring.blocks > 1
+  claim keeps_protection(old self, self)
+  claim keeps_copies(old self, self, from: @oldest_page())
+  claim @ledger.kept.first == old @ledger.kept.first and @next_record == old @next_record
+  claim if (old self).is_at_rest() {
+    @ledger.kept.next == old @ledger.kept.next
+      and if fails {
+        @needs_recovery and (has_chip_failed() or pages.load returned none)
+      } else {
+        @is_at_rest() and @filled == header_size and @limit - @next_page >= @promised_pages()
+      }
+  }
+
+  start = @ring.next_block(@next_page)
+  @pad(start - @next_page)
+  prove not @needs_recovery and if (old self).is_at_rest() { @is_at_rest() }
+  prove @ring.block_start(start) == start
+  prove @pairing.exact_last_partner(start) == start + @pairing.exact_last_partner(0)
+  _ = @trim(@ledger.kept.next)
 }
 
 // Saves the records that were appended since the last commit, which are acknowledged once this
@@ -447,6 +502,7 @@ pub fn RecordLog.trim(edit self, number: Int) -> Protection fails Fault | Proble
 
   // It drops just the records below `number`, and no number is given out again.
   claim if succeeds { @ledger.kept.first == max(number, old @ledger.kept.first) }
+  claim if fails { @ledger.kept.first == old @ledger.kept.first }
   claim if (old self).is_at_rest() { @ledger.kept.next == old @ledger.kept.next }
 
   // Nothing is freed until the trim is protected, and the blocks that are left lose no protection.
@@ -458,10 +514,16 @@ pub fn RecordLog.trim(edit self, number: Int) -> Protection fails Fault | Proble
   // However full the log is, only the chip can keep it from being trimmed of everything.
   claim terminates
   claim if is_allowed and drops_all and @ring.blocks > 1 and fails {
-    has_chip_failed() or pages.load returned none
+    @needs_recovery and (has_chip_failed() or pages.load returned none)
   }
 
   claim if succeeds and drops_all and @ring.blocks > 2 { @next_page < @limit }
+  claim if succeeds and drops_all and @ring.blocks > 1 {
+    @is_at_rest()
+      and @filled == header_size
+      and @oldest_page() >= @ring.block_start(old @next_page)
+      and @next_page <= @pairing.exact_last_partner(old @next_page) + 1
+  }
 
   if @needs_recovery { fail Problem.needs_recovery }
   if @filled != header_size { fail Problem.uncommitted }
@@ -813,6 +875,15 @@ fn RecordLog.free_bytes(self) -> Int {
   if in_buffer < prefix_size { in_later_pages } else { in_later_pages + in_buffer }
 }
 
+// Returns the room that `start_afresh` is sure to leave, or 0 unless the log is empty.
+fn RecordLog.promised_bytes(self) -> Int {
+  is_pending = @filled != header_size or @ledger.end.page != @next_page
+  if is_pending or @ledger.kept.first != @ledger.kept.next { return 0 }
+
+  trim_pages = 1 + @pairing.last_partner(0)
+  (@ring.page_count - @ring.block_size - trim_pages) * (@buffer.size - header_size)
+}
+
 // Protects a commit's exposed pages, and starts the next commit after any padding. Interrupted
 // padding can ruin the very pages that it's for, so they can't be acknowledged any sooner.
 fn RecordLog.protect(edit self, exposed: [PageNumber]) -> Protection {
@@ -858,6 +929,7 @@ fn RecordLog.pad(edit self, count: Size) {
   claim before Flash.write { not has_chip_failed() }
   claim before Flash.erase { not has_chip_failed() }
   claim if old @next_page + count <= old @erased_until { Flash.erase never called }
+  claim if succeeds and not old @needs_recovery { not @needs_recovery }
   claim @has_released_since(old self)
   claim keeps_commits(old @ledger, @ledger)
   claim @has_nothing_pending()
@@ -1047,15 +1119,17 @@ spec fn RecordLog.bytes_left(self) -> Int {
   (@limit - @next_page) * (@buffer.size - header_size) - (used - header_size)
 }
 
-// Whether the log holds no record, and one of this size fits in all its blocks but one, less a trim
-// in a block's first page and the most padding that page could need.
+// All the blocks but one, less a trim in a block's first page and the most padding that it needs.
+spec fn RecordLog.promised_pages(self) -> Int {
+  @ring.page_count - @ring.block_size - 1 - @pairing.exact_last_partner(0)
+}
+
+// Whether the log holds no record, and one of this size fits in those pages.
 spec fn RecordLog.has_promised(self, record_size: Int) -> Bool {
-  page_count = @ring.page_count - @ring.block_size - 1 - @pairing.exact_last_partner(0)
-  @is_at_rest()
-    and @has_nothing_pending()
+  @has_nothing_pending()
     and @ledger.kept.first == @ledger.kept.next
     and record_size < 1 << 32
-    and prefix_size + record_size <= page_count * (@buffer.size - header_size)
+    and prefix_size + record_size <= @promised_pages() * (@buffer.size - header_size)
 }
 
 spec fn RecordLog.has_nothing_pending(self) -> Bool {

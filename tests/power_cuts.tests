@@ -124,11 +124,44 @@ fn Trial.scaled(self, size: RecordSize) -> Int {
 
 fn Trial.append(edit self, record: [u8]) {
   fits = @pending_start + @pages_for(@pending + [record]) <= @referee.reserve_start()
+  if not fits and @is_promised(record) { return @append_to_new_block(record) }
+
   with Flash = edit @referee {
     if fits { @log.append(record) } else { expect @log.append(record) fails Problem.full }
   }
 
   if fits { @pending.push(record) }
+  expect @log.report().pending_pages == @referee.next_page - @pending_start
+}
+
+fn Trial.is_promised(self, record: [u8]) -> Bool {
+  geometry = @referee.chip.geometry
+  trim_pages = 1 + (@referee.partners(0).max() else 0)
+  room = geometry.pages(:log) - geometry.pages_per_log_block - trim_pages
+  @pending.is_empty() and @acknowledged.kept().is_empty() and @pages_for([record]) <= room
+}
+
+// The log has to pad to the end of its block, and save a trim in the next one's first page.
+fn Trial.append_to_new_block(edit self, record: [u8]) {
+  start = @pending_start.round_up(@referee.chip.geometry.pages_per_log_block)
+  own = Saved { start, end: start + 1, next_number: @acknowledged.records.size }
+  trimmed = Contents { ..@acknowledged, commits: [own] }
+  earlier_page = copy @referee.written.get(start)
+  @referee.coming_trim = start
+  with Flash = edit @referee { @log.append(record) } catch Fault(fault) {
+    if @referee.coming_trim.take() is none {
+      @acknowledge(trimmed)
+    } else if @referee.written.get(start) != earlier_page {
+      @note_attempt(trimmed)
+    }
+
+    fail fault
+  }
+
+  expect @referee.coming_trim is none
+  @acknowledge(trimmed)
+  @pending = [record]
+  @pending_start = start + 1 + @referee.padding_pages()
   expect @log.report().pending_pages == @referee.next_page - @pending_start
 }
 
@@ -256,7 +289,7 @@ fn Trial.save(edit self, take contents: Contents, trim_number: Int?) {
   chosen = with Flash = edit @referee {
     if trim_number is some(number) { @log.trim(number) } else { @log.commit() }
   } catch Fault(fault) {
-    if @referee.written.get(end - 1) != earlier_page { @note_attempt(contents, end) }
+    if @referee.written.get(end - 1) != earlier_page { @note_attempt(contents) }
     fail fault
   }
 
@@ -279,16 +312,21 @@ fn Trial.save(edit self, take contents: Contents, trim_number: Int?) {
     expect spent.padding_pages - earlier.padding_pages == writes.0
   }
 
+  @acknowledge(contents)
+  @start_commit()
+}
+
+fn Trial.acknowledge(edit self, take contents: Contents) {
   @acknowledged = contents
   @attempts.clear()
   @may_be_unsettled = false
   @referee.beginning = @acknowledged.beginning()
-  @start_commit()
 }
 
-fn Trial.note_attempt(edit self, take contents: Contents, end: Int) {
+fn Trial.note_attempt(edit self, take contents: Contents) {
+  Saved { start, end, .. } = contents.commits[contents.commits.size - 1]
   last_page = @referee.written.get(end - 1) else return
-  @attempts.push(Attempt { contents, start: @pending_start, end, last_page })
+  @attempts.push(Attempt { contents, start, end, last_page })
 }
 
 // Its block may have been erased since, and used for another commit. So may the blocks before it,

@@ -10,7 +10,8 @@ pub data Referee {
   // What each used page of the log was meant to hold, which is nothing if it was skipped. Pages
   // count on from lap to lap.
   written: List<List<u8>> = [],
-  beginning: Int? = none,  // This is none while the log has no commits.
+  beginning: Int? = none,    // This is none while the log has no commits.
+  coming_trim: Int? = none,  // Where it will begin once `append` has saved a trim there.
   next_page: Int = 0,
   spoiled_reserve: Int = 0,
   wiped: Set<Int> = Set(),        // Pages that an erase, finished or not, has left past healing.
@@ -44,6 +45,8 @@ pub Referee is Flash {
       @next_page += 1
       @spoiled_reserve = 0
     }
+
+    if @coming_trim is some(trim) and @is_protected(trim) { @beginning = @coming_trim.take() }
   }
 
   fn erase(edit self, area: Area, block: Size) {
@@ -75,6 +78,12 @@ fn Referee.note_erase(edit self, block: Int, is_finished: Bool) {
     // Garbling uses up the block, and can happen to complete a page that was half written.
     @written.grow_to(end, [])
   }
+}
+
+fn Referee.is_protected(self, page: Int) -> Bool {
+  if page >= @next_page { return false }
+  @partners(page).all(partner => partner < @next_page)
+    or @backup_blocks().any(block => @backup_pages(block).has(@written[page]))
 }
 
 fn Referee.place(self, page: Int) -> Int { page % @chip.geometry.pages(:log) }

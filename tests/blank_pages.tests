@@ -80,6 +80,20 @@ test "a copy alone is enough to show that a page was written" {
   expect device.open() == ["a", "c"]
 }
 
+test "padding that comes to read as erased doesn't cost the log its commit" {
+  shape = chips.paired([(0, 7), (1, 6), (2, 5), (3, 4)])
+  var device =
+    Device.formatted(Geometry { ..shape, page_size: 64, log_blocks: 2, backup_blocks: 0 })
+  device.commit_each("a")
+  device.trim(1)
+  device.commit_each("b")
+  device.blank(4)
+  changes = device.changes()
+  expect device.rescue() == (["b"], 0)
+  expect device.open() fails Problem.damaged(4)
+  expect device.changes() == changes
+}
+
 // A nearer one could be the work of cuts.
 test "a stray bit far beyond the log's end, in the same block, is refused" {
   var device = Device.formatted()

@@ -175,3 +175,18 @@ test "a dropped trim doesn't hide decay, or the commit that replaced it" {
   expect device.open() fails Problem.damaged(3)
   expect device.rescue() == (one_each("abdefghijx"), 1)
 }
+
+test "nor does it if a later commit was torn" {
+  var device = Device.formatted()
+  device.commit_each("abc")
+  trim = device.tear_trim(2)
+  _ = device.open()
+  device.commit_each("d")
+  _ = device.tear("e")
+  expect device.open() == one_each("abcd")
+  device.heal(trim)
+  device.chip.garble(:log, 0)
+  device.chip.garble(:backup, 0)
+  expect device.open() fails Problem.damaged(1)
+  expect device.rescue() == (one_each("bcd"), 1)
+}

@@ -190,3 +190,21 @@ test "nor does it if a later commit was torn" {
   expect device.open() fails Problem.damaged(1)
   expect device.rescue() == (one_each("bcd"), 1)
 }
+
+test "a commit that was torn beyond a block that has since decayed can't outrank later ones" {
+  var device = Device.formatted()
+  device.commit_each("abcdefghijklmnop")
+  _ = device.vacate()
+  (is_trim, later) = each((true, "YZ"), (false, "ABCDEFGH"))
+  torn = if is_trim { device.tear_trim(16) } else { device.tear("x") }
+  expect torn.page == 16 and device.open() == one_each("abcdefghijklmnop")
+  for page in 8..16 { device.chip.garble(:log, page) }
+  expect device.open() == one_each("abcdefgh")
+
+  device.commit_each(later)
+  is_erased = device.chip.peek(:log, 16).all(byte => byte == 0xff)
+  if not is_erased { device.heal(torn) }
+  expected = one_each("abcdefgh" + later)
+  expect device.open() == expected and device.numbers() == (0, expected.size)
+  expect device.rescue() == (expected, 0)
+}

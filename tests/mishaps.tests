@@ -1,0 +1,230 @@
+// Devices whose pages are torn, heal and decay at random, and that go on being used afterwards.
+// They're judged only by their records and numbers: `open` has to give the newest successful commit
+// that can be read, or something that was tried after it. Only after decay may it fail instead.
+
+import random
+import ../flash { Area, BlockPages, Fault, Flash, Geometry, Pair }
+import ../pairlog { Problem, RecordLog }
+import ../simulator { Chip, Damage, Remains }
+
+// What can happen besides cuts, and pages of the log area that come to read whole.
+data Mishaps { garbles: Bool = false, blanks: Bool = false }
+
+// These are from the layout of a page.
+const kind_at = 18
+const pages_back_at = 12
+const padding_kind = 4
+const trim_kind = 7
+
+data Written { area: Area, page: Size, bytes: List<u8> }
+
+// A chip that loses its power at random.
+data Unsteady {
+  chip: Chip,
+  rng: random.Rng,
+  cut_rate: F64 = 0.0,
+  curable: List<Written> = [],  // The pages that haven't since decayed or been erased.
+  newest: List<Written> = [],   // The pages of the latest commit or trim.
+}
+
+Unsteady is Flash {
+  fn read(self, area: Area, page: Size, edit into: [u8]) { into.copy_from(@chip.peek(area, page)) }
+
+  fn write(edit self, area: Area, page: Size, bytes: [u8]) {
+    if @draw_cut(@cut_rate) != :untouched {
+      @curable.push(Written { area, page, bytes })
+      if area is :log and bytes[kind_at] != padding_kind {
+        if bytes.load_le32(pages_back_at) == 0 { @newest.clear() }
+        @newest.push(Written { area, page, bytes })
+      }
+    }
+
+    with Flash = edit @chip { Flash.write(area, page, bytes) }
+  }
+
+  fn erase(edit self, area: Area, block: Size) {
+    size = @chip.geometry.pages_per_block(area)
+    if @draw_cut(@cut_rate / 4.0) != :untouched {
+      @curable.retain(each => each.area != area or each.page / size != block)
+    }
+
+    with Flash = edit @chip { Flash.erase(area, block) }
+  }
+}
+
+// Returns what will be left of the next operation.
+fn Unsteady.draw_cut(edit self, rate: F64) -> Remains {
+  if not @rng.chance(rate) { return :done }
+  remains = if @rng.chance(0.6) { Remains.garbled } else { Remains.all[@rng.below(4)] }
+  @chip.cut_power(0, Damage { remains, ruins_partners: @rng.chance(0.7) })
+  remains
+}
+
+fn Unsteady.heal(edit self) {
+  for each in @curable {
+    if each.area is :log and @rng.chance(0.4) { @chip.poke(each.area, each.page, each.bytes) }
+  }
+}
+
+// Harms a written page, or all of its block. A block's last written page isn't blanked, since no
+// log could tell it from a free one.
+fn Unsteady.decay(edit self, mishaps: Mishaps) {
+  Written { area, page, .. } = copy @rng.choice(@curable) else return
+  size = @chip.geometry.pages_per_block(area)
+  erased = List.filled(@chip.geometry.page_size, u8(0xff))
+  var start = page, end = page + 1
+  if mishaps.blanks and @rng.chance(0.5) {
+    if end % size == 0 or @chip.peek(area, end) == erased { return }
+    @chip.poke(area, page, erased)
+  } else {
+    if @rng.chance(0.3) {
+      (start, end) = (page - page % size, page - page % size + size)
+    }
+
+    for harmed in start..end { @chip.garble(area, harmed) }
+  }
+
+  @curable.retain(each => each.area != area or not (start <= each.page < end))
+}
+
+fn Unsteady.can_read(self, own: [Written]) -> Bool {
+  own.all(each => {
+    @chip.peek(:log, each.page) == each.bytes
+      or any at in 0..@chip.geometry.pages(:backup) { @chip.peek(:backup, at) == each.bytes }
+  })
+}
+
+data Contents { first: Int = 0, kept: List<List<u8>> = [] }
+
+// A commit or a trim. It's owed to the user if it succeeded, until its own pages decay.
+data Attempt { contents: Contents, pages: List<Written> = [], is_owed: Bool = false }
+
+type Life {
+  flash: Unsteady,
+  log: RecordLog,
+  contents: Contents = Contents {},
+  attempts: List<Attempt> = [Attempt { contents: Contents {}, is_owed: true }],
+  has_decayed: Bool = false,
+}
+
+fn Life.commit(edit self, record: [u8]) {
+  with Flash = edit @flash { @log.append(record) } catch Problem(:full) { return }
+  @attempts.push(Attempt { contents: Contents { ..@contents, kept: @contents.kept + [record] } })
+  _ = with Flash = edit @flash { @log.commit() }
+  @acknowledge()
+}
+
+fn Life.trim(edit self, count: Size) {
+  trimmed = Contents { first: @contents.first + count, kept: @contents.kept[count..] }
+  @attempts.push(Attempt { contents: trimmed })
+  writes = @flash.chip.writes(:log)
+  _ = with Flash = edit @flash { @log.trim(trimmed.first) } catch Problem(:full) {}
+  if @flash.chip.writes(:log) == writes { _ = @attempts.pop() } else { @acknowledge() }
+}
+
+fn Life.acknowledge(edit self) {
+  edit attempt = @attempts[@attempts.size - 1]
+  attempt.pages = @flash.newest
+  attempt.is_owed = true
+  @contents = attempt.contents
+}
+
+fn Life.vacate(edit self) {
+  _ = with Flash = edit @flash { @log.vacate() } catch Problem(:stranded | :unsettled_trim) {}
+}
+
+// Returns false if `open` refuses the chip.
+fn Life.reopen(edit self) -> Bool {
+  shape = copy @flash.chip.geometry
+  loop {
+    @flash.chip.restart()
+    if @has_decayed {
+      for edit attempt in @attempts {
+        attempt.is_owed = attempt.is_owed and @flash.can_read(attempt.pages)
+      }
+    }
+
+    var rescued = List<List<u8>>()
+    gaps = with Flash = edit @flash { RecordLog.rescue(shape, record => rescued.push(record)) }
+    @log = with Flash = edit @flash { RecordLog.open(shape) } catch failure {
+      if failure is Fault(_) { continue }
+      expect failure is Problem(:damaged(_)) and @has_decayed
+      @expect_owed_records(rescued)
+      return false
+    }
+
+    kept = with Flash = edit @flash { @log.records() }
+    @contents = Contents { first: @log.first_number(), kept }
+    newest = @attempts.find_last_where(attempt => attempt.is_owed) else panic("the format is owed")
+    expect @attempts[newest..].any(attempt => attempt.contents == @contents)
+    expect @log.next_number() == @contents.first + kept.size and rescued == kept and gaps == 0
+    return true
+  }
+}
+
+// A rescue gives each owed record that no trim has tried to drop.
+fn Life.expect_owed_records(self, rescued: [List<u8>]) {
+  first = @attempts.map(attempt => attempt.contents.first).max() else 0
+  for attempt in @attempts {
+    own = attempt.contents.kept.last() else continue
+    is_commit = attempt.is_owed and attempt.pages[0].bytes[kind_at] != trim_kind
+    if is_commit and attempt.contents.first + attempt.contents.kept.size > first {
+      expect rescued.has(own)
+    }
+  }
+}
+
+fn random_chip(edit rng: random.Rng) -> Geometry {
+  var pairs = List<Pair>()
+  block_size: BlockPages = 1 + rng.below(8)
+  for upper in 1..block_size {
+    if rng.chance(0.6) { pairs.push(Pair { lower: rng.below(upper), upper }) }
+  }
+
+  Geometry {
+    page_size: 64,
+    log_blocks: 2 + rng.below(4),
+    pages_per_log_block: block_size,
+    backup_blocks: rng.below(4),
+    pages_per_backup_block: 1 + rng.below(3),
+    pairs,
+  }
+}
+
+fn live(seed: u64, mishaps: Mishaps) {
+  var rng = random.new(seed)
+  shape = random_chip(edit rng)
+  var unsteady = Unsteady { chip: Chip(shape), rng: random.new(~seed) }
+  log = with Flash = edit unsteady { RecordLog.format(shape) }
+  var life = Life { flash: unsteady, log }
+  decay_rate = if mishaps.garbles or mishaps.blanks { 0.2 * rng.float() } else { 0.0 }
+  for _ in 0..100 {
+    if rng.chance(0.2) { life.flash.cut_rate = 0.35 * F64(rng.below(3)) }
+
+    var restarts = rng.chance(0.3)
+    {
+      match rng.below(10) {
+        0 => life.vacate()
+        1 => life.commit(rng.bytes(8 + rng.below(12 * shape.pages(:log))))
+        2 | 3 => life.trim(life.contents.kept.size)
+        4 => life.trim(rng.below(life.contents.kept.size + 1))
+        else => life.commit(rng.bytes(8))
+      }
+    } catch Fault(_) {
+      restarts = true
+    }
+
+    if restarts and rng.chance(0.4) { life.flash.heal() }
+    if rng.chance(decay_rate) {
+      life.flash.decay(mishaps)
+      life.has_decayed = true
+    }
+
+    if restarts and not life.reopen() { return }
+  }
+}
+
+test "whatever heals or decays, no successful commit that can be read is silently lost" {
+  set_time_limit(120s)
+  live(u64(each(0..3000)), Mishaps { garbles: true, blanks: each(false, true) })
+}

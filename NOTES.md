@@ -23,7 +23,7 @@
 
 ## Other rules
 - A commit that failed may still be recovered, whole, by any `open` until a later `commit` succeeds. Once `open` has returned it, it counts as acknowledged, except that a later failed commit that comes to read whole takes its place. An unfinished commit settles nothing.
-- A failed trim that `open` has returned keeps its place once the log has reused what its rival needs. So if the newest commit replaced a trim that reads whole, has spoiled pages after it, and needs a page that's lost but that the trim doesn't need, the trim wins.
+- A failed trim that `open` has returned keeps its place once the log has reused what its rival needs. The trim wins only if a later page, even one of padding, shows that the log went on without the rival. Otherwise `open` fails with `:damaged`.
 - Each commit starts on a new page. The unused end of its last page counts as records in the report, and not as padding.
 - Padding wins a tie. Erases don't count toward a protection's cost, and one commit never mixes padding with copies.
 - A page with several partners keeps its copy until all of them are completely written.

@@ -151,7 +151,7 @@ fn Backup.find(self, page: Size) -> Size? {
 pub fn Backup.load_copy(self, page: Size, edit bytes: [u8]) -> Header? {
   claim if succeeds and result is some(header) { header_size + header.payload_size <= bytes.size }
   claim if succeeds and result is some(header) {
-    pages.is_intact(bytes, page) and header.commit_start <= page
+    pages.is_intact(bytes, page) and header.is_at(page)
   }
 
   header = try pages.load_at(:backup, try @find(page), edit bytes)

@@ -18,7 +18,7 @@ data Commit {
   records: Numbers,
   trim: Trim?,
   is_whole: Bool,
-}
+} where (previous_start else 0) < end
 
 // A commit that a later one names, though none of its own pages can be read.
 data LostCommit { start: PageNumber, number: u8 }
@@ -31,9 +31,6 @@ pub type History {
   // The last commit, and then each earlier one that reaches the page `recent_from`.
   pub readonly recent: List<Span> = [],
   recent_from: Size,
-
-  // The whole trims that the last commit passes over, latest first.
-  pub readonly passed_trims: List<PageNumber> = [],
 
   // A commit that starts after this page is taken to be unfinished.
   latest_start: PageNumber,
@@ -74,7 +71,7 @@ pub fn History.new(
 // Takes the next page back, with its header, or none if neither the page nor a copy is intact.
 pub fn History.add(edit self, page: Size, found: Header?) {
   proved require page < @counted_from
-  proved require if found is some(header) { header.commit_start <= page }
+  proved require if found is some(header) { header.is_at(page) }
   claim page <= @counted_from
 
   if @trim is some(trim) and page < trim.beginning { return }
@@ -104,7 +101,7 @@ pub fn History.finish(edit self) {
 }
 
 fn History.add_intact(edit self, page: Size, header: Header) {
-  proved require header.commit_start <= page < @counted_from
+  proved require header.is_at(page) and page < @counted_from
 
   if @reading is some(commit) {
     if header.kind is :records and header.commit_start == commit.start { return }
@@ -146,11 +143,7 @@ fn History.judge(edit self, commit: Commit) {
   }
 
   is_wanted = @wanted_start() == commit.start
-  if @is_settled and not is_wanted {
-    if commit.trim is not none and @ledger.commits.size == 1 { @passed_trims.push(commit.start) }
-    return
-  }
-
+  if @is_settled and not is_wanted { return }
   if @lost is some(lost) and not commit.may_lead_to(lost) { return }
 
   if commit.is_whole {
@@ -189,7 +182,7 @@ fn History.keep(edit self, commit: Commit) {
 
   span = Span { start: commit.start, end: commit.end }
   if @recent.is_empty() or span.end > @recent_from { @recent.push(span) }
-  @ledger.add_earlier(span, commit.records, @padding_in_gap)
+  @ledger.add_earlier(span, commit.previous_start, commit.records, @padding_in_gap)
   @trim = @trim else commit.trim
   @padding_in_gap = 0
   @counted_from = span.start

@@ -31,7 +31,11 @@ pub type Ledger {
   pub readonly end: Mark,  // The next commit starts here.
   pub readonly commits: Deque<Commit> = Deque(),
   pub readonly kept: Numbers = Numbers {},
+
+  // The first page of the commit that the newest follows, even if that's been trimmed.
+  pub readonly previous_start: PageNumber? = none,
 }
+  claim (@previous_start else 0) <= @end.page
   claim @beginning.leads_to(@end) and Mark { page: 0 }.leads_to(@end)
   claim every earlier in 0..@commits.size {
     every later in earlier..@commits.size {
@@ -82,6 +86,7 @@ pub fn Ledger.add_commit(edit self, end: PageNumber, next_record: Size) {
   claim @has_one_more(old self)
 
   records = Numbers { first: @kept.next, next: next_record }
+  @previous_start = @last_start()
   @commits.push_back(Commit { start: @end, end, records })
   @kept.next = next_record
   @end = Mark { ..@end, page: end, record_pages: @end.record_pages + (end - @end.page) }
@@ -103,8 +108,15 @@ pub fn Ledger.add_padding(edit self) {
 
 // Adds a commit before all the others, since recovery finds the newest first. Of the pages between
 // it and the next, those that aren't `padding` are spoiled.
-pub fn Ledger.add_earlier(edit self, span: Span, records: Numbers, padding: Size) {
+pub fn Ledger.add_earlier(
+  edit self,
+  span: Span,
+  previous_start: PageNumber?,
+  records: Numbers,
+  padding: Size,
+) {
   proved require span.start < span.end and span.end + padding <= @beginning.page
+  proved require (previous_start else 0) < span.end
 
   @beginning = Mark {
     page: span.start,
@@ -112,7 +124,11 @@ pub fn Ledger.add_earlier(edit self, span: Span, records: Numbers, padding: Size
     padding_pages: @beginning.padding_pages - padding,
   }
 
-  if @commits.is_empty() { @kept.next = records.next }
+  if @commits.is_empty() {
+    @kept.next = records.next
+    @previous_start = previous_start
+  }
+
   @kept.first = records.first
   @commits.push_front(Commit { start: @beginning, end: span.end, records })
   prove every index in 1..@commits.size { @commits[index] == (old @commits)[index - 1] }

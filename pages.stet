@@ -47,6 +47,7 @@ table code_of(kind: Kind) -> u8 {
 // The records numbered from `first` up to, but not including, `next`.
 pub data Numbers { first: Size = 0, next: Size = 0 }
 
+// The commit of a page of padding is the log's newest. Earlier versions gave the page's own number.
 pub data Header {
   kind: Kind,
   address: PageNumber,  // The page's own number, which says what a copy is a copy of.
@@ -66,7 +67,21 @@ pub spec fn Header.fits(self, page_size: Int) -> Bool {
     and (if @kind is :trim(trim) { page_size >= trim_size and @can_name(trim.beginning) })
 }
 
+// Whether this is the header of `page`, and names no later one.
+pub spec fn Header.is_at(self, page: Int) -> Bool {
+  @address == page and @commit_start <= page and (@previous_start else 0) <= page
+}
+
 spec fn Header.can_name(self, page: Int) -> Bool { 0 <= @address - page < 1 << 32 }
+
+// Whether this page shows that its log didn't have an earlier commit, which began at `start`.
+pub fn Header.passes_over(self, start: PageNumber) -> Bool {
+  names_no_commit = @kind is :padding and @commit_start == @address
+  if names_no_commit or @commit_start == start { return false }
+
+  previous = @previous_start else return true
+  previous < start
+}
 
 // Finishes a page whose payload is already in place.
 pub fn seal(edit bytes: [u8], header: Header) {
@@ -93,7 +108,10 @@ pub fn seal(edit bytes: [u8], header: Header) {
 // Returns the header of a page, if the page is intact.
 pub fn unseal(bytes: [u8]) -> Header? {
   claim never panics
-  claim if result is some(header) { header.commit_start <= header.address <= max_address }
+  claim if result is some(header) {
+    header.is_at(header.address) and header.address <= max_address
+  }
+
   claim if result is some(header) { header_size + header.payload_size <= bytes.size }
 
   if bytes.size < header_size { return none }
@@ -149,9 +167,7 @@ pub spec fn is_intact(bytes: [u8], page: Size) -> Bool {
 // Reads the log's `page` into `bytes`, and returns its header if it's intact.
 pub fn load(ring: Ring, page: Size, edit bytes: [u8]) -> Header? {
   claim if succeeds and result is some(header) { header_size + header.payload_size <= bytes.size }
-  claim if succeeds and result is some(header) {
-    is_intact(bytes, page) and header.commit_start <= page
-  }
+  claim if succeeds and result is some(header) { is_intact(bytes, page) and header.is_at(page) }
 
   header = try load_at(:log, ring.place(page), edit bytes)
   if header.address == page { header } else { none }

@@ -947,7 +947,17 @@ fn RecordLog.pad(edit self, count: Size) {
     invariant @next_page == old @next_page + done and @limit == old @limit
     invariant @has_released_since(old self)
 
-    @write_page(Header { kind: :padding, address: @next_page, commit_start: @next_page })
+    // Padding may ruin its commit, and is then all that shows what that commit passed over. Nothing
+    // more than a lap back is still on the chip.
+    @write_page(Header {
+      kind: :padding,
+      address: @next_page,
+      commit_start: @ledger.last_start() else @next_page,
+      previous_start: @ledger.previous_start.map(
+        start => PageNumber(max(start, @next_page - @ring.page_count))
+      ),
+    })
+
     @ledger.add_padding()
   }
 }

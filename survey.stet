@@ -25,20 +25,38 @@ pub fn read_log(area: Backup, pairing: Pairing, reach: Extent, edit bytes: [u8])
   claim if succeeds { result.is_of(reach, area.ring) }
 
   latest = read_up_to(reach.end, area, pairing, reach, edit bytes)
-  ledger = latest.history.ledger
-  reserve_start = area.ring.reserve_start(ledger.beginning.page)
-  is_usable = latest.damage is none and area.copies.all(held => held.page < reserve_start)
-  has_gone_on = ledger.ends_spoiled() or reach.torn_ahead > 0
-  if is_usable or not has_gone_on { return latest }
+  if latest.is_usable(area) { return latest }
 
   // An earlier `open` may have returned a failed trim, while its later rival was unreadable. If the
-  // log then reused what that trim freed, it's too late for the rival to take its place.
-  for page in latest.history.passed_trims {
-    trimmed = read_up_to(page, area, pairing, reach, edit bytes)
-    if trimmed.damage is none and trimmed.history.ledger.last_start() == page { return trimmed }
+  // log then reused what that trim freed, it's too late for the rival to take its place. Decay can
+  // look just like reuse, so a commit only gives way if the chip shows that it failed.
+  var newest = latest.history.ledger.last_start()
+  while newest is some(start)
+      and start > 0
+      and was_passed_over(area, start, reach.end, edit bytes) {
+    earlier = read_up_to(start - 1, area, pairing, reach, edit bytes)
+    if earlier.is_usable(area) and earlier.history.trim is not none { return earlier }
+    newest = earlier.history.ledger.last_start()
   }
 
   latest
+}
+
+fn Survey.is_usable(self, area: Backup) -> Bool {
+  reserve_start = area.ring.reserve_start(@history.ledger.beginning.page)
+  @damage is none and area.copies.all(held => held.page < reserve_start)
+}
+
+// Whether a later page was written by a log that didn't have the commit that begins at `start`.
+fn was_passed_over(area: Backup, start: PageNumber, end: PageNumber, edit bytes: [u8]) -> Bool {
+  claim if has_chip_failed() { fails }
+
+  for page in start..end {
+    header = area.load_page_or_copy(page, edit bytes) else continue
+    if header.passes_over(start) { return true }
+  }
+
+  false
 }
 
 // Reads the log as if no commit that starts after the page `latest_start` had finished.

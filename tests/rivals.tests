@@ -1,5 +1,6 @@
 // Failed commits that follow the same commit are rivals, since any of them may come to read whole.
 
+import ../chips
 import ../flash { Flash, Geometry }
 import ../pairlog { Problem }
 import ../simulator { Damage }
@@ -69,6 +70,27 @@ test "a later rival takes a failed trim's place, unless the blocks that it needs
   device.trim(device.log.next_number())
   device.commit_each("z")
   expect device.open() == ["z"]
+}
+
+// The first y starts x's reserve, and its padding ruins it. The last erases a freed block.
+test "padding is enough to show that the rival was passed over" {
+  var device = Device.formatted(Geometry {
+    ..chips.paired([(0, 1)]),
+    page_size: 64,
+    log_blocks: 3,
+    pages_per_log_block: 4,
+  })
+
+  device.commit_each("abcd")
+  x = device.tear_trim_and_rival(4)
+  device.cut_commit("y", Damage { remains: :done }, after: 2)
+  for _ in 0..3 {
+    _ = device.open()
+    device.cut_commit("y", Damage {})
+  }
+
+  device.heal(x)
+  expect device.open().is_empty() and device.numbers() == (4, 4)
 }
 
 // The cuts can strand a copy in each backup block, so that packing them needs the one that's freed.

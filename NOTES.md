@@ -36,14 +36,14 @@
 - On a chip of two log blocks, where a trim and its padding always fill one, a log with no records begins just after its trim. Other two-block logs with no promised size can need a second trim before they have room.
 - A trim that uses the reserve always starts at its first page, and erases what failed trims left there. Until then the report counts those pages as spoiled, even their padding.
 - A block in which no page of this lap is intact, or has a copy, isn't in use. So outside the reserve, a commit that's torn in a block's first page spoils nothing: the block is erased again before it's written.
-- If the log ends partway through a block, and the next holds only pages that look torn, `open` erases that one.
+- `open` erases each block beyond the log's end that holds only pages that look torn, except one that the next write would erase anyway.
 - Without cuts, a log block is erased at most once a lap, however often the device restarts.
 - A commit that decays with no good copy makes `open` fail with `:damaged`, and only `rescue` reads the rest. That takes a later commit's page to show it. So if the newest commit decays, or the newest several do, they're taken for interrupted ones: they're dropped, and their pages count as spoiled.
 - Damage to trimmed pages, or to blocks that aren't in use, never makes `open` fail. Stray bits beyond the log's end in its last used block make it fail with `:damaged`, unless cuts explain the erased pages before them.
 - If a written page reads as erased, `open` gives up the rest of its block, and the copies that awaited those pages are stranded. If the newest commit has no other protection, it also writes one page of padding in the next block and protects it, or in the last block before the reserve makes copies if they fit.
 - Rule 1 has a stated limit, for a failed commit that `open` has returned. It takes all of these: the commit is in the last block before the reserve, whose end was given up; the backup area has no room to copy it; the page that read as erased comes to read whole; and the next `open`, which then pads, is cut and ruins the commit. A failed trim in the reserve can be lost the same way. So can a failed commit in any given-up block, if it only comes to read whole once the log has gone on to the next, and cuts then ruin every page there. If a block that a lost trim freed has been erased by then, `open` fails with `:damaged`, and `rescue` gives the records that the trim kept.
 - A ruined page that reads as erased, with no copy or later page of its block to show that it was written, is taken to be free. That's a stated limit too.
-- If a page decays while the log is open, and has no good copy, reading gives the records before it and then fails with `:damaged`. Padding that decays does no harm.
+- If a page decays while the log is open, and has no good copy, reading gives the records before it and then fails with `:damaged`. Padding that decays does no harm, except that `open` may fail with `:damaged` if it reads as erased in the last used block.
 - A commit whose header claims pages of an earlier commit, or of padding, also makes `open` fail with `:damaged`.
 - If `open` finds no whole commit, and no page that shows one to be lost, it erases the chip and gives an empty log with all its pages free, whatever else the chip holds. So a first commit that's torn or has decayed can't come back after that.
 - Any other chip that an interrupted `format` left is refused as `:damaged`, or opens with some of the old records, which may be ones that were trimmed. If the log ends in the chip's last block, nothing in its first is intact, and one cut could have left the next page looking free, `open` gives up the rest of that last block.

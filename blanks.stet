@@ -8,22 +8,18 @@ import ./pages { PageNumber }
 import ./pairing { Pairing }
 import ./protection { Span }
 
-// Returns the first of the `blanks` in the log's `span` that no cut explains.
+// Returns the first of the `blanks` in `span` that no cut explains. The span is part of one block.
 pub fn first_unexplained(pairing: Pairing, area: Backup, blanks: Set<Size>, span: Span) -> Size? {
-  for start in pairing.block_start(span.start)..span.end by pairing.block_size() {
-    // The block was written as far as the last page that isn't blank, or that has a copy.
-    var written_end: PageNumber = min(start + pairing.block_size(), span.end)
-    while written_end > start and blanks.has(written_end - 1) and not area.holds(written_end - 1) {
-      written_end -= 1
-    }
+  // The block was written as far as the last page that isn't blank, or that has a copy.
+  var written_end = span.end
+  while written_end > span.start
+      and blanks.has(written_end - 1)
+      and not area.holds(written_end - 1) {
+    written_end -= 1
+  }
 
-    // A whole block is never given up. The end of one needs no other sign that it was, since its
-    // ruined page may have come to read whole.
-    if written_end == start { return start }
-
-    for page in max(start, span.start)..written_end {
-      if blanks.has(page) and not may_be_ruined(pairing, page, written_end) { return page }
-    }
+  for page in span.start..written_end {
+    if blanks.has(page) and not may_be_ruined(pairing, page, written_end) { return page }
   }
 
   none

@@ -15,13 +15,21 @@ pub data Extent {
   written_end: PageNumber = 0,
   end: PageNumber = 0,   // This is past `written_end` if the rest of its block is given up.
   torn_ahead: Size = 0,  // How many pages of the next block may be torn ones of this lap.
+
+  // The starts of all the later blocks that have such pages, within a lap.
+  torn_blocks: List<PageNumber> = [],
 }
+
+// A block's first intact page, of any lap. If it has none, this counts the pages that may yet read
+// whole. Stray bits with no header never will.
+data Glance { intact: PageNumber? = none, torn_pages: Size = 0 }
 
 pub spec fn Extent.is_on(self, ring: Ring) -> Bool {
   @written_end <= @end <= 1 << 54
     and @end <= @start + ring.page_count
     and ring.starts_block(@start)
     and @torn_ahead <= ring.reserve_size()
+    and every start in @torn_blocks { ring.starts_block(start) }
 }
 
 pub fn find(area: Backup, pairing: Pairing, edit bytes: [u8]) -> Extent {
@@ -30,7 +38,9 @@ pub fn find(area: Backup, pairing: Pairing, edit bytes: [u8]) -> Extent {
   claim if succeeds { result.is_on(area.ring) }
 
   ring = area.ring
-  reached = page_of_last_block(area, edit bytes) else return Extent {}
+  glances = glance_at_blocks(ring, edit bytes)
+  readable = area.copies.map(held => held.page) + glances.filter_map(glance => glance.intact)
+  reached = readable.max() else return Extent {}
   block_start = ring.block_start(reached)
   block_end = block_start + ring.block_size
 
@@ -45,9 +55,14 @@ pub fn find(area: Backup, pairing: Pairing, edit bytes: [u8]) -> Extent {
     }
   }
 
+  var torn_blocks = List<PageNumber>()
+  for start in block_end..block_start + ring.page_count by ring.block_size {
+    if glances[ring.block_of(start)].torn_pages > 0 { torn_blocks.push(start) }
+  }
+
   // A format starts at the chip's first block. If that has been erased, the log may have gone on
   // into it, and released the copy that was all that showed the next page here to be written.
-  is_next_wiped = ring.blocks > 1 and first_intact(ring, block_end, edit bytes) is none
+  is_next_wiped = ring.blocks > 1 and glances[ring.block_of(block_end)].intact is none
   may_hide_page = is_next_wiped
     and ring.place(block_end) == 0
     and blanks.may_be_ruined(pairing, written_end, written_end + 1)
@@ -59,47 +74,40 @@ pub fn find(area: Backup, pairing: Pairing, edit bytes: [u8]) -> Extent {
     start: max(block_end - ring.page_count, 0),
     written_end,
     end: if is_given_up { block_end } else { written_end },
-    torn_ahead: if is_next_wiped { torn_pages(ring, block_end, edit bytes) } else { 0 },
+    torn_ahead: if is_next_wiped { glances[ring.block_of(block_end)].torn_pages } else { 0 },
+    torn_blocks,
   }
 }
 
-// Returns a written page of the last block that the log reached, with no copied page after it.
-fn page_of_last_block(area: Backup, edit bytes: [u8]) -> PageNumber? {
-  proved require every held in area.copies { held.page <= pages.max_address }
-  claim if succeeds and result is some(page) { page <= pages.max_address }
+fn glance_at_blocks(ring: Ring, edit bytes: [u8]) -> List<Glance> {
+  claim if succeeds {
+    result.size == ring.blocks and every glance in result { glance.is_on(ring) }
+  }
 
-  var found = area.copies.map(held => held.page)
-  for block in 0..area.ring.blocks {
-    if first_intact(area.ring, block * area.ring.block_size, edit bytes) is some(page) {
-      found.push(page)
+  var glances = List<Glance>()
+  for block in 0..ring.blocks {
+    glances.push(glance_at(ring, block * ring.block_size, edit bytes))
+  }
+
+  glances
+}
+
+fn glance_at(ring: Ring, start: PageNumber, edit bytes: [u8]) -> Glance {
+  claim if succeeds { result.is_on(ring) }
+
+  var torn_pages: Size = 0
+  for place in start..start + ring.block_size {
+    if pages.load_at(:log, place, edit bytes) is some(header)
+        and ring.place(header.address) == place {
+      return Glance { intact: header.address }
     }
+
+    if not pages.is_erased(bytes.first_items(header_size)) { torn_pages += 1 }
   }
 
-  found.max()
+  Glance { torn_pages }
 }
 
-// Returns the first intact page, of any lap, in the chip's block where the log's `start` goes.
-fn first_intact(ring: Ring, start: PageNumber, edit bytes: [u8]) -> PageNumber? {
-  claim if succeeds and result is some(page) { page <= pages.max_address }
-
-  for page in start..start + ring.block_size {
-    header = pages.load_at(:log, ring.place(page), edit bytes) else continue
-    if ring.place(header.address) == ring.place(page) { return header.address }
-  }
-
-  none
-}
-
-// Counts the pages that may yet read whole, in a block that has no intact one. Stray bits with no
-// header never will.
-fn torn_pages(ring: Ring, start: PageNumber, edit bytes: [u8]) -> Size {
-  claim if succeeds { result <= ring.block_size }
-
-  var count: Size = 0
-  for page in start..start + ring.block_size {
-    Flash.read(:log, ring.place(page), edit bytes)
-    if not pages.is_erased(bytes.first_items(header_size)) { count += 1 }
-  }
-
-  count
+spec fn Glance.is_on(self, ring: Ring) -> Bool {
+  (@intact else 0) <= pages.max_address and @torn_pages <= ring.block_size
 }

@@ -158,13 +158,13 @@ pub fn RecordLog.open(geometry: Geometry) -> RecordLog fails Fault | BadPair | P
   // The four helpers that change the chip claim the same of their own calls.
   claim if has_chip_failed() { fails }
   claim before erase_chip { not has_chip_failed() }
-  claim before RecordLog.erase_next_block { not has_chip_failed() }
+  claim before RecordLog.erase_torn_blocks { not has_chip_failed() }
   claim before RecordLog.protect_recovered { not has_chip_failed() }
   claim before RecordLog.finish_recovery { not has_chip_failed() }
   claim never uses Flash except [
     Flash.read,
     erase_chip,
-    RecordLog.erase_next_block,
+    RecordLog.erase_torn_blocks,
     RecordLog.protect_recovered,
     RecordLog.finish_recovery,
   ]
@@ -180,7 +180,7 @@ pub fn RecordLog.open(geometry: Geometry) -> RecordLog fails Fault | BadPair | P
   claim never uses Flash except [
     Flash.read,
     erase_chip,
-    RecordLog.erase_next_block,
+    RecordLog.erase_block,
     RecordLog.write_page,
     Backup.write_in,
     Backup.erase_if_idle,
@@ -235,17 +235,10 @@ pub fn RecordLog.open(geometry: Geometry) -> RecordLog fails Fault | BadPair | P
   }
 
   // The power may have failed before the last commit was protected, or a copy may have decayed.
-  block_end = log.erased_until
   log.protect_recovered(found.exposed)
 
-  // The rest of this block may once have been given up. A commit that was then torn in the next
-  // would outrank those that are written here, if it came to read whole. This can't come sooner,
-  // since the next block may be one that an unprotected trim freed.
-  if found.torn_ahead > 0 and log.next_page < block_end and block_end == log.erased_until {
-    proof block_starts_are_apart(ring, limit, block_end)
-    log.erase_next_block()
-  }
-
+  // This can't come sooner, since they may be blocks that an unprotected trim freed.
+  log.erase_torn_blocks(found.torn_blocks)
   log.finish_recovery(found.broken, is_contested: log.ledger.ends_spoiled() or found.torn_ahead > 0)
   log.pass_lone_trim()
   log
@@ -278,6 +271,24 @@ fn RecordLog.protect_recovered(edit self, exposed: [PageNumber]) {
     // No more is written beside them, so a trim's copy can take the room that the trim frees.
     @backup.release_before(@oldest_page())
     if exposed.size <= @backup.room() { @back_up(exposed) }
+  }
+}
+
+// The log may once have got further, before pages decayed or the rest of a block was given up. A
+// commit that was torn there would outrank those that are written now, if it came to read whole.
+fn RecordLog.erase_torn_blocks(edit self, starts: [PageNumber]) {
+  proved require every start in starts { @ring.starts_block(start) }
+  claim before Flash.erase { not has_chip_failed() }
+
+  for start in starts {
+    // The next write erases the block that it starts.
+    if start <= @next_page or start >= @oldest_page() + @ring.page_count { continue }
+
+    if start == @erased_until {
+      @erase_next_block()
+    } else if start > @erased_until {
+      @erase_block(start)
+    }
   }
 }
 
@@ -1046,6 +1057,20 @@ fn RecordLog.write_page(edit self, header: Header) {
 // A block is erased only as it's needed, since no restart could tell that its erase had finished.
 fn RecordLog.erase_next_block(edit self) {
   proved require @erased_until < @oldest_page() + @ring.page_count
+  claim if succeeds {
+    Flash.erase(:log, (old @ring).block_of(old @erased_until)) returned _
+  }
+
+  claim @erased_until == old @erased_until + if succeeds { @ring.block_size } else { 0 }
+  claim never uses Flash except [RecordLog.erase_block]
+
+  @erase_block(@erased_until)
+  @erased_until += @ring.block_size
+}
+
+fn RecordLog.erase_block(edit self, start: Size) {
+  proved require @next_page <= start < @oldest_page() + @ring.page_count
+  proved require @ring.starts_block(start)
 
   // No page of the log is in the block that it erases.
   claim before Flash.erase(area, block) {
@@ -1054,23 +1079,15 @@ fn RecordLog.erase_next_block(edit self) {
     }
   }
 
-  claim if succeeds {
-    Flash.erase(:log, (old @ring).block_of(old @erased_until)) returned _
-  }
-
-  claim @erased_until == old @erased_until + if succeeds { @ring.block_size } else { 0 }
-
   prove every page in @oldest_page()..@next_page {
-    page % @ring.page_count / @ring.block_size
-      != @erased_until % @ring.page_count / @ring.block_size
+    page % @ring.page_count / @ring.block_size != start % @ring.page_count / @ring.block_size
   } by {
-    blocks_of_a_lap_differ(@ring, @oldest_page(), page, @erased_until)
+    blocks_of_a_lap_differ(@ring, @oldest_page(), page, start)
   }
 
   @needs_recovery = true
-  Flash.erase(:log, @ring.block_of(@erased_until))
+  Flash.erase(:log, @ring.block_of(start))
   @needs_recovery = false
-  @erased_until += @ring.block_size
 }
 
 // Whether the other claims speak of this chip's own table and size.

@@ -20,7 +20,8 @@ pub data Recovered {
 
   // The pages of the log's commits that have no copy, and have a partner that isn't written.
   exposed: List<PageNumber> = [],
-  torn_ahead: Size = 0,  // The pages that failed writes have left in the next block.
+  torn_ahead: Size = 0,                // The pages that failed writes have left in the next block.
+  torn_blocks: List<PageNumber> = [],  // The starts of the blocks ahead that may have such pages.
 
   // Whether a torn commit could yet undo a trim, and then need a copy that the trim freed.
   may_need_freed_copy: Bool = false,
@@ -40,7 +41,9 @@ pub fn scan(geometry: Geometry, pairing: Pairing) -> Recovered {
 
   claim if succeeds { result.backup.block_count() == geometry.backup_blocks }
   claim if succeeds {
-    result.next_page <= 1 << 54 and result.torn_ahead <= Ring(geometry).reserve_size()
+    result.next_page <= 1 << 54
+      and result.torn_ahead <= Ring(geometry).reserve_size()
+      and every start in result.torn_blocks { Ring(geometry).starts_block(start) }
   }
 
   // A log is only called empty if its pages showed no records, and no sign of lost ones.
@@ -119,7 +122,16 @@ pub fn scan(geometry: Geometry, pairing: Pairing) -> Recovered {
 
   spans = history.recent + markers(area, written_end, next_page, edit bytes)
   exposed = exposed_pages(pairing, area, spans, written_end)
-  Recovered { history, backup: area, next_page, broken, exposed, torn_ahead, may_need_freed_copy }
+  Recovered {
+    history,
+    backup: area,
+    next_page,
+    broken,
+    exposed,
+    torn_ahead,
+    torn_blocks: reach.torn_blocks,
+    may_need_freed_copy,
+  }
 }
 
 // The chip doesn't show whether a trim succeeded. If it failed, a torn page just after it may be a
@@ -149,7 +161,7 @@ fn leave_reserve(
 
   shorter = Extent { ..reach, written_end: end, end }
   found = survey.read_up_to(ledger.last_start() else end, area, pairing, shorter, edit bytes)
-  is_same = found.damage is none
+  is_same = found.history.damage is none
     and found.history.ledger.beginning.page == ledger.beginning.page
     and found.history.ledger.record_pages() == ledger.record_pages()
   if not is_same { fail Problem.damaged(area.ring.place(end)) }

@@ -84,9 +84,13 @@ pub fn read_up_to(
 
   history.finish()
 
-  // The reserve may be half erased.
-  start = history.ledger.beginning.page
-  span = Span { start, end: min(reach.end, area.ring.reserve_start(start)) }
+  // Blanks only matter in the block that's to be written with no erase, and so not in the reserve.
+  beginning = history.ledger.beginning.page
+  span = Span {
+    start: max(beginning, area.ring.block_start(max(reach.end - 1, 0))),
+    end: min(reach.end, area.ring.reserve_start(beginning)),
+  }
+
   blank = blanks.first_unexplained(pairing, area, blank_pages, span)
   if span.end == reach.end
       and blank is some(page)

@@ -94,6 +94,15 @@ test "padding that comes to read as erased doesn't cost the log its commit" {
   expect device.changes() == changes
 }
 
+test "in a block that the log has left, it does no harm at all" {
+  var device = Device.formatted()
+  device.commit_each("a")
+  _ = device.vacate()
+  device.commit_each("bcdefg")
+  device.blank(2)
+  expect device.open() == letters.one_each("abcdefg")
+}
+
 // A nearer one could be the work of cuts.
 test "a stray bit far beyond the log's end, in the same block, is refused" {
   var device = Device.formatted()

@@ -51,22 +51,25 @@ pub Referee is Flash {
 
   fn erase(edit self, area: Area, block: Size) {
     if area is :backup and not @can_spare(block) { @has_erased_too_soon = true }
+    is_ruined = area is :log and @is_ruined(block)
     with Flash = edit @chip { Flash.erase(area, block) } catch fault {
       @chip.restart()
-      if area is :log { @note_erase(block, is_finished: false) }
+      if area is :log { @note_erase(block, is_ruined, is_finished: false) }
       fail fault
     }
 
-    if area is :log { @note_erase(block, is_finished: true) }
+    if area is :log { @note_erase(block, is_ruined, is_finished: true) }
   }
 }
 
-// A log with commits may only erase the block that it comes to next, and only if that's been freed.
-fn Referee.note_erase(edit self, block: Int, is_finished: Bool) {
+// A log with commits may only erase a block that's been freed, and only if it comes to that next,
+// or cuts have ruined all of it.
+fn Referee.note_erase(edit self, block: Int, is_ruined: Bool, is_finished: Bool) {
   var start = block * @block_size()
   lap = @chip.geometry.pages(:log)
   if @beginning is not none {
     start = @next_page.round_up(@block_size())
+    while is_ruined and @place(start) != block * @block_size() { start += @block_size() }
     expect @place(start) == block * @block_size() and start - lap < @oldest_page()
   }
 
@@ -78,6 +81,16 @@ fn Referee.note_erase(edit self, block: Int, is_finished: Bool) {
     // Garbling uses up the block, and can happen to complete a page that was half written.
     @written.grow_to(end, [])
   }
+}
+
+// Whether a block isn't erased, and has no whole page of any lap.
+fn Referee.is_ruined(self, block: Int) -> Bool {
+  first = block * @block_size()
+  for start in first..@written.size by @chip.geometry.pages(:log) {
+    if any page in start..start + @block_size() { @is_whole(page) } { return false }
+  }
+
+  any page in first..first + @block_size() { not @is_blank(page) }
 }
 
 fn Referee.is_protected(self, page: Int) -> Bool {

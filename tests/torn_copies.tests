@@ -1,0 +1,49 @@
+// A torn copy may come to read whole after its page's block has been erased, and its number reused.
+
+import ../flash { Fault, Geometry }
+import ../simulator { Damage }
+import ./letters { Device, TornPage, one_each }
+
+// Strands a copy in each backup block. x then starts a block, its copy is torn, and the padding
+// that `open` writes instead ruins it. Returns that copy, and the pages whose healing would free a
+// block.
+fn with_torn_copy() -> (Device, List<u8>, List<TornPage>) {
+  var device = Device.formatted(Geometry { ..letters.geometry, pages_per_backup_block: 2 })
+  var torn = List<TornPage>()
+  for letter in "ab!c!!!d".bytes {
+    if letter == '!' {
+      torn.push(device.tear("!"))
+      _ = device.open()
+    } else {
+      device.commit_each([letter])
+    }
+  }
+
+  device.cut_commit("x", Damage { remains: :done }, after: 2)
+  x = copy device.chip.peek(:backup, 3)
+  expect x == device.chip.peek(:log, 8)
+  device.chip.garble(:backup, 3)
+  for _ in 0..2 {
+    device.chip.cut_power()
+    expect device.open() fails Fault.power_lost
+    device.chip.restart()
+  }
+
+  (device, x, torn[..2])
+}
+
+test "a torn copy that heals doesn't replace a commit that succeeded" {
+  var (device, x, partners) = with_torn_copy()
+  garbled = copy device.chip.peek(:backup, 3)
+  if each(true, false) {
+    for partner in partners { device.heal(partner) }
+  }
+
+  expect device.open() == one_each("abcd")
+  device.commit_each("yz")
+  _ = device.open()
+  device.cut_commit("!", Damage {})
+  if device.chip.peek(:backup, 3) == garbled { device.chip.poke(:backup, 3, x) }
+  expect device.rescue() == (one_each("abcdyz"), 0)
+  expect device.open() == one_each("abcdyz") and device.numbers() == (0, 6)
+}

@@ -1,5 +1,5 @@
 // Devices whose pages are torn, heal and decay at random, and that go on being used afterwards.
-// They're judged only by their records and numbers: `open` has to give the newest successful commit
+// They're judged by their records and numbers: `open` has to give the newest successful commit
 // that can be read, or something that was tried after it. Only after decay may it fail instead.
 
 import random
@@ -8,11 +8,12 @@ import ../pairlog { Problem, RecordLog }
 import ../simulator { Chip, Damage, Remains }
 
 // What can happen besides cuts, and pages of the log area that come to read whole.
-data Mishaps { garbles: Bool = false, blanks: Bool = false }
+data Mishaps { garbles: Bool = false, blanks: Bool = false, heals_copies: Bool = false }
 
 // These are from the layout of a page.
-const kind_at = 18
+const address_at = 4
 const pages_back_at = 12
+const kind_at = 18
 const padding_kind = 4
 const trim_kind = 7
 
@@ -23,6 +24,8 @@ data Unsteady {
   chip: Chip,
   rng: random.Rng,
   cut_rate: F64 = 0.0,
+  has_decayed: Bool = false,
+  has_stale_copy: Bool = false,
   curable: List<Written> = [],  // The pages that haven't since decayed or been erased.
   newest: List<Written> = [],   // The pages of the latest commit or trim.
 }
@@ -31,6 +34,7 @@ Unsteady is Flash {
   fn read(self, area: Area, page: Size, edit into: [u8]) { into.copy_from(@chip.peek(area, page)) }
 
   fn write(edit self, area: Area, page: Size, bytes: [u8]) {
+    if area is :log and @may_have_copy_from(bytes.load_le64(address_at)) { @has_stale_copy = true }
     if @draw_cut(@cut_rate) != :untouched {
       @curable.push(Written { area, page, bytes })
       if area is :log and bytes[kind_at] != padding_kind {
@@ -52,6 +56,11 @@ Unsteady is Flash {
   }
 }
 
+// Whether a copy of this page of the log, or of a later one, could read whole.
+fn Unsteady.may_have_copy_from(self, address: u64) -> Bool {
+  @curable.any(each => each.area is :backup and each.bytes.load_le64(address_at) >= address)
+}
+
 // Returns what will be left of the next operation.
 fn Unsteady.draw_cut(edit self, rate: F64) -> Remains {
   if not @rng.chance(rate) { return :done }
@@ -60,9 +69,11 @@ fn Unsteady.draw_cut(edit self, rate: F64) -> Remains {
   remains
 }
 
-fn Unsteady.heal(edit self) {
+fn Unsteady.heal(edit self, mishaps: Mishaps) {
   for each in @curable {
-    if each.area is :log and @rng.chance(0.4) { @chip.poke(each.area, each.page, each.bytes) }
+    if (each.area is :log or mishaps.heals_copies) and @rng.chance(0.4) {
+      @chip.poke(each.area, each.page, each.bytes)
+    }
   }
 }
 
@@ -104,7 +115,6 @@ type Life {
   log: RecordLog,
   contents: Contents = Contents {},
   attempts: List<Attempt> = [Attempt { contents: Contents {}, is_owed: true }],
-  has_decayed: Bool = false,
 }
 
 fn Life.commit(edit self, record: [u8]) {
@@ -138,7 +148,7 @@ fn Life.reopen(edit self) -> Bool {
   shape = copy @flash.chip.geometry
   loop {
     @flash.chip.restart()
-    if @has_decayed {
+    if @flash.has_decayed {
       for edit attempt in @attempts {
         attempt.is_owed = attempt.is_owed and @flash.can_read(attempt.pages)
       }
@@ -148,7 +158,7 @@ fn Life.reopen(edit self) -> Bool {
     gaps = with Flash = edit @flash { RecordLog.rescue(shape, record => rescued.push(record)) }
     @log = with Flash = edit @flash { RecordLog.open(shape) } catch failure {
       if failure is Fault(_) { continue }
-      expect failure is Problem(:damaged(_)) and @has_decayed
+      expect failure is Problem(:damaged(_)) and @flash.has_decayed
       @expect_owed_records(rescued)
       return false
     }
@@ -214,10 +224,13 @@ fn live(seed: u64, mishaps: Mishaps) {
       restarts = true
     }
 
-    if restarts and rng.chance(0.4) { life.flash.heal() }
+    // Such a copy could outrank what's been written since, though few runs go on to show it.
+    expect life.flash.has_decayed or not life.flash.has_stale_copy
+
+    if restarts and rng.chance(0.4) { life.flash.heal(mishaps) }
     if rng.chance(decay_rate) {
       life.flash.decay(mishaps)
-      life.has_decayed = true
+      life.flash.has_decayed = true
     }
 
     if restarts and not life.reopen() { return }
@@ -226,5 +239,14 @@ fn live(seed: u64, mishaps: Mishaps) {
 
 test "whatever heals or decays, no successful commit that can be read is silently lost" {
   set_time_limit(120s)
-  live(u64(each(0..3000)), Mishaps { garbles: true, blanks: each(false, true) })
+  live(u64(each(0..3000)), Mishaps {
+    garbles: true,
+    blanks: each(false, true),
+    heals_copies: each(false, true),
+  })
+}
+
+test "without decay, open keeps each successful commit, whichever torn pages and copies heal" {
+  set_time_limit(120s)
+  live(u64(each(0..5000)), Mishaps { heals_copies: true })
 }

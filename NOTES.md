@@ -35,7 +35,9 @@
 - The block just before the one where the log begins is the *reserve*. No record reaches it, and a trim may use it only if it frees a block. A chip with one log block has no reserve, and frees nothing.
 - On a chip of two log blocks, where a trim and its padding always fill one, a log with no records begins just after its trim. Other two-block logs with no promised size can need a second trim before they have room.
 - A trim that uses the reserve always starts at its first page, and erases what failed trims left there. Until then the report counts those pages as spoiled, even their padding.
-- A block in which no page of this lap is intact, or has a copy, isn't in use. So outside the reserve, a commit that's torn in a block's first page spoils nothing: the block is erased again before it's written.
+- A block in which no page of this lap is intact, or has a copy, isn't in use. So outside the reserve, a commit that's torn in a block's first page normally spoils nothing: the block is erased again before it's written.
+- Before such a block is used again, `open` erases any backup block that may hold a torn copy. If one can't be erased, since it holds a needed copy too, `open` pads to the end of its block and gives up the torn ones that follow, which count as spoiled.
+- The reserve isn't given up, and nor is a block just after a trim. So a block's first copy stays out of backup blocks with stranded copies, if its commit is a trim, or follows a trim or a spoiled page. If every backup block has one, there's no room for that copy (rule 3), and the commit pads.
 - `open` erases each block beyond the log's end that holds only pages that look torn, except one that the next write would erase anyway.
 - Without cuts, a log block is erased at most once a lap, however often the device restarts.
 - A commit that decays with no good copy makes `open` fail with `:damaged`, and only `rescue` reads the rest. That takes a later commit's page to show it. So if the newest commit decays, or the newest several do, they're taken for interrupted ones: they're dropped, and their pages count as spoiled.

@@ -32,6 +32,16 @@ pub type Backup {
   block_size: BlockPages,
   used: List<Size>,
   current_block: Size,
+
+  // The blocks with a page that's neither intact nor erased. It may be a torn copy, which could yet
+  // read whole.
+  torn_blocks: Set<Size> = Set(),
+
+  // The blocks with a copy that a trim has freed, which a recovery may hold again.
+  freed_blocks: Set<Size> = Set(),
+
+  // The log's pages that aren't intact, and have copies that differ. None of those is held.
+  pub readonly disputed: List<PageNumber> = [],
 }
   claim @used.size < 1 << 18 and @current_block < max(@used.size, 1)
   claim every used in @used { used <= @block_size }
@@ -64,7 +74,7 @@ pub fn Backup.scan(geometry: Geometry, edit bytes: [u8]) -> Backup {
 
   claim if succeeds { result.block_count() == geometry.backup_blocks }
 
-  var area = Backup.erased(geometry)
+  var area = Backup.erased(geometry), checksums = Map<Size, u32>()
   for block in 0..geometry.backup_blocks {
     for position in 0..area.block_size {
       found = pages.load_at(:backup, block * area.block_size + position, edit bytes)
@@ -74,13 +84,44 @@ pub fn Backup.scan(geometry: Geometry, edit bytes: [u8]) -> Backup {
       area.used[block] = if area.used[block] == position { position + 1 } else { area.block_size }
       if found is some(header) {
         area.copies.push(PageCopy { page: header.address, block, position, awaits: none })
+        checksums[block * area.block_size + position] = pages.checksum(bytes)
+      } else {
+        area.torn_blocks.add(block)
       }
     }
   }
 
+  area.drop_stale_copies(checksums, edit bytes)
+
   // The blocks' turns carry on from the newest copy, or each restart would wear the same block.
   if area.copies.max_by(held => held.page) is some(newest) { area.current_block = newest.block }
   area
+}
+
+// An earlier version could leave a failed commit's copy beside that of the page that took its
+// place. Only the page itself can say which is right. `checksums` has each copy's, by its place.
+fn Backup.drop_stale_copies(edit self, checksums: Map<Size, u32>, edit bytes: [u8]) {
+  claim every held in @copies { (old @copies).has(held) }
+
+  var believed = Map<PageNumber, u32?>()
+  for held in @copies {
+    checksum = copy checksums.get(@place_of(held))
+    if believed.get_or_insert(held.page, checksum) == checksum { continue }
+
+    is_intact = pages.load(@ring, held.page, edit bytes) is not none
+    believed[held.page] = if is_intact { pages.checksum(bytes) } else { none }
+    if not is_intact { @disputed.push(held.page) }
+  }
+
+  @copies = @copies.filter(held => {
+    believed.get(held.page) is some(checksum) and checksum == checksums.get(@place_of(held))
+  })
+}
+
+fn Backup.place_of(self, held: PageCopy) -> Size {
+  require held.block < @used.size and held.position < @block_size
+
+  held.block * @block_size + held.position
 }
 
 // Finishes a recovery, given the fate of each log page's copy.
@@ -143,8 +184,7 @@ pub spec fn Backup.holds_until(self, page: Int, partner: Int) -> Bool {
 
 // Returns the page of the backup area that has a copy of the log's `page`.
 fn Backup.find(self, page: Size) -> Size? {
-  held = try @copies.first_where(each => each.page == page)
-  held.block * @block_size + held.position
+  @place_of(try @copies.first_where(each => each.page == page))
 }
 
 // Reads the copy of the log's `page` into `bytes`, and returns its header if it's there and intact.
@@ -183,6 +223,13 @@ pub spec fn Backup.room_beside(self, copies: [PageCopy]) -> Int {
       @block_size
     }
   })
+}
+
+// Whether every block holds one of these copies.
+pub spec fn Backup.is_tied_up_by(self, copies: [PageCopy]) -> Bool {
+  every block in 0..@used.size {
+    any held in copies { held.block == block }
+  }
 }
 
 // Counts the pages that can be written with no erase.
@@ -232,6 +279,49 @@ proof fn all_room_is_erased(area: Backup) {
   claim area.room_beside(area.copies) == area.erased_pages()
 }
 
+// Whether a torn copy may be in a block that can't be erased yet.
+pub fn Backup.holds_torn_copy(self) -> Bool { @copies.any(held => @torn_blocks.has(held.block)) }
+
+// Erases all the other torn copies.
+pub fn Backup.erase_torn_copies(edit self) {
+  claim before Flash.erase { not has_chip_failed() }
+  claim @copies == old @copies
+
+  for block in 0..@used.size {
+    if @torn_blocks.has(block) { @erase_if_idle(block) }
+  }
+}
+
+// Whether a recovery might find any block to be tied up.
+pub fn Backup.may_hold_any(self) -> Bool { not (@copies.is_empty() and @freed_blocks.is_empty()) }
+
+// Returns the first block in turn that holds no copy.
+pub fn Backup.idle_block(self) -> Size? {
+  claim if result is some(block) { block < @used.size }
+  claim (result is none) == @is_tied_up_by(@copies)
+
+  for block in @current_block + 1..@used.size {
+    if @is_idle(block) { return block }
+  }
+
+  for block in 0..@used.size {
+    if @is_idle(block) { return block }
+  }
+
+  none
+}
+
+// Sends the next copy to that block, so that no other copy keeps it from being erased.
+pub fn Backup.turn_to_idle_block(edit self) {
+  claim Flash.write never called
+  claim if fails { has_chip_failed() }
+  claim @copies == old @copies and @room_beside(@copies) == (old self).room_beside(old @copies)
+
+  block = @idle_block() else return
+  @erase_if_idle(block)
+  @current_block = block
+}
+
 // Erases every block, even one that's thought to be erased already.
 pub fn Backup.erase_all(edit self) {
   proved require @copies.is_empty()
@@ -242,7 +332,7 @@ pub fn Backup.erase_all(edit self) {
 
   for block in 0..@used.size {
     Flash.erase(:backup, block)
-    @used[block] = 0
+    @note_erased(block)
   }
 }
 
@@ -266,8 +356,16 @@ fn Backup.erase_if_idle(edit self, block: Size) {
 
   if @used[block] > 0 and @is_idle(block) {
     Flash.erase(:backup, block)
-    @used[block] = 0
+    @note_erased(block)
   }
+}
+
+fn Backup.note_erased(edit self, block: Size) {
+  proved require block < @used.size and @is_idle(block)
+
+  @used[block] = 0
+  @torn_blocks.swap_remove(block)
+  @freed_blocks.swap_remove(block)
 }
 
 // Writes a copy of the log's `page`, in room that `make_room` has made.
@@ -336,6 +434,10 @@ pub fn Backup.release(edit self, written: Size) {
 // Releases the copies of the pages before `oldest`, whose blocks have been freed.
 pub fn Backup.release_before(edit self, oldest: Size) {
   claim @copies == (old @copies).filter(held => held.page >= oldest)
+
+  for held in @copies {
+    if held.page < oldest { @freed_blocks.add(held.block) }
+  }
 
   @copies.retain(held => held.page >= oldest)
 }

@@ -14,6 +14,12 @@ spec fn Mark.leads_to(self, later: Mark) -> Bool {
   records >= 0 and padding >= 0 and records + padding <= later.page - @page
 }
 
+fn Mark.spoiled_pages_until(self, later: Mark) -> Size {
+  proved require @leads_to(later)
+
+  later.page - @page - (later.record_pages - @record_pages) - (later.padding_pages - @padding_pages)
+}
+
 pub data Commit { start: Mark, end: PageNumber, records: Numbers }
 
 // Only a trim is a commit with no records.
@@ -55,9 +61,7 @@ pub fn Ledger.empty_at(page: PageNumber, kept: Numbers = Numbers {}) -> Ledger {
 pub fn Ledger.record_pages(self) -> Size { @end.record_pages - @beginning.record_pages }
 pub fn Ledger.padding_pages(self) -> Size { @end.padding_pages - @beginning.padding_pages }
 
-pub fn Ledger.spoiled_pages(self) -> Size {
-  @end.page - @beginning.page - @record_pages() - @padding_pages()
-}
+pub fn Ledger.spoiled_pages(self) -> Size { @beginning.spoiled_pages_until(@end) }
 
 // Returns the first page of the newest commit, if there is one.
 pub fn Ledger.last_start(self) -> PageNumber? { @commits.last()?.start.page }
@@ -104,6 +108,12 @@ pub fn Ledger.add_padding(edit self) {
   proved require @end.page + 1 < 1 << 55
 
   @end = Mark { ..@end, page: @end.page + 1, padding_pages: @end.padding_pages + 1 }
+}
+
+pub fn Ledger.add_spoiled(edit self, count: Size) {
+  proved require @end.page + count < 1 << 55
+
+  @end.page += count
 }
 
 // Adds a commit before all the others, since recovery finds the newest first. Of the pages between
@@ -168,4 +178,11 @@ pub fn Ledger.has_spoiled_pages_after_trim(self) -> Bool {
   }
 
   false
+}
+
+// Whether a trim, or a spoiled page that could be one, may lie among or after the two newest
+// commits.
+pub fn Ledger.may_have_recent_trim(self) -> Bool {
+  previous = @commits.get(@commits.size - 2) else return true
+  previous.is_trim() or @ends_with_trim() or previous.start.spoiled_pages_until(@end) > 0
 }

@@ -148,10 +148,16 @@ fn read_kind(bytes: [u8], address: PageNumber) -> Kind? {
   }
 }
 
+pub fn checksum(bytes: [u8]) -> u32 {
+  require bytes.size >= header_size
+
+  bytes.load_le32(checksum_at)
+}
+
 fn has_checksum(bytes: [u8]) -> Bool {
   require bytes.size >= header_size
 
-  bytes.load_le32(checksum_at) == crc.crc32c(0, bytes[address_at..])
+  checksum(bytes) == crc.crc32c(0, bytes[address_at..])
 }
 
 // Whether this page ends a commit that an earlier version of this package wrote.

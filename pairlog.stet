@@ -155,15 +155,17 @@ pub fn RecordLog.open(geometry: Geometry) -> RecordLog fails Fault | BadPair | P
   }
 
   // A failed read says nothing about its page, so nothing may be decided or changed after one.
-  // The four helpers that change the chip claim the same of their own calls.
+  // The five helpers that change the chip claim the same of their own calls.
   claim if has_chip_failed() { fails }
   claim before erase_chip { not has_chip_failed() }
+  claim before RecordLog.avoid_torn_copies { not has_chip_failed() }
   claim before RecordLog.erase_torn_blocks { not has_chip_failed() }
   claim before RecordLog.protect_recovered { not has_chip_failed() }
   claim before RecordLog.finish_recovery { not has_chip_failed() }
   claim never uses Flash except [
     Flash.read,
     erase_chip,
+    RecordLog.avoid_torn_copies,
     RecordLog.erase_torn_blocks,
     RecordLog.protect_recovered,
     RecordLog.finish_recovery,
@@ -235,7 +237,12 @@ pub fn RecordLog.open(geometry: Geometry) -> RecordLog fails Fault | BadPair | P
   }
 
   // The power may have failed before the last commit was protected, or a copy may have decayed.
+  // That comes before any other write in its block, but may start the next one.
+  has_torn_block = found.torn_ahead > 0 or not found.torn_blocks.is_empty()
+  starts_block = log.next_page == log.erased_until
+  if has_torn_block and starts_block { log.avoid_torn_copies(found.torn_blocks) }
   log.protect_recovered(found.exposed)
+  if has_torn_block and not starts_block { log.avoid_torn_copies(found.torn_blocks) }
 
   // This can't come sooner, since they may be blocks that an unprotected trim freed.
   log.erase_torn_blocks(found.torn_blocks)
@@ -272,6 +279,32 @@ fn RecordLog.protect_recovered(edit self, exposed: [PageNumber]) {
     @backup.release_before(@oldest_page())
     if exposed.size <= @backup.room() { @back_up(exposed) }
   }
+}
+
+// A torn block's page numbers are used again, and a torn copy of one of its pages could then pass
+// for the new page. So such copies are erased first, or if one has to stay, the block is given up.
+fn RecordLog.avoid_torn_copies(edit self, torn_blocks: [PageNumber]) {
+  proved require @has_nothing_pending()
+  claim before Flash.write { not has_chip_failed() }
+  claim before Flash.erase { not has_chip_failed() }
+  claim keeps_protection(old self, self)
+  claim @has_nothing_pending() and keeps_commits(old @ledger, @ledger)
+
+  start = @ring.next_block(@next_page)
+  end = min(@ring.end_of_run(start, torn_blocks), @limit)
+
+  // After a trim, the log needs a page there before it reuses a freed block, to show that any rival
+  // was passed over. `copies_apart` has kept that block's first copy where it can be erased.
+  if start < end and @backup.holds_torn_copy() and not @ledger.ends_with_trim() {
+    @pad(start - @next_page)
+    @ledger.add_spoiled(end - start)
+    @next_page = end
+    @erased_until = end
+  }
+
+  @needs_recovery = true
+  @backup.erase_torn_copies()
+  @needs_recovery = false
 }
 
 // The log may once have got further, before pages decayed or the rest of a block was given up. A
@@ -761,6 +794,17 @@ fn RecordLog.finish_commit(edit self, kind: Kind) -> Protection {
   @protect(protection.exposed_pages(@pairing, span, @next_page))
 }
 
+// Whether the next copy has to stay out of the blocks that hold others, where it couldn't be erased
+// if it were torn. That's so if it's the first for a block that `avoid_torn_copies` can't give up.
+// Later ones are safe, since no cut can take a block out of use once a page of it is protected.
+fn RecordLog.copies_apart(self) -> Bool {
+  start = @ring.block_start(@next_page)
+  (@ledger.previous_start else 0) < start
+    and @backup.may_hold_any()
+    and @backup.copies.all(held => held.page < start)
+    and @ledger.may_have_recent_trim()
+}
+
 // Visits every kept record, oldest first, and stops if `visit` fails.
 pub fn RecordLog.each_record<E>(self, visit: fn([u8]) fails E) fails E | Fault | Problem
     uses Flash {
@@ -917,19 +961,22 @@ fn RecordLog.protect(edit self, exposed: [PageNumber]) -> Protection {
   }
 
   claim if succeeds {
-    room = (old @backup).room_beside(old @backup.copies)
-    protection.is_cheapest(result, @pairing, exposed, old @next_page, room)
+    has_no_room = (old self).copies_apart() and (old @backup).is_tied_up_by(old @backup.copies)
+    usable = if has_no_room { 0 } else { (old @backup).room_beside(old @backup.copies) }
+    protection.is_cheapest(result, @pairing, exposed, old @next_page, usable)
       and wrote(log_pages: result.padding_writes(), copies: result.copy_writes())
       and @next_page == old @next_page + result.padding_writes()
       and @ledger.padding_pages() == (old @ledger).padding_pages() + result.padding_writes()
       and @backup.writes == old @backup.writes + result.copy_writes()
   }
 
-  chosen = protection.choose(@pairing, exposed, @next_page, @backup.room())
+  is_apart = @copies_apart()
+  room = if is_apart and @backup.idle_block() is none { 0 } else { @backup.room() }
+  chosen = protection.choose(@pairing, exposed, @next_page, room)
   match chosen {
     :not_needed => {}
     :padding(count) => @pad(count)
-    :copies(_) => @back_up(exposed)
+    :copies(_) => @back_up(exposed, is_apart)
   }
 
   chosen
@@ -973,7 +1020,7 @@ fn RecordLog.pad(edit self, count: Size) {
   }
 }
 
-fn RecordLog.back_up(edit self, exposed: [PageNumber]) {
+fn RecordLog.back_up(edit self, exposed: [PageNumber], is_apart: Bool = false) {
   proved require exposed.size <= @backup.room_beside(@backup.copies)
   claim before Flash.write { not has_chip_failed() }
   claim before Flash.erase { not has_chip_failed() }
@@ -992,6 +1039,7 @@ fn RecordLog.back_up(edit self, exposed: [PageNumber]) {
   }
 
   @needs_recovery = true
+  if is_apart { @backup.turn_to_idle_block() }
   @backup.make_room(exposed.size)
   for done, page in exposed {
     invariant exposed.size - done <= @backup.erased_pages()
@@ -1120,13 +1168,15 @@ spec fn has_protected(earlier: RecordLog, later: RecordLog, chosen: Protection) 
   end = earlier.next_page + 1
   exposed = protection.exposed_in(later.pairing, start, end, end)
   still_held = earlier.backup.copies.filter(held => held.awaits != earlier.next_page)
-  protection.is_cheapest(
-    chosen,
-    later.pairing,
-    exposed,
-    end,
-    earlier.backup.room_beside(still_held),
-  ) and every page in start..end { later.is_protected(page) }
+  room = earlier.backup.room_beside(still_held)
+
+  // A block's first copy may need a backup block that earlier blocks' copies don't tie up.
+  may_lack_room = earlier.backup.is_tied_up_by(still_held)
+    and (earlier.ledger.last_start() else 0) < later.ring.block_start(end)
+    and every held in still_held { held.page < later.ring.block_start(end) }
+  is_cheapest = protection.is_cheapest(chosen, later.pairing, exposed, end, room)
+    or may_lack_room and protection.is_cheapest(chosen, later.pairing, exposed, end, 0)
+  is_cheapest and every page in start..end { later.is_protected(page) }
 }
 
 // Whether the report has gained just that commit's pages and its protection. Readers then see those

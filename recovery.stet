@@ -86,17 +86,21 @@ pub fn scan(geometry: Geometry, pairing: Pairing) -> Recovered {
   var area = Backup.scan(geometry, edit bytes)
   reach = extent.find(area, pairing, edit bytes)
   var found = survey.read_log(area, pairing, reach, edit bytes)
+  ring = area.ring
+  beginning = found.history.ledger.beginning.page
+  if area.disputed.max() is some(page) and page >= beginning {
+    fail Problem.damaged(ring.place(page))
+  }
+
   if found.history.ledger.record_pages() == 0 and found.history.damage is none {
     refuse_earlier_layout(geometry, edit bytes)
     area.settle(_ => :released)
     return Recovered { history: History(0), backup: area }
   }
 
-  ring = area.ring
   if found.damage is some(page) { fail Problem.damaged(ring.place(page)) }
 
   // What failed trims have left in the reserve isn't part of the log, and the next one erases it.
-  beginning = found.history.ledger.beginning.page
   overrun = reach.end - found.end
   if overrun > 0 {
     found = leave_reserve(found.history.ledger, found.end, area, pairing, reach, edit bytes)

@@ -52,6 +52,18 @@ pub fn Ring.next_block(self, page: PageNumber) -> Size {
   if start == page { page } else { start + @block_size }
 }
 
+// Returns the start of the first block from `start` on that isn't among these, which are in order.
+pub fn Ring.end_of_run(self, start: Size, starts: [PageNumber]) -> Size {
+  claim if @starts_block(start) { @starts_block(result) }
+
+  var end = start
+  for each in starts {
+    if each == end { end = each + @block_size }
+  }
+
+  end
+}
+
 // Returns the chip's own number for the block that the log's `page` is in.
 pub fn Ring.block_of(self, page: Size) -> Size { @place(page) / @block_size }
 

@@ -282,7 +282,12 @@ fn Trial.save(edit self, take contents: Contents, trim_number: Int?) {
     }
   }
 
-  room = @referee.backup_room()
+  room = if @needs_idle_block(end, trim_number) and @referee.is_backup_tied_up(end) {
+    0
+  } else {
+    @referee.backup_room()
+  }
+
   earlier = @log.report()
   earlier_copies = @referee.chip.writes(:backup)
   earlier_page = copy @referee.written.get(end - 1)
@@ -314,6 +319,17 @@ fn Trial.save(edit self, take contents: Contents, trim_number: Int?) {
 
   @acknowledge(contents)
   @start_commit()
+}
+
+// Whether this commit, which ends at `end`, is the first in its block, and is a trim or follows one
+// or a torn page.
+fn Trial.needs_idle_block(self, end: Int, trim_number: Int?) -> Bool {
+  previous = @acknowledged.commits.last() else return false
+  if previous.start >= end - end % @referee.chip.geometry.pages_per_log_block { return false }
+
+  trim_number is not none
+    or @referee.written.get(previous.start)?.get(18) == 7
+    or @referee.has_torn_page(previous.end, @pending_start)
 }
 
 fn Trial.acknowledge(edit self, take contents: Contents) {
@@ -362,6 +378,7 @@ fn Trial.reopen(edit self) {
   }
 
   if is_cut_held_back { @arm_next_cut() }
+  @referee.pass_over_to(@referee.reserve_start() - @log.report().free_pages)
 
   // A read fails only once.
   found = with Flash = edit @referee {

@@ -13,6 +13,7 @@ pub data Referee {
   beginning: Int? = none,    // This is none while the log has no commits.
   coming_trim: Int? = none,  // Where it will begin once `append` has saved a trim there.
   next_page: Int = 0,
+  passable_end: Int = 0,  // `open` may give up the torn blocks before this page.
   spoiled_reserve: Int = 0,
   wiped: Set<Int> = Set(),        // Pages that an erase, finished or not, has left past healing.
   blanks_partners: Bool = false,  // Whether a cut leaves its page's partners reading as erased.
@@ -31,6 +32,7 @@ pub Referee is Flash {
   }
 
   fn write(edit self, area: Area, place: Size, bytes: [u8]) {
+    if area is :log { @pass_over_to(place) }
     page = @next_page
     if area is :log { expect place == @place(page) }
     with Flash = edit @chip { Flash.write(area, place, bytes) } catch fault {
@@ -69,7 +71,10 @@ fn Referee.note_erase(edit self, block: Int, is_ruined: Bool, is_finished: Bool)
   lap = @chip.geometry.pages(:log)
   if @beginning is not none {
     start = @next_page.round_up(@block_size())
-    while is_ruined and @place(start) != block * @block_size() { start += @block_size() }
+    while (is_ruined or start < @passable_end) and @place(start) != block * @block_size() {
+      start += @block_size()
+    }
+
     expect @place(start) == block * @block_size() and start - lap < @oldest_page()
   }
 
@@ -127,6 +132,26 @@ pub fn Referee.restart(edit self, beginning: Int?) {
   if any page in start..end { @is_blank(page) and not @could_cut_blank(page, end) } {
     @next_page = min(@next_page, start)
   }
+
+  @passable_end = @next_page.round_up(@block_size())
+  if not @backup_blocks().any(block => @has_torn_page_and_copy(block)) { return }
+  while @passable_end < @reserve_start() and @is_ruined(@place(@passable_end) / @block_size()) {
+    @passable_end += @block_size()
+  }
+}
+
+// Follows the log past the blocks that it may give up, as far as the page where it goes on.
+pub fn Referee.pass_over_to(edit self, place: Int) {
+  while @place(@next_page) != @place(place)
+      and @next_page % @block_size() == 0
+      and @next_page < @passable_end {
+    @next_page += @block_size()
+  }
+}
+
+fn Referee.has_torn_page_and_copy(self, block: Int) -> Bool {
+  used = @backup_pages(block).filter(bytes => bytes.any(byte => byte != 0xff))
+  used.any(bytes => @written.has(bytes)) and used.any(bytes => not @written.has(bytes))
 }
 
 // Whether one cut could have blanked this page, and left no mark from the page `end` on.
@@ -253,7 +278,15 @@ pub fn Referee.backup_room(self) -> Int {
   @room_after_erasing(block => @needed_copies(block).is_empty())
 }
 
-// This is the same, unless a copy was moved and is in two blocks. The log may then give up either.
+// Whether every backup block has needed copies, all of them from before the block of `page`.
+pub fn Referee.is_backup_tied_up(self, page: Int) -> Bool {
+  @backup_blocks().all(block => {
+    @needed_copies(block).max() is some(newest) and newest < page - page % @block_size()
+  })
+}
+
+// This is `backup_room`, unless a copy was moved and is in two blocks. The log may then give up
+// either.
 pub fn Referee.most_backup_room(self) -> Int { @room_after_erasing(block => @can_spare(block)) }
 
 fn Referee.room_after_erasing(self, is_erased: fn(Int) -> Bool) -> Int {
@@ -295,13 +328,17 @@ pub fn Referee.needed_copy_counts(self) -> (Int, Int) {
   (needed.size - stranded, stranded)
 }
 
-// Whether anything but whole padding has been written, or given up, from this page on.
+// Whether anything but whole padding has been written, or given up, in these pages.
+pub fn Referee.has_torn_page(self, start: Int, end: Int) -> Bool {
+  any page in start..end { not @is_whole(page) or @written[page][18] != 4 }
+}
+
+// The same, from this page on.
 pub fn Referee.has_torn_page_from(self, start: Int) -> Bool {
   next_block = @next_page.round_up(@block_size())
-  any page in start..@next_page { not @is_whole(page) or @written[page][18] != 4 }
-    or any page in next_block..next_block + @block_size() {
-      not @is_blank(page) and not @is_whole_from_last_lap(page)
-    }
+  @has_torn_page(start, @next_page) or any page in next_block..next_block + @block_size() {
+    not @is_blank(page) and not @is_whole_from_last_lap(page)
+  }
 }
 
 fn Referee.is_whole_from_last_lap(self, page: Int) -> Bool {

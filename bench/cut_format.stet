@@ -17,7 +17,7 @@ const geometry = Geometry {
   pairs: flash.staggered_pairs(1024),
 }
 
-fn filled(shape: Geometry) -> Chip {
+fn filled(shape: Geometry, is_trimmed: Bool = false) -> Chip {
   var chip = Chip(shape)
   with Flash = edit chip {
     var log = RecordLog.format(shape)
@@ -25,6 +25,8 @@ fn filled(shape: Geometry) -> Chip {
       log.append("a") catch Problem(:full) { break }
       _ = log.commit()
     }
+
+    if is_trimmed { _ = log.trim(log.next_number()) }
   }
 
   chip
@@ -60,4 +62,10 @@ fn measure(take chip: Chip, erases: Size) -> Bool {
 
 fn main() {
   if not measure(filled(geometry), erases: 921) { panic("a damaged log was opened") }
+
+  // This backup area still has every copy that was ever made. A trim lets the log outlive the cut.
+  for is_trimmed in [false, true] {
+    chip = filled(Geometry { ..geometry, backup_blocks: 1024 }, is_trimmed)
+    for erases in [0, 512, 1022, 1024, 1536] { _ = measure(chip, Size(erases)) }
+  }
 }

@@ -1,8 +1,9 @@
 // The backup area: which copies it holds, where the next one goes, and which blocks may be erased.
 
 import ./flash { BlockPages, Flash, Geometry, has_chip_failed }
-import ./pages { Header, PageNumber, header_size }
+import ./pages { PageNumber }
 import ./problem { Problem }
+import ./reader { Reader }
 import ./ring { Ring }
 
 // A copy of the log's `page`, at `position` in a `block` of the backup area. It's held until the
@@ -141,8 +142,9 @@ pub fn Backup.settle(edit self, fate: fn(PageNumber) -> Fate) {
   @drop_duplicates()
 
   // A block whose erase was interrupted can look erased, so an idle one is erased again before use.
+  busy = Set.of(@copies.map(held => held.block))
   for block in 0..@used.size {
-    if @is_idle(block) { @used[block] = @block_size }
+    if not busy.has(block) { @used[block] = @block_size }
   }
 }
 
@@ -182,27 +184,9 @@ pub spec fn Backup.holds_until(self, page: Int, partner: Int) -> Bool {
   }
 }
 
-// Returns the page of the backup area that has a copy of the log's `page`.
-fn Backup.find(self, page: Size) -> Size? {
-  @place_of(try @copies.first_where(each => each.page == page))
-}
-
-// Reads the copy of the log's `page` into `bytes`, and returns its header if it's there and intact.
-pub fn Backup.load_copy(self, page: Size, edit bytes: [u8]) -> Header? {
-  claim if succeeds and result is some(header) { header_size + header.payload_size <= bytes.size }
-  claim if succeeds and result is some(header) {
-    pages.is_intact(bytes, page) and header.is_at(page)
-  }
-
-  header = try pages.load_at(:backup, try @find(page), edit bytes)
-  if header.address == page { header } else { none }
-}
-
-// Reads the log's `page` into `bytes`, or its copy if it isn't intact, and returns the header.
-pub fn Backup.load_page_or_copy(self, page: Size, edit bytes: [u8]) -> Header? {
-  claim if succeeds and result is some(header) { header_size + header.payload_size <= bytes.size }
-
-  pages.load(@ring, page, edit bytes) else @load_copy(page, edit bytes)
+// Returns a reader for the copies that are held now.
+pub fn Backup.reader(self) -> Reader {
+  Reader { ring: @ring, places: Map.of(@copies, held => (Size(held.page), @place_of(held))) }
 }
 
 // Returns how many more copies would fit, once every block that holds none was erased.
@@ -515,7 +499,10 @@ fn Backup.move_copy(edit self, index: Size, block: Size, edit bytes: [u8]) {
   claim if succeeds { @was_written(@copies[index]) }
 
   held = @copies[index]
-  if @load_copy(held.page, edit bytes) is none { fail Problem.damaged(@ring.place(held.page)) }
+  if pages.load_at(:backup, @place_of(held), edit bytes)?.address != held.page {
+    fail Problem.damaged(@ring.place(held.page))
+  }
+
   position = @write_in(block, bytes)
   @copies[index] = PageCopy { ..held, block, position }
 }

@@ -1,4 +1,5 @@
 import ./chips
+import ./pages { Header }
 import ./simulator { Chip, Damage }
 
 // Two blocks of three pages.
@@ -16,7 +17,7 @@ fn Backup.add(edit self, originals: [Size]) {
 
 fn Backup.can_load(self, page: Size) -> Bool {
   var bytes = [u8(0); 52]
-  @load_copy(page, edit bytes)?.address == page
+  @reader().load_copy(page, edit bytes)?.address == page
 }
 
 // The area after a restart, where only these pages' copies are needed.
@@ -57,7 +58,7 @@ test "blocks take turns, and are erased no more often than they fill" {
   var area = Backup.erased(Flash.geometry)
   for page in 0..18 {
     area.add([u8(page)])
-    expect area.find(page) == page % 6
+    expect area.reader().places.get(page) == page % 6
     area.release(page + 100)
   }
 
@@ -127,5 +128,5 @@ test "an intact copy of some other page isn't believed" {
   pages.seal(edit bytes, Header { kind: :records, address: 2 })
   Flash.erase(:backup, 0)
   Flash.write(:backup, 0, bytes)
-  expect area.load_copy(1, edit bytes) is none
+  expect area.reader().load_copy(1, edit bytes) is none
 }

@@ -3,18 +3,18 @@
 // A blank page is one that reads as erased. A cut may have ruined it, or it may be in the end of a
 // block that was given up for that reason.
 
-import ./backup { Backup }
 import ./pages { PageNumber }
 import ./pairing { Pairing }
 import ./protection { Span }
+import ./reader { Reader }
 
 // Returns the first of the `blanks` in `span` that no cut explains. The span is part of one block.
-pub fn first_unexplained(pairing: Pairing, area: Backup, blanks: Set<Size>, span: Span) -> Size? {
+pub fn first_unexplained(pairing: Pairing, source: Reader, blanks: Set<Size>, span: Span) -> Size? {
   // The block was written as far as the last page that isn't blank, or that has a copy.
   var written_end = span.end
   while written_end > span.start
       and blanks.has(written_end - 1)
-      and not area.holds(written_end - 1) {
+      and not source.has_copy(written_end - 1) {
     written_end -= 1
   }
 

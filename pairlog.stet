@@ -826,13 +826,14 @@ pub fn RecordLog.each_from<E>(self, from: Int, visit: fn(Size, [u8]) fails E)
   if @needs_recovery { fail Problem.needs_recovery }
 
   first = max(from, @ledger.kept.first)
+  source = @backup.reader()
   var bytes = List.filled(@buffer.size, u8(0)), unpacker = Unpacker()
   for index in @ledger.commits_below(first)..@ledger.commits.size {
     commit = @ledger.commits[index]
     var number: Size = commit.records.first
     for page in commit.start.page..commit.end {
       header =
-        @backup.load_page_or_copy(page, edit bytes) else fail Problem.damaged(@ring.place(page))
+        source.load_page_or_copy(page, edit bytes) else fail Problem.damaged(@ring.place(page))
       unpacker.unpack(@ring.place(page), bytes[header_size..][..header.payload_size], record => {
         if number >= first { visit(number, record) }
         number += 1

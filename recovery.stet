@@ -9,6 +9,7 @@ import ./pages { PageNumber }
 import ./pairing { Pairing }
 import ./problem { Problem }
 import ./protection { Span }
+import ./reader { Reader }
 import ./ring { Ring }
 import ./survey { Survey }
 
@@ -85,7 +86,8 @@ pub fn scan(geometry: Geometry, pairing: Pairing) -> Recovered {
   var bytes = List.filled(geometry.page_size, u8(0))
   var area = Backup.scan(geometry, edit bytes)
   reach = extent.find(area, pairing, edit bytes)
-  var found = survey.read_log(area, pairing, reach, edit bytes)
+  source = area.reader()
+  var found = survey.read_log(source, pairing, reach, edit bytes)
   ring = area.ring
   beginning = found.history.ledger.beginning.page
   if area.disputed.max() is some(page) and page >= beginning {
@@ -103,7 +105,7 @@ pub fn scan(geometry: Geometry, pairing: Pairing) -> Recovered {
   // What failed trims have left in the reserve isn't part of the log, and the next one erases it.
   overrun = reach.end - found.end
   if overrun > 0 {
-    found = leave_reserve(found.history.ledger, found.end, area, pairing, reach, edit bytes)
+    found = leave_reserve(found.history.ledger, found.end, source, pairing, reach, edit bytes)
   }
 
   Survey { history, broken, blank_pages, .. } = take found
@@ -149,7 +151,7 @@ fn may_undo_trim(ledger: Ledger, torn_ahead: Size) -> Bool {
 fn leave_reserve(
   ledger: Ledger,
   end: PageNumber,
-  area: Backup,
+  source: Reader,
   pairing: Pairing,
   reach: Extent,
   edit bytes: [u8],
@@ -164,11 +166,11 @@ fn leave_reserve(
   }
 
   shorter = Extent { ..reach, written_end: end, end }
-  found = survey.read_up_to(ledger.last_start() else end, area, pairing, shorter, edit bytes)
+  found = survey.read_up_to(ledger.last_start() else end, source, pairing, shorter, edit bytes)
   is_same = found.history.damage is none
     and found.history.ledger.beginning.page == ledger.beginning.page
     and found.history.ledger.record_pages() == ledger.record_pages()
-  if not is_same { fail Problem.damaged(area.ring.place(end)) }
+  if not is_same { fail Problem.damaged(source.ring.place(end)) }
   found
 }
 
@@ -198,7 +200,7 @@ fn markers(
 
   start = area.ring.block_start(written_end)
   is_marker =
-    start < next_page and area.load_page_or_copy(start, edit bytes)?.kind is some(:padding)
+    start < next_page and area.reader().load_page_or_copy(start, edit bytes)?.kind is some(:padding)
   if is_marker { [Span { start, end: start + 1 }] } else { [] }
 }
 

@@ -6,6 +6,7 @@ import ./flash { Fault, Geometry }
 import ./ledger { Commit }
 import ./pages { Header, PageNumber, header_size }
 import ./pairing { Pairing }
+import ./reader { Reader }
 import ./records
 import ./survey
 
@@ -16,12 +17,13 @@ pub fn each_record<E>(geometry: Geometry, pairing: Pairing, visit: fn([u8]) fail
   var bytes = List.filled(geometry.page_size, u8(0))
   area = Backup.scan(geometry, edit bytes)
   reach = extent.find(area, pairing, edit bytes)
-  history = survey.read_log(area, pairing, reach, edit bytes).history
+  source = area.reader()
+  history = survey.read_log(source, pairing, reach, edit bytes).history
 
   // A weak page may fail its second read, so all of a commit is read before any of it is visited.
   var payloads = List<u8>(), last_visited: PageNumber? = none, gaps: Size = 0
   for commit in history.ledger.commits {
-    header = read_commit(area, commit, edit bytes, edit payloads) else continue
+    header = read_commit(source, commit, edit bytes, edit payloads) else continue
     found = records.split(payloads) else continue
     begins_log = commit.start.page == history.trim?.beginning
     if header.previous_start != last_visited and not begins_log { gaps += 1 }
@@ -35,11 +37,16 @@ pub fn each_record<E>(geometry: Geometry, pairing: Pairing, visit: fn([u8]) fail
 }
 
 // Reads all of a commit's `payloads`, and returns its last header, or none if a page is lost.
-fn read_commit(area: Backup, commit: Commit, edit bytes: [u8], edit payloads: List<u8>) -> Header? {
+fn read_commit(
+  source: Reader,
+  commit: Commit,
+  edit bytes: [u8],
+  edit payloads: List<u8>,
+) -> Header? {
   var last: Header? = none
   payloads.clear()
   for page in commit.start.page..commit.end {
-    header = try area.load_page_or_copy(page, edit bytes)
+    header = try source.load_page_or_copy(page, edit bytes)
     payloads.extend(bytes[header_size..][..header.payload_size])
     last = header
   }

@@ -1,7 +1,6 @@
 // Reads the pages within the log's reach, and decides which commits are the log. `open` and
 // `rescue` share this, so that they agree.
 
-import ./backup { Backup }
 import ./blanks
 import ./extent { Extent }
 import ./flash { has_chip_failed }
@@ -10,6 +9,7 @@ import ./ledger { Ledger }
 import ./pages { PageNumber }
 import ./pairing { Pairing }
 import ./protection { Span }
+import ./reader { Reader }
 import ./ring { Ring }
 
 pub data Survey {
@@ -20,12 +20,12 @@ pub data Survey {
   damage: Size?,           // A page that shows more harm than cuts could have done.
 }
 
-pub fn read_log(area: Backup, pairing: Pairing, reach: Extent, edit bytes: [u8]) -> Survey {
+pub fn read_log(source: Reader, pairing: Pairing, reach: Extent, edit bytes: [u8]) -> Survey {
   claim if has_chip_failed() { fails }
-  claim if succeeds { result.is_of(reach, area.ring) }
+  claim if succeeds { result.is_of(reach, source.ring) }
 
-  latest = read_up_to(reach.end, area, pairing, reach, edit bytes)
-  if latest.is_usable(area) { return latest }
+  latest = read_up_to(reach.end, source, pairing, reach, edit bytes)
+  if latest.is_usable(source) { return latest }
 
   // An earlier `open` may have returned a failed trim, while its later rival was unreadable. If the
   // log then reused what that trim freed, it's too late for the rival to take its place. Decay can
@@ -33,26 +33,26 @@ pub fn read_log(area: Backup, pairing: Pairing, reach: Extent, edit bytes: [u8])
   var newest = latest.history.ledger.last_start()
   while newest is some(start)
       and start > 0
-      and was_passed_over(area, start, reach.end, edit bytes) {
-    earlier = read_up_to(start - 1, area, pairing, reach, edit bytes)
-    if earlier.is_usable(area) and earlier.history.trim is not none { return earlier }
+      and was_passed_over(source, start, reach.end, edit bytes) {
+    earlier = read_up_to(start - 1, source, pairing, reach, edit bytes)
+    if earlier.is_usable(source) and earlier.history.trim is not none { return earlier }
     newest = earlier.history.ledger.last_start()
   }
 
   latest
 }
 
-fn Survey.is_usable(self, area: Backup) -> Bool {
-  reserve_start = area.ring.reserve_start(@history.ledger.beginning.page)
-  @damage is none and area.copies.all(held => held.page < reserve_start)
+fn Survey.is_usable(self, source: Reader) -> Bool {
+  reserve_start = source.ring.reserve_start(@history.ledger.beginning.page)
+  @damage is none and not source.has_copy_from(reserve_start)
 }
 
 // Whether a later page was written by a log that didn't have the commit that begins at `start`.
-fn was_passed_over(area: Backup, start: PageNumber, end: PageNumber, edit bytes: [u8]) -> Bool {
+fn was_passed_over(source: Reader, start: PageNumber, end: PageNumber, edit bytes: [u8]) -> Bool {
   claim if has_chip_failed() { fails }
 
   for page in start..end {
-    header = area.load_page_or_copy(page, edit bytes) else continue
+    header = source.load_page_or_copy(page, edit bytes) else continue
     if header.passes_over(start) { return true }
   }
 
@@ -62,24 +62,24 @@ fn was_passed_over(area: Backup, start: PageNumber, end: PageNumber, edit bytes:
 // Reads the log as if no commit that starts after the page `latest_start` had finished.
 pub fn read_up_to(
   latest_start: PageNumber,
-  area: Backup,
+  source: Reader,
   pairing: Pairing,
   reach: Extent,
   edit bytes: [u8],
 ) -> Survey {
   claim if has_chip_failed() { fails }
-  claim if succeeds { result.is_of(reach, area.ring) }
+  claim if succeeds { result.is_of(reach, source.ring) }
 
-  var history = History(reach.end, area.ring.block_start(reach.written_end), latest_start)
+  var history = History(reach.end, source.ring.block_start(reach.written_end), latest_start)
   var broken = Set<Size>(), blank_pages = Set<Size>()
   for page in reverse reach.start..reach.end {
-    original = pages.load(area.ring, page, edit bytes)
+    original = pages.load(source.ring, page, edit bytes)
     if original is none {
       broken.add(page)
       if pages.is_erased(bytes) { blank_pages.add(page) }
     }
 
-    history.add(page, original else area.load_copy(page, edit bytes))
+    history.add(page, original else source.load_copy(page, edit bytes))
   }
 
   history.finish()
@@ -87,14 +87,14 @@ pub fn read_up_to(
   // Blanks only matter in the block that's to be written with no erase, and so not in the reserve.
   beginning = history.ledger.beginning.page
   span = Span {
-    start: max(beginning, area.ring.block_start(max(reach.end - 1, 0))),
-    end: min(reach.end, area.ring.reserve_start(beginning)),
+    start: max(beginning, source.ring.block_start(max(reach.end - 1, 0))),
+    end: min(reach.end, source.ring.reserve_start(beginning)),
   }
 
-  blank = blanks.first_unexplained(pairing, area, blank_pages, span)
+  blank = blanks.first_unexplained(pairing, source, blank_pages, span)
   if span.end == reach.end
       and blank is some(page)
-      and former_reserve(history.ledger, area, page, reach.end) is some(end) {
+      and former_reserve(history.ledger, source, page, reach.end) is some(end) {
     return Survey { history, broken, blank_pages, end, damage: history.damage }
   }
 
@@ -103,13 +103,13 @@ pub fn read_up_to(
 
 // A failed trim that comes to read whole moves the reserve on, though a later try may have left it
 // half erased. Returns the start of the `blank` page's block, if it could be that one.
-fn former_reserve(ledger: Ledger, area: Backup, blank: Size, end: PageNumber) -> PageNumber? {
-  claim if result is some(start) { start < end <= start + area.ring.reserve_size() }
+fn former_reserve(ledger: Ledger, source: Reader, blank: Size, end: PageNumber) -> PageNumber? {
+  claim if result is some(start) { start < end <= start + source.ring.reserve_size() }
 
-  start = area.ring.block_start(blank)
+  start = source.ring.block_start(blank)
   follows_trim = ledger.ends_with_trim() and try ledger.last_start() < start
-  is_last = start < end <= start + area.ring.reserve_size()
-  if follows_trim and is_last and area.copies.all(held => held.page < start) { start } else { none }
+  is_last = start < end <= start + source.ring.reserve_size()
+  if follows_trim and is_last and not source.has_copy_from(start) { start } else { none }
 }
 
 pub spec fn Survey.is_of(self, reach: Extent, ring: Ring) -> Bool {

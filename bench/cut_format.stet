@@ -64,8 +64,9 @@ fn main() {
   if not measure(filled(geometry), erases: 921) { panic("a damaged log was opened") }
 
   // This backup area still has every copy that was ever made. A trim lets the log outlive the cut.
+  roomy = Geometry { ..geometry, backup_blocks: 1024 }
   for is_trimmed in [false, true] {
-    chip = filled(Geometry { ..geometry, backup_blocks: 1024 }, is_trimmed)
-    for erases in [0, 512, 1022, 1024, 1536] { _ = measure(chip, Size(erases)) }
+    chip = filled(roomy, is_trimmed)
+    for erases in [0, 512, 1022, 1024, 1536] { _ = measure(copy chip, Size(erases)) }
   }
 }

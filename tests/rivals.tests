@@ -186,6 +186,18 @@ test "nor if the commit that follows the trim shows that it had no rival" {
   expect device.open() == one_each("hijkx")
 }
 
+test "nor if commits have settled it, though a torn page lies just after it" {
+  var device = with_stranded_copy()
+  device.trim(7)
+  device.cut_commit("y", Damage {})
+  _ = device.open()
+  device.commit_each("pq")
+  device.cut_commit("z", Damage {})
+  expect device.open() == one_each("hipq") and device.log.report().stranded_copies == 0
+  _ = device.vacate()
+  expect device.open() == one_each("hipq")
+}
+
 test "a dropped trim doesn't hide decay, or the commit that replaced it" {
   var device = Device.formatted()
   device.commit_each("abcdefghij")

@@ -115,18 +115,21 @@ type Life {
   log: RecordLog,
   contents: Contents = Contents {},
   attempts: List<Attempt> = [Attempt { contents: Contents {}, is_owed: true }],
+  commits_since_trim: Int = 0,  // Those that have succeeded since a trim was last tried.
 }
 
 fn Life.commit(edit self, record: [u8]) {
   with Flash = edit @flash { @log.append(record) } catch Problem(:full) { return }
   @attempts.push(Attempt { contents: Contents { ..@contents, kept: @contents.kept + [record] } })
   _ = with Flash = edit @flash { @log.commit() }
+  @commits_since_trim += 1
   @acknowledge()
 }
 
 fn Life.trim(edit self, count: Size) {
   trimmed = Contents { first: @contents.first + count, kept: @contents.kept[count..] }
   @attempts.push(Attempt { contents: trimmed })
+  @commits_since_trim = 0
   writes = @flash.chip.writes(:log)
   _ = with Flash = edit @flash { @log.trim(trimmed.first) } catch Problem(:full) {}
   if @flash.chip.writes(:log) == writes { _ = @attempts.pop() } else { @acknowledge() }
@@ -140,7 +143,11 @@ fn Life.acknowledge(edit self) {
 }
 
 fn Life.vacate(edit self) {
-  _ = with Flash = edit @flash { @log.vacate() } catch Problem(:stranded | :unsettled_trim) {}
+  _ = with Flash = edit @flash { @log.vacate() } catch Problem(problem) {
+    // The chip doesn't show that the first commit succeeded until a second follows it.
+    may_have_rival = @commits_since_trim < 2 or @flash.has_decayed
+    expect problem is :stranded or problem is :unsettled_trim and may_have_rival
+  }
 }
 
 // Returns false if `open` refuses the chip.

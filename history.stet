@@ -32,6 +32,13 @@ pub type History {
   pub readonly recent: List<Span> = [],
   recent_from: Size,
 
+  // Whether a torn commit after the last could belong to a log without the latest trim.
+  pub readonly is_trim_unsettled: Bool = false,
+
+  // How far back such a log could branch off. A torn commit follows an acknowledged one, which is
+  // whole, and is no earlier than the one that the last commit follows.
+  branch_start: PageNumber? = none,
+
   // A commit that starts after this page is taken to be unfinished.
   latest_start: PageNumber,
 
@@ -143,7 +150,15 @@ fn History.judge(edit self, commit: Commit) {
   }
 
   is_wanted = @wanted_start() == commit.start
-  if @is_settled and not is_wanted { return }
+  if @is_settled and not is_wanted {
+    may_be_followed = commit.is_whole and not is_later(@branch_start, than: commit.start)
+    if may_be_followed and is_later(@branch_start, than: commit.previous_start) {
+      @branch_start = commit.previous_start
+    }
+
+    return
+  }
+
   if @lost is some(lost) and not commit.may_lead_to(lost) { return }
 
   if commit.is_whole {
@@ -179,6 +194,11 @@ fn is_later(start: PageNumber?, than: PageNumber?) -> Bool {
 
 fn History.keep(edit self, commit: Commit) {
   proved require @reading is none and commit.start < commit.end <= @counted_from
+
+  if @recent.is_empty() { @branch_start = commit.previous_start }
+  if @trim is none and commit.trim is not none {
+    @is_trim_unsettled = is_later(commit.start, than: @branch_start)
+  }
 
   span = Span { start: commit.start, end: commit.end }
   if @recent.is_empty() or span.end > @recent_from { @recent.push(span) }

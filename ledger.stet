@@ -25,13 +25,6 @@ pub data Commit { start: Mark, end: PageNumber, records: Numbers }
 // Only a trim is a commit with no records.
 fn Commit.is_trim(self) -> Bool { @records.first == @records.next }
 
-// `next` is where the following commit starts.
-fn Commit.has_spoiled_pages_until(self, next: Mark) -> Bool {
-  proved require @start.leads_to(next)
-
-  next.page - @end > next.padding_pages - @start.padding_pages
-}
-
 pub type Ledger {
   pub readonly beginning: Mark,
   pub readonly end: Mark,  // The next commit starts here.
@@ -165,19 +158,7 @@ pub fn Ledger.ends_with_trim(self) -> Bool { @commits.last() is some(commit) and
 // Whether anything but padding has been written, or given up, since the newest commit.
 pub fn Ledger.ends_spoiled(self) -> Bool {
   last = @commits.last() else return false
-  last.has_spoiled_pages_until(@end)
-}
-
-// Whether the same is so between the latest trim and the commit that follows it.
-pub fn Ledger.has_spoiled_pages_after_trim(self) -> Bool {
-  var next = @end
-  for index in reverse 0..@commits.size {
-    commit = @commits[index]
-    if commit.is_trim() { return commit.has_spoiled_pages_until(next) }
-    next = commit.start
-  }
-
-  false
+  last.start.spoiled_pages_until(@end) > 0
 }
 
 // Whether a trim, or a spoiled page that could be one, may lie among or after the two newest

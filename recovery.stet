@@ -114,10 +114,11 @@ pub fn scan(geometry: Geometry, pairing: Pairing) -> Recovered {
   torn_ahead = if overrun > 0 { overrun } else { reach.torn_ahead }
   oldest = ring.block_start(beginning)
   may_need_freed_copy = area.copies.any(held => held.page < oldest and broken.has(held.page))
-    and may_undo_trim(history.ledger, torn_ahead)
+    and history.is_trim_unsettled
+    and (history.ledger.ends_spoiled() or torn_ahead > 0)
 
   // A trim may not be protected yet. If a cut ruined it, the blocks that it freed would be needed.
-  if not history.ledger.ends_with_trim() { area.release_before(oldest) }
+  if not (history.ledger.ends_with_trim() or may_need_freed_copy) { area.release_before(oldest) }
   area.settle(page => fate_of_copy(pairing, broken, next_page, page))
 
   // The reserve will be erased, so its pages don't show that the block before it was given up.
@@ -138,13 +139,6 @@ pub fn scan(geometry: Geometry, pairing: Pairing) -> Recovered {
     torn_blocks: reach.torn_blocks,
     may_need_freed_copy,
   }
-}
-
-// The chip doesn't show whether a trim succeeded. If it failed, a torn page just after it may be a
-// rival, and one after the newest commit may be that rival, or follow it.
-fn may_undo_trim(ledger: Ledger, torn_ahead: Size) -> Bool {
-  (ledger.ends_spoiled() or torn_ahead > 0)
-    and (ledger.ends_with_trim() or ledger.has_spoiled_pages_after_trim())
 }
 
 // Reads the same log again, as far as `end`, where the failed trims start.

@@ -8,7 +8,7 @@ import ./blanks
 import ./flash { Flash, has_chip_failed }
 import ./pages { PageNumber, header_size }
 import ./pairing { Pairing }
-import ./ring { Ring }
+import ./ring { Ring, lap_earlier_starts_block }
 
 pub data Extent {
   start: PageNumber = 0,  // The pages before this one have been erased for later ones.
@@ -55,11 +55,6 @@ pub fn find(area: Backup, pairing: Pairing, edit bytes: [u8]) -> Extent {
     }
   }
 
-  var torn_blocks = List<PageNumber>()
-  for start in block_end..block_start + ring.page_count by ring.block_size {
-    if glances[ring.block_of(start)].torn_pages > 0 { torn_blocks.push(start) }
-  }
-
   // A format starts at the chip's first block. If that has been erased, the log may have gone on
   // into it, and released the copy that was all that showed the next page here to be written.
   is_next_wiped = ring.blocks > 1 and glances[ring.block_of(block_end)].intact is none
@@ -70,13 +65,30 @@ pub fn find(area: Backup, pairing: Pairing, edit bytes: [u8]) -> Extent {
   // A written page that reads as erased may have been ruined by a cut. But its block may instead be
   // half erased, and then it wouldn't be safe to write the rest of it.
   is_given_up = first_blank < written_end or may_hide_page
+  proof lap_earlier_starts_block(ring, block_end)
   Extent {
     start: max(block_end - ring.page_count, 0),
     written_end,
     end: if is_given_up { block_end } else { written_end },
     torn_ahead: if is_next_wiped { glances[ring.block_of(block_end)].torn_pages } else { 0 },
-    torn_blocks,
+    torn_blocks: torn_blocks_after(ring, glances, block_start),
   }
+}
+
+fn torn_blocks_after(ring: Ring, glances: [Glance], last: PageNumber) -> List<PageNumber> {
+  proved require glances.size == ring.blocks
+    and ring.starts_block(last)
+    and last <= pages.max_address
+  claim every start in result { ring.starts_block(start) }
+
+  var starts = List<PageNumber>()
+  for start in last + ring.block_size..last + ring.page_count by ring.block_size {
+    invariant ring.starts_block(start) and every each in starts { ring.starts_block(each) }
+
+    if glances[ring.block_of(start)].torn_pages > 0 { starts.push(start) }
+  }
+
+  starts
 }
 
 fn glance_at_blocks(ring: Ring, edit bytes: [u8]) -> List<Glance> {

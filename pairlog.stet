@@ -240,9 +240,11 @@ pub fn RecordLog.open(geometry: Geometry) -> RecordLog fails Fault | BadPair | P
   // That comes before any other write in its block, but may start the next one.
   has_torn_block = found.torn_ahead > 0 or not found.torn_blocks.is_empty()
   starts_block = log.next_page == log.erased_until
+  spec scanned = log
   if has_torn_block and starts_block { log.avoid_torn_copies(found.torn_blocks) }
   log.protect_recovered(found.exposed)
   if has_torn_block and not starts_block { log.avoid_torn_copies(found.torn_blocks) }
+  prove keeps_copies(scanned, log, from: log.oldest_page())
 
   // This can't come sooner, since they may be blocks that an unprotected trim freed.
   log.erase_torn_blocks(found.torn_blocks)
@@ -289,6 +291,7 @@ fn RecordLog.avoid_torn_copies(edit self, torn_blocks: [PageNumber]) {
   claim before Flash.erase { not has_chip_failed() }
   claim keeps_protection(old self, self)
   claim @has_nothing_pending() and keeps_commits(old @ledger, @ledger)
+  claim keeps_copies(old self, self, from: 0)
 
   start = @ring.next_block(@next_page)
   end = min(@ring.end_of_run(start, torn_blocks), @limit)

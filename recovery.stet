@@ -56,7 +56,10 @@ pub fn scan(geometry: Geometry, pairing: Pairing) -> Recovered {
   }
 
   claim if succeeds and result.history.ledger.record_pages() == 0 {
-    result.next_page == 0 and result.exposed.is_empty() and result.torn_ahead == 0
+    result.next_page == 0
+      and result.exposed.is_empty()
+      and result.torn_ahead == 0
+      and result.torn_blocks.is_empty()
   }
 
   claim if succeeds {

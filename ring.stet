@@ -79,6 +79,11 @@ pub proof fn block_starts_are_apart(ring: Ring, earlier: Int, later: Int) {
   claim if earlier < later { earlier + ring.block_size <= later }
 }
 
+pub proof fn lap_earlier_starts_block(ring: Ring, start: Int) {
+  require start >= 0 and ring.starts_block(start)
+  claim ring.starts_block(max(start - ring.page_count, 0))
+}
+
 // Pages of different blocks, within one lap of `oldest`, are in different blocks of the chip.
 pub proof fn blocks_of_a_lap_differ(ring: Ring, oldest: Int, page: Int, start: Int) {
   require 0 <= oldest <= page < start < oldest + ring.page_count

@@ -242,3 +242,17 @@ test "a commit that was torn beyond a block that has since decayed can't outrank
   expect device.open() == expected and device.numbers() == (0, expected.size)
   expect device.rescue() == (expected, 0)
 }
+
+test "a dropped trim stays dropped if the commit that replaced it decays, but leaves a trace" {
+  var device = Device.formatted(Geometry { ..letters.geometry, backup_blocks: 0 })
+  device.commit_each("abcd")
+  trim = device.tear_trim(2)
+  _ = device.open()
+
+  // This has pages 12 and 13, and pads to the end of the block.
+  device.commit([List.filled(40, u8('x'))])
+  device.heal(trim)
+  (first, last) = each((12, 12), (13, 15), (12, 14))
+  for page in first..=last { device.chip.garble(:log, page) }
+  expect device.rescue() == (one_each("abcd"), 0) and device.open() == one_each("abcd")
+}

@@ -98,11 +98,9 @@ fn Unsteady.decay(edit self, mishaps: Mishaps) {
   @curable.retain(each => each.area != area or not (start <= each.page < end))
 }
 
-fn Unsteady.can_read(self, own: [Written]) -> Bool {
-  own.all(each => {
-    @chip.peek(:log, each.page) == each.bytes
-      or any at in 0..@chip.geometry.pages(:backup) { @chip.peek(:backup, at) == each.bytes }
-  })
+fn Unsteady.can_read(self, own: Written) -> Bool {
+  @chip.peek(:log, own.page) == own.bytes
+    or any at in 0..@chip.geometry.pages(:backup) { @chip.peek(:backup, at) == own.bytes }
 }
 
 data Contents { first: Int = 0, kept: List<List<u8>> = [] }
@@ -157,7 +155,7 @@ fn Life.reopen(edit self) -> Bool {
     @flash.chip.restart()
     if @flash.has_decayed {
       for edit attempt in @attempts {
-        attempt.is_owed = attempt.is_owed and @flash.can_read(attempt.pages)
+        attempt.is_owed = attempt.is_owed and attempt.pages.all(own => @flash.can_read(own))
       }
     }
 
@@ -175,8 +173,15 @@ fn Life.reopen(edit self) -> Bool {
     newest = @attempts.find_last_where(attempt => attempt.is_owed) else panic("the format is owed")
     expect @attempts[newest..].any(attempt => attempt.contents == @contents)
     expect @log.next_number() == @contents.first + kept.size and rescued == kept and gaps == 0
+    @expect_no_dropped_trim()
     return true
   }
+}
+
+// One page of a successful commit is enough to show which trims came before it.
+fn Life.expect_no_dropped_trim(self) {
+  newest = @attempts.find_last_where(attempt => attempt.pages.any(own => @flash.can_read(own)))
+  expect @attempts[(newest else 0)..].any(attempt => attempt.contents.first >= @contents.first)
 }
 
 // A rescue gives each owed record that no trim has tried to drop.
@@ -208,7 +213,7 @@ fn random_chip(edit rng: random.Rng) -> Geometry {
   }
 }
 
-fn live(seed: u64, mishaps: Mishaps) {
+fn live(seed: u64, mishaps: Mishaps, usual_size: Size = 8) {
   var rng = random.new(seed)
   shape = random_chip(edit rng)
   var unsteady = Unsteady { chip: Chip(shape), rng: random.new(~seed) }
@@ -225,7 +230,7 @@ fn live(seed: u64, mishaps: Mishaps) {
         1 => life.commit(rng.bytes(8 + rng.below(12 * shape.pages(:log))))
         2 | 3 => life.trim(life.contents.kept.size)
         4 => life.trim(rng.below(life.contents.kept.size + 1))
-        else => life.commit(rng.bytes(8))
+        else => life.commit(rng.bytes(usual_size))
       }
     } catch Fault(_) {
       restarts = true
@@ -251,6 +256,11 @@ test "whatever heals or decays, no successful commit that can be read is silentl
     blanks: each(false, true),
     heals_copies: each(false, true),
   })
+}
+
+test "nor is one lost to a dropped trim, when only part of the newest commit decays" {
+  set_time_limit(120s)
+  live(u64(each(5000..10_500)), Mishaps { garbles: true }, usual_size: 40)
 }
 
 test "without decay, open keeps each successful commit, whichever torn pages and copies heal" {

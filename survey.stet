@@ -24,7 +24,17 @@ pub fn read_log(source: Reader, pairing: Pairing, reach: Extent, edit bytes: [u8
   claim if has_chip_failed() { fails }
   claim if succeeds { result.is_of(reach, source.ring) }
 
-  latest = read_up_to(reach.end, source, pairing, reach, edit bytes)
+  // The commit that took a failed trim's place may have succeeded and then decayed, which mustn't
+  // cost any other records.
+  var latest = read_up_to(reach.end, source, pairing, reach, edit bytes)
+  while latest.dropped_trim(source, reach.end, edit bytes) is some(trim) and trim > 0 {
+    earlier = read_up_to(trim - 1, source, pairing, reach, edit bytes)
+
+    // A log of two blocks may begin just after its trim, so that the next commit follows none.
+    if earlier.history.ledger.commits.is_empty() { break }
+    latest = earlier
+  }
+
   if latest.is_usable(source) { return latest }
 
   // An earlier `open` may have returned a failed trim, while its later rival was unreadable. If the
@@ -57,6 +67,24 @@ fn was_passed_over(source: Reader, start: PageNumber, end: PageNumber, edit byte
   }
 
   false
+}
+
+// Returns the newest commit's page, if that's a trim that the log went on without, and never came
+// back to.
+fn Survey.dropped_trim(self, source: Reader, end: PageNumber, edit bytes: [u8]) -> PageNumber? {
+  claim if has_chip_failed() { fails }
+
+  if not @history.ledger.ends_with_trim() { return none }
+
+  trim = try @history.ledger.last_start()
+  var is_dropped = false
+  for page in trim..end {
+    header = source.load_page_or_copy(page, edit bytes) else continue
+    if header.previous_start == trim { return none }
+    is_dropped = header.commit_start != trim and (is_dropped or header.passes_over(trim))
+  }
+
+  if is_dropped { trim } else { none }
 }
 
 // Reads the log as if no commit that starts after the page `latest_start` had finished.

@@ -52,12 +52,15 @@ fn Contents.pages(self) -> Int { @commits.sum(commit => commit.end - commit.star
 // held if it hadn't.
 data Attempt { contents: Contents, start: Int, end: Int, last_page: List<u8> }
 
+fn Attempt.is_trim(self) -> Bool { @last_page[18] == 7 }
+
 // `pending` has the records that aren't committed yet, whose pages begin at `pending_start`.
 type Trial {
   referee: Referee,
   log: RecordLog,
   cuts: List<Cut>,
   acknowledged: Contents = Contents {},
+  before_failed_trim: Contents? = none,  // `open` may go back to this, until a commit succeeds.
   pending: List<List<u8>> = [],
   pending_start: Int = 0,
   attempts: List<Attempt> = [],    // Those after the last acknowledged commit.
@@ -334,6 +337,7 @@ fn Trial.needs_idle_block(self, end: Int, trim_number: Int?) -> Bool {
 
 fn Trial.acknowledge(edit self, take contents: Contents) {
   @acknowledged = contents
+  @before_failed_trim = none
   @attempts.clear()
   @may_be_unsettled = false
   @referee.beginning = @acknowledged.beginning()
@@ -350,11 +354,13 @@ fn Trial.note_attempt(edit self, take contents: Contents) {
 fn Trial.is_whole(self, attempt: Attempt) -> Bool {
   attempt.contents.commits.all(commit => @referee.can_read(commit.start, commit.end))
     and @referee.written[attempt.end - 1] == attempt.last_page
+    and not (attempt.is_trim() and @referee.has_gone_on_without(attempt.start))
     and not @referee.has_overrun(attempt.contents.commits[0].start)
 }
 
 fn Trial.reopen(edit self) {
   geometry = copy @referee.chip.geometry
+  if @before_failed_trim.take() is some(earlier) { @acknowledged = earlier }
   if @acknowledged.lone_trim.take() is some(trim) { @acknowledged.commits = [trim] }
 
   var tries = 0, is_cut_held_back = false, whole: Size? = none
@@ -388,8 +394,13 @@ fn Trial.reopen(edit self) {
   if whole is some(index) {
     attempt = @attempts[index]
     if @referee.is_cornered(attempt.start, attempt.end) { @stay_within_limit() }
+    if attempt.is_trim() {
+      @before_failed_trim = @acknowledged
+    } else {
+      @attempts.remove_range(0, index + 1)
+    }
+
     @acknowledged = attempt.contents
-    @attempts.remove_range(0, index + 1)
   }
 
   expect found == @acknowledged.kept()

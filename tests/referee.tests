@@ -383,6 +383,22 @@ pub fn Referee.can_read(self, start: Int, end: Int) -> Bool {
     and every page in start..end { @is_whole(page) or copies.has(@written[page]) }
 }
 
+// Whether a later page was written by a log without the trim at `start`, which never came back to
+// it.
+pub fn Referee.has_gone_on_without(self, start: Int) -> Bool {
+  var has_gone_on = false
+  for page in start + 1..@written.size {
+    if not @can_read(page, page + 1) { continue }
+
+    own_start = page - @written[page].load_le32(12)
+    previous_start = page - @written[page].load_le32(20)
+    if previous_start == start { return false }
+    if previous_start < start { has_gone_on = own_start != start }
+  }
+
+  has_gone_on
+}
+
 // Whether a log with this beginning has been overwritten, or has a page of its reserve copied.
 pub fn Referee.has_overrun(self, beginning: Int) -> Bool {
   start = @reserve_start() - @oldest_page() + beginning / @block_size() * @block_size()

@@ -256,3 +256,19 @@ test "a dropped trim stays dropped if the commit that replaced it decays, but le
   for page in first..=last { device.chip.garble(:log, page) }
   expect device.rescue() == (one_each("abcd"), 0) and device.open() == one_each("abcd")
 }
+
+test "nor can one that was torn a lap on, if decay leaves the log only an old copy" {
+  var device = Device.formatted(Geometry { ..letters.geometry, log_blocks: 2, backup_blocks: 4 })
+  device.commit_each("abcdefgh")
+  device.trim(8)
+  device.commit_each("ijklmno")
+  device.cut_trim(15, Damage { remains: :done })
+  trim = TornPage { page: 0, bytes: device.chip.peek(:log, 0) }
+  for page in [0, 8, 9, 10, 11, 12, 13, 14, 15] { device.chip.garble(:log, page) }
+  for page in 1..8 { device.chip.garble(:backup, page) }
+  expect device.open() == ["a"]
+
+  device.commit_each("y")
+  device.heal(trim)
+  expect device.open() == ["a", "y"] and device.rescue() == (["a", "y"], 0)
+}

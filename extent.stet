@@ -38,9 +38,16 @@ pub fn find(area: Backup, pairing: Pairing, edit bytes: [u8]) -> Extent {
   claim if succeeds { result.is_on(area.ring) }
 
   ring = area.ring
-  glances = glance_at_blocks(ring, edit bytes)
-  readable = area.copies.map(held => held.page) + glances.filter_map(glance => glance.intact)
-  reached = readable.max() else return Extent {}
+  var glances = glance_at_blocks(ring, edit bytes)
+  furthest = last_readable(area, glances) else return Extent {}
+
+  // Decay may once have sent the log back a lap, to a block that only had copies left. If that
+  // block now has pages of both laps, then the earlier lap's were written last.
+  if page_of_earlier_lap(ring, ring.block_start(furthest), edit bytes) is some(page) {
+    glances[ring.block_of(page)] = Glance { intact: page }
+  }
+
+  reached = last_readable(area, glances) else return Extent {}
   block_start = ring.block_start(reached)
   block_end = block_start + ring.block_size
 
@@ -73,6 +80,28 @@ pub fn find(area: Backup, pairing: Pairing, edit bytes: [u8]) -> Extent {
     torn_ahead: if is_next_wiped { glances[ring.block_of(block_end)].torn_pages } else { 0 },
     torn_blocks: torn_blocks_after(ring, glances, block_start),
   }
+}
+
+fn last_readable(area: Backup, glances: [Glance]) -> PageNumber? {
+  proved require every held in area.copies { held.page <= pages.max_address }
+  proved require every glance in glances { glance.is_on(area.ring) }
+  claim (result else 0) <= pages.max_address
+
+  (area.copies.map(held => held.page) + glances.filter_map(glance => glance.intact)).max()
+}
+
+fn page_of_earlier_lap(ring: Ring, start: PageNumber, edit bytes: [u8]) -> PageNumber? {
+  proved require start <= pages.max_address
+  claim if succeeds and result is some(page) { page <= pages.max_address and ring.blocks > 0 }
+
+  for page in start..start + ring.block_size {
+    header = pages.load_at(:log, ring.place(page), edit bytes) else continue
+    if header.address < page and ring.place(header.address) == ring.place(page) {
+      return header.address
+    }
+  }
+
+  none
 }
 
 fn torn_blocks_after(ring: Ring, glances: [Glance], last: PageNumber) -> List<PageNumber> {

@@ -45,7 +45,12 @@ pub fn read_log(source: Reader, pairing: Pairing, reach: Extent, edit bytes: [u8
       and start > 0
       and was_passed_over(source, start, reach.end, edit bytes) {
     earlier = read_up_to(start - 1, source, pairing, reach, edit bytes)
-    if earlier.is_usable(source) and earlier.history.trim is not none { return earlier }
+    if earlier.is_usable(source)
+        and earlier.history.trim is not none
+        and earlier.dropped_trim(source, reach.end, edit bytes) is none {
+      return earlier
+    }
+
     newest = earlier.history.ledger.last_start()
   }
 

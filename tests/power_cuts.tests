@@ -217,7 +217,8 @@ fn Trial.vacate(edit self) -> Bool {
   start = @referee.next_page
   end = @referee.end_of_awaited()
   earlier = @log.report()
-  rivals = @attempts.filter(attempt => @could_heal(attempt))
+  newest = @acknowledged.commits.last()?.end else 0
+  rivals = @attempts.filter(attempt => attempt.start >= newest and @could_heal(attempt))
   (log_writes, log_erases, backup_writes, backup_erases) = @operations()
   padded = with Flash = edit @referee { @log.vacate() } catch Problem(problem) {
     expect problem == (refusal else :unsettled_trim) and (refusal is not none or @may_be_unsettled)

@@ -393,7 +393,7 @@ pub fn Referee.has_gone_on_without(self, start: Int) -> Bool {
     own_start = page - @written[page].load_le32(12)
     previous_start = page - @written[page].load_le32(20)
     if previous_start == start { return false }
-    if previous_start < start { has_gone_on = own_start != start }
+    if min(own_start, previous_start) < start { has_gone_on = own_start != start }
   }
 
   has_gone_on

@@ -272,3 +272,17 @@ test "nor can one that was torn a lap on, if decay leaves the log only an old co
   device.heal(trim)
   expect device.open() == ["a", "y"] and device.rescue() == (["a", "y"], 0)
 }
+
+test "a damaged log doesn't fall back on a trim that it only ever went on without" {
+  var device = Device.formatted(Geometry { ..letters.geometry, pairs: [] })
+  device.commit_each("abc")
+  trim = device.tear_trim(2)
+  _ = device.open()
+  x = device.tear("x")
+  _ = device.open()
+  device.commit([List.filled(40, u8('y'))])
+  for torn in [trim, x] { device.heal(torn) }
+  for page in [0, 6] { device.chip.garble(:log, page) }
+  expect device.open() fails Problem.damaged(1)
+  expect device.rescue() == (one_each("bcx"), 1)
+}

@@ -167,3 +167,8 @@ pub fn Ledger.may_have_recent_trim(self) -> Bool {
   previous = @commits.get(@commits.size - 2) else return true
   previous.is_trim() or @ends_with_trim() or previous.start.spoiled_pages_until(@end) > 0
 }
+
+// Whether no commit but the newest is known to have a page from this one on.
+pub fn Ledger.has_only_newest_from(self, page: Size) -> Bool {
+  (@previous_start else 0) < page and (@commits.get(@commits.size - 2)?.end else 0) <= page
+}

@@ -802,7 +802,7 @@ fn RecordLog.finish_commit(edit self, kind: Kind) -> Protection {
 // Later ones are safe, since no cut can take a block out of use once a page of it is protected.
 fn RecordLog.copies_apart(self) -> Bool {
   start = @ring.block_start(@next_page)
-  (@ledger.previous_start else 0) < start
+  @ledger.has_only_newest_from(start)
     and @backup.may_hold_any()
     and @backup.copies.all(held => held.page < start)
     and @ledger.may_have_recent_trim()

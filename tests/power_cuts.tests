@@ -329,7 +329,7 @@ fn Trial.save(edit self, take contents: Contents, trim_number: Int?) {
 // or a torn page.
 fn Trial.needs_idle_block(self, end: Int, trim_number: Int?) -> Bool {
   previous = @acknowledged.commits.last() else return false
-  if previous.start >= end - end % @referee.chip.geometry.pages_per_log_block { return false }
+  if previous.end > end - end % @referee.chip.geometry.pages_per_log_block { return false }
 
   trim_number is not none
     or @referee.written.get(previous.start)?.get(18) == 7
@@ -823,6 +823,10 @@ test "vacate may erase a copy for a rival whose blocks have been reused" {
 
 test "a copy that outlives a cut in vacate's erase is used, but the rest of its block isn't" {
   run_laps(u64(each(53323, 94286)), vacates: true)
+}
+
+test "a copy may go beside stranded ones if an earlier commit reaches into its block" {
+  run_laps(143504, vacates: true)
 }
 
 // Padding tears page 3. Recovery then copies page 1, whose other partner is page 7.

@@ -413,14 +413,16 @@ pub fn RecordLog.append(edit self, record: [u8]) fails Fault | Problem uses Flas
   if record.size >= 1 << 32 { fail Problem.record_too_large }
 
   needed = prefix_size + record.size
-  if needed > @free_bytes() and needed <= @promised_bytes() { @start_afresh() }
-  if needed > @free_bytes() { fail Problem.full }
+  if needed > @free_bytes() {
+    if needed <= @promised_bytes() { @start_afresh() }
+    if needed > @free_bytes() { fail Problem.full }
+  }
 
   @pack(record)
 }
 
 // Puts a record in the buffer after its size, and writes each page that overflows.
-fn RecordLog.pack(edit self, record: [u8]) {
+inline fn RecordLog.pack(edit self, record: [u8]) {
   proved require record.size < 1 << 32 and prefix_size + record.size <= @bytes_left()
   claim keeps_protection(old self, self)
   claim if fails {

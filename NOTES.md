@@ -1,9 +1,9 @@
 # Notes
 
 ## Open questions
-- **What should `vacate` do while a copy is stranded?** The ticket doesn't say. No padding can release such a copy, and it may be all that's left of an acknowledged record, so rules 1 and 4 forbid the erase. `vacate` fails with `:stranded` until a trim frees that page's block. So one cut can hold up an update until the log has moved on to another block and been trimmed, and on a chip with one log block until a format.
-- **May `vacate` wait for a trim to be settled?** If a trim freed the copy of a ruined page, and a torn commit after it could yet take its place, erasing that copy would leave the log `:damaged`. So `vacate` fails with `:unsettled_trim` until a commit or a trim is saved, which may take one dummy record. The chip doesn't show whether a trim succeeded, so this can also follow one that did, after a later cut. Letting `open` spend a page to settle a trim would end it.
-- **Can the boot loader's rubbish hold a page in this log's own layout, with a good checksum?** I assume not. `vacate` may write no page, so it can leave no mark, and `open` can't tell such a page from a real copy.
+- **What should happen to a failed trim if the only commit that passed over it decays without trace?** The ticket asks for `:damaged`, but also says that newest commits that decay are dropped. The chip looks just as it does when a cut follows a trim, which has to open (rule 1). So the trim takes effect, and this is an exception to rule 16.
+- **May `open` erase inside the log, or fail, to rule out a failed commit that outlived a decayed block?** I assume not, since cuts alone can leave a chip that looks the same. README.md gives that limit, which is an exception to rule 15.
+- **Is there "room" for a copy where it couldn't be erased if it were torn?** I assume not, in the one case below where rules 7 and 15 need that. Rule 3 could be read otherwise. It only follows cuts or decay, and costs a page with staggered pairs.
 
 ## Rules that must always hold
 1. No acknowledged record that I haven't trimmed is lost when a later write or erase is interrupted, outside a format. That covers those that recovery makes, and a ruined page that reads as erased.
@@ -12,17 +12,20 @@
 4. A backup copy is released only after its partner page is completely written, or a trim has freed its block.
 5. A record that was accepted can be committed, however full the log and the backup area are.
 6. The report's numbers are what was really written to the chip.
-7. A `commit` that succeeds settles for good which commits came before it.
+7. A `commit` that succeeds settles for good which commits came before it. A commit or a trim that writes nothing settles nothing.
 8. A log that `open` gives me never writes to a block that's only partly erased.
 9. A rescue changes nothing, and gives only what I appended, in order and in whole commits, apart from what I trimmed.
-10. No power cut outside a format brings back a record whose trim succeeded.
+10. No power cut outside a format brings back a record whose trim wrote its page and succeeded.
 11. A record whose commit succeeded keeps its number, and no other takes it until a format.
 12. With two or more log blocks, a full log can always be trimmed of everything and take records again, of up to the size that README.md promises, however many earlier tries were cut.
 13. When `vacate` succeeds, the whole backup area is erased.
 14. `vacate` never pads a page more than it has to.
+15. Nothing that failed earlier drops, replaces or renumbers a commit that succeeded, whichever torn pages or copies come to read whole.
+16. Decay of other pages never silently costs me an untrimmed, successful commit whose own pages are intact.
 
 ## Other rules
 - A commit that failed may still be recovered, whole, by any `open` until a later `commit` succeeds. Once `open` has returned it, it counts as acknowledged, except that a later failed commit that comes to read whole takes its place. An unfinished commit settles nothing.
+- A failed trim stays dropped while a later page shows that the log went on without it, and none that the log came back to it. So if such a page heals, a failed trim that `open` returned is undone.
 - A failed trim that `open` has returned keeps its place once the log has reused what its rival needs. The trim wins only if a later page, even one of padding, shows that the log went on without the rival. Otherwise `open` fails with `:damaged`.
 - Each commit starts on a new page. The unused end of its last page counts as records in the report, and not as padding.
 - Padding wins a tie. Erases don't count toward a protection's cost, and one commit never mixes padding with copies.
@@ -51,5 +54,6 @@
 - Any other chip that an interrupted `format` left is refused as `:damaged`, or opens with some of the old records, which may be ones that were trimmed. If the log ends in the chip's last block, nothing in its first is intact, and one cut could have left the next page looking free, `open` gives up the rest of that last block.
 - `vacate` pads as far as the last partner that a copy waits for, and then erases every backup block, even one that looks erased. It isn't a commit, so it takes no number and settles no failed commit. It works on a full log.
 - `vacate` is refused if the log has stopped, else if records await a commit, else if a copy is stranded, else if an unsettled trim's rival may need a freed copy. A refusal changes nothing, and a fault stops the log.
+- `vacate` fails with `:stranded` even if no record is kept. It fails with `:unsettled_trim` only while the chip can't rule out a rival, which may be so after a trim that succeeded, if the next commit is cut.
 - After `vacate`, I can go on with the same log, or `open` it with any rubbish in the backup area. Later commits use the area as usual.
 - A record may be empty, and has to be smaller than 4 GiB.

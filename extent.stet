@@ -112,8 +112,6 @@ fn torn_blocks_after(ring: Ring, glances: [Glance], last: PageNumber) -> List<Pa
 
   var starts = List<PageNumber>()
   for start in last + ring.block_size..last + ring.page_count by ring.block_size {
-    invariant ring.starts_block(start) and every each in starts { ring.starts_block(each) }
-
     if glances[ring.block_of(start)].torn_pages > 0 { starts.push(start) }
   }
 

@@ -1,14 +1,9 @@
 # Notes
 
-## Open questions
-- **What should happen to a failed trim if the only commit that passed over it decays without trace?** The ticket asks for `:damaged`, but also says that newest commits that decay are dropped. The chip looks just as it does when a cut follows a trim, which has to open (rule 1). So the trim takes effect, and this is an exception to rule 16.
-- **May `open` erase inside the log, or fail, to rule out a failed commit that outlived a decayed block?** I assume not, since cuts alone can leave a chip that looks the same. README.md gives that limit, which is an exception to rule 15.
-- **Is there "room" for a copy where it couldn't be erased if it were torn?** I assume not, in the one case below where rules 7 and 15 need that. Rule 3 could be read otherwise. It only follows cuts or decay, and costs a page with staggered pairs.
-
 ## Rules that must always hold
 1. No acknowledged record that I haven't trimmed is lost when a later write or erase is interrupted, outside a format. That covers those that recovery makes, and a ruined page that reads as erased.
 2. I read back only what I appended, in order, and each commit is all there or not there at all, apart from what I trimmed.
-3. Each commit picks the protection that costs fewer page writes, if there's room for it.
+3. Each commit picks the protection that costs fewer page writes, if there's room for it. **Exception:** a block's first copy stays out of backup blocks with stranded copies, where it couldn't be erased if it were torn, if its commit is a trim, or follows a trim or a spoiled page. If every backup block has one, the commit pads, though a backup page may be free.
 4. A backup copy is released only after its partner page is completely written, or a trim has freed its block.
 5. A record that was accepted can be committed, however full the log and the backup area are.
 6. The report's numbers are what was really written to the chip.
@@ -20,8 +15,8 @@
 12. With two or more log blocks, a full log can always be trimmed of everything and take records again, of up to the size that README.md promises, however many earlier tries were cut.
 13. When `vacate` succeeds, the whole backup area is erased.
 14. `vacate` never pads a page more than it has to.
-15. Nothing that failed earlier drops, replaces or renumbers a commit that succeeded, whichever torn pages or copies come to read whole.
-16. Decay of other pages never silently costs me an untrimmed, successful commit whose own pages are intact.
+15. Nothing that failed earlier drops, replaces or renumbers a commit that succeeded, whichever torn pages or copies come to read whole. **Exception:** if the newest commits decay with a whole block, a failed commit may outlive them where it can't be erased, and outrank later ones.
+16. Decay of other pages never silently costs me an untrimmed, successful commit whose own pages are intact. **Exception:** if the commits that passed over a failed trim decay without trace, and the trim comes to read whole, it takes effect.
 
 ## Other rules
 - A commit that failed may still be recovered, whole, by any `open` until a later `commit` succeeds. Once `open` has returned it, it counts as acknowledged, except that a later failed commit that comes to read whole takes its place. An unfinished commit settles nothing.
@@ -36,11 +31,11 @@
 - Acknowledged records are numbered from 0 after a format, with no holes. A log that's trimmed of all its records keeps its numbering.
 - A trim is a commit of one page, and every rule about commits covers it. The log then *begins* at the commit that holds its first record, or at the trim's own page if it has none. The blocks before that are freed, and the log goes round the chip through them.
 - The block just before the one where the log begins is the *reserve*. No record reaches it, and a trim may use it only if it frees a block. A chip with one log block has no reserve, and frees nothing.
-- On a chip of two log blocks, where a trim and its padding always fill one, a log with no records begins just after its trim. Other two-block logs with no promised size can need a second trim before they have room.
+- On a chip of two log blocks, where a trim and its padding always fill one, a log with no records begins just after its trim. Other two-block logs with no promised size can need several trims of everything before they have room, and three in some cases.
 - A trim that uses the reserve always starts at its first page, and erases what failed trims left there. Until then the report counts those pages as spoiled, even their padding.
 - A block in which no page of this lap is intact, or has a copy, isn't in use. So outside the reserve, a commit that's torn in a block's first page normally spoils nothing: the block is erased again before it's written.
 - Before such a block is used again, `open` erases any backup block that may hold a torn copy. If one can't be erased, since it holds a needed copy too, `open` pads to the end of its block and gives up the torn ones that follow, which count as spoiled.
-- The reserve isn't given up, and nor is a block just after a trim. So a block's first copy stays out of backup blocks with stranded copies, if its commit is a trim, or follows a trim or a spoiled page. If every backup block has one, there's no room for that copy (rule 3), and the commit pads.
+- The reserve isn't given up, and nor is a block just after a trim. That's the reason for rule 3's exception.
 - `open` erases each block beyond the log's end that holds only pages that look torn, except one that the next write would erase anyway.
 - Without cuts, a log block is erased at most once a lap, however often the device restarts.
 - A commit that decays with no good copy makes `open` fail with `:damaged`, and only `rescue` reads the rest. That takes a later commit's page to show it. So if the newest commit decays, or the newest several do, they're taken for interrupted ones: they're dropped, and their pages count as spoiled.

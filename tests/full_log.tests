@@ -2,9 +2,9 @@
 
 import random
 import ../flash { BlockPages, Fault, Geometry, Pair }
-import ../pairlog { Problem }
+import ../pairlog { Problem, Protection }
 import ../simulator { Damage, Remains }
-import ./letters { Device }
+import ./letters { Device, one_each }
 
 // Tries to trim everything, with the power failing early in the trim, and perhaps in the recovery.
 fn Device.try_trim(edit self, edit rng: random.Rng) {
@@ -74,6 +74,30 @@ test "a full log takes records again, whatever its chip, and however many trims 
 
 test "that holds from any seed" (seed: u64) { fill_and_trim(seed) }
 
+test "a log of two blocks with no promised size can need three trims before it has room" {
+  var device = Device.formatted(Geometry {
+    page_size: 64,
+    log_blocks: 2,
+    pages_per_log_block: 6,
+    backup_blocks: 1,
+    pages_per_backup_block: 1,
+    pairs: [Pair { lower: 0, upper: 5 }],
+  })
+
+  device.commit_each("abcde")
+  device.cut_commit("x", Damage { remains: :untouched })
+  expect device.open() == one_each("abcde")
+
+  for protection in [Protection.not_needed, :padding(5)] {
+    expect device.trim(5) == protection
+    expect device.append("f") fails Problem.full
+  }
+
+  expect device.trim(5) == :copies(1)
+  device.commit_each("f")
+  expect device.open() == ["f"] and device.numbers() == (5, 6)
+}
+
 fn record_of(size: Size) -> List<u8> { List.filled(size, u8('r')) }
 
 test "a device with two blocks that trims everything when it's full can go on saving records" {
@@ -120,6 +144,30 @@ test "an empty log makes room for a record, but not for one that it would still 
   expect device.changes() == changes
   device.commit([record_of(500)])
   expect device.open() == [record_of(500)] and device.numbers() == (1, 2)
+}
+
+test "an empty log makes room for just the promised size, and keeps its numbers" {
+  var device = emptied()
+  changes = device.changes()
+  expect device.append(record_of(501)) fails Problem.full
+  expect device.changes() == changes
+  device.append(record_of(500))
+  expect device.numbers() == (1, 1)
+  expect device.commit([]) == :padding(2)
+
+  spent = device.log.report()
+  expect (spent.record_pages, spent.padding_pages, spent.reserved_pages) == (22, 2, 8)
+  expect (spent.trimmed_pages, spent.spoiled_pages, spent.free_pages) == (0, 0, 0)
+}
+
+test "an empty log doesn't make room while another record awaits a commit" {
+  var device = emptied()
+  device.append("a")
+  changes = device.changes()
+  expect device.append(record_of(500)) fails Problem.full
+  expect device.changes() == changes
+  expect device.commit([]) == :not_needed
+  expect device.open() == ["a"] and device.numbers() == (1, 2)
 }
 
 test "wherever that's cut, the numbers hold, and the log takes such a record again" {

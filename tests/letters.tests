@@ -56,11 +56,13 @@ pub fn Device.formatted(shape: Geometry = geometry) -> Device {
   Device { chip, log }
 }
 
-pub fn Device.commit(edit self, records: [List<u8>]) {
-  with Flash = edit @chip {
-    for record in records { @log.append(record) }
-    _ = @log.commit()
-  }
+pub fn Device.append(edit self, record: [u8]) {
+  with Flash = edit @chip { @log.append(record) }
+}
+
+pub fn Device.commit(edit self, records: [List<u8>]) -> ignorable Protection {
+  for record in records { @append(record) }
+  with Flash = edit @chip { @log.commit() }
 }
 
 pub fn Device.commit_each(edit self, letters: [u8]) {

@@ -44,6 +44,16 @@ test "with no commit to settle it, the latest rival wins" {
   expect device.open() == ["a", "y"]
 }
 
+test "a commit of nothing doesn't settle a failed commit" {
+  var device = Device.formatted()
+  device.commit_each("a")
+  x = device.tear("x")
+  expect device.open() == ["a"]
+  expect device.commit([]) == :not_needed
+  device.heal(x)
+  expect device.open() == ["a", "x"] and device.numbers() == (0, 2)
+}
+
 // Tears a trim, and then x. The trim heals, and `open` returns it.
 fn Device.tear_trim_and_rival(edit self, number: Int) -> TornPage {
   trim = @tear_trim(number)
@@ -255,6 +265,19 @@ test "a dropped trim stays dropped if the commit that replaced it decays, but le
   (first, last) = each((12, 12), (13, 15), (12, 14))
   for page in first..=last { device.chip.garble(:log, page) }
   expect device.rescue() == (one_each("abcd"), 0) and device.open() == one_each("abcd")
+}
+
+// This is rule 16's exception. The chip looks just as it would if d's commit had been cut.
+test "a dropped trim takes effect if the commit that replaced it decays without trace" {
+  var device = Device.formatted()
+  device.commit_each("abc")
+  trim = device.tear_trim(2)
+  _ = device.open()
+  expect trim.page == 3 and device.commit(["d"]) == :not_needed
+  device.chip.garble(:log, 4)
+  device.heal(trim)
+  expect device.rescue() == (["c"], 0)
+  expect device.open() == ["c"] and device.numbers() == (2, 3)
 }
 
 test "nor can one that was torn a lap on, if decay leaves the log only an old copy" {

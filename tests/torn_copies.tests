@@ -63,6 +63,20 @@ test "its block is given up only if the copy can't be erased" {
   expect pages.is_erased(device.chip.peek(:backup, 4))
 }
 
+test "open erases a torn copy in the first backup block too" {
+  var device = Device.formatted()
+  device.commit_each("abcdefghijklmnop")
+
+  // The commit writes its page, erases that block, and is cut as it writes the copy.
+  device.cut_commit("x", Damage {}, after: 2)
+  expect device.chip.peek(:backup, 0) != device.chip.peek(:log, 16)
+  expect not pages.is_erased(device.chip.peek(:backup, 0))
+  device.chip.garble(:log, 16)
+
+  expect device.open() == one_each("abcdefghijklmnop") and device.log.report().free_pages == 8
+  expect pages.is_erased(device.chip.peek(:backup, 0))
+}
+
 test "a trim in the reserve isn't copied beside a stranded copy, even if it then has to pad" {
   var device = Device.formatted(Geometry {
     ..letters.geometry,

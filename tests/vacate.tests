@@ -156,6 +156,16 @@ test "it's refused while a copy is stranded, until a trim frees that block" {
   expect device.open() == ["h"]
 }
 
+test "vacate is refused while a copy is stranded, even if no record is kept" {
+  var device = Device.formatted()
+  device.commit_each("ab")
+  device.cut_commit("c", Damage {})
+  _ = device.open()
+  device.trim(2)
+  expect device.numbers() == (2, 2)
+  device.expect_refusal(:stranded)
+}
+
 test "a released copy that open found to be needed after all is kept too" {
   var device = Device.formatted()
   device.commit_each("abc")

@@ -3,13 +3,17 @@
 // Records are packed into consecutive pages, each after its size. Before a commit returns, it pads
 // past the partners of its exposed pages, or copies those pages to the backup area. A trim frees
 // the oldest blocks, and the log goes round the chip through them.
+//
+// This file has the log's state and its public calls, with what each of them claims.
 
 pub module
 
-part record_log/protecting
-part record_log/room
-part record_log/terms
-part record_log/writing
+part record_log/protecting   // Padding and copying
+part record_log/repairs      // What `open` writes and erases
+part record_log/room         // Free space, and freeing blocks
+part record_log/terms        // The spec functions that the claims use
+part record_log/torn_copies  // Keeping a torn copy from passing for a later page
+part record_log/writing      // Packing, writing and erasing pages
 
 // Neither a full log nor anything that a chip holds may crash a device.
 must only panic explicitly
@@ -245,115 +249,6 @@ pub fn RecordLog.open(geometry: Geometry) -> RecordLog fails Fault | BadPair | P
   log.finish_recovery(found.broken, is_contested: log.ledger.ends_spoiled() or found.torn_ahead > 0)
   log.pass_lone_trim()
   log
-}
-
-// Protects pages that recovery found with no copy, and with partners that aren't written.
-fn RecordLog.protect_recovered(edit self, exposed: [PageNumber]) {
-  proved require @has_nothing_pending() and every page in exposed { page < @next_page }
-  claim before Flash.write { not has_chip_failed() }
-  claim before Flash.erase { not has_chip_failed() }
-  claim keeps_protection(old self, self)
-  claim if succeeds {
-    every page in exposed { @is_protected(page) }
-  }
-
-  claim @has_nothing_pending() and keeps_commits(old @ledger, @ledger)
-  claim keeps_copies(old self, self, from: @oldest_page())
-  claim if exposed.is_empty() { @next_page == old @next_page }
-
-  if exposed.is_empty() or @protect(exposed) is not :not_needed { return }
-
-  // Their partners have been given up, but only a blank page shows that. If it came to read whole,
-  // a later recovery could write them after all. One page in the next block rules that out, so
-  // long as it can be read.
-  if @next_page < @limit {
-    marker = Span { start: @next_page, end: @next_page + 1 }
-    @pad(1)
-    _ = @protect(protection.exposed_pages(@pairing, marker, @next_page))
-  } else {
-    // No more is written beside them, so a trim's copy can take the room that the trim frees.
-    @backup.release_before(@oldest_page())
-    if exposed.size <= @backup.room() { @back_up(exposed) }
-  }
-}
-
-// A torn block's page numbers are used again, and a torn copy of one of its pages could then pass
-// for the new page. So such copies are erased first, or if one has to stay, the block is given up.
-fn RecordLog.avoid_torn_copies(edit self, torn_blocks: [PageNumber]) {
-  proved require @has_nothing_pending()
-  claim before Flash.write { not has_chip_failed() }
-  claim before Flash.erase { not has_chip_failed() }
-  claim keeps_protection(old self, self)
-  claim @has_nothing_pending() and keeps_commits(old @ledger, @ledger)
-  claim keeps_copies(old self, self, from: 0)
-
-  start = @ring.next_block(@next_page)
-  end = min(@ring.end_of_run(start, torn_blocks), @limit)
-
-  // After a trim, the log needs a page there before it reuses a freed block, to show that any rival
-  // was passed over. `copies_apart` has kept that block's first copy where it can be erased.
-  if start < end and @backup.holds_torn_copy() and not @ledger.ends_with_trim() {
-    @pad(start - @next_page)
-    @ledger.add_spoiled(end - start)
-    @next_page = end
-    @erased_until = end
-  }
-
-  @needs_recovery = true
-  @backup.erase_torn_copies()
-  @needs_recovery = false
-}
-
-// The log may once have got further, before pages decayed or the rest of a block was given up. A
-// commit that was torn there would outrank those that are written now, if it came to read whole.
-fn RecordLog.erase_torn_blocks(edit self, starts: [PageNumber]) {
-  proved require every start in starts { @ring.starts_block(start) }
-  claim before Flash.erase { not has_chip_failed() }
-
-  for start in starts {
-    // The next write erases the block that it starts.
-    if start <= @next_page or start >= @oldest_page() + @ring.page_count { continue }
-
-    if start == @erased_until {
-      @erase_next_block()
-    } else if start > @erased_until {
-      @erase_block(start)
-    }
-  }
-}
-
-// Decides again which copies are needed, now that the last commit is protected, and packs them.
-fn RecordLog.finish_recovery(edit self, broken: Set<Size>, is_contested: Bool) {
-  claim before Flash.write { not has_chip_failed() }
-  claim before Flash.erase { not has_chip_failed() }
-  claim keeps_protection(old self, self)
-  claim @has_stranded(broken)
-  claim every held in old @backup.copies {
-    @backup.holds(held.page)
-      or held.page < @oldest_page()
-      or recovery.is_finished(@pairing, broken, @next_page, held.page)
-  }
-
-  oldest = @oldest_page()
-  frees_copies = @backup.copies.any(held => held.page < oldest)
-  @backup.release_before(oldest)
-
-  // A page that was only just copied may have another partner that's already torn.
-  @backup.settle(page => recovery.fate_of_copy(@pairing, broken, @next_page, page))
-  prove every held in old @backup.copies {
-    partner = @pairing.exact_last_partner(held.page)
-    partner < @next_page or @backup.holds_until(held.page, partner)
-  }
-
-  spec settled = self
-  prove keeps_protection(old self, settled)
-
-  // A torn commit may yet take the place of the trim that freed them, and packing could erase them.
-  if frees_copies and is_contested { return }
-
-  @needs_recovery = true
-  @backup.gather_stranded(edit @buffer)
-  @needs_recovery = false
 }
 
 // Adds a record to the next commit. One that's refused as :full changes nothing, so the records
@@ -615,17 +510,6 @@ pub fn RecordLog.vacate(edit self) -> Size fails Fault | Problem uses Flash {
   @backup.erase_all()
   @needs_recovery = false
   padding
-}
-
-// Whether the next copy has to stay out of the blocks that hold others, where it couldn't be erased
-// if it were torn. That's so if it's the first for a block that `avoid_torn_copies` can't give up.
-// Later ones are safe, since no cut can take a block out of use once a page of it is protected.
-fn RecordLog.copies_apart(self) -> Bool {
-  start = @ring.block_start(@next_page)
-  @ledger.has_only_newest_from(start)
-    and @backup.may_hold_any()
-    and @backup.copies.all(held => held.page < start)
-    and @ledger.may_have_recent_trim()
 }
 
 // Visits every kept record, oldest first, and stops if `visit` fails.

@@ -83,7 +83,7 @@ pub unique type RecordLog {
   claim every method { identical(@pairing, old @pairing) and @ring == old @ring }
   claim every method { @backup.block_count() == (old @backup).block_count() }
   claim every method except [
-    protect_recovered,
+    mark_given_up,
     finish_recovery,
     append,
     start_afresh,
@@ -153,19 +153,21 @@ pub fn RecordLog.open(geometry: Geometry) -> RecordLog fails Fault | BadPair | P
   }
 
   // A failed read says nothing about its page, so nothing may be decided or changed after one.
-  // The five helpers that change the chip claim the same of their own calls.
+  // The six helpers that change the chip claim the same of their own calls.
   claim if has_chip_failed() { fails }
   claim before erase_chip { not has_chip_failed() }
-  claim before RecordLog.avoid_torn_copies { not has_chip_failed() }
-  claim before RecordLog.erase_torn_blocks { not has_chip_failed() }
   claim before RecordLog.protect_recovered { not has_chip_failed() }
+  claim before RecordLog.avoid_torn_copies { not has_chip_failed() }
+  claim before RecordLog.mark_given_up { not has_chip_failed() }
+  claim before RecordLog.erase_torn_blocks { not has_chip_failed() }
   claim before RecordLog.finish_recovery { not has_chip_failed() }
   claim never uses Flash except [
     Flash.read,
     erase_chip,
-    RecordLog.avoid_torn_copies,
-    RecordLog.erase_torn_blocks,
     RecordLog.protect_recovered,
+    RecordLog.avoid_torn_copies,
+    RecordLog.mark_given_up,
+    RecordLog.erase_torn_blocks,
     RecordLog.finish_recovery,
   ]
 
@@ -234,14 +236,14 @@ pub fn RecordLog.open(geometry: Geometry) -> RecordLog fails Fault | BadPair | P
     buffer: List.filled(geometry.page_size, 0),
   }
 
-  // The power may have failed before the last commit was protected, or a copy may have decayed.
-  // That comes before any other write in its block, but may start the next one.
-  has_torn_block = found.torn_ahead > 0 or not found.torn_blocks.is_empty()
-  starts_block = log.next_page == log.erased_until
+  // This comes first, since any other write in the newest commit's block could ruin that commit.
   spec scanned = log
-  if has_torn_block and starts_block { log.avoid_torn_copies(found.torn_blocks) }
-  log.protect_recovered(found.exposed)
-  if has_torn_block and not starts_block { log.avoid_torn_copies(found.torn_blocks) }
+  needs_marker = log.protect_recovered(found.exposed)
+
+  // The marker goes in the next block, so that block's torn copies have to be dealt with before it.
+  has_torn_block = found.torn_ahead > 0 or not found.torn_blocks.is_empty()
+  if has_torn_block { log.avoid_torn_copies(found.torn_blocks) }
+  if needs_marker { log.mark_given_up(found.exposed) }
   prove keeps_copies(scanned, log, from: log.oldest_page())
 
   // This can't come sooner, since they may be blocks that an unprotected trim freed.

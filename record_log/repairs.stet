@@ -1,9 +1,12 @@
 // What `open` writes and erases once recovery.stet has read the chip, in the order that it does so.
+// One more step, `avoid_torn_copies`, comes second, and is in torn_copies.stet.
 
 part of pairlog
 
-// Protects pages that recovery found with no copy, and with partners that aren't written.
-fn RecordLog.protect_recovered(edit self, exposed: [PageNumber]) {
+// Protects pages that recovery found with no copy, and with partners that aren't written. The power
+// may have failed before their commit was protected, or a copy may have decayed. Returns true if
+// they're only safe because the rest of their block is given up, which `mark_given_up` has to save.
+fn RecordLog.protect_recovered(edit self, exposed: [PageNumber]) -> Bool {
   proved require @has_nothing_pending() and every page in exposed { page < @next_page }
   claim before Flash.write { not has_chip_failed() }
   claim before Flash.erase { not has_chip_failed() }
@@ -13,20 +16,30 @@ fn RecordLog.protect_recovered(edit self, exposed: [PageNumber]) {
   }
 
   claim @has_nothing_pending() and keeps_commits(old @ledger, @ledger)
+  claim keeps_copies(old self, self, from: 0)
+  claim if exposed.is_empty() { @next_page == old @next_page and succeeds and not result }
+
+  not exposed.is_empty() and @protect(exposed) is :not_needed
+}
+
+// The partners of the `exposed` pages have been given up, but only a blank page shows that. If it
+// came to read whole, a later recovery could write them after all. A marker, which is one page of
+// padding in the next block, rules that out, so long as it can be read.
+fn RecordLog.mark_given_up(edit self, exposed: [PageNumber]) {
+  proved require @has_nothing_pending()
+  claim before Flash.write { not has_chip_failed() }
+  claim before Flash.erase { not has_chip_failed() }
+  claim keeps_protection(old self, self)
+  claim @has_nothing_pending() and keeps_commits(old @ledger, @ledger)
   claim keeps_copies(old self, self, from: @oldest_page())
-  claim if exposed.is_empty() { @next_page == old @next_page }
 
-  if exposed.is_empty() or @protect(exposed) is not :not_needed { return }
-
-  // Their partners have been given up, but only a blank page shows that. If it came to read whole,
-  // a later recovery could write them after all. One page in the next block rules that out, so
-  // long as it can be read.
   if @next_page < @limit {
     marker = Span { start: @next_page, end: @next_page + 1 }
     @pad(1)
     _ = @protect(protection.exposed_pages(@pairing, marker, @next_page))
   } else {
-    // No more is written beside them, so a trim's copy can take the room that the trim frees.
+    // The next block is the reserve, so the pages are copied instead. No more is written beside
+    // them, so a trim's copy can take the room that the trim frees.
     @backup.release_before(@oldest_page())
     if exposed.size <= @backup.room() { @back_up(exposed) }
   }

@@ -92,7 +92,7 @@ pub unique type RecordLog {
   ] { keeps_copies(old self, self, from: 0) }
 
   // Only a trim moves the log's beginning or its limit, and it leaves a whole block in reserve.
-  claim every method except [append, start_afresh, trim, free_blocks, raise_limit, pass_lone_trim] {
+  claim every method except [append, start_afresh, trim, free_blocks, place_reserve, raise_limit] {
     @ledger.beginning == old @ledger.beginning
       and @limit == old @limit
       and @ledger.kept.first == old @ledger.kept.first
@@ -249,7 +249,7 @@ pub fn RecordLog.open(geometry: Geometry) -> RecordLog fails Fault | BadPair | P
   // This can't come sooner, since they may be blocks that an unprotected trim freed.
   log.erase_torn_blocks(found.torn_blocks)
   log.finish_recovery(found.broken, is_contested: log.ledger.ends_spoiled() or found.torn_ahead > 0)
-  log.pass_lone_trim()
+  log.place_reserve()
   log
 }
 
@@ -434,6 +434,8 @@ pub fn RecordLog.trim(edit self, number: Int) -> Protection fails Fault | Proble
   proof block_starts_are_apart(@ring, @oldest_page(), (old self).oldest_page())
   prove if @ring.blocks <= 1 { @ring.page_count <= @ring.block_size }
   prove frees_block or @oldest_page() == (old self).oldest_page()
+
+  @place_reserve()
   prove if (old self).is_at_rest() { @is_at_rest() }
 
   // The trim's padding ends in its own block.
@@ -441,8 +443,6 @@ pub fn RecordLog.trim(edit self, number: Int) -> Protection fails Fault | Proble
   prove partner < @ring.block_start(old @next_page) + @ring.block_size
   prove if drops_all { @next_page <= partner + 1 }
   prove if @ring.blocks > 2 { @ring.page_count >= 3 * @ring.block_size }
-
-  @pass_lone_trim()
   chosen
 }
 

@@ -46,7 +46,7 @@ fn RecordLog.start_afresh(edit self) {
   _ = @trim(@ledger.kept.next)
 }
 
-// Carries out a trim that's been saved, which drops this many whole commits.
+// Drops this many whole commits, and their blocks' copies, for a trim that's been saved.
 fn RecordLog.free_blocks(edit self, dropped: Size, first_record: Size) {
   proved require dropped < @ledger.commits.size
   claim keeps_protection(old self, self)
@@ -55,19 +55,48 @@ fn RecordLog.free_blocks(edit self, dropped: Size, first_record: Size) {
   claim @ledger.beginning == old @ledger.commits[dropped].start and @ledger.end == old @ledger.end
   claim @ledger.kept
     == Numbers { ..old @ledger.kept, first: max(old @ledger.kept.first, first_record) }
-  claim @limit
-    == if @ring.frees_block(old @ledger.beginning.page, @ledger.beginning.page) {
-      @ring.reserve_start(@ledger.beginning.page)
-    } else {
-      old @limit
-    }
+  claim @limit == old @limit
 
-  earlier = @ledger.beginning.page
   @ledger.drop_commits(dropped)
   @ledger.drop_records(below: first_record)
-  beginning = @ledger.beginning.page
-  @backup.release_before(@ring.block_start(beginning))
-  if @ring.frees_block(earlier, beginning) { @raise_limit(@ring.reserve_start(beginning)) }
+  @backup.release_before(@oldest_page())
+}
+
+// Settles where the log begins, and puts the reserve in the block before that. The newest trim has
+// to be protected by now, since records may then be written in the blocks that it freed.
+fn RecordLog.place_reserve(edit self) {
+  claim @limit == max(old @limit, @ring.reserve_start(@ledger.beginning.page))
+  claim @ledger.kept == old @ledger.kept and @ledger.end.page == old @ledger.end.page
+  claim if (old self).is_at_rest() { @is_at_rest() }
+  claim keeps_protection(old self, self)
+  claim identical(@ledger, old @ledger) and (@limit > old @limit or identical(self, old self))
+    or @ring.blocks == 2
+      and @ledger.kept.first == @ledger.kept.next
+      and @oldest_page() > (old self).oldest_page()
+
+  if @begins_after_trim() { @ledger = Ledger.empty_at(@ledger.end.page, @ledger.kept) }
+  limit = @ring.reserve_start(@ledger.beginning.page)
+  if limit > @limit { @raise_limit(limit) }
+}
+
+// A log with no records usually begins at its trim. But if there are two blocks, and every trim's
+// page and padding fill one, the reserve would leave no room for a record ever again. Such a log
+// begins after its trim, and its next commit follows none.
+fn RecordLog.begins_after_trim(self) -> Bool {
+  claim if result {
+    @ring.blocks == 2
+      and @ledger.kept.first == @ledger.kept.next
+      and @ring.block_start(@ledger.end.page) > @oldest_page()
+  }
+
+  is_lone = @ledger.ends_with_trim()
+    and @ledger.kept.first == @ledger.kept.next
+    and @ledger.padding_pages() == @ring.block_size - 1
+    and @ring.frees_block(@ledger.beginning.page, @ledger.end.page)
+
+  // No copy is ever made either, so none can be left of a commit that fails in the next block.
+  always_pads = @backup.copies.is_empty() and (@ring.block_size <= 2 or @backup.room() == 0)
+  @ring.blocks == 2 and is_lone and always_pads
 }
 
 // What was spoiled in the reserve is then within the limit, and is erased as the log reaches it.
@@ -78,28 +107,4 @@ fn RecordLog.raise_limit(edit self, limit: Int) {
   if limit > pages.max_address { panic("no chip lasts for 2^53 writes") }
   @limit = limit
   @spoiled_reserve = 0
-}
-
-// If there are two blocks, and every trim's page and padding fill one, the reserve would leave no
-// room for a record ever again. Such a log begins after its trim, and its next commit follows none.
-fn RecordLog.pass_lone_trim(edit self) {
-  claim @ledger.kept == old @ledger.kept and @ledger.end.page == old @ledger.end.page
-  claim if (old self).is_at_rest() { @is_at_rest() }
-  claim keeps_protection(old self, self)
-  claim identical(self, old self)
-    or @ring.blocks == 2
-      and @ledger.kept.first == @ledger.kept.next
-      and @oldest_page() > (old self).oldest_page()
-
-  is_lone = @ledger.ends_with_trim()
-    and @ledger.kept.first == @ledger.kept.next
-    and @ledger.padding_pages() == @ring.block_size - 1
-    and @ring.frees_block(@ledger.beginning.page, @ledger.end.page)
-
-  // No copy is ever made either, so none can be left of a commit that fails in the next block.
-  always_pads = @backup.copies.is_empty() and (@ring.block_size <= 2 or @backup.room() == 0)
-  if @ring.blocks == 2 and is_lone and always_pads {
-    @ledger = Ledger.empty_at(@ledger.end.page, @ledger.kept)
-    @raise_limit(@ring.reserve_start(@ledger.end.page))
-  }
 }

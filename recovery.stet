@@ -2,6 +2,7 @@
 
 import ./backup { Backup }
 import ./extent { Extent }
+import ./failed_trims
 import ./flash { Flash, Geometry, has_chip_failed }
 import ./history { History }
 import ./ledger { Ledger }
@@ -49,7 +50,7 @@ pub fn scan(geometry: Geometry, pairing: Pairing) -> Recovered {
 
   // A log is only called empty if its pages showed no records, and no sign of lost ones.
   claim if succeeds {
-    any survey.read_log returned found {
+    any failed_trims.choose_log returned found {
       found.history.damage is none
         and found.history.ledger.record_pages() == result.history.ledger.record_pages()
     }
@@ -90,7 +91,7 @@ pub fn scan(geometry: Geometry, pairing: Pairing) -> Recovered {
   var area = Backup.scan(geometry, edit bytes)
   reach = extent.find(area, pairing, edit bytes)
   source = area.reader()
-  var found = survey.read_log(source, pairing, reach, edit bytes)
+  var found = failed_trims.choose_log(source, pairing, reach, edit bytes)
   ring = area.ring
   beginning = found.history.ledger.beginning.page
   if area.disputed.max() is some(page) and page >= beginning {

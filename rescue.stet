@@ -2,13 +2,13 @@
 
 import ./backup { Backup }
 import ./extent
+import ./failed_trims
 import ./flash { Fault, Geometry }
 import ./ledger { Commit }
 import ./pages { Header, PageNumber, header_size }
 import ./pairing { Pairing }
 import ./reader { Reader }
 import ./records
-import ./survey
 
 // Visits the records of each commit that's whole and wasn't dropped, unless they were trimmed, and
 // returns the number of gaps.
@@ -18,7 +18,7 @@ pub fn each_record<E>(geometry: Geometry, pairing: Pairing, visit: fn([u8]) fail
   area = Backup.scan(geometry, edit bytes)
   reach = extent.find(area, pairing, edit bytes)
   source = area.reader()
-  history = survey.read_log(source, pairing, reach, edit bytes).history
+  history = failed_trims.choose_log(source, pairing, reach, edit bytes).history
 
   // A weak page may fail its second read, so all of a commit is read before any of it is visited.
   var payloads = List<u8>(), last_visited: PageNumber? = none, gaps: Size = 0

@@ -11,9 +11,14 @@
 //    without that rival. `fall_back_on_trim` looks for that.
 //
 // Otherwise it loses, even if that leaves a damaged log.
+//
+// A trim that has won can still lose later, to a commit that's torn now. `Threat` says how close
+// that is, and so how carefully the copies that the trim freed have to be treated.
 
+import ./backup { PageCopy }
 import ./extent { Extent }
 import ./flash { has_chip_failed }
+import ./history { History, is_later }
 import ./pages { PageNumber }
 import ./pairing { Pairing }
 import ./reader { Reader }
@@ -120,4 +125,53 @@ fn dropped_trim(found: Survey, source: Reader, end: PageNumber, edit bytes: [u8]
   }
 
   if is_dropped { trim } else { none }
+}
+
+// What a torn commit could yet do to the log's latest trim. Each case includes the one before it.
+pub type Threat =
+  // Nothing but padding follows the newest commit, so there's no torn commit to read whole.
+  | nothing_torn
+
+  // Something torn follows it. If `open` releases copies that a trim freed, it then leaves the
+  // packing of stranded ones for a later `open`, since packing could erase them.
+  | torn_commit
+
+  // That commit could belong to a log without the trim, and a page that the trim freed has nothing
+  // left but a copy. So `vacate` is refused until the next commit.
+  | may_need_freed_copy
+
+// `broken` has the pages that aren't intact, `oldest` is the first page that hasn't been freed, and
+// `torn_ahead` counts the pages that failed writes have left in the next block.
+pub fn threat(
+  history: History,
+  copies: [PageCopy],
+  broken: Set<Size>,
+  oldest: Size,
+  torn_ahead: Size,
+) -> Threat {
+  if not history.ledger.ends_spoiled() and torn_ahead == 0 { return :nothing_torn }
+
+  has_sole_copy = copies.any(held => held.page < oldest and broken.has(held.page))
+  if has_sole_copy and may_branch_before_trim(history) {
+    :may_need_freed_copy
+  } else {
+    :torn_commit
+  }
+}
+
+// Whether a torn commit after the last could belong to a log without the latest trim.
+//
+// A torn commit follows an acknowledged one, which is whole, and is no earlier than the one that
+// the last commit follows. If that's one that this log dropped, the two logs part further back
+// still.
+fn may_branch_before_trim(history: History) -> Bool {
+  var branch = history.ledger.previous_start
+  for commit in history.dropped_since_trim {
+    may_be_followed = not is_later(branch, than: commit.start)
+    if may_be_followed and is_later(branch, than: commit.previous_start) {
+      branch = commit.previous_start
+    }
+  }
+
+  is_later(history.trim_page, than: branch)
 }

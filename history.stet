@@ -23,21 +23,22 @@ data Commit {
 // A commit that a later one names, though none of its own pages can be read.
 data LostCommit { start: PageNumber, number: u8 }
 
+// A whole commit that the log went on without.
+pub data DroppedCommit { start: PageNumber, previous_start: PageNumber? }
+
 pub type History {
   pub readonly ledger: Ledger,
   pub readonly next_number: u8 = 0,
-  pub readonly trim: Trim? = none,  // The latest one that's part of the log.
+
+  // The latest trim that's part of the log, its page, and the commits that were dropped between it
+  // and the last commit, latest first.
+  pub readonly trim: Trim? = none,
+  pub readonly trim_page: PageNumber? = none,
+  pub readonly dropped_since_trim: List<DroppedCommit> = [],
 
   // The last commit, and then each earlier one that reaches the page `recent_from`.
   pub readonly recent: List<Span> = [],
   recent_from: Size,
-
-  // Whether a torn commit after the last could belong to a log without the latest trim.
-  pub readonly is_trim_unsettled: Bool = false,
-
-  // How far back such a log could branch off. A torn commit follows an acknowledged one, which is
-  // whole, and is no earlier than the one that the last commit follows.
-  branch_start: PageNumber? = none,
 
   // A commit that starts after this page is taken to be unfinished.
   latest_start: PageNumber,
@@ -150,15 +151,7 @@ fn History.judge(edit self, commit: Commit) {
   }
 
   is_wanted = @wanted_start() == commit.start
-  if @is_settled and not is_wanted {
-    may_be_followed = commit.is_whole and not is_later(@branch_start, than: commit.start)
-    if may_be_followed and is_later(@branch_start, than: commit.previous_start) {
-      @branch_start = commit.previous_start
-    }
-
-    return
-  }
-
+  if @is_settled and not is_wanted { return @drop(commit) }
   if @lost is some(lost) and not commit.may_lead_to(lost) { return }
 
   if commit.is_whole {
@@ -186,7 +179,7 @@ fn Commit.may_lead_to(self, lost: LostCommit) -> Bool {
 fn History.wanted_start(self) -> PageNumber? { (try @follower).previous_start }
 
 // None comes before every page.
-fn is_later(start: PageNumber?, than: PageNumber?) -> Bool {
+pub fn is_later(start: PageNumber?, than: PageNumber?) -> Bool {
   page = start else return false
   other = than else return true
   page > other
@@ -195,15 +188,23 @@ fn is_later(start: PageNumber?, than: PageNumber?) -> Bool {
 fn History.keep(edit self, commit: Commit) {
   proved require @reading is none and commit.start < commit.end <= @counted_from
 
-  if @recent.is_empty() { @branch_start = commit.previous_start }
   if @trim is none and commit.trim is not none {
-    @is_trim_unsettled = is_later(commit.start, than: @branch_start)
+    @trim = commit.trim
+    @trim_page = commit.start
   }
 
   span = Span { start: commit.start, end: commit.end }
   if @recent.is_empty() or span.end > @recent_from { @recent.push(span) }
   @ledger.add_earlier(span, commit.previous_start, commit.records, @padding_in_gap)
-  @trim = @trim else commit.trim
   @padding_in_gap = 0
   @counted_from = span.start
+}
+
+fn History.drop(edit self, commit: Commit) {
+  if commit.is_whole and @trim is none and not @recent.is_empty() {
+    @dropped_since_trim.push(DroppedCommit {
+      start: commit.start,
+      previous_start: commit.previous_start,
+    })
+  }
 }

@@ -19,6 +19,7 @@ part record_log/writing      // Packing, writing and erasing pages
 must only panic explicitly
 
 import ./backup { Backup }
+import ./failed_trims { Threat }
 import ./flash { Area, Fault, Flash, Geometry, has_chip_failed }
 import ./ledger { Ledger }
 import ./pages { Header, Kind, Numbers, PageNumber, Trim, header_size }
@@ -49,8 +50,7 @@ pub unique type RecordLog {
   commit_number: u8 = 0,
   next_record: Size = 0,  // The number of the next record to be appended.
 
-  // This is set if `open` found that a torn commit could yet undo a trim, and then need a copy that
-  // the trim freed. The next commit rules that out.
+  // Whether `open` found the `Threat` of this name. The next commit ends it.
   may_need_freed_copy: Bool = false,
 
   // The page that's being filled. It isn't written until it overflows, so that a commit always has
@@ -232,7 +232,7 @@ pub fn RecordLog.open(geometry: Geometry) -> RecordLog fails Fault | BadPair | P
     spoiled_reserve: if found.next_page == limit { found.torn_ahead } else { 0 },
     commit_number: found.history.next_number,
     next_record: found.history.ledger.kept.next,
-    may_need_freed_copy: found.may_need_freed_copy,
+    may_need_freed_copy: found.threat is :may_need_freed_copy,
     buffer: List.filled(geometry.page_size, 0),
   }
 
@@ -248,7 +248,7 @@ pub fn RecordLog.open(geometry: Geometry) -> RecordLog fails Fault | BadPair | P
 
   // This can't come sooner, since they may be blocks that an unprotected trim freed.
   log.erase_torn_blocks(found.torn_blocks)
-  log.finish_recovery(found.broken, is_contested: log.ledger.ends_spoiled() or found.torn_ahead > 0)
+  log.finish_recovery(found.broken, found.threat)
   log.place_reserve()
   log
 }

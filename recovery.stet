@@ -2,7 +2,7 @@
 
 import ./backup { Backup }
 import ./extent { Extent }
-import ./failed_trims
+import ./failed_trims { Threat }
 import ./flash { Flash, Geometry, has_chip_failed }
 import ./history { History }
 import ./ledger { Ledger }
@@ -24,9 +24,7 @@ pub data Recovered {
   exposed: List<PageNumber> = [],
   torn_ahead: Size = 0,                // The pages that failed writes have left in the next block.
   torn_blocks: List<PageNumber> = [],  // The starts of the blocks ahead that may have such pages.
-
-  // Whether a torn commit could yet undo a trim, and then need a copy that the trim freed.
-  may_need_freed_copy: Bool = false,
+  threat: Threat = :nothing_torn,
 }
 
 // A log with no commits is described as it will be once the chip is erased, which the caller has to
@@ -117,12 +115,11 @@ pub fn scan(geometry: Geometry, pairing: Pairing) -> Recovered {
 
   torn_ahead = if overrun > 0 { overrun } else { reach.torn_ahead }
   oldest = ring.block_start(beginning)
-  may_need_freed_copy = area.copies.any(held => held.page < oldest and broken.has(held.page))
-    and history.is_trim_unsettled
-    and (history.ledger.ends_spoiled() or torn_ahead > 0)
+  threat = failed_trims.threat(history, area.copies, broken, oldest, torn_ahead)
 
   // A trim may not be protected yet. If a cut ruined it, the blocks that it freed would be needed.
-  if not (history.ledger.ends_with_trim() or may_need_freed_copy) { area.release_before(oldest) }
+  may_be_undone = history.ledger.ends_with_trim() or threat is :may_need_freed_copy
+  if not may_be_undone { area.release_before(oldest) }
   area.settle(page => fate_of_copy(pairing, broken, next_page, page))
 
   // The reserve will be erased, so its pages don't show that the block before it was given up.
@@ -141,7 +138,7 @@ pub fn scan(geometry: Geometry, pairing: Pairing) -> Recovered {
     exposed,
     torn_ahead,
     torn_blocks: reach.torn_blocks,
-    may_need_freed_copy,
+    threat,
   }
 }
 

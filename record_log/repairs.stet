@@ -64,7 +64,7 @@ fn RecordLog.erase_torn_blocks(edit self, starts: [PageNumber]) {
 }
 
 // Decides again which copies are needed, now that the last commit is protected, and packs them.
-fn RecordLog.finish_recovery(edit self, broken: Set<Size>, is_contested: Bool) {
+fn RecordLog.finish_recovery(edit self, broken: Set<Size>, threat: Threat) {
   claim before Flash.write { not has_chip_failed() }
   claim before Flash.erase { not has_chip_failed() }
   claim keeps_protection(old self, self)
@@ -90,7 +90,7 @@ fn RecordLog.finish_recovery(edit self, broken: Set<Size>, is_contested: Bool) {
   prove keeps_protection(old self, settled)
 
   // A torn commit may yet take the place of the trim that freed them, and packing could erase them.
-  if frees_copies and is_contested { return }
+  if frees_copies and threat is not :nothing_torn { return }
 
   @needs_recovery = true
   @backup.gather_stranded(edit @buffer)

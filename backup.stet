@@ -34,12 +34,12 @@ pub type Backup {
   used: List<Size>,
   current_block: Size,
 
-  // The blocks with a page that's neither intact nor erased. It may be a torn copy, which could yet
-  // read whole.
-  torn_blocks: Set<Size> = Set(),
+  // The backup blocks with a page that's neither intact nor erased. It may be a torn copy, which
+  // could yet read whole.
+  blocks_with_torn_copy: Set<Size> = Set(),
 
-  // The blocks with a copy that a trim has freed, which a recovery may hold again.
-  freed_blocks: Set<Size> = Set(),
+  // The backup blocks with a copy that a trim has freed, which a recovery may hold again.
+  blocks_with_freed_copy: Set<Size> = Set(),
 
   // The log's pages that aren't intact, and have copies that differ. None of those is held.
   pub readonly disputed: List<PageNumber> = [],
@@ -75,28 +75,33 @@ pub fn Backup.scan(geometry: Geometry, edit bytes: [u8]) -> Backup {
 
   claim if succeeds { result.block_count() == geometry.backup_blocks }
 
-  var area = Backup.erased(geometry), checksums = Map<Size, u32>()
+  var backup = Backup.erased(geometry), checksums = Map<Size, u32>()
   for block in 0..geometry.backup_blocks {
-    for position in 0..area.block_size {
-      found = pages.load_at(:backup, block * area.block_size + position, edit bytes)
+    for position in 0..backup.block_size {
+      found = pages.load_at(:backup, block * backup.block_size + position, edit bytes)
       if pages.is_erased(bytes) { continue }
 
       // A written page after an erased one shows an unfinished erase, so none of the block is free.
-      area.used[block] = if area.used[block] == position { position + 1 } else { area.block_size }
-      if found is some(header) {
-        area.copies.push(PageCopy { page: header.address, block, position, awaits: none })
-        checksums[block * area.block_size + position] = pages.checksum(bytes)
+      backup.used[block] = if backup.used[block] == position {
+        position + 1
       } else {
-        area.torn_blocks.add(block)
+        backup.block_size
+      }
+
+      if found is some(header) {
+        backup.copies.push(PageCopy { page: header.address, block, position, awaits: none })
+        checksums[block * backup.block_size + position] = pages.checksum(bytes)
+      } else {
+        backup.blocks_with_torn_copy.add(block)
       }
     }
   }
 
-  area.drop_stale_copies(checksums, edit bytes)
+  backup.drop_stale_copies(checksums, edit bytes)
 
   // The blocks' turns carry on from the newest copy, or each restart would wear the same block.
-  if area.copies.max_by(held => held.page) is some(newest) { area.current_block = newest.block }
-  area
+  if backup.copies.max_by(held => held.page) is some(newest) { backup.current_block = newest.block }
+  backup
 }
 
 // An earlier version could leave a failed commit's copy beside that of the page that took its
@@ -255,16 +260,18 @@ pub fn Backup.make_room(edit self, count: Size) {
   proof all_room_is_erased(self)
 }
 
-proof fn all_room_is_erased(area: Backup) {
-  require every block, used in area.used {
-    if area.is_idle(block) { used == 0 }
+proof fn all_room_is_erased(backup: Backup) {
+  require every block, used in backup.used {
+    if backup.is_idle(block) { used == 0 }
   }
 
-  claim area.room_beside(area.copies) == area.erased_pages()
+  claim backup.room_beside(backup.copies) == backup.erased_pages()
 }
 
 // Whether a torn copy may be in a block that can't be erased yet.
-pub fn Backup.holds_torn_copy(self) -> Bool { @copies.any(held => @torn_blocks.has(held.block)) }
+pub fn Backup.holds_torn_copy(self) -> Bool {
+  @copies.any(held => @blocks_with_torn_copy.has(held.block))
+}
 
 // Erases all the other torn copies.
 pub fn Backup.erase_torn_copies(edit self) {
@@ -272,12 +279,14 @@ pub fn Backup.erase_torn_copies(edit self) {
   claim @copies == old @copies
 
   for block in 0..@used.size {
-    if @torn_blocks.has(block) { @erase_if_idle(block) }
+    if @blocks_with_torn_copy.has(block) { @erase_if_idle(block) }
   }
 }
 
 // Whether a recovery might find any block to be tied up.
-pub fn Backup.may_hold_any(self) -> Bool { not (@copies.is_empty() and @freed_blocks.is_empty()) }
+pub fn Backup.may_hold_any(self) -> Bool {
+  not (@copies.is_empty() and @blocks_with_freed_copy.is_empty())
+}
 
 // Returns the first block in turn that holds no copy.
 pub fn Backup.idle_block(self) -> Size? {
@@ -348,8 +357,8 @@ fn Backup.note_erased(edit self, block: Size) {
   proved require block < @used.size and @is_idle(block)
 
   @used[block] = 0
-  @torn_blocks.swap_remove(block)
-  @freed_blocks.swap_remove(block)
+  @blocks_with_torn_copy.swap_remove(block)
+  @blocks_with_freed_copy.swap_remove(block)
 }
 
 // Writes a copy of the log's `page`, in room that `make_room` has made.
@@ -420,7 +429,7 @@ pub fn Backup.release_before(edit self, oldest: Size) {
   claim @copies == (old @copies).filter(held => held.page >= oldest)
 
   for held in @copies {
-    if held.page < oldest { @freed_blocks.add(held.block) }
+    if held.page < oldest { @blocks_with_freed_copy.add(held.block) }
   }
 
   @copies.retain(held => held.page >= oldest)

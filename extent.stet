@@ -16,8 +16,8 @@ pub data Extent {
   end: PageNumber = 0,   // This is past `written_end` if the rest of its block is given up.
   torn_ahead: Size = 0,  // How many pages of the next block may be torn ones of this lap.
 
-  // The starts of all the later blocks that have such pages, within a lap.
-  torn_blocks: List<PageNumber> = [],
+  // The first page of each later block that has such pages, within a lap.
+  torn_block_starts: List<PageNumber> = [],
 }
 
 // A block's first intact page, of any lap. If it has none, this counts the pages that may yet read
@@ -29,17 +29,17 @@ pub spec fn Extent.is_on(self, ring: Ring) -> Bool {
     and @end <= @start + ring.page_count
     and ring.starts_block(@start)
     and @torn_ahead <= ring.reserve_size()
-    and every start in @torn_blocks { ring.starts_block(start) }
+    and every start in @torn_block_starts { ring.starts_block(start) }
 }
 
-pub fn find(area: Backup, pairing: Pairing, edit bytes: [u8]) -> Extent {
-  proved require every held in area.copies { held.page <= pages.max_address }
+pub fn find(backup: Backup, pairing: Pairing, edit bytes: [u8]) -> Extent {
+  proved require every held in backup.copies { held.page <= pages.max_address }
   claim if has_chip_failed() { fails }
-  claim if succeeds { result.is_on(area.ring) }
+  claim if succeeds { result.is_on(backup.ring) }
 
-  ring = area.ring
+  ring = backup.ring
   var glances = glance_at_blocks(ring, edit bytes)
-  furthest = last_readable(area, glances) else return Extent {}
+  furthest = last_readable(backup, glances) else return Extent {}
 
   // Decay may once have sent the log back a lap, to a block that only had copies left. If that
   // block now has pages of both laps, then the earlier lap's were written last.
@@ -47,7 +47,7 @@ pub fn find(area: Backup, pairing: Pairing, edit bytes: [u8]) -> Extent {
     glances[ring.block_of(page)] = Glance { intact: page }
   }
 
-  reached = last_readable(area, glances) else return Extent {}
+  reached = last_readable(backup, glances) else return Extent {}
   block_start = ring.block_start(reached)
   block_end = block_start + ring.block_size
 
@@ -78,16 +78,16 @@ pub fn find(area: Backup, pairing: Pairing, edit bytes: [u8]) -> Extent {
     written_end,
     end: if is_given_up { block_end } else { written_end },
     torn_ahead: if is_next_wiped { glances[ring.block_of(block_end)].torn_pages } else { 0 },
-    torn_blocks: torn_blocks_after(ring, glances, block_start),
+    torn_block_starts: torn_block_starts_after(ring, glances, block_start),
   }
 }
 
-fn last_readable(area: Backup, glances: [Glance]) -> PageNumber? {
-  proved require every held in area.copies { held.page <= pages.max_address }
-  proved require every glance in glances { glance.is_on(area.ring) }
+fn last_readable(backup: Backup, glances: [Glance]) -> PageNumber? {
+  proved require every held in backup.copies { held.page <= pages.max_address }
+  proved require every glance in glances { glance.is_on(backup.ring) }
   claim (result else 0) <= pages.max_address
 
-  (area.copies.map(held => held.page) + glances.filter_map(glance => glance.intact)).max()
+  (backup.copies.map(held => held.page) + glances.filter_map(glance => glance.intact)).max()
 }
 
 fn page_of_earlier_lap(ring: Ring, start: PageNumber, edit bytes: [u8]) -> PageNumber? {
@@ -104,7 +104,7 @@ fn page_of_earlier_lap(ring: Ring, start: PageNumber, edit bytes: [u8]) -> PageN
   none
 }
 
-fn torn_blocks_after(ring: Ring, glances: [Glance], last: PageNumber) -> List<PageNumber> {
+fn torn_block_starts_after(ring: Ring, glances: [Glance], last: PageNumber) -> List<PageNumber> {
   proved require glances.size == ring.blocks
     and ring.starts_block(last)
     and last <= pages.max_address

@@ -9,26 +9,26 @@ import ./ledger { Ledger }
 import ./pages { Header, Numbers, PageNumber, Trim }
 import ./protection { Span }
 
-// What the pages that can be read show of one commit.
-data Commit {
+// What the pages that can be read show of one commit, which may or may not be part of the log.
+data Candidate {
   start: PageNumber,
   end: PageNumber,
   previous_start: PageNumber?,
-  number: u8,
+  commit_number: u8,
   records: Numbers,
   trim: Trim?,
   is_whole: Bool,
 } where (previous_start else 0) < end
 
 // A commit that a later one names, though none of its own pages can be read.
-data LostCommit { start: PageNumber, number: u8 }
+data LostCommit { start: PageNumber, commit_number: u8 }
 
 // A whole commit that the log went on without.
 pub data DroppedCommit { start: PageNumber, previous_start: PageNumber? }
 
 pub type History {
   pub readonly ledger: Ledger,
-  pub readonly next_number: u8 = 0,
+  pub readonly next_commit_number: u8 = 0,
 
   // The latest trim that's part of the log, its page, and the commits that were dropped between it
   // and the last commit, latest first.
@@ -50,11 +50,11 @@ pub type History {
   pub readonly counted_from: Size,
 
   // The commit whose first page is still to come.
-  reading: Commit? = none,
+  reading: Candidate? = none,
 
   // The commit whose previous one is being looked for. If it's settled, then it was once part of
   // the log, so all that lies between the two was dropped.
-  follower: Commit? = none,
+  follower: Candidate? = none,
   is_settled: Bool = false,
   lost: LostCommit? = none,
 
@@ -125,11 +125,11 @@ fn History.add_intact(edit self, page: Size, header: Header) {
     return
   }
 
-  @reading = Commit {
+  @reading = Candidate {
     start: header.commit_start,
     end: page + 1,
     previous_start: header.previous_start,
-    number: header.number,
+    commit_number: header.commit_number,
     records: header.records,
     trim: if header.kind is :trim(trim) { trim } else { none },
     is_whole: header.kind is not :records and header.commit_start <= @latest_start,
@@ -137,14 +137,14 @@ fn History.add_intact(edit self, page: Size, header: Header) {
 }
 
 // Decides whether a commit is part of the log, now that all the later ones are known.
-fn History.judge(edit self, commit: Commit) {
+fn History.judge(edit self, commit: Candidate) {
   proved require @reading is none and commit.start < commit.end <= @counted_from
 
   // If the walk has passed the commit that's wanted, none of its pages could be read.
   if @follower is some(follower)
       and follower.previous_start is some(start)
       and start > commit.start {
-    @lost = LostCommit { start, number: follower.number -% 1 }
+    @lost = LostCommit { start, commit_number: follower.commit_number -% 1 }
     @damage = follower.start
     @follower = none
     @is_settled = false
@@ -155,7 +155,7 @@ fn History.judge(edit self, commit: Commit) {
   if @lost is some(lost) and not commit.may_lead_to(lost) { return }
 
   if commit.is_whole {
-    if @recent.is_empty() { @next_number = commit.number +% 1 }
+    if @recent.is_empty() { @next_commit_number = commit.commit_number +% 1 }
     @keep(commit)
   } else if is_wanted {
     @damage = @follower?.start
@@ -171,8 +171,8 @@ fn History.judge(edit self, commit: Commit) {
 
 // Whether there are pages enough for the commits that their numbers put between the two. If there
 // aren't, as when they have the same number, then this one was dropped.
-fn Commit.may_lead_to(self, lost: LostCommit) -> Bool {
-  commits_between = lost.number -% @number -% 1
+fn Candidate.may_lead_to(self, lost: LostCommit) -> Bool {
+  commits_between = lost.commit_number -% @commit_number -% 1
   commits_between <= lost.start - @end
 }
 
@@ -185,7 +185,7 @@ pub fn is_later(start: PageNumber?, than: PageNumber?) -> Bool {
   page > other
 }
 
-fn History.keep(edit self, commit: Commit) {
+fn History.keep(edit self, commit: Candidate) {
   proved require @reading is none and commit.start < commit.end <= @counted_from
 
   if @trim is none and commit.trim is not none {
@@ -200,7 +200,7 @@ fn History.keep(edit self, commit: Commit) {
   @counted_from = span.start
 }
 
-fn History.drop(edit self, commit: Commit) {
+fn History.drop(edit self, commit: Candidate) {
   if commit.is_whole and @trim is none and not @recent.is_empty() {
     @dropped_since_trim.push(DroppedCommit {
       start: commit.start,

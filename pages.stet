@@ -10,7 +10,7 @@ const address_at = 4          // u64
 const commit_start_at = 12    // u32: how many pages back it is
 const payload_size_at = 16    // u16
 const kind_at = 18            // u8
-const number_at = 19          // u8
+const commit_number_at = 19   // u8
 const previous_start_at = 20  // u32: how many pages back it is, or 0 for none
 const first_record_at = 24    // u64
 const next_record_at = 32     // u64
@@ -53,7 +53,7 @@ pub data Header {
   address: PageNumber,  // The page's own number, which says what a copy is a copy of.
   commit_start: PageNumber = 0,  // The first page of its commit.
   previous_start: PageNumber? = none,  // The first page of the commit that its commit follows.
-  number: u8 = 0,  // How many commits its commit follows, modulo 256.
+  commit_number: u8 = 0,  // How many commits its commit follows, modulo 256.
   records: Numbers = Numbers {},  // Those of its commit, which only the last page has in full.
   payload_size: u16 = 0,
 }
@@ -96,7 +96,7 @@ pub fn seal(edit bytes: [u8], header: Header) {
   bytes.store_le64(next_record_at, u64(header.records.next))
   bytes.store_le16(payload_size_at, header.payload_size)
   bytes[kind_at] = code_of(header.kind)
-  bytes[number_at] = header.number
+  bytes[commit_number_at] = header.commit_number
   if header.kind is :trim(trim) {
     bytes.store_le64(trim_first_record_at, u64(trim.first_record))
     bytes.store_le32(trim_beginning_at, u32(header.address - trim.beginning))
@@ -122,7 +122,7 @@ pub fn unseal(bytes: [u8]) -> Header? {
     address,
     commit_start: try PageNumber.of(address - bytes.load_le32(commit_start_at)),
     previous_start: if previous_start == address { none } else { previous_start },
-    number: bytes[number_at],
+    commit_number: bytes[commit_number_at],
     records: Numbers {
       first: try Size.of(bytes.load_le64(first_record_at)),
       next: try Size.of(bytes.load_le64(next_record_at)),

@@ -5,7 +5,7 @@ const sample_header = Header {
   address: 5,
   commit_start: 4,
   previous_start: 2,
-  number: 1,
+  commit_number: 1,
   records: Numbers { first: 7, next: (1 << 32) + 8 },
   payload_size: 3,
 }

@@ -46,9 +46,9 @@ pub unique type RecordLog {
   limit: PageNumber,   // Writes stop here, at the reserve, or after it while a trim frees a block.
   erased_until: Size,  // The pages from `next_page` up to this one can be written with no erase.
   ledger: Ledger = Ledger.empty_at(0),
-  spoiled_reserve: Size = 0,  // The pages of the reserve that failed trims have used.
-  commit_number: u8 = 0,
-  next_record: Size = 0,  // The number of the next record to be appended.
+  spoiled_reserve: Size = 0,   // The pages of the reserve that failed trims have used.
+  next_commit_number: u8 = 0,  // This counts commits and trims, modulo 256.
+  next_record: Size = 0,       // The number of the next record to be appended.
 
   // Whether `open` found the `Threat` of this name. The next commit ends it.
   may_need_freed_copy: Bool = false,
@@ -230,7 +230,7 @@ pub fn RecordLog.open(geometry: Geometry) -> RecordLog fails Fault | BadPair | P
     erased_until: if is_empty { ring.page_count } else { ring.next_block(found.next_page) },
     ledger: found.history.ledger,
     spoiled_reserve: if found.next_page == limit { found.torn_ahead } else { 0 },
-    commit_number: found.history.next_number,
+    next_commit_number: found.history.next_commit_number,
     next_record: found.history.ledger.kept.next,
     may_need_freed_copy: found.threat is :may_need_freed_copy,
     buffer: List.filled(geometry.page_size, 0),
@@ -241,13 +241,13 @@ pub fn RecordLog.open(geometry: Geometry) -> RecordLog fails Fault | BadPair | P
   needs_marker = log.protect_recovered(found.exposed)
 
   // The marker goes in the next block, so that block's torn copies have to be dealt with before it.
-  has_torn_block = found.torn_ahead > 0 or not found.torn_blocks.is_empty()
-  if has_torn_block { log.avoid_torn_copies(found.torn_blocks) }
+  has_torn_block = found.torn_ahead > 0 or not found.torn_block_starts.is_empty()
+  if has_torn_block { log.avoid_torn_copies(found.torn_block_starts) }
   if needs_marker { log.mark_given_up(found.exposed) }
   prove keeps_copies(scanned, log, from: log.oldest_page())
 
   // This can't come sooner, since they may be blocks that an unprotected trim freed.
-  log.erase_torn_blocks(found.torn_blocks)
+  log.erase_torn_blocks(found.torn_block_starts)
   log.finish_recovery(found.broken, found.threat)
   log.place_reserve()
   log

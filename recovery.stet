@@ -1,6 +1,6 @@
 // Works out a log's state from its pages and the backup area together. It only reads.
 
-import ./backup { Backup }
+import ./backup { Backup, Fate }
 import ./extent { Extent }
 import ./failed_trims { Threat }
 import ./flash { Flash, Geometry, has_chip_failed }
@@ -22,8 +22,12 @@ pub data Recovered {
 
   // The pages of the log's commits that have no copy, and have a partner that isn't written.
   exposed: List<PageNumber> = [],
-  torn_ahead: Size = 0,                // The pages that failed writes have left in the next block.
-  torn_blocks: List<PageNumber> = [],  // The starts of the blocks ahead that may have such pages.
+
+  // How many pages failed writes have left in the next block, and the first page of each block
+  // ahead that may have such pages.
+  torn_ahead: Size = 0,
+  torn_block_starts: List<PageNumber> = [],
+
   threat: Threat = :nothing_torn,
 }
 
@@ -43,7 +47,7 @@ pub fn scan(geometry: Geometry, pairing: Pairing) -> Recovered {
   claim if succeeds {
     result.next_page <= 1 << 54
       and result.torn_ahead <= Ring(geometry).reserve_size()
-      and every start in result.torn_blocks { Ring(geometry).starts_block(start) }
+      and every start in result.torn_block_starts { Ring(geometry).starts_block(start) }
   }
 
   // A log is only called empty if its pages showed no records, and no sign of lost ones.
@@ -58,7 +62,7 @@ pub fn scan(geometry: Geometry, pairing: Pairing) -> Recovered {
     result.next_page == 0
       and result.exposed.is_empty()
       and result.torn_ahead == 0
-      and result.torn_blocks.is_empty()
+      and result.torn_block_starts.is_empty()
   }
 
   claim if succeeds {
@@ -86,20 +90,20 @@ pub fn scan(geometry: Geometry, pairing: Pairing) -> Recovered {
   }
 
   var bytes = List.filled(geometry.page_size, u8(0))
-  var area = Backup.scan(geometry, edit bytes)
-  reach = extent.find(area, pairing, edit bytes)
-  source = area.reader()
+  var backup = Backup.scan(geometry, edit bytes)
+  reach = extent.find(backup, pairing, edit bytes)
+  source = backup.reader()
   var found = failed_trims.choose_log(source, pairing, reach, edit bytes)
-  ring = area.ring
+  ring = backup.ring
   beginning = found.history.ledger.beginning.page
-  if area.disputed.max() is some(page) and page >= beginning {
+  if backup.disputed.max() is some(page) and page >= beginning {
     fail Problem.damaged(ring.place(page))
   }
 
   if found.history.ledger.record_pages() == 0 and found.history.damage is none {
     refuse_earlier_layout(geometry, edit bytes)
-    area.settle(_ => :released)
-    return Recovered { history: History(0), backup: area }
+    backup.settle(_ => :released)
+    return Recovered { history: History(0), backup }
   }
 
   if found.damage is some(page) { fail Problem.damaged(ring.place(page)) }
@@ -115,12 +119,12 @@ pub fn scan(geometry: Geometry, pairing: Pairing) -> Recovered {
 
   torn_ahead = if overrun > 0 { overrun } else { reach.torn_ahead }
   oldest = ring.block_start(beginning)
-  threat = failed_trims.threat(history, area.copies, broken, oldest, torn_ahead)
+  threat = failed_trims.threat(history, backup.copies, broken, oldest, torn_ahead)
 
   // A trim may not be protected yet. If a cut ruined it, the blocks that it freed would be needed.
   may_be_undone = history.ledger.ends_with_trim() or threat is :may_need_freed_copy
-  if not may_be_undone { area.release_before(oldest) }
-  area.settle(page => fate_of_copy(pairing, broken, next_page, page))
+  if not may_be_undone { backup.release_before(oldest) }
+  backup.settle(page => fate_of_copy(pairing, broken, next_page, page))
 
   // The reserve will be erased, so its pages don't show that the block before it was given up.
   var written_end: PageNumber = min(reach.written_end, next_page)
@@ -128,16 +132,16 @@ pub fn scan(geometry: Geometry, pairing: Pairing) -> Recovered {
     written_end -= 1
   }
 
-  spans = history.recent + markers(area, written_end, next_page, edit bytes)
-  exposed = exposed_pages(pairing, area, spans, written_end)
+  spans = history.recent + markers(backup, written_end, next_page, edit bytes)
+  exposed = exposed_pages(pairing, backup, spans, written_end)
   Recovered {
     history,
-    backup: area,
+    backup,
     next_page,
     broken,
     exposed,
     torn_ahead,
-    torn_blocks: reach.torn_blocks,
+    torn_block_starts: reach.torn_block_starts,
     threat,
   }
 }
@@ -183,7 +187,7 @@ fn refuse_earlier_layout(geometry: Geometry, edit bytes: [u8]) {
 // Padding only starts a block where `open` wrote it to mark the one before as given up. Returns
 // that page if it starts the last block, since a cut may have come before it was protected.
 fn markers(
-  area: Backup,
+  backup: Backup,
   written_end: PageNumber,
   next_page: PageNumber,
   edit bytes: [u8],
@@ -193,15 +197,15 @@ fn markers(
     every span in result { span.end <= next_page }
   }
 
-  start = area.ring.block_start(written_end)
-  is_marker =
-    start < next_page and area.reader().load_page_or_copy(start, edit bytes)?.kind is some(:padding)
+  start = backup.ring.block_start(written_end)
+  is_marker = start < next_page
+    and backup.reader().load_page_or_copy(start, edit bytes)?.kind is some(:padding)
   if is_marker { [Span { start, end: start + 1 }] } else { [] }
 }
 
 fn exposed_pages(
   pairing: Pairing,
-  area: Backup,
+  backup: Backup,
   spans: [Span],
   written_end: Size,
 ) -> List<PageNumber> {
@@ -209,14 +213,14 @@ fn exposed_pages(
     any span in spans { page < span.end }
   }
 
-  claim covers(pairing, area, spans, written_end, result)
+  claim covers(pairing, backup, spans, written_end, result)
 
   var exposed = List<PageNumber>()
   for done, span in spans {
-    invariant covers(pairing, area, spans[..done], written_end, exposed)
+    invariant covers(pairing, backup, spans[..done], written_end, exposed)
 
     exposed += protection.exposed_pages(pairing, span, written_end)
-      .filter(page => not area.holds(page))
+      .filter(page => not backup.holds(page))
   }
 
   exposed
@@ -226,14 +230,14 @@ fn exposed_pages(
 // on.
 spec fn covers(
   pairing: Pairing,
-  area: Backup,
+  backup: Backup,
   spans: [Span],
   next: Size,
   exposed: [PageNumber],
 ) -> Bool {
   every span in spans {
     every page in span.start..span.end {
-      pairing.exact_last_partner(page) < next or area.holds(page) or exposed.has(page)
+      pairing.exact_last_partner(page) < next or backup.holds(page) or exposed.has(page)
     }
   }
 }
@@ -244,7 +248,7 @@ pub fn fate_of_copy(
   broken: Set<Size>,
   next_page: Size,
   page: PageNumber,
-) -> backup.Fate {
+) -> Fate {
   claim (result is :released) == is_finished(pairing, broken, next_page, page)
   claim if result is :released { pairing.exact_last_partner(page) < next_page }
   claim if result is :awaits(partner) { partner == pairing.exact_last_partner(page) }

@@ -15,9 +15,9 @@ import ./records
 pub fn each_record<E>(geometry: Geometry, pairing: Pairing, visit: fn([u8]) fails E) -> Size
     fails E | Fault {
   var bytes = List.filled(geometry.page_size, u8(0))
-  area = Backup.scan(geometry, edit bytes)
-  reach = extent.find(area, pairing, edit bytes)
-  source = area.reader()
+  backup = Backup.scan(geometry, edit bytes)
+  reach = extent.find(backup, pairing, edit bytes)
+  source = backup.reader()
   history = failed_trims.choose_log(source, pairing, reach, edit bytes).history
 
   // A weak page may fail its second read, so all of a commit is read before any of it is visited.

@@ -40,7 +40,7 @@ fn RecordLog.finish_commit(edit self, kind: Kind) -> Protection {
 
   span = Span { start: @ledger.end.page, end: @next_page }
   @ledger.add_commit(span.end, @next_record)
-  @commit_number = @commit_number +% 1
+  @next_commit_number = @next_commit_number +% 1
   @may_need_freed_copy = false
   @protect(protection.exposed_pages(@pairing, span, @next_page))
 }

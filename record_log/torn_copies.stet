@@ -10,7 +10,7 @@ part of pairlog
 
 // Erases the torn copies. If one has to stay, since it's beside a needed one, this pads to the end
 // of the log's block, and gives up the torn blocks that follow.
-fn RecordLog.avoid_torn_copies(edit self, torn_blocks: [PageNumber]) {
+fn RecordLog.avoid_torn_copies(edit self, torn_block_starts: [PageNumber]) {
   proved require @has_nothing_pending()
   claim before Flash.write { not has_chip_failed() }
   claim before Flash.erase { not has_chip_failed() }
@@ -19,7 +19,7 @@ fn RecordLog.avoid_torn_copies(edit self, torn_blocks: [PageNumber]) {
   claim keeps_copies(old self, self, from: 0)
 
   start = @ring.next_block(@next_page)
-  end = min(@ring.end_of_run(start, torn_blocks), @limit)
+  end = min(@ring.end_of_run(start, torn_block_starts), @limit)
 
   // After a trim, the log needs a page there before it reuses a freed block, to show that any rival
   // was passed over. `copies_apart` has kept that block's first copy where it can be erased.

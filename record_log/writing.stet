@@ -44,7 +44,7 @@ fn RecordLog.write_records(edit self, kind: Kind) {
     address: @next_page,
     commit_start: @ledger.end.page,
     previous_start: @ledger.last_start(),
-    number: @commit_number,
+    commit_number: @next_commit_number,
     records: Numbers { first: @ledger.kept.next, next: @next_record },
     payload_size: u16(@filled - header_size),
   })

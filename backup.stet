@@ -67,7 +67,8 @@ pub fn Backup.erased(geometry: Geometry) -> Backup {
   }
 }
 
-// Reads the area, and holds every intact copy in it until `settle` says which are needed.
+// Reads the area, and holds its intact copies until `settle` says which are needed. If a page's
+// copies differ, it holds only those that match the page, or none if the page isn't intact.
 pub fn Backup.scan(geometry: Geometry, edit bytes: [u8]) -> Backup {
   claim if succeeds {
     result.ring == Ring(geometry) and every held in result.copies { held.page <= pages.max_address }
@@ -104,7 +105,7 @@ pub fn Backup.scan(geometry: Geometry, edit bytes: [u8]) -> Backup {
   backup
 }
 
-// An earlier version could leave a failed commit's copy beside that of the page that took its
+// An older release could leave a failed commit's copy beside that of the page that took its
 // place. Only the page itself can say which is right. `checksums` has each copy's, by its place.
 fn Backup.drop_stale_copies(edit self, checksums: Map<Size, u32>, edit bytes: [u8]) {
   claim every held in @copies { (old @copies).has(held) }

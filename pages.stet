@@ -1,5 +1,8 @@
 // The layout of a page. A backup copy has exactly the bytes of its original. Numbers are
 // little-endian, and the bytes after the payload are zeros.
+//
+// Chips may hold two older kinds of page. Those in the *retired layout*, whose header had 20 bytes,
+// are refused. Those that an *older release* wrote in today's layout still open.
 
 import crc
 import ./flash { Area, Flash, erased_byte }
@@ -21,8 +24,8 @@ const trim_first_record_at = 40  // u64
 const trim_beginning_at = 48     // u32: how many pages back it is
 const trim_size = 52
 
-// In the earlier layouts, a commit's last page had this at `kind_at`.
-const earlier_last_code = 3
+// In the retired layout, a commit's last page had this at `kind_at`.
+const retired_last_code = 3
 
 // The log's number for a page, which counts on through every lap of the chip.
 pub type PageNumber = Int where 0 <= it < 1 << 55
@@ -47,7 +50,7 @@ table code_of(kind: Kind) -> u8 {
 // The records numbered from `first` up to, but not including, `next`.
 pub data Numbers { first: Size = 0, next: Size = 0 }
 
-// The commit of a page of padding is the log's newest. Earlier versions gave the page's own number.
+// The commit of a page of padding is the log's newest. Older releases gave the page's own number.
 pub data Header {
   kind: Kind,
   address: PageNumber,  // The page's own number, which says what a copy is a copy of.
@@ -160,9 +163,9 @@ fn has_checksum(bytes: [u8]) -> Bool {
   checksum(bytes) == crc.crc32c(0, bytes[address_at..])
 }
 
-// Whether this page ends a commit that an earlier version of this package wrote.
-pub fn is_in_earlier_layout(bytes: [u8]) -> Bool {
-  bytes.size >= header_size and bytes[kind_at] == earlier_last_code and has_checksum(bytes)
+// Whether this page ends a commit in the retired layout.
+pub fn is_in_retired_layout(bytes: [u8]) -> Bool {
+  bytes.size >= header_size and bytes[kind_at] == retired_last_code and has_checksum(bytes)
 }
 
 // Whether these bytes are the log's `page`, or a copy of it, with nothing amiss.

@@ -55,7 +55,7 @@ test "a page with one bit written isn't erased" {
   expect not is_erased(bytes)
 }
 
-test "padding passes over all but its commit and those before, unless an earlier version wrote it" {
+test "padding passes over all but its commit and those before, unless an older release wrote it" {
   padding = Header { kind: :padding, address: 9, commit_start: 5, previous_start: 2 }
   expect List<PageNumber>.filled_by(9, page => page).filter(page => padding.passes_over(page))
     == [3, 4, 6, 7, 8]

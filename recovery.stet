@@ -70,7 +70,7 @@ pub fn scan(geometry: Geometry, pairing: Pairing) -> Recovered {
       and every page in result.exposed { page < result.next_page }
   }
 
-  // Each page that has an intact copy keeps one, unless it can do without, or has been freed.
+  // Each page whose copy the scan held keeps one, unless it can do without, or has been freed.
   claim if succeeds and result.history.ledger.record_pages() > 0 {
     any Backup.scan returned found {
       every held in found.copies {
@@ -101,7 +101,7 @@ pub fn scan(geometry: Geometry, pairing: Pairing) -> Recovered {
   }
 
   if found.history.ledger.record_pages() == 0 and found.history.damage is none {
-    refuse_earlier_layout(geometry, edit bytes)
+    refuse_retired_layout(geometry, edit bytes)
     backup.settle(_ => :released)
     return Recovered { history: History(0), backup }
   }
@@ -173,14 +173,13 @@ fn leave_reserve(
   found
 }
 
-// Records that an earlier version wrote can't be read, but they mustn't be erased as if they were
-// none.
-fn refuse_earlier_layout(geometry: Geometry, edit bytes: [u8]) {
+// Records in the retired layout can't be read, but they mustn't be erased as if they were none.
+fn refuse_retired_layout(geometry: Geometry, edit bytes: [u8]) {
   claim if has_chip_failed() { fails }
 
   for page in 0..geometry.pages(:log) {
     Flash.read(:log, page, edit bytes)
-    if pages.is_in_earlier_layout(bytes) { fail Problem.damaged(page) }
+    if pages.is_in_retired_layout(bytes) { fail Problem.damaged(page) }
   }
 }
 

@@ -214,7 +214,7 @@ test "an intact page that ends inside a record's size is reported" {
   expect recovered() fails Problem.damaged(0)
 }
 
-test "a chip in the earlier layout is refused, and neither misread nor erased" {
+test "a chip in the retired layout is refused, and neither misread nor erased" {
   first: Size = each(0..3)
   for page in 0..3 {
     // That's the page's address, the previous commit, its own, and one empty record.

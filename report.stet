@@ -3,11 +3,11 @@
 pub data Report {
   // These add up to the log area. Records, padding and spoiled pages count from the log's
   // beginning.
-  trimmed_pages: Size,  // Pages before the beginning, in the same block
-  record_pages: Size,   // Pages of acknowledged records
-  pending_pages: Size,  // Pages that were written for the next commit
-  padding_pages: Size,
-  spoiled_pages: Size,   // Pages that were torn, or left in a commit that didn't finish
+  trimmed_pages: Size,   // Pages before the beginning, in the same block
+  record_pages: Size,    // Pages of acknowledged commits, including the one page of each trim
+  pending_pages: Size,   // Pages that were written for the next commit
+  padding_pages: Size,   // Pages that only fill space, whichever call wrote them
+  spoiled_pages: Size,   // Pages that were torn, left in a failed commit, or given up unwritten
   free_pages: Size,      // Pages that `append` can use
   reserved_pages: Size,  // The unused pages of the block that only a trim may use
 

@@ -97,7 +97,7 @@ test "a trim in the reserve isn't copied beside a stranded copy, even if it then
   }
 }
 
-test "if an earlier version left two copies of a page, only the page itself can choose one" {
+test "if an older release left two copies of a page, only the page itself can choose one" {
   var device = Device.formatted(), other = Device.formatted()
   device.commit_each("abcdefghyz")
   other.commit_each("abcdefghx")

@@ -1,4 +1,4 @@
-import ./chips
+import ./tests/support/chips
 import ./pages { Header }
 import ./simulator { Chip, Damage }
 

@@ -1,4 +1,4 @@
-import ./chips
+import ./tests/support/chips
 
 test "every block has the same pairs" {
   pairing = Pairing(chips.staggered())

@@ -1,4 +1,4 @@
-import ./chips { filling }
+import ./tests/support/chips { filling }
 import ./simulator { Chip }
 
 // Each page has room for 12 bytes. 0 is paired with 2, 1 with 4, 3 with 6, and 5 with 7.

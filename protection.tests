@@ -1,4 +1,4 @@
-import ./chips
+import ./tests/support/chips
 import ./flash { Geometry }
 
 // The choice for a commit that has just written the pages from `start` up to `end`.

@@ -1,5 +1,5 @@
 import crc
-import ./chips { filling }
+import ./tests/support/chips { filling }
 import ./flash { Fault }
 import ./pairlog { RecordLog }
 import ./simulator { Chip, Damage, Remains }

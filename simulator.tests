@@ -1,6 +1,6 @@
 import sim
 import tasks
-import ./chips
+import ./tests/support/chips
 
 with Flash = Chip(chips.staggered())
 

@@ -1,10 +1,10 @@
 // A page that a cut has ruined may read as erased.
 
-import ../chips
+import ./support/chips
 import ../flash { Fault, Geometry }
 import ../pairlog { Problem }
 import ../simulator { Damage }
-import ./letters { Device, TornPage, stray_bit }
+import ./support/letters { Device, TornPage, stray_bit }
 
 test "a ruined page that reads as erased comes back from its copy" {
   var device = Device.formatted()

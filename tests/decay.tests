@@ -1,7 +1,7 @@
 // Pages that go bad while the log is open. Reading has to give every record, unless a page of
 // acknowledged records is gone, and then it has to say so and give nothing from there on.
 
-import ../chips { filling }
+import ./support/chips { filling }
 import ../flash { Flash, Geometry }
 import ../pairlog { Problem, RecordLog }
 import ../simulator { Chip }

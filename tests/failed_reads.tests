@@ -1,7 +1,7 @@
 // A read that fails says nothing about its page, so it must never be taken for a torn or erased
 // one.
 
-import ../chips { filling }
+import ./support/chips { filling }
 import ../flash { Area, Fault, Flash, erased_byte }
 import ../pairlog { Problem, RecordLog }
 import ../simulator { Chip }

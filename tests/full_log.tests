@@ -4,7 +4,7 @@ import random
 import ../flash { BlockPages, Fault, Geometry, Pair }
 import ../pairlog { Problem, Protection }
 import ../simulator { Damage, Remains }
-import ./letters { Device, one_each }
+import ./support/letters { Device, one_each }
 
 // Tries to trim everything, with the power failing early in the trim, and perhaps in the recovery.
 fn Device.try_trim(edit self, edit rng: random.Rng) {

@@ -4,7 +4,7 @@ import ../flash { Flash, Geometry }
 import ../pages { Header, Numbers }
 import ../pairlog { RecordLog }
 import ../simulator { Chip }
-import ./letters { Device }
+import ./support/letters { Device }
 
 test "records are numbered across commits, and can be read from the middle of one" {
   var device = Device.formatted()

@@ -2,11 +2,11 @@
 // rules in NOTES.md as it goes.
 
 import random
-import ../chips
+import ./support/chips
 import ../flash { BlockPages, Fault, Flash, Geometry, PageSize, Pair }
 import ../pairlog { Problem, Protection, RecordLog }
 import ../simulator { Chip, Damage, Remains }
-import ./referee { Referee }
+import ./support/referee { Referee }
 
 type RecordSize = Int where 0 <= it <= 40
 type Few = Int where 0 <= it <= 3

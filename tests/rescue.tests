@@ -1,12 +1,12 @@
 // A rescue gives what's left of a damaged log. `Device.rescue` checks that it changes nothing.
 
 import random
-import ../chips
+import ./support/chips
 import ../flash { Area, Flash, Geometry }
 import ../pages { Header }
 import ../pairlog { BadPair, Problem, RecordLog }
 import ../simulator { Chip }
-import ./letters { Device, TornPage }
+import ./support/letters { Device, TornPage }
 
 test "the commits on both sides of a bad page are rescued" {
   var device = Device.formatted()

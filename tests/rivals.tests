@@ -1,10 +1,10 @@
 // Failed commits that follow the same commit are rivals, since any of them may come to read whole.
 
-import ../chips
+import ./support/chips
 import ../flash { Flash, Geometry }
 import ../pairlog { Problem }
 import ../simulator { Damage }
-import ./letters { Device, TornPage, one_each }
+import ./support/letters { Device, TornPage, one_each }
 
 // Commits a, and then tears x and y.
 fn Device.tear_rivals(edit self) -> (TornPage, TornPage) {

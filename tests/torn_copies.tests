@@ -4,7 +4,7 @@ import ../flash { Fault, Geometry }
 import ../pages
 import ../pairlog { Problem }
 import ../simulator { Damage }
-import ./letters { Device, TornPage, one_each }
+import ./support/letters { Device, TornPage, one_each }
 
 // Strands a copy in each backup block. x then starts a block, its copy is torn, and the padding
 // that `open` writes instead ruins it. Returns that copy, and the pages whose healing would free a

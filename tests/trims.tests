@@ -3,7 +3,7 @@
 import ../flash { Flash, Geometry }
 import ../pairlog { Problem, RecordLog }
 import ../simulator { Chip, Damage }
-import ./letters { Device, a_to_x, one_each }
+import ./support/letters { Device, a_to_x, one_each }
 
 // Returns the trimmed, record, free and reserved pages.
 fn Device.pages(self) -> (Int, Int, Int, Int) {

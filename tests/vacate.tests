@@ -5,7 +5,7 @@ import ../flash { Fault, Flash, Geometry }
 import ../pairlog { Problem, Protection, RecordLog }
 import ../pages { Header }
 import ../simulator { Chip, Damage, Remains }
-import ./letters { Device, a_to_x, one_each }
+import ./support/letters { Device, a_to_x, one_each }
 
 fn Device.is_vacant(self) -> Bool {
   every page in 0..@chip.geometry.pages(:backup) {

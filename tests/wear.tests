@@ -1,6 +1,6 @@
 // The backup area is small and is erased often, so its blocks have to share the wear.
 
-import ../chips { filling }
+import ./support/chips { filling }
 import ../flash { Flash, Geometry }
 import ../pairlog { RecordLog }
 import ../simulator { Chip }

@@ -1,6 +1,6 @@
 // Small chips for the tests. Their log blocks have eight pages.
 
-import ./flash { Geometry, Pair }
+import ../../flash { Geometry, Pair }
 
 // 0 is paired with 2, 1 with 4, 3 with 6, and 5 with 7.
 pub fn staggered() -> Geometry {

@@ -1,8 +1,8 @@
 // A small chip, and helpers for tests in which each record is one letter.
 
-import ../flash { Area, Fault, Flash, Geometry }
-import ../pairlog { Protection, RecordLog }
-import ../simulator { Chip, Damage, Remains }
+import ../../flash { Area, Fault, Flash, Geometry }
+import ../../pairlog { Protection, RecordLog }
+import ../../simulator { Chip, Damage, Remains }
 
 // 0 is paired with 2, 1 with 4, 3 with 6, and 5 with 7.
 pub const geometry = Geometry {

@@ -1,8 +1,8 @@
 // A chip that watches the log from outside. It knows only the pairing table and the bytes that it's
 // given, and calls none of the log's code.
 
-import ../flash { Area, Fault, Flash, Geometry }
-import ../simulator { Chip }
+import ../../flash { Area, Fault, Flash, Geometry }
+import ../../simulator { Chip }
 
 pub data Referee {
   chip: Chip,

@@ -1,10 +1,11 @@
 // With two or more blocks, a full log can always be trimmed of everything and take records again.
 
 import random
-import ../flash { BlockPages, Fault, Geometry, Pair }
+import ../flash { Fault, Geometry, Pair }
 import ../pairlog { Problem, Protection }
 import ../simulator { Damage, Remains }
 import ./support/letters { Device, one_each }
+import ./support/random_chips
 
 // Tries to trim everything, with the power failing early in the trim, and perhaps in the recovery.
 fn Device.try_trim(edit self, edit rng: random.Rng) {
@@ -19,26 +20,9 @@ fn Device.try_trim(edit self, edit rng: random.Rng) {
   _ = @open()
 }
 
-fn random_chip(edit rng: random.Rng) -> Geometry {
-  var pairs = List<Pair>()
-  block_size: BlockPages = 1 + rng.below(6)
-  for upper in 1..block_size {
-    if rng.chance(0.7) { pairs.push(Pair { lower: rng.below(upper), upper }) }
-  }
-
-  Geometry {
-    page_size: 64,
-    log_blocks: 2 + rng.below(2),
-    pages_per_log_block: block_size,
-    backup_blocks: rng.below(3),
-    pages_per_backup_block: 1 + rng.below(2),
-    pairs,
-  }
-}
-
 fn fill_and_trim(seed: u64) {
   var rng = random.new(seed), count = 0
-  var device = Device.formatted(random_chip(edit rng))
+  var device = Device.formatted(random_chips.cramped(edit rng))
   for _ in 0..6 {
     // The first of these fails the test if the log is still full.
     loop {
@@ -202,7 +186,7 @@ fn Device.commit_or_trim_and_retry(edit self, record: [u8]) {
 
 fn save_for_ever(seed: u64) {
   var rng = random.new(seed)
-  shape = Geometry { ..random_chip(edit rng), log_blocks: 2 + rng.below(4) }
+  shape = Geometry { ..random_chips.cramped(edit rng), log_blocks: 2 + rng.below(4) }
   largest = Size.of(promised_size(shape)) else return
   var device = Device.formatted(shape)
   for _ in 0..40 {

@@ -3,9 +3,10 @@
 // that can be read, or something that was tried after it. Only after decay may it fail instead.
 
 import random
-import ../flash { Area, BlockPages, Fault, Flash, Geometry, Pair }
+import ../flash { Area, Fault, Flash }
 import ../pairlog { Problem, RecordLog }
 import ../simulator { Chip, Damage, Remains }
+import ./support/random_chips
 
 // What can happen besides cuts, and pages of the log area that come to read whole.
 data Mishaps { garbles: Bool = false, blanks: Bool = false, heals_copies: Bool = false }
@@ -196,26 +197,9 @@ fn Life.expect_owed_records(self, rescued: [List<u8>]) {
   }
 }
 
-fn random_chip(edit rng: random.Rng) -> Geometry {
-  var pairs = List<Pair>()
-  block_size: BlockPages = 1 + rng.below(8)
-  for upper in 1..block_size {
-    if rng.chance(0.6) { pairs.push(Pair { lower: rng.below(upper), upper }) }
-  }
-
-  Geometry {
-    page_size: 64,
-    log_blocks: 2 + rng.below(4),
-    pages_per_log_block: block_size,
-    backup_blocks: rng.below(4),
-    pages_per_backup_block: 1 + rng.below(3),
-    pairs,
-  }
-}
-
 fn live(seed: u64, mishaps: Mishaps, usual_size: Size = 8) {
   var rng = random.new(seed)
-  shape = random_chip(edit rng)
+  shape = random_chips.small(edit rng)
   var unsteady = Unsteady { chip: Chip(shape), rng: random.new(~seed) }
   log = with Flash = edit unsteady { RecordLog.format(shape) }
   var life = Life { flash: unsteady, log }

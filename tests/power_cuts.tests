@@ -3,9 +3,10 @@
 
 import random
 import ./support/chips
-import ../flash { BlockPages, Fault, Flash, Geometry, PageSize, Pair }
+import ../flash { Fault, Flash, Geometry }
 import ../pairlog { Problem, Protection, RecordLog }
 import ../simulator { Chip, Damage, Remains }
+import ./support/random_chips
 import ./support/referee { Referee }
 
 type RecordSize = Int where 0 <= it <= 40
@@ -579,35 +580,9 @@ test "the rules hold through dozens of cuts, until the log is full" {
   for seed in 0..1500 { long_run(u64(seed)) }
 }
 
-// The pages are often too large for a half-done write to reach their headers.
-fn random_chip(edit rng: random.Rng) -> Geometry {
-  page_sizes: List<PageSize> = [53, 61, 64, 512, 2048, 4320]
-  block_sizes: List<BlockPages> = [1, 2, 5, 6, 16, 32, 64]
-  block_size = block_sizes[rng.below(block_sizes.size)]
-  var pairs = List<Pair>()
-  if block_size % 2 == 0 and rng.chance(0.5) {
-    pairs = flash.staggered_pairs(block_size)
-  } else {
-    for _ in 0..block_size {
-      a = rng.below(block_size)
-      b = rng.below(block_size)
-      if a != b { pairs.push(Pair { lower: min(a, b), upper: max(a, b) }) }
-    }
-  }
-
-  Geometry {
-    page_size: page_sizes[rng.below(page_sizes.size)],
-    log_blocks: 64.ceil_div(block_size),
-    pages_per_log_block: block_size,
-    backup_blocks: rng.below(5),
-    pages_per_backup_block: 1 + rng.below(8),
-    pairs,
-  }
-}
-
 fn run_on_random_chip(seed: u64, heals: Bool = false, blanks: Bool = false) {
   var rng = random.new(seed), steps = List<Step>(), cuts = List<Cut>()
-  geometry = random_chip(edit rng)
+  geometry = random_chips.varied(edit rng)
   for _ in 0..40 {
     steps.push(if rng.chance(0.2) { :append_blank(rng.below(41)) } else { :append(rng.below(25)) })
     if rng.chance(0.1) {
@@ -663,7 +638,7 @@ test "the rules hold on a chip from any seed" (seed: u64, heals: Bool, blanks: B
 // Most commits are torn, so they have rivals, and some follow a rival that loses.
 fn run_with_rivals(seed: u64) {
   var rng = random.new(seed), steps = List<Step>(), cuts = List<Cut>()
-  geometry = random_chip(edit rng)
+  geometry = random_chips.varied(edit rng)
   for _ in 0..40 {
     steps.extend([:append(rng.below(12)), :commit])
     if rng.chance(0.5) { steps.push(:heal_some) }
@@ -719,15 +694,9 @@ fn with_vacates(steps: [Step], edit rng: random.Rng) -> List<Step> {
   mixed
 }
 
-fn small_chip(edit rng: random.Rng) -> Geometry {
-  var shape = random_chip(edit rng)
-  while shape.pages_per_log_block > 16 or shape.page_size > 512 { shape = random_chip(edit rng) }
-  Geometry { ..shape, log_blocks: rng.below(4) }
-}
-
 fn run_laps(seed: u64, vacates: Bool = false) {
   var rng = random.new(seed), steps = List<Step>(), cuts = List<Cut>()
-  shape = small_chip(edit rng)
+  shape = random_chips.varied_and_short(edit rng)
   heal_rate = 0.2 * F64(rng.below(3))
   blank_rate = 0.3 * F64(rng.below(2))
   for _ in 0..60 {
@@ -765,7 +734,7 @@ test "erasing the reserve can uncover the stated limits, and nothing worse" {
 // Trims are torn too, and long commits that don't finish reuse the blocks that they free.
 fn run_with_rival_trims(seed: u64, vacates: Bool = false) {
   var rng = random.new(seed), steps = List<Step>(), cuts = List<Cut>()
-  shape = small_chip(edit rng)
+  shape = random_chips.varied_and_short(edit rng)
   for _ in 0..30 {
     steps.extend([:trim_all_but(rng.below(3)), :append(0), :commit, :heal_some])
     if rng.chance(0.3) {

@@ -4,6 +4,7 @@ import random
 import ../flash { Fault, Geometry, Pair }
 import ../pairlog { Problem, Protection }
 import ../simulator { Damage, Remains }
+import ./support/layout
 import ./support/letters { Device, one_each }
 import ./support/random_chips
 
@@ -171,7 +172,7 @@ test "wherever that's cut, the numbers hold, and the log takes such a record aga
 fn promised_size(shape: Geometry) -> Int {
   padding = shape.pairs.filter(pair => pair.lower == 0).map(pair => pair.upper).max() else 0
   page_count = (shape.log_blocks - 1) * shape.pages_per_log_block - 1 - padding
-  page_count * (shape.page_size - 40) - 4
+  page_count * (shape.page_size - layout.header_size) - 4
 }
 
 // Commits a record as a device would. A second refusal fails the test.

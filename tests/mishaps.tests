@@ -6,17 +6,11 @@ import random
 import ../flash { Area, Fault, Flash }
 import ../pairlog { Problem, RecordLog }
 import ../simulator { Chip, Damage, Remains }
+import ./support/layout
 import ./support/random_chips
 
 // What can happen besides cuts, and pages of the log area that come to read whole.
 data Mishaps { garbles: Bool = false, blanks: Bool = false, heals_copies: Bool = false }
-
-// These are from the layout of a page.
-const address_at = 4
-const pages_back_at = 12
-const kind_at = 18
-const padding_kind = 4
-const trim_kind = 7
 
 data Written { area: Area, page: Size, bytes: List<u8> }
 
@@ -35,11 +29,11 @@ Unsteady is Flash {
   fn read(self, area: Area, page: Size, edit into: [u8]) { into.copy_from(@chip.peek(area, page)) }
 
   fn write(edit self, area: Area, page: Size, bytes: [u8]) {
-    if area is :log and @may_have_copy_from(bytes.load_le64(address_at)) { @has_stale_copy = true }
+    if area is :log and @may_have_copy_from(layout.address(bytes)) { @has_stale_copy = true }
     if @draw_cut(@cut_rate) != :untouched {
       @curable.push(Written { area, page, bytes })
-      if area is :log and bytes[kind_at] != padding_kind {
-        if bytes.load_le32(pages_back_at) == 0 { @newest.clear() }
+      if area is :log and not layout.is_padding(bytes) {
+        if layout.back_to_own_commit(bytes) == 0 { @newest.clear() }
         @newest.push(Written { area, page, bytes })
       }
     }
@@ -59,7 +53,7 @@ Unsteady is Flash {
 
 // Whether a copy of this page of the log, or of a later one, could read whole.
 fn Unsteady.may_have_copy_from(self, address: u64) -> Bool {
-  @curable.any(each => each.area is :backup and each.bytes.load_le64(address_at) >= address)
+  @curable.any(each => each.area is :backup and layout.address(each.bytes) >= address)
 }
 
 // Returns what will be left of the next operation.
@@ -190,7 +184,7 @@ fn Life.expect_owed_records(self, rescued: [List<u8>]) {
   first = @attempts.map(attempt => attempt.contents.first).max() else 0
   for attempt in @attempts {
     own = attempt.contents.kept.last() else continue
-    is_commit = attempt.is_owed and attempt.pages[0].bytes[kind_at] != trim_kind
+    is_commit = attempt.is_owed and not layout.is_trim(attempt.pages[0].bytes)
     if is_commit and attempt.contents.first + attempt.contents.kept.size > first {
       expect rescued.has(own)
     }

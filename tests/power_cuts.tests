@@ -6,6 +6,7 @@ import ./support/chips
 import ../flash { Fault, Flash, Geometry }
 import ../pairlog { Problem, Protection, RecordLog }
 import ../simulator { Chip, Damage, Remains }
+import ./support/layout
 import ./support/random_chips
 import ./support/referee { Referee }
 
@@ -53,7 +54,7 @@ fn Contents.pages(self) -> Int { @commits.sum(commit => commit.end - commit.star
 // held if it hadn't.
 data Attempt { contents: Contents, start: Int, end: Int, last_page: List<u8> }
 
-fn Attempt.is_trim(self) -> Bool { @last_page[18] == 7 }
+fn Attempt.is_trim(self) -> Bool { layout.is_trim(@last_page) }
 
 // `pending` has the records that aren't committed yet, whose pages begin at `pending_start`.
 type Trial {
@@ -113,7 +114,7 @@ fn Trial.perform(edit self, step: Step) {
   }
 }
 
-fn Trial.payload_size(self) -> Int { @referee.chip.geometry.page_size - 40 }
+fn Trial.payload_size(self) -> Int { @referee.chip.geometry.page_size - layout.header_size }
 
 // A step's size is for pages that hold 12 bytes. On larger ones, this ends the record at the same
 // sort of place: near a page's start, in its middle, or near its end.
@@ -333,7 +334,7 @@ fn Trial.needs_idle_block(self, end: Int, trim_number: Int?) -> Bool {
   if previous.end > end - end % @referee.chip.geometry.pages_per_log_block { return false }
 
   trim_number is not none
-    or @referee.written.get(previous.start)?.get(18) == 7
+    or @referee.written.get(previous.start) is some(page) and layout.is_trim(page)
     or @referee.has_torn_page(previous.end, @pending_start)
 }
 

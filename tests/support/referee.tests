@@ -3,6 +3,7 @@
 
 import ../../flash { Area, Fault, Flash, Geometry }
 import ../../simulator { Chip }
+import ./layout
 
 pub data Referee {
   chip: Chip,
@@ -186,7 +187,7 @@ fn Referee.used_reserve(self) -> Int {
   reserve = List.filled_by(@block_size(), position => start + position)
   lap = @chip.geometry.pages(:log)
   if reserve.any(page => page >= lap and @is_whole(page - lap)) { return 0 }
-  reserve.count(page => @peek(page)[..40].any(byte => byte != 0xff))
+  reserve.count(page => @peek(page)[..layout.header_size].any(byte => byte != 0xff))
 }
 
 // A block in which nothing can be read is used again from its start.
@@ -315,7 +316,8 @@ fn Referee.can_spare(self, block: Int) -> Bool {
 pub fn Referee.padding_pages(self) -> Int {
   var count = 0
   for page in (@beginning else 0)..@next_page {
-    count += Int(@written.get(page)?.get(18) == 4 and @can_read(page, page + 1))
+    is_padding = @written.get(page) is some(bytes) and layout.is_padding(bytes)
+    count += Int(is_padding and @can_read(page, page + 1))
   }
 
   count
@@ -330,7 +332,7 @@ pub fn Referee.needed_copy_counts(self) -> (Int, Int) {
 
 // Whether anything but whole padding has been written, or given up, in these pages.
 pub fn Referee.has_torn_page(self, start: Int, end: Int) -> Bool {
-  any page in start..end { not @is_whole(page) or @written[page][18] != 4 }
+  any page in start..end { not @is_whole(page) or not layout.is_padding(@written[page]) }
 }
 
 // The same, from this page on.
@@ -349,7 +351,7 @@ fn Referee.is_whole_from_last_lap(self, page: Int) -> Bool {
 // Whether the backup area has the only good copy of a page whose block has been freed.
 pub fn Referee.has_sole_copy_of_freed_page(self) -> Bool {
   @backup_blocks().flat_map(block => @backup_pages(block)).any(bytes => {
-    page = Size.of(bytes.load_le64(4)) else return false
+    page = Size.of(layout.address(bytes)) else return false
     page < @oldest_page() and @written.get(page) == bytes and not @is_whole(page)
   })
 }
@@ -365,7 +367,7 @@ pub fn Referee.end_of_awaited(self) -> Int {
 fn Referee.needed_copies(self, block: Int) -> List<Int> {
   var needed = List<Int>()
   for bytes in @backup_pages(block) {
-    page = Size.of(bytes.load_le64(4)) else continue
+    page = Size.of(layout.address(bytes)) else continue
     if page < @oldest_page() or @written.get(page) != bytes { continue }
 
     var is_safe = @is_whole(page)
@@ -390,8 +392,8 @@ pub fn Referee.has_gone_on_without(self, start: Int) -> Bool {
   for page in start + 1..@written.size {
     if not @can_read(page, page + 1) { continue }
 
-    own_start = page - @written[page].load_le32(12)
-    previous_start = page - @written[page].load_le32(20)
+    own_start = page - layout.back_to_own_commit(@written[page])
+    previous_start = page - layout.back_to_previous_commit(@written[page])
     if previous_start == start { return false }
     if min(own_start, previous_start) < start { has_gone_on = own_start != start }
   }

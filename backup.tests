@@ -1,6 +1,6 @@
-import ./tests/support/chips
 import ./pages { Header }
 import ./simulator { Chip, Damage }
+import ./tests/support/chips
 
 // Two blocks of three pages.
 with Flash = Chip(chips.staggered())

@@ -1,5 +1,5 @@
-import ./tests/support/chips { filling }
 import ./simulator { Chip }
+import ./tests/support/chips { filling }
 
 // Each page has room for 12 bytes. 0 is paired with 2, 1 with 4, 3 with 6, and 5 with 7.
 with Flash = Chip(chips.staggered())

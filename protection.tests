@@ -1,5 +1,5 @@
-import ./tests/support/chips
 import ./flash { Geometry }
+import ./tests/support/chips
 
 // The choice for a commit that has just written the pages from `start` up to `end`.
 fn choice(geometry: Geometry, start: Size, end: Size, backup_room: Size) -> Protection {

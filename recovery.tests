@@ -1,8 +1,8 @@
 import crc
-import ./tests/support/chips { filling }
 import ./flash { Fault }
 import ./pairlog { RecordLog }
 import ./simulator { Chip, Damage, Remains }
+import ./tests/support/chips { filling }
 
 // 0 is paired with 2, 1 with 4, 3 with 6, and 5 with 7.
 with Flash = Chip(chips.staggered())

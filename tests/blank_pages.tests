@@ -1,9 +1,9 @@
 // A page that a cut has ruined may read as erased.
 
-import ./support/chips
 import ../flash { Fault, Geometry }
 import ../pairlog { Problem }
 import ../simulator { Damage }
+import ./support/chips
 import ./support/letters { Device, TornPage, stray_bit }
 
 test "a ruined page that reads as erased comes back from its copy" {

@@ -1,10 +1,10 @@
 // After an interrupted format, `open` has to refuse the chip or give a log that keeps every rule.
 
 import random
-import ./support/chips
 import ../flash { Fault, Flash, Geometry }
 import ../pairlog { Problem, RecordLog }
 import ../simulator { Chip, Damage, Remains }
+import ./support/chips
 import ./support/letters { Device }
 
 test "whichever erase of a new chip is half done, it opens as an empty log that can be filled" {

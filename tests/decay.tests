@@ -1,10 +1,10 @@
 // Pages that go bad while the log is open. Reading has to give every record, unless a page of
 // acknowledged records is gone, and then it has to say so and give nothing from there on.
 
-import ./support/chips { filling }
 import ../flash { Flash, Geometry }
 import ../pairlog { Problem, RecordLog }
 import ../simulator { Chip }
+import ./support/chips { filling }
 
 type PageCount = Int where 1 <= it <= 3
 type Page = Int where 0 <= it < 32

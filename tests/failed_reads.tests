@@ -1,10 +1,10 @@
 // A read that fails says nothing about its page, so it must never be taken for a torn or erased
 // one.
 
-import ./support/chips { filling }
 import ../flash { Area, Fault, Flash, erased_byte }
 import ../pairlog { Problem, RecordLog }
 import ../simulator { Chip }
+import ./support/chips { filling }
 
 // A chip that fails one read, which is numbered from 0, and fills the reader's buffer with `junk`.
 data Flaky { chip: Chip, failing_read: Int, junk: u8, reads: Int = 0 }

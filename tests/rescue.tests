@@ -1,11 +1,11 @@
 // A rescue gives what's left of a damaged log. `Device.rescue` checks that it changes nothing.
 
 import random
-import ./support/chips
 import ../flash { Area, Flash, Geometry }
 import ../pages { Header }
 import ../pairlog { BadPair, Problem, RecordLog }
 import ../simulator { Chip }
+import ./support/chips
 import ./support/letters { Device, TornPage }
 
 test "the commits on both sides of a bad page are rescued" {

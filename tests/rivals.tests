@@ -1,9 +1,9 @@
 // Failed commits that follow the same commit are rivals, since any of them may come to read whole.
 
-import ./support/chips
 import ../flash { Flash, Geometry }
 import ../pairlog { Problem }
 import ../simulator { Damage }
+import ./support/chips
 import ./support/letters { Device, TornPage, one_each }
 
 // Commits a, and then tears x and y.

@@ -1,9 +1,9 @@
 // The backup area is small and is erased often, so its blocks have to share the wear.
 
-import ./support/chips { filling }
 import ../flash { Flash, Geometry }
 import ../pairlog { RecordLog }
 import ../simulator { Chip }
+import ./support/chips { filling }
 
 const geometry = Geometry { ..chips.staggered(), log_blocks: 40, backup_blocks: 5 }
 

@@ -23,7 +23,7 @@ test "records are numbered across commits, and can be read from the middle of on
 test "a record has no number until it's acknowledged, and a dropped one leaves no hole" {
   var device = Device.formatted()
   device.commit_each("a")
-  with Flash = edit device.chip { device.log.append(List.filled(60, u8('x'))) }
+  device.append(List.filled(60, u8('x')))
   expect device.numbers() == (0, 1) and device.read_from(1) == ""
 
   _ = device.open()

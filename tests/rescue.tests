@@ -90,7 +90,12 @@ test "a commit whose page goes bad during the rescue is left out whole" {
 data Saved { records: List<List<u8>>, start: Int, pages: List<List<u8>> }
 
 // Commits two records, which together take this many pages.
-fn Device.save(edit self, page_count: Int, edit rng: random.Rng, oldest_page: Int = 0) -> Saved {
+fn Device.commit_pages(
+  edit self,
+  page_count: Int,
+  edit rng: random.Rng,
+  oldest_page: Int = 0,
+) -> Saved {
   start = oldest_page + @next_page()
   records: List<List<u8>> = [rng.bytes(8), rng.bytes(24 * page_count - 20)]
   @commit(records)
@@ -140,7 +145,7 @@ fn rescue_after_random_decay(seed: u64) {
     Device.formatted(Geometry { ..letters.geometry, log_blocks: 5, backup_blocks: rng.below(3) })
   pages_to_leave = 3 + rng.below(24)
   while device.log.report().free_pages >= pages_to_leave {
-    commits.push(device.save(1 + rng.below(3), edit rng))
+    commits.push(device.commit_pages(1 + rng.below(3), edit rng))
   }
 
   device.decay(edit rng)
@@ -180,14 +185,14 @@ fn rescue_on_later_lap(seed: u64) {
   var device =
     Device.formatted(Geometry { ..letters.geometry, log_blocks: 6, backup_blocks: rng.below(3) })
   for _ in 0..rng.below(40) {
-    _ = device.save(1 + rng.below(3), edit rng)
+    _ = device.commit_pages(1 + rng.below(3), edit rng)
     device.trim(device.log.next_number())
   }
 
   // With no cuts, every page has been written once.
   for _ in 0..3 {
     commits.push(
-      device.save(1 + rng.below(3), edit rng, device.chip.writes(:log) - device.next_page())
+      device.commit_pages(1 + rng.below(3), edit rng, device.chip.writes(:log) - device.next_page())
     )
   }
 
@@ -199,7 +204,7 @@ fn rescue_on_later_lap(seed: u64) {
   commits.push(Saved { records: [], start: trim.page, pages: [trim.bytes] })
   while device.log.report().free_pages >= 3 and rng.chance(0.9) {
     commits.push(
-      device.save(1 + rng.below(3), edit rng, device.chip.writes(:log) - device.next_page())
+      device.commit_pages(1 + rng.below(3), edit rng, device.chip.writes(:log) - device.next_page())
     )
   }
 
@@ -245,7 +250,7 @@ fn rescue_among_dropped_commits(seed: u64) {
   var device = Device.formatted()
   while device.log.report().free_pages >= 3 {
     if commits.is_empty() or rng.chance(0.6) {
-      commits.push(device.save(1 + rng.below(3), edit rng))
+      commits.push(device.commit_pages(1 + rng.below(3), edit rng))
     } else {
       record = rng.bytes(8)
       torn = device.tear(record)

@@ -72,7 +72,7 @@ test "a later rival takes a failed trim's place, unless the blocks that it needs
 
   // The unfinished commit stops in the trim's block, in x's reserve, or in a freed block.
   page_count: Size = each(2, 9, 15)
-  with Flash = edit device.chip { device.log.append(List.filled(24 * page_count, u8('y'))) }
+  device.append(List.filled(24 * page_count, u8('y')))
   device.heal(x)
   expected = one_each(if page_count < 15 { "abcdefghijklmnopqrx" } else { "" })
   expect device.rescue() == (expected, 0) and device.open() == expected

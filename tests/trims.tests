@@ -5,8 +5,8 @@ import ../pairlog { Problem, RecordLog }
 import ../simulator { Chip, Damage }
 import ./support/letters { Device, a_to_x, one_each }
 
-// Returns the trimmed, record, free and reserved pages.
-fn Device.pages(self) -> (Int, Int, Int, Int) {
+// Returns those four of the report's counts of pages.
+fn Device.trimmed_record_free_reserved(self) -> (Int, Int, Int, Int) {
   spent = @log.report()
   (spent.trimmed_pages, spent.record_pages, spent.free_pages, spent.reserved_pages)
 }
@@ -20,13 +20,14 @@ test "a trim drops part of a commit, and a refused one changes nothing" {
   if each(false, true) { _ = device.open() }
 
   with Flash = edit device.chip { expect device.log.records() == one_each("cde") }
-  expect device.read_from(0) == "2c 3d 4e" and device.pages() == (1, 3, 20, 8)
+  expect device.read_from(0) == "2c 3d 4e"
+    and device.trimmed_record_free_reserved() == (1, 3, 20, 8)
   expect device.rescue() == (one_each("cde"), 0)
 
   changes = device.changes()
   for number in [Int.min_value(), 1, 2] { expect device.trim(number) == :not_needed }
   expect device.trim(6) fails Problem.no_such_record
-  with Flash = edit device.chip { device.log.append("f") }
+  device.append("f")
   for number in [0, 3, 9] { expect device.trim(number) fails Problem.uncommitted }
   expect device.changes() == changes
 
@@ -40,7 +41,7 @@ test "a trim of a full log has to free a block" {
   expect device.commit_each("y") fails Problem.full
   expect device.trim(7) fails Problem.full
   expect device.trim(0) == :not_needed
-  expect device.trim(8) == :copies(1) and device.pages() == (0, 17, 7, 8)
+  expect device.trim(8) == :copies(1) and device.trimmed_record_free_reserved() == (0, 17, 7, 8)
   device.commit_each("ABCDEFG")
   expect device.commit_each("H") fails Problem.full
   expect device.open() == one_each(a_to_x[8..] + "ABCDEFG") and device.numbers() == (8, 31)
@@ -66,8 +67,9 @@ test "a trim that drops no record is still saved if it frees a block" {
   device.commit_each("abcdefg")
   device.trim(7)
   device.commit_each("h")
-  expect device.pages() == (7, 2, 15, 8)
-  expect device.trim(each(0, 7)) == :copies(1) and device.pages() == (0, 2, 22, 8)
+  expect device.trimmed_record_free_reserved() == (7, 2, 15, 8)
+  expect device.trim(each(0, 7)) == :copies(1)
+    and device.trimmed_record_free_reserved() == (0, 2, 22, 8)
   expect device.open() == ["h"] and device.numbers() == (7, 8)
 }
 
@@ -77,11 +79,12 @@ test "a full log can be trimmed after more cut tries than its reserve has pages"
   for _ in 0..20 {
     device.cut_trim(8, Damage { remains: :garbled })
     expect device.open() == one_each(a_to_x)
-    expect device.pages() == (0, 24, 0, 7) and device.log.report().spoiled_pages == 1
+    expect device.trimmed_record_free_reserved() == (0, 24, 0, 7)
+      and device.log.report().spoiled_pages == 1
   }
 
   device.trim(8)
-  expect device.pages() == (0, 17, 7, 8)
+  expect device.trimmed_record_free_reserved() == (0, 17, 7, 8)
   expect device.open() == one_each(a_to_x[8..])
 }
 
@@ -213,7 +216,7 @@ test "a chip with one log block drops records, but frees nothing" {
   var device = Device.formatted(Geometry { ..letters.geometry, log_blocks: 1 })
   device.commit_each("abcdef")
   device.trim(6)
-  expect device.pages() == (6, 1, 1, 0)
+  expect device.trimmed_record_free_reserved() == (6, 1, 1, 0)
   device.commit_each("g")
   expect device.trim(7) fails Problem.full
   expect device.trim(6) == :not_needed and device.open() == ["g"]

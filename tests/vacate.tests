@@ -2,7 +2,7 @@
 
 import random
 import ../flash { Fault, Flash, Geometry }
-import ../pairlog { Problem, Protection, RecordLog }
+import ../pairlog { Problem, RecordLog }
 import ../pages { Header }
 import ../simulator { Chip, Damage, Remains }
 import ./support/letters { Device, a_to_x, one_each }
@@ -13,15 +13,8 @@ fn Device.is_vacant(self) -> Bool {
   }
 }
 
-fn Device.save(edit self, record: [u8]) -> Protection {
-  with Flash = edit @chip {
-    @log.append(record)
-    @log.commit()
-  }
-}
-
-// Returns the record, padding and free pages.
-fn Device.pages(self) -> (Int, Int, Int) {
+// Returns those three of the report's counts of pages.
+fn Device.record_padding_free(self) -> (Int, Int, Int) {
   spent = @log.report()
   (spent.record_pages, spent.padding_pages, spent.free_pages)
 }
@@ -43,11 +36,13 @@ test "vacate pads past the partner that a copy waits for, and the log can go on"
   device.commit_each("a")
   expect device.vacate() == 2 and device.is_vacant()
   spent = device.log.report()
-  expect device.pages() == (1, 2, 21) and spent.waiting_copies == 0 and spent.backup_room == 8
+  expect device.record_padding_free() == (1, 2, 21)
+    and spent.waiting_copies == 0
+    and spent.backup_room == 8
 
   writes = device.writes()
   expect device.vacate() == 0 and device.writes() == writes
-  expect device.save("b") == :copies(1) and device.read_from(1) == "1b"
+  expect device.commit(["b"]) == :copies(1) and device.read_from(1) == "1b"
   expect device.open() == ["a", "b"]
 }
 
@@ -71,9 +66,9 @@ test "whatever the boot loader leaves in the area, the log opens and uses it aga
     with Flash = edit device.chip { Flash.write(:backup, page, bytes) }
   }
 
-  expect device.open() == one_each("abcd") and device.pages() == (4, 3, 17)
-  expect device.save("e") == :not_needed
-  expect device.save("f") == :copies(1)
+  expect device.open() == one_each("abcd") and device.record_padding_free() == (4, 3, 17)
+  expect device.commit(["e"]) == :not_needed
+  expect device.commit(["f"]) == :copies(1)
   expect device.open() == one_each("abcdef")
 }
 
@@ -96,7 +91,7 @@ test "with no copy waiting, it writes nothing, and still erases each backup bloc
 test "it's refused while records await a commit" {
   var device = Device.formatted()
   device.commit_each("a")
-  with Flash = edit device.chip { device.log.append(each("b", "")) }
+  device.append(each("b", ""))
   device.expect_refusal(:uncommitted)
   device.commit([])
   expect device.vacate() == 3
@@ -106,7 +101,7 @@ test "it can fill the log, and works on a full one and after a trim" {
   var device = Device.formatted()
   device.commit_each(a_to_x[..22])
   expect device.vacate() == 2
-  expect device.save("w") fails Problem.full
+  expect device.commit(["w"]) fails Problem.full
   expect device.vacate() == 0
   expect device.trim(8) == :copies(1)
   expect device.vacate() == 2
@@ -114,7 +109,7 @@ test "it can fill the log, and works on a full one and after a trim" {
 
   with Flash = edit device.chip { expect device.log.records() == one_each(a_to_x[8..22]) }
   expect device.numbers() == (8, 22)
-  expect device.pages() == (15, 4, 5) and device.log.report().reserved_pages == 8
+  expect device.record_padding_free() == (15, 4, 5) and device.log.report().reserved_pages == 8
 }
 
 test "a cut in an erase stops the log, and the next vacate finishes the job" {

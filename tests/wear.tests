@@ -43,11 +43,11 @@ test "they wear evenly on every lap" {
 }
 
 type PageCount = Int where 1 <= it <= 3
-data Commit { page_count: PageCount, restarts_first: Bool }
+data PlannedCommit { page_count: PageCount, restarts_first: Bool }
 
 test "the wear stays even whatever the commits are, and wherever restarts fall among them" (
-  first: Commit,
-  rest: List<Commit>,
+  first: PlannedCommit,
+  rest: List<PlannedCommit>,
 ) {
   pattern = [first] + rest
   var log = RecordLog.format(geometry)

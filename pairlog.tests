@@ -65,7 +65,7 @@ fn RecordLog.save_several(edit self) {
   for page_count in [2, 1, 3, 2, 2, 2, 3] { _ = @save(filling(page_count)) }
 }
 
-test "the commits that the next test interrupts pad, copy and erase" {
+test "save_several pads, copies and erases, so that cuts in it reach all three" {
   var log = RecordLog.format(Flash.geometry)
   erases = Flash.erases(:backup)
   log.save_several()

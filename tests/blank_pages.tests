@@ -27,7 +27,7 @@ fn Device.blank_first_of_two(edit self) -> TornPage {
   ruined
 }
 
-test "the rest of its block is spoiled, and stays so if the page heals after a later commit" {
+test "the rest of a blank page's block is spoiled, even if the page heals after a later commit" {
   var device = Device.formatted()
   ruined = device.blank_first_of_two()
   expect device.open() == ["a", "b", "x"]
@@ -40,7 +40,7 @@ test "the rest of its block is spoiled, and stays so if the page heals after a l
 }
 
 // Page 3 is the partner of x's, and padding it would be the cheaper protection.
-test "a commit that open returns from such a block stays safe if the page heals first" {
+test "a commit that open returns from a given-up block stays safe if the blank page heals first" {
   shape = Geometry { ..letters.geometry, pairs: chips.paired([(0, 2), (2, 3)]).pairs }
   var device = Device.formatted(shape)
   blocks_before = each(1, 2)
@@ -55,7 +55,7 @@ test "a commit that open returns from such a block stays safe if the page heals 
 }
 
 // Only the padding in page 8 shows that the next block was reached, and the second cut ruins it.
-test "it stays safe if cuts also ruin every page in the next block" {
+test "a commit in a given-up block stays safe if cuts also ruin every page in the next block" {
   var device = Device.formatted(Geometry { ..chips.paired([(0, 2), (2, 3)]), page_size: 64 })
   ruined = device.blank_first_of_two()
   for _ in 0..2 {
@@ -94,7 +94,7 @@ test "padding that comes to read as erased doesn't cost the log its commit" {
   expect device.changes() == changes
 }
 
-test "in a block that the log has left, it does no harm at all" {
+test "padding that reads as erased does no harm in a block that the log has left" {
   var device = Device.formatted()
   device.commit_each("a")
   _ = device.vacate()

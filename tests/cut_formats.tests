@@ -107,7 +107,7 @@ test "wherever two formats are cut, open refuses the chip or gives a sound log" 
   }
 }
 
-test "that holds wherever on a later lap the log begins and ends" {
+test "a cut format leaves a refused chip or a sound log, wherever on a later lap the log lies" {
   set_time_limit(120s)
   chip = chip_after("abcd-".repeat(each(5..13)) + "e".repeat(each(0, 6, 17)))
   for cut in all_cuts() {
@@ -118,7 +118,7 @@ test "that holds wherever on a later lap the log begins and ends" {
 }
 
 // Only its copy shows that page 25 was written, and that's erased for a copy that's never made.
-test "it holds when the log seems to end in a freed block, at a page that only looks free" {
+test "a cut format is safe when the log seems to end in a freed block, at a page that looks free" {
   pairs = chips.paired([(1, 2), (1, 5)]).pairs
   shape = Geometry { ..letters.geometry, pairs, backup_blocks: 1, pages_per_backup_block: 1 }
   var device = Device.formatted(shape)
@@ -152,13 +152,15 @@ fn cut_formats_at_random(seed: u64, trims: Bool) {
   device.expect_refusal_or_sound_log()
 }
 
-test "that holds after other commits, trims and cuts, and up to four formats" {
+test "up to four cut formats leave a refused chip or a sound log, after any commits and trims" {
   set_time_limit(120s)
   trims = each(false, true)
   for seed in 0..1000 { cut_formats_at_random(u64(seed), trims) }
 }
 
-test "that holds from any seed" (seed: u64, trims: Bool) { cut_formats_at_random(seed, trims) }
+test "from any seed, cut formats leave a refused chip or a sound log" (seed: u64, trims: Bool) {
+  cut_formats_at_random(seed, trims)
+}
 
 // The unfinished commit has no pages, or a few, or some in each block that it can reach.
 test "wherever opening a log with no records is cut, twice, it still opens" {

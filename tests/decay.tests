@@ -45,6 +45,9 @@ test "whichever two pages decay, reading fails only if one of them has records" 
   check_decay([1, 2, 3, 1, 1, 3, 2, 1], Set.of([each(0..32), each(0..32)]))
 }
 
-test "that holds for any commits and any pages" (page_counts: List<PageCount>, decayed: Set<Page>) {
+test "for any commits, reading fails only if a page that has decayed has records" (
+  page_counts: List<PageCount>,
+  decayed: Set<Page>,
+) {
   check_decay(page_counts, decayed)
 }

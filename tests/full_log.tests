@@ -57,7 +57,9 @@ test "a full log takes records again, whatever its chip, and however many trims 
   fill_and_trim(u64(each(0..1000)))
 }
 
-test "that holds from any seed" (seed: u64) { fill_and_trim(seed) }
+test "from any seed, a full log takes records again after cut trims" (seed: u64) {
+  fill_and_trim(seed)
+}
 
 test "a log of two blocks with no promised size can need three trims before it has room" {
   var device = Device.formatted(Geometry {
@@ -155,7 +157,7 @@ test "an empty log doesn't make room while another record awaits a commit" {
   expect device.open() == ["a"] and device.numbers() == (1, 2)
 }
 
-test "wherever that's cut, the numbers hold, and the log takes such a record again" {
+test "wherever making room is cut, the numbers hold, and the log takes the record later" {
   var uncut = emptied(), device = emptied()
   uncut.commit([record_of(500)])
   damage = Damage { remains: each(Remains.all), ruins_partners: each(true, false) }
@@ -213,4 +215,6 @@ test "on any chip, through any cuts, trimming everything makes room for the prom
   save_for_ever(u64(each(0..1000)))
 }
 
-test "it does so from any seed" (seed: u64) { save_for_ever(seed) }
+test "from any seed, trimming everything makes room for the promised size" (seed: u64) {
+  save_for_ever(seed)
+}

@@ -236,7 +236,7 @@ test "whatever heals or decays, no successful commit that can be read is silentl
   })
 }
 
-test "nor is one lost to a dropped trim, when only part of the newest commit decays" {
+test "no successful commit is lost to a dropped trim, when only part of the newest one decays" {
   set_time_limit(120s)
   live(u64(each(5000..10_500)), Mishaps { garbles: true }, usual_size: 40)
 }

@@ -116,21 +116,21 @@ test "the rules hold when many commits in a row are torn, and heal in any order"
   for seed in 0..200 { runs.with_rivals(u64(seed)) }
 }
 
-test "that holds from any seed" (seed: u64) { runs.with_rivals(seed) }
+test "the rules hold among rival commits from any seed" (seed: u64) { runs.with_rivals(seed) }
 
 test "the rules hold through many laps of trims, cuts and pages that heal" {
   set_time_limit(120s)
   runs.through_laps(u64(each(0..500)))
 }
 
-test "they hold through laps from any seed" (seed: u64) { runs.through_laps(seed) }
+test "the rules hold through laps from any seed" (seed: u64) { runs.through_laps(seed) }
 
 test "the rules hold when trims have rivals, and they heal in any order" {
   set_time_limit(120s)
   runs.with_rival_trims(u64(each(0..500)))
 }
 
-test "they hold among rival trims from any seed" (seed: u64) { runs.with_rival_trims(seed) }
+test "the rules hold among rival trims from any seed" (seed: u64) { runs.with_rival_trims(seed) }
 
 test "the rules hold when the backup area is vacated among laps, cuts and rivals" {
   set_time_limit(120s)
@@ -139,7 +139,7 @@ test "the rules hold when the backup area is vacated among laps, cuts and rivals
   runs.with_rival_trims(seed, vacates: true)
 }
 
-test "they hold with vacates from any seed" (seed: u64) {
+test "the rules hold with vacates from any seed" (seed: u64) {
   runs.through_laps(seed, vacates: true)
   runs.with_rival_trims(seed, vacates: true)
 }
@@ -210,7 +210,7 @@ test "the rules hold when one cut garbles a page that another tore, and so compl
   run_half_pages(geometry, [Cut { ..half_done, after: 2 }, half_done])
 }
 
-test "the rules hold when it's an erase of an empty log that completes the page" {
+test "the rules hold when a cut erase of an empty log completes a half-written page" {
   geometry = Geometry { ..chips.paired([]), pages_per_log_block: 1 }
   run_half_pages(geometry, [half_done, Cut { after: 0, damage: Damage {} }, half_done, half_done])
 }

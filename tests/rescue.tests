@@ -172,9 +172,11 @@ test "whatever decays, a rescue gives each whole commit, and counts the runs of 
   for seed in 0..1000 { rescue_after_random_decay(u64(seed)) }
 }
 
-test "that holds from any seed" (seed: u64) { rescue_after_random_decay(seed) }
+test "from any seed, a rescue gives each whole commit, and counts the gaps" (seed: u64) {
+  rescue_after_random_decay(seed)
+}
 
-test "that holds when the last page of padding looks free, or the first free page looks torn" {
+test "a rescue is right when the last page of padding looks free, or the first free one looks torn" {
   seed: u64 = each(14593946721381648158, 1844665146192312639)
   rescue_after_random_decay(seed)
 }
@@ -217,7 +219,11 @@ test "on any lap, a rescue gives the whole commits that weren't trimmed, and cou
   for seed in 0..1000 { rescue_on_later_lap(u64(seed)) }
 }
 
-test "it does so from any seed" (seed: u64) { rescue_on_later_lap(seed) }
+test "from any seed, a rescue on a later lap gives the whole commits that weren't trimmed" (
+  seed: u64,
+) {
+  rescue_on_later_lap(seed)
+}
 
 // The commits' numbers wrap around at 256.
 test "a dropped commit is left out though the one that replaced it is lost, however long the log" {
@@ -289,4 +295,6 @@ test "whatever decays, a rescue leaves out the commits that the chip shows were 
   for seed in 0..1000 { rescue_among_dropped_commits(u64(seed)) }
 }
 
-test "that too holds from any seed" (seed: u64) { rescue_among_dropped_commits(seed) }
+test "from any seed, a rescue leaves out the commits that the chip shows were dropped" (seed: u64) {
+  rescue_among_dropped_commits(seed)
+}

@@ -35,7 +35,7 @@ test "a commit that follows the later rival settles it" {
   expect device.open() == ["a", "y", "b"]
 }
 
-test "with no commit to settle it, the latest rival wins" {
+test "until a commit settles them, the latest of several rivals wins" {
   var device = Device.formatted()
   (x, y) = device.tear_rivals()
   device.heal(x)
@@ -83,7 +83,7 @@ test "a later rival takes a failed trim's place, unless the blocks that it needs
 }
 
 // The first y starts x's reserve, and its padding ruins it. The last erases a freed block.
-test "padding is enough to show that the rival was passed over" {
+test "padding is enough to show that a failed trim's rival was passed over" {
   var device = Device.formatted(Geometry {
     ..chips.paired([(0, 1)]),
     page_size: 64,
@@ -137,7 +137,7 @@ fn with_stranded_copy() -> Device {
   device
 }
 
-test "nor does vacate" {
+test "vacate doesn't erase a copy that a failed trim's rival would need" {
   var device = with_stranded_copy()
   x = device.tear_trim_and_rival(7)
   if each(false, true) { _ = device.open() }
@@ -148,7 +148,7 @@ test "nor does vacate" {
   expect device.open() == one_each("abcdefghix")
 }
 
-test "nor one that's needed by a torn commit that follows the rival" {
+test "vacate doesn't erase a copy that's needed by a torn commit that follows a trim's rival" {
   var device = with_stranded_copy()
   x = device.tear_trim_and_rival(7)
   y = device.tear("y")
@@ -173,7 +173,7 @@ test "vacate works once a commit or a trim has settled the failed trim" {
   expect device.open() == one_each(if is_trim { "i" } else { "hij" })
 }
 
-test "it needn't wait if the rival can do without the freed copies" {
+test "vacate needn't wait if a trim's rival can do without the freed copies" {
   var device = Device.formatted()
   device.commit_each("ab")
   device.cut_commit("!", Damage { ruins_partners: false })
@@ -185,7 +185,7 @@ test "it needn't wait if the rival can do without the freed copies" {
   expect device.open() == one_each("abcdefghix")
 }
 
-test "nor if the commit that follows the trim shows that it had no rival" {
+test "vacate needn't wait if the commit that follows a trim shows that it had no rival" {
   var device = with_stranded_copy()
   device.trim(7)
   device.commit_each("jk")
@@ -196,7 +196,7 @@ test "nor if the commit that follows the trim shows that it had no rival" {
   expect device.open() == one_each("hijkx")
 }
 
-test "nor if commits have settled it, though a torn page lies just after it" {
+test "vacate needn't wait once commits have settled a trim, though a torn page lies just after it" {
   var device = with_stranded_copy()
   device.trim(7)
   device.cut_commit("y", Damage {})
@@ -220,7 +220,7 @@ test "a dropped trim doesn't hide decay, or the commit that replaced it" {
   expect device.rescue() == (one_each("abdefghijx"), 1)
 }
 
-test "nor does it if a later commit was torn" {
+test "a dropped trim doesn't hide decay, even if a later commit was torn" {
   var device = Device.formatted()
   device.commit_each("abc")
   trim = device.tear_trim(2)
@@ -280,7 +280,7 @@ test "a dropped trim takes effect if the commit that replaced it decays without 
   expect device.open() == ["c"] and device.numbers() == (2, 3)
 }
 
-test "nor can one that was torn a lap on, if decay leaves the log only an old copy" {
+test "a trim that was torn a lap on can't outrank later commits, if decay leaves only an old copy" {
   var device = Device.formatted(Geometry { ..letters.geometry, log_blocks: 2, backup_blocks: 4 })
   device.commit_each("abcdefgh")
   device.trim(8)

@@ -50,7 +50,7 @@ test "a torn copy that heals doesn't replace a commit that succeeded" {
   expect device.open() == one_each("abcdyz") and device.numbers() == (0, 6)
 }
 
-test "its block is given up only if the copy can't be erased" {
+test "a torn log block is given up only if its torn copy can't be erased" {
   (pinned, _, _) = with_torn_copy()
   var device = take pinned
   expect device.open() == one_each("abcd") and device.next_page() == 16

@@ -72,7 +72,7 @@ test "whatever the boot loader leaves in the area, the log opens and uses it aga
   expect device.open() == one_each("abcdef")
 }
 
-test "with no copy waiting, it writes nothing, and still erases each backup block"
+test "with no copy waiting, vacate writes nothing, and still erases each backup block"
     with Flash = Chip(letters.geometry) {
   var log = RecordLog.format(letters.geometry)
   for records in ["", "abcdefgh"] {
@@ -88,7 +88,7 @@ test "with no copy waiting, it writes nothing, and still erases each backup bloc
   }
 }
 
-test "it's refused while records await a commit" {
+test "vacate is refused while records await a commit" {
   var device = Device.formatted()
   device.commit_each("a")
   device.append(each("b", ""))
@@ -97,7 +97,7 @@ test "it's refused while records await a commit" {
   expect device.vacate() == 3
 }
 
-test "it can fill the log, and works on a full one and after a trim" {
+test "vacate can fill the log, and works on a full one and after a trim" {
   var device = Device.formatted()
   device.commit_each(a_to_x[..22])
   expect device.vacate() == 2
@@ -112,7 +112,7 @@ test "it can fill the log, and works on a full one and after a trim" {
   expect device.record_padding_free() == (15, 4, 5) and device.log.report().reserved_pages == 8
 }
 
-test "a cut in an erase stops the log, and the next vacate finishes the job" {
+test "a cut in vacate's erase stops the log, and the next vacate finishes the job" {
   var device = Device.formatted()
   device.commit_each("abcd")
   device.chip.cut_power(after: each(3, 4), Damage { remains: each(Remains.all) })
@@ -123,7 +123,7 @@ test "a cut in an erase stops the log, and the next vacate finishes the job" {
   expect device.vacate() == 0 and device.is_vacant()
 }
 
-test "a cut in the padding erases no copy, so it loses no record" {
+test "a cut in vacate's padding erases no copy, so it loses no record" {
   var device = Device.formatted()
   device.commit_each("abcd")
   erases = device.chip.erases(:backup)
@@ -134,7 +134,7 @@ test "a cut in the padding erases no copy, so it loses no record" {
   expect device.chip.erases(:backup) == erases and device.open() == one_each("abcd")
 }
 
-test "it's refused while a copy is stranded, until a trim frees that block" {
+test "vacate is refused while a copy is stranded, until a trim frees that block" {
   var device = Device.formatted()
   device.commit_each("ab")
   device.cut_commit("c", Damage { ruins_partners: each(true, false) })
@@ -161,7 +161,7 @@ test "vacate is refused while a copy is stranded, even if no record is kept" {
   device.expect_refusal(:stranded)
 }
 
-test "a released copy that open found to be needed after all is kept too" {
+test "vacate keeps a released copy that open found to be needed after all" {
   var device = Device.formatted()
   device.commit_each("abc")
   device.chip.garble(:log, 0)
@@ -170,7 +170,7 @@ test "a released copy that open found to be needed after all is kept too" {
   expect device.open() == one_each("abc")
 }
 
-test "it doesn't pad into the reserve for a copy of a page that the log hasn't reached" {
+test "vacate doesn't pad into the reserve for a copy of a page that the log hasn't reached" {
   var device = Device.formatted(), bytes = [u8(0); 64]
   device.commit_each(a_to_x)
   pages.seal(edit bytes, Header { kind: :padding, address: 24, commit_start: 24 })

@@ -30,7 +30,7 @@ test "a device that restarts for each record wears its backup blocks evenly" {
   expect_even_wear()
 }
 
-test "they wear evenly on every lap" {
+test "backup blocks wear evenly on every lap" {
   _ = RecordLog.format(geometry)
   for number in 0..500 {
     var log = RecordLog.open(geometry)
@@ -45,7 +45,7 @@ test "they wear evenly on every lap" {
 type PageCount = Int where 1 <= it <= 3
 data PlannedCommit { page_count: PageCount, restarts_first: Bool }
 
-test "the wear stays even whatever the commits are, and wherever restarts fall among them" (
+test "backup blocks wear evenly whatever the commits are, and wherever restarts fall" (
   first: PlannedCommit,
   rest: List<PlannedCommit>,
 ) {

@@ -50,7 +50,7 @@ pub unique type RecordLog {
   next_commit_number: u8 = 0,  // This counts commits and trims, modulo 256.
   next_record: Size = 0,       // The number of the next record to be appended.
 
-  // Whether `open` found the `Threat` of this name. The next commit ends it.
+  // Whether `open` found this threat to a trim (see failed_trims.stet). The next commit ends it.
   may_need_freed_copy: Bool = false,
 
   // The page that's being filled. It isn't written until it overflows, so that a commit always has
@@ -236,8 +236,9 @@ pub fn RecordLog.open(geometry: Geometry) -> RecordLog fails Fault | BadPair | P
     buffer: List.filled(geometry.page_size, 0),
   }
 
-  // This comes first, since any other write in the newest commit's block could ruin that commit.
   spec scanned = log
+
+  // This comes first, since any other write in the newest commit's block could ruin that commit.
   needs_marker = log.protect_recovered(found.exposed)
 
   // The marker goes in the next block, so that block's torn copies have to be dealt with before it.
@@ -246,7 +247,7 @@ pub fn RecordLog.open(geometry: Geometry) -> RecordLog fails Fault | BadPair | P
   if needs_marker { log.mark_given_up(found.exposed) }
   prove keeps_copies(scanned, log, from: log.oldest_page())
 
-  // This can't come sooner, since they may be blocks that an unprotected trim freed.
+  // The latest trim is now protected, so the rest may erase, release and reuse what it freed.
   log.erase_torn_blocks(found.torn_block_starts)
   log.finish_recovery(found.broken, found.threat)
   log.place_reserve()

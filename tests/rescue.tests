@@ -176,7 +176,7 @@ test "from any seed, a rescue gives each whole commit, and counts the gaps" (see
   rescue_after_random_decay(seed)
 }
 
-test "a rescue is right when the last page of padding looks free, or the first free one looks torn" {
+test "a rescue is right when the last padding looks free, or the first free page looks torn" {
   seed: u64 = each(14593946721381648158, 1844665146192312639)
   rescue_after_random_decay(seed)
 }

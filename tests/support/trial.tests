@@ -65,7 +65,7 @@ type Trial {
   pending: List<List<u8>> = [],
   pending_start: Int = 0,
   attempts: List<Attempt> = [],    // Those after the last acknowledged commit.
-  can_heal: Bool = true,           // This rules out a limit that NOTES.md states.
+  can_heal: Bool = true,           // This rules out README.md's limit 18.
   may_be_unsettled: Bool = false,  // Whether `vacate` may wait for the next commit.
   earlier_backup_writes: Int = 0,  // Those from before the log was last opened.
   rng: random.Rng = random.new(0),
